@@ -1,0 +1,114 @@
+// The syntax of all the scripts, as one tree for each file in a single list of nodes.
+import ./python { Access, Kind, Python, Role }
+
+// A parent comes before its children, so the nodes inside one are a range of ids.
+pub type Id = index of Tree.nodes
+
+pub data Node {
+  kind: Kind,
+  role: Role,
+  access: Access,
+  text: Text,
+  is_async: Bool,
+  parent: Id,
+  children: List<Id>,
+  last: Id,            // the last node inside this one, or else itself
+  statement: Id,       // the innermost statement that holds it
+  is_in_string: Bool,  // whether it's inside an f-string, where nothing can be edited
+  file: Size,
+  start: Size,
+  end: Size,
+}
+
+pub data File { name: Text, source: Text, root: Id, line_starts: List<Size> }
+
+pub type Tree { pub readonly nodes: List<Node> = [], pub readonly files: List<File> = [] }
+
+pub fn Tree.new() -> Tree { Tree {} }
+
+// Parses a script and adds it. Its name is its path, which decides what imports it.
+pub fn Tree.add(edit self, name: Str, contents: [u8]) {
+  parsed = Python.parse(contents)
+  first = @nodes.size
+  for each in parsed.nodes {
+    id = Id(@nodes.size)
+    parent = Id(first + each.parent)
+    @nodes.push(Node {
+      kind: each.kind,
+      role: each.role,
+      access: each.access,
+      text: each.text,
+      is_async: each.is_async,
+      parent,
+      children: [],
+      last: id,
+      statement: id,
+      is_in_string: false,
+      file: @files.size,
+      start: each.start,
+      end: each.end,
+    })
+
+    if id == parent { continue }
+
+    parent.children.push(id)
+    id.is_in_string = parent.is_in_string or parent.kind == :formatted_value
+    if not is_statement(id.role, parent.kind) { id.statement = parent.statement }
+  }
+
+  for at in reverse first..@nodes.size {
+    node = Id(at)
+    if node.children.last() is some(child) { node.last = child.last }
+  }
+
+  line_starts = find_line_starts(parsed.source)
+  @files.push(File { name, source: parsed.source, root: Id(first), line_starts })
+}
+
+fn is_statement(role: Role, parent: Kind) -> Bool {
+  role is :body | :else_body | :final_body
+    and parent is not :lambda | :conditional
+    and not is_comprehension(parent)
+}
+
+pub fn is_comprehension(kind: Kind) -> Bool {
+  kind is :list_comprehension | :set_comprehension | :dict_comprehension | :generator
+}
+
+// Python ends a line at LF, CR LF or CR.
+fn find_line_starts(source: Str) -> List<Size> {
+  var starts: List<Size> = [0]
+  for at, byte in source.bytes {
+    if byte == '\n' or (byte == '\r' and source.get(at + 1) != '\n') { starts.push(at + 1) }
+  }
+
+  starts
+}
+
+// Returns the number of the line that holds an offset, counting from 1.
+pub fn File.line_at(self, offset: Size) -> Size {
+  @line_starts.partition_point(start => start <= offset)
+}
+
+pub fn Tree.find_child(self, node: Id, role: Role) -> Id? {
+  try node.children.first_where(child => child.role == role)
+}
+
+// Returns a child that every node of this kind has.
+pub fn Tree.child(self, node: Id, role: Role) -> Id {
+  @find_child(node, role) else panic("Python's grammar requires this child")
+}
+
+pub fn Tree.children_as(self, node: Id, role: Role) -> List<Id> {
+  node.children.filter(child => child.role == role)
+}
+
+// Whether `inner` is `outer` or is inside it.
+pub fn Tree.holds(self, outer: Id, inner: Id) -> Bool { outer <= inner <= outer.last }
+
+pub fn Tree.source(self, node: Id) -> Str { @files[node.file].source[node.start..node.end] }
+
+pub fn Tree.line(self, node: Id) -> Size { @files[node.file].line_at(node.start) }
+
+// Returns a node's place, as in "clean.py:12".
+pub fn Tree.place(self, node: Id) -> Text { "{@files[node.file].name}:{@line(node)}" }
