@@ -1,0 +1,185 @@
+// Works out which variable each name means, by Python's rules of scope.
+import ./syntax { Id, Tree, is_comprehension }
+
+pub type VariableId = index of Names.variables
+
+pub data Variable {
+  name: Text,
+  scope: Id,
+  bindings: List<Id> = [],  // the nodes that assign or delete it
+  mentions: List<Id> = [],  // those, and the nodes that read it
+  exposed_by: Id? = none,   // something that lets unseen code read or assign it
+}
+
+pub type Names {
+  tree: read Tree,
+  pub readonly variables: List<Variable> = [],
+  scopes: SideTable<Id, Id>,
+  meanings: SideTable<Id, VariableId?>,
+  by_name: Map<(Id, Text), VariableId> = Map(),
+  declarations: Map<(Id, Text), Id> = Map(),  // the global or nonlocal statement for a name
+  files_with_star_import: Set<Size> = Set(),
+}
+
+pub fn Names.new(tree: Tree) -> Names {
+  meanings = SideTable<Id, VariableId?>.filled(tree.nodes, none)
+  var names = Names { tree, scopes: find_scopes(tree), meanings }
+  names.declare_variables()
+  names.resolve_names()
+  names.list_mentions()
+  names.find_exposed()
+  names
+}
+
+// Returns the variable that a name means, or none for a builtin or an undefined name.
+pub fn Names.variable_id(self, node: Id) -> VariableId? { @meanings[node] }
+
+pub fn Names.variable(self, node: Id) -> read Variable? { @variables[try @meanings[node]] }
+
+// Whether this name would mean Python's builtin if it were written at `node`.
+pub fn Names.is_builtin_at(self, node: Id, name: Str) -> Bool {
+  @look_up(@scopes[node], name) is none and not @files_with_star_import.has(node.file)
+}
+
+// Returns the name of the builtin that a call calls.
+pub fn Names.called_builtin(self, call: Id) -> Str? {
+  if call.kind != :call { return none }
+
+  callee = @tree.child(call, :callee)
+  if callee.kind == :name and @is_builtin_at(callee, callee.text) { callee.text } else { none }
+}
+
+// Returns the module, function, class or comprehension in which each node's names are looked up.
+fn find_scopes(tree: Tree) -> SideTable<Id, Id> {
+  var scopes = SideTable<Id, Id>.new()
+  for id: Id, node in tree.nodes {
+    parent = node.parent
+    scopes.push(match parent.kind {
+      :module_file => parent
+      :function | :lambda | :class if node.role == :body or node.kind == :parameter => parent
+      :parameter => scopes[parent.parent]
+      :clause if node.role == :iterable and parent.role == :body => scopes[parent.parent]
+      :walrus if node.role == :target => outside_comprehensions(tree, scopes, scopes[parent])
+      else => if is_comprehension(parent.kind) { parent } else { scopes[parent] }
+    })
+  }
+
+  scopes
+}
+
+fn outside_comprehensions(tree: Tree, scopes: SideTable<Id, Id>, inner: Id) -> Id {
+  var scope = inner
+  while is_comprehension(scope.kind) { scope = scopes[scope] }
+  scope
+}
+
+fn Names.root_of(self, node: Id) -> Id { @tree.files[node.file].root }
+
+fn Names.declare_variables(edit self) {
+  for id: Id, node in @tree.nodes {
+    if node.access == :declare { @declarations[(@scopes[id], node.text)] = node.parent }
+    if node.kind == :imported and node.text == "*" { @files_with_star_import.add(node.file) }
+  }
+
+  for id: Id, node in @tree.nodes {
+    if node.kind is not :name | :parameter or node.access is :load | :declare { continue }
+
+    var scope = @scopes[id]
+    if @declarations.get((scope, node.text)) is some(declaration) {
+      if declaration.kind == :nonlocal_statement { continue }
+      scope = @root_of(id)
+    }
+
+    if not @by_name.has((scope, node.text)) {
+      @by_name[(scope, node.text)] = VariableId(@variables.size)
+      @variables.push(Variable { name: node.text, scope })
+    }
+  }
+}
+
+fn Names.look_up(self, innermost: Id, name: Str) -> VariableId? {
+  var key: (Id, Text) = (innermost, name)
+  while key.0.kind != :module_file {
+    // A class's names are hidden from the functions and comprehensions inside it.
+    if key.0 == innermost or key.0.kind != :class {
+      if @by_name.get(key) is some(found) { return found }
+      if @declarations.get(key) is some(statement) and statement.kind == :global_statement { break }
+    }
+
+    key.0 = @scopes[key.0]
+  }
+
+  key.0 = @root_of(innermost)
+  try @by_name.get(key)
+}
+
+fn Names.resolve_names(edit self) {
+  for id: Id, node in @tree.nodes {
+    if node.kind is :name | :parameter and node.access != :declare {
+      @meanings[id] = @look_up(@scopes[id], node.text)
+    }
+  }
+}
+
+fn Names.list_mentions(edit self) {
+  for id: Id, node in @tree.nodes {
+    meaning = @meanings[id] else continue
+    @variables[meaning].mentions.push(id)
+    if node.access != :load { @variables[meaning].bindings.push(id) }
+  }
+}
+
+fn Names.expose(edit self, variable: VariableId?, cause: Id) {
+  if variable is some(id) and @variables[id].exposed_by is none {
+    @variables[id].exposed_by = cause
+  }
+}
+
+// Whether a node can reach any variable of its own file by a name that's only known at run time.
+fn Names.reflects_on_file(self, node: Id) -> Bool {
+  if node.kind == :imported { return node.text == "*" }
+  if node.kind != :name or @meanings[node] is not none { return false }
+
+  has_argument = node.role == :callee and node.parent.children.size > 1
+  node.text is "eval" | "exec" | "globals" | "locals" or (node.text == "vars" and not has_argument)
+}
+
+// Whether a node can reach the variables of any file in that way.
+fn Names.reflects_on_program(self, node: Id) -> Bool {
+  if node.kind is not :name | :attribute | :imported { return false }
+
+  match node.text {
+    "modules" => node.kind == :imported or @tree.source(node) == "sys.modules"
+    "__import__" | "import_module" | "__main__" | "__globals__" | "f_globals" | "f_locals" => true
+    else => false
+  }
+}
+
+fn Names.find_exposed(edit self) {
+  var file_causes = Map<Size, Id>(), program_cause: Id? = none
+  for id: Id, node in @tree.nodes {
+    if @reflects_on_file(id) { file_causes[node.file] = id }
+    if @reflects_on_program(id) { program_cause = id }
+    if node.kind == :name and node.text == "__all__" { @expose_exports(node.statement) }
+
+    // A class's variable is an attribute too, and until it's assigned its name means the global.
+    if @variable(id) is some(variable) and variable.scope.kind == :class {
+      @expose(@meanings[id], id)
+      if node.access == :load { @expose(@look_up(@root_of(id), node.text), id) }
+    }
+  }
+
+  for at in 0..@variables.size {
+    cause = (file_causes.get(@variables[at].scope.file) else program_cause) else continue
+    @expose(VariableId(at), cause)
+  }
+}
+
+fn Names.expose_exports(edit self, statement: Id) {
+  for at in Int(statement)..=Int(statement.last) {
+    node = Id(at)
+    if node.kind == :string {
+      @expose(@look_up(@root_of(node), node.text.trim_chars("'")), node)
+    }
+  }
+}

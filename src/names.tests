@@ -1,0 +1,46 @@
+import ./samples { find, parse }
+
+// Returns the line on which the variable `x` of this line is first bound.
+fn home_of_x(source: Str, line: Int) -> Int? {
+  tree = parse(source)
+  names = Names(tree)
+  variable = try names.variable(find(tree, line, "x"))
+  tree.line(variable.bindings[0])
+}
+
+test home_of_x {
+  "x = 1\ndef f():\n  print(x)", 3                                      => 1
+  "x = 1\ndef f():\n  print(x)\n  x = 2", 3                             => 4
+  "x = 1\ndef f():\n  global x\n  x = 2", 4                             => 1
+  "x = 1\ndef f():\n  x = 2\n  def g():\n    nonlocal x\n    x = 3", 6  => 3
+  "x = 1\ndef f():\n  x = 2\n  def g():\n    global x\n    print(x)", 6 => 1
+  "x = 1\nclass C:\n  x = 2\n  def f(self): return x", 4                => 1
+  "x = 1\ndef f(x=\n  x): pass", 3                                      => 1
+  "x = 1\n[0 for x in\n  x]", 3                                         => 1
+  "x = 1\n[0 for x in y for z in\n  x]", 3                              => 2
+  "def f():\n  [(x := y) for y in z]\n  return x", 3                    => 2
+  "def f(x): pass\nprint(x)", 2                                         => none
+}
+
+fn is_x_exposed(rest: Str) -> Bool {
+  tree = parse("x = []\n{rest}")
+  Names(tree).variable(find(tree, 1, "x"))?.exposed_by is not none
+}
+
+test is_x_exposed {
+  "print(x, vars(options))" => false
+  "__all__ = ['y']"         => false
+  "__all__ = ['x']"         => true
+  "eval(text)"              => true
+  "print(vars())"           => true
+  "from other import *"     => true
+  "sys.modules[__name__].x" => true
+  "class C:\n  x = x"       => true
+}
+
+test "a builtin can be hidden" {
+  tree = parse("len(a)\ndef f(len):\n  len(b)")
+  names = Names(tree)
+  expect names.called_builtin(find(tree, 1, "len(a)")) == "len"
+  expect names.called_builtin(find(tree, 3, "len(b)")) is none
+}
