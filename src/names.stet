@@ -1,4 +1,6 @@
 // Works out which variable each name means, by Python's rules of scope.
+part imports
+
 import ./syntax { Id, Tree, is_comprehension }
 
 pub type VariableId = index of Names.variables
@@ -19,6 +21,7 @@ pub type Names {
   by_name: Map<(Id, Text), VariableId> = Map(),
   declarations: Map<(Id, Text), Id> = Map(),  // the global or nonlocal statement for a name
   files_with_star_import: Set<Size> = Set(),
+  imports: Imports = Imports {},
 }
 
 pub fn Names.new(tree: Tree) -> Names {
@@ -26,8 +29,10 @@ pub fn Names.new(tree: Tree) -> Names {
   var names = Names { tree, scopes: find_scopes(tree), meanings }
   names.declare_variables()
   names.resolve_names()
+  names.follow_imports()
   names.list_mentions()
   names.find_exposed()
+  names.expose_imported()
   names
 }
 
@@ -125,14 +130,18 @@ fn Names.list_mentions(edit self) {
   for id: Id, node in @tree.nodes {
     meaning = @meanings[id] else continue
     @variables[meaning].mentions.push(id)
-    if node.access != :load { @variables[meaning].bindings.push(id) }
+    if node.access != :load and not @is_followed_import(id) {
+      @variables[meaning].bindings.push(id)
+    }
   }
 }
 
 fn Names.expose(edit self, variable: VariableId?, cause: Id) {
-  if variable is some(id) and @variables[id].exposed_by is none {
-    @variables[id].exposed_by = cause
-  }
+  id = @imports.original(variable else return)
+  if @variables[id].exposed_by is not none { return }
+
+  @variables[id].exposed_by = cause
+  if @imports.modules.get(id) is some(file) { @expose_module(file, cause) }
 }
 
 // Whether a node can reach any variable of its own file by a name that's only known at run time.

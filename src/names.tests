@@ -1,4 +1,4 @@
-import ./samples { find, parse }
+import ./samples { find, parse, parse_files }
 
 // Returns the line on which the variable `x` of this line is first bound.
 fn home_of_x(source: Str, line: Int) -> Int? {
@@ -43,4 +43,31 @@ test "a builtin can be hidden" {
   names = Names(tree)
   expect names.called_builtin(find(tree, 1, "len(a)")) == "len"
   expect names.called_builtin(find(tree, 3, "len(b)")) is none
+}
+
+// Says how the variable x of pkg/lib.py fares when a script imports it.
+fn fate_of_x(importer: Str, source: Str) -> Text {
+  tree = parse_files([("pkg/lib.py", "x = []"), ("pkg/again.py", "import lib"), (importer, source)])
+  names = Names(tree)
+  x = names.variable(Id(2)) else panic("that's the first name")
+  if x.exposed_by is none { "{x.mentions.size - 1} more" } else { "exposed" }
+}
+
+test fate_of_x {
+  "pkg/a.py", "from lib import x\nx.pop()"          => "2 more"
+  "pkg/a.py", "from .lib import x as y\ny.pop()"    => "2 more"
+  "pkg/sub/a.py", "from .. import lib\nlib.x.pop()" => "1 more"
+  "a.py", "import pkg.lib as m\nm.x.pop()"          => "1 more"
+  "pkg/a.py", "import again\nagain.lib.x.pop()"     => "1 more"
+  "pkg/a.py", "from json import x\nx.pop()"         => "0 more"
+  "pkg/a.py", "from a import x"                     => "0 more"
+  "pkg/a.py", "from lib import x\nx = 1"            => "exposed"
+  "pkg/a.py", "from lib import *"                   => "exposed"
+  "pkg/a.py", "import lib\nlib.x = 1"               => "exposed"
+  "pkg/a.py", "import lib\ngetattr(lib, name)"      => "exposed"
+  "pkg/a.py", "import again\nrun(again)"            => "exposed"
+  "pkg/a.py", "import lib\neval(text)"              => "exposed"
+  "a.py", "import pkg.lib"                          => "exposed"
+  "a.py", "import pkg"                              => "exposed"
+  "elsewhere/a.py", "from lib import x"             => "exposed"
 }

@@ -1,0 +1,145 @@
+// Follows imports from one of the given scripts to another. Whatever an import might reach, and
+// can't be followed to for certain, is exposed.
+part of names
+
+type Imports {
+  originals: Map<VariableId, VariableId> = Map(),  // what `from m import x` is another name for
+  modules: Map<VariableId, Size> = Map(),          // the file that `import m` names
+  followed: Set<Id> = Set(),
+}
+
+fn Imports.original(self, variable: VariableId) -> VariableId {
+  var id = variable
+  while @originals.get(id) is some(next) { id = next }
+  id
+}
+
+// Whether this is the name that an import binds, and it stands for something in a given script.
+pub fn Names.is_followed_import(self, node: Id) -> Bool { @imports.followed.has(node) }
+
+// Finds a module, such as "a.b" or "..c", in the importer's folder or the nearest one above it.
+fn find_module(files: Map<Text, Size>, importer: Str, module_name: Str) -> Size? {
+  dots = module_name.skip(0, ".")
+  var folders = importer.split('/').list()
+  folders.truncate(Size.of(folders.size - max(dots, 1)) else return none)
+  parts = module_name.split('.').filter(part => part != "")
+  loop {
+    for ending in [".py", "/__init__.py"] {
+      if files.get((folders + parts).join("/") + ending) is some(file) { return file }
+    }
+
+    if dots > 0 or folders.pop() is none { return none }
+  }
+}
+
+fn Names.top_level(self, file: Size, name: Str) -> VariableId? {
+  @look_up(@tree.files[file].root, name)
+}
+
+// Links the name that an import binds to what it imports, or returns false.
+fn Names.follow_import(edit self, files: Map<Text, Size>, imported: Id, bound: VariableId) -> Bool {
+  importer = @tree.files[imported.file].name
+  var module_name = copy imported.text
+  if imported.parent.kind == :from_import {
+    from = imported.parent.text
+    module_name = if from.ends_with(".") { from + imported.text } else { "{from}.{imported.text}" }
+    if find_module(files, importer, from) is some(file)
+        and @top_level(file, imported.text) is some(original) {
+      // In a package, the name could mean a variable or a submodule.
+      if find_module(files, importer, module_name) is not none { return false }
+      if @imports.original(original) == bound { return false }
+
+      @imports.originals[bound] = original
+      return true
+    }
+  } else if module_name.starts_with("{@variables[bound].name}.") {
+    return false  // `import a.b` binds the package a.
+  }
+
+  file = find_module(files, importer, module_name) else return false
+  if @tree.files[file].name.ends_with("__init__.py") { return false }
+
+  @imports.modules[bound] = file
+  true
+}
+
+fn Names.follow_imports(edit self) {
+  var files = Map<Text, Size>(), binding_counts = Map<VariableId, Int>()
+  for at, file in @tree.files { files[file.name] = at }
+  for id: Id, node in @tree.nodes {
+    if node.access != :load and @meanings[id] is some(bound) { binding_counts.increment(bound) }
+  }
+
+  for id: Id, node in @tree.nodes {
+    if node.parent.kind != :imported { continue }
+
+    bound = @meanings[id] else continue
+    if binding_counts.get(bound) == 1 and @follow_import(files, node.parent, bound) {
+      @imports.followed.add(id)
+    }
+  }
+
+  // In `a.b.c`, each attribute depends on the node after it.
+  for at in reverse 0..@tree.nodes.size {
+    id = Id(at)
+    meaning = (@meanings[id] else @module_attribute(id)) else continue
+    @meanings[id] = @imports.original(meaning)
+  }
+}
+
+fn Names.module_attribute(self, node: Id) -> VariableId? {
+  if node.kind != :attribute { return none }
+
+  file = try @imports.modules.get(try @meanings[@tree.child(node, :value)])
+  @top_level(file, node.text)
+}
+
+fn Names.expose_module(edit self, file: Size, cause: Id) {
+  first = @variables.partition_point(variable => variable.scope.file < file)
+  end = @variables.partition_point(variable => variable.scope.file <= file)
+  for at in first..end {
+    if @variables[at].scope.kind == :module_file { @expose(VariableId(at), cause) }
+  }
+}
+
+fn Names.expose_imported(edit self) {
+  // Python's search path isn't known, so any file or folder of the right name might be meant.
+  var files_by_part = Map<Text, List<Size>>()
+  for at, file in @tree.files {
+    for part in file.name.trim_suffix(".py").split('/') {
+      files_by_part.get_or_insert(part, []).push(at)
+    }
+  }
+
+  for id: Id, node in @tree.nodes {
+    if node.kind == :imported and not node.children.any(name => @is_followed_import(name)) {
+      @expose_candidates(files_by_part, id)
+    }
+
+    meaning = @meanings[id] else continue
+    if node.kind == :attribute and node.access != :load { @expose(meaning, id) }
+
+    // A module that's passed around takes all of its variables with it.
+    is_followed = node.parent.kind == :attribute and @meanings[node.parent] is not none
+    if @imports.modules.has(meaning) and node.access == :load and not is_followed {
+      @expose(meaning, id)
+    }
+  }
+}
+
+fn Names.expose_candidates(edit self, files_by_part: Map<Text, List<Size>>, imported: Id) {
+  for part in imported.text.split('.') {
+    for file in files_by_part.get(part) else continue { @expose_module(file, imported) }
+  }
+
+  if imported.parent.kind != :from_import { return }
+
+  (_, some(last_part)) = ".{imported.parent.text}".cut_last('.') else panic("it starts with a dot")
+  for file in files_by_part.get(if last_part == "" { "__init__" } else { last_part }) else return {
+    if imported.text == "*" {
+      @expose_module(file, imported)
+    } else {
+      @expose(@top_level(file, imported.text), imported)
+    }
+  }
+}
