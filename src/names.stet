@@ -14,7 +14,7 @@ pub data Variable {
 }
 
 pub type Names {
-  tree: read Tree,
+  pub readonly tree: read Tree,
   pub readonly variables: List<Variable> = [],
   scopes: SideTable<Id, Id>,
   meanings: SideTable<Id, VariableId?>,
