@@ -1,0 +1,229 @@
+// Follows values through names, arguments and results. Nodes that can hold the same value form a
+// group. Lists that meet in a group share their uses, so they have to be the same container.
+import graph
+import ./calls { Calls }
+import ./names { Names }
+import ./syntax { Id, Tree }
+
+pub type Flow {
+  pub readonly calls: read Calls,
+  groups: List<Id> = [],  // the first member of each node's group
+  members: Map<Id, List<Id>> = Map(),
+  is_passed_on: SideTable<Id, Bool>,  // whether a node's value only goes to others in its group
+  is_assigned: SideTable<Id, Bool>,  // whether a target's value comes from its group
+  impure: Set<Id> = Set(),  // the groups that may hold something other than a list or None
+}
+
+pub fn Flow.new(calls: Calls) -> Flow {
+  unmarked = SideTable<Id, Bool>.filled(calls.names.tree.nodes, false)
+  var flow = Flow { calls, is_passed_on: unmarked, is_assigned: unmarked }
+  flow.form_groups()
+  flow.impure = flow.find_impure()
+  flow
+}
+
+pub fn Flow.tree(self) -> read Tree { @calls.names.tree }
+pub fn Flow.names(self) -> read Names { @calls.names }
+
+pub fn Flow.group(self, node: Id) -> Id { @groups[Int(node)] }
+
+// Returns the nodes in the same group as this one, in order.
+pub fn Flow.members(self, node: Id) -> [Id] {
+  @members.get(@group(node)) else @groups[Int(node)..Int(node) + 1]
+}
+
+// Whether a value enters its group at this node.
+pub fn Flow.is_source(self, node: Id) -> Bool {
+  match node.kind {
+    :name | :attribute if node.access == :store => not @is_assigned[node]
+    :name => node.access == :load and @names().variable_id(node) is none
+    :parameter => node.role == :other or @calls.functions.get(node.parent)?.is_open != false
+    :call => @calls.callee(node).map(function => @calls.function(function).is_lazy) else true
+    :attribute | :function | :conditional | :bool_operation | :walrus => false
+    else => true
+  }
+}
+
+// Whether something is done with this node's value, other than passing it on within its group.
+pub fn Flow.is_consumed(self, node: Id) -> Bool {
+  node.access == :load and node.kind != :function and not @is_passed_on[node]
+}
+
+// Returns what lets unseen code reach the variable or the attribute that a node names.
+pub fn Flow.exposure(self, node: Id) -> Id? {
+  if @names().variable(node) is some(variable) { return variable.exposed_by }
+
+  if node.kind == :attribute { node } else { none }
+}
+
+// Whether a node's value is sure to be a list or None.
+pub fn Flow.is_list(self, node: Id) -> Bool { not @impure.has(@group(node)) }
+
+// Whether an expression makes a new list.
+pub fn Flow.makes_list(self, node: Id) -> Bool {
+  @list_ingredients(node) is some(ingredients) and ingredients.all(each => @is_list(each))
+}
+
+// Whether only the truth of a node's value is used.
+pub fn Flow.is_condition(self, node: Id) -> Bool {
+  var outer = node
+  while outer.parent.kind == :bool_operation { outer = outer.parent }
+  outer.role == :test or (outer.parent.kind == :unary_operation and outer.parent.text == "Not")
+}
+
+// If an expression makes a new list provided that some of its operands are lists, returns those.
+fn Flow.list_ingredients(self, node: Id) -> List<Id>? {
+  if node.access != :load { return none }
+
+  match node.kind {
+    :list | :list_comprehension => []
+    :binary_operation if node.text == "Add" => node.children
+    :binary_operation if node.text == "Mult" => [@tree().child(node, :left)]
+    :subscript if @tree().child(node, :index).kind == :slice => [@tree().child(node, :value)]
+    :call => {
+      if @names().called_builtin(node) is some("list" | "sorted") { return [] }
+
+      callee = @tree().child(node, :callee)
+      if callee.kind != :attribute { return none }
+
+      receiver = @tree().child(callee, :value)
+      match callee.text {
+        "copy" => [receiver]
+        "split" | "rsplit" | "splitlines" | "readlines" if not @is_imported(receiver) => []
+        else => none
+      }
+    }
+    else => none
+  }
+}
+
+// Whether a node is something like `os.path`, whose split doesn't return a list.
+fn Flow.is_imported(self, node: Id) -> Bool {
+  var root = node
+  while root.kind == :attribute { root = @tree().child(root, :value) }
+  variable = @names().variable(root) else return false
+  variable.mentions[0].parent.kind == :imported
+}
+
+fn Flow.find_impure(self) -> Set<Id> {
+  var starts = List<Id>(), made_from = Map<Id, List<Id>>()
+  for id: Id, node in @tree().nodes {
+    if @exposure(id) is not none { starts.push(@group(id)) }
+    if not @is_source(id) or node.kind == :none_constant { continue }
+
+    if @list_ingredients(id) is some(ingredients) {
+      for each in ingredients { made_from.get_or_insert(@group(each), []).push(@group(id)) }
+    } else {
+      starts.push(@group(id))
+    }
+  }
+
+  graph.reachable(starts, group => made_from.get(group) else [])
+}
+
+fn Flow.form_groups(edit self) {
+  var sets = graph.UnionFind(), attributes = Map<Text, Id>()
+  for id: Id, node in @calls.names.tree.nodes {
+    var linked = @destinations(id)
+    if node.kind == :call and @calls.callee(id) is some(function) and not @is_source(id) {
+      linked.push(function)
+    }
+
+    // Objects aren't told apart, so all the attributes with one name share a group.
+    if @names().variable(id) is some(variable) {
+      linked.push(variable.mentions[0])
+    } else if node.kind == :attribute {
+      linked.push(attributes.get_or_insert(node.text, id))
+    }
+
+    for other in linked { _ = sets.union(Int(id), Int(other)) }
+  }
+
+  @groups = sets.labels(@is_passed_on.items.size).map(label => Id(label))
+  for at, group in @groups {
+    if Id(at) != group { @members.get_or_insert(group, [group]).push(Id(at)) }
+  }
+}
+
+// Returns the nodes that a node's value is handed to, and marks both ends.
+fn Flow.destinations(edit self, node: Id) -> List<Id> {
+  parent = node.parent
+  if node.access == :store {
+    // These keep the value that the name has, if any.
+    if parent.kind is :annotated_assign | :augmented_assign or @names().is_followed_import(node) {
+      @is_assigned[node] = true
+    }
+
+    return []
+  }
+
+  if @assigned_to(node) is some(targets) {
+    named = targets.filter(target => target.kind is :name | :attribute)
+    for target in named { @is_assigned[target] = true }
+    @is_passed_on[node] = named.size == targets.size
+    return if parent.kind == :walrus { named + [parent] } else { named }
+  }
+
+  destination = @handed_to(node) else return []
+  @is_passed_on[node] = @calls.functions.get(destination)?.is_open != true
+  [destination]
+}
+
+// Returns the parameter, the function's result or the enclosing expression that takes a value.
+fn Flow.handed_to(self, node: Id) -> Id? {
+  parent = node.parent
+  match parent.kind {
+    :conditional if node.role != :test => parent
+    :bool_operation if not @is_condition(parent) => parent
+    :parameter if node.role == :default_value => parent
+    :call | :keyword if node.kind != :starred => @calls.parameter_for(node)
+    :return_statement => @returning_function(parent)
+    else => none
+  }
+}
+
+fn Flow.returning_function(self, statement: Id) -> Id? {
+  frame = @calls.frame(statement)
+  if (try @calls.functions.get(frame)).is_lazy { none } else { frame }
+}
+
+// Returns the targets that a value is assigned to, as in `a = b = value` or `a, b = x, value`.
+fn Flow.assigned_to(self, node: Id) -> List<Id>? {
+  parent = node.parent
+  if node.role == :value and parent.kind is :assign | :annotated_assign | :walrus {
+    return @tree().children_as(parent, :target)
+  }
+
+  if parent.kind != :tuple or parent.access != :load { return none }
+
+  position = parent.children.partition_point(child => child < node)
+  (try @patterns_for(parent)).map(pattern => pattern.children[position])
+}
+
+// Returns the patterns that take a tuple apart, if nothing else can get it.
+fn Flow.patterns_for(self, tuple: Id) -> List<Id>? {
+  if tuple.parent.kind == :assign { return [try @pattern_for(tuple, tuple)] }
+  if tuple.parent.kind != :return_statement { return none }
+
+  function = @calls.function(try @returning_function(tuple.parent))
+  returns_only_such_tuples = function.returns.all(
+    statement => statement.children is [other] and @has_same_shape(other, tuple)
+  )
+  if function.is_open or not returns_only_such_tuples { return none }
+
+  patterns = function.callers.filter_map(call => @pattern_for(call, tuple))
+  if patterns.size == function.callers.size { patterns } else { none }
+}
+
+fn Flow.pattern_for(self, value: Id, tuple: Id) -> Id? {
+  if value.parent.kind != :assign or value.role != :value { return none }
+
+  [pattern, _] = value.parent.children else return none
+  if @has_same_shape(pattern, tuple) and @has_same_shape(tuple, tuple) { pattern } else { none }
+}
+
+fn Flow.has_same_shape(self, node: Id, tuple: Id) -> Bool {
+  node.kind == :tuple
+    and node.children.size == tuple.children.size
+    and not node.children.any(child => child.kind == :starred)
+}
