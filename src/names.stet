@@ -158,7 +158,7 @@ fn Names.reflects_on_program(self, node: Id) -> Bool {
   if node.kind is not :name | :attribute | :imported { return false }
 
   match node.text {
-    "modules" => node.kind == :imported or @tree.source(node) == "sys.modules"
+    "modules" => node.kind == :imported or node.children.any(owner => owner.text == "sys")
     "__import__" | "import_module" | "__main__" | "__globals__" | "f_globals" | "f_locals" => true
     else => false
   }

@@ -1,0 +1,84 @@
+// Works out whether a list can change while some stretch of code runs.
+part of survey
+
+type Changes {
+  sites: List<Id>,   // the changes, and the calls that lead to them, in order
+  is_shared: Bool,   // whether code can reach the list without being handed it
+  is_anytime: Bool,  // whether such code changes it, and can run without a visible call
+}
+
+// The nodes from `first` to `last`, inclusive.
+data Stretch { first: Id, last: Id }
+
+fn Stretch.ids(self) -> List<Id> {
+  List.filled_by(max(Int(@last) - Int(@first) + 1, 0), offset => Id(Int(@first) + offset))
+}
+
+fn Stretch.holds_any(self, sorted: [Id]) -> Bool {
+  sorted.get(sorted.partition_point(id => id < @first)) is some(id) and id <= @last
+}
+
+fn Survey.whole(self, node: Id) -> Stretch { Stretch { first: node, last: node.last } }
+
+fn Survey.find_changes(self, members: [Id], uses: [Use]) -> Changes {
+  calls = @flow.calls
+  var sites = uses.filter(use => use.operation.changes()).map(use => use.node)
+  writers = graph.reachable(sites.map(site => calls.frame(site)), frame => {
+    (calls.functions.get(frame)?.callers else []).map(call => calls.frame(call))
+  })
+
+  for writer in writers {
+    if calls.functions.get(writer) is some(function) { sites.extend(function.callers) }
+  }
+
+  is_shared = members.any(member => @is_shared(member))
+  is_anytime = is_shared and writers.any(writer => calls.runs_unseen(writer))
+  Changes { sites: sites.sorted(), is_shared, is_anytime }
+}
+
+fn Survey.is_shared(self, node: Id) -> Bool {
+  if node.role == :default_value or @flow.exposure(node) is not none { return true }
+
+  variable = @flow.names().variable(node) else return false
+  frame = @flow.calls.frame(node)
+  is_held_by_generator =
+    node.kind == :parameter and @flow.calls.functions.get(frame)?.is_lazy == true
+  is_held_by_generator or frame != @flow.calls.frame(variable.mentions[0])
+}
+
+fn Survey.may_change_in(self, stretch: Stretch, changes: Changes) -> Bool {
+  if stretch.holds_any(changes.sites) { return true }
+  if not changes.is_shared or changes.sites.is_empty() { return false }
+
+  stretch.ids().any(id => id.kind == :suspend or (changes.is_anytime and @may_run_other_code(id)))
+}
+
+fn Survey.may_run_other_code(self, node: Id) -> Bool {
+  match node.kind {
+    :name | :attribute | :subscript | :string | :integer | :none_constant | :other_constant => false
+    :compare | :bool_operation | :unary_operation | :binary_operation => false
+    :if_statement | :continue_statement | :break_statement | :return_statement => false
+    else => true
+  }
+}
+
+// Returns the code that runs while a node's items are being read, or none if that has no end.
+fn Survey.while_read(self, node: Id) -> Stretch? {
+  var outer = node
+  while @is_wrapped_in_iterator(outer) { outer = outer.parent }
+  var reader = try @reader_of(outer)
+  if reader.kind == :for_loop {
+    last_statement = @tree().children_as(reader, :body).last() else panic("a loop has a body")
+    return Stretch { first: reader, last: last_statement.last }
+  }
+
+  while reader.kind == :clause { reader = reader.parent }
+  if reader.kind != :generator { return @whole(reader) }
+
+  if @flow.calls.is_read_at_once(reader) { @whole(reader.parent) } else { none }
+}
+
+fn Survey.may_change_while_read(self, node: Id, changes: Changes) -> Bool {
+  stretch = @while_read(node) else return not changes.sites.is_empty()
+  @may_change_in(stretch, changes)
+}

@@ -1,0 +1,141 @@
+// Says which operation each use of a list is. Whatever isn't recognized is an escape.
+part of survey
+
+fn Survey.classify_source(self, node: Id) -> Operation {
+  if not @flow.makes_list(node) or node.is_in_string { return :foreign }
+
+  if node.kind == :list and node.children.is_empty() { :create_distinct } else { :create }
+}
+
+fn Survey.annotation_of(self, node: Id) -> Id? {
+  if node.kind is :parameter | :function { return @tree().find_child(node, :annotation) }
+
+  if node.role == :target { @tree().find_child(node.parent, :annotation) } else { none }
+}
+
+fn Survey.classify(self, node: Id) -> Operation? {
+  if node.role == :target and node.parent.kind == :augmented_assign {
+    is_tuple = @tree().child(node.parent, :value).kind is :tuple | :suspend
+    return if node.parent.text == "Add" and not is_tuple { :extend } else { :rewrite }
+  }
+
+  if @flow.is_consumed(node) { return @classify_consumer(node) }
+
+  if node.access == :load and node.kind is :name | :attribute { :pass_on } else { none }
+}
+
+fn Survey.classify_consumer(self, node: Id) -> Operation {
+  if @flow.is_condition(node) { return :glance }
+  if @is_iterated(node) { return :iterate }
+
+  parent = node.parent
+  match parent.kind {
+    :expression_statement => :glance
+    :formatted_value => :as_list
+    :binary_operation if parent.text is "Add" | "Mult" => :as_list
+    :binary_operation if parent.text == "Mod" and parent.children[0].kind == :string => :as_list
+    :compare => match parent.text {
+      "In" | "NotIn" if node.role == :right => :contains
+      "Is" | "IsNot" => :glance
+      "Eq" | "NotEq" | "Lt" | "LtE" | "Gt" | "GtE" => :as_list
+      else => :escape
+    }
+    :attribute if parent.role == :callee => @classify_method(parent)
+    :subscript if node.role == :value => @classify_subscript(parent)
+    :call if node.role == :argument => match @flow.names().called_builtin(parent) else "" {
+      "bool" => :glance
+      "len" => if @is_compared_with_zero(parent) { :glance } else { :size }
+      "ascii" | "dict" | "format" | "isinstance" | "print" | "repr" | "str" => :as_list
+      else => :escape
+    }
+    else => :escape
+  }
+}
+
+fn Survey.is_compared_with_zero(self, size: Id) -> Bool {
+  @flow.is_condition(size)
+    or (size.parent.kind == :compare and size.parent.children is [_, other] and other.text == "0")
+}
+
+fn Survey.classify_method(self, method: Id) -> Operation {
+  call = method.parent
+  arguments = call.children[1..]
+  is_at_front = arguments is [first, ..] and first.kind == :integer and first.text == "0"
+  if method.text == "sort" { return :reorder }
+  if arguments.any(argument => argument.kind is :starred | :keyword) { return :escape }
+
+  operation: Operation = match (method.text[..], arguments.size) {
+    ("append", 1) => :append
+    ("extend", 1) => :extend
+    ("clear", 0) => :clear
+    ("count", 1) => :count
+    ("index", 1) => :index_of
+    ("index", 2 | 3) => :item_at
+    ("remove", 1) => :remove
+    ("pop", 0) => :pop_last
+    ("pop", 1) => if is_at_front { :pop_first } else { :rewrite }
+    ("insert", 2) => if is_at_front { :push_first } else { :rewrite }
+    ("reverse", 0) => :reorder
+    ("copy", 0) => :as_list
+    else => :escape
+  }
+
+  // Python also accepts other spellings of a name, such as in full-width letters.
+  can_be_edited = not method.is_in_string and @tree().source(method).ends_with(method.text)
+  if operation.changes() and not operation.is_unseen() and not can_be_edited { return :rewrite }
+
+  operation
+}
+
+fn Survey.classify_subscript(self, subscript: Id) -> Operation {
+  index = @tree().child(subscript, :index)
+  is_first = index.kind == :integer and index.text == "0"
+  is_last = index.kind == :unary_operation and @tree().source(index) == "-1"
+  match subscript.access {
+    :load if index.kind == :slice => :as_list
+    :load => if is_first or is_last { :peek } else { :item_at }
+    :delete if is_first => :delete_first
+    else => :rewrite
+  }
+}
+
+// Whether the only thing done with a node's value is to loop over it.
+fn Survey.is_iterated(self, node: Id) -> Bool {
+  @is_wrapped_in_iterator(node) or @reader_of(node) is not none
+}
+
+fn Survey.is_wrapped_in_iterator(self, node: Id) -> Bool {
+  if node.role != :argument { return false }
+
+  is_first = node.parent.children[1] == node
+  match @flow.names().called_builtin(node.parent) else "" {
+    "zip" => true
+    "enumerate" | "iter" | "reversed" => is_first
+    "filter" | "map" => not is_first
+    else => false
+  }
+}
+
+// Returns the loop, call or statement that reads a node's items and then lets go of it.
+fn Survey.reader_of(self, node: Id) -> Id? {
+  parent = node.parent
+  is_read = match parent.kind {
+    :for_loop | :clause => node.role == :iterable and not parent.is_async
+    :assign =>
+      parent.children is [pattern, _] and pattern.kind is :tuple | :list and pattern != node
+    :augmented_assign => parent.text == "Add" and @flow.is_list(parent.children[0])
+    :call if node.role == :argument and @copies_items_of_argument(parent) => true
+    else => @flow.calls.is_read_at_once(node)
+  }
+
+  if is_read { parent } else { none }
+}
+
+fn Survey.copies_items_of_argument(self, call: Id) -> Bool {
+  [callee, _] = call.children else return false
+  if callee.kind != :attribute { return false }
+
+  receiver = @tree().child(callee, :value)
+  (callee.text == "extend" and @flow.is_list(receiver))
+    or (@tree().source(callee) == "dict.fromkeys" and @flow.names().is_builtin_at(call, "dict"))
+}

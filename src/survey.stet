@@ -1,0 +1,118 @@
+// Gathers everything that's done to each list.
+part classify, changes
+
+import graph
+import ./flow { Flow }
+import ./operations { Operation }
+import ./syntax { Id, Tree }
+
+pub data Use {
+  node: Id,  // the expression whose value is the list, or else the annotation or the exposure
+  operation: Operation,
+  depth: Int,             // the loops around it
+  is_slow: Bool = false,  // whether it's a scan that can run many times on the same list
+}
+
+pub data Surveyed {
+  name: Text,
+  home: Id,  // where it's first created
+  uses: List<Use>,
+}
+
+type Survey { flow: read Flow }
+
+fn Survey.tree(self) -> read Tree { @flow.tree() }
+
+// Returns the lists that have a name, in the order that they appear.
+pub fn find_lists(flow: Flow) -> List<Surveyed> {
+  survey = Survey { flow }
+  var lists = List<Surveyed>()
+  for id: Id, _ in flow.tree().nodes {
+    if flow.group(id) == id and survey.examine(flow.members(id)) is some(list) { lists.push(list) }
+  }
+
+  lists
+}
+
+fn Survey.examine(self, members: [Id]) -> Surveyed? {
+  if members.size == 1 { return none }
+
+  var uses = @gather(members)
+  creation = uses.first_where(use => use.operation.is_creation())?.node
+  is_list = creation is not none or uses.any(use => use.operation is :append | :pop_first)
+  if not is_list { return none }
+
+  changes = @find_changes(members, uses)
+  sources = uses.filter(use => use.operation.is_source())
+  for edit use in uses {
+    use.operation = @refine(use, changes)
+    use.is_slow = use.operation.is_scan and @is_repeated(use, sources)
+  }
+
+  // A value from elsewhere is only worth a mention if it's being scanned.
+  if creation is none and not uses.any(use => use.is_slow) { return none }
+
+  home = creation else sources.first()?.node else members[0]
+  named = members.filter(id => id.kind is :name | :attribute | :parameter)
+  name = try (named.first_where(id => id.statement == home.statement) else named.first())
+  Surveyed { name: name.text, home, uses }
+}
+
+fn Survey.use(self, node: Id, operation: Operation) -> Use {
+  Use { node, operation, depth: @flow.calls.depth(node) }
+}
+
+fn Survey.gather(self, members: [Id]) -> List<Use> {
+  var uses = List<Use>()
+  for node in members {
+    if @flow.is_source(node) and node.kind != :none_constant {
+      uses.push(@use(node, @classify_source(node)))
+    }
+
+    if @annotation_of(node) is some(annotation) { uses.push(@use(annotation, :annotate)) }
+    if @classify(node) is some(operation) { uses.push(@use(node, operation)) }
+  }
+
+  if members.filter_map(node => @flow.exposure(node)).first() is some(cause) {
+    uses.push(@use(cause, :exposed))
+  }
+
+  uses
+}
+
+// Sharpens an operation by what's known once all of the list's changes have been found.
+fn Survey.refine(self, use: Use, changes: Changes) -> Operation {
+  if use.operation == :iterate and @may_change_while_read(use.node, changes) {
+    return :iterate_live
+  }
+
+  use.operation
+}
+
+// A scan that runs once for each list costs no more than making the list did.
+fn Survey.is_repeated(self, scan: Use, sources: [Use]) -> Bool {
+  bindings = @flow.names().variable(scan.node)?.bindings else []
+  if @flow.calls.loop_around(scan.node) is some(around) {
+    if bindings.any(binding => @is_made_anew(binding, around)) { return false }
+    if not bindings.is_empty() and not bindings.any(id => @tree().holds(around, id)) { return true }
+  }
+
+  // Unseen code may call a method or a callback any number of times.
+  frame = @flow.calls.frame(scan.node)
+  outlives_frame =
+    scan.node.kind == :attribute or bindings.any(binding => @flow.calls.frame(binding) != frame)
+  (outlives_frame and @flow.calls.runs_unseen(frame))
+    or sources.any(source => source.depth < scan.depth)
+}
+
+// Whether a loop makes the list afresh each time around, or remakes it from its old items.
+fn Survey.is_made_anew(self, binding: Id, around: Id) -> Bool {
+  statement = binding.parent
+  if statement.kind != :assign or @flow.calls.loop_around(binding) != around { return false }
+
+  value = @tree().child(statement, :value)
+  if not @flow.makes_list(value) { return false }
+
+  statement.parent == around
+    or @flow.members(binding).any(member => member != value and @tree().holds(value, member))
+}

@@ -1,0 +1,93 @@
+import ./calls { Calls }
+import ./names { Names }
+import ./samples { parse }
+
+fn survey_of(source: Str) -> Surveyed {
+  tree = parse(source)
+  names = Names(tree)
+  calls = Calls(names)
+  lists = find_lists(Flow(calls))
+  lists.first_where(list => list.name == "xs") else panic("the sample has a list named xs")
+}
+
+// Returns what's done to `xs` once it has been created. A slow scan is marked with "!".
+fn operations(source: Str) -> Text {
+  uses = survey_of("xs = []\n{source}").uses[1..]
+  uses.map(use => "{use.operation.name}{if use.is_slow { "!" } else { "" }}").join(" ")
+}
+
+test "each operation is recognized" {
+  for (source, expected) in [
+    ("a in xs; a not in xs; xs.count(a); xs.index(a)", "contains contains count index_of"),
+    ("not xs; xs is None; len(xs) > 0; len(xs) > 1", "glance glance glance size"),
+    ("xs.append(a); xs.extend(a); xs += a; xs.clear()", "append extend extend clear"),
+    ("xs.pop(); xs.pop(0); xs.pop(1); xs.remove(a)", "pop_last pop_first rewrite remove"),
+    ("xs.insert(0, a); xs.insert(1, a); del xs[0]", "push_first rewrite delete_first"),
+    ("xs[0]; xs[-1]; xs[i]; xs[1:]; xs[0] = a", "peek peek item_at as_list rewrite"),
+    ("xs.sort(key=a); xs.reverse(); xs *= 2", "reorder reorder rewrite"),
+    ("print(xs); f'\{xs}'; xs == a; xs + a", "as_list as_list as_list as_list"),
+    ("sorted(xs); ','.join(xs); f(*xs); a, b = xs", "iterate iterate iterate iterate"),
+    ("ys: list = xs; ys.append(a)", "annotate pass_on append"),
+    ("xs = load()", "foreign"),
+  ] {
+    expect operations(source) == expected
+  }
+}
+
+test "whatever isn't understood is an escape" {
+  source = each(
+    "save(xs)",
+    "a.b(xs)",
+    "a.extend(xs)",
+    "a[0] = xs",
+    "a = [xs]",
+    "a = xs.append",
+    "xs.append(*a)",
+    "max(xs, a)",
+    "sum(a, xs)",
+    "type(xs)",
+    "xs in a",
+    "a < b in xs",
+    "a = lambda: xs",
+    "a = load()\na += xs",
+    "def f(): return xs",
+    "def f(): yield xs",
+    "def f(*a): pass\nf(xs)",
+    "def len(a, /): pass\nlen(a=xs)",
+    "@cache\ndef f(a): pass\nf(xs)",
+    "match xs:\n  case []: pass",
+  )
+  expect operations(source) == "escape"
+}
+
+test "a loop over a list that may change is told apart" {
+  for (source, is_live) in [
+    ("for a in xs: print(a)\nelse: xs.append(1)", false),
+    ("def add(): xs.append(1)\nadd()\nfor a in enumerate(xs): print(a)", false),
+    ("xs.append(sum(a for a in xs))", false),
+    ("for a in zip(b, xs): xs.pop()", true),
+    ("def add(ys): ys.append(1)\ndef f(zs): add(zs)\nfor a in xs: f(xs)", true),
+    ("def add(): xs.append(1)\nregister(add)\nfor a in xs: fire()", true),
+    ("def each(ys):\n  for a in ys: yield a\nfor b in each(xs): xs.pop()", true),
+    ("later = (a for a in xs)\nxs.append(1)", true),
+    ("later = iter(xs)\nxs.append(1)", true),
+    ("xs.extend(xs)", true),
+  ] {
+    expect operations(source).contains("iterate_live") == is_live
+  }
+}
+
+test "a scan is slow if it can repeat on the same list" {
+  for (source, is_slow) in [
+    ("a in xs", false),
+    ("for a in b: a in xs", true),
+    ("for a in b:\n  xs = a.split()\n  a in xs", false),
+    ("for a in b:\n  if a not in xs: xs = xs + [a]", false),
+    ("for a in b:\n  if a in xs: xs = []", true),
+    ("def has(ys, a): return a in ys\nhas(xs, 1)", false),
+    ("def has(ys, a): return a in ys\nfor a in b: has(xs, a)", true),
+    ("class C:\n  def has(self, a): return a in xs", true),
+  ] {
+    expect operations(source).contains("contains!") == is_slow
+  }
+}
