@@ -24,9 +24,8 @@ fn find_module(files: Map<Text, Size>, importer: Str, module_name: Str) -> Size?
   folders.truncate(Size.of(folders.size - max(dots, 1)) else return none)
   parts = module_name.split('.').filter(part => part != "")
   loop {
-    for ending in [".py", "/__init__.py"] {
-      if files.get((folders + parts).join("/") + ending) is some(file) { return file }
-    }
+    stem = (copy folders + copy parts).join("/")
+    if (files.get("{stem}.py") else files.get("{stem}/__init__.py")) is some(file) { return file }
 
     if dots > 0 or folders.pop() is none { return none }
   }

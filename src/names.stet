@@ -57,7 +57,7 @@ pub fn Names.called_builtin(self, call: Id) -> Str? {
 // Returns the module, function, class or comprehension in which each node's names are looked up.
 fn find_scopes(tree: Tree) -> SideTable<Id, Id> {
   var scopes = SideTable<Id, Id>.new()
-  for id: Id, node in tree.nodes {
+  for node in tree.nodes {
     parent = node.parent
     scopes.push(match parent.kind {
       :module_file => parent

@@ -1,0 +1,90 @@
+// Decides what each list should be, from the operations that are done to it.
+import ./operations { Operation }
+
+pub data Facts {
+  operations: List<Operation>,
+  slow_scans: List<Operation>,  // those of them that can run many times on the same list
+}
+
+pub table Container | title: Str                          | replaces_list: Bool {
+  set               | "replace it with a set"             | true
+  queue             | "replace it with a queue (a deque)" | true
+  list              | "keep it as it is"                  | false
+}
+
+// Whether a container gives the same results as a list for an operation, once that's been edited.
+// A set does so for `size` only if there are no duplicates.
+pub fn Container.supports(self, operation: Operation) -> Bool {
+  if self == :list { return true }
+  if operation is :foreign | :escape | :exposed { return false }
+
+  match self {
+    :set => operation.sees == :members or operation == :size
+    :queue => operation is not :iterate_live | :reorder | :item_at | :as_list | :rewrite
+    :list => true
+  }
+}
+
+pub fn Container.speeds_up(self, scan: Operation) -> Bool {
+  match self {
+    :set => scan == :contains
+    :queue => scan is :pop_first | :delete_first | :push_first
+    :list => false
+  }
+}
+
+pub fn Facts.may_have_duplicates(self) -> Bool {
+  @operations.any(operation => operation.effect == :duplicate)
+}
+
+pub fn Facts.shows_duplicates(self) -> Bool {
+  @may_have_duplicates() and @operations.any(operation => operation.sees != :members)
+}
+
+pub fn Facts.allows(self, container: Container) -> Bool {
+  @operations.all(operation => container.supports(operation)) and match container {
+    :set => not @shows_duplicates()
+    :queue | :list => true
+  }
+}
+
+fn Facts.suits(self, container: Container) -> Bool {
+  @allows(container) and @slow_scans.any(scan => container.speeds_up(scan))
+}
+
+// These say what an operation reveals in their own words, so that a slip in the table is caught.
+spec fn is_blind_to_order(operation: Operation) -> Bool {
+  is_blind_to_duplicates(operation) or operation is :size | :count | :remove
+}
+
+spec fn is_blind_to_duplicates(operation: Operation) -> Bool {
+  adds_no_duplicate(operation) and operation is not :size
+    or operation is :create | :append | :extend
+}
+
+spec fn adds_no_duplicate(operation: Operation) -> Bool {
+  operation is :create_distinct | :annotate | :pass_on | :glance | :contains | :clear | :size
+}
+
+pub fn choose(facts: Facts) -> Container {
+  // A list whose order or duplicates can be observed is never replaced by a set.
+  claim if result == :set {
+    facts.operations.all(operation => is_blind_to_order(operation))
+  }
+
+  claim if result == :set {
+    facts.operations.all(operation => is_blind_to_duplicates(operation))
+      or facts.operations.all(operation => adds_no_duplicate(operation))
+  }
+
+  // A list that unseen code can reach keeps its type.
+  claim if facts.operations.has(:escape) or facts.operations.has(:exposed) { result == :list }
+
+  // A list that's only filled and scanned does become a set.
+  claim if facts.slow_scans.has(:contains)
+      and facts.operations.all(operation => is_blind_to_duplicates(operation)) {
+    result == :set
+  }
+
+  if facts.suits(:set) { :set } else if facts.suits(:queue) { :queue } else { :list }
+}
