@@ -1,12 +1,23 @@
 // Puts the analysis together, and ranks the lists.
 import ./calls { Calls }
 import ./choice { Container, Facts, choose }
+import ./edits { Edit }
 import ./flow { Flow }
 import ./names { Names }
+import ./rewrite { Rewriter, Step }
 import ./survey { Surveyed, find_lists }
 import ./syntax { Tree }
 
-pub data Advice { list: Surveyed, facts: Facts, container: Container }
+pub data Advice { list: Surveyed, facts: Facts, container: Container, steps: List<Step> }
+
+pub data Plan {
+  advice: List<Advice>,
+  definitions: List<Edit>,  // the imports and helpers that the edits need
+}
+
+pub fn Plan.edits(self) -> List<Edit> {
+  @definitions + @advice.flat_map(each => each.steps.flat_map(step => step.edits))
+}
 
 // Returns the loops around the most deeply nested slow scan, or none if there's no slow scan.
 pub fn Advice.depth(self) -> Int? {
@@ -35,16 +46,36 @@ fn rank(take advice: List<Advice>) -> List<Advice> {
   advice
 }
 
-pub fn advise(tree: Tree) -> List<Advice> {
+fn find_hidden_builtins(names: Names, list: Surveyed) -> List<Text> {
+  needed =
+    Set.of(Container.all.flat_map(container => container.builtins.words().map(name => copy name)))
+  needed.keys().filter(name => list.uses.any(use => not names.is_builtin_at(use.node, name)))
+}
+
+fn facts_about(names: Names, list: Surveyed) -> Facts {
+  Facts {
+    operations: list.uses.map(use => use.operation),
+    slow_scans: list.uses.filter(use => use.is_slow).map(use => use.operation),
+    hidden_builtins: find_hidden_builtins(names, list),
+  }
+}
+
+pub fn advise(tree: Tree) -> Plan {
   names = Names(tree)
   calls = Calls(names)
   flow = Flow(calls)
-  rank(find_lists(flow).map(list => {
-    facts = Facts {
-      operations: list.uses.map(use => use.operation),
-      slow_scans: list.uses.filter(use => use.is_slow).map(use => use.operation),
-    }
+  var rewriter = Rewriter(flow)
+  advice = find_lists(flow).map(list => {
+    facts = facts_about(names, list)
+    container = choose(facts)
+    Advice { list, facts, container, steps: rewriter.rewrite(list, container) }
+  })
 
-    Advice { list, facts, container: choose(facts) }
-  }))
+  Plan { advice: rank(advice), definitions: rewriter.definition_edits() }
+}
+
+// Returns a file's source with all of these edits to it made.
+pub fn edited_source(tree: Tree, file: Size, all_edits: [Edit]) -> Text {
+  source = tree.files[file].source
+  edits.apply(source, all_edits.filter(each => each.file == file), 0, source.size)
 }

@@ -3,13 +3,15 @@ import ./operations { Operation }
 
 pub data Facts {
   operations: List<Operation>,
-  slow_scans: List<Operation>,  // those of them that can run many times on the same list
+  slow_scans: List<Operation>,       // those of them that can run many times on the same list
+  hidden_builtins: List<Text> = [],  // those that may mean something else where the list is used
 }
 
-pub table Container | title: Str                          | replaces_list: Bool {
-  set               | "replace it with a set"             | true
-  queue             | "replace it with a queue (a deque)" | true
-  list              | "keep it as it is"                  | false
+// `builtins` are those that its edits call.
+pub table Container | builtins: Str | title: Str {
+  set               | "set"         | "replace it with a set"
+  queue             | ""            | "replace it with a queue (a deque)"
+  list              | ""            | "keep it as it is"
 }
 
 // Whether a container gives the same results as a list for an operation, once that's been edited.
@@ -42,6 +44,8 @@ pub fn Facts.shows_duplicates(self) -> Bool {
 }
 
 pub fn Facts.allows(self, container: Container) -> Bool {
+  if @hidden_builtins.any(name => container.builtins.words().has(name)) { return false }
+
   @operations.all(operation => container.supports(operation)) and match container {
     :set => not @shows_duplicates()
     :queue | :list => true
@@ -82,6 +86,7 @@ pub fn choose(facts: Facts) -> Container {
 
   // A list that's only filled and scanned does become a set.
   claim if facts.slow_scans.has(:contains)
+      and facts.hidden_builtins.is_empty()
       and facts.operations.all(operation => is_blind_to_duplicates(operation)) {
     result == :set
   }

@@ -1,0 +1,116 @@
+import ./samples { parse, parse_files }
+
+// Returns a script with all of the advice taken.
+fn rewritten(source: Str) -> Text {
+  tree = parse(source)
+  edited_source(tree, 0, advise(tree).edits())
+}
+
+// Returns what `xs` should be.
+fn container_for(source: Str) -> Container {
+  advice = advise(parse(source)).advice
+  advice.first_where(each => each.list.name == "xs")?.container else panic("the sample has an xs")
+}
+
+test "a list that's only filled and scanned becomes a set, in its helpers too" {
+  expect rewritten("""
+    def load(path) -> List[str]:
+        return [line.strip() for line in open(path)]
+    def remember(ids: Optional[list[str]], doi):
+        ids.append(doi)
+    known = load(path) if path else ["a", *more]
+    also = known
+    also += (extra)  # a comment
+    known.extend(doi for doi in others)
+    for doi in dois:
+        if doi not in also: remember(known, doi)
+    known = list(start) or text.split() or []
+    """)
+    == """
+      def load(path) -> set[str]:
+          return \{line.strip() for line in open(path)}
+      def remember(ids: Optional[set[str]], doi):
+          ids.add(doi)
+      known = load(path) if path else \{"a", *more}
+      also = known
+      also.update((extra))  # a comment
+      known.update(doi for doi in others)
+      for doi in dois:
+          if doi not in also: remember(known, doi)
+      known = set(start) or set(text.split()) or set()
+      """
+}
+
+test "a list whose order or duplicates show doesn't become a set" {
+  use = each(
+    "print(xs)",
+    "for x in xs: print(x)",
+    "len(xs)",
+    "xs.count(a)",
+    "xs.remove(a)",
+    "xs.pop()",
+    "xs[0]",
+    "sorted(xs)",
+    "xs == []",
+    "sum(xs)",
+    "a, b = xs",
+    "ys = xs\nys.index(a)",
+    "def first(ys): return next(iter(ys))\nfirst(xs)",
+  )
+  expect container_for("xs = []\nfor a in b:\n  a in xs\n  xs.append(a)\n{use}") != :set
+}
+
+test "a list that's used at its front becomes a deque" {
+  expect rewritten("""
+    'Walks the citations.'
+    import sys  # for argv
+    todo = [start]
+    while todo:
+        doi = todo.pop( 0 )
+        todo.insert((0  # first, not last
+                    ), doi)
+    """)
+    == """
+      'Walks the citations.'
+      import sys  # for argv
+      from collections import deque
+      todo = deque([start])
+      while todo:
+          doi = todo.popleft()
+          todo.appendleft(doi)
+      """
+}
+
+test "the edits don't clash with a script's own names" {
+  drain = "while xs: xs.pop(0)"
+  expect rewritten("from collections import deque\nxs = []\n{drain}")
+    == "from collections import deque\nxs = deque()\nwhile xs: xs.popleft()"
+  expect rewritten("#!python\r\ndeque = 1; xs = []\r\n{drain}").starts_with(
+    "#!python\r\nfrom collections import deque as deque_2\r\ndeque = 1; xs = deque_2()"
+  )
+  expect container_for("def f(set):\n  xs = []\n  for a in set: a in xs") != :set
+}
+
+test "a list is followed into another script" {
+  tree = parse_files([
+    ("clean.py", "import helpers\nxs = []\nfor a in b: helpers.note(xs, a)"),
+    ("helpers.py", "def note(ys, a):\n  if a not in ys: ys.append(a + 1)"),
+  ])
+  all_edits = advise(tree).edits()
+  expect edited_source(tree, 0, all_edits).contains("xs = set()")
+  expect edited_source(tree, 1, all_edits).contains("ys.add(a + 1)")
+}
+
+test "the most deeply nested scans come first" {
+  plan = advise(parse("""
+    unscanned, one, three, two, tied = [], [], [], [], []
+    def check(ids):
+        return [a for a in b if a in ids]
+    for a in b:
+        a in one, a in three
+        for c in d:
+            c in tied, c in two, check(three)
+    """))
+  expect plan.advice.map(each => each.depth()) == [3, 2, 2, 1, none]
+  expect plan.advice.map(each => each.list.name).join(" ") == "three two tied one unscanned"
+}

@@ -1,0 +1,98 @@
+// The names that the edits introduce, and the imports and helpers that they need.
+part of rewrite
+
+type Spellings { taken: Set<Text>, by_purpose: Map<Text, Text> = Map() }
+
+// Returns a name like `wanted` that the file doesn't use. One purpose always gets the same name.
+fn Rewriter.new_name(edit self, file: Size, wanted: Str, purpose: Str) -> Text {
+  if not @spellings.has(file) { @spellings[file] = Spellings { taken: @names_in(file) } }
+  edit spellings = @spellings.get(file) else panic("it was just added")
+  if spellings.by_purpose.get(purpose) is some(name) { return name }
+
+  var name = copy wanted, number = 1
+  while spellings.taken.has(name) {
+    number += 1
+    name = "{wanted}_{number}"
+  }
+
+  spellings.taken.add(name)
+  spellings.by_purpose[purpose] = name
+  name
+}
+
+// Returns the names that a file uses, apart from a `deque` that only ever means the usual one.
+fn Rewriter.names_in(self, file: Size) -> Set<Text> {
+  root = @tree().files[file].root
+  var taken = Set<Text>()
+  for at in Int(root)..=Int(root.last) {
+    node = Id(at)
+    is_usual_deque = node.text == "deque" and (node.access == :load or @imports_deque(node))
+    if node.kind is :name | :parameter and not is_usual_deque { taken.add(node.text) }
+  }
+
+  taken
+}
+
+fn Rewriter.imports_deque(self, name: Id) -> Bool {
+  name.text == "deque"
+    and name.parent.text == "deque"
+    and name.statement.text == "collections"
+    and name.statement.parent.kind == :module_file
+}
+
+fn Rewriter.define(edit self, file: Size, definition: Str) {
+  @definitions.get_or_insert(file, []).push_unique(definition)
+}
+
+fn Rewriter.deque_name(edit self, file: Size) -> Text {
+  name = @new_name(file, "deque", "deque")
+  is_imported = @heading(file)
+    .any(statement => statement.children.any(each => each.children.any(id => @imports_deque(id))))
+  if name != "deque" {
+    @define(file, "from collections import deque as {name}\n")
+  } else if not is_imported {
+    @define(file, "from collections import deque\n")
+  }
+
+  name
+}
+
+// Returns the docstring and the imports that a file begins with.
+fn Rewriter.heading(self, file: Size) -> [Id] {
+  statements = @tree().files[file].root.children
+  end = statements.find_where(statement => match statement.kind {
+    :import_statement | :from_import => false
+    :expression_statement => statement.children[0].kind != :string
+    else => true
+  })
+
+  statements[..end else statements.size]
+}
+
+// Returns where a statement's last line ends, unless another statement follows it there.
+fn Rewriter.end_of_line(self, statement: Id) -> Size? {
+  source = @tree().files[statement.file].source.bytes
+  next = source.skip(statement.end, blanks)
+  if source.get(next) is not none | some('#' | '\r' | '\n') { return none }
+
+  source[next..].find_in(line_breaks).map(offset => next + offset) else source.size
+}
+
+fn Rewriter.newline(self, file: Size) -> Str {
+  if @tree().files[file].source.contains("\r\n") { "\r\n" } else { "\n" }
+}
+
+// Returns an edit for each file that needs definitions, which adds them below its imports.
+pub fn Rewriter.definition_edits(self) -> List<Edit> {
+  @definitions.map((at, definitions) => {
+    file = @tree().files[at]
+    line = match @heading(at).last_where(statement => @end_of_line(statement) is not none) {
+      some(statement) => file.line_at(statement.end) + 1
+      none => @tree().line(file.root.children[0])
+    }
+
+    start = file.line_starts[line - 1]
+    text = definitions.join("").replace("\n", @newline(at))
+    Edit { file: at, start, end: start, text, order: Int(file.root) }
+  })
+}

@@ -1,0 +1,153 @@
+// Works out the edits that each use of a list needs, once its container has been chosen.
+part definitions
+
+import ./choice { Container }
+import ./edits { Edit }
+import ./flow { Flow }
+import ./survey { Surveyed, Use }
+import ./syntax { Id, Tree }
+
+pub data Step { use: Use, edits: List<Edit> }
+
+pub type Rewriter {
+  flow: read Flow,
+  spellings: Map<Size, Spellings> = Map(),
+  definitions: Map<Size, List<Text>> = Map(),  // what each file has to import or define
+  edits: List<Edit> = [],                      // those of the use that's being rewritten
+}
+
+pub fn Rewriter.new(flow: Flow) -> Rewriter { Rewriter { flow } }
+
+fn Rewriter.tree(self) -> read Tree { @flow.tree() }
+
+// Returns a step for each use of the list.
+pub fn Rewriter.rewrite(edit self, list: Surveyed, container: Container) -> List<Step> {
+  list.uses.map(use => {
+    match container {
+      :set => @rewrite_for_set(use)
+      :queue => @rewrite_for_queue(use)
+      :list => {}
+    }
+
+    Step { use, edits: replace(edit @edits, []) }
+  })
+}
+
+fn Rewriter.rewrite_for_set(edit self, use: Use) {
+  node = use.node
+  match use.operation {
+    :create | :create_distinct => if node.kind is :list | :list_comprehension
+        and not @is_empty_list(node) {
+      @replace(node, node.start, node.start + 1, "\{")
+      @replace(node, node.end - 1, node.end, "}")
+    } else {
+      @construct(node, "set")
+    }
+    :annotate => @rewrite_annotation(node, "set")
+    :append => @rename_method(node, "add")
+    :extend if node.role == :target =>
+      @replace_operator(node, "{@tree().source(node)}.update(", ")")
+    :extend => @rename_method(node, "update")
+    else => {}
+  }
+}
+
+fn Rewriter.rewrite_for_queue(edit self, use: Use) {
+  node = use.node
+  match use.operation {
+    :create | :create_distinct => @construct(node, @deque_name(node.file))
+    :annotate => if @list_type_in(node) is not none {
+      @rewrite_annotation(node, @deque_name(node.file))
+    }
+    :pop_first => @replace_method(node, node.parent.parent.end, "popleft()")
+    :push_first => {
+      position = node.parent.parent.children[1]
+      @replace_method(node, @after_token(position, ","), "appendleft(")
+    }
+    else => {}
+  }
+}
+
+fn Rewriter.is_empty_list(self, node: Id) -> Bool {
+  node.kind == :list and node.children.is_empty()
+}
+
+// Has a constructor make the container, where `node` made a list.
+fn Rewriter.construct(edit self, node: Id, constructor: Str) {
+  if @is_empty_list(node) { return @replace_node(node, "{constructor}()") }
+
+  if @flow.names().called_builtin(node) == "list" {
+    @replace_node(node.children[0], constructor)
+  } else {
+    @wrap(node, "{constructor}(", ")")
+  }
+}
+
+// Finds the `list` or `List` in an annotation such as `Optional[list[str]]`.
+fn Rewriter.list_type_in(self, node: Id) -> Id? {
+  match node.kind {
+    :name | :attribute if node.text is "list" | "List" => node
+    :subscript if node.children[0].text == "Optional" => @list_type_in(node.children[1])
+    :subscript => @list_type_in(node.children[0])
+    :binary_operation => @list_type_in(node.children[0]) else @list_type_in(node.children[1])
+    else => none
+  }
+}
+
+fn Rewriter.rewrite_annotation(edit self, annotation: Id, type_name: Str) {
+  @replace_node(@list_type_in(annotation) else return, type_name)
+}
+
+fn Rewriter.replace(edit self, node: Id, start: Size, end: Size, text: Str) {
+  @edits.push(Edit { file: node.file, start, end, text, order: Int(node) })
+}
+
+fn Rewriter.replace_node(edit self, node: Id, text: Str) {
+  @replace(node, node.start, node.end, text)
+}
+
+// Adds text after a node. What's added after the nodes inside it comes first.
+fn Rewriter.insert_after(edit self, node: Id, at: Size, text: Str) {
+  @edits.push(Edit { file: node.file, start: at, end: at, text, order: -Int(node) })
+}
+
+fn Rewriter.wrap(edit self, node: Id, before: Str, after: Str) {
+  @replace(node, node.start, node.start, before)
+  @insert_after(node, node.end, after)
+}
+
+// Replaces the text from the name of the method that's called on `receiver` up to `end`.
+fn Rewriter.replace_method(edit self, receiver: Id, end: Size, text: Str) {
+  method = receiver.parent
+  @replace(method, method.end - method.text.size, end, text)
+}
+
+fn Rewriter.rename_method(edit self, receiver: Id, name: Str) {
+  @replace_method(receiver, receiver.parent.end, name)
+}
+
+// Turns `target += value` into a call, where `opening` takes the place of `target +=`.
+fn Rewriter.replace_operator(edit self, target: Id, opening: Str, closing: Str) {
+  statement = target.parent
+  @replace(statement, statement.start, @after_token(target, "+="), opening)
+  @insert_after(statement, statement.end, closing)
+}
+
+// Returns the end of a token that follows a node, and of the spaces after it. Only parentheses and
+// comments can come between them.
+fn Rewriter.after_token(self, node: Id, token: Str) -> Size {
+  source = @tree().files[node.file].source.bytes
+  var at = node.end
+  while not source[at..].starts_with(token) {
+    at += if source[at] == '#' {
+      source[at..].find_in(line_breaks) else panic("the token is on a later line")
+    } else {
+      1
+    }
+  }
+
+  source.skip(at + token.size, blanks)
+}
+
+const blanks = ascii_set(" \t\u{c}")
+const line_breaks = ascii_set("\r\n")
