@@ -1,15 +1,18 @@
-// adviser PATH...
+// adviser [--diff] PATH...
 //
 // Reads Python scripts, and says which of their lists a faster container could replace.
 import cli
 import io
 import system
+import ./advice { advise }
 import ./python { NotPython }
+import ./report { NotUtf8 }
 import ./syntax { Tree }
 
 // Says which lists in Python scripts could be a faster container, and prints the edits.
 data Options {
   paths: Paths,  // scripts, or folders of them, which together are the whole program
+  diff: Bool,    // print all of the edits as a patch, for `patch -p0`
 }
 
 type Paths = List<cli.File> where it.size > 0, "name at least one script or folder"
@@ -47,6 +50,15 @@ fn add_path(edit tree: Tree, given: cli.File) {
   }
 }
 
+fn output_for(tree: Tree, options: Options) -> List<u8> {
+  plan = advise(tree)
+  if not options.diff { return report.report(tree, plan).into_bytes() }
+
+  report.patch(tree, plan) catch NotUtf8 { name } {
+    fail Failure { exit_code: 1, message: "{name} isn't UTF-8, so take its edits from the report" }
+  }
+}
+
 fn run(options: Options) {
   var tree = Tree()
   for given in options.paths {
@@ -57,7 +69,8 @@ fn run(options: Options) {
     fail Failure { exit_code: 2, message: "there are no .py files there" }
   }
 
-  io.write_stdout("Read {tree.files.size.with_noun("file", "files")}.\n") catch e {
+  output = output_for(tree, options)
+  io.write_stdout(output) catch e {
     fail Failure { exit_code: 3, message: "the output is incomplete: {e}" }
   }
 }

@@ -1,5 +1,21 @@
 // These tests run the real main on a simulated machine.
-import server/scenarios { CommandResult, run_command }
+import server/scenarios { CommandResult, run_command, write_file }
+
+const cleanup = """
+  def crawl(start, retracted):
+      todo = [start]
+      while todo:
+          doi = todo.pop(0)
+          todo.extend(ref for ref in references(doi) if ref not in retracted)
+
+  sent = []
+  rows = []
+  bad = ["\u{1b}[2J"
+         ]
+  for doi in dois:
+      crawl(doi, bad)
+      if doi in sent: upload(sent)
+  """
 
 fn with_tool(scene: fn()) {
   files = [
@@ -7,14 +23,21 @@ fn with_tool(scene: fn()) {
     ("scripts/clean.py", "seen = []\nfor doi in dois:\n    if doi not in seen: seen.append(doi)\n"),
     ("scripts/more/empty.py", ""),
     ("scripts/.venv/broken.py", "("),
+    ("cleanup.py", cleanup),
     ("notes/README", "("),
   ]
-  scenarios.run(main, autostart: false, files: files.map(x => (x.0, x.1.bytes)), scene)
+  scenarios.run(
+    main,
+    autostart: false,
+    files: files.map(((name, source)) => (name, source.bytes)),
+    scene,
+  )
 }
 
 test "a folder's scripts are read once each, apart from hidden ones" with scenarios {
   with_tool(() => {
-    expect run_command("scripts ./scripts/clean.py").stdout.ends_with("Read 2 files.\n")
+    expect run_command("scripts ./scripts/clean.py").stdout
+      .ends_with(" in 2 files can be faster.\n")
   })
 }
 
@@ -27,5 +50,64 @@ test "there's no advice unless every script can be read" with scenarios {
     expect run_command("notes")
       == CommandResult { exit_code: 2, stderr: "adviser: there are no .py files there\n" }
     expect run_command("").exit_code == 2
+  })
+}
+
+test "the report has every use of each list, with the deepest scans first" with scenarios {
+  with_tool(() => {
+    expect run_command("cleanup.py").stdout == """
+      1. bad (cleanup.py:9): replace it with a set
+         Order doesn't matter. Duplicates don't matter. Positions don't matter.
+         This assumes that its items can be hashed.
+         cleanup.py:5: scanned for an item, inside 3 loops (no edit)
+         cleanup.py:9: created
+           - bad = ["\u{fffd}[2J"
+           + bad = \{"\u{fffd}[2J"
+           -        ]
+           +        }
+         cleanup.py:12: passed on (no edit)
+
+      2. todo (cleanup.py:2): replace it with a queue (a deque)
+         Order matters (cleanup.py:4). Duplicates matter (cleanup.py:4). Positions don't matter.
+         cleanup.py:4: popped at the front, inside 2 loops
+           -         doi = todo.pop(0)
+           +         doi = todo.popleft()
+         cleanup.py:2: created
+           -     todo = [start]
+           +     todo = deque([start])
+         cleanup.py:3: tested for being empty or None (no edit)
+         cleanup.py:5: extended (no edit)
+
+      3. sent (cleanup.py:7): keep it as it is
+         Order, duplicates and positions may all matter.
+         It keeps its type, since it's passed or stored where it can't be followed (cleanup.py:13).
+         cleanup.py:13: scanned for an item, inside 1 loop
+         cleanup.py:7: created
+         cleanup.py:13: passed or stored where it can't be followed
+
+      Add to cleanup.py, above line 1:
+           + from collections import deque
+
+      These stay as they are, since no scan was found to repeat on them:
+         rows (cleanup.py:8)
+
+      2 of 4 lists in 1 file can be faster.
+
+      """
+  })
+}
+
+test "--diff prints a patch, unless it wouldn't fit the file's bytes" with scenarios {
+  with_tool(() => {
+    write_file("a.py", "\u{feff}xs = []\nwhile a in xs: pass\n")
+    expect run_command("--diff a.py").stdout
+      == "--- a.py\t\n+++ a.py\t\n@@ -1,2 +1,2 @@\n-\u{feff}xs = []\n+\u{feff}xs = set()\n while a in xs: pass\n"
+
+    write_file("a.py", concat(["# coding: latin-1\nxs = ['", [0xe9], "']\nwhile a in xs: pass\n"]))
+    expect run_command("a.py").stdout.contains("+ xs = \{'é'}")
+    expect run_command("--diff a.py") == CommandResult {
+      exit_code: 1,
+      stderr: "adviser: a.py isn't UTF-8, so take its edits from the report\n",
+    }
   })
 }

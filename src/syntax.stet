@@ -20,7 +20,13 @@ pub data Node {
   end: Size,
 }
 
-pub data File { name: Text, source: Text, root: Id, line_starts: List<Size> }
+pub data File {
+  name: Text,
+  source: Text,
+  utf8_prefix: Text?,  // the byte-order mark or "" before that, or none in another encoding
+  root: Id,
+  line_starts: List<Size>,
+}
 
 pub type Tree { pub readonly nodes: List<Node> = [], pub readonly files: List<File> = [] }
 
@@ -62,7 +68,8 @@ pub fn Tree.add(edit self, name: Str, contents: [u8]) {
   }
 
   line_starts = find_line_starts(parsed.source)
-  @files.push(File { name, source: parsed.source, root: Id(first), line_starts })
+  utf8_prefix = contents.strip_suffix(parsed.source)?.utf8()
+  @files.push(File { name, source: parsed.source, utf8_prefix, root: Id(first), line_starts })
 }
 
 fn is_statement(role: Role, parent: Kind) -> Bool {

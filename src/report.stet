@@ -1,0 +1,157 @@
+// Prints the advice, as a report for people or as a patch.
+import diff
+import printf
+import ./advice { Advice, Plan, edited_source }
+import ./edits { Edit }
+import ./operations { Sight }
+import ./rewrite { Step }
+import ./syntax { File, Tree }
+
+type Report { tree: read Tree, text: Text = "" }
+
+// A script's own text is quoted, so it mustn't be able to control the terminal.
+fn Report.line(edit self, line: Str) {
+  @text.add(line.split('\t').map(part => printf.replace_control_chars(part)).join("\t"))
+  @text.add("\n")
+}
+
+pub fn report(tree: Tree, plan: Plan) -> Text {
+  var out = Report { tree }
+  scanned = plan.advice.count(each => each.depth() is not none)
+  for at, each in plan.advice[..scanned] { out.add_advice(at + 1, each) }
+  for definition in plan.definitions {
+    file = tree.files[definition.file]
+    out.line("Add to {file.name}, above line {file.line_at(definition.start)}:")
+    out.add_code("+", definition.text)
+    out.line("")
+  }
+
+  if scanned < plan.advice.size {
+    out.line("These stay as they are, since no scan was found to repeat on them:")
+    for each in plan.advice[scanned..] { out.line("   {out.title(each)}") }
+    out.line("")
+  }
+
+  improved = plan.advice.count(each => each.container != :list)
+  files = tree.files.size.with_noun("file", "files")
+  out.line("{improved} of {plan.advice.size.with_noun("list", "lists")} in {files} can be faster.")
+  out.text
+}
+
+fn Report.title(self, advice: Advice) -> Text {
+  "{advice.list.name} ({@tree.place(advice.list.home)})"
+}
+
+fn Report.add_advice(edit self, number: Int, advice: Advice) {
+  @line("{number}. {@title(advice)}: {advice.container.title}")
+  @line("   {@observations(advice)}")
+  if advice.container == :list { @line("   {@obstacle(advice)}") }
+  if advice.container == :set { @line("   This assumes that its items can be hashed.") }
+
+  steps = advice.steps.sorted_by(
+    step => (if step.use.is_slow { -step.use.depth } else { 1 }, Int(step.use.node))
+  )
+  for step in steps { @add_step(advice, step) }
+  @line("")
+}
+
+fn Report.observations(self, advice: Advice) -> Text {
+  if advice.facts.operations.any(operation => operation.is_unseen()) {
+    return "Order, duplicates and positions may all matter."
+  }
+
+  order = @observation(advice, :order, "Order matters", "Order doesn't matter")
+  duplicates = if advice.facts.may_have_duplicates() {
+    @observation(advice, :duplicates, "Duplicates matter", "Duplicates don't matter")
+  } else {
+    "It never holds duplicates."
+  }
+
+  positions = @observation(advice, :positions, "Positions matter", "Positions don't matter")
+  "{order} {duplicates} {positions}"
+}
+
+fn Report.observation(self, advice: Advice, sight: Sight, seen: Str, unseen: Str) -> Text {
+  match advice.list.uses.first_where(use => Int(use.operation.sees) >= Int(sight)) {
+    some(use) => "{seen} ({@tree.place(use.node)})."
+    none => "{unseen}."
+  }
+}
+
+// Says why a list with slow scans is kept.
+fn Report.obstacle(self, advice: Advice) -> Text {
+  uses = advice.list.uses
+  unknown = uses.first_where(use => use.operation.is_unseen())
+    else uses.first_where(use => use.operation == :foreign)
+  if unknown is some(use) {
+    return "It keeps its type, since it's {use.operation.label} ({@tree.place(use.node)})."
+  }
+
+  if advice.facts.hidden_builtins.first() is some(name) {
+    return "The edits may need Python's `{name}`, and that name can mean something else here."
+  }
+
+  "Nothing faster supports all that's done to it."
+}
+
+fn Report.add_step(edit self, advice: Advice, step: Step) {
+  use = step.use
+  var line = "   {@tree.place(use.node)}: {use.operation.label}"
+  if use.is_slow and use.depth > 0 { line.add(", inside {use.depth.with_noun("loop", "loops")}") }
+  if advice.container != :list {
+    if use.is_slow and not advice.container.speeds_up(use.operation) {
+      line.add(", and still slow")
+    }
+
+    if step.edits.is_empty() { line.add(" (no edit)") }
+  }
+
+  @line(line)
+  if step.edits.is_empty() { return }
+
+  file = @tree.files[use.node.file]
+  for passage in find_passages(file, step.edits) {
+    @add_code("-", file.source[passage.start..passage.end])
+    @add_code("+", edits.apply(file.source, passage.edits, passage.start, passage.end))
+  }
+}
+
+fn Report.add_code(edit self, mark: Str, code: Str) {
+  for line in code.lines() { @line("     {mark} {line}".trim_end()) }
+}
+
+// Whole lines of a file, and the edits that touch them.
+data Passage { start: Size, end: Size, edits: List<Edit> }
+
+fn find_passages(file: File, all_edits: [Edit]) -> List<Passage> {
+  var passages = List<Passage>()
+  for each in edits.sorted(all_edits) {
+    start = file.line_starts[file.line_at(each.start) - 1]
+    end = file.line_starts.get(file.line_at(each.end)) else file.source.size
+    if edit passages.last() is some(passage) and start < passage.end {
+      passage.end = end
+      passage.edits.push(each)
+    } else {
+      passages.push(Passage { start, end, edits: [each] })
+    }
+  }
+
+  passages
+}
+
+// The edits are to decoded text, so a patch to such a file wouldn't fit its bytes.
+pub data NotUtf8 { name: Text }
+
+// Returns all of the edits as a unified diff, for `patch -p0`.
+pub fn patch(tree: Tree, plan: Plan) -> List<u8> {
+  var out = List<u8>()
+  for at, file_edits in plan.edits().group_by(each => each.file) {
+    file = tree.files[at]
+    mark = file.utf8_prefix else fail NotUtf8 { name: file.name }
+    edited = edited_source(tree, at, file_edits)
+    out.extend("--- {file.name}\t\n+++ {file.name}\t\n")
+    out.extend(diff.unified(mark + file.source, mark + edited, 3))
+  }
+
+  out
+}
