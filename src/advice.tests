@@ -114,3 +114,24 @@ test "the most deeply nested scans come first" {
   expect plan.advice.map(each => each.depth()) == [3, 2, 2, 1, none]
   expect plan.advice.map(each => each.list.name).join(" ") == "three two tied one unscanned"
 }
+
+test "a list of distinct items that's read in order becomes a dict" {
+  expect rewritten("""
+    xs: list[str] = []
+    for row in rows:
+        if row.doi not in xs: xs.append(row.doi)
+        if row.old in xs: xs.remove(row.old)
+    print(len(xs), ", ".join(xs))
+    """)
+    == """
+      xs: dict[str, None] = \{}
+      for row in rows:
+          if row.doi not in xs: xs[row.doi] = None
+          if row.old in xs: del xs[row.old]
+      print(len(xs), ", ".join(xs))
+      """
+}
+
+test "the length of a list that has no duplicates doesn't stop it from being a set" {
+  expect container_for("xs = []\nfor a in b:\n  if a not in xs: xs.append(a)\nlen(xs)") == :set
+}

@@ -10,8 +10,12 @@ type Changes {
 // The nodes from `first` to `last`, inclusive.
 data Stretch { first: Id, last: Id }
 
-fn Stretch.ids(self) -> List<Id> {
-  List.filled_by(max(Int(@last) - Int(@first) + 1, 0), offset => Id(Int(@first) + offset))
+fn Stretch.any(self, is_wanted: fn(Id) -> Bool) -> Bool {
+  for at in Int(@first)..Int(@last) + 1 {
+    if is_wanted(Id(at)) { return true }
+  }
+
+  false
 }
 
 fn Stretch.holds_any(self, sorted: [Id]) -> Bool {
@@ -50,7 +54,7 @@ fn Survey.may_change_in(self, stretch: Stretch, changes: Changes) -> Bool {
   if stretch.holds_any(changes.sites) { return true }
   if not changes.is_shared or changes.sites.is_empty() { return false }
 
-  stretch.ids().any(id => id.kind == :suspend or (changes.is_anytime and @may_run_other_code(id)))
+  stretch.any(id => id.kind == :suspend or (changes.is_anytime and @may_run_other_code(id)))
 }
 
 fn Survey.may_run_other_code(self, node: Id) -> Bool {

@@ -10,26 +10,31 @@ pub data Facts {
 // `builtins` are those that its edits call.
 pub table Container | builtins: Str | title: Str {
   set               | "set"         | "replace it with a set"
+  ordered_table     | "dict"        | "replace it with a keyed table (a dict of its items, in order)"
   queue             | ""            | "replace it with a queue (a deque)"
   list              | ""            | "keep it as it is"
 }
 
 // Whether a container gives the same results as a list for an operation, once that's been edited.
-// A set does so for `size` only if there are no duplicates.
+// `Facts.allows` also asks whether duplicates would be lost.
 pub fn Container.supports(self, operation: Operation) -> Bool {
   if self == :list { return true }
   if operation is :foreign | :escape | :exposed { return false }
 
   match self {
-    :set => operation.sees == :members or operation == :size
+    // Only a list raises a ValueError when the item to remove isn't there.
+    :set => operation.sees == :members or operation is :size | :remove_present
+    :ordered_table => operation.sees == :members or operation is :size | :remove_present | :iterate
     :queue => operation is not :iterate_live | :reorder | :item_at | :as_list | :rewrite
     :list => true
   }
 }
 
+pub fn Container.hashes_items(self) -> Bool { self is :set | :ordered_table }
+
 pub fn Container.speeds_up(self, scan: Operation) -> Bool {
   match self {
-    :set => scan == :contains
+    :set | :ordered_table => scan is :contains | :remove_present
     :queue => scan is :pop_first | :delete_first | :push_first
     :list => false
   }
@@ -48,6 +53,7 @@ pub fn Facts.allows(self, container: Container) -> Bool {
 
   @operations.all(operation => container.supports(operation)) and match container {
     :set => not @shows_duplicates()
+    :ordered_table => not @may_have_duplicates()
     :queue | :list => true
   }
 }
@@ -58,16 +64,17 @@ fn Facts.suits(self, container: Container) -> Bool {
 
 // These say what an operation reveals in their own words, so that a slip in the table is caught.
 spec fn is_blind_to_order(operation: Operation) -> Bool {
-  is_blind_to_duplicates(operation) or operation is :size | :count | :remove
+  is_blind_to_duplicates(operation) or operation is :size | :count | :remove_present | :remove
 }
 
 spec fn is_blind_to_duplicates(operation: Operation) -> Bool {
-  adds_no_duplicate(operation) and operation is not :size
+  adds_no_duplicate(operation) and operation is not :size | :remove_present
     or operation is :create | :append | :extend
 }
 
 spec fn adds_no_duplicate(operation: Operation) -> Bool {
-  operation is :create_distinct | :annotate | :pass_on | :glance | :contains | :clear | :size
+  operation is :create_distinct | :annotate | :pass_on | :glance | :contains | :clear
+    or operation is :append_new | :remove_present | :size
 }
 
 pub fn choose(facts: Facts) -> Container {
@@ -81,6 +88,11 @@ pub fn choose(facts: Facts) -> Container {
       or facts.operations.all(operation => adds_no_duplicate(operation))
   }
 
+  // A dict keeps the order, but not duplicates.
+  claim if result == :ordered_table {
+    facts.operations.all(operation => adds_no_duplicate(operation) or operation == :iterate)
+  }
+
   // A list that unseen code can reach keeps its type.
   claim if facts.operations.has(:escape) or facts.operations.has(:exposed) { result == :list }
 
@@ -91,5 +103,9 @@ pub fn choose(facts: Facts) -> Container {
     result == :set
   }
 
-  if facts.suits(:set) { :set } else if facts.suits(:queue) { :queue } else { :list }
+  if facts.suits(:set) { return :set }
+  if facts.suits(:ordered_table) { return :ordered_table }
+  if facts.suits(:queue) { return :queue }
+
+  :list
 }

@@ -4,7 +4,7 @@ part of survey
 fn Survey.classify_source(self, node: Id) -> Operation {
   if not @flow.makes_list(node) or node.is_in_string { return :foreign }
 
-  if node.kind == :list and node.children.is_empty() { :create_distinct } else { :create }
+  if @is_distinct(node) { :create_distinct } else { :create }
 }
 
 fn Survey.annotation_of(self, node: Id) -> Id? {
@@ -136,6 +136,9 @@ fn Survey.copies_items_of_argument(self, call: Id) -> Bool {
   if callee.kind != :attribute { return false }
 
   receiver = @tree().child(callee, :value)
-  (callee.text == "extend" and @flow.is_list(receiver))
-    or (@tree().source(callee) == "dict.fromkeys" and @flow.names().is_builtin_at(call, "dict"))
+  (callee.text == "extend" and @flow.is_list(receiver)) or @is_dict_fromkeys(callee)
+}
+
+fn Survey.is_dict_fromkeys(self, callee: Id) -> Bool {
+  @tree().source(callee) == "dict.fromkeys" and @flow.names().is_builtin_at(callee, "dict")
 }

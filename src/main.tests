@@ -57,7 +57,7 @@ test "the report has every use of each list, with the deepest scans first" with 
   with_tool(() => {
     expect run_command("cleanup.py").stdout == """
       1. bad (cleanup.py:9): replace it with a set
-         Order doesn't matter. Duplicates don't matter. Positions don't matter.
+         Order doesn't matter. It never holds duplicates. Positions don't matter.
          This assumes that its items can be hashed.
          cleanup.py:5: scanned for an item, inside 3 loops (no edit)
          cleanup.py:9: created

@@ -15,10 +15,12 @@ pub table Operation | sees: Sight | effect: Effect | is_scan: Bool | label: Str 
   glance            | :members    | :nothing       | false         | "tested for being empty or None"
   contains          | :members    | :nothing       | true          | "scanned for an item"
   clear             | :members    | :change        | false         | "cleared"
+  append_new        | :members    | :change        | false         | "appended to, if the item is new"
   append            | :members    | :duplicate     | false         | "appended to"
   extend            | :members    | :duplicate     | false         | "extended"
   size              | :duplicates | :nothing       | false         | "measured"
   count             | :duplicates | :nothing       | true          | "scanned to count an item"
+  remove_present    | :duplicates | :change        | true          | "scanned to remove an item that's there"
   remove            | :duplicates | :change        | true          | "scanned to remove an item"
   iterate           | :order      | :nothing       | false         | "read in order"
   iterate_live      | :positions  | :nothing       | false         | "looped over while it may change"

@@ -46,7 +46,7 @@ fn Report.add_advice(edit self, number: Int, advice: Advice) {
   @line("{number}. {@title(advice)}: {advice.container.title}")
   @line("   {@observations(advice)}")
   if advice.container == :list { @line("   {@obstacle(advice)}") }
-  if advice.container == :set { @line("   This assumes that its items can be hashed.") }
+  if advice.container.hashes_items() { @line("   This assumes that its items can be hashed.") }
 
   steps = advice.steps.sorted_by(
     step => (if step.use.is_slow { -step.use.depth } else { 1 }, Int(step.use.node))

@@ -25,6 +25,7 @@ pub fn Rewriter.rewrite(edit self, list: Surveyed, container: Container) -> List
   list.uses.map(use => {
     match container {
       :set => @rewrite_for_set(use)
+      :ordered_table => @rewrite_for_ordered_table(use)
       :queue => @rewrite_for_queue(use)
       :list => {}
     }
@@ -44,10 +45,26 @@ fn Rewriter.rewrite_for_set(edit self, use: Use) {
       @construct(node, "set")
     }
     :annotate => @rewrite_annotation(node, "set")
-    :append => @rename_method(node, "add")
+    :append | :append_new => @rename_method(node, "add")
     :extend if node.role == :target =>
       @replace_operator(node, "{@tree().source(node)}.update(", ")")
     :extend => @rename_method(node, "update")
+    else => {}
+  }
+}
+
+// A guarded append or removal is a statement of its own, so another statement can replace it.
+fn Rewriter.rewrite_for_ordered_table(edit self, use: Use) {
+  node = use.node
+  call = node.parent.parent
+  match use.operation {
+    :create_distinct if @is_empty_list(node) => @replace_node(node, "\{}")
+    :create_distinct => @wrap(node, "dict.fromkeys(", ")")
+    :annotate => @rewrite_annotation(node, "dict", after_item: ", None")
+    :append_new =>
+      @replace_node(call.parent, "{node.text}[{@tree().source(call.children[1])}] = None")
+    :remove_present =>
+      @replace_node(call.parent, "del {node.text}[{@tree().source(call.children[1])}]")
     else => {}
   }
 }
@@ -94,8 +111,16 @@ fn Rewriter.list_type_in(self, node: Id) -> Id? {
   }
 }
 
-fn Rewriter.rewrite_annotation(edit self, annotation: Id, type_name: Str) {
-  @replace_node(@list_type_in(annotation) else return, type_name)
+fn Rewriter.rewrite_annotation(
+  edit self,
+  annotation: Id,
+  type_name: Str,
+  before_item: Str = "",
+  after_item: Str = "",
+) {
+  list_type = @list_type_in(annotation) else return
+  @replace_node(list_type, type_name)
+  if list_type.role == :value { @wrap(list_type.parent.children[1], before_item, after_item) }
 }
 
 fn Rewriter.replace(edit self, node: Id, start: Size, end: Size, text: Str) {
@@ -112,8 +137,8 @@ fn Rewriter.insert_after(edit self, node: Id, at: Size, text: Str) {
 }
 
 fn Rewriter.wrap(edit self, node: Id, before: Str, after: Str) {
-  @replace(node, node.start, node.start, before)
-  @insert_after(node, node.end, after)
+  if before != "" { @replace(node, node.start, node.start, before) }
+  if after != "" { @insert_after(node, node.end, after) }
 }
 
 // Replaces the text from the name of the method that's called on `receiver` up to `end`.

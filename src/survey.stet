@@ -1,5 +1,5 @@
 // Gathers everything that's done to each list.
-part classify, changes
+part classify, changes, formulas, guards
 
 import graph
 import ./flow { Flow }
@@ -19,13 +19,13 @@ pub data Surveyed {
   uses: List<Use>,
 }
 
-type Survey { flow: read Flow }
+type Survey { flow: read Flow, field_changes: FieldChanges = FieldChanges {} }
 
 fn Survey.tree(self) -> read Tree { @flow.tree() }
 
 // Returns the lists that have a name, in the order that they appear.
 pub fn find_lists(flow: Flow) -> List<Surveyed> {
-  survey = Survey { flow }
+  survey = Survey { flow, field_changes: Survey { flow }.find_field_changes() }
   var lists = List<Surveyed>()
   for id: Id, _ in flow.tree().nodes {
     if flow.group(id) == id and survey.examine(flow.members(id)) is some(list) { lists.push(list) }
@@ -43,9 +43,10 @@ fn Survey.examine(self, members: [Id]) -> Surveyed? {
   if not is_list { return none }
 
   changes = @find_changes(members, uses)
+  guards = uses.filter(use => use.operation == :contains).flat_map(use => @guards_of(use.node))
   sources = uses.filter(use => use.operation.is_source())
   for edit use in uses {
-    use.operation = @refine(use, changes)
+    use.operation = @refine(use, changes, guards)
     use.is_slow = use.operation.is_scan and @is_repeated(use, sources)
   }
 
@@ -81,12 +82,13 @@ fn Survey.gather(self, members: [Id]) -> List<Use> {
 }
 
 // Sharpens an operation by what's known once all of the list's changes have been found.
-fn Survey.refine(self, use: Use, changes: Changes) -> Operation {
-  if use.operation == :iterate and @may_change_while_read(use.node, changes) {
-    return :iterate_live
+fn Survey.refine(self, use: Use, changes: Changes, guards: [Guard]) -> Operation {
+  match use.operation {
+    :iterate if @may_change_while_read(use.node, changes) => :iterate_live
+    :append if @is_guarded(use.node, false, guards, changes) => :append_new
+    :remove if @is_guarded(use.node, true, guards, changes) => :remove_present
+    else => use.operation
   }
-
-  use.operation
 }
 
 // A scan that runs once for each list costs no more than making the list did.

@@ -91,3 +91,39 @@ test "a scan is slow if it can repeat on the same list" {
     expect operations(source).contains("contains!") == is_slow
   }
 }
+
+test "an append is known to add a new item only while its test still holds" {
+  for (source, is_new) in [
+    ("if a not in xs: xs.append(a)", true),
+    ("if b and not a['k'].lower() in xs:\n  log(a)\n  xs.append(a[\"k\"].lower())", true),
+    ("for a in b:\n  if c or (a.x, 1) in xs: continue\n  if d: xs.append((a.x, 1))", true),
+    ("if a in xs: pass\nelse: xs.append(a)", true),
+    ("if a.x not in xs: xs.append(a.x)\na.x = 1", true),
+    ("if a not in xs: xs.append(b)", false),
+    ("if a in xs: xs.append(a)", false),
+    ("if a in xs: pass\nxs.append(a)", false),
+    ("if b or a not in xs: xs.append(a)", false),
+    ("for a in b:\n  if c and a in xs: continue\n  xs.append(a)", false),
+    ("for a in b:\n  if c:\n    if a in xs: continue\n  else: xs.append(a)", false),
+    ("if f() not in xs: xs.append(f())", false),
+    ("if a not in xs:\n  a = b\n  xs.append(a)", false),
+    ("if a not in xs:\n  for b in c: xs.append(a)", false),
+    ("if a not in xs:\n  def f(): xs.append(a)", false),
+    ("if a not in xs:\n  xs.extend(b)\n  xs.append(a)", false),
+    ("if a not in xs:\n  xs = [b]\n  xs.append(a)", false),
+    ("ys = xs or [a]\nif a not in xs: ys.append(a)", false),
+    ("if a.x not in xs:\n  a.x = 1\n  xs.append(a.x)", false),
+    ("a = \{}\nif a['k'] not in xs:\n  a[b] = 1\n  xs.append(a['k'])", false),
+    ("def f():\n  global a\n  a = 1\nif a not in xs:\n  f()\n  xs.append(a)", false),
+    ("class C:\n  @property\n  def x(self): pass\nif a.x not in xs: xs.append(a.x)", false),
+  ] {
+    expect operations(source).contains("append_new") == is_new
+  }
+}
+
+test "a list is known to start without duplicates" {
+  expect operations("xs = ['a', 'b']; xs = [a]; xs = sorted(set(a)); xs = list(dict.fromkeys(a))")
+    == "create_distinct create_distinct create_distinct create_distinct"
+  expect operations("xs = ['a', \"a\"]; xs = [a, b]; xs = [*a]; xs = list(a)")
+    == "create create create create"
+}
