@@ -135,3 +135,7 @@ test "a list of distinct items that's read in order becomes a dict" {
 test "the length of a list that has no duplicates doesn't stop it from being a set" {
   expect container_for("xs = []\nfor a in b:\n  if a not in xs: xs.append(a)\nlen(xs)") == :set
 }
+
+test "items that look unhashable aren't put in a set" {
+  expect container_for("xs = []\nfor a in b:\n  if [a] not in xs: xs.append([a])") == :list
+}

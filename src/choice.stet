@@ -3,7 +3,8 @@ import ./operations { Operation }
 
 pub data Facts {
   operations: List<Operation>,
-  slow_scans: List<Operation>,       // those of them that can run many times on the same list
+  slow_scans: List<Operation>,  // those of them that can run many times on the same list
+  looks_unhashable: Bool = false,
   hidden_builtins: List<Text> = [],  // those that may mean something else where the list is used
 }
 
@@ -50,6 +51,7 @@ pub fn Facts.shows_duplicates(self) -> Bool {
 
 pub fn Facts.allows(self, container: Container) -> Bool {
   if @hidden_builtins.any(name => container.builtins.words().has(name)) { return false }
+  if @looks_unhashable and container.hashes_items() { return false }
 
   @operations.all(operation => container.supports(operation)) and match container {
     :set => not @shows_duplicates()
@@ -99,6 +101,7 @@ pub fn choose(facts: Facts) -> Container {
   // A list that's only filled and scanned does become a set.
   claim if facts.slow_scans.has(:contains)
       and facts.hidden_builtins.is_empty()
+      and not facts.looks_unhashable
       and facts.operations.all(operation => is_blind_to_duplicates(operation)) {
     result == :set
   }

@@ -87,6 +87,10 @@ fn Report.obstacle(self, advice: Advice) -> Text {
     return "It keeps its type, since it's {use.operation.label} ({@tree.place(use.node)})."
   }
 
+  if advice.list.unhashable is some(sign) {
+    return "Its items look as if they can't be hashed ({@tree.place(sign)})."
+  }
+
   if advice.facts.hidden_builtins.first() is some(name) {
     return "The edits may need Python's `{name}`, and that name can mean something else here."
   }

@@ -1,5 +1,5 @@
 // Gathers everything that's done to each list.
-part classify, changes, formulas, guards
+part classify, changes, formulas, guards, hashing
 
 import graph
 import ./flow { Flow }
@@ -17,6 +17,7 @@ pub data Surveyed {
   name: Text,
   home: Id,  // where it's first created
   uses: List<Use>,
+  unhashable: Id?,  // a sign that its items can't be hashed, if it has a slow scan
 }
 
 type Survey { flow: read Flow, field_changes: FieldChanges = FieldChanges {} }
@@ -51,12 +52,14 @@ fn Survey.examine(self, members: [Id]) -> Surveyed? {
   }
 
   // A value from elsewhere is only worth a mention if it's being scanned.
-  if creation is none and not uses.any(use => use.is_slow) { return none }
+  is_slow = uses.any(use => use.is_slow)
+  if creation is none and not is_slow { return none }
 
   home = creation else sources.first()?.node else members[0]
   named = members.filter(id => id.kind is :name | :attribute | :parameter)
   name = try (named.first_where(id => id.statement == home.statement) else named.first())
-  Surveyed { name: name.text, home, uses }
+  unhashable = if is_slow { @find_unhashable(members[0]) } else { none }
+  Surveyed { name: name.text, home, uses, unhashable }
 }
 
 fn Survey.use(self, node: Id, operation: Operation) -> Use {

@@ -127,3 +127,25 @@ test "a list is known to start without duplicates" {
   expect operations("xs = ['a', \"a\"]; xs = [a, b]; xs = [*a]; xs = list(a)")
     == "create create create create"
 }
+
+test "signs that items can't be hashed are found" {
+  for (source, is_unhashable) in [
+    ("xs.append(row['doi']); xs.append((a, 'b'))", false),
+    ("class C: pass\nxs.append(C())", false),
+    ("@dataclass(frozen=True)\nclass C: pass\nxs.append(C())", false),
+    ("for line in open(a): xs.append(line.split()[0])", false),
+    ("xs.append(\{'doi': a})", true),
+    ("xs.insert(0, (a, [b]))", true),
+    ("xs += [line.split() for line in a]", true),
+    ("b = []\nb in xs", true),
+    ("def f(row): return row['doi']\nf(b)\nxs.append(load())\nfor b in rows: xs.append(b)", true),
+    ("for at, row in enumerate(csv.reader(a)): xs.append(row)", true),
+    ("rows = [[1]]\nxs.extend(sorted(rows))", true),
+    ("xs.append(json.loads(a))", true),
+    ("@dataclass\nclass C: pass\nxs.append(C())", true),
+    ("class C:\n  def __eq__(a, b): pass\nclass D(C): pass\nxs.append(D())", true),
+  ] {
+    found = survey_of("xs = []\nwhile a in xs: pass\n{source}").unhashable
+    expect (found is not none) == is_unhashable
+  }
+}

@@ -1,0 +1,127 @@
+// Looks for signs that a list's items can't be hashed. Finding none doesn't prove that they can.
+part of survey
+
+// What's being asked about: the values of a group, or the items in those values.
+type Subject = values(Id) | items(Id)
+
+fn Survey.values_of(self, node: Id) -> Subject { :values(@flow.group(node)) }
+fn Survey.items_of(self, node: Id) -> Subject { :items(@flow.group(node)) }
+
+// Returns a node which suggests that something put in the list, or sought in it, is unhashable.
+fn Survey.find_unhashable(self, list: Id) -> Id? {
+  subjects = graph.reachable([@items_of(list)], subject => match subject {
+    :values(group) => @flow.members(group).flat_map(member => @origins_of_value(member))
+    :items(group) => @flow.members(group).flat_map(member => @origins_of_items(member))
+  })
+
+  for subject in subjects {
+    sign = match subject {
+      :values(group) => @flow.members(group).first_where(member => @looks_unhashable(member))
+      :items(group) => @flow.members(group).first_where(member => @reads_rows(member))
+    }
+
+    if sign is some(node) { return node }
+  }
+
+  none
+}
+
+fn Survey.origins_of_value(self, node: Id) -> List<Subject> {
+  parent = node.parent
+  if node.role == :target and parent.kind is :for_loop | :clause {
+    return [@items_of(@tree().child(parent, :iterable))]
+  }
+
+  // This is the `row` of `for at, row in enumerate(rows)`.
+  if parent.kind == :tuple and parent.role == :target and parent.children.last() == node {
+    iterable = @tree().find_child(parent.parent, :iterable) else return []
+    is_numbered = @flow.names().called_builtin(iterable) == "enumerate"
+    return if is_numbered and iterable.children is [_, rows, ..] { [@items_of(rows)] } else { [] }
+  }
+
+  match node.kind {
+    :tuple => node.children.map(child => @values_of(child))
+    :subscript => [@items_of(node.children[0])]
+    :call if node.children[0].kind == :attribute and node.children[0].text == "pop" => {
+      [@items_of(node.children[0].children[0])]
+    }
+    else => []
+  }
+}
+
+fn Survey.origins_of_items(self, node: Id) -> List<Subject> {
+  var origins: List<Subject> = match node.kind {
+    :list | :tuple => node.children.map(child => if child.kind == :starred {
+      @items_of(child.children[0])
+    } else {
+      @values_of(child)
+    })
+    :list_comprehension | :generator => [@values_of(@element_of(node))]
+    :binary_operation | :subscript | :call if @flow.makes_list(node) => {
+      node.children.map(operand => @items_of(operand))
+    }
+    else => []
+  }
+
+  // In each of these, the item is the last operand, apart from `item in list`.
+  parent = node.parent
+  holder = if parent.kind == :attribute { parent.parent } else { parent }
+  operand = holder.children.last() else return origins
+  match @classify(node) else :pass_on {
+    :contains => origins.push(@values_of(parent.children[0]))
+    :append | :push_first | :count | :index_of | :remove => origins.push(@values_of(operand))
+    :extend => origins.push(@items_of(operand))
+    else => {}
+  }
+
+  origins
+}
+
+fn Survey.element_of(self, comprehension: Id) -> Id {
+  var node = comprehension.children[0]
+  while node.kind == :clause { node = node.children[node.children.size - 1] }
+  node
+}
+
+fn Survey.reads_rows(self, node: Id) -> Bool {
+  node.kind == :call and node.children[0].text is "reader" | "DictReader"
+}
+
+fn Survey.looks_unhashable(self, node: Id) -> Bool {
+  parent = node.parent
+  if @makes_container(node) { return true }
+  if node.kind == :call and @makes_unhashable_object(node.children[0]) { return true }
+
+  match parent.kind {
+    :subscript if node.role == :value =>
+      parent.access != :load or parent.children[1].kind == :string
+    :attribute if parent.role == :callee => {
+      parent.text is "get" | "items" | "keys" | "values" | "update" | "append" | "extend" | "add"
+    }
+    else => false
+  }
+}
+
+// A class that defines equality may have no hash, or one that changes with its fields.
+fn Survey.makes_unhashable_object(self, callee: Id) -> Bool {
+  ancestors = graph.reachable([callee], name => {
+    @classes_named(name).flat_map(class => class.children.filter(child => child.role == :other))
+  })
+
+  ancestors.any(name => {
+    name.text is "dict" | "list" | "set" | "loads" | "copy" | "TypedDict" | "BaseModel"
+        | "SimpleNamespace"
+      or @classes_named(name).any(class => class.children.any(child => @defines_equality(child)))
+  })
+}
+
+fn Survey.classes_named(self, name: Id) -> List<Id> {
+  variable = @flow.names().variable(name) else return []
+  variable.bindings.map(binding => binding.parent).filter(parent => parent.kind == :class)
+}
+
+fn Survey.defines_equality(self, part: Id) -> Bool {
+  if part.role == :decorator { return not @tree().source(part).contains("frozen=True") }
+
+  part.children.any(name => name.role == :target and name.text is "__eq__" | "__hash__")
+}
