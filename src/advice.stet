@@ -56,6 +56,7 @@ fn facts_about(names: Names, list: Surveyed) -> Facts {
   Facts {
     operations: list.uses.map(use => use.operation),
     slow_scans: list.uses.filter(use => use.is_slow).map(use => use.operation),
+    key_count: list.keys().size,
     looks_unhashable: list.unhashable is not none,
     hidden_builtins: find_hidden_builtins(names, list),
   }

@@ -139,3 +139,43 @@ test "the length of a list that has no duplicates doesn't stop it from being a s
 test "items that look unhashable aren't put in a set" {
   expect container_for("xs = []\nfor a in b:\n  if [a] not in xs: xs.append([a])") == :list
 }
+
+test "a list that's only searched by one key becomes a table, in which the first match is first" {
+  expect rewritten("""
+    def find(papers, doi):
+        for paper in papers:
+            if paper["doi"] == doi:
+                return paper
+    xs = [parse(line) for line in lines]
+    xs.extend(parse(line) for line in more)
+    xs += others
+    for row in rows:
+        xs.append(row)
+        xs.append(parse(row),)
+        print(find(xs, row["cites"]), [p for p in xs if p["doi"] == row["old"]])
+    """)
+    == """
+
+      def add_by_doi(table, items):
+          for item in items:
+              table.setdefault(item['doi'], []).append(item)
+
+
+      def group_by_doi(items):
+          table = \{}
+          add_by_doi(table, items)
+          return table
+
+      def find(papers, doi):
+          for paper in papers.get(doi, ()):
+              if paper["doi"] == doi:
+                  return paper
+      xs = group_by_doi([parse(line) for line in lines])
+      add_by_doi(xs, (parse(line) for line in more))
+      add_by_doi(xs, others)
+      for row in rows:
+          xs.setdefault(row['doi'], []).append(row)
+          add_by_doi(xs, [parse(row),])
+          print(find(xs, row["cites"]), [p for p in xs and xs.get(row['old'], ()) if p["doi"] == row["old"]])
+      """
+}

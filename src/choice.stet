@@ -4,16 +4,18 @@ import ./operations { Operation }
 pub data Facts {
   operations: List<Operation>,
   slow_scans: List<Operation>,  // those of them that can run many times on the same list
+  key_count: Int = 0,           // how many different keys it's looked up by
   looks_unhashable: Bool = false,
   hidden_builtins: List<Text> = [],  // those that may mean something else where the list is used
 }
 
 // `builtins` are those that its edits call.
-pub table Container | builtins: Str | title: Str {
-  set               | "set"         | "replace it with a set"
-  ordered_table     | "dict"        | "replace it with a keyed table (a dict of its items, in order)"
-  queue             | ""            | "replace it with a queue (a deque)"
-  list              | ""            | "keep it as it is"
+pub table Container | builtins: Str      | title: Str {
+  set               | "set"              | "replace it with a set"
+  ordered_table     | "dict"             | "replace it with a keyed table (a dict of its items, in order)"
+  keyed_table       | "dict list object" | "replace it with a keyed table (a dict of the items with each key, in order)"
+  queue             | ""                 | "replace it with a queue (a deque)"
+  list              | ""                 | "keep it as it is"
 }
 
 // Whether a container gives the same results as a list for an operation, once that's been edited.
@@ -26,7 +28,9 @@ pub fn Container.supports(self, operation: Operation) -> Bool {
     // Only a list raises a ValueError when the item to remove isn't there.
     :set => operation.sees == :members or operation is :size | :remove_present
     :ordered_table => operation.sees == :members or operation is :size | :remove_present | :iterate
-    :queue => operation is not :iterate_live | :reorder | :item_at | :as_list | :rewrite
+    :keyed_table => operation == :look_up or (operation.sees == :members and operation != :contains)
+    :queue =>
+      operation is not :iterate_live | :search_live | :reorder | :item_at | :as_list | :rewrite
     :list => true
   }
 }
@@ -36,6 +40,7 @@ pub fn Container.hashes_items(self) -> Bool { self is :set | :ordered_table }
 pub fn Container.speeds_up(self, scan: Operation) -> Bool {
   match self {
     :set | :ordered_table => scan is :contains | :remove_present
+    :keyed_table => scan == :look_up
     :queue => scan is :pop_first | :delete_first | :push_first
     :list => false
   }
@@ -56,6 +61,7 @@ pub fn Facts.allows(self, container: Container) -> Bool {
   @operations.all(operation => container.supports(operation)) and match container {
     :set => not @shows_duplicates()
     :ordered_table => not @may_have_duplicates()
+    :keyed_table => @key_count == 1
     :queue | :list => true
   }
 }
@@ -95,6 +101,14 @@ pub fn choose(facts: Facts) -> Container {
     facts.operations.all(operation => adds_no_duplicate(operation) or operation == :iterate)
   }
 
+  // A table by key keeps the order of the items with one key, and nothing else can tell.
+  claim if result == :keyed_table {
+    facts.key_count == 1
+      and facts.operations.all(
+        operation => is_blind_to_duplicates(operation) or operation == :look_up
+      )
+  }
+
   // A list that unseen code can reach keeps its type.
   claim if facts.operations.has(:escape) or facts.operations.has(:exposed) { result == :list }
 
@@ -108,6 +122,7 @@ pub fn choose(facts: Facts) -> Container {
 
   if facts.suits(:set) { return :set }
   if facts.suits(:ordered_table) { return :ordered_table }
+  if facts.suits(:keyed_table) { return :keyed_table }
   if facts.suits(:queue) { return :queue }
 
   :list

@@ -81,7 +81,9 @@ fn Survey.classify_method(self, method: Id) -> Operation {
   }
 
   // Python also accepts other spellings of a name, such as in full-width letters.
-  can_be_edited = not method.is_in_string and @tree().source(method).ends_with(method.text)
+  can_be_edited = not method.is_in_string
+    and call.start == method.start
+    and @tree().source(method).ends_with(method.text)
   if operation.changes() and not operation.is_unseen() and not can_be_edited { return :rewrite }
 
   operation

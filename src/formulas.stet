@@ -17,23 +17,24 @@ type FieldChanges {
   scratch: Set<Id> = Set(),    // the groups of containers that change, but are never inside another
 }
 
-fn Survey.formula(self, node: Id) -> Formula? {
+// With `item_as`, that text is written in place of each name.
+fn Survey.formula(self, node: Id, item_as: Str? = none) -> Formula? {
   match node.kind {
     :string | :integer | :none_constant => Formula { code: node.text }
-    :name => Formula { code: node.text, roots: [node] }
+    :name => Formula { code: item_as else node.text, roots: [node] }
     :attribute => {
       is_plain = not node.text.starts_with("__") and not @field_changes.methods.has(node.text)
       if not is_plain or @flow.names().variable_id(node) is not none { return none }
 
-      @extend_formula(node.children[0], ".{node.text}", :attribute(node.text))
+      (try @formula(node.children[0], item_as)).extended(".{node.text}", :attribute(node.text))
     }
     :subscript => {
       index = node.children[1]
-      @extend_formula(node.children[0], "[{index.text}]", try @field_at(index))
+      (try @formula(node.children[0], item_as)).extended("[{index.text}]", try @field_at(index))
     }
-    :call => @method_formula(node)
+    :call => @method_formula(node, item_as)
     :tuple if node.children.size > 1 => {
-      parts = node.children.filter_map(child => @formula(child))
+      parts = node.children.filter_map(child => @formula(child, item_as))
       if parts.size < node.children.size { return none }
 
       Formula {
@@ -46,28 +47,27 @@ fn Survey.formula(self, node: Id) -> Formula? {
   }
 }
 
-fn Survey.method_formula(self, call: Id) -> Formula? {
+fn Survey.method_formula(self, call: Id, item_as: Str?) -> Formula? {
   method = call.children[0]
   if method.kind != :attribute or @field_changes.methods.has(method.text) { return none }
 
   match call.children[1..] {
     [] if method.text is "lower" | "upper" | "casefold" | "strip" => {
-      @extend_formula(method.children[0], ".{method.text}()", none)
+      (try @formula(method.children[0], item_as)).extended(".{method.text}()", none)
     }
     [key] if method.text == "get" => {
-      @extend_formula(method.children[0], ".get({key.text})", try @field_at(key))
+      (try @formula(method.children[0], item_as)).extended(".get({key.text})", try @field_at(key))
     }
     else => none
   }
 }
 
-fn Survey.extend_formula(self, base: Id, suffix: Str, field: Field?) -> Formula? {
-  var formula = try @formula(base)
-  if formula.roots.is_empty() { return none }
+fn Formula.extended(take self, suffix: Str, field: Field?) -> Formula? {
+  if @roots.is_empty() { return none }
 
-  formula.code.add(suffix)
-  if field is some(added) { formula.fields.push(added) }
-  formula
+  @code.add(suffix)
+  if field is some(added) { @fields.push(added) }
+  self
 }
 
 fn Survey.field_at(self, index: Id) -> Field? {

@@ -1,15 +1,15 @@
 // Looks for signs that a list's items can't be hashed. Finding none doesn't prove that they can.
 part of survey
 
-// What's being asked about: the values of a group, or the items in those values.
+// What's being asked about: the values of a group, or the items that are put or sought in them.
 type Subject = values(Id) | items(Id)
 
 fn Survey.values_of(self, node: Id) -> Subject { :values(@flow.group(node)) }
 fn Survey.items_of(self, node: Id) -> Subject { :items(@flow.group(node)) }
 
-// Returns a node which suggests that something put in the list, or sought in it, is unhashable.
-fn Survey.find_unhashable(self, list: Id) -> Id? {
-  subjects = graph.reachable([@items_of(list)], subject => match subject {
+// Returns a node which suggests that one of these is unhashable.
+fn Survey.find_unhashable(self, starts: [Subject]) -> Id? {
+  subjects = graph.reachable(starts, subject => match subject {
     :values(group) => @flow.members(group).flat_map(member => @origins_of_value(member))
     :items(group) => @flow.members(group).flat_map(member => @origins_of_items(member))
   })

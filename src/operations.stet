@@ -24,6 +24,9 @@ pub table Operation | sees: Sight | effect: Effect | is_scan: Bool | label: Str 
   remove            | :duplicates | :change        | true          | "scanned to remove an item"
   iterate           | :order      | :nothing       | false         | "read in order"
   iterate_live      | :positions  | :nothing       | false         | "looped over while it may change"
+  look_up           | :order      | :nothing       | true          | "scanned for a key"
+  search            | :order      | :nothing       | true          | "scanned for a key, in a way that an index can't replace"
+  search_live       | :positions  | :nothing       | true          | "scanned for a key while it may change"
   peek              | :order      | :nothing       | false         | "read at one end"
   pop_last          | :order      | :change        | false         | "popped at the back"
   pop_first         | :order      | :change        | true          | "popped at the front"

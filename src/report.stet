@@ -48,6 +48,14 @@ fn Report.add_advice(edit self, number: Int, advice: Advice) {
   if advice.container == :list { @line("   {@obstacle(advice)}") }
   if advice.container.hashes_items() { @line("   This assumes that its items can be hashed.") }
 
+  if advice.container.speeds_up(:look_up) {
+    for key in advice.list.keys() {
+      @line(
+        "   This assumes that every item has {key.of("item")}, which can be hashed, and which unseen code leaves alone."
+      )
+    }
+  }
+
   steps = advice.steps.sorted_by(
     step => (if step.use.is_slow { -step.use.depth } else { 1 }, Int(step.use.node))
   )
@@ -110,6 +118,7 @@ fn Report.add_step(edit self, advice: Advice, step: Step) {
     if step.edits.is_empty() { line.add(" (no edit)") }
   }
 
+  if use.obstacle is some(node) { line.add(" (see {@tree.place(node)})") }
   @line(line)
   if step.edits.is_empty() { return }
 

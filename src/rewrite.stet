@@ -1,10 +1,10 @@
 // Works out the edits that each use of a list needs, once its container has been chosen.
-part definitions
+part definitions, tables
 
 import ./choice { Container }
 import ./edits { Edit }
 import ./flow { Flow }
-import ./survey { Surveyed, Use }
+import ./survey { Key, Lookup, Surveyed, Use }
 import ./syntax { Id, Tree }
 
 pub data Step { use: Use, edits: List<Edit> }
@@ -22,10 +22,12 @@ fn Rewriter.tree(self) -> read Tree { @flow.tree() }
 
 // Returns a step for each use of the list.
 pub fn Rewriter.rewrite(edit self, list: Surveyed, container: Container) -> List<Step> {
+  keys = list.keys()
   list.uses.map(use => {
     match container {
       :set => @rewrite_for_set(use)
       :ordered_table => @rewrite_for_ordered_table(use)
+      :keyed_table => @rewrite_for_keyed_table(use, keys[0])
       :queue => @rewrite_for_queue(use)
       :list => {}
     }
@@ -158,20 +160,26 @@ fn Rewriter.replace_operator(edit self, target: Id, opening: Str, closing: Str) 
   @insert_after(statement, statement.end, closing)
 }
 
-// Returns the end of a token that follows a node, and of the spaces after it. Only parentheses and
-// comments can come between them.
-fn Rewriter.after_token(self, node: Id, token: Str) -> Size {
+// Returns where a token is that follows a node. Only parentheses and comments can come between
+// them.
+fn Rewriter.find_token(self, node: Id, token: Str) -> Size {
   source = @tree().files[node.file].source.bytes
   var at = node.end
   while not source[at..].starts_with(token) {
-    at += if source[at] == '#' {
-      source[at..].find_in(line_breaks) else panic("the token is on a later line")
+    is_comment = source[at] == '#'
+    at += if is_comment {
+      source[at..].find_in(line_breaks) else panic("the token is below")
     } else {
       1
     }
   }
 
-  source.skip(at + token.size, blanks)
+  at
+}
+
+// Returns the end of such a token, and of the spaces after it.
+fn Rewriter.after_token(self, node: Id, token: Str) -> Size {
+  @tree().files[node.file].source.skip(@find_token(node, token) + token.size, blanks)
 }
 
 const blanks = ascii_set(" \t\u{c}")

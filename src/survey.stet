@@ -1,16 +1,19 @@
 // Gathers everything that's done to each list.
-part classify, changes, formulas, guards, hashing
+part classify, changes, formulas, guards, hashing, lookups
 
 import graph
 import ./flow { Flow }
+import ./names { VariableId }
 import ./operations { Operation }
 import ./syntax { Id, Tree }
 
 pub data Use {
   node: Id,  // the expression whose value is the list, or else the annotation or the exposure
   operation: Operation,
-  depth: Int,             // the loops around it
-  is_slow: Bool = false,  // whether it's a scan that can run many times on the same list
+  depth: Int,              // the loops around it
+  is_slow: Bool = false,   // whether it's a scan that can run many times on the same list
+  lookup: Lookup? = none,  // for :look_up
+  obstacle: Id? = none,    // for :search, what stops it from using an index
 }
 
 pub data Surveyed {
@@ -19,6 +22,9 @@ pub data Surveyed {
   uses: List<Use>,
   unhashable: Id?,  // a sign that its items can't be hashed, if it has a slow scan
 }
+
+// Returns the keys that it's looked up by.
+pub fn Surveyed.keys(self) -> List<Key> { Set.of(@uses.filter_map(use => use.lookup?.key)).keys() }
 
 type Survey { flow: read Flow, field_changes: FieldChanges = FieldChanges {} }
 
@@ -48,6 +54,7 @@ fn Survey.examine(self, members: [Id]) -> Surveyed? {
   sources = uses.filter(use => use.operation.is_source())
   for edit use in uses {
     use.operation = @refine(use, changes, guards)
+    if use.operation is :iterate | :iterate_live { @refine_search(edit use, changes) }
     use.is_slow = use.operation.is_scan and @is_repeated(use, sources)
   }
 
@@ -58,7 +65,7 @@ fn Survey.examine(self, members: [Id]) -> Surveyed? {
   home = creation else sources.first()?.node else members[0]
   named = members.filter(id => id.kind is :name | :attribute | :parameter)
   name = try (named.first_where(id => id.statement == home.statement) else named.first())
-  unhashable = if is_slow { @find_unhashable(members[0]) } else { none }
+  unhashable = if is_slow { @find_unhashable([@items_of(members[0])]) } else { none }
   Surveyed { name: name.text, home, uses, unhashable }
 }
 
@@ -92,6 +99,17 @@ fn Survey.refine(self, use: Use, changes: Changes, guards: [Guard]) -> Operation
     :remove if @is_guarded(use.node, true, guards, changes) => :remove_present
     else => use.operation
   }
+}
+
+fn Survey.refine_search(self, edit use: Use, changes: Changes) {
+  search = @find_search(use.node) else return
+  use.lookup = @lookup_for(use.node, search, changes) catch Obstacle { node } {
+    use.operation = if use.operation == :iterate { :search } else { :search_live }
+    use.obstacle = node
+    return
+  }
+
+  use.operation = :look_up
 }
 
 // A scan that runs once for each list costs no more than making the list did.

@@ -149,3 +149,52 @@ test "signs that items can't be hashed are found" {
     expect (found is not none) == is_unhashable
   }
 }
+
+test "a search by key is recognized" {
+  source = each(
+    "for r in xs:\n  if r.doi == k: break\nelse: xs.append(k)",
+    "for r in xs:\n  if r['doi'] != k: continue\n  print(r)\nfor r in other: print(r)",
+    "next((r for r in xs if k.lower() == r.get('doi').lower() and r.year), None)",
+    "[r for k in keys for r in xs if (r[0], r[1]) == (k, 1)]",
+    "any(r.doi == k.doi for r in xs)",
+    "k not in [r.doi for r in xs]",
+    "class R:\n  def __init__(self, doi): self.doi = doi\n[r for r in xs if r.doi == k]",
+    "counts = \{}\ncounts[k] = 1\nrow['year'] = 1\n[r for r in xs if r['doi'] == k]",
+  )
+  expect operations(source).starts_with("look_up")
+}
+
+test "a loop that does something with the other items isn't a search" {
+  source = each(
+    "for r in xs:\n  if r.doi == k: break\n  print(r)",
+    "for r in xs:\n  if r.doi == k: break\n  else: print(r)",
+    "for r in xs:\n  if r.doi == k: continue",
+    "[r for r in xs if r.doi == k or a]",
+    "[r for r in xs if check(r) and r.doi == k]",
+    "all(r.doi == k for r in xs)",
+    "k in [r.doi for r in xs if check(r)]",
+  )
+  expect operations(source) == "iterate"
+}
+
+test "a search isn't indexed if that could change what it finds" {
+  source = each(
+    "for r in xs:\n  if r.doi == k: break\nprint(r)",
+    "for r in a:\n  for r in xs:\n    if r.doi == k: break\n  print(r)",
+    "[lambda: r for r in xs if r.doi == k]",
+    "for r in xs:\n  if r.doi == k: k = r.next",
+    "for r in xs:\n  if r.doi == k: xs.remove(r)",
+    "[r for r in xs if r.doi == next(keys)]",
+    "[r for r in xs if r.doi == r.other]",
+    "later = (r for r in xs if r.doi == k)",
+    "k = [1]\n[r for r in xs if r.authors == k]",
+    "[r for r in xs if r.doi == k]\na.doi = 1",
+    "[r for r in xs if r.doi == k]\nsetattr(a, b, c)",
+    "[r for r in xs if r.doi == k]\nclass R:\n  def __init__(self): keep(self); self.doi = 1",
+    "[r for r in xs if r['doi'] == k]\na['doi'] = 1",
+    "[r for r in xs if r['doi'] == k]\na.update(b)",
+    "[r for r in xs if r['doi'] == k]\na = \{}\nxs.append(a)\na[b] = 1",
+    "[r for r in xs if r[0] == k]\na.reverse()",
+  )
+  expect operations(source).starts_with("search")
+}

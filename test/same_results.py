@@ -191,6 +191,7 @@ def run(script):
 EXPECTED_VERDICTS = [
     "replace it with a set",
     "replace it with a keyed table (a dict of its items, in order)",
+    "replace it with a keyed table (a dict of the items with each key, in order)",
     "replace it with a queue (a deque)",
 ]
 
