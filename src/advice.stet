@@ -57,6 +57,7 @@ fn facts_about(names: Names, list: Surveyed) -> Facts {
     operations: list.uses.map(use => use.operation),
     slow_scans: list.uses.filter(use => use.is_slow).map(use => use.operation),
     key_count: list.keys().size,
+    has_one_owner: list.uses.any(use => use.is_upkeep),
     looks_unhashable: list.unhashable is not none,
     hidden_builtins: find_hidden_builtins(names, list),
   }

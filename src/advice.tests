@@ -179,3 +179,59 @@ test "a list that's only searched by one key becomes a table, in which the first
           print(find(xs, row["cites"]), [p for p in xs and xs.get(row['old'], ()) if p["doi"] == row["old"]])
       """
 }
+
+test "a list that has to stay gets an index beside it" {
+  expect rewritten("""
+    def unique(rows):
+        xs = []  # in order
+        for row in rows:
+            if row.doi not in xs:
+                xs.append(row.doi)
+            if row.old in xs: xs.append(old)
+        return xs
+    """)
+    == """
+      def unique(rows):
+          xs = []  # in order
+          xs_index = set()
+          for row in rows:
+              if row.doi not in xs_index:
+                  xs.append(row.doi)
+                  xs_index.add(xs[-1])
+              if row.old in xs_index: xs.append(old); xs_index.add(old)
+          return xs
+      """
+}
+
+test "a companion index keeps the first position of a repeated item" {
+  expect rewritten("xs = list(a)\nfor b in c:\n\txs.append(b)\n\tprint(xs.index(b))").ends_with("""
+    xs = list(a)
+    xs_index = \{item: at for at, item in reversed(list(enumerate(xs)))}
+    for b in c:
+    \txs.append(b)
+    \txs_index.setdefault(b, len(xs) - 1)
+    \tprint(first_position(xs, xs_index, b))
+    """)
+}
+
+test "a list that goes to unseen code only gets an index if nothing can make that stale" {
+  scan = "for a in b: a in xs"
+  load = "def load():\n  made = []\n  made.append(1)"
+  for (source, expected) in [
+    ("xs = []\n{scan}\nsave(xs)", Container.companion),
+    ("for f in files:\n  xs = []\n  {scan}\n  save(xs)", :companion),
+    ("{load}\n  return made\nxs = load()\n{scan}\nsave(xs)", :companion),
+    ("{load}\n  save(made)\n  return made\nxs = load()\n{scan}", :list),
+    ("xs = []\nsave(xs)\n{scan}", :list),
+    ("xs = []\nfor f in files:\n  {scan}\n  save(xs)", :list),
+    ("for f in files:\n  if f: xs = []\n  {scan}\n  save(xs)", :list),
+    ("xs = []\ndef scan():\n  {scan}\nsave(xs)\nscan()", :list),
+    ("xs = []\nlater = (a in xs for a in b)\nsave(xs)", :list),
+    ("xs = ys = []\nsave(ys)\n{scan}", :list),
+    ("xs = []\nif a: xs = fetch()\n{scan}", :list),
+    ("xs = []\n{scan}\neval(a)", :list),
+  ] {
+    found = advise(parse(source)).advice[0]
+    expect found.depth() is not none and found.container == expected
+  }
+}

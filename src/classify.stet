@@ -21,7 +21,8 @@ fn Survey.classify(self, node: Id) -> Operation? {
 
   if @flow.is_consumed(node) { return @classify_consumer(node) }
 
-  if node.access == :load and node.kind is :name | :attribute { :pass_on } else { none }
+  is_named = node.access == :load and node.kind is :name | :attribute
+  if is_named or (node.kind == :call and not @flow.is_source(node)) { :pass_on } else { none }
 }
 
 fn Survey.classify_consumer(self, node: Id) -> Operation {
@@ -86,7 +87,7 @@ fn Survey.classify_method(self, method: Id) -> Operation {
     and @tree().source(method).ends_with(method.text)
   if operation.changes() and not operation.is_unseen() and not can_be_edited { return :rewrite }
 
-  operation
+  if operation == :index_of and not can_be_edited { :item_at } else { operation }
 }
 
 fn Survey.classify_subscript(self, subscript: Id) -> Operation {

@@ -46,7 +46,9 @@ fn Report.add_advice(edit self, number: Int, advice: Advice) {
   @line("{number}. {@title(advice)}: {advice.container.title}")
   @line("   {@observations(advice)}")
   if advice.container == :list { @line("   {@obstacle(advice)}") }
-  if advice.container.hashes_items() { @line("   This assumes that its items can be hashed.") }
+  if advice.facts.hashes_items(advice.container) {
+    @line("   This assumes that its items can be hashed.")
+  }
 
   if advice.container.speeds_up(:look_up) {
     for key in advice.list.keys() {

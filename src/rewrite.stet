@@ -1,5 +1,5 @@
 // Works out the edits that each use of a list needs, once its container has been chosen.
-part definitions, tables
+part companions, definitions, tables
 
 import ./choice { Container }
 import ./edits { Edit }
@@ -23,12 +23,14 @@ fn Rewriter.tree(self) -> read Tree { @flow.tree() }
 // Returns a step for each use of the list.
 pub fn Rewriter.rewrite(edit self, list: Surveyed, container: Container) -> List<Step> {
   keys = list.keys()
+  companions = companions_for(list)
   list.uses.map(use => {
     match container {
       :set => @rewrite_for_set(use)
       :ordered_table => @rewrite_for_ordered_table(use)
       :keyed_table => @rewrite_for_keyed_table(use, keys[0])
       :queue => @rewrite_for_queue(use)
+      :companion => @rewrite_for_companions(use, companions)
       :list => {}
     }
 

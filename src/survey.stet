@@ -1,19 +1,20 @@
 // Gathers everything that's done to each list.
-part classify, changes, formulas, guards, hashing, lookups
+part classify, changes, formulas, guards, hashing, lookups, ownership
 
 import graph
 import ./flow { Flow }
-import ./names { VariableId }
+import ./names { Variable, VariableId }
 import ./operations { Operation }
 import ./syntax { Id, Tree }
 
 pub data Use {
   node: Id,  // the expression whose value is the list, or else the annotation or the exposure
   operation: Operation,
-  depth: Int,              // the loops around it
-  is_slow: Bool = false,   // whether it's a scan that can run many times on the same list
-  lookup: Lookup? = none,  // for :look_up
-  obstacle: Id? = none,    // for :search, what stops it from using an index
+  depth: Int,               // the loops around it
+  is_slow: Bool = false,    // whether it's a scan that can run many times on the same list
+  is_upkeep: Bool = false,  // whether an index beside the list would be made or updated here
+  lookup: Lookup? = none,   // for :look_up
+  obstacle: Id? = none,     // for :search, what stops it from using an index
 }
 
 pub data Surveyed {
@@ -61,6 +62,10 @@ fn Survey.examine(self, members: [Id]) -> Surveyed? {
   // A value from elsewhere is only worth a mention if it's being scanned.
   is_slow = uses.any(use => use.is_slow)
   if creation is none and not is_slow { return none }
+
+  if @find_upkeep(uses) is some(upkeep) {
+    for edit use in uses { use.is_upkeep = upkeep.has(use.node) }
+  }
 
   home = creation else sources.first()?.node else members[0]
   named = members.filter(id => id.kind is :name | :attribute | :parameter)

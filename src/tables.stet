@@ -10,12 +10,12 @@ fn Rewriter.rewrite_for_keyed_table(edit self, use: Use, key: Key) {
     :append => match node.parent.parent.children[1] {
       item if item.kind == :name =>
         @rename_method(node, "setdefault({key.of(item.text)}, []).append")
-      else => @call_adder(node, key, "[", "]")
+      else => @call_helper(node, @adder_name(node.file, key), "[", "]")
     }
     :extend if node.role == :target => {
       @replace_operator(node, "{@adder_name(node.file, key)}({node.text}, ", ")")
     }
-    :extend => @call_adder(node, key, "", "")
+    :extend => @call_helper(node, @adder_name(node.file, key), "", "")
     else => if use.lookup is some(lookup) {
       @narrow_search(node, lookup, "{node.text}.get({lookup.wanted}, ())")
     }
@@ -27,15 +27,16 @@ fn Rewriter.narrow_search(edit self, list: Id, lookup: Lookup, matches: Str) {
   @replace_node(list, if lookup.can_fail { "{list.text} and {matches}" } else { matches })
 }
 
-// Turns `table.method(argument)` into `add_by_key(table, argument)`.
-fn Rewriter.call_adder(edit self, receiver: Id, key: Key, opening: Str, closing: Str) {
+// Turns `receiver.method(argument)` into `helper(receiver, argument)`, with text around the
+// argument.
+fn Rewriter.call_helper(edit self, receiver: Id, helper: Str, opening: Str, closing: Str) {
   method = receiver.parent
   call = method.parent
   parenthesis = @find_token(method, "(")
 
   // A generator that's the only argument has no parentheses but the call's.
   is_bare = call.children[1].start == parenthesis
-  @replace(call, call.start, call.start, "{@adder_name(call.file, key)}(")
+  @replace(call, call.start, call.start, "{helper}(")
   @replace(
     call,
     @find_token(receiver, "."),

@@ -193,6 +193,7 @@ EXPECTED_VERDICTS = [
     "replace it with a keyed table (a dict of its items, in order)",
     "replace it with a keyed table (a dict of the items with each key, in order)",
     "replace it with a queue (a deque)",
+    "keep it, and add a companion index",
 ]
 
 
