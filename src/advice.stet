@@ -47,8 +47,7 @@ fn rank(take advice: List<Advice>) -> List<Advice> {
 }
 
 fn find_hidden_builtins(names: Names, list: Surveyed) -> List<Text> {
-  needed =
-    Set.of(Container.all.flat_map(container => container.builtins.words().map(name => copy name)))
+  needed = Set.of(Container.all.flat_map(container => container.builtins.map(name => copy name)))
   needed.keys().filter(name => list.uses.any(use => not names.is_builtin_at(use.node, name)))
 }
 

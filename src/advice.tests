@@ -235,3 +235,30 @@ test "a list that goes to unseen code only gets an index if nothing can make tha
     expect found.depth() is not none and found.container == expected
   }
 }
+
+test "a list that helpers both change and scan carries its index with it" {
+  edited = rewritten("""
+    def register(ids, doi):
+        if doi not in ids: ids.append(doi)
+        return ids.index(doi)
+    def find(ids, prefix):
+        return next(each for each in ids if each[0] == prefix)
+    xs = []
+    for doi in dois: print(register(xs, doi), find(xs, doi[0]))
+    """)
+  expect edited.starts_with("\nclass IndexedList(list):\n")
+  expect edited.ends_with("""
+    def register(ids, doi):
+        if doi not in ids: ids.append(doi)
+        return ids.index(doi)
+    def find(ids, prefix):
+        return next(each for each in ids.matching(prefix, lambda item: item[0]) if each[0] == prefix)
+    xs = IndexedList()
+    for doi in dois: print(register(xs, doi), find(xs, doi[0]))
+    """)
+}
+
+test "a list that's scanned and shrinks counts its items" {
+  expect container_for("xs = list(a)\nwhile xs:\n  if xs.pop() in xs: pass") == :counted_list
+  expect container_for("xs = list(a)\nwhile xs:\n  if xs.pop(0) in xs: pass") == :counted_queue
+}

@@ -11,20 +11,23 @@ pub data Facts {
   hidden_builtins: List<Text> = [],  // those that may mean something else where the list is used
 }
 
-// `builtins` are those that its edits call.
-pub table Container | builtins: Str                     | title: Str {
-  set               | "set"                             | "replace it with a set"
-  ordered_table     | "dict"                            | "replace it with a keyed table (a dict of its items, in order)"
-  keyed_table       | "dict list object"                | "replace it with a keyed table (a dict of the items with each key, in order)"
-  queue             | ""                                | "replace it with a queue (a deque)"
-  companion         | "enumerate len list reversed set" | "keep it, and add a companion index"
-  list              | ""                                | "keep it as it is"
+// The simplest come first. `builtins` are those that a container's edits call.
+pub table Container | builtins: [Str] {
+  list              | []
+  set               | ["set"]
+  ordered_table     | ["dict"]
+  keyed_table       | ["dict", "list", "object"]
+  queue             | []
+  counted_queue     | ["list", "super"]
+  companion         | ["enumerate", "len", "list", "reversed", "set"]
+  indexed_list      | ["len", "list", "range", "super"]
+  counted_list      | ["list", "super"]
 }
 
 // Whether a container gives the same results as a list for an operation, once that's been edited.
 // `Facts.allows` also asks whether duplicates would be lost.
-pub fn Container.supports(self, operation: Operation) -> Bool {
-  if self is :companion | :list { return true }
+fn Container.supports(self, operation: Operation) -> Bool {
+  if self is :list | :companion { return true }
   if operation is :foreign | :escape | :exposed { return false }
 
   match self {
@@ -32,19 +35,36 @@ pub fn Container.supports(self, operation: Operation) -> Bool {
     :set => operation.sees == :members or operation is :size | :remove_present
     :ordered_table => operation.sees == :members or operation is :size | :remove_present | :iterate
     :keyed_table => operation == :look_up or (operation.sees == :members and operation != :contains)
-    :queue =>
-      operation is not :iterate_live | :search_live | :reorder | :item_at | :as_list | :rewrite
-    :companion | :list => true
+    :queue => suits_deque(operation)
+    :counted_queue => suits_deque(operation) and keeps_counts(operation)
+    :counted_list => keeps_counts(operation)
+    :indexed_list =>
+      not operation.changes() or operation is :append_new | :append | :extend | :clear | :reorder
+    :list | :companion => true
   }
 }
 
+// A deque can't be sliced or sorted, is slow in the middle, and mustn't change during a loop.
+fn suits_deque(operation: Operation) -> Bool {
+  operation is not :iterate_live | :search_live | :reorder | :item_at | :as_list | :rewrite
+}
+
+// A list looks empty while it's being sorted, and its counts wouldn't.
+fn keeps_counts(operation: Operation) -> Bool {
+  operation is not :reorder | :rewrite | :delete_first
+}
+
 pub fn Container.speeds_up(self, scan: Operation) -> Bool {
+  is_at_front = scan is :pop_first | :delete_first | :push_first
   match self {
+    :list => false
     :set | :ordered_table => scan is :contains | :remove_present
     :keyed_table => scan == :look_up
-    :queue => scan is :pop_first | :delete_first | :push_first
+    :queue => is_at_front
+    :counted_queue => is_at_front or scan is :contains | :count
     :companion => scan is :contains | :index_of | :look_up
-    :list => false
+    :indexed_list => scan is :contains | :count | :index_of | :look_up
+    :counted_list => scan is :contains | :count
   }
 }
 
@@ -52,20 +72,21 @@ pub fn Facts.may_have_duplicates(self) -> Bool {
   @operations.any(operation => operation.effect == :duplicate)
 }
 
-pub fn Facts.shows_duplicates(self) -> Bool {
+fn Facts.shows_duplicates(self) -> Bool {
   @may_have_duplicates() and @operations.any(operation => operation.sees != :members)
 }
 
 pub fn Facts.hashes_items(self, container: Container) -> Bool {
   match container {
-    :set | :ordered_table => true
+    :set | :ordered_table | :counted_queue | :counted_list => true
     :companion => @slow_scans.any(scan => scan is :contains | :index_of)
+    :indexed_list => @operations.any(operation => operation is :contains | :count | :index_of)
     :keyed_table | :queue | :list => false
   }
 }
 
-pub fn Facts.allows(self, container: Container) -> Bool {
-  if @hidden_builtins.any(name => container.builtins.words().has(name)) { return false }
+fn Facts.allows(self, container: Container) -> Bool {
+  if @hidden_builtins.any(name => container.builtins.has(name)) { return false }
   if @looks_unhashable and @hashes_items(container) { return false }
 
   @operations.all(operation => container.supports(operation)) and match container {
@@ -73,12 +94,14 @@ pub fn Facts.allows(self, container: Container) -> Bool {
     :ordered_table => not @may_have_duplicates()
     :keyed_table => @key_count == 1
     :companion => @has_one_owner
-    :queue | :list => true
+    :counted_queue => @slow_scans.any(scan => Container.queue.speeds_up(scan))
+    :list | :queue | :indexed_list | :counted_list => true
   }
 }
 
-fn Facts.suits(self, container: Container) -> Bool {
-  @allows(container) and @slow_scans.any(scan => container.speeds_up(scan))
+// Counts the slow scans that a container does away with.
+fn Facts.gain(self, container: Container) -> Int {
+  if @allows(container) { @slow_scans.count(scan => container.speeds_up(scan)) } else { 0 }
 }
 
 // These say what an operation reveals in their own words, so that a slip in the table is caught.
@@ -96,6 +119,15 @@ spec fn adds_no_duplicate(operation: Operation) -> Bool {
     or operation is :append_new | :remove_present | :size
 }
 
+spec fn is_only_filled_and_scanned(facts: Facts) -> Bool {
+  facts.operations.all(operation => is_blind_to_duplicates(operation))
+    and not facts.slow_scans.is_empty()
+    and facts.slow_scans.all(scan => scan == :contains)
+    and facts.hidden_builtins.is_empty()
+    and not facts.looks_unhashable
+}
+
+// Returns the container that speeds up the most scans, and the simplest one in a tie.
 pub fn choose(facts: Facts) -> Container {
   // A list whose order or duplicates can be observed is never replaced by a set.
   claim if result == :set {
@@ -126,18 +158,22 @@ pub fn choose(facts: Facts) -> Container {
   }
 
   // A list that's only filled and scanned does become a set.
-  claim if facts.slow_scans.has(:contains)
-      and facts.hidden_builtins.is_empty()
-      and not facts.looks_unhashable
-      and facts.operations.all(operation => is_blind_to_duplicates(operation)) {
-    result == :set
+  claim if is_only_filled_and_scanned(facts) { result == :set }
+
+  prove if is_only_filled_and_scanned(facts) { facts.gain(:set) == facts.slow_scans.size } by {
+    prove facts.operations.all(operation => operation.sees == :members)
+    prove facts.operations.all(operation => Container.set.supports(operation))
+    prove facts.allows(:set)
   }
 
-  if facts.suits(:set) { return :set }
-  if facts.suits(:ordered_table) { return :ordered_table }
-  if facts.suits(:keyed_table) { return :keyed_table }
-  if facts.suits(:queue) { return :queue }
-  if facts.suits(:companion) { return :companion }
+  var best = Container.list
+  for at, container in Container.all {
+    invariant if is_only_filled_and_scanned(facts) {
+      best == if at <= 1 { :list } else { :set }
+    }
 
-  :list
+    if facts.gain(container) > facts.gain(best) { best = container }
+  }
+
+  best
 }

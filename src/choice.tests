@@ -6,7 +6,7 @@ fn choice_for(operations: List<Operation>) -> Container {
 test choice_for {
   [:create, :append, :contains, :glance] => :set
   [:create_distinct, :contains, :size]   => :set
-  [:create, :contains, :size]            => :list
+  [:create, :contains, :size]            => :indexed_list
   [:create, :contains, :escape]          => :list
   [:create, :contains, :foreign]         => :list
   [:create, :append]                     => :list
@@ -14,4 +14,8 @@ test choice_for {
   [:create, :append, :pop_first, :peek, :iterate] => :queue
   [:create, :pop_first, :iterate_live]   => :list
   [:create, :pop_first, :as_list]        => :list
+  [:create_distinct, :contains, :append_new, :iterate] => :ordered_table
+  [:create, :contains, :remove_present]  => :counted_list
+  [:create, :contains, :pop_first]       => :counted_queue
+  [:create, :index_of, :pop_last]        => :list
 }

@@ -2,6 +2,7 @@
 import diff
 import printf
 import ./advice { Advice, Plan, edited_source }
+import ./choice { Container }
 import ./edits { Edit }
 import ./operations { Sight }
 import ./rewrite { Step }
@@ -42,8 +43,20 @@ fn Report.title(self, advice: Advice) -> Text {
   "{advice.list.name} ({@tree.place(advice.list.home)})"
 }
 
+table verdict(container: Container) -> Str {
+  :list          => "keep it as it is"
+  :set           => "replace it with a set"
+  :ordered_table => "replace it with a keyed table (a dict of its items, in order)"
+  :keyed_table   => "replace it with a keyed table (a dict of the items with each key, in order)"
+  :queue         => "replace it with a queue (a deque)"
+  :counted_queue => "replace it with a queue (a deque) that counts its items"
+  :companion     => "keep it, and add a companion index"
+  :indexed_list  => "make it a list that carries a companion index"
+  :counted_list  => "make it a list that carries a companion count of its items"
+}
+
 fn Report.add_advice(edit self, number: Int, advice: Advice) {
-  @line("{number}. {@title(advice)}: {advice.container.title}")
+  @line("{number}. {@title(advice)}: {verdict(advice.container)}")
   @line("   {@observations(advice)}")
   if advice.container == :list { @line("   {@obstacle(advice)}") }
   if advice.facts.hashes_items(advice.container) {

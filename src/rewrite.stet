@@ -1,5 +1,5 @@
 // Works out the edits that each use of a list needs, once its container has been chosen.
-part companions, definitions, tables
+part companions, definitions, subclasses, tables
 
 import ./choice { Container }
 import ./edits { Edit }
@@ -31,6 +31,9 @@ pub fn Rewriter.rewrite(edit self, list: Surveyed, container: Container) -> List
       :keyed_table => @rewrite_for_keyed_table(use, keys[0])
       :queue => @rewrite_for_queue(use)
       :companion => @rewrite_for_companions(use, companions)
+      :counted_queue => @rewrite_for_counted_queue(use)
+      :indexed_list => @rewrite_for_indexed_list(use)
+      :counted_list => @rewrite_for_counted_list(use)
       :list => {}
     }
 

@@ -194,6 +194,9 @@ EXPECTED_VERDICTS = [
     "replace it with a keyed table (a dict of the items with each key, in order)",
     "replace it with a queue (a deque)",
     "keep it, and add a companion index",
+    "replace it with a queue (a deque) that counts its items",
+    "make it a list that carries a companion index",
+    "make it a list that carries a companion count of its items",
 ]
 
 
