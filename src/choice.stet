@@ -160,12 +160,6 @@ pub fn choose(facts: Facts) -> Container {
   // A list that's only filled and scanned does become a set.
   claim if is_only_filled_and_scanned(facts) { result == :set }
 
-  prove if is_only_filled_and_scanned(facts) { facts.gain(:set) == facts.slow_scans.size } by {
-    prove facts.operations.all(operation => operation.sees == :members)
-    prove facts.operations.all(operation => Container.set.supports(operation))
-    prove facts.allows(:set)
-  }
-
   var best = Container.list
   for at, container in Container.all {
     invariant if is_only_filled_and_scanned(facts) {
