@@ -144,31 +144,34 @@ fn Names.expose(edit self, variable: VariableId?, cause: Id) {
   if @imports.modules.get(id) is some(file) { @expose_module(file, cause) }
 }
 
-// Whether a node can reach any variable of its own file by a name that's only known at run time.
-fn Names.reflects_on_file(self, node: Id) -> Bool {
-  if node.kind == :imported { return node.text == "*" }
-  if node.kind != :name or @meanings[node] is not none { return false }
+// A way to reach variables by names that are only known at run time. It reaches those of one file,
+// or of every file if that's none.
+data Reach { file: Size?, includes_locals: Bool }
 
+fn Names.reach_of(self, node: Id) -> Reach? {
+  if node.kind is not :name | :attribute | :imported { return none }
+
+  is_builtin = node.kind == :name and @meanings[node] is none
   has_argument = node.role == :callee and node.parent.children.size > 1
-  node.text is "eval" | "exec" | "globals" | "locals" or (node.text == "vars" and not has_argument)
-}
-
-// Whether a node can reach the variables of any file in that way.
-fn Names.reflects_on_program(self, node: Id) -> Bool {
-  if node.kind is not :name | :attribute | :imported { return false }
-
+  is_of_sys = node.parent.text == "sys" or node.children.any(owner => owner.text == "sys")
   match node.text {
-    "modules" => node.kind == :imported or node.children.any(owner => owner.text == "sys")
-    "__import__" | "import_module" | "__main__" | "__globals__" | "f_globals" | "f_locals" => true
-    else => false
+    "*" => Reach { file: node.file, includes_locals: false }
+    "globals" if is_builtin => Reach { file: node.file, includes_locals: false }
+    "eval" | "exec" | "locals" if is_builtin => Reach { file: node.file, includes_locals: true }
+    "vars" if is_builtin and not has_argument => Reach { file: node.file, includes_locals: true }
+    "modules" if is_of_sys => Reach { file: none, includes_locals: false }
+    "__import__" | "import_module" | "__main__" | "__globals__" | "f_globals" => {
+      Reach { file: none, includes_locals: false }
+    }
+    "f_locals" => Reach { file: none, includes_locals: true }
+    else => none
   }
 }
 
 fn Names.find_exposed(edit self) {
-  var file_causes = Map<Size, Id>(), program_cause: Id? = none
+  var causes = Map<Reach, Id>()
   for id: Id, node in @tree.nodes {
-    if @reflects_on_file(id) { file_causes[node.file] = id }
-    if @reflects_on_program(id) { program_cause = id }
+    if @reach_of(id) is some(reach) { _ = causes.get_or_insert(reach, id) }
     if node.kind == :name and node.text == "__all__" { @expose_exports(node.statement) }
 
     // A class's variable is an attribute too, and until it's assigned its name means the global.
@@ -179,8 +182,14 @@ fn Names.find_exposed(edit self) {
   }
 
   for at in 0..@variables.size {
-    cause = (file_causes.get(@variables[at].scope.file) else program_cause) else continue
-    @expose(VariableId(at), cause)
+    scope = @variables[at].scope
+    for file in [some(scope.file), none] {
+      for includes_locals in [true, scope.kind != :module_file] {
+        if causes.get(Reach { file, includes_locals }) is some(cause) {
+          @expose(VariableId(at), cause)
+        }
+      }
+    }
   }
 }
 

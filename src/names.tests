@@ -38,6 +38,17 @@ test is_x_exposed {
   "class C:\n  x = x"       => true
 }
 
+test "only some reflection reaches a function's own variables" {
+  for (call, is_exposed) in [
+    ("globals()", false),
+    ("import_module(a)", false),
+    ("locals()", true),
+  ] {
+    tree = parse("def f():\n  x = []\n  {call}")
+    expect (Names(tree).variable(find(tree, 2, "x"))?.exposed_by is not none) == is_exposed
+  }
+}
+
 test "a builtin can be hidden" {
   tree = parse("len(a)\ndef f(len):\n  len(b)")
   names = Names(tree)
