@@ -144,34 +144,41 @@ fn Names.expose(edit self, variable: VariableId?, cause: Id) {
   if @imports.modules.get(id) is some(file) { @expose_module(file, cause) }
 }
 
-// A way to reach variables by names that are only known at run time. It reaches those of one file,
-// or of every file if that's none.
-data Reach { file: Size?, includes_locals: Bool }
+// The variables that some code can reach by names that are only known at run time.
+type Reach = scope(Id) | all_globals | all_variables
 
-fn Names.reach_of(self, node: Id) -> Reach? {
-  if node.kind is not :name | :attribute | :imported { return none }
+fn Names.reach_of(self, node: Id) -> List<Reach> {
+  if node.kind is not :name | :attribute | :imported { return [] }
 
   is_builtin = node.kind == :name and @meanings[node] is none
   has_argument = node.role == :callee and node.parent.children.size > 1
   is_of_sys = node.parent.text == "sys" or node.children.any(owner => owner.text == "sys")
   match node.text {
-    "*" => Reach { file: node.file, includes_locals: false }
-    "globals" if is_builtin => Reach { file: node.file, includes_locals: false }
-    "eval" | "exec" | "locals" if is_builtin => Reach { file: node.file, includes_locals: true }
-    "vars" if is_builtin and not has_argument => Reach { file: node.file, includes_locals: true }
-    "modules" if is_of_sys => Reach { file: none, includes_locals: false }
-    "__import__" | "import_module" | "__main__" | "__globals__" | "f_globals" => {
-      Reach { file: none, includes_locals: false }
-    }
-    "f_locals" => Reach { file: none, includes_locals: true }
-    else => none
+    "*" => [:scope(@root_of(node))]
+    "globals" if is_builtin => [:scope(@root_of(node))]
+    "eval" | "exec" | "locals" if is_builtin => @enclosing_scopes(node)
+    "vars" if is_builtin and not has_argument => @enclosing_scopes(node)
+    "modules" if is_of_sys => [:all_globals]
+    "__import__" | "import_module" | "__main__" | "__globals__" | "f_globals" => [:all_globals]
+    "f_locals" => [:all_variables]
+    else => []
   }
+}
+
+fn Names.enclosing_scopes(self, node: Id) -> List<Reach> {
+  var scopes = List<Reach>(), inner = node
+  while inner.kind != :module_file {
+    inner = @scopes[inner]
+    scopes.push(:scope(inner))
+  }
+
+  scopes
 }
 
 fn Names.find_exposed(edit self) {
   var causes = Map<Reach, Id>()
   for id: Id, node in @tree.nodes {
-    if @reach_of(id) is some(reach) { _ = causes.get_or_insert(reach, id) }
+    for reach in @reach_of(id) { _ = causes.get_or_insert(reach, id) }
     if node.kind == :name and node.text == "__all__" { @expose_exports(node.statement) }
 
     // A class's variable is an attribute too, and until it's assigned its name means the global.
@@ -183,12 +190,9 @@ fn Names.find_exposed(edit self) {
 
   for at in 0..@variables.size {
     scope = @variables[at].scope
-    for file in [some(scope.file), none] {
-      for includes_locals in [true, scope.kind != :module_file] {
-        if causes.get(Reach { file, includes_locals }) is some(cause) {
-          @expose(VariableId(at), cause)
-        }
-      }
+    widest: Reach = if scope.kind == :module_file { :all_globals } else { :all_variables }
+    for reach in [Reach.scope(scope), widest, :all_variables] {
+      if causes.get(reach) is some(cause) { @expose(VariableId(at), cause) }
     }
   }
 }

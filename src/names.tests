@@ -39,12 +39,13 @@ test is_x_exposed {
 }
 
 test "only some reflection reaches a function's own variables" {
-  for (call, is_exposed) in [
-    ("globals()", false),
-    ("import_module(a)", false),
-    ("locals()", true),
+  for (rest, is_exposed) in [
+    ("  globals(), import_module(a)", false),
+    ("def g(): eval(a)", false),
+    ("  locals()", true),
+    ("def g(frame): frame.f_locals", true),
   ] {
-    tree = parse("def f():\n  x = []\n  {call}")
+    tree = parse("def f():\n  x = []\n{rest}")
     expect (Names(tree).variable(find(tree, 2, "x"))?.exposed_by is not none) == is_exposed
   }
 }
