@@ -262,3 +262,12 @@ test "a list that's scanned and shrinks counts its items" {
   expect container_for("xs = list(a)\nwhile xs:\n  if xs.pop() in xs: pass") == :counted_list
   expect container_for("xs = list(a)\nwhile xs:\n  if xs.pop(0) in xs: pass") == :counted_queue
 }
+
+test "a list in an attribute is kept, but its scans are still found" {
+  found = advise(parse("""
+    class Cleaner:
+        def __init__(self): self.seen = []
+        def is_seen(self, doi): return doi in self.seen
+    """)).advice[0]
+  expect found.list.name == "seen" and found.container == :list and found.depth() == 0
+}

@@ -122,18 +122,19 @@ fn Flow.find_impure(self) -> Set<Id> {
 }
 
 fn Flow.form_groups(edit self) {
-  var sets = graph.UnionFind(), attributes = Map<Text, Id>()
+  var sets = graph.UnionFind(), attributes = Map<(Size, Text, Text), Id>()
   for id: Id, node in @calls.names.tree.nodes {
     var linked = @destinations(id)
     if node.kind == :call and @calls.callee(id) is some(function) and not @is_source(id) {
       linked.push(function)
     }
 
-    // Objects aren't told apart, so all the attributes with one name share a group.
+    // A list in an attribute is never changed. Grouping each `self.ids` just lets its scans be
+    // shown.
     if @names().variable(id) is some(variable) {
       linked.push(variable.mentions[0])
-    } else if node.kind == :attribute {
-      linked.push(attributes.get_or_insert(node.text, id))
+    } else if node.kind == :attribute and node.children[0].kind == :name {
+      linked.push(attributes.get_or_insert((node.file, node.children[0].text, node.text), id))
     }
 
     for other in linked { _ = sets.union(Int(id), Int(other)) }

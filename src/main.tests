@@ -82,8 +82,6 @@ test "the report has every use of each list, with the deepest scans first" with 
          Order, duplicates and positions may all matter.
          It keeps its type, since it's passed or stored where it can't be followed (cleanup.py:13).
          cleanup.py:13: scanned for an item, inside 1 loop
-         cleanup.py:7: created
-         cleanup.py:13: passed or stored where it can't be followed
 
       Add to cleanup.py, above line 1:
            + from collections import deque

@@ -74,7 +74,10 @@ fn Report.add_advice(edit self, number: Int, advice: Advice) {
   steps = advice.steps.sorted_by(
     step => (if step.use.is_slow { -step.use.depth } else { 1 }, Int(step.use.node))
   )
-  for step in steps { @add_step(advice, step) }
+  for step in steps {
+    if step.use.is_slow or advice.container != :list { @add_step(advice, step) }
+  }
+
   @line("")
 }
 
