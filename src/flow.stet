@@ -11,12 +11,14 @@ pub type Flow {
   members: Map<Id, List<Id>> = Map(),
   is_passed_on: SideTable<Id, Bool>,  // whether a node's value only goes to others in its group
   is_assigned: SideTable<Id, Bool>,  // whether a target's value comes from its group
+  pub readonly method_names: Set<Text> = Set(),  // of the methods that the scripts define
   impure: Set<Id> = Set(),  // the groups that may hold something other than a list or None
 }
 
 pub fn Flow.new(calls: Calls) -> Flow {
   unmarked = SideTable<Id, Bool>.filled(calls.names.tree.nodes, false)
   var flow = Flow { calls, is_passed_on: unmarked, is_assigned: unmarked }
+  flow.method_names = flow.find_method_names()
   flow.form_groups()
   flow.impure = flow.find_impure()
   flow
@@ -89,7 +91,9 @@ fn Flow.list_ingredients(self, node: Id) -> List<Id>? {
       receiver = @tree().child(callee, :value)
       match callee.text {
         "copy" => [receiver]
-        "split" | "rsplit" | "splitlines" | "readlines" if not @is_imported(receiver) => []
+        "split" | "rsplit" | "splitlines" | "readlines" => {
+          if @is_imported(receiver) or @method_names.has(callee.text) { none } else { [] }
+        }
         else => none
       }
     }
@@ -102,7 +106,15 @@ fn Flow.is_imported(self, node: Id) -> Bool {
   var root = node
   while root.kind == :attribute { root = @tree().child(root, :value) }
   variable = @names().variable(root) else return false
-  variable.mentions[0].parent.kind == :imported
+  variable.mentions[0].parent.kind == :imported and variable.mentions[0].parent.text != "re"
+}
+
+fn Flow.find_method_names(self) -> Set<Text> {
+  Set.of(@names().variables.filter_map(variable => {
+    is_method = variable.scope.kind == :class
+      and variable.bindings.any(binding => binding.parent.kind == :function)
+    if is_method { variable.name } else { none }
+  }))
 }
 
 fn Flow.find_impure(self) -> Set<Id> {

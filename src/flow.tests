@@ -26,6 +26,8 @@ test follow {
   "xs = xs[1:] + [1] * 3 + sorted(a)\nxs = xs.copy()" => "xs: list"
   "xs = line.split()\nxs += a\ndel xs"                => "xs: list"
   "import os\nxs = os.path.split(a)"                  => "xs: unsure"
+  "import re\nxs = re.split(a, b)"                    => "xs: list"
+  "class C:\n  def split(self): pass\nxs = a.split()" => "xs: unsure"
   "xs = xs + a"                                       => "xs: unsure"
   "xs = load()"                                       => "xs: unsure"
   "for xs in a: pass"                                 => "xs: unsure"

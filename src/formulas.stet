@@ -13,8 +13,7 @@ data Formula {
 // What the whole program does to the fields of its objects, which aren't told apart.
 type FieldChanges {
   causes: Map<Field, Id> = Map(),
-  methods: Set<Text> = Set(),  // An attribute of such a name may be a property.
-  scratch: Set<Id> = Set(),    // the groups of containers that change, but are never inside another
+  scratch: Set<Id> = Set(),  // the groups of containers that change, but are never inside another
 }
 
 // With `item_as`, that text is written in place of each name.
@@ -23,7 +22,8 @@ fn Survey.formula(self, node: Id, item_as: Str? = none) -> Formula? {
     :string | :integer | :none_constant => Formula { code: node.text }
     :name => Formula { code: item_as else node.text, roots: [node] }
     :attribute => {
-      is_plain = not node.text.starts_with("__") and not @field_changes.methods.has(node.text)
+      // Python renames a private name in a class, and a method may be a property.
+      is_plain = not node.text.starts_with("__") and not @flow.method_names.has(node.text)
       if not is_plain or @flow.names().variable_id(node) is not none { return none }
 
       (try @formula(node.children[0], item_as)).extended(".{node.text}", :attribute(node.text))
@@ -49,7 +49,7 @@ fn Survey.formula(self, node: Id, item_as: Str? = none) -> Formula? {
 
 fn Survey.method_formula(self, call: Id, item_as: Str?) -> Formula? {
   method = call.children[0]
-  if method.kind != :attribute or @field_changes.methods.has(method.text) { return none }
+  if method.kind != :attribute or @flow.method_names.has(method.text) { return none }
 
   match call.children[1..] {
     [] if method.text is "lower" | "upper" | "casefold" | "strip" => {
@@ -113,8 +113,7 @@ fn Survey.is_name_steady(self, name: Id, stretch: Stretch) -> Bool {
 
 fn Survey.find_field_changes(self) -> FieldChanges {
   var found = FieldChanges {}, scratch_groups = Map<Id, Bool>()
-  for id: Id, node in @tree().nodes {
-    if node.kind == :function and node.parent.kind == :class { found.methods.add(node.text) }
+  for id: Id, _ in @tree().nodes {
     if @changed_attribute(id) is some(field) { _ = found.causes.get_or_insert(field, id) }
 
     (container, field) = @changed_item(id) else continue
