@@ -26,18 +26,32 @@ fn Survey.whole(self, node: Id) -> Stretch { Stretch { first: node, last: node.l
 
 fn Survey.find_changes(self, members: [Id], uses: [Use]) -> Changes {
   calls = @flow.calls
+  is_shared = members.any(member => @is_shared(member))
+  handovers = @find_handovers(members)
+
+  // A function can only change a list that isn't shared if it's handed that list.
   var sites = uses.filter(use => use.operation.changes()).map(use => use.node)
   writers = graph.reachable(sites.map(site => calls.frame(site)), frame => {
-    (calls.functions.get(frame)?.callers else []).map(call => calls.frame(call))
+    callers =
+      (if is_shared { calls.functions.get(frame)?.callers } else { handovers.get(frame) }) else []
+    sites.extend(callers)
+    callers.map(call => calls.frame(call))
   })
 
-  for writer in writers {
-    if calls.functions.get(writer) is some(function) { sites.extend(function.callers) }
-  }
-
-  is_shared = members.any(member => @is_shared(member))
   is_anytime = is_shared and writers.any(writer => calls.runs_unseen(writer))
   Changes { sites: sites.sorted(), is_shared, is_anytime }
+}
+
+// Returns the calls that hand the list to each function.
+fn Survey.find_handovers(self, members: [Id]) -> Map<Id, List<Id>> {
+  var handovers = Map<Id, List<Id>>()
+  for member in members {
+    parameter = @flow.calls.parameter_for(member) else continue
+    call = if member.parent.kind == :keyword { member.parent.parent } else { member.parent }
+    handovers.get_or_insert(parameter.parent, []).push(call)
+  }
+
+  handovers
 }
 
 fn Survey.is_shared(self, node: Id) -> Bool {

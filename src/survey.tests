@@ -77,6 +77,11 @@ test "a loop over a list that may change is told apart" {
   }
 }
 
+test "the helper that builds a list doesn't change it once it has returned" {
+  built = survey_of("def make():\n  xs = []\n  xs.append(1)\n  return xs\nfor a in make(): pass")
+  expect built.uses.last()?.operation == :iterate
+}
+
 test "a scan is slow if it can repeat on the same list" {
   for (source, is_slow) in [
     ("a in xs", false),
