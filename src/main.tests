@@ -109,3 +109,10 @@ test "--diff prints a patch, unless it wouldn't fit the file's bytes" with scena
     }
   })
 }
+
+test "a line that's added is shown below the one that it follows" with scenarios {
+  with_tool(() => {
+    write_file("a.py", "xs = []\nwhile a in xs: pass\nsave(xs)\n")
+    expect run_command("a.py").stdout.contains("created\n       xs = []\n     + xs_index = set()\n")
+  })
+}

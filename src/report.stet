@@ -142,8 +142,15 @@ fn Report.add_step(edit self, advice: Advice, step: Step) {
 
   file = @tree.files[use.node.file]
   for passage in find_passages(file, step.edits) {
-    @add_code("-", file.source[passage.start..passage.end])
-    @add_code("+", edits.apply(file.source, passage.edits, passage.start, passage.end))
+    before = file.source[passage.start..passage.end]
+    after = edits.apply(file.source, passage.edits, passage.start, passage.end)
+    if before.ends_with("\n") and after.starts_with(before) {
+      @add_code(" ", before)
+      @add_code("+", after[before.size..])
+    } else {
+      @add_code("-", before)
+      @add_code("+", after)
+    }
   }
 }
 
