@@ -32,8 +32,12 @@ fn Survey.find_changes(self, members: [Id], uses: [Use]) -> Changes {
   // A function can only change a list that isn't shared if it's handed that list.
   var sites = uses.filter(use => use.operation.changes()).map(use => use.node)
   writers = graph.reachable(sites.map(site => calls.frame(site)), frame => {
-    callers =
-      (if is_shared { calls.functions.get(frame)?.callers } else { handovers.get(frame) }) else []
+    callers = copy (if is_shared {
+      calls.functions.get(frame)?.callers else []
+    } else {
+      handovers.get(frame) else []
+    })
+
     sites.extend(callers)
     callers.map(call => calls.frame(call))
   })

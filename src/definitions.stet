@@ -78,8 +78,11 @@ fn Rewriter.end_of_line(self, statement: Id) -> Size? {
   source[next..].find_in(line_breaks).map(offset => next + offset) else source.size
 }
 
-fn Rewriter.newline(self, file: Size) -> Str {
-  if @tree().files[file].source.contains("\r\n") { "\r\n" } else { "\n" }
+// New lines end as the file's first line does.
+fn Rewriter.newline(self, at: Size) -> Str {
+  file = @tree().files[at]
+  first_line = file.source[..file.line_starts.get(1) else file.source.size]
+  if first_line.ends_with("\r\n") { "\r\n" } else { "\n" }
 }
 
 // Returns an edit for each file that needs definitions, which adds them below its imports.

@@ -7,23 +7,33 @@ type Subject = values(Id) | items(Id)
 fn Survey.values_of(self, node: Id) -> Subject { :values(@flow.group(node)) }
 fn Survey.items_of(self, node: Id) -> Subject { :items(@flow.group(node)) }
 
-// Returns a node which suggests that one of these is unhashable.
-fn Survey.find_unhashable(self, starts: [Subject]) -> Id? {
-  subjects = graph.reachable(starts, subject => match subject {
-    :values(group) => @flow.members(group).flat_map(member => @origins_of_value(member))
-    :items(group) => @flow.members(group).flat_map(member => @origins_of_items(member))
-  })
+// Returns a node which suggests that this is unhashable.
+fn Survey.find_unhashable(self, subject: Subject) -> Id? { try @unhashables.get(subject) }
 
-  for subject in subjects {
-    sign = match subject {
-      :values(group) => @flow.members(group).first_where(member => @looks_unhashable(member))
-      :items(group) => @flow.members(group).first_where(member => @reads_rows(member))
+// Finds each sign, and spreads it to everything that the value is put in or taken from.
+fn Survey.find_unhashables(self) -> Map<Subject, Id> {
+  var signs = Map<Subject, Id>(), dependents = Map<Subject, List<Subject>>()
+  for id: Id, _ in @tree().nodes {
+    if @looks_unhashable(id) { _ = signs.get_or_insert(@values_of(id), id) }
+    if @reads_rows(id) { _ = signs.get_or_insert(@items_of(id), id) }
+    for origin in @origins_of_value(id) {
+      dependents.get_or_insert(origin, []).push(@values_of(id))
     }
 
-    if sign is some(node) { return node }
+    for origin in @origins_of_items(id) { dependents.get_or_insert(origin, []).push(@items_of(id)) }
   }
 
-  none
+  var pending = signs.map((subject, sign) => (subject, sign))
+  while pending.pop() is some((subject, sign)) {
+    for dependent in dependents.get(subject) else continue {
+      if signs.has(dependent) { continue }
+
+      signs[dependent] = sign
+      pending.push((dependent, sign))
+    }
+  }
+
+  signs
 }
 
 fn Survey.origins_of_value(self, node: Id) -> List<Subject> {

@@ -94,7 +94,8 @@ fn Survey.lookup_for(self, list: Id, search: Search, changes: Changes) -> Lookup
   }
 
   if @later_read_of_item(list.parent) is some(node) { fail Obstacle { node } }
-  if @find_unhashable([@values_of(search.key), @values_of(search.wanted)]) is some(node) {
+  if (@find_unhashable(@values_of(search.key)) else @find_unhashable(@values_of(search.wanted)))
+      is some(node) {
     fail Obstacle { node }
   }
 

@@ -35,7 +35,9 @@ pub fn report(tree: Tree, plan: Plan) -> Text {
 
   improved = plan.advice.count(each => each.container != :list)
   files = tree.files.size.with_noun("file", "files")
-  out.line("{improved} of {plan.advice.size.with_noun("list", "lists")} in {files} can be faster.")
+  out.line(
+    "{improved.with_commas()} of {plan.advice.size.with_noun("list", "lists")} in {files} can be faster."
+  )
   out.text
 }
 

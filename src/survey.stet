@@ -21,19 +21,26 @@ pub data Surveyed {
   name: Text,
   home: Id,  // where it's first created
   uses: List<Use>,
-  unhashable: Id?,  // a sign that its items can't be hashed, if it has a slow scan
+  unhashable: Id?,  // a sign that its items can't be hashed
 }
 
 // Returns the keys that it's looked up by.
 pub fn Surveyed.keys(self) -> List<Key> { Set.of(@uses.filter_map(use => use.lookup?.key)).keys() }
 
-type Survey { flow: read Flow, field_changes: FieldChanges = FieldChanges {} }
+type Survey {
+  flow: read Flow,
+  field_changes: FieldChanges = FieldChanges {},
+  unhashables: Map<Subject, Id> = Map(),
+}
 
 fn Survey.tree(self) -> read Tree { @flow.tree() }
 
 // Returns the lists that have a name, in the order that they appear.
 pub fn find_lists(flow: Flow) -> List<Surveyed> {
-  survey = Survey { flow, field_changes: Survey { flow }.find_field_changes() }
+  var survey = Survey { flow }
+  survey.field_changes = survey.find_field_changes()
+  survey.unhashables = survey.find_unhashables()
+
   var lists = List<Surveyed>()
   for id: Id, _ in flow.tree().nodes {
     if flow.group(id) == id and survey.examine(flow.members(id)) is some(list) { lists.push(list) }
@@ -60,8 +67,7 @@ fn Survey.examine(self, members: [Id]) -> Surveyed? {
   }
 
   // A value from elsewhere is only worth a mention if it's being scanned.
-  is_slow = uses.any(use => use.is_slow)
-  if creation is none and not is_slow { return none }
+  if creation is none and not uses.any(use => use.is_slow) { return none }
 
   if @find_upkeep(uses) is some(upkeep) {
     for edit use in uses { use.is_upkeep = upkeep.has(use.node) }
@@ -70,7 +76,7 @@ fn Survey.examine(self, members: [Id]) -> Surveyed? {
   home = creation else sources.first()?.node else members[0]
   named = members.filter(id => id.kind is :name | :attribute | :parameter)
   name = try (named.first_where(id => id.statement == home.statement) else named.first())
-  unhashable = if is_slow { @find_unhashable([@items_of(members[0])]) } else { none }
+  unhashable = @find_unhashable(@items_of(members[0]))
   Surveyed { name: name.text, home, uses, unhashable }
 }
 

@@ -1,0 +1,21 @@
+#!/bin/sh
+# Runs the built program, $PROGRAM, on a script of 70,000 lines. One list goes through a chain of
+# 10,000 helpers, each of which has a list of its own.
+set -eu
+
+awk 'BEGIN {
+  for (n = 0; n < 10000; n++) {
+    print "def step_" n "(rows, known):"
+    print "    found = []"
+    print "    for row in rows:"
+    print "        if row in known and row not in found:"
+    print "            found.append(row)"
+    print "    step_" n + 1 "(rows, known)"
+    print "    return found"
+  }
+  print "def step_10000(rows, known): save(rows)"
+  print "step_0(load(), [1, 2])"
+}' > large.py
+
+"$PROGRAM" large.py > report
+test "$(tail -n 1 report)" = '10,001 of 10,001 lists in 1 file can be faster.'
