@@ -13,3 +13,15 @@ code=0
 "$PROGRAM" missing.py 2> err || code=$?
 test "$code" = 2
 grep -q 'no such file or folder' err
+
+# The example prints the same once it's patched, and then has no slow scan left.
+cp -r "$(dirname "$0")/../example" .
+python3 -B example/cleanup.py > before
+"$PROGRAM" example | tail -n 1 | grep -qx '4 of 5 lists in 2 files can be faster.'
+"$PROGRAM" --diff example > faster.patch
+patch -p0 --silent < faster.patch
+python3 -B example/cleanup.py > after
+test -s before
+cmp before after
+"$PROGRAM" example > report
+test "$(grep -c '^[0-9]*\. ' report)" = 0
