@@ -271,3 +271,15 @@ test "a list in an attribute is kept, but its scans are still found" {
     """)).advice[0]
   expect found.list.name == "seen" and found.container == :list and found.depth() == 0
 }
+
+test "a value from unseen code is reported if it's used as a list and scanned, but isn't replaced" {
+  expect container_for("xs = json.load(f)\nfor a in b:\n  if a not in xs: xs.append(a)") == :list
+  expect advise(parse("xs = json.load(f)\nxs.append(a)")).advice.is_empty()
+}
+
+test "a list in a package is kept if the package's own module is imported" {
+  lib = ("pkg/__init__.py", "xs = []\nfor a in b: a in xs")
+  for (source, expected) in [("from pkg import xs", Container.set), ("import pkg", :list)] {
+    expect advise(parse_files([lib, ("a.py", source)])).advice[0].container == expected
+  }
+}

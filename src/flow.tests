@@ -22,6 +22,10 @@ test follow {
   "def f(a=xs): pass\nf()"                            => "xs a: list"
   "def f(): return 1, xs\na, b = f()"                 => "xs b: list"
   "def f(): return 1, xs\na, b = f()\nc = f()"        => "xs: list"
+  "def f(): return 1, xs\na, b = f()\nrun(f)"         => "xs: list"
+  "def f(): return 1, xs\nc = a, b = f()"             => "xs: list"
+  "def f():\n  if t: return pair\n  return 1, xs\na, b = f()" => "xs: list"
+  "def f():\n  yield\n  return xs\na = f()"           => "xs: list"
   "def f(a): yield a\nb = f(xs)"                      => "xs a: list"
   "xs = xs[1:] + [1] * 3 + sorted(a)\nxs = xs.copy()" => "xs: list"
   "xs = line.split()\nxs += a\ndel xs"                => "xs: list"
