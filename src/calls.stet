@@ -1,6 +1,9 @@
 // Works out which helper function each call reaches, and how many loops are around each node.
+part paths
+
 import graph
 import ./names { Names }
+import ./python { Kind, Role }
 import ./syntax { Id, Tree }
 
 pub data Function {
@@ -17,6 +20,7 @@ pub type Calls {
   callees: Map<Id, Id> = Map(),
   frames: SideTable<Id, Id> = SideTable.new(),
   loops: SideTable<Id, Id?> = SideTable.new(),
+  jumps: Map<Id, List<Id>> = Map(),  // the breaks and continues of each loop
 }
 
 pub fn Calls.new(names: Names) -> Calls {
@@ -133,6 +137,10 @@ fn Calls.place_nodes(edit self) {
         parent.kind == :lambda or (parent.kind == :generator and not @is_read_at_once(parent))
       @frames.push(if is_deferred { parent } else { @frames[parent] })
       @loops.push(if @is_repeated_by_parent(id) { parent } else { @loops[parent] })
+    }
+
+    if node.kind is :break_statement | :continue_statement and @loops[id] is some(around) {
+      @jumps.get_or_insert(around, []).push(id)
     }
   }
 }

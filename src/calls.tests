@@ -49,3 +49,48 @@ test "arguments reach their parameters" {
 
   expect reached.join(" ") == "a b - c - -"
 }
+
+// Returns the values that `x` may have been given last where it's read, with "-" for none yet.
+fn last_values(source: Str) -> Text {
+  tree = parse(source)
+  names = Names(tree)
+  calls = Calls(names)
+  x = names.variables.first_where(variable => variable.name == "x") else panic("it has an x")
+  use = x.mentions.first_where(id => tree.nodes[id].access == :load) else panic("x is read")
+  var values = List<Text>()
+  _ = graph.reachable([Point.start(use)], point => {
+    if point is :entry(_) { values.push("-") }
+    if point is :end(node) and x.bindings.has(node) {
+      values.push(tree.source(tree.child(tree.nodes[node].parent, :value)))
+      return []
+    }
+
+    calls.before(point, node => x.bindings.any(binding => tree.holds(node, binding)))
+  })
+
+  values.sorted().join(" ")
+}
+
+test last_values {
+  "x = 1\nx = 2\nx\nx = 3"                                => "2"
+  "x = 1\nx = f(x)"                                       => "1"
+  "x = 1\ndef f(a=(x := 2)):\n  global x\n  x = 3\nx"     => "2"
+  "x = 1\nif a: x = 2\nx"                                 => "1 2"
+  "if a: x = 1\nelif b: raise c\nelse: x = 2\nx"          => "1 2"
+  "a and (x := 1)\nx"                                     => "- 1"
+  "if a and (x := 1): x"                                  => "1"
+  "if not a or not (x := 1): raise b\nx"                  => "1"
+  "for a in b:\n  x\n  x = 1\n  if c: continue\n  x = 2"  => "- 1 2"
+  "for a in b:\n  x = 1\n  if c: break\n  x = 2\nelse: x = 3\nx" => "1 3"
+  "while x: x = 1"                                        => "- 1"
+  "while True:\n  x = 1\n  if a: break\nx"                => "1"
+  "[(x := 1) for a in b if x]"                            => "- 1"
+  "try: x = 1; x = 2\nexcept: x\nelse: x = 3"             => "- 1 2"
+  "try: x = 1\nexcept: raise\nfinally: f()\nx"            => "1"
+  "try: x = 1\nfinally: x"                                => "- 1"
+  "while True:\n  try: x = 1; break\n  finally: x = 2\nx" => "2"
+  "with open(a) as f: x = 1\nx"                           => "1"
+  "with suppress(a): x = 1\nx"                            => "- 1"
+  "match a:\n  case 1: x = 1\n  case _: x = 2\nx"         => "1 2"
+  "match a:\n  case 1: x = 1\n  case _ if b: x = 2\nx"    => "- 1 2"
+}

@@ -38,6 +38,11 @@ KINDS = {
         "if_statement": [ast.If],
         "for_loop": [ast.For, ast.AsyncFor],
         "while_loop": [ast.While],
+        "try_statement": [ast.Try, ast.TryStar],
+        "handler": [ast.ExceptHandler],
+        "with_statement": [ast.With, ast.AsyncWith],
+        "match_statement": [ast.Match],
+        "match_case": [ast.match_case],
         "global_statement": [ast.Global],
         "nonlocal_statement": [ast.Nonlocal],
         "import_statement": [ast.Import],

@@ -20,6 +20,11 @@ pub type Kind =
   | if_statement
   | for_loop
   | while_loop
+  | try_statement
+  | handler  // an `except` and its body
+  | with_statement
+  | match_statement
+  | match_case
   | global_statement
   | nonlocal_statement
   | import_statement

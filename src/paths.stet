@@ -1,0 +1,177 @@
+// Works out what can run just before what, within one module, function or lambda.
+part of calls
+
+// A node starts, is ready once its children have run, and ends once it has done its own work.
+// `entry` is where a module, a function or a lambda begins to run.
+pub type Point = entry(Id) | start(Id) | ready(Id) | end(Id)
+
+// Returns the points that can come just before this one. `matters` says whether a node holds
+// anything that the caller is looking for. One that doesn't may be stepped over.
+pub fn Calls.before(self, point: Point, matters: fn(Id) -> Bool) -> List<Point> {
+  match point {
+    :entry(_) => []
+    :start(node) => @before_start(node, matters)
+    :ready(node) => @before_ready(node, matters)
+    :end(node) => match node.kind {
+      :break_statement | :continue_statement | :return_statement | :raise_statement => []
+      :if_statement | :for_loop | :while_loop | :try_statement | :handler => [:ready(node)]
+      :with_statement | :match_statement | :match_case => [:ready(node)]
+      else => if matters(node) { [:ready(node)] } else { [:start(node)] }
+    }
+  }
+}
+
+// Returns the points from which a function returns.
+pub fn Calls.exits(self, definition: Id, matters: fn(Id) -> Bool) -> List<Point> {
+  @function(definition).returns.map(jump => @departure(jump, definition, matters))
+    + @end_of(definition, :body)
+}
+
+fn Calls.before_start(self, node: Id, matters: fn(Id) -> Bool) -> List<Point> {
+  parent = node.parent
+  earlier = parent.children[..parent.children.partition_point(child => child < node)]
+  if node.kind == :handler { return @anywhere_in(parent, earlier, matters) }
+  if earlier.last() is some(previous) {
+    if previous.kind == :match_case { return @mismatches(previous) }
+    if previous.role == node.role { return [:end(previous)] }
+  }
+
+  match (parent.kind, node.role) {
+    (:module_file | :function | :lambda, :body) => [:entry(parent)]
+    (:if_statement | :conditional | :while_loop, :body | :else_body) =>
+      @decided(parent.children[0], node.role == :body)
+    (:while_loop, :test) => [Point.start(parent)] + @turn_ends(parent, matters)
+    (:for_loop, :iterable) => [:start(parent)]
+    (:for_loop | :clause, :target | :else_body) => @before_turn(parent, matters)
+    (:for_loop, :body) => @end_of(parent, :target)
+    (:try_statement, :else_body) => @end_of(parent, :body)
+    (:try_statement, :final_body) => @anywhere_in(parent, earlier, matters)
+    else => {
+      steps = @steps_of(parent)
+      @after_steps(parent, steps[..steps.find(node) else panic("only a def's body is left out")])
+    }
+  }
+}
+
+fn Calls.before_ready(self, node: Id, matters: fn(Id) -> Bool) -> List<Point> {
+  otherwise = @end_of(node, :else_body)
+  match node.kind {
+    :if_statement | :conditional | :while_loop | :for_loop | :clause => {
+      taken = if node.kind is :if_statement | :conditional {
+        @end_of(node, :body)
+      } else {
+        @departures(node, :break_statement, matters)
+      }
+
+      if not otherwise.is_empty() { return taken + otherwise }
+      if node.kind is :for_loop | :clause { return taken + @before_turn(node, matters) }
+
+      taken + @decided(node.children[0], false)
+    }
+    :try_statement if @has_cleanup(node, matters) => @end_of(node, :final_body)
+    :try_statement => (if otherwise.is_empty() { @end_of(node, :body) } else { otherwise })
+      + ends(node.children.filter(child => child.kind == :handler))
+    :with_statement if @may_swallow_errors(node) => @anywhere_in(node, node.children, matters)
+    :match_statement =>
+      ends(node.children[1..]) + @mismatches(node.children[node.children.size - 1])
+
+    // These may stop before their last operand.
+    :bool_operation | :assert_statement => ends(node.children)
+    :compare => ends(node.children[1..])
+    else => @after_steps(node, @steps_of(node))
+  }
+}
+
+fn ends(nodes: [Id]) -> List<Point> { nodes.map(node => Point.end(node)) }
+
+// Returns the end of the last child that has this role, if there's one.
+fn Calls.end_of(self, node: Id, role: Role) -> List<Point> {
+  [:end(node.children.last_where(child => child.role == role) else return [])]
+}
+
+// Returns the children that run as part of a node, in the order that they run.
+fn Calls.steps_of(self, node: Id) -> List<Id> {
+  match node.kind {
+    :function | :lambda => node.children.filter(child => child.role != :body)
+    :assign | :annotated_assign | :walrus => node.children.sorted_by(child => child.role != :value)
+    else => node.children
+  }
+}
+
+fn Calls.after_steps(self, node: Id, steps: [Id]) -> List<Point> {
+  if steps.last() is some(step) { [:end(step)] } else { [:start(node)] }
+}
+
+// Returns the points at which a condition can turn out this way.
+fn Calls.decided(self, condition: Id, outcome: Bool) -> List<Point> {
+  match condition.kind {
+    :unary_operation if condition.text == "Not" => @decided(condition.children[0], not outcome)
+    :bool_operation if outcome == (condition.text == "And") =>
+      @decided(condition.children[condition.children.size - 1], outcome)
+    else => if not outcome and @names.tree.source(condition) is "True" | "1" {
+      []
+    } else {
+      [:end(condition)]
+    }
+  }
+}
+
+// Returns the points after which a `for` asks for its next item.
+fn Calls.before_turn(self, around: Id, matters: fn(Id) -> Bool) -> List<Point> {
+  if around.kind == :clause { return ends(around.children) }
+
+  @end_of(around, :iterable) + @turn_ends(around, matters)
+}
+
+fn Calls.turn_ends(self, around: Id, matters: fn(Id) -> Bool) -> List<Point> {
+  @end_of(around, :body) + @departures(around, :continue_statement, matters)
+}
+
+fn Calls.departures(self, around: Id, kind: Kind, matters: fn(Id) -> Bool) -> List<Point> {
+  jumps = @jumps.get(around) else return []
+  jumps.filter(jump => jump.kind == kind).map(jump => @departure(jump, around, matters))
+}
+
+// Returns the last point on a jump's way out to `target`, which may lead through `finally` blocks.
+fn Calls.departure(self, jump: Id, target: Id, matters: fn(Id) -> Bool) -> Point {
+  var point = Point.ready(jump), inner = jump
+  while inner != target {
+    if inner.role != :final_body and @has_cleanup(inner.parent, matters) {
+      point = @end_of(inner.parent, :final_body)[0]
+    }
+
+    inner = inner.parent
+  }
+
+  point
+}
+
+fn Calls.has_cleanup(self, node: Id, matters: fn(Id) -> Bool) -> Bool {
+  node.kind == :try_statement
+    and node.children.any(child => child.role == :final_body and matters(child))
+}
+
+// Returns the points from which an exception can leave these parts of a statement.
+fn Calls.anywhere_in(self, statement: Id, parts: [Id], matters: fn(Id) -> Bool) -> List<Point> {
+  inside = graph.reachable(
+    parts.filter(part => matters(part)),
+    node => @steps_of(node).filter(step => matters(step)),
+  )
+  [Point.start(statement)] + inside.keys().flat_map(node => [Point.ready(node), :end(node)])
+}
+
+// A `with` carries on after an exception if its manager says so. An open file never does.
+fn Calls.may_swallow_errors(self, statement: Id) -> Bool {
+  @names.tree.children_as(statement, :other).any(item => {
+    manager = item.children[0]
+    manager.kind != :call or manager.children[0].text != "open"
+  })
+}
+
+// Returns the points at which a `case` can be passed over.
+fn Calls.mismatches(self, case: Id) -> List<Point> {
+  heading = case.children.filter(child => child.role != :body)
+  if heading is [pattern] and @names.tree.source(pattern) == "_" { return [] }
+
+  [Point.start(case)] + ends(heading)
+}
