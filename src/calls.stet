@@ -8,10 +8,12 @@ import ./syntax { Id, Tree }
 
 pub data Function {
   callers: List<Id> = [],
-  returns: List<Id> = [],  // its return statements
-  is_open: Bool = false,   // whether unseen code may call it
-  is_lazy: Bool = false,   // whether its body runs later than the call, as a generator's does
-  depth: Int = 0,          // the most loops around any chain of calls to it
+  returns: List<Id> = [],    // its return statements
+  is_open: Bool = false,     // whether unseen code may call it
+  is_lazy: Bool = false,     // whether its body runs later than the call, as a generator's does
+  depth: Int = 0,            // the most loops around any chain of calls to it
+  may_repeat: Bool = false,  // whether it may be called many times
+  component: Int = 0,        // the same number for functions that lead to each other
 }
 
 pub type Calls {
@@ -63,6 +65,23 @@ pub fn Calls.depth(self, node: Id) -> Int {
   }
 
   depth
+}
+
+// Whether a node may run many times. Unseen code may call a function or a lambda any number of
+// times.
+pub fn Calls.may_repeat(self, node: Id) -> Bool {
+  frame = @frames[node]
+  @loops[node] is not none or match frame.kind {
+    :function => @function(frame).may_repeat
+    :generator => @may_repeat(frame)
+    else => frame.kind == :lambda
+  }
+}
+
+// Whether a call can lead back to the function that makes it.
+pub fn Calls.is_recursive(self, call: Id) -> Bool {
+  callee = @callee(call) else return false
+  @functions.get(@definition_around(call))?.component == @function(callee).component
 }
 
 fn Calls.definition_around(self, node: Id) -> Id {
@@ -178,7 +197,7 @@ fn Calls.add_function(edit self, definition: Id) {
   @functions[definition] = function
 }
 
-fn Calls.unpacks_arguments(self, call: Id) -> Bool {
+pub fn Calls.unpacks_arguments(self, call: Id) -> Bool {
   call.children.any(
     child => child.kind == :starred or (child.kind == :keyword and child.text == "")
   )
@@ -195,7 +214,7 @@ fn Calls.measure_depths(edit self) {
     }
   })
 
-  for component in callers.strongly_connected_components().to_lists() {
+  for position, component in callers.strongly_connected_components().to_lists() {
     members = Set.of(component.map(number => definitions[number]))
     var depth = 0, is_recursive = false
     for member in members {
@@ -208,9 +227,15 @@ fn Calls.measure_depths(edit self) {
       }
     }
 
+    may_repeat = is_recursive or members.any(member => {
+      @function(member).is_open or @function(member).callers.any(call => @may_repeat(call))
+    })
+
     for member in members {
       edit function = @functions.get(member) else panic("every def has an entry")
       function.depth = if is_recursive { depth + 1 } else { depth }
+      function.may_repeat = may_repeat
+      function.component = position
     }
   }
 }

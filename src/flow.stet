@@ -9,6 +9,7 @@ pub type Flow {
   pub readonly calls: read Calls,
   groups: List<Id> = [],  // the first member of each node's group
   members: Map<Id, List<Id>> = Map(),
+  givers: Map<Id, List<Id>> = Map(),  // the expressions that hand their value straight to a node
   is_passed_on: SideTable<Id, Bool>,  // whether a node's value only goes to others in its group
   is_assigned: SideTable<Id, Bool>,  // whether a target's value comes from its group
   pub readonly method_names: Set<Text> = Set(),  // of the methods that the scripts define
@@ -33,6 +34,10 @@ pub fn Flow.group(self, node: Id) -> Id { @groups[Int(node)] }
 pub fn Flow.members(self, node: Id) -> [Id] {
   @members.get(@group(node)) else @groups[Int(node)..Int(node) + 1]
 }
+
+// Returns what's assigned to a target, passed to a parameter, returned by a function or chosen by
+// an expression such as `a or b`.
+pub fn Flow.givers_of(self, node: Id) -> [Id] { @givers.get(node) else [] }
 
 // Whether a value enters its group at this node.
 pub fn Flow.is_source(self, node: Id) -> Bool {
@@ -64,6 +69,13 @@ pub fn Flow.is_list(self, node: Id) -> Bool { not @impure.has(@group(node)) }
 // Whether an expression makes a new list.
 pub fn Flow.makes_list(self, node: Id) -> Bool {
   @list_ingredients(node) is some(ingredients) and ingredients.all(each => @is_list(each))
+}
+
+// Whether a source may give a list that was already there, as unseen code or a container may.
+pub fn Flow.may_be_old(self, source: Id) -> Bool {
+  source.kind is :name | :attribute | :parameter | :call | :subscript | :suspend
+    and @list_ingredients(source) is none
+    and not (source.access == :store and source.parent.kind == :starred)
 }
 
 // Whether only the truth of a node's value is used.
@@ -137,6 +149,7 @@ fn Flow.form_groups(edit self) {
   var sets = graph.UnionFind(), attributes = Map<(Size, Text, Text), Id>()
   for id: Id, node in @calls.names.tree.nodes {
     var linked = @destinations(id)
+    for destination in linked { @givers.get_or_insert(destination, []).push(id) }
     if node.kind == :call and @calls.callee(id) is some(function) and not @is_source(id) {
       linked.push(function)
     }

@@ -3,6 +3,7 @@ part classify, changes, formulas, guards, hashing, lookups, ownership
 
 import graph
 import ./flow { Flow }
+import ./lifetimes { find_repeated }
 import ./names { Variable, VariableId }
 import ./operations { Operation }
 import ./syntax { Id, Tree }
@@ -41,39 +42,51 @@ pub fn find_lists(flow: Flow) -> List<Surveyed> {
   survey.field_changes = survey.find_field_changes()
   survey.unhashables = survey.find_unhashables()
 
-  var lists = List<Surveyed>()
+  var uses_by_group = Map<Id, List<Use>>(), scans = Set<Id>()
   for id: Id, _ in flow.tree().nodes {
-    if flow.group(id) == id and survey.examine(flow.members(id)) is some(list) { lists.push(list) }
+    if flow.group(id) == id and survey.examine(flow.members(id)) is some(uses) {
+      scans.extend(uses.filter(use => use.operation.is_scan).map(use => use.node))
+      uses_by_group[id] = uses
+    }
   }
 
-  lists
+  // A scan that runs once for each list costs no more than making the list did.
+  repeated = find_repeated(flow, scans)
+  uses_by_group.filter_map((group, uses) => survey.sum_up(flow.members(group), uses, repeated))
 }
 
-fn Survey.examine(self, members: [Id]) -> Surveyed? {
+// Returns the uses of a group, if it's a list.
+fn Survey.examine(self, members: [Id]) -> List<Use>? {
   if members.size == 1 { return none }
 
   var uses = @gather(members)
-  creation = uses.first_where(use => use.operation.is_creation())?.node
-  is_list = creation is not none or uses.any(use => use.operation is :append | :pop_first)
+  is_list = uses.any(use => use.operation.is_creation() or use.operation is :append | :pop_first)
   if not is_list { return none }
 
   changes = @find_changes(members, uses)
   guards = uses.filter(use => use.operation == :contains).flat_map(use => @guards_of(use.node))
-  sources = uses.filter(use => use.operation.is_source())
   for edit use in uses {
     use.operation = @refine(use, changes, guards)
     if use.operation is :iterate | :iterate_live { @refine_search(edit use, changes) }
-    use.is_slow = use.operation.is_scan and @is_repeated(use, sources)
+  }
+
+  uses
+}
+
+fn Survey.sum_up(self, members: [Id], take uses: List<Use>, repeated: Set<Id>) -> Surveyed? {
+  for edit use in uses {
+    use.is_slow = use.operation.is_scan and repeated.has(use.node)
   }
 
   // A value from elsewhere is only worth a mention if it's being scanned.
+  creation = uses.first_where(use => use.operation.is_creation())?.node
   if creation is none and not uses.any(use => use.is_slow) { return none }
 
   if @find_upkeep(uses) is some(upkeep) {
     for edit use in uses { use.is_upkeep = upkeep.has(use.node) }
   }
 
-  home = creation else sources.first()?.node else members[0]
+  home = creation else uses.first_where(use => use.operation.is_source())?.node else members[0]
   named = members.filter(id => id.kind is :name | :attribute | :parameter)
   name = try (named.first_where(id => id.statement == home.statement) else named.first())
   unhashable = @find_unhashable(@items_of(members[0]))
@@ -121,32 +134,4 @@ fn Survey.refine_search(self, edit use: Use, changes: Changes) {
   }
 
   use.operation = :look_up
-}
-
-// A scan that runs once for each list costs no more than making the list did.
-fn Survey.is_repeated(self, scan: Use, sources: [Use]) -> Bool {
-  bindings = @flow.names().variable(scan.node)?.bindings else []
-  if @flow.calls.loop_around(scan.node) is some(around) {
-    if bindings.any(binding => @is_made_anew(binding, around)) { return false }
-    if not bindings.is_empty() and not bindings.any(id => @tree().holds(around, id)) { return true }
-  }
-
-  // Unseen code may call a method or a callback any number of times.
-  frame = @flow.calls.frame(scan.node)
-  outlives_frame =
-    scan.node.kind == :attribute or bindings.any(binding => @flow.calls.frame(binding) != frame)
-  (outlives_frame and @flow.calls.runs_unseen(frame))
-    or sources.any(source => source.depth < scan.depth)
-}
-
-// Whether a loop makes the list afresh each time around, or remakes it from its old items.
-fn Survey.is_made_anew(self, binding: Id, around: Id) -> Bool {
-  statement = binding.parent
-  if statement.kind != :assign or @flow.calls.loop_around(binding) != around { return false }
-
-  value = @tree().child(statement, :value)
-  if not @flow.makes_list(value) { return false }
-
-  statement.parent == around
-    or @flow.members(binding).any(member => member != value and @tree().holds(value, member))
 }

@@ -87,7 +87,8 @@ test "a scan is slow if it can repeat on the same list" {
     ("a in xs", false),
     ("for a in b: a in xs", true),
     ("for a in b:\n  xs = a.split()\n  a in xs", false),
-    ("for a in b:\n  if a not in xs: xs = xs + [a]", false),
+    ("for a in b:\n  if a not in xs: xs = xs + [a]", true),
+    ("for a in b:\n  a in xs\n  xs = xs + [a]", false),
     ("for a in b:\n  if a in xs: xs = []", true),
     ("def has(ys, a): return a in ys\nhas(xs, 1)", false),
     ("def has(ys, a): return a in ys\nfor a in b: has(xs, a)", true),

@@ -1,0 +1,117 @@
+// Works out which scans can run many times on the same list.
+//
+// The list is traced back from the scan to where it was made. If the trace meets an earlier run of
+// the scan, it's asked about again from there, and if it leaves the function, again at each call.
+// When those questions go round in a circle, one list can last for any number of scans.
+part tracing
+
+import graph
+import ./calls { Point }
+import ./flow { Flow }
+import ./syntax { Id, Tree }
+
+// Where a list is. A variable is known by its first mention, and an attribute by a read of it.
+type Place = value_of(Id) | held_by(Id)
+
+// Where did the list in this place come from? That's asked at a scan, at a call that leads to one,
+// or at a def, for when that function returns.
+data Question { at: Id, place: Place }
+
+// A list that's new, or None, has no origin.
+type Origin =
+  | unknown         // It may be any list at all.
+  | earlier(Place)  // It was here the last time that the scan or the call ran.
+  | entry(Id)       // This parameter or outer variable held it when the function began.
+  | recursion       // It came back from a recursive call.
+
+type Lifetimes {
+  flow: read Flow,
+  traces: Map<Question, Trace> = Map(),
+  bindings: Map<Id, Bindings> = Map(),
+  pending: List<Task> = [],
+}
+
+fn Lifetimes.tree(self) -> read Tree { @flow.tree() }
+
+// Returns those of these expressions that may give the same list many times.
+pub fn find_repeated(flow: Flow, scans: Set<Id>) -> Set<Id> {
+  var lifetimes = Lifetimes { flow }
+  var questions = Set.of(scans.map(scan => Question { at: scan, place: :value_of(scan) }))
+  var leads_to = graph.Graph.new(), may_last = List<Bool>()
+  while may_last.size < questions.size {
+    next = lifetimes.follow_ups(questions.key_at(may_last.size))
+    may_last.push(next is none)
+    for question in next else [] {
+      questions.add(question)
+      leads_to.add(questions.position(question) else panic("it was just added"))
+    }
+
+    leads_to.end_node()
+  }
+
+  components = leads_to.strongly_connected_components()
+  for at in 0..may_last.size {
+    if leads_to.is_on_cycle(components, at) { may_last[at] = true }
+  }
+
+  is_repeated = leads_to.ancestors(may_last)
+  var repeated = Set<Id>()
+  for at, scan in scans.keys() {
+    if is_repeated[at] { repeated.add(scan) }
+  }
+
+  repeated
+}
+
+// Returns the questions that this one leads to, or none if nothing limits how long the list lasts.
+fn Lifetimes.follow_ups(edit self, question: Question) -> List<Question>? {
+  if not @flow.calls.may_repeat(question.at) { return [] }
+
+  var next = List<Question>()
+  for origin in @find_origins(question) {
+    match origin {
+      :unknown | :recursion => return none
+      :earlier(place) => next.push(Question { at: question.at, place })
+      :entry(holder) => {
+        function = try @flow.calls.functions.get(@running_frame(question.at))
+        for call in function.callers {
+          next.push(Question { at: call, place: @handed_over(call, holder) })
+        }
+
+        // A generator reads an outer variable whenever it's resumed, and not when it's called.
+        is_read_later =
+          function.is_lazy and not @is_parameter_of(@running_frame(question.at), holder)
+        if function.is_open or is_read_later { return none }
+      }
+    }
+  }
+
+  next
+}
+
+// Returns the module, function or lambda whose paths a node is on.
+fn Lifetimes.running_frame(self, node: Id) -> Id {
+  var frame = @flow.calls.frame(node)
+  while frame.kind == :generator { frame = @flow.calls.frame(frame) }
+  frame
+}
+
+fn Lifetimes.is_parameter_of(self, definition: Id, holder: Id) -> Bool {
+  holder.kind == :parameter and holder.parent == definition
+}
+
+// Returns where a list was at a call, if `holder` had it when the called function began.
+fn Lifetimes.handed_over(self, call: Id, holder: Id) -> Place {
+  calls = @flow.calls
+  if holder.kind != :parameter or calls.callee(call) != holder.parent { return :held_by(holder) }
+
+  arguments =
+    call.children.map(child => if child.kind == :keyword { child.children[0] } else { child })
+  if arguments.first_where(each => calls.parameter_for(each) == holder) is some(argument) {
+    return :value_of(argument)
+  }
+
+  if calls.unpacks_arguments(call) { return :value_of(holder) }
+
+  :value_of(@tree().find_child(holder, :default_value) else holder)
+}

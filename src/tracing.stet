@@ -1,0 +1,254 @@
+// Traces a list back along the paths of one function, and through the helpers that it calls.
+part of lifetimes
+
+data Trace {
+  origins: Set<Origin> = Set(),
+  askers: Set<(Question, Id)> = Set(),  // the traces that lead into this function, with their calls
+}
+
+// A variable or an attribute that may hold the list at some point.
+data Lead { question: Question, holder: Id, point: Point }
+
+// Helpers can be nested to any depth, so the work is queued.
+type Task = begin(Question) | follow(Lead) | hand_back(asker: Question, call: Id, origin: Origin)
+
+// What can give a variable another value.
+data Bindings {
+  sites: List<Id>,   // its bindings, and the calls that lead to those in other functions, in order
+  is_anytime: Bool,  // whether unseen code may put an old list in it
+}
+
+fn Lifetimes.find_origins(edit self, question: Question) -> List<Origin> {
+  @ask(question)
+  var followed = Set<Lead>()
+  while @pending.pop() is some(task) {
+    match task {
+      :begin(asked) => @begin(asked)
+      :follow(lead) => if followed.add(lead) { @follow(lead) }
+      :hand_back(asker, call, origin) => @hand_back(asker, call, origin)
+    }
+  }
+
+  @traces[question].origins.keys()
+}
+
+fn Lifetimes.ask(edit self, question: Question) {
+  if @traces.has(question) { return }
+
+  @traces[question] = Trace {}
+  @pending.push(:begin(question))
+}
+
+fn Lifetimes.found(edit self, question: Question, origin: Origin) {
+  if not @traces[question].origins.add(origin) { return }
+
+  for (asker, call) in @traces[question].askers { @pending.push(:hand_back(asker, call, origin)) }
+}
+
+fn Lifetimes.begin(edit self, question: Question) {
+  match question.place {
+    :value_of(node) => @trace_value(question, node)
+    :held_by(holder) if question.at.kind == :function => {
+      @learn_bindings(holder)
+      for point in @flow.calls.exits(question.at, node => @matters(question, holder, node)) {
+        @pending.push(:follow(Lead { question, holder, point }))
+      }
+    }
+    :held_by(holder) => @step_back(Lead { question, holder, point: :ready(question.at) })
+  }
+}
+
+fn Lifetimes.trace_value(edit self, question: Question, node: Id) {
+  // A default is made once, and then lasts for every call.
+  is_default = node.role == :default_value
+  if is_default and (node.kind is :list | :name or not node.children.is_empty()) {
+    return @found(question, :unknown)
+  }
+
+  if node.kind is :name | :attribute and node.access == :load { return @trace_read(question, node) }
+
+  if node.kind == :parameter or @flow.is_source(node) {
+    if @flow.may_be_old(node) { @found(question, :unknown) }
+  } else if @flow.calls.callee(node) is some(definition) {
+    @enter(question, node, Question { at: definition, place: :value_of(definition) })
+  } else {
+    for giver in @flow.givers_of(node) { @trace_value(question, giver) }
+  }
+}
+
+fn Lifetimes.trace_read(edit self, question: Question, node: Id) {
+  holder = @holder_of(node) else return @found(question, :unknown)
+  @learn_bindings(holder)
+
+  // A loop that never assigns the variable has the same list in every turn.
+  around = if question.at.kind == :function { none } else { @flow.calls.loop_around(question.at) }
+  if around is some(each) and @tree().holds(each, node) and not @may_bind(holder, each) {
+    return @found(question, :unknown)
+  }
+
+  @pending.push(:follow(Lead { question, holder, point: :start(node) }))
+}
+
+fn Lifetimes.holder_of(self, node: Id) -> Id? {
+  variable = @flow.names().variable(node) else {
+    return if node.kind == :attribute and node.children[0].kind == :name { node } else { none }
+  }
+
+  // After `from m import xs`, this name keeps the old list even if m assigns its own.
+  if node.kind == :name and node.file != variable.scope.file { none } else { variable.mentions[0] }
+}
+
+// Traces a value that's stored or passed on. The scan or the call may have run in between.
+fn Lifetimes.trace_given(edit self, question: Question, value: Id) {
+  if question.at.kind != :function and value.statement == question.at.statement {
+    @found(question, :earlier(:value_of(value)))
+  } else {
+    @trace_value(question, value)
+  }
+}
+
+fn Lifetimes.follow(edit self, lead: Lead) {
+  Lead { question, holder, point } = lead
+  match point {
+    :entry(frame) => {
+      is_own = @flow.names().variable(holder)?.scope == frame and holder.kind != :parameter
+      if frame.kind != :module_file and not is_own {
+        @found(question, if @is_attribute(holder) { :unknown } else { :entry(holder) })
+      }
+    }
+    :end(node) => @follow_through(lead, node)
+
+    // Only an exception leads here, and the helper may have stopped halfway.
+    :ready(call) if @rebinding_helper(holder, call) is not none => @found(question, :unknown)
+    :ready(node) => @leave(question, holder, node)
+    :start(_) => @step_back(lead)
+  }
+}
+
+// Follows a lead back through what a node does once its children have run.
+fn Lifetimes.follow_through(edit self, lead: Lead, node: Id) {
+  Lead { question, holder, .. } = lead
+  if node.access is :store | :delete and @is_same_holder(holder, node) {
+    givers = @flow.givers_of(node)
+    for giver in givers { @trace_assigned(question, node, giver) }
+    if @flow.is_source(node) { return @trace_value(question, node) }
+    if node.access == :delete or not givers.is_empty() { return }
+  } else if @rebinding_helper(holder, node) is some(definition) {
+    return @enter(question, node, Question { at: definition, place: :held_by(holder) })
+  } else if @may_swap_unseen(holder, node) {
+    return @found(question, :unknown)
+  }
+
+  @step_back(lead)
+}
+
+fn Lifetimes.trace_assigned(edit self, question: Question, target: Id, giver: Id) {
+  if giver.parent.kind != :tuple or giver.parent.parent.kind != :return_statement {
+    return @trace_given(question, giver)
+  }
+
+  // This is `a, b = f()`.
+  call = @tree().child(target.statement, :value)
+  @enter(question, call, Question { at: @flow.calls.frame(giver), place: :value_of(giver) })
+}
+
+// Goes on from the moment at which a node is about to act.
+fn Lifetimes.leave(edit self, question: Question, holder: Id, node: Id) {
+  if node == question.at and node.kind != :function {
+    @found(question, :earlier(:held_by(holder)))
+  } else {
+    @step_back(Lead { question, holder, point: :ready(node) })
+  }
+}
+
+fn Lifetimes.step_back(edit self, lead: Lead) {
+  @learn_bindings(lead.holder)
+  for point in @flow.calls.before(lead.point, node => @matters(lead.question, lead.holder, node)) {
+    @pending.push(:follow(Lead { ..lead, point }))
+  }
+}
+
+// Has a trace go on inside the helper that a call reaches. Every call shares that work.
+fn Lifetimes.enter(edit self, asker: Question, call: Id, inner: Question) {
+  if asker.at.kind == :function and @flow.calls.is_recursive(call) { @found(asker, :recursion) }
+
+  @ask(inner)
+  if not @traces[inner].askers.add((asker, call)) { return }
+
+  for origin in @traces[inner].origins { @pending.push(:hand_back(asker, call, origin)) }
+}
+
+fn Lifetimes.hand_back(edit self, asker: Question, call: Id, origin: Origin) {
+  match origin {
+    :entry(holder) => match @handed_over(call, holder) {
+      :value_of(argument) => @trace_given(asker, argument)
+      :held_by(outer) => @leave(asker, outer, call)
+    }
+    :recursion if not @flow.calls.is_recursive(call) => {}
+    else => @found(asker, origin)
+  }
+}
+
+fn Lifetimes.matters(self, question: Question, holder: Id, node: Id) -> Bool {
+  @tree().holds(node, question.at) or @may_bind(holder, node)
+}
+
+fn Lifetimes.is_attribute(self, holder: Id) -> Bool { @flow.names().variable_id(holder) is none }
+
+fn Lifetimes.is_same_holder(self, holder: Id, node: Id) -> Bool {
+  if not @is_attribute(holder) {
+    return @flow.names().variable_id(node) == @flow.names().variable_id(holder)
+  }
+
+  node.kind == :attribute and @tree().source(node) == @tree().source(holder)
+}
+
+// Whether anything inside a node may give the holder another value.
+fn Lifetimes.may_bind(self, holder: Id, node: Id) -> Bool {
+  bindings = @bindings[holder]
+  next = bindings.sites.get(bindings.sites.partition_point(site => site < node))
+  bindings.is_anytime or (next is some(site) and site <= node.last)
+}
+
+// Returns the helper that a call reaches, if that may assign the holder before it returns.
+fn Lifetimes.rebinding_helper(self, holder: Id, call: Id) -> Id? {
+  definition = try @flow.calls.callee(call)
+  sites = @bindings[holder].sites
+  is_site = sites.get(sites.partition_point(site => site < call)) == call
+  if is_site and not @flow.calls.function(definition).is_lazy { definition } else { none }
+}
+
+fn Lifetimes.may_swap_unseen(self, holder: Id, node: Id) -> Bool {
+  if node.kind is :call | :suspend | :for_loop | :clause { return @bindings[holder].is_anytime }
+
+  // Objects aren't told apart, and the name before the dot may come to mean another.
+  @is_attribute(holder)
+    and node.access == :store
+    and (node.text == holder.text or node.text == holder.children[0].text)
+}
+
+fn Lifetimes.learn_bindings(edit self, holder: Id) {
+  if not @bindings.has(holder) { @bindings[holder] = @find_bindings(holder) }
+}
+
+fn Lifetimes.find_bindings(self, holder: Id) -> Bindings {
+  calls = @flow.calls
+  variable = @flow.names().variable(holder) else return Bindings { sites: [], is_anytime: true }
+  outside = variable.bindings.filter(id => not @tree().holds(calls.frame(id), variable.scope))
+  var sites = copy variable.bindings
+  writers = graph.reachable(outside.map(id => calls.frame(id)), frame => {
+    callers = copy (calls.functions.get(frame)?.callers else [])
+    sites.extend(callers)
+    callers.map(call => calls.frame(call)).filter(each => not @tree().holds(each, variable.scope))
+  })
+
+  // An import or `__all__` lets unseen code read a variable, but it takes reflection to assign it.
+  is_anytime = variable.exposed_by.map(cause => cause.kind is not :imported | :string) == true
+    or (writers.any(writer => calls.runs_unseen(writer)) and not outside.all(id => @binds_new(id)))
+  Bindings { sites: sites.sorted(), is_anytime }
+}
+
+fn Lifetimes.binds_new(self, target: Id) -> Bool {
+  not @flow.is_source(target)
+    and @flow.givers_of(target).all(giver => @flow.is_source(giver) and not @flow.may_be_old(giver))
+}
