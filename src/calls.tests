@@ -65,7 +65,7 @@ fn last_values(source: Str) -> Text {
       return []
     }
 
-    calls.before(point, node => x.bindings.any(binding => tree.holds(node, binding)))
+    calls.before(point, Focus { sites: x.bindings, extra: use })
   })
 
   values.sorted().join(" ")

@@ -6,7 +6,7 @@
 part tracing
 
 import graph
-import ./calls { Point }
+import ./calls { Focus, Point }
 import ./flow { Flow }
 import ./syntax { Id, Tree }
 

@@ -15,6 +15,7 @@ type Task = begin(Question) | follow(Lead) | hand_back(asker: Question, call: Id
 // What can give a variable another value.
 data Bindings {
   sites: List<Id>,   // its bindings, and the calls that lead to those in other functions, in order
+  may_repeat: Bool,  // whether one of those can run many times
   is_anytime: Bool,  // whether unseen code may put an old list in it
 }
 
@@ -50,7 +51,7 @@ fn Lifetimes.begin(edit self, question: Question) {
     :value_of(node) => @trace_value(question, node)
     :held_by(holder) if question.at.kind == :function => {
       @learn_bindings(holder)
-      for point in @flow.calls.exits(question.at, node => @matters(question, holder, node)) {
+      for point in @flow.calls.exits(question.at, @focus(question, holder)) {
         @pending.push(:follow(Lead { question, holder, point }))
       }
     }
@@ -80,13 +81,22 @@ fn Lifetimes.trace_read(edit self, question: Question, node: Id) {
   holder = @holder_of(node) else return @found(question, :unknown)
   @learn_bindings(holder)
 
-  // A loop that never assigns the variable has the same list in every turn.
-  around = if question.at.kind == :function { none } else { @flow.calls.loop_around(question.at) }
-  if around is some(each) and @tree().holds(each, node) and not @may_bind(holder, each) {
+  if question.at.kind != :function and @is_never_renewed(holder, node, question.at) {
     return @found(question, :unknown)
   }
 
   @pending.push(:follow(Lead { question, holder, point: :start(node) }))
+}
+
+// Most lists need no trace: the variable is read again and again, and isn't assigned meanwhile.
+fn Lifetimes.is_never_renewed(self, holder: Id, node: Id, scan: Id) -> Bool {
+  bindings = @bindings[holder]
+  if not bindings.may_repeat { return @flow.calls.may_repeat(node) }
+
+  around = @flow.calls.loop_around(scan) else return false
+  next = bindings.sites.get(bindings.sites.partition_point(site => site < around))
+  is_renewed = @is_attribute(holder) or (next is some(site) and site <= around.last)
+  @tree().holds(around, node) and not is_renewed
 }
 
 fn Lifetimes.holder_of(self, node: Id) -> Id? {
@@ -163,7 +173,7 @@ fn Lifetimes.leave(edit self, question: Question, holder: Id, node: Id) {
 
 fn Lifetimes.step_back(edit self, lead: Lead) {
   @learn_bindings(lead.holder)
-  for point in @flow.calls.before(lead.point, node => @matters(lead.question, lead.holder, node)) {
+  for point in @flow.calls.before(lead.point, @focus(lead.question, lead.holder)) {
     @pending.push(:follow(Lead { ..lead, point }))
   }
 }
@@ -189,8 +199,9 @@ fn Lifetimes.hand_back(edit self, asker: Question, call: Id, origin: Origin) {
   }
 }
 
-fn Lifetimes.matters(self, question: Question, holder: Id, node: Id) -> Bool {
-  @tree().holds(node, question.at) or @may_bind(holder, node)
+fn Lifetimes.focus(self, question: Question, holder: Id) -> Focus {
+  bindings = @bindings[holder]
+  Focus { sites: bindings.sites, extra: question.at, is_everything: bindings.is_anytime }
 }
 
 fn Lifetimes.is_attribute(self, holder: Id) -> Bool { @flow.names().variable_id(holder) is none }
@@ -201,13 +212,6 @@ fn Lifetimes.is_same_holder(self, holder: Id, node: Id) -> Bool {
   }
 
   node.kind == :attribute and @tree().source(node) == @tree().source(holder)
-}
-
-// Whether anything inside a node may give the holder another value.
-fn Lifetimes.may_bind(self, holder: Id, node: Id) -> Bool {
-  bindings = @bindings[holder]
-  next = bindings.sites.get(bindings.sites.partition_point(site => site < node))
-  bindings.is_anytime or (next is some(site) and site <= node.last)
 }
 
 // Returns the helper that a call reaches, if that may assign the holder before it returns.
@@ -233,7 +237,8 @@ fn Lifetimes.learn_bindings(edit self, holder: Id) {
 
 fn Lifetimes.find_bindings(self, holder: Id) -> Bindings {
   calls = @flow.calls
-  variable = @flow.names().variable(holder) else return Bindings { sites: [], is_anytime: true }
+  variable = @flow.names().variable(holder)
+    else return Bindings { sites: [], may_repeat: true, is_anytime: true }
   outside = variable.bindings.filter(id => not @tree().holds(calls.frame(id), variable.scope))
   var sites = copy variable.bindings
   writers = graph.reachable(outside.map(id => calls.frame(id)), frame => {
@@ -245,7 +250,8 @@ fn Lifetimes.find_bindings(self, holder: Id) -> Bindings {
   // An import or `__all__` lets unseen code read a variable, but it takes reflection to assign it.
   is_anytime = variable.exposed_by.map(cause => cause.kind is not :imported | :string) == true
     or (writers.any(writer => calls.runs_unseen(writer)) and not outside.all(id => @binds_new(id)))
-  Bindings { sites: sites.sorted(), is_anytime }
+  may_repeat = variable.bindings.any(id => calls.may_repeat(id))
+  Bindings { sites: sites.sorted(), may_repeat, is_anytime }
 }
 
 fn Lifetimes.binds_new(self, target: Id) -> Bool {

@@ -19,3 +19,18 @@ awk 'BEGIN {
 
 "$PROGRAM" large.py > report
 test "$(tail -n 1 report)" = '10,001 of 10,001 lists in 1 file can be faster.'
+
+# One loop of 40,000 lines makes 10,000 lists on first need, and scans a fresh one 10,000 times.
+awk 'BEGIN {
+  print "for line in lines:"
+  print "    words = line.split()"
+  for (n = 0; n < 10000; n++) {
+    print "    if is_first:"
+    print "        kept_" n " = list(load())"
+    print "    if line in kept_" n " and " n " in words:"
+    print "        print(line)"
+  }
+}' > long.py
+
+"$PROGRAM" long.py > report
+test "$(tail -n 1 report)" = '10,000 of 10,001 lists in 1 file can be faster.'
