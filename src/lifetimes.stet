@@ -26,6 +26,7 @@ type Origin =
 
 type Lifetimes {
   flow: read Flow,
+  may_be_list: List<Bool>,  // for each node
   traces: Map<Question, Trace> = Map(),
   bindings: Map<Id, Bindings> = Map(),
   pending: List<Task> = [],
@@ -35,7 +36,7 @@ fn Lifetimes.tree(self) -> read Tree { @flow.tree() }
 
 // Returns those of these expressions that may give the same list many times.
 pub fn find_repeated(flow: Flow, scans: Set<Id>) -> Set<Id> {
-  var lifetimes = Lifetimes { flow }
+  var lifetimes = Lifetimes { flow, may_be_list: find_possible_lists(flow) }
   var questions = Set.of(scans.map(scan => Question { at: scan, place: :value_of(scan) }))
   var leads_to = graph.Graph.new(), may_last = List<Bool>()
   while may_last.size < questions.size {
@@ -61,6 +62,28 @@ pub fn find_repeated(flow: Flow, scans: Set<Id>) -> Set<Id> {
   }
 
   repeated
+}
+
+// Marks the nodes that something other than None can reach.
+fn find_possible_lists(flow: Flow) -> List<Bool> {
+  var suppliers = graph.Graph.new(), is_start = List<Bool>()
+  for id: Id, node in flow.tree().nodes {
+    is_start.push(
+      (flow.is_source(id) and node.kind != :none_constant) or flow.exposure(id) is not none
+    )
+    for giver in flow.givers_of(id) { suppliers.add(Int(giver)) }
+    if flow.calls.callee(id) is some(definition) { suppliers.add(Int(definition)) }
+    if flow.names().variable(id) is some(variable) {
+      first = variable.mentions[0]
+      for other in if id == first { variable.bindings } else { [first] } {
+        suppliers.add(Int(other))
+      }
+    }
+
+    suppliers.end_node()
+  }
+
+  suppliers.ancestors(is_start)
 }
 
 // Returns the questions that this one leads to, or none if nothing limits how long the list lasts.

@@ -21,8 +21,8 @@ test "a list that a loop keeps from turn to turn is scanned again" {
     "for a in b:\n  a in xs\n  if c: continue\n  xs = []",
     "for a in b:\n  try: xs = a.split()\n  except E: pass\n  a in xs",
     "for a in b:\n  if c: kept = []\n  xs = kept\n  a in xs",
-    "for a in b:\n  xs, ys = ys, xs\n  a in xs",
-    "for a in b: xs, c = xs, a in xs",
+    "xs, ys = [], []\nfor a in b:\n  xs, ys = ys, xs\n  a in xs",
+    "xs = []\nfor a in b: xs, c = xs, a in xs",
     "for a in b:\n  xs = a.split()\n  any(c in xs for c in d)",
     "for a in b:\n  xs = a.split()\n  run(lambda c: c in xs)",
     "def has(ys): a in ys\nfor a in b: xs = a.split()\nfor a in b: has(xs)",
@@ -88,6 +88,8 @@ test "a list that's made afresh for each call isn't scanned again" {
   source = each(
     "def f(xs=None):\n  if xs is None: xs = []\n  a in xs\nfor a in b: f()",
     "def f(xs=None):\n  xs = xs or []\n  a in xs\n  return xs\nfor a in b: ys = f()",
+    "def f(xs):\n  xs = xs or []\n  a in xs\n  return xs\nys = None\nfor a in b: f(ys)",
+    "def f(xs=None):\n  ys = xs or []\n  a in ys\n  f(xs)\nf()",
     "def has(xs): a in xs\nfor a in b: has(a.split())\nhas(load())",
     "def make(): return 1, []\nfor a in b:\n  c, xs = make()\n  a in xs",
     "def same(ys): return ys\nkept = []\nfor a in b:\n  same(kept)\n  a in same([])",

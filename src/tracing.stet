@@ -78,6 +78,8 @@ fn Lifetimes.trace_value(edit self, question: Question, node: Id) {
 }
 
 fn Lifetimes.trace_read(edit self, question: Question, node: Id) {
+  if not @may_be_list[Int(node)] { return }
+
   holder = @holder_of(node) else return @found(question, :unknown)
   @learn_bindings(holder)
 
