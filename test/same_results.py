@@ -95,6 +95,19 @@ TRAPS = [
 CREATIONS = ["[]", "[]", "[]", "list()", "[DATA[1], DATA[1]]", "[b for b in DATA[2:6]]", "DATA[:2]"]
 ENDINGS = ["pass", "pass", "pass", "unseen.show(XS)", "print(XS)"]
 
+# These make the list on first need, in the loop or the helper that runs the STEPS for each of the
+# PICKS.
+FIRST_NEEDS = ["if xs is None: xs = NEW", "xs = xs or NEW", "xs = NEW if xs is None else xs"]
+LATE_SHAPES = [
+    "xs = None\nfor at, k in PICKS:\n    NEED\nSTEPS",
+    "for turn, (at, k) in enumerate(PICKS):\n    if turn % 8 == 0: xs = NEW\nSTEPS",
+    "xs = None\ndef check(at, k):\n    global xs\n    NEED\nSTEPS\nfor at, k in PICKS: check(at, k)",
+    "def note(at, k, xs):\n    NEED\nSTEPS\n    return xs\n"
+    "xs = None\nfor at, k in PICKS: xs = note(at, k, xs)",
+    "def walk(picks, xs=None):\n    NEED\n    if not picks: return xs\n    at, k = picks[0]\nSTEPS\n"
+    "    return walk(picks[1:], xs)\nxs = walk(PICKS)",
+]
+
 
 class Record:
     def __init__(self, serial, key):
@@ -123,7 +136,7 @@ def indent(code):
     return textwrap.indent(code, "    ")
 
 
-def make_script(rng):
+def make_script(rng, is_made_late):
     steps = [rng.choice(group) for group in rng.choice(THEMES)]
     if rng.random() < 0.5:
         steps.append(rng.choice(TRAPS))
@@ -147,16 +160,18 @@ def make_script(rng):
         helpers.append(f"def load():\n    made = {creation}\n    return made")
         creation = "load()"
     picks = [(rng.randrange(8), rng.randrange(5)) for _ in range(20)]
-    main = "\n".join([
-        f"xs = {creation}",
-        f"for at, k in {picks}:",
-        indent("\n".join(["a = DATA[at]", *body, "unseen.tick()"])),
-        rng.choice(ENDINGS).replace("XS", "xs"),
-    ])
+    turn = indent("\n".join(["a = DATA[at]", *body, "unseen.tick()"]))
+    shape = "xs = NEW\nfor at, k in PICKS:\nSTEPS"
+    if is_made_late:
+        shape = rng.choice(LATE_SHAPES).replace("NEED", rng.choice(FIRST_NEEDS))
+        if "def" in shape and "continue" in turn:
+            turn = indent(f"for _ in [0]:\n{turn}")
+    main = shape.replace("NEW", creation).replace("PICKS", str(picks)).replace("STEPS", turn)
+    main += "\n" + rng.choice(ENDINGS).replace("XS", "xs")
     if rng.random() < 0.3:
         main = f"for _ in 'ab':\n{indent(main)}"
     if rng.random() < 0.5:
-        main = f"def main():\n{indent(main)}\nmain()"
+        main = f"def main():\n{indent(main)}\nmain()".replace("global", "nonlocal")
     data = f"DATA = list(unseen.records({[rng.randrange(4) for _ in range(8)]}))"
     return "\n".join(["import unseen", data, *helpers, main, ""])
 
@@ -164,7 +179,7 @@ def make_script(rng):
 def advise(seed):
     """Returns a script before and after its patch, and the verdicts in its report."""
     path = pathlib.Path(f"script_{seed}.py")
-    before = make_script(random.Random(seed))
+    before = make_script(random.Random(seed), is_made_late=seed % 800 >= 400)
     path.write_text(before)
     patch = subprocess.check_output([os.environ["PROGRAM"], "--diff", path])
     verdicts = []
@@ -201,7 +216,7 @@ EXPECTED_VERDICTS = [
 
 
 def main():
-    first, count = map(int, sys.argv[1:] or [0, 400])
+    first, count = map(int, sys.argv[1:] or [0, 800])
     counts = collections.Counter()
     with concurrent.futures.ThreadPoolExecutor(4) as pool:
         results = list(pool.map(advise, range(first, first + count)))
