@@ -11,6 +11,9 @@
   wrong, a lookup can silently miss. It also assumes that every item has the key.
 - **May a list that goes to unseen code have a companion index?** Yes, if it only goes there after its
   last slow scan. It's still a plain list.
+- **What if a script uses its list while that's still None?** It fails before and after the edits. But
+  a lookup by key, or a `+=`, may then raise an AttributeError where it raised a TypeError, which
+  falls short of rule 1 for a script that catches that.
 
 ## Rules that must always hold
 1. After I make the edits, my script gives the same results.
@@ -20,12 +23,16 @@
 5. No use of a list is missed, whatever name or helper function it goes through.
 6. The most deeply nested scans come first.
 7. My scripts are never run or changed by the command.
+8. A list that my script keeps scanning, in a way that the adviser recognizes, is never listed as
+   having no repeated scan.
 
 ## Other rules
 - The same results means the same output and the same types of exception. A deque words its errors
   differently, and the order within a script's own sets may differ, as Python allows.
 - Only one thread is taken to use a list, and operators and properties are taken to change nothing.
-- A scan is slow if it can run many times on the same list. A list with none is left alone.
+- A scan is slow if it can run many times on the same list, wherever that list is made. That takes a
+  loop, recursion or unseen callers, so a few calls in a row don't count. A list with no slow scan is
+  left alone.
 - A scan's depth counts the loops around it and around the deepest chain of calls to it. Recursion
   counts as one, and so does a lambda that's passed to a call. Ties are in the order of the source.
 - Lists that meet in one variable or parameter are decided together.

@@ -179,7 +179,7 @@ def make_script(rng, is_made_late):
 def advise(seed):
     """Returns a script before and after its patch, and the verdicts in its report."""
     path = pathlib.Path(f"script_{seed}.py")
-    before = make_script(random.Random(seed), is_made_late=seed % 800 >= 400)
+    before = make_script(random.Random(seed), is_made_late=seed // 400 % 2 == 1)
     path.write_text(before)
     patch = subprocess.check_output([os.environ["PROGRAM"], "--diff", path])
     verdicts = []
