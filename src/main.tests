@@ -116,3 +116,23 @@ test "a line that's added is shown below the one that it follows" with scenarios
     expect run_command("a.py").stdout.contains("created\n       xs = []\n     + xs_index = set()\n")
   })
 }
+
+test "--diff has no edits for a list whose index would keep being rebuilt" with scenarios {
+  with_tool(() => {
+    write_file(
+      "keep_sorted.py",
+      """
+        from store import read_dois
+
+        seen = []
+        for doi in read_dois():
+            if doi not in seen:
+                seen.append(doi)
+                seen.sort()
+        print(seen)
+
+        """,
+    )
+    expect run_command("--diff keep_sorted.py") == CommandResult { exit_code: 0 }
+  })
+}
