@@ -43,6 +43,13 @@ pub fn Calls.function(self, definition: Id) -> read Function {
 // Returns the module, function, lambda or lazy generator as part of which a node runs.
 pub fn Calls.frame(self, node: Id) -> Id { @frames[node] }
 
+// Returns the module, function or lambda whose paths a node is on.
+pub fn Calls.running_frame(self, node: Id) -> Id {
+  var frame = @frames[node]
+  while frame.kind == :generator { frame = @frames[frame] }
+  frame
+}
+
 // Returns the innermost loop that repeats a node, within its def.
 pub fn Calls.loop_around(self, node: Id) -> Id? { @loops[node] }
 
@@ -125,6 +132,13 @@ pub fn Calls.parameter_for(self, argument: Id) -> Id? {
 
   parameters = function.children.filter(child => child.role is :positional_only | :positional)
   try parameters.get(earlier.size - 1)
+}
+
+// Returns the argument that a call passes to a parameter.
+pub fn Calls.argument_for(self, call: Id, parameter: Id) -> Id? {
+  arguments =
+    call.children.map(child => if child.kind == :keyword { child.children[0] } else { child })
+  try arguments.first_where(each => @parameter_for(each) == parameter)
 }
 
 fn Calls.is_repeated_by_parent(self, node: Id) -> Bool {

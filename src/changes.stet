@@ -24,13 +24,13 @@ fn Stretch.holds_any(self, sorted: [Id]) -> Bool {
 
 fn Survey.whole(self, node: Id) -> Stretch { Stretch { first: node, last: node.last } }
 
-fn Survey.find_changes(self, members: [Id], uses: [Use]) -> Changes {
+fn Survey.find_changes(self, members: [Id], changed: [Id]) -> Changes {
   calls = @flow.calls
   is_shared = members.any(member => @is_shared(member))
   handovers = @find_handovers(members)
 
   // A function can only change a list that isn't shared if it's handed that list.
-  var sites = uses.filter(use => use.operation.changes()).map(use => use.node)
+  var sites = copy changed
   writers = graph.reachable(sites.map(site => calls.frame(site)), frame => {
     callers = copy (if is_shared {
       calls.functions.get(frame)?.callers else []

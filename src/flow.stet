@@ -1,5 +1,7 @@
 // Follows values through names, arguments and results. Nodes that can hold the same value form a
 // group. Lists that meet in a group share their uses, so they have to be the same container.
+part bindings
+
 import graph
 import ./calls { Calls }
 import ./names { Names }

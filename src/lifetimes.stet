@@ -7,7 +7,7 @@ part tracing
 
 import graph
 import ./calls { Focus, Point }
-import ./flow { Flow }
+import ./flow { Bindings, Flow }
 import ./syntax { Id, Tree }
 
 // Where a list is. A variable is known by its first mention, and an attribute by a read of it.
@@ -96,27 +96,20 @@ fn Lifetimes.follow_ups(edit self, question: Question) -> List<Question>? {
       :unknown | :recursion => return none
       :earlier(place) => next.push(Question { at: question.at, place })
       :entry(holder) => {
-        function = try @flow.calls.functions.get(@running_frame(question.at))
+        function = try @flow.calls.functions.get(@flow.calls.running_frame(question.at))
         for call in function.callers {
           next.push(Question { at: call, place: @handed_over(call, holder) })
         }
 
         // A generator reads an outer variable whenever it's resumed, and not when it's called.
         is_read_later =
-          function.is_lazy and not @is_parameter_of(@running_frame(question.at), holder)
+          function.is_lazy and not @is_parameter_of(@flow.calls.running_frame(question.at), holder)
         if function.is_open or is_read_later { return none }
       }
     }
   }
 
   next
-}
-
-// Returns the module, function or lambda whose paths a node is on.
-fn Lifetimes.running_frame(self, node: Id) -> Id {
-  var frame = @flow.calls.frame(node)
-  while frame.kind == :generator { frame = @flow.calls.frame(frame) }
-  frame
 }
 
 fn Lifetimes.is_parameter_of(self, definition: Id, holder: Id) -> Bool {
@@ -128,12 +121,7 @@ fn Lifetimes.handed_over(self, call: Id, holder: Id) -> Place {
   calls = @flow.calls
   if holder.kind != :parameter or calls.callee(call) != holder.parent { return :held_by(holder) }
 
-  arguments =
-    call.children.map(child => if child.kind == :keyword { child.children[0] } else { child })
-  if arguments.first_where(each => calls.parameter_for(each) == holder) is some(argument) {
-    return :value_of(argument)
-  }
-
+  if calls.argument_for(call, holder) is some(argument) { return :value_of(argument) }
   if calls.unpacks_arguments(call) { return :value_of(holder) }
 
   :value_of(@tree().find_child(holder, :default_value) else holder)

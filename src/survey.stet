@@ -63,7 +63,8 @@ fn Survey.examine(self, members: [Id]) -> List<Use>? {
   is_list = uses.any(use => use.operation.is_creation() or use.operation is :append | :pop_first)
   if not is_list { return none }
 
-  changes = @find_changes(members, uses)
+  changed = uses.filter(use => use.operation.changes()).map(use => use.node)
+  changes = @find_changes(members, changed)
   guards = uses.filter(use => use.operation == :contains).flat_map(use => @guards_of(use.node))
   for edit use in uses {
     use.operation = @refine(use, changes, guards)

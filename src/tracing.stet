@@ -12,13 +12,6 @@ data Lead { question: Question, holder: Id, point: Point }
 // Helpers can be nested to any depth, so the work is queued.
 type Task = begin(Question) | follow(Lead) | hand_back(asker: Question, call: Id, origin: Origin)
 
-// What can give a variable another value.
-data Bindings {
-  sites: List<Id>,   // its bindings, and the calls that lead to those in other functions, in order
-  may_repeat: Bool,  // whether one of those can run many times
-  is_anytime: Bool,  // whether unseen code may put an old list in it
-}
-
 fn Lifetimes.find_origins(edit self, question: Question) -> List<Origin> {
   @ask(question)
   var followed = Set<Lead>()
@@ -234,29 +227,5 @@ fn Lifetimes.may_swap_unseen(self, holder: Id, node: Id) -> Bool {
 }
 
 fn Lifetimes.learn_bindings(edit self, holder: Id) {
-  if not @bindings.has(holder) { @bindings[holder] = @find_bindings(holder) }
-}
-
-fn Lifetimes.find_bindings(self, holder: Id) -> Bindings {
-  calls = @flow.calls
-  variable = @flow.names().variable(holder)
-    else return Bindings { sites: [], may_repeat: true, is_anytime: true }
-  outside = variable.bindings.filter(id => not @tree().holds(calls.frame(id), variable.scope))
-  var sites = copy variable.bindings
-  writers = graph.reachable(outside.map(id => calls.frame(id)), frame => {
-    callers = copy (calls.functions.get(frame)?.callers else [])
-    sites.extend(callers)
-    callers.map(call => calls.frame(call)).filter(each => not @tree().holds(each, variable.scope))
-  })
-
-  // An import or `__all__` lets unseen code read a variable, but it takes reflection to assign it.
-  is_anytime = variable.exposed_by.map(cause => cause.kind is not :imported | :string) == true
-    or (writers.any(writer => calls.runs_unseen(writer)) and not outside.all(id => @binds_new(id)))
-  may_repeat = variable.bindings.any(id => calls.may_repeat(id))
-  Bindings { sites: sites.sorted(), may_repeat, is_anytime }
-}
-
-fn Lifetimes.binds_new(self, target: Id) -> Bool {
-  not @flow.is_source(target)
-    and @flow.givers_of(target).all(giver => @flow.is_source(giver) and not @flow.may_be_old(giver))
+  if not @bindings.has(holder) { @bindings[holder] = @flow.find_bindings(holder) }
 }
