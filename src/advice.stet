@@ -58,6 +58,7 @@ fn facts_about(names: Names, list: Surveyed) -> Facts {
     key_count: list.keys().size,
     has_one_owner: list.uses.any(use => use.is_upkeep),
     looks_unhashable: list.unhashable is not none,
+    is_rebuilt: list.rebuild is not none,
     hidden_builtins: find_hidden_builtins(names, list),
   }
 }

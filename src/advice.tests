@@ -263,6 +263,16 @@ test "a list that's scanned and shrinks counts its items" {
   expect container_for("xs = list(a)\nwhile xs:\n  if xs.pop(0) in xs: pass") == :counted_queue
 }
 
+test "a list whose index would keep being rebuilt gets the best other container" {
+  for (step, expected) in [
+    ("xs.pop(0) in xs\n  if a: xs = sorted(xs)", Container.queue),
+    ("xs.pop() in xs\n  if a: xs = sorted(xs)", :list),
+    ("if a not in xs: xs.append(a)\n  if a: xs = sorted(set(xs))", :ordered_table),
+  ] {
+    expect container_for("xs = []\nfor a in b:\n  {step}") == expected
+  }
+}
+
 test "a list in an attribute is kept, but its scans are still found" {
   found = advise(parse("""
     class Cleaner:

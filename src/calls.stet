@@ -9,6 +9,7 @@ import ./syntax { Id, Tree }
 pub data Function {
   callers: List<Id> = [],
   returns: List<Id> = [],    // its return statements
+  suspends: List<Id> = [],   // its yields and awaits
   is_open: Bool = false,     // whether unseen code may call it
   is_lazy: Bool = false,     // whether its body runs later than the call, as a generator's does
   depth: Int = 0,            // the most loops around any chain of calls to it
@@ -184,7 +185,12 @@ fn Calls.find_functions(edit self) {
     if node.kind is not :return_statement | :suspend { continue }
 
     edit function = @functions.get(@frames[id]) else continue
-    if node.kind == :suspend { function.is_lazy = true } else { function.returns.push(id) }
+    if node.kind == :suspend {
+      function.is_lazy = true
+      function.suspends.push(id)
+    } else {
+      function.returns.push(id)
+    }
   }
 }
 

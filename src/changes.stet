@@ -22,6 +22,10 @@ fn Stretch.holds_any(self, sorted: [Id]) -> Bool {
   sorted.get(sorted.partition_point(id => id < @first)) is some(id) and id <= @last
 }
 
+fn Stretch.among(self, sorted: [Id]) -> [Id] {
+  sorted[sorted.partition_point(id => id < @first)..sorted.partition_point(id => id <= @last)]
+}
+
 fn Survey.whole(self, node: Id) -> Stretch { Stretch { first: node, last: node.last } }
 
 fn Survey.find_changes(self, members: [Id], changed: [Id]) -> Changes {

@@ -8,20 +8,22 @@ pub data Facts {
   // whether only its own variable changes it, until its last slow scan
   has_one_owner: Bool = false,
   looks_unhashable: Bool = false,
+  is_rebuilt: Bool = false,          // whether an index could be rebuilt as often as it's used
   hidden_builtins: List<Text> = [],  // those that may mean something else where the list is used
 }
 
-// The simplest come first. `builtins` are those that a container's edits call.
-pub table Container | builtins: [Str] {
-  list              | []
-  set               | ["set"]
-  ordered_table     | ["dict"]
-  keyed_table       | ["dict", "list", "object"]
-  queue             | []
-  counted_queue     | ["list", "super"]
-  companion         | ["enumerate", "len", "list", "reversed", "set"]
-  indexed_list      | ["len", "list", "range", "super"]
-  counted_list      | ["list", "super"]
+// The simplest come first. A count of the items is an index too. `builtins` are those that a
+// container's edits call.
+pub table Container | has_index: Bool | builtins: [Str] {
+  list              | false           | []
+  set               | false           | ["set"]
+  ordered_table     | false           | ["dict"]
+  keyed_table       | false           | ["dict", "list", "object"]
+  queue             | false           | []
+  counted_queue     | true            | ["list", "super"]
+  companion         | true            | ["enumerate", "len", "list", "reversed", "set"]
+  indexed_list      | true            | ["len", "list", "range", "super"]
+  counted_list      | true            | ["list", "super"]
 }
 
 // Whether a container gives the same results as a list for an operation, once that's been edited.
@@ -88,6 +90,7 @@ pub fn Facts.hashes_items(self, container: Container) -> Bool {
 fn Facts.allows(self, container: Container) -> Bool {
   if @hidden_builtins.any(name => container.builtins.has(name)) { return false }
   if @looks_unhashable and @hashes_items(container) { return false }
+  if @is_rebuilt and container.has_index { return false }
 
   @operations.all(operation => container.supports(operation)) and match container {
     :set => not @shows_duplicates()
@@ -155,6 +158,11 @@ pub fn choose(facts: Facts) -> Container {
   // A list that unseen code can reach keeps its type.
   claim if facts.operations.has(:escape) or facts.operations.has(:exposed) {
     result == :list or (result == :companion and facts.has_one_owner)
+  }
+
+  // A list whose index would keep being rebuilt gets no index, and no count of its items.
+  claim if facts.is_rebuilt {
+    result is :list | :set | :ordered_table | :keyed_table | :queue
   }
 
   // A list that's only filled and scanned does become a set.

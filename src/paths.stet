@@ -7,17 +7,24 @@ pub type Point = entry(Id) | start(Id) | ready(Id) | end(Id)
 
 // The nodes that a walk along the paths is looking for. Code without any may be stepped over.
 pub data Focus {
-  sites: [Id],  // in order
-  extra: Id,
+  sites: [Id],            // in order
+  more_sites: [Id] = [],  // also in order
+  extra: Id? = none,
   is_everything: Bool = false,
 }
 
 fn Focus.last_up_to(self, limit: Id) -> Id? {
   if @is_everything { return limit }
 
-  site = @sites[..@sites.partition_point(site => site <= limit)].last()
-  if @extra <= limit { max(site else @extra, @extra) } else { try site }
+  site = later(last_up_to(@sites, limit), last_up_to(@more_sites, limit))
+  if @extra is some(extra) and extra <= limit { later(site, extra) } else { site }
 }
+
+fn last_up_to(sites: [Id], limit: Id) -> Id? {
+  try sites[..sites.partition_point(site => site <= limit)].last()
+}
+
+fn later(one: Id?, other: Id?) -> Id? { max(one else try other, other else try one) }
 
 fn Calls.matters(self, node: Id, focus: Focus) -> Bool {
   focus.last_up_to(node.last) is some(wanted) and wanted >= node

@@ -2,7 +2,7 @@
 import diff
 import printf
 import ./advice { Advice, Plan, edited_source }
-import ./choice { Container }
+import ./choice { Container, Facts, choose }
 import ./edits { Edit }
 import ./operations { Sight }
 import ./rewrite { Step }
@@ -108,6 +108,11 @@ fn Report.observation(self, advice: Advice, sight: Sight, seen: Str, unseen: Str
 
 // Says why a list with slow scans is kept.
 fn Report.obstacle(self, advice: Advice) -> Text {
+  if advice.list.rebuild is some(node)
+      and choose(Facts { ..advice.facts, is_rebuilt: false }) != :list {
+    return "An index could be rebuilt as often as it's used ({@tree.place(node)})."
+  }
+
   uses = advice.list.uses
   unknown = uses.first_where(use => use.operation.is_unseen())
     else uses.first_where(use => use.operation == :foreign)

@@ -525,3 +525,13 @@ test "a list that's only sorted as it's loaded gets an index" {
 
     """
 }
+
+test "a list that would get no index anyway is kept for its own reason" {
+  for (step, reason) in [
+    ("save(xs)", "It keeps its type, since it's passed or stored where it can't be followed"),
+    ("xs.append([a])", "Its items look as if they can't be hashed"),
+    ("xs.pop()", "Nothing faster supports all that's done to it."),
+  ] {
+    expect report_on("a.py", "xs = []\nwhile a in xs:\n  xs.sort()\n  {step}").contains(reason)
+  }
+}

@@ -1,7 +1,17 @@
 // Gathers everything that's done to each list.
-part classify, changes, formulas, guards, hashing, lookups, ownership
+part classify
+part changes
+part formulas
+part guards
+part hashing
+part ingredients
+part lineage
+part lookups
+part ownership
+part rebuilds
 
 import graph
+import ./calls { Focus, Point }
 import ./flow { Flow }
 import ./lifetimes { find_repeated }
 import ./names { Variable, VariableId }
@@ -22,7 +32,8 @@ pub data Surveyed {
   name: Text,
   home: Id,  // where it's first created
   uses: List<Use>,
-  unhashable: Id?,  // a sign that its items can't be hashed
+  unhashable: Id?,      // a sign that its items can't be hashed
+  rebuild: Id? = none,  // where an index of it could be rebuilt as often as it's used
 }
 
 // Returns the keys that it's looked up by.
@@ -52,7 +63,12 @@ pub fn find_lists(flow: Flow) -> List<Surveyed> {
 
   // A scan that runs once for each list costs no more than making the list did.
   repeated = find_repeated(flow, scans)
-  uses_by_group.filter_map((group, uses) => survey.sum_up(flow.members(group), uses, repeated))
+  var lineage = Lineage { survey }
+  uses_by_group.filter_map((group, uses) => {
+    list = try survey.sum_up(flow.members(group), uses, repeated)
+    rebuild = lineage.find_rebuild(list)
+    Surveyed { ..list, rebuild }
+  })
 }
 
 // Returns the uses of a group, if it's a list.

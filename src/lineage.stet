@@ -1,0 +1,285 @@
+// Traces a scanned list back through one loop, to see what was done to it since an earlier scan.
+//
+// Unlike the trace in lifetimes.stet, this goes on from a new list to the ones whose items it was
+// made from. Its steps form a graph, and a rebuild is a step on the way from one scan to another.
+part of survey
+
+// What's being traced: the very same list, the items in a value, or a value that may be one item.
+type Want = same_list | items | one_item
+
+// A variable that may hold what's wanted at some point. With no holder, it's kept somewhere that
+// the loop can't assign.
+data Lead { group: Id, holder: Id?, point: Point, want: Want }
+
+type Step =
+  | value(node: Id, want: Want)
+  | held(Lead)
+  | change(site: Id, group: Id)  // a change in place, or a call that may lead to one
+
+data Walk {
+  watch: Watch,
+  steps: Set<Step> = Set(),
+  edges: List<(Int, Int)> = [],
+  entered: Map<Id, Set<Id>> = Map(),     // the calls by which the walk has gone into each function
+  entries: Map<Id, List<Lead>> = Map(),  // the leads that have got back to each function's start
+}
+
+type Lineage {
+  survey: read Survey,
+  bindings: Map<Id, List<Id>> = Map(),  // for each holder, the sites that can assign it
+  sites: Map<Id, List<Id>> = Map(),     // for each group, its changes in place and its scans
+}
+
+fn Walk.number(edit self, step: Step) -> Int {
+  @steps.add(step)
+  @steps.position(step) else panic("it was just added")
+}
+
+fn Walk.link(edit self, from: Step, targets: [Step]) {
+  at = @number(from)
+  for target in targets { @edges.push((at, @number(target))) }
+}
+
+fn Step.is_of_same_list(self) -> Bool {
+  self is :value(_, :same_list) | :held(Lead { want: :same_list, .. })
+}
+
+fn Watch.is_at_scan(self, step: Step) -> Bool {
+  step is :held(Lead { group, point: :end(node), .. }) and group == @group and @scans.has(node)
+}
+
+// Returns the places at which a list may be sorted, reversed or remade between two of a loop's
+// scans.
+fn Lineage.rebuilds_in(edit self, watch: Watch, scanned: Set<Id>) -> List<Id> {
+  walk = @walk(watch, scanned)
+  steps = walk.steps.keys()
+  paths = graph.Graph.from_edges(steps.size, walk.edges) else panic("every step is numbered")
+  is_between =
+    paths.ancestors(steps.map(step => watch.is_at_scan(step) and not step.is_of_same_list()))
+
+  var remakes = Set<Id>(), leads = List<Int>()
+  for at, step in steps {
+    match step {
+      :value(node, _) if is_between[at] and @is_creation(node, watch.group) => remakes.add(node)
+      :held(lead) if is_between[at] and lead.group == watch.group => leads.push(at)
+      else => {}
+    }
+  }
+
+  // A sort counts if it's passed on the way, and sorts a list that has been scanned or remade.
+  is_passed = paths.reached_along(leads, (_, to) => steps[to] is :change(_, _))
+  is_scanned = paths.ancestors(steps.map(step => {
+    watch.is_at_scan(step) or (step is :value(node, _) and remakes.has(node))
+  }))
+
+  var rebuilds = remakes.keys()
+  for at, step in steps {
+    :change(site, _) = step else continue
+    if is_passed[at] and is_scanned[at] and @survey.classify(site) == :reorder {
+      rebuilds.push(site)
+    }
+  }
+
+  rebuilds
+}
+
+fn Lineage.is_creation(self, node: Id, group: Id) -> Bool {
+  @survey.flow.group(node) == group and @survey.flow.makes_list(node)
+}
+
+fn Lineage.walk(edit self, watch: Watch, scanned: Set<Id>) -> Walk {
+  var walk = Walk { watch }
+  for node in watch.scans {
+    if scanned.has(node) { walk.steps.add(:value(node, :items)) }
+    @enter(edit walk, node)
+  }
+
+  var done = 0
+  while done < walk.steps.size {
+    step = copy walk.steps.key_at(done)
+    next = match step {
+      :value(node, want) => @trace_value(edit walk, node, want)
+      :held(lead) => @follow(edit walk, lead)
+      :change(site, group) => @trace_change(edit walk, site, group)
+    }
+
+    walk.link(step, next)
+    done += 1
+  }
+
+  walk
+}
+
+// Lets the walk come back out of a helper at this call, if it's a call of one.
+fn Lineage.enter(self, edit walk: Walk, call: Id) {
+  definition = @survey.flow.calls.callee(call) else return
+  if not walk.entered.get_or_insert(definition, Set()).add(call) { return }
+
+  for lead in copy (walk.entries.get(definition) else []) {
+    walk.link(:held(lead), @hand_back(lead, call))
+  }
+}
+
+fn Lineage.hand_back(self, lead: Lead, call: Id) -> List<Step> {
+  calls = @survey.flow.calls
+  at_call = Lead { ..lead, point: :ready(call) }
+  holder = lead.holder else return @step_back(at_call)
+  if holder.kind != :parameter or calls.callee(call) != holder.parent { return @step_back(at_call) }
+
+  if calls.argument_for(call, holder) is some(argument) { return [:value(argument, lead.want)] }
+
+  // A default lasts from call to call.
+  unpacked = if calls.unpacks_arguments(call) or holder.role == :other { call.children } else { [] }
+  @step_back(Lead { ..at_call, holder: none }) + unpacked.map(each => Step.value(each, lead.want))
+}
+
+fn Lineage.trace_value(edit self, edit walk: Walk, node: Id, want: Want) -> List<Step> {
+  flow = @survey.flow
+  if node.access == :load and flow.names().variable(node) is some(variable) {
+    // After `from m import xs`, this name keeps the old list even if m assigns its own.
+    is_imported = node.kind == :name and node.file != variable.scope.file
+    holder: Id? = if is_imported { none } else { variable.mentions[0] }
+    return [@lead(flow.group(node), holder, :start(node), want)]
+  }
+
+  @enter(edit walk, node)
+  givers = flow.givers_of(flow.calls.callee(node) else node)
+  if not givers.is_empty() { return givers.map(giver => Step.value(giver, want)) }
+
+  if want == :same_list { [] } else { @survey.ingredients_of(node, want, walk.watch.group) }
+}
+
+fn Lineage.trace_change(self, edit walk: Walk, site: Id, group: Id) -> List<Step> {
+  var next = List<Step>()
+  if @survey.flow.calls.callee(site) is some(definition) {
+    @enter(edit walk, site)
+    next = @survey.whole(definition).among(@sites[group]).map(inner => Step.change(inner, group))
+  }
+
+  if @survey.classify(site) == :reorder { next.push(:value(site, :same_list)) }
+  next
+}
+
+fn Lineage.follow(self, edit walk: Walk, lead: Lead) -> List<Step> {
+  match lead.point {
+    :entry(frame) => @follow_out(edit walk, lead, frame)
+    :start(node) if node == walk.watch.around and not @survey.runs_itself(node) => []
+    :start(_) => @step_back(lead)
+    :end(node) => @follow_through(edit walk, lead, node)
+
+    // Only an exception leads here from a helper that assigns the holder, and it may be halfway.
+    :ready(node) => {
+      var next = @step_back(lead)
+      if @rebinding_helper(lead, node) is some(definition) {
+        @enter(edit walk, node)
+        focus = @focus(lead)
+        body = @survey.whole(definition)
+        for site in body.among(focus.sites) + body.among(focus.more_sites) {
+          next += [
+            :held(Lead { ..lead, point: :ready(site) }),
+            :held(Lead { ..lead, point: :end(site) }),
+          ]
+        }
+      }
+
+      next
+    }
+  }
+}
+
+// Whether a turn of a loop can lead back to the function that the loop is in.
+fn Survey.runs_itself(self, around: Id) -> Bool {
+  @is_recursive(@flow.calls.running_frame(around))
+    and @whole(around).any(node => @flow.calls.is_recursive(node))
+}
+
+// Follows a lead back from the start of a function or a lambda.
+fn Lineage.follow_out(self, edit walk: Walk, lead: Lead, frame: Id) -> List<Step> {
+  flow = @survey.flow
+  is_own = lead.holder is some(holder) and flow.names().variable(holder)?.scope == frame
+  if is_own and lead.holder?.kind != :parameter { return [] }
+
+  walk.entries.get_or_insert(frame, []).push(lead)
+  callers = walk.entered.get(frame)?.keys() else []
+  var next = callers.flat_map(call => @hand_back(lead, call))
+
+  // Unseen code may call it again and again.
+  if frame == walk.watch.around and flow.calls.runs_unseen(frame) and not is_own {
+    next += @exits(lead, frame)
+  }
+
+  next
+}
+
+// Follows a lead back through what a node does once its children have run.
+fn Lineage.follow_through(self, edit walk: Walk, lead: Lead, node: Id) -> List<Step> {
+  flow = @survey.flow
+  if @rebinding_helper(lead, node) is some(definition) {
+    @enter(edit walk, node)
+    return @exits(lead, definition)
+  }
+
+  is_assigned = node.access is :store | :delete
+    and lead.holder is some(holder)
+    and flow.names().variable_id(node) == flow.names().variable_id(holder)
+  if is_assigned and (flow.is_source(node) or not flow.givers_of(node).is_empty()) {
+    // In `a, b = f()`, the giver is inside f.
+    if node.parent.kind == :tuple and flow.tree().find_child(node.statement, :value) is some(call) {
+      @enter(edit walk, call)
+    }
+
+    return [:value(node, lead.want)]
+  }
+
+  var next = @step_back(lead)
+  if lead.want != :same_list and Stretch { first: node, last: node }.holds_any(@sites[lead.group]) {
+    next.push(:change(node, lead.group))
+  }
+
+  next
+}
+
+// Returns the helper that a call reaches, if that may assign the holder before it returns.
+fn Lineage.rebinding_helper(self, lead: Lead, call: Id) -> Id? {
+  calls = @survey.flow.calls
+  definition = try calls.callee(call)
+  is_site = Stretch { first: call, last: call }.holds_any(@focus(lead).sites)
+  if is_site and not calls.function(definition).is_lazy { definition } else { none }
+}
+
+fn Lineage.exits(self, lead: Lead, frame: Id) -> List<Step> {
+  survey = @survey
+  points: List<Point> = if frame.kind == :lambda {
+    [:end(survey.tree().child(frame, :body))]
+  } else {
+    survey.flow.calls.exits(frame, @focus(lead))
+  }
+
+  points.map(point => Step.held(Lead { ..lead, point }))
+}
+
+fn Lineage.step_back(self, lead: Lead) -> List<Step> {
+  calls = @survey.flow.calls
+  calls.before(lead.point, @focus(lead)).map(point => Step.held(Lead { ..lead, point }))
+}
+
+fn Lineage.focus(self, lead: Lead) -> Focus {
+  holder = lead.holder else return Focus { sites: [], more_sites: @sites[lead.group] }
+  Focus { sites: @bindings[holder], more_sites: @sites[lead.group] }
+}
+
+// Starts a lead on a variable, or on a name that keeps its value if `holder` is none.
+fn Lineage.lead(edit self, group: Id, holder: Id?, point: Point, want: Want) -> Step {
+  if not @sites.has(group) { @learn_sites(group, []) }
+  if holder is some(first) and not @bindings.has(first) {
+    @bindings[first] = @survey.flow.find_bindings(first).sites
+  }
+
+  :held(Lead { group, holder, point, want })
+}
+
+fn Lineage.learn_sites(edit self, group: Id, scans: [Id]) {
+  members = @survey.flow.members(group)
+  changed = members.filter(member => @survey.classify(member) == :reorder)
+  @sites[group] = @survey.find_changes(members, changed + scans).sites
+}

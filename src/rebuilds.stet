@@ -1,0 +1,82 @@
+// Works out whether an index of a list could be rebuilt as often as it's used. It could if the list
+// can be sorted, reversed or remade from its own items between two scans in their innermost loop.
+part of survey
+
+// A loop, and the scans of one group of lists for which it's the innermost.
+data Watch {
+  group: Id,
+  around: Id,      // the loop, or a lambda or a function that stands for one
+  scans: Set<Id>,  // those scans, and the calls that lead to them through no other loop
+}
+
+// Returns the first place in the source at which that can happen.
+fn Lineage.find_rebuild(edit self, list: Surveyed) -> Id? {
+  survey = @survey
+  scans = list.uses.filter(use => use.operation.can_use_index())
+  suspects = list.uses.filter(use => {
+    (use.operation.is_creation() or use.operation == :reorder)
+      and survey.flow.calls.may_repeat(use.node)
+  })
+
+  if suspects.is_empty() or not scans.any(use => use.is_slow) { return none }
+
+  group = survey.flow.group(list.home)
+  scanned = scans.map(use => use.node)
+  @learn_sites(group, scanned)
+  by_runner = survey.climb_to_loops(scanned)
+  is_scanned = Set.of(scanned)
+  var rebuilds = List<Id>()
+  for around in survey.loops_among(by_runner) {
+    leading = graph.reachable(by_runner[around], node => {
+      by_runner.get(survey.flow.calls.callee(node) else return []) else []
+    })
+
+    rebuilds += @rebuilds_in(Watch { group, around, scans: leading }, is_scanned)
+  }
+
+  try rebuilds.min_by(node => (node.file, node.start))
+}
+
+// Returns the innermost loop around a node, or else the module, function or lambda that it's in.
+fn Survey.runner_of(self, node: Id) -> Id {
+  frame = @flow.calls.running_frame(node)
+  around = @flow.calls.loop_around(node) else return frame
+  if @tree().holds(frame, around) { around } else { frame }
+}
+
+// Groups some uses of a list by their runners. If one is a function, its calls are added in turn.
+fn Survey.climb_to_loops(self, nodes: [Id]) -> Map<Id, List<Id>> {
+  calls = @flow.calls
+  leading = Set.of(@find_changes(@flow.members(nodes[0]), nodes).sites)
+  var by_runner = Map<Id, List<Id>>(), pending = nodes.map(node => (@runner_of(node), node))
+  while pending.pop() is some((runner, node)) {
+    if not by_runner.has(runner) and calls.functions.get(runner) is some(function) {
+      is_recursive = @is_recursive(runner)
+      for call in function.callers {
+        if calls.is_recursive(call) {
+          pending.push((calls.running_frame(call), call))
+        } else if not is_recursive and leading.has(call) {
+          pending.push((@runner_of(call), call))
+        }
+      }
+    }
+
+    by_runner.get_or_insert(runner, []).push(node)
+  }
+
+  by_runner
+}
+
+// Recursion counts as a loop, and so does unseen code that may call a function or a lambda.
+fn Survey.loops_among(self, by_runner: Map<Id, List<Id>>) -> List<Id> {
+  by_runner.keys().filter(runner => match runner.kind {
+    :module_file => false
+    :function => @is_recursive(runner) or @flow.calls.function(runner).is_open
+    else => true
+  })
+}
+
+fn Survey.is_recursive(self, frame: Id) -> Bool {
+  function = @flow.calls.functions.get(frame) else return false
+  function.callers.any(call => @flow.calls.is_recursive(call))
+}

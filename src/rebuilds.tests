@@ -1,0 +1,131 @@
+import ./calls { Calls }
+import ./names { Names }
+import ./samples { parse }
+
+// Checks where an index of `xs`, which starts empty, could be rebuilt as often as it's used. That's
+// on the line that ends with "#!", or nowhere if there's no such line.
+fn check_rebuild(sample: Str) {
+  source = "xs = []\n{sample}"
+  tree = parse(source)
+  names = Names(tree)
+  calls = Calls(names)
+  lists = find_lists(Flow(calls))
+  list = lists.first_where(each => each.name == "xs") else panic("the sample has a list named xs")
+  expect list.uses.any(use => use.is_slow)
+  expect list.rebuild.map(node => tree.line(node) - 1)
+    == source.lines().find_where(line => line.ends_with("#!"))
+}
+
+test "each way to sort, reverse or remake a list is found" {
+  change = each(
+    "xs.sort(key=f)",
+    "xs.reverse()",
+    "xs = [a] + xs",
+    "xs = xs[::-1]",
+    "xs = xs.copy()",
+    "xs = [*xs, a]",
+    "xs = [x.strip() for x in xs if x]",
+    "xs = [xs[at] for at in range(len(xs)) if at % 2]",
+    "xs = list(filter(f, xs))",
+    "xs = sorted(set(xs) | \{a})",
+    "xs = list(dict.fromkeys(xs))",
+    "xs = list(best(xs[:]))",
+    "ys = set(xs); xs = list(ys)",
+    "ys = xs + [a]; xs = ys",
+    "ys = xs; ys.sort()",
+    "a, *ys = xs; xs = list(ys)",
+    "xs, c = sorted(xs) if a else xs, 1",
+  )
+  check_rebuild("for a in b:\n  a in xs\n  if c: {change} #!")
+}
+
+test "a list that only grows, or is made from other items, isn't rebuilt" {
+  change = each(
+    "xs += [a]",
+    "xs.clear()",
+    "xs = []",
+    "xs = sorted(b)",
+    "xs = [0] * len(xs)",
+    "xs = [c for c in a if c not in xs]",
+    "xs = list(cites(xs.pop()))",
+    "xs = list(fetch(after=max(xs)))",
+    "print(sorted(xs), xs[1:])",
+    "ys = xs[:]; ys.sort()",
+    "ys = xs; xs = []; ys.sort()",
+  )
+  check_rebuild("for a in b:\n  a in xs\n  if c: {change}")
+}
+
+test "only a scan that an index can answer counts" {
+  scan = each("xs.count(a)", "xs.index(a)", "[r for r in xs if r.doi == a]")
+  check_rebuild("for a in b:\n  {scan}\n  xs.sort() #!")
+  check_rebuild("while xs:\n  xs.pop(0)\n  for a in b: a in xs\n  if c: xs = sorted(xs)")
+  check_rebuild("for a in b: a in xs\nfor a in b:\n  xs.remove(a)\n  if c: xs = sorted(xs)")
+}
+
+test "a rebuild has to come between two scans in their innermost loop" {
+  check_rebuild(
+    each(
+      "for a in b:\n  if c: xs.sort() #!\n  else: a in xs",
+      "while a in xs:\n  for c in d: xs.sort() #!",
+      "for a in b: a in xs\nfor a in b:\n  a in xs\n  xs = xs + [a] #!",
+      "for c in d:\n  c in xs\n  for a in b: a in xs\n  xs.sort() #!",
+      "xs.sort()\nfor a in b: a in xs\nxs.sort()",
+      "for a in b: xs = xs + [a]\nfor a in b: a in xs",
+      "for a in b:\n  if a in xs:\n    xs.sort()\n    break",
+      "for a in b: a in xs\nelse: xs.sort()",
+      "for b in d:\n  xs = xs + [a for a in b if a not in xs]",
+      "for b in d:\n  xs.extend(filter(lambda a: a not in xs, b))\n  xs.sort()",
+    )
+  )
+}
+
+test "a list that has just been loaded isn't rebuilt" {
+  load = each(
+    "xs = list(load()); xs.sort()",
+    "ys = list(load()); ys.reverse(); xs = ys or xs",
+    "xs = list(load()); xs = xs[1:] + [a]",
+    "xs = tidy(list(load()))",
+  )
+  tidy = "def tidy(ys):\n  ys.sort()\n  return ys[1:]\ntidy(list(first))"
+  check_rebuild("{tidy}\nfor a in b:\n  if c: {load}\n  a in xs")
+}
+
+test "helpers count" {
+  has = "def has(ys, a): return a in ys"
+  check_rebuild(
+    each(
+      "def add(ys): return ys + [1] #!\nfor a in b:\n  if a in xs: xs = add(xs)",
+      "def add(ys): return 1, ys[1:] #!\nfor a in b:\n  if a in xs: c, xs = add(ys=xs)",
+      "def cut():\n  global xs\n  xs = xs[1:] #!\ndef f(): cut()\nfor a in b:\n  if a in xs: f()",
+      "def cut():\n  global xs\n  xs = xs[1:] #!\n  raise E\nwhile a in xs:\n  try: cut()\n  except E: pass",
+      "def odd():\n  for x in xs: yield x\nwhile a in xs:\n  if c: xs = list(odd()) #!",
+      "def note(a, ys=xs):\n  a in ys\n  ys.sort() #!\nfor a in b: note(a)",
+      "{has}\nfor a in b: has(xs, a)\nfor a in b:\n  has(xs, a)\n  xs.sort() #!",
+      "{has}\nfor b in d:\n  for a in b: has(xs, a)\n  xs.sort()",
+      "def note(ys):\n  for a in b: a in ys\n  ys.sort()\nfor b in d: note(xs)",
+      "def show(ys):\n  ys = list(ys)\n  ys.sort()\nwhile a in xs: show(xs)",
+    )
+  )
+}
+
+test "recursion counts as a loop" {
+  check_rebuild(
+    each(
+      "def f(ys):\n  a in ys\n  ys.sort() #!\n  if c: g(ys)\ndef g(zs): f(zs)\nf(xs)",
+      "def f(ys):\n  a in ys\n  for c in d: f(ys + [c] if c else ys) #!\nf(xs)",
+      "def f():\n  xs.sort() #!\n  for a in b:\n    if a in xs: f()\nf()",
+      "def f():\n  if a in xs: f()\nfor a in b:\n  f()\n  xs.sort()",
+    )
+  )
+}
+
+test "the first line that's in the way is named" {
+  check_rebuild(
+    each(
+      "xs.sort()\nfor a in b:\n  xs.reverse() #!\n  if a in xs: xs = xs[1:]",
+      "def tidy(ys): ys.sort() #!\nfor a in b:\n  if a in xs:\n    xs = xs + [a]\n    tidy(xs)",
+      "for a in b:\n  if c:\n    xs = list(load())\n    xs.sort()\n  if a in xs: xs.sort() #!",
+    )
+  )
+}
