@@ -44,3 +44,25 @@ fn Survey.yielded_by(self, call: Id) -> List<Id> {
   function = @flow.calls.function(definition)
   function.suspends + function.returns
 }
+
+// If a node is a container that's being added to, returns what's put in it.
+fn Survey.added_to(self, node: Id) -> List<Step> {
+  parent = node.parent
+  if parent.kind == :augmented_assign and node.role == :target {
+    return values(parent.children[1..], :items)
+  }
+
+  if parent.kind is not :attribute | :subscript or node.role != :value { return [] }
+  if parent.access == :store {
+    return values(parent.children[1..] + @tree().children_as(parent.statement, :value), :one_item)
+  }
+
+  if parent.role != :callee { return [] }
+
+  arguments = parent.parent.children[1..]
+  match parent.text {
+    "append" | "appendleft" | "insert" | "add" | "setdefault" => values(arguments, :one_item)
+    "extend" | "update" => values(arguments, :items)
+    else => []
+  }
+}

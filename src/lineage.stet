@@ -57,11 +57,18 @@ fn Lineage.rebuilds_in(edit self, watch: Watch, scanned: Set<Id>) -> List<Id> {
   is_between =
     paths.ancestors(steps.map(step => watch.is_at_scan(step) and not step.is_of_same_list()))
 
+  // Adding a list's own items to it only remakes it if it can have been emptied or made anew.
+  is_renewed = steps.any(step => @renews(step, watch.group))
   var remakes = Set<Id>(), leads = List<Int>()
   for at, step in steps {
+    if not is_between[at] { continue }
+
     match step {
-      :value(node, _) if is_between[at] and @is_creation(node, watch.group) => remakes.add(node)
-      :held(lead) if is_between[at] and lead.group == watch.group => leads.push(at)
+      :value(node, _) if @renews(step, watch.group) => remakes.add(node)
+      :change(site, group) if is_renewed and group == watch.group => {
+        if not @survey.added_to(site).is_empty() { remakes.add(site) }
+      }
+      :held(lead) if lead.group == watch.group => leads.push(at)
       else => {}
     }
   }
@@ -83,8 +90,14 @@ fn Lineage.rebuilds_in(edit self, watch: Watch, scanned: Set<Id>) -> List<Id> {
   rebuilds
 }
 
-fn Lineage.is_creation(self, node: Id, group: Id) -> Bool {
-  @survey.flow.group(node) == group and @survey.flow.makes_list(node)
+// Whether a step makes or empties one of a group's lists.
+fn Lineage.renews(self, step: Step, group: Id) -> Bool {
+  flow = @survey.flow
+  match step {
+    :value(node, _) => flow.group(node) == group and flow.makes_list(node)
+    :change(site, _) => flow.group(site) == group and @survey.classify(site) == :clear
+    :held(_) => false
+  }
 }
 
 fn Lineage.walk(edit self, watch: Watch, scanned: Set<Id>) -> Walk {
@@ -157,7 +170,7 @@ fn Lineage.trace_change(self, edit walk: Walk, site: Id, group: Id) -> List<Step
   }
 
   if @survey.classify(site) == :reorder { next.push(:value(site, :same_list)) }
-  next
+  next + @survey.added_to(site)
 }
 
 fn Lineage.follow(self, edit walk: Walk, lead: Lead) -> List<Step> {
@@ -280,6 +293,9 @@ fn Lineage.lead(edit self, group: Id, holder: Id?, point: Point, want: Want) -> 
 
 fn Lineage.learn_sites(edit self, group: Id, scans: [Id]) {
   members = @survey.flow.members(group)
-  changed = members.filter(member => @survey.classify(member) == :reorder)
+  changed = members.filter(member => {
+    @survey.classify(member) is some(:reorder | :clear) or not @survey.added_to(member).is_empty()
+  })
+
   @sites[group] = @survey.find_changes(members, changed + scans).sites
 }

@@ -14,7 +14,7 @@ fn Lineage.find_rebuild(edit self, list: Surveyed) -> Id? {
   survey = @survey
   scans = list.uses.filter(use => use.operation.can_use_index())
   suspects = list.uses.filter(use => {
-    (use.operation.is_creation() or use.operation == :reorder)
+    (use.operation.is_creation() or use.operation is :reorder | :clear)
       and survey.flow.calls.may_repeat(use.node)
   })
 

@@ -56,6 +56,22 @@ test "a list that only grows, or is made from other items, isn't rebuilt" {
   check_rebuild("for a in b:\n  a in xs\n  if c: {change}")
 }
 
+test "a new or emptied list that's filled with the old one's items is remade" {
+  scan = "for a in b:\n  if a not in xs: continue"
+  check_rebuild(
+    each(
+      "{scan}\n  ys = []\n  for x in xs:\n    if x: ys.append(x.strip()) #!\n  xs = ys",
+      "{scan}\n  ys, xs = xs, []\n  while ys: xs += [ys.pop()] #!",
+      "{scan}\n  ys = xs[1:]\n  xs.clear()\n  xs.extend(ys) #!",
+      "{scan}\n  ys = \{}\n  for x in xs: ys[x] = 1\n  xs = list(ys) #!",
+      "def add(zs, x): zs.append(x) #!\n{scan}\n  ys = []\n  for x in xs: add(ys, x)\n  xs = ys",
+      "def add(x): xs.append(x) #!\n{scan}\n  ys, xs = xs, []\n  for y in ys: add(y)",
+      "{scan}\n  xs.extend(x.cites for x in xs[:2])\n  if c: print(sorted(xs))",
+      "{scan}\n  for c in cites(xs.pop()): xs.append(c)\n  if c: xs = []",
+    )
+  )
+}
+
 test "only a scan that an index can answer counts" {
   scan = each("xs.count(a)", "xs.index(a)", "[r for r in xs if r.doi == a]")
   check_rebuild("for a in b:\n  {scan}\n  xs.sort() #!")
