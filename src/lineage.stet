@@ -44,8 +44,13 @@ fn Step.is_of_same_list(self) -> Bool {
   self is :value(_, :same_list) | :held(Lead { want: :same_list, .. })
 }
 
-fn Watch.is_at_scan(self, step: Step) -> Bool {
-  step is :held(Lead { group, point: :end(node), .. }) and group == @group and @scans.has(node)
+// Whether a step has got back to items that an earlier scan may have seen.
+fn Lineage.is_at_scan(self, step: Step, watch: Watch) -> Bool {
+  :held(lead) = step else return false
+  is_at_turn = lead.point == @survey.start_of_turn(watch.around)
+  if lead.group != watch.group { return is_at_turn and @may_change_meanwhile(lead, watch) }
+
+  if watch.is_interleaved { is_at_turn } else { lead.point is :end(node) and watch.scans.has(node) }
 }
 
 // Returns the places at which a list may be sorted, reversed or remade between two of a loop's
@@ -55,7 +60,7 @@ fn Lineage.rebuilds_in(edit self, watch: Watch, scanned: Set<Id>) -> List<Id> {
   steps = walk.steps.keys()
   paths = graph.Graph.from_edges(steps.size, walk.edges) else panic("every step is numbered")
   is_between =
-    paths.ancestors(steps.map(step => watch.is_at_scan(step) and not step.is_of_same_list()))
+    paths.ancestors(steps.map(step => @is_at_scan(step, watch) and not step.is_of_same_list()))
 
   // Adding a list's own items to it only remakes it if it can have been emptied or made anew.
   is_renewed = steps.any(step => @renews(step, watch.group))
@@ -76,7 +81,7 @@ fn Lineage.rebuilds_in(edit self, watch: Watch, scanned: Set<Id>) -> List<Id> {
   // A sort counts if it's passed on the way, and sorts a list that has been scanned or remade.
   is_passed = paths.reached_along(leads, (_, to) => steps[to] is :change(_, _))
   is_scanned = paths.ancestors(steps.map(step => {
-    watch.is_at_scan(step) or (step is :value(node, _) and remakes.has(node))
+    @is_at_scan(step, watch) or (step is :value(node, _) and remakes.has(node))
   }))
 
   var rebuilds = remakes.keys()
@@ -105,6 +110,14 @@ fn Lineage.walk(edit self, watch: Watch, scanned: Set<Id>) -> Walk {
   for node in watch.scans {
     if scanned.has(node) { walk.steps.add(:value(node, :items)) }
     @enter(edit walk, node)
+  }
+
+  if watch.is_interleaved {
+    point = @survey.start_of_turn(watch.around)
+    for member in @survey.flow.members(watch.group) {
+      variable = @survey.flow.names().variable(member) else continue
+      walk.steps.add(@lead(watch.group, variable.mentions[0], point, :items))
+    }
   }
 
   var done = 0
@@ -216,10 +229,9 @@ fn Lineage.follow_out(self, edit walk: Walk, lead: Lead, frame: Id) -> List<Step
   callers = walk.entered.get(frame)?.keys() else []
   var next = callers.flat_map(call => @hand_back(lead, call))
 
-  // Unseen code may call it again and again.
-  if frame == walk.watch.around and flow.calls.runs_unseen(frame) and not is_own {
-    next += @exits(lead, frame)
-  }
+  // One run may follow another, with no call to be seen between them.
+  is_rerun = flow.calls.runs_unseen(frame) or walk.watch.is_interleaved
+  if frame == walk.watch.around and is_rerun and not is_own { next += @exits(lead, frame) }
 
   next
 }

@@ -5,8 +5,9 @@ part of survey
 // A loop, and the scans of one group of lists for which it's the innermost.
 data Watch {
   group: Id,
-  around: Id,      // the loop, or a lambda or a function that stands for one
-  scans: Set<Id>,  // those scans, and the calls that lead to them through no other loop
+  around: Id,  // the loop, or a lambda or a function that stands for one
+  scans: Set<Id> = Set(),  // those scans, and the calls that lead to them through no other loop
+  is_interleaved: Bool = false,  // whether it only takes turns with the scans
 }
 
 // Returns the first place in the source at which that can happen.
@@ -18,7 +19,8 @@ fn Lineage.find_rebuild(edit self, list: Surveyed) -> Id? {
       and survey.flow.calls.may_repeat(use.node)
   })
 
-  if suspects.is_empty() or not scans.any(use => use.is_slow) { return none }
+  slow_scans = scans.filter(use => use.is_slow).map(use => use.node)
+  if suspects.is_empty() or slow_scans.is_empty() { return none }
 
   group = survey.flow.group(list.home)
   scanned = scans.map(use => use.node)
@@ -26,7 +28,7 @@ fn Lineage.find_rebuild(edit self, list: Surveyed) -> Id? {
   by_runner = survey.climb_to_loops(scanned)
   is_scanned = Set.of(scanned)
   var rebuilds = List<Id>()
-  for around in survey.loops_among(by_runner) {
+  for around in survey.loops_among(by_runner.keys()) {
     leading = graph.reachable(by_runner[around], node => {
       by_runner.get(survey.flow.calls.callee(node) else return []) else []
     })
@@ -34,7 +36,19 @@ fn Lineage.find_rebuild(edit self, list: Surveyed) -> Id? {
     rebuilds += @rebuilds_in(Watch { group, around, scans: leading }, is_scanned)
   }
 
+  for around in Set.of(survey.interleaved_loops(slow_scans, suspects.map(use => use.node))) {
+    rebuilds += @rebuilds_in(Watch { group, around, is_interleaved: true }, is_scanned)
+  }
+
   try rebuilds.min_by(node => (node.file, node.start))
+}
+
+fn Survey.start_of_turn(self, around: Id) -> Point {
+  match around.kind {
+    :function | :lambda => :entry(around)
+    :while_loop => :start(@tree().child(around, :test))
+    else => :start(@tree().child(around, :target))
+  }
 }
 
 // Returns the innermost loop around a node, or else the module, function or lambda that it's in.
@@ -68,8 +82,8 @@ fn Survey.climb_to_loops(self, nodes: [Id]) -> Map<Id, List<Id>> {
 }
 
 // Recursion counts as a loop, and so does unseen code that may call a function or a lambda.
-fn Survey.loops_among(self, by_runner: Map<Id, List<Id>>) -> List<Id> {
-  by_runner.keys().filter(runner => match runner.kind {
+fn Survey.loops_among(self, runners: [Id]) -> List<Id> {
+  runners.filter(runner => match runner.kind {
     :module_file => false
     :function => @is_recursive(runner) or @flow.calls.function(runner).is_open
     else => true

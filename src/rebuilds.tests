@@ -145,3 +145,45 @@ test "the first line that's in the way is named" {
     )
   )
 }
+
+test "a loop that scans lazily takes turns with the loop that reads from it" {
+  new = "def new(ys):\n  for a in b:\n    if a not in ys: yield a"
+  check_rebuild(
+    each(
+      "for c in (a for a in b if a not in xs): xs.sort() #!",
+      "ys = enumerate(filter(lambda a: a not in xs, b))\nwhile next(ys): xs = xs + [c] #!",
+      "{new}\nfor c in (f(a) for a in new(xs)): xs.sort() #!",
+      "{new}\nfor b in d:\n  for c in new(xs): xs.append(c)\n  xs.sort()",
+      "{new}\nfor c in list(new(xs)): xs.sort()",
+      "def f():\n  for b in d:\n    for a in b: a in xs\n    yield\nfor c in f(): xs.sort()",
+    )
+  )
+}
+
+test "a scan that unseen code calls may come between the turns of any loop" {
+  scan = "class C:\n  def has(self, a): return a in xs"
+  check_rebuild(
+    each(
+      "def note(a):\n  a in xs\n  xs.sort() #!\nregister(note)",
+      "{scan}\nfor a in b:\n  if c.has(a): xs = xs + [a] #!",
+      "has = lambda a: a in xs\nfor a in b:\n  if has(a): xs.sort() #!",
+      "{scan}\ndef f():\n  if c: f()\n  c.has(a)\n  xs.sort() #!\nf()",
+      "{scan}\nwhile c.has(a):\n  for a in b:\n    xs.sort() #!\n    break",
+      "{scan}\nxs.sort()",
+      "def f(a):\n  global xs\n  if c: xs = list(load()); xs.sort()\n  return a in xs",
+    )
+  )
+}
+
+test "a callback or a generator may sort a list between any two scans but its own" {
+  check_rebuild(
+    each(
+      "class C:\n  def tidy(self): xs.sort() #!\nwhile a in xs: c.tidy()",
+      "def f():\n  while True:\n    xs.sort() #!\n    yield\nfor a in f(): a in xs",
+      "def f():\n  xs.clear()\n  xs.extend(ys) #!\nys = []\nwhile a in xs: ys = xs[1:]; run(f)",
+      "def f(): ys.extend(xs)\nys = []\nwhile a in xs:\n  if run(f): xs = ys[1:] #!",
+      "def f(b):\n  for a in b: a in xs\n  xs.sort()\nregister(f)",
+      "async def f():\n  for b in d:\n    for a in b: await g(a in xs)\n    xs.sort()\nrun(f())",
+    )
+  )
+}

@@ -4,7 +4,7 @@ part changes
 part formulas
 part guards
 part hashing
-part ingredients
+part ingredients, interleaving
 part lineage
 part lookups
 part ownership
