@@ -70,6 +70,7 @@ fn Lineage.rebuilds_in(edit self, watch: Watch, scanned: Set<Id>) -> List<Id> {
 
     match step {
       :value(node, _) if @renews(step, watch.group) => remakes.add(node)
+      :value(node, _) if @survey.flow.group(node) == watch.group => leads.push(at)
       :change(site, group) if is_renewed and group == watch.group => {
         if not @survey.added_to(site).is_empty() { remakes.add(site) }
       }
@@ -124,7 +125,7 @@ fn Lineage.walk(edit self, watch: Watch, scanned: Set<Id>) -> Walk {
   while done < walk.steps.size {
     step = copy walk.steps.key_at(done)
     next = match step {
-      :value(node, want) => @trace_value(edit walk, node, want)
+      :value(node, want) => @trace_value(edit walk, node, want) + @changes_after(node, want, watch)
       :held(lead) => @follow(edit walk, lead)
       :change(site, group) => @trace_change(edit walk, site, group)
     }
@@ -173,6 +174,16 @@ fn Lineage.trace_value(edit self, edit walk: Walk, node: Id, want: Want) -> List
   if not givers.is_empty() { return givers.map(giver => Step.value(giver, want)) }
 
   if want == :same_list { [] } else { @survey.ingredients_of(node, want, walk.watch.group) }
+}
+
+// A list that's passed or assigned can still be changed by the operands after it.
+fn Lineage.changes_after(self, node: Id, want: Want, watch: Watch) -> List<Step> {
+  outer = if node.parent.kind == :keyword { node.parent.parent } else { node.parent }
+  is_watched = want != :same_list and @survey.flow.group(node) == watch.group
+  if not is_watched or outer.kind is not :tuple | :call { return [] }
+
+  later = Stretch { first: node.last, last: outer.last }.among(@sites[watch.group])
+  later.filter(site => site > node.last).map(site => Step.change(site, watch.group))
 }
 
 fn Lineage.trace_change(self, edit walk: Walk, site: Id, group: Id) -> List<Step> {

@@ -116,6 +116,7 @@ test "helpers count" {
       "def cut():\n  global xs\n  xs = xs[1:] #!\ndef f(): cut()\nfor a in b:\n  if a in xs: f()",
       "def cut():\n  global xs\n  xs = xs[1:] #!\n  raise E\nwhile a in xs:\n  try: cut()\n  except E: pass",
       "def odd():\n  for x in xs: yield x\nwhile a in xs:\n  if c: xs = list(odd()) #!",
+      "def tidy(ys): ys.sort() #!\nwhile a in xs: xs, c = xs, tidy(xs)",
       "def note(a, ys=xs):\n  a in ys\n  ys.sort() #!\nfor a in b: note(a)",
       "{has}\nfor a in b: has(xs, a)\nfor a in b:\n  has(xs, a)\n  xs.sort() #!",
       "{has}\nfor b in d:\n  for a in b: has(xs, a)\n  xs.sort()",
