@@ -12,12 +12,10 @@ fn Survey.interleaved_loops(self, slow_scans: [Id], suspects: [Id]) -> List<Id> 
   if scanning.any(around => @is_turned_unseen(around)) { return changing }
 
   // A callback or a generator may run at any time, but isn't taken to run inside itself.
-  frames = Set.of(scanning.map(around => @frame_of_turns(around)))
-  var enclosing = @frames_leading_to(frames.keys().first() else return [])
-  for frame in frames { enclosing.retain_all(@frames_leading_to(frame)) }
+  frames = scanning.map(around => @frame_of_turns(around))
   interrupting = changing.filter(around => {
-    @frames_leading_to(@frame_of_turns(around))
-      .any(frame => @flow.calls.runs_unseen(frame) and not enclosing.has(frame))
+    @frames_leading_to([@frame_of_turns(around)])
+      .any(frame => @flow.calls.runs_unseen(frame) and @may_run_outside(frames, frame))
   })
 
   interrupting + scanning.keys().flat_map(around => @loops_driving(around))
@@ -36,11 +34,21 @@ fn Survey.frame_of_turns(self, around: Id) -> Id {
   if around.kind is :function | :lambda { around } else { @flow.calls.frame(around) }
 }
 
-fn Survey.frames_leading_to(self, innermost: Id) -> Set<Id> {
+fn Survey.frames_leading_to(self, innermost: [Id], stop: Id? = none) -> Set<Id> {
   calls = @flow.calls
-  graph.reachable([innermost], frame => {
+  graph.reachable(innermost, frame => {
+    if frame == stop { return [] }
+
     function = calls.functions.get(frame) else return [calls.frame(frame)]
     function.callers.map(call => calls.frame(call))
+  })
+}
+
+// Whether any of these frames can run other than as part of `outer`.
+fn Survey.may_run_outside(self, frames: [Id], outer: Id) -> Bool {
+  @frames_leading_to(frames, stop: outer).any(frame => {
+    frame != outer
+      and (frame.kind == :module_file or @flow.calls.functions.get(frame)?.is_open == true)
   })
 }
 
@@ -97,10 +105,12 @@ fn Lineage.may_change_meanwhile(self, lead: Lead, watch: Watch) -> Bool {
   survey = @survey
   calls = survey.flow.calls
   focus = @focus(lead)
-  survey.flow.is_list(lead.group) and (focus.sites + focus.more_sites).any(site => {
+  is_changed = (focus.sites + focus.more_sites).any(site => {
     frame = calls.frame(site)
     is_unseen = calls.runs_unseen(frame) and frame != survey.frame_of_turns(watch.around)
     is_outside = calls.may_repeat(site) and not survey.tree().holds(watch.around, site)
     is_unseen or (watch.is_interleaved and is_outside)
   })
+
+  is_changed and survey.flow.members(lead.group).any(member => survey.flow.makes_list(member))
 }

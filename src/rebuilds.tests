@@ -183,6 +183,8 @@ test "a callback or a generator may sort a list between any two scans but its ow
       "def f():\n  while True:\n    xs.sort() #!\n    yield\nfor a in f(): a in xs",
       "def f():\n  xs.clear()\n  xs.extend(ys) #!\nys = []\nwhile a in xs: ys = xs[1:]; run(f)",
       "def f(): ys.extend(xs)\nys = []\nwhile a in xs:\n  if run(f): xs = ys[1:] #!",
+      "def f(): ys.extend(xs)\nys = [] if c else load()\nwhile a in xs:\n  if run(f): xs = list(ys) #!",
+      "def f():\n  while a in xs: run(g)\ndef g():\n  xs.sort() #!\n  f()\nf()",
       "def f(b):\n  for a in b: a in xs\n  xs.sort()\nregister(f)",
       "async def f():\n  for b in d:\n    for a in b: await g(a in xs)\n    xs.sort()\nrun(f())",
     )
