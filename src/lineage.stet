@@ -46,6 +46,10 @@ fn Step.is_of_same_list(self) -> Bool {
 
 // Whether a step has got back to items that an earlier scan may have seen.
 fn Lineage.is_at_scan(self, step: Step, watch: Watch) -> Bool {
+  if step is :value(node, _) and node.kind == :name {
+    return @sites_after(node, watch.group).any(site => watch.scans.has(site))
+  }
+
   :held(lead) = step else return false
   is_at_turn = lead.point == @survey.start_of_turn(watch.around)
   if lead.group != watch.group { return is_at_turn and @may_change_meanwhile(lead, watch) }
@@ -125,7 +129,9 @@ fn Lineage.walk(edit self, watch: Watch, scanned: Set<Id>) -> Walk {
   while done < walk.steps.size {
     step = copy walk.steps.key_at(done)
     next = match step {
-      :value(node, want) => @trace_value(edit walk, node, want) + @changes_after(node, want, watch)
+      :value(node, :same_list) => @trace_value(edit walk, node, :same_list)
+      :value(node, want) => @trace_value(edit walk, node, want)
+        + @sites_after(node, watch.group).map(site => Step.change(site, watch.group))
       :held(lead) => @follow(edit walk, lead)
       :change(site, group) => @trace_change(edit walk, site, group)
     }
@@ -176,14 +182,13 @@ fn Lineage.trace_value(edit self, edit walk: Walk, node: Id, want: Want) -> List
   if want == :same_list { [] } else { @survey.ingredients_of(node, want, walk.watch.group) }
 }
 
-// A list that's passed or assigned can still be changed by the operands after it.
-fn Lineage.changes_after(self, node: Id, want: Want, watch: Watch) -> List<Step> {
+// A list that's passed or assigned can still be changed or scanned by the operands after it.
+fn Lineage.sites_after(self, node: Id, group: Id) -> [Id] {
   outer = if node.parent.kind == :keyword { node.parent.parent } else { node.parent }
-  is_watched = want != :same_list and @survey.flow.group(node) == watch.group
-  if not is_watched or outer.kind is not :tuple | :call { return [] }
+  if @survey.flow.group(node) != group or outer.kind is not :tuple | :call { return [] }
 
-  later = Stretch { first: node.last, last: outer.last }.among(@sites[watch.group])
-  later.filter(site => site > node.last).map(site => Step.change(site, watch.group))
+  sites = @survey.whole(outer).among(@sites[group])
+  sites[sites.partition_point(site => site <= node.last)..]
 }
 
 fn Lineage.trace_change(self, edit walk: Walk, site: Id, group: Id) -> List<Step> {

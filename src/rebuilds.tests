@@ -86,6 +86,7 @@ test "a rebuild has to come between two scans in their innermost loop" {
       "while a in xs:\n  for c in d: xs.sort() #!",
       "for a in b: a in xs\nfor a in b:\n  a in xs\n  xs = xs + [a] #!",
       "for c in d:\n  c in xs\n  for a in b: a in xs\n  xs.sort() #!",
+      "for a in b:\n  xs.sort() #!\n  xs, c = xs, a in xs",
       "xs.sort()\nfor a in b: a in xs\nxs.sort()",
       "for a in b: xs = xs + [a]\nfor a in b: a in xs",
       "for a in b:\n  if a in xs:\n    xs.sort()\n    break",
