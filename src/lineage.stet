@@ -18,6 +18,7 @@ type Step =
 
 data Walk {
   watch: Watch,
+  is_confined: Bool,  // whether the walk ends at the start of the loop
   steps: Set<Step> = Set(),
   edges: List<(Int, Int)> = [],
   entered: Map<Id, Set<Id>> = Map(),     // the calls by which the walk has gone into each function
@@ -111,7 +112,7 @@ fn Lineage.renews(self, step: Step, group: Id) -> Bool {
 }
 
 fn Lineage.walk(edit self, watch: Watch, scanned: Set<Id>) -> Walk {
-  var walk = Walk { watch }
+  var walk = Walk { watch, is_confined: @survey.is_confined(watch.around) }
   for node in watch.scans {
     if scanned.has(node) { walk.steps.add(:value(node, :items)) }
     @enter(edit walk, node)
@@ -205,7 +206,10 @@ fn Lineage.trace_change(self, edit walk: Walk, site: Id, group: Id) -> List<Step
 fn Lineage.follow(self, edit walk: Walk, lead: Lead) -> List<Step> {
   match lead.point {
     :entry(frame) => @follow_out(edit walk, lead, frame)
-    :start(node) if node == walk.watch.around and not @survey.runs_itself(node) => []
+    :start(node) if walk.is_confined and node == walk.watch.around => []
+    :start(node) if walk.is_confined and @is_never_assigned(lead, node, walk.watch) => [
+      :held(Lead { ..lead, holder: none }),
+    ]
     :start(_) => @step_back(lead)
     :end(node) => @follow_through(edit walk, lead, node)
 
@@ -229,10 +233,20 @@ fn Lineage.follow(self, edit walk: Walk, lead: Lead) -> List<Step> {
   }
 }
 
-// Whether a turn of a loop can lead back to the function that the loop is in.
-fn Survey.runs_itself(self, around: Id) -> Bool {
-  @is_recursive(@flow.calls.running_frame(around))
-    and @whole(around).any(node => @flow.calls.is_recursive(node))
+// Whether a loop is a real one, whose turns can't lead back to the function that it's in.
+fn Survey.is_confined(self, around: Id) -> Bool {
+  if around.kind is :function | :lambda { return false }
+
+  not @is_recursive(@flow.calls.running_frame(around))
+    or not @whole(around).any(node => @flow.calls.is_recursive(node))
+}
+
+// The variables that a loop never assigns all have the same way back, so they share one lead.
+fn Lineage.is_never_assigned(self, lead: Lead, node: Id, watch: Watch) -> Bool {
+  holder = lead.holder else return false
+  lead.group == watch.group
+    and @survey.tree().holds(watch.around, node)
+    and not @survey.whole(watch.around).holds_any(@bindings[holder])
 }
 
 // Follows a lead back from the start of a function or a lambda.

@@ -34,3 +34,17 @@ awk 'BEGIN {
 
 "$PROGRAM" long.py > report
 test "$(tail -n 1 report)" = '10,000 of 10,001 lists in 1 file can be faster.'
+
+# One loop sorts 10,000 lists, which all go to one helper, and remakes 10,000 more as it scans them.
+awk 'BEGIN {
+  print "def has(ids, line): return line in ids"
+  for (n = 0; n < 10000; n++) print "sorted_" n ", grown_" n " = [], []"
+  print "for line in lines:"
+  for (n = 0; n < 10000; n++) {
+    print "    if has(sorted_" n ", line): sorted_" n ".sort()"
+    print "    if line in grown_" n ": grown_" n " = grown_" n " + [line]"
+  }
+}' > rebuilt.py
+
+"$PROGRAM" rebuilt.py > report
+test "$(grep -c 'An index could be rebuilt' report)" = 10001
