@@ -108,6 +108,15 @@ LATE_SHAPES = [
     "    return walk(picks[1:], xs)\nxs = walk(PICKS)",
 ]
 
+# One of these comes between batches of the PICKS, so the list can still have an index.
+REBUILDS = [
+    "xs.sort(key=lambda b: -b.serial)",
+    "xs.reverse()",
+    "xs = xs[1:]",
+    "xs = [DATA[0]] + xs",
+    "xs = [b for b in xs if b.serial % 3]",
+]
+
 
 class Record:
     def __init__(self, serial, key):
@@ -136,7 +145,7 @@ def indent(code):
     return textwrap.indent(code, "    ")
 
 
-def make_script(rng, is_made_late):
+def make_script(rng, family):
     steps = [rng.choice(group) for group in rng.choice(THEMES)]
     if rng.random() < 0.5:
         steps.append(rng.choice(TRAPS))
@@ -162,7 +171,10 @@ def make_script(rng, is_made_late):
     picks = [(rng.randrange(8), rng.randrange(5)) for _ in range(20)]
     turn = indent("\n".join(["a = DATA[at]", *body, "unseen.tick()"]))
     shape = "xs = NEW\nfor at, k in PICKS:\nSTEPS"
-    if is_made_late:
+    if family == "rebuilt":
+        shape = f"xs = NEW\nfor _ in 'abc':\n    for at, k in PICKS:\nSTEPS\n    {rng.choice(REBUILDS)}"
+        turn = indent(turn)
+    elif family == "made late":
         shape = rng.choice(LATE_SHAPES).replace("NEED", rng.choice(FIRST_NEEDS))
         if "def" in shape and "continue" in turn:
             turn = indent(f"for _ in [0]:\n{turn}")
@@ -179,7 +191,7 @@ def make_script(rng, is_made_late):
 def advise(seed):
     """Returns a script before and after its patch, and the verdicts in its report."""
     path = pathlib.Path(f"script_{seed}.py")
-    before = make_script(random.Random(seed), is_made_late=seed // 400 % 2 == 1)
+    before = make_script(random.Random(seed), ["plain", "made late", "rebuilt"][seed // 400 % 3])
     path.write_text(before)
     patch = subprocess.check_output([os.environ["PROGRAM"], "--diff", path])
     verdicts = []
@@ -216,7 +228,7 @@ EXPECTED_VERDICTS = [
 
 
 def main():
-    first, count = map(int, sys.argv[1:] or [0, 800])
+    first, count = map(int, sys.argv[1:] or [0, 1200])
     counts = collections.Counter()
     with concurrent.futures.ThreadPoolExecutor(4) as pool:
         results = list(pool.map(advise, range(first, first + count)))
