@@ -1,19 +1,11 @@
 # Notes
 
 ## Open questions
-- **Which code can the command see?** The files that it's given, taken as the whole program, and
-  Python's builtins. A script that wasn't given could import a list or a helper, and its uses would be
-  missed. A function that nothing calls, and a name in `__all__`, do count as used by unseen code.
-- **What if the source doesn't show whether the items can be hashed?** It seldom does, so refusing
-  would leave almost no advice. Items that look unhashable are never hashed. Otherwise the advice
-  states the assumption, and if that's wrong, Python raises a TypeError and gives no wrong result.
-- **Can unseen code change a record's key?** The advice for a lookup says that it assumes not. If that's
-  wrong, a lookup can silently miss. It also assumes that every item has the key.
-- **May a list that goes to unseen code have a companion index?** Yes, if it only goes there after its
-  last slow scan. It's still a plain list.
-- **What if a script uses its list while that's still None?** It fails before and after the edits. But
-  a lookup by key, or a `+=`, may then raise an AttributeError where it raised a TypeError, which
-  falls short of rule 1 for a script that catches that.
+- **Which scans rule out an index, if the list is rebuilt between them?** Every `in`, `count`, `index`
+  and lookup by key in the loop, even one that isn't slow and so wouldn't be edited, as rule 9 asks.
+  A `remove`, a `pop(0)` or a search that no index can replace doesn't.
+- **What if a list is remade in a loop that doesn't scan it?** It still gets an index, as one that's
+  being loaded does. But an index beside it is made again at each `xs = xs + [a]`, which slows that loop.
 
 ## Rules that must always hold
 1. After I make the edits, my script gives the same results.
@@ -25,17 +17,36 @@
 7. My scripts are never run or changed by the command.
 8. A list that my script keeps scanning, in a way that the adviser recognizes, is never listed as
    having no repeated scan.
+9. I'm never offered an index for a list that, once scanned, can be sorted, reversed or remade from
+   its own items before that scan's innermost loop scans it again.
 
 ## Other rules
+- The command sees Python's builtins and the files that it's given, taken as the whole program. A
+  function that nothing calls, and a name in `__all__`, count as used by unseen code.
+- Items that look unhashable are never hashed. Otherwise the advice assumes that they can be, and if
+  that's wrong, Python raises a TypeError.
+- The advice for a lookup assumes that every item has the key, and that unseen code doesn't change it.
+  If it does, a lookup can silently miss.
+- A list that goes to unseen code may have an index beside it, if it only goes there after its last
+  slow scan.
 - The same results means the same output and the same types of exception. A deque words its errors
-  differently, and the order within a script's own sets may differ, as Python allows.
+  differently, and the order within a script's own sets may differ, as Python allows. A lookup by key
+  or a `+=` on a list that's still None may raise an AttributeError in place of a TypeError.
 - Only one thread is taken to use a list, and operators and properties are taken to change nothing.
 - A scan is slow if it can run many times on the same list, wherever that list is made. That takes a
   loop, recursion or unseen callers, so a few calls in a row don't count. A list with no slow scan is
   left alone.
 - A scan's depth counts the loops around it and around the deepest chain of calls to it. Recursion
   counts as one, and so does a lambda that's passed to a call. Ties are in the order of the source.
-- Lists that meet in one variable or parameter are decided together.
+- Recursion, and a lambda that's passed to a call, can be a scan's innermost loop. If a loop is a
+  generator's or a lambda, the loop that reads from it runs between its scans.
+- A method or a callback may run during any loop, unless that loop only runs as part of it. So may a
+  generator function or a coroutine.
+- A list is remade from its own items if the list that takes its place is built from them, by way of
+  any other values, or if it's emptied or made anew and then filled with them. `+=` doesn't remake it,
+  and nor does loading it by one of its items, as in `todo = list(cites(todo.pop()))`.
+- Lists that meet in one variable or parameter are decided together. A sort or a remake of one can
+  rule out an index for all of them.
 - A list isn't followed into an attribute, another container, a method or a decorated function. That
   counts as unseen code, and so does all of the standard library, including `json.dump`.
 - `eval`, `exec`, `locals`, `globals`, `import *`, `sys.modules` and the like put the variables that

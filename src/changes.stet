@@ -28,6 +28,7 @@ fn Stretch.among(self, sorted: [Id]) -> [Id] {
 
 fn Survey.whole(self, node: Id) -> Stretch { Stretch { first: node, last: node.last } }
 
+// Adds the calls that lead to these uses of a group.
 fn Survey.find_changes(self, members: [Id], changed: [Id]) -> Changes {
   calls = @flow.calls
   is_shared = members.any(member => @is_shared(member))

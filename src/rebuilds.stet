@@ -10,7 +10,7 @@ data Watch {
   is_interleaved: Bool = false,  // whether it only takes turns with the scans
 }
 
-// Returns the first place in the source at which that can happen.
+// Returns the first place in the source at which an index of the list could be rebuilt like that.
 fn Lineage.find_rebuild(edit self, list: Surveyed) -> Id? {
   survey = @survey
   scans = list.uses.filter(use => use.operation.can_use_index())
