@@ -4,7 +4,8 @@ part changes
 part formulas
 part guards
 part hashing
-part ingredients, interleaving
+part ingredients
+part interleaving
 part lineage
 part lookups
 part ownership

@@ -83,7 +83,8 @@ class Maker:
         if word == "TURN":
             jumps = (*jumps, "continue", "break")
         templates = SIMPLE + (COMPOUND if depth < 2 else []) + [f"if IF: {jump}" for jump in jumps]
-        lines = [self.fill(choice(templates), depth + 1, jumps) for _ in range(choice([0, 1, 1, 2]))]
+        count = choice([0, 1, 1, 2])
+        lines = [self.fill(choice(templates), depth + 1, jumps) for _ in range(count)]
         lines.insert(self.rng.randrange(len(lines) + 1), "pass")
         if jumps and self.rng.random() < 0.1:
             lines.append(choice(jumps))
