@@ -1,0 +1,36 @@
+"""Takes the advice of $PROGRAM, for the scripts in this folder."""
+import collections
+import os
+import pathlib
+import re
+import shutil
+import subprocess
+import tempfile
+
+KEPT = "keep it as it is"
+SET = "replace it with a set"
+ORDERED_TABLE = "replace it with a keyed table (a dict of its items, in order)"
+KEYED_TABLE = "replace it with a keyed table (a dict of the items with each key, in order)"
+QUEUE = "replace it with a queue (a deque)"
+COUNTED_QUEUE = "replace it with a queue (a deque) that counts its items"
+COMPANION = "keep it, and add a companion index"
+INDEXED_LIST = "make it a list that carries a companion index"
+COUNTED_LIST = "make it a list that carries a companion count of its items"
+
+Entry = collections.namedtuple("Entry", "name file verdict details")
+ENTRY = re.compile(r"^\d+\. (\w+) \((.*?):\d+\): (.*)\n((?: .*\n)*)", re.M)
+
+
+def take_advice(files):
+    """Returns the entries of the report on some files, and those files once they're patched."""
+    folder = pathlib.Path(tempfile.mkdtemp(dir="."))
+    for name, source in files.items():
+        (folder / name).parent.mkdir(parents=True, exist_ok=True)
+        (folder / name).write_text(source)
+
+    report = subprocess.check_output([os.environ["PROGRAM"], "."], cwd=folder, text=True)
+    if patch := subprocess.check_output([os.environ["PROGRAM"], "--diff", "."], cwd=folder):
+        subprocess.run(["patch", "-p0", "--silent"], input=patch, cwd=folder, check=True)
+    edited = {name: (folder / name).read_text() for name in files}
+    shutil.rmtree(folder)
+    return [Entry(*each) for each in ENTRY.findall(report)], edited
