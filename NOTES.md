@@ -4,8 +4,6 @@
 - **Which scans rule out an index, if the list is rebuilt between them?** Every `in`, `count`, `index`
   and lookup by key in the loop, even one that isn't slow and so wouldn't be edited, as rule 9 asks.
   A `remove`, a `pop(0)` or a search that no index can replace doesn't.
-- **What if a list is remade in a loop that doesn't scan it?** It still gets an index, as one that's
-  being loaded does. But an index beside it is made again at each `xs = xs + [a]`, which slows that loop.
 
 ## Rules that must always hold
 1. After I make the edits, my script gives the same results.
@@ -45,6 +43,9 @@
 - A list is remade from its own items if the list that takes its place is built from them, by way of
   any other values, or if it's emptied or made anew and then filled with them. `+=` doesn't remake it,
   and nor does loading it by one of its items, as in `todo = list(cites(todo.pop()))`.
+- If a loop can give a variable one new list after another without reaching a scan, or a loop that
+  scans, the index beside it is a `LazyIndex`, which is only filled by a lookup. A list that's written
+  out item by item, such as `[start]`, doesn't count.
 - Lists that meet in one variable or parameter are decided together. A sort or a remake of one can
   rule out an index for all of them.
 - A list isn't followed into an attribute, another container, a method or a decorated function. That

@@ -59,6 +59,7 @@ fn facts_about(names: Names, list: Surveyed) -> Facts {
     has_one_owner: list.uses.any(use => use.is_upkeep),
     looks_unhashable: list.unhashable is not none,
     is_rebuilt: list.rebuild is not none,
+    is_replaced_unscanned: list.is_replaced_unscanned,
     hidden_builtins: find_hidden_builtins(names, list),
   }
 }

@@ -214,6 +214,48 @@ test "a companion index keeps the first position of a repeated item" {
     """)
 }
 
+test "an index of a list that's loaded by sums isn't filled until it's used" {
+  edited = rewritten("""
+    ids = []
+    for doi in dois:
+        ids = ids + [doi]
+    for doi in wanted:
+        if doi in ids: ids.append(ids.index(doi))
+        print([each for each in ids if each.lower() == doi])
+    """)
+  expect edited.starts_with("\nclass LazyIndex:\n")
+  expect edited.ends_with("""
+    ids = []
+    ids_index = LazyIndex(ids)
+    for doi in dois:
+        ids = ids + [doi]
+        ids_index = LazyIndex(ids)
+    for doi in wanted:
+        if doi in ids_index: ids.append(ids_index.index(doi))
+        print([each for each in ids_index.matching(doi, lambda item: item.lower()) if each.lower() == doi])
+    """)
+}
+
+test "an index is only lazy if a loop can replace the list without scanning it" {
+  scan = "for a in b: xs.index(a)"
+  for (source, is_lazy) in [
+    ("for c in d: xs = xs + [c]\n{scan}", true),
+    ("for c in d: xs = [*xs, c]\n{scan}", true),
+    ("def grown(ys): return ys + [1]\nwhile c: xs = grown(xs)\n{scan}", true),
+    ("for c in d:\n  xs = xs + [c]\n  if c:\n    {scan}", true),
+    ("for c in d:\n  xs = list(c)\n  if c: continue\n  {scan}", true),
+    ("for c in d:\n  for e in c: xs = xs + [e]\n  {scan}", true),
+    ("xs = list(c)\nxs = sorted(xs)\n{scan}", false),
+    ("for c in d:\n  xs = xs + [c]\n  {scan}", false),
+    ("for c in d:\n  xs = xs + [c]\n  [xs.index(a) for e in c for a in e]", false),
+    ("for c in d:\n  if c: xs = list(c)\n  xs.index(c)", false),
+    ("def f():\n  {scan}\nfor c in d:\n  xs = xs + [c]\n  f()", false),
+    ("for c in d:\n  xs = [c]\n  if c:\n    {scan}", false),
+  ] {
+    expect container_for("xs = []\n{source}") == if is_lazy { :lazy_companion } else { :companion }
+  }
+}
+
 test "a list that goes to unseen code only gets an index if nothing can make that stale" {
   scan = "for a in b: a in xs"
   load = "def load():\n  made = []\n  made.append(1)"

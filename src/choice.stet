@@ -7,6 +7,8 @@ pub data Facts {
   key_count: Int = 0,           // how many different keys it's looked up by
   // whether only its own variable changes it, until its last slow scan
   has_one_owner: Bool = false,
+  // whether a loop can give that variable one new list after another, and not scan them
+  is_replaced_unscanned: Bool = false,
   looks_unhashable: Bool = false,
   is_rebuilt: Bool = false,          // whether an index could be rebuilt as often as it's used
   hidden_builtins: List<Text> = [],  // those that may mean something else where the list is used
@@ -22,6 +24,7 @@ pub table Container | has_index: Bool | builtins: [Str] {
   queue             | false           | []
   counted_queue     | true            | ["list", "super"]
   companion         | true            | ["enumerate", "len", "list", "reversed", "set"]
+  lazy_companion    | true            | ["len", "range"]
   indexed_list      | true            | ["len", "list", "range", "super"]
   counted_list      | true            | ["list", "super"]
 }
@@ -29,7 +32,7 @@ pub table Container | has_index: Bool | builtins: [Str] {
 // Whether a container gives the same results as a list for an operation, once that's been edited.
 // `Facts.allows` also asks whether duplicates would be lost.
 fn Container.supports(self, operation: Operation) -> Bool {
-  if self is :list | :companion { return true }
+  if self is :list | :companion | :lazy_companion { return true }
   if operation is :foreign | :escape | :exposed { return false }
 
   match self {
@@ -42,7 +45,7 @@ fn Container.supports(self, operation: Operation) -> Bool {
     :counted_list => keeps_counts(operation)
     :indexed_list =>
       not operation.changes() or operation is :append_new | :append | :extend | :clear | :reorder
-    :list | :companion => true
+    :list | :companion | :lazy_companion => true
   }
 }
 
@@ -64,7 +67,7 @@ pub fn Container.speeds_up(self, scan: Operation) -> Bool {
     :keyed_table => scan == :look_up
     :queue => is_at_front
     :counted_queue => is_at_front or scan is :contains | :count
-    :companion => scan is :contains | :index_of | :look_up
+    :companion | :lazy_companion => scan is :contains | :index_of | :look_up
     :indexed_list => scan is :contains | :count | :index_of | :look_up
     :counted_list => scan is :contains | :count
   }
@@ -81,7 +84,7 @@ fn Facts.shows_duplicates(self) -> Bool {
 pub fn Facts.hashes_items(self, container: Container) -> Bool {
   match container {
     :set | :ordered_table | :counted_queue | :counted_list => true
-    :companion => @slow_scans.any(scan => scan is :contains | :index_of)
+    :companion | :lazy_companion => @slow_scans.any(scan => scan is :contains | :index_of)
     :indexed_list => @operations.any(operation => operation is :contains | :count | :index_of)
     :keyed_table | :queue | :list => false
   }
@@ -96,7 +99,8 @@ fn Facts.allows(self, container: Container) -> Bool {
     :set => not @shows_duplicates()
     :ordered_table => not @may_have_duplicates()
     :keyed_table => @key_count == 1
-    :companion => @has_one_owner
+    :companion => @has_one_owner and not @is_replaced_unscanned
+    :lazy_companion => @has_one_owner and @is_replaced_unscanned
     :counted_queue => @slow_scans.any(scan => Container.queue.speeds_up(scan))
     :list | :queue | :indexed_list | :counted_list => true
   }
@@ -157,13 +161,16 @@ pub fn choose(facts: Facts) -> Container {
 
   // A list that unseen code can reach keeps its type.
   claim if facts.operations.has(:escape) or facts.operations.has(:exposed) {
-    result == :list or (result == :companion and facts.has_one_owner)
+    result == :list or (result is :companion | :lazy_companion and facts.has_one_owner)
   }
 
   // A list whose index would keep being rebuilt gets no index, and no count of its items.
   claim if facts.is_rebuilt {
     result is :list | :set | :ordered_table | :keyed_table | :queue
   }
+
+  // No index is filled at each turn of a loop that may never use it.
+  claim if facts.is_replaced_unscanned { result != :companion }
 
   // A list that's only filled and scanned does become a set.
   claim if is_only_filled_and_scanned(facts) { result == :set }

@@ -63,6 +63,22 @@ fn Rewriter.rewrite_for_companions(edit self, use: Use, companions: [Companion])
   }
 }
 
+const lazy_index_code: Str = embed "snippets/lazy_index.py"
+
+// One lazy index answers every kind of scan, and notices appends by itself.
+fn Rewriter.rewrite_for_lazy_companion(edit self, use: Use) {
+  node = use.node
+  if use.is_upkeep and not use.operation.changes() {
+    list = node.parent.children[0]
+    class = @class_name(node.file, "LazyIndex", "", lazy_index_code)
+    @add_statements(node.statement, ["{@index_name(list, :members)} = {class}({list.text})"])
+  } else if use.is_slow and use.lookup is some(lookup) {
+    @narrow_search(node, lookup, matching_call(@index_name(node, :members), lookup))
+  } else if use.is_slow and use.operation is :contains | :index_of {
+    @replace_node(node, @index_name(node, :members))
+  }
+}
+
 fn Rewriter.index_creation(edit self, value: Id, companion: Companion) -> Text {
   list = value.parent.children[0]
   index = match companion {

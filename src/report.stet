@@ -46,15 +46,16 @@ fn Report.title(self, advice: Advice) -> Text {
 }
 
 table verdict(container: Container) -> Str {
-  :list          => "keep it as it is"
-  :set           => "replace it with a set"
-  :ordered_table => "replace it with a keyed table (a dict of its items, in order)"
-  :keyed_table   => "replace it with a keyed table (a dict of the items with each key, in order)"
-  :queue         => "replace it with a queue (a deque)"
-  :counted_queue => "replace it with a queue (a deque) that counts its items"
-  :companion     => "keep it, and add a companion index"
-  :indexed_list  => "make it a list that carries a companion index"
-  :counted_list  => "make it a list that carries a companion count of its items"
+  :list           => "keep it as it is"
+  :set            => "replace it with a set"
+  :ordered_table  => "replace it with a keyed table (a dict of its items, in order)"
+  :keyed_table    => "replace it with a keyed table (a dict of the items with each key, in order)"
+  :queue          => "replace it with a queue (a deque)"
+  :counted_queue  => "replace it with a queue (a deque) that counts its items"
+  :companion      => "keep it, and add a companion index"
+  :lazy_companion => "keep it, and add a companion index"
+  :indexed_list   => "make it a list that carries a companion index"
+  :counted_list   => "make it a list that carries a companion count of its items"
 }
 
 fn Report.add_advice(edit self, number: Int, advice: Advice) {

@@ -31,6 +31,7 @@ pub fn Rewriter.rewrite(edit self, list: Surveyed, container: Container) -> List
       :keyed_table => @rewrite_for_keyed_table(use, keys[0])
       :queue => @rewrite_for_queue(use)
       :companion => @rewrite_for_companions(use, companions)
+      :lazy_companion => @rewrite_for_lazy_companion(use)
       :counted_queue => @rewrite_for_counted_queue(use)
       :indexed_list => @rewrite_for_indexed_list(use)
       :counted_list => @rewrite_for_counted_list(use)

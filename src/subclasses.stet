@@ -18,7 +18,8 @@ const queue_methods = """
 fn Rewriter.class_name(edit self, file: Size, wanted: Str, base: Str, snippet: Str) -> Text {
   name = @new_name(file, wanted, wanted)
   (_, some(body)) = snippet.cut('\n') else panic("a snippet has a heading and a body")
-  @define(file, "\nclass {name}({base}):\n{body}\n")
+  bases = if base == "" { "" } else { "({base})" }
+  @define(file, "\nclass {name}{bases}:\n{body}\n")
   name
 }
 
@@ -27,9 +28,12 @@ fn Rewriter.rewrite_for_indexed_list(edit self, use: Use) {
   if use.operation.is_creation() {
     @construct(node, @class_name(node.file, "IndexedList", "list", indexed_list_code))
   } else if use.is_slow and use.lookup is some(lookup) {
-    key = "lambda item: {lookup.key.of("item")}"
-    @narrow_search(node, lookup, "{node.text}.matching({lookup.wanted}, {key})")
+    @narrow_search(node, lookup, matching_call(node.text, lookup))
   }
+}
+
+fn matching_call(index: Str, lookup: Lookup) -> Text {
+  "{index}.matching({lookup.wanted}, lambda item: {lookup.key.of("item")})"
 }
 
 fn Rewriter.rewrite_for_counted_list(edit self, use: Use) {

@@ -10,6 +10,7 @@ part lineage
 part lookups
 part ownership
 part rebuilds
+part waste
 
 import graph
 import ./calls { Focus, Point }
@@ -35,6 +36,8 @@ pub data Surveyed {
   uses: List<Use>,
   unhashable: Id?,      // a sign that its items can't be hashed
   rebuild: Id? = none,  // where an index of it could be rebuilt as often as it's used
+  // whether a loop can give its variable one new list after another, and not scan them
+  is_replaced_unscanned: Bool,
 }
 
 // Returns the keys that it's looked up by.
@@ -108,7 +111,8 @@ fn Survey.sum_up(self, members: [Id], take uses: List<Use>, repeated: Set<Id>) -
   named = members.filter(id => id.kind is :name | :attribute | :parameter)
   name = try (named.first_where(id => id.statement == home.statement) else named.first())
   unhashable = @find_unhashable(@items_of(members[0]))
-  Surveyed { name: name.text, home, uses, unhashable }
+  is_replaced_unscanned = @is_replaced_unscanned(members, uses)
+  Surveyed { name: name.text, home, uses, unhashable, is_replaced_unscanned }
 }
 
 fn Survey.use(self, node: Id, operation: Operation) -> Use {

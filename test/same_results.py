@@ -92,6 +92,7 @@ TRAPS = [
     "print(eval('XS'))",
 ]
 
+FAMILIES = ["plain", "made late", "rebuilt", "loaded"]
 CREATIONS = ["[]", "[]", "[]", "list()", "[DATA[1], DATA[1]]", "[b for b in DATA[2:6]]", "DATA[:2]"]
 ENDINGS = ["pass", "pass", "pass", "unseen.show(XS)", "print(XS)"]
 
@@ -115,6 +116,14 @@ REBUILDS = [
     "xs = xs[1:]",
     "xs = [DATA[0]] + xs",
     "xs = [b for b in xs if b.serial % 3]",
+]
+
+
+# One of these loads the list before the PICKS, or between batches of them, and doesn't scan it.
+LOADS = [
+    "for b in DATA[:5]: xs = xs + [b]",
+    "for b in DATA[3:]: xs = [b, *xs[:6]]",
+    "for b in DATA[:3]:\n    xs.append(b)\n    if b.key: xs = xs + [b]",
 ]
 
 
@@ -174,6 +183,10 @@ def make_script(rng, family):
     if family == "rebuilt":
         shape = f"xs = NEW\nfor _ in 'abc':\n    for at, k in PICKS:\nSTEPS\n    {rng.choice(REBUILDS)}"
         turn = indent(turn)
+    elif family == "loaded":
+        load = indent(rng.choice(LOADS))
+        shape = f"xs = NEW\nfor _ in 'ab':\n{load}\n    for at, k in PICKS:\nSTEPS"
+        turn = indent(turn)
     elif family == "made late":
         shape = rng.choice(LATE_SHAPES).replace("NEED", rng.choice(FIRST_NEEDS))
         if "def" in shape and "continue" in turn:
@@ -191,7 +204,7 @@ def make_script(rng, family):
 def advise(seed):
     """Returns a script before and after its patch, and the verdicts in its report."""
     path = pathlib.Path(f"script_{seed}.py")
-    before = make_script(random.Random(seed), ["plain", "made late", "rebuilt"][seed // 400 % 3])
+    before = make_script(random.Random(seed), FAMILIES[seed // 400 % len(FAMILIES)])
     path.write_text(before)
     patch = subprocess.check_output([os.environ["PROGRAM"], "--diff", path])
     verdicts = []
@@ -228,7 +241,7 @@ EXPECTED_VERDICTS = [
 
 
 def main():
-    first, count = map(int, sys.argv[1:] or [0, 1200])
+    first, count = map(int, sys.argv[1:] or [0, 1600])
     counts = collections.Counter()
     with concurrent.futures.ThreadPoolExecutor(4) as pool:
         results = list(pool.map(advise, range(first, first + count)))
@@ -237,6 +250,7 @@ def main():
         if run(before) != run(after):
             sys.exit(f"Seed {seed} changed its results.\n\n{before}\n{after}")
     print(counts)
+    assert sum("LazyIndex" in after for _, after, _ in results) >= 3, "too few indexes were lazy"
     for verdict in EXPECTED_VERDICTS:
         assert counts[verdict] >= 3, f"too few scripts were told to {verdict}"
 
