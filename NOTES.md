@@ -46,6 +46,7 @@
 - If a loop can give a variable one new list after another without reaching a scan, or a loop that
   scans, the index beside it is a `LazyIndex`, which is only filled by a lookup. A list that's written
   out item by item, such as `[start]`, doesn't count.
+- A list or a deque that counts its items only starts to at its first scan.
 - Lists that meet in one variable or parameter are decided together. A sort or a remake of one can
   rule out an index for all of them.
 - A list isn't followed into an attribute, another container, a method or a decorated function. That

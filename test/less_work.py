@@ -23,7 +23,14 @@ LOADS = [
     "xs = list(DATA)",
     "xs = []\nfor a in DATA: xs.append(a)",
     "xs = []\nfor a in DATA: xs += [a]",
+    "xs = []\nfor a in DATA: xs = xs + [a]",
+    "xs = []\nfor a in DATA: xs = [*xs, a]",
+    "def grown(zs, a): return zs + [a]\nxs = []\nfor a in DATA: xs = grown(xs, a)",
 ]
+CHECKED_LOAD = """xs = []
+for a in DATA:
+    xs = xs + [a]
+    if a is DATA[99]: print([b in xs for b in DATA])"""
 BESIDE = [  # An index beside the list can answer these.
     "print(a in XS)",
     "print(XS.index(a))",
@@ -34,13 +41,15 @@ INSIDE = ["print(XS.count(a))", "if a in XS: print(XS.pop())", "if a in XS: prin
 AT_FRONT = ["print(XS.pop(0))", "XS.insert(0, a)"]
 BY_NAME = "for a in reversed(DATA):\n    SCAN"
 BY_HELPER = "def scan(ys, a):\n    SCAN\nfor a in reversed(DATA): scan(xs, a)"
-DROPPED, SHOWN, SAVED = "pass", "print(xs)", "unseen.save(xs)"
+DROPPED, SAVED = "pass", "unseen.save(xs)"
+ENDINGS = [DROPPED, "print(xs)", SAVED]
 
 
 def can_be_faster(load, scan, route, ending):
     if ending == SAVED:  # Only an index beside it will do, and `+=` doesn't keep one up.
         return scan in BESIDE and route == BY_NAME and "+=" not in load
-    return scan not in AT_FRONT or ending == DROPPED
+    is_summed = " + " in load  # A deque can't be added to a list.
+    return scan not in AT_FRONT or (ending == DROPPED and not is_summed)
 
 
 def make_script(load, scan, route, ending):
@@ -98,9 +107,10 @@ def find_fault(parts, before, after, entry):
 
 
 def main():
-    all_parts = itertools.product(
-        LOADS, BESIDE + INSIDE + AT_FRONT, [BY_NAME, BY_HELPER], [DROPPED, SHOWN, SAVED]
-    )
+    all_parts = [
+        *itertools.product(LOADS, BESIDE + INSIDE + AT_FRONT, [BY_NAME, BY_HELPER], ENDINGS),
+        *itertools.product([CHECKED_LOAD], BESIDE, [BY_NAME], ENDINGS),
+    ]
     cases = {f"script_{number}.py": parts for number, parts in enumerate(all_parts)}
     scripts = {name: make_script(*parts) for name, parts in cases.items()}
     entries, edited = take_advice(scripts)

@@ -1,21 +1,24 @@
 class CountedList(list):
-    """Keeps a companion count of each item. Only the methods below may change it."""
+    """Counts each item, from the first scan on. Only the methods below may change it."""
 
-    def __init__(self, items=()):
-        super().__init__()
-        self.counts = {}
-        self.extend(items)
+    counts = None
 
     def tally(self, item, change):
-        if count := self.counts.pop(item, 0) + change:
+        if self.counts is not None and (count := self.counts.pop(item, 0) + change):
             self.counts[item] = count
         return item
 
+    def start_counting(self):
+        self.counts = {}
+        for item in self:
+            self.counts[item] = self.counts.get(item, 0) + 1
+        return self.counts
+
     def __contains__(self, item):
-        return item in self.counts
+        return item in (self.counts or self.start_counting())
 
     def count(self, item):
-        return self.counts.get(item, 0)
+        return (self.counts or self.start_counting()).get(item, 0)
 
     def append(self, item):
         super().append(self.tally(item, 1))
@@ -40,4 +43,4 @@ class CountedList(list):
 
     def clear(self):
         super().clear()
-        self.counts.clear()
+        self.counts = None
