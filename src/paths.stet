@@ -69,7 +69,7 @@ fn Calls.before_start(self, node: Id, focus: Focus) -> List<Point> {
     (:while_loop, :test) => [Point.start(parent)] + @turn_ends(parent, focus)
     (:for_loop, :iterable) => [:start(parent)]
     (:for_loop | :clause, :target | :else_body) => @before_turn(parent, focus)
-    (:for_loop, :body) => @end_of(parent, :target)
+    (:for_loop, :body) => [:end(@names.tree.child(parent, :target))]
     (:try_statement, :else_body) => @end_of(parent, :body)
     (:try_statement, :final_body) => @anywhere_in(parent, earlier, focus)
     else => {
@@ -157,7 +157,7 @@ fn Calls.decided(self, condition: Id, outcome: Bool) -> List<Point> {
 fn Calls.before_turn(self, around: Id, focus: Focus) -> List<Point> {
   if around.kind == :clause { return ends(around.children) }
 
-  @end_of(around, :iterable) + @turn_ends(around, focus)
+  [Point.end(@names.tree.child(around, :iterable))] + @turn_ends(around, focus)
 }
 
 fn Calls.turn_ends(self, around: Id, focus: Focus) -> List<Point> {

@@ -48,3 +48,15 @@ awk 'BEGIN {
 
 "$PROGRAM" rebuilt.py > report
 test "$(grep -c 'An index could be rebuilt' report)" = 10001
+
+# One loop loads 10,000 lists by sums, and another scans them.
+awk 'BEGIN {
+  for (n = 0; n < 10000; n++) print "ids_" n " = []"
+  print "for line in lines:"
+  for (n = 0; n < 10000; n++) print "    ids_" n " = ids_" n " + [line]"
+  print "for line in lines:"
+  for (n = 0; n < 10000; n++) print "    ids_" n ".index(line)"
+}' > loaded.py
+
+"$PROGRAM" loaded.py > report
+test "$(grep -c '_index = LazyIndex(' report)" = 20000
