@@ -16,6 +16,10 @@ COUNTED_QUEUE = "replace it with a queue (a deque) that counts its items"
 COMPANION = "keep it, and add a companion index"
 INDEXED_LIST = "make it a list that carries a companion index"
 COUNTED_LIST = "make it a list that carries a companion count of its items"
+VERDICTS = [
+    KEPT, SET, ORDERED_TABLE, KEYED_TABLE, QUEUE, COUNTED_QUEUE, COMPANION, INDEXED_LIST,
+    COUNTED_LIST,
+]
 
 Entry = collections.namedtuple("Entry", "name file verdict details")
 ENTRY = re.compile(r"^\d+\. (\w+) \((.*?):\d+\): (.*)\n((?: .*\n)*)", re.M)
