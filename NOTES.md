@@ -57,7 +57,10 @@
   makes, or a slice, copy or sum of those. Any other value, such as `json.load`'s, is never replaced.
 - A key isn't indexed if any given script may assign a field of that name, other than as an `__init__`
   sets up its object.
-- An import is looked for in the importer's folder, and then in those above it.
+- An import is looked for in the importer's folder, and then in those above it. An absolute import
+  that's found inside a package isn't followed, since Python may take another module of that name, and
+  all of them count as used by unseen code. A package is a folder that an import names, or that has a
+  relative import in it.
 - In a folder, it reads every .py file, apart from hidden files and those in hidden folders.
 - If any script can't be read or parsed, there's no advice, since that script might use the lists.
 - `--diff` exits with 1 if a file that it would edit isn't UTF-8. The report still has the edits.

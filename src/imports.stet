@@ -17,15 +17,45 @@ fn Imports.original(self, variable: VariableId) -> VariableId {
 // Whether this is the name that an import binds, and it stands for something in a given script.
 pub fn Names.is_followed_import(self, node: Id) -> Bool { @imports.followed.has(node) }
 
+type Layout {
+  files: Map<Text, Size> = Map(),
+  packages: Set<Text> = Set(),  // the names of folders that may be imported
+}
+
+fn Names.find_layout(self) -> Layout {
+  var layout = Layout {}
+  for at, file in @tree.files { layout.files[file.name] = at }
+  for node in @tree.nodes {
+    if node.kind is not :imported | :from_import { continue }
+
+    layout.packages.extend(node.text.split('.').filter(part => part != "").map(part => copy part))
+    if node.text.starts_with(".") {
+      layout.packages.add(folders_of(@tree.files[node.file].name).last() else "")
+    }
+  }
+
+  layout
+}
+
+fn folders_of(file_name: Str) -> List<Str> {
+  var folders = file_name.split('/').list()
+  _ = folders.pop()
+  folders
+}
+
 // Finds a module, such as "a.b" or "..c", in the importer's folder or the nearest one above it.
-fn find_module(files: Map<Text, Size>, importer: Str, module_name: Str) -> Size? {
+// Returns none if Python may well take another.
+fn Layout.find_module(self, importer: Str, module_name: Str) -> Size? {
   dots = module_name.skip(0, ".")
-  var folders = importer.split('/').list()
-  folders.truncate(Size.of(folders.size - max(dots, 1)) else return none)
+  var folders = folders_of(importer)
+  folders.truncate(Size.of(folders.size + 1 - max(dots, 1)) else return none)
   parts = module_name.split('.').filter(part => part != "")
   loop {
     stem = (copy folders + copy parts).join("/")
-    if (files.get("{stem}.py") else files.get("{stem}/__init__.py")) is some(file) { return file }
+    if (@files.get("{stem}/__init__.py") else @files.get("{stem}.py")) is some(file) {
+      // Python doesn't look inside a package for an absolute import, unless it's run from there.
+      return if dots == 0 and @packages.has(folders.last() else "") { none } else { file }
+    }
 
     if dots > 0 or folders.pop() is none { return none }
   }
@@ -36,16 +66,16 @@ fn Names.top_level(self, file: Size, name: Str) -> VariableId? {
 }
 
 // Links the name that an import binds to what it imports, or returns false.
-fn Names.follow_import(edit self, files: Map<Text, Size>, imported: Id, bound: VariableId) -> Bool {
+fn Names.follow_import(edit self, layout: Layout, imported: Id, bound: VariableId) -> Bool {
   importer = @tree.files[imported.file].name
   var module_name = copy imported.text
   if imported.parent.kind == :from_import {
     from = imported.parent.text
     module_name = if from.ends_with(".") { from + imported.text } else { "{from}.{imported.text}" }
-    if find_module(files, importer, from) is some(file)
+    if layout.find_module(importer, from) is some(file)
         and @top_level(file, imported.text) is some(original) {
       // In a package, the name could mean a variable or a submodule.
-      if find_module(files, importer, module_name) is not none { return false }
+      if layout.find_module(importer, module_name) is not none { return false }
       if @imports.original(original) == bound { return false }
 
       @imports.originals[bound] = original
@@ -55,7 +85,7 @@ fn Names.follow_import(edit self, files: Map<Text, Size>, imported: Id, bound: V
     return false  // `import a.b` binds the package a.
   }
 
-  file = find_module(files, importer, module_name) else return false
+  file = layout.find_module(importer, module_name) else return false
   if @tree.files[file].name.ends_with("__init__.py") { return false }
 
   @imports.modules[bound] = file
@@ -63,8 +93,8 @@ fn Names.follow_import(edit self, files: Map<Text, Size>, imported: Id, bound: V
 }
 
 fn Names.follow_imports(edit self) {
-  var files = Map<Text, Size>(), binding_counts = Map<VariableId, Int>()
-  for at, file in @tree.files { files[file.name] = at }
+  layout = @find_layout()
+  var binding_counts = Map<VariableId, Int>()
   for id: Id, node in @tree.nodes {
     if node.access != :load and @meanings[id] is some(bound) { binding_counts.increment(bound) }
   }
@@ -73,7 +103,7 @@ fn Names.follow_imports(edit self) {
     if node.parent.kind != :imported { continue }
 
     bound = @meanings[id] else continue
-    if binding_counts.get(bound) == 1 and @follow_import(files, node.parent, bound) {
+    if binding_counts.get(bound) == 1 and @follow_import(layout, node.parent, bound) {
       @imports.followed.add(id)
     }
   }

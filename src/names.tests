@@ -59,10 +59,8 @@ test "a builtin can be hidden" {
 
 // Says how the variable x of pkg/lib.py fares when a script imports it.
 fn fate_of_x(importer: Str, source: Str) -> Text {
-  tree = parse_files([("pkg/lib.py", "x = []"), ("pkg/again.py", "import lib"), (importer, source)])
-  names = Names(tree)
-  x = names.variable(Id(2)) else panic("that's the first name")
-  if x.exposed_by is none { "{x.mentions.size - 1} more" } else { "exposed" }
+  again = if source.contains("again") { "import lib" } else { "" }
+  fate_among([("pkg/lib.py", "x = []"), ("pkg/again.py", again), (importer, source)])
 }
 
 test fate_of_x {
@@ -82,4 +80,29 @@ test fate_of_x {
   "a.py", "import pkg.lib"                          => "exposed"
   "a.py", "import pkg"                              => "exposed"
   "elsewhere/a.py", "from lib import x"             => "exposed"
+}
+
+// Says how the variable x of the first file fares.
+fn fate_among(files: [(Str, Str)]) -> Text {
+  tree = parse_files(files)
+  names = Names(tree)
+  x = names.variable(Id(2)) else panic("that's the first name")
+  if x.exposed_by is none { "{x.mentions.size - 1} more" } else { "exposed" }
+}
+
+test "an import isn't followed to a file that Python may pass over" {
+  top = ("lib.py", "x = []")
+  inner = ("pkg/lib.py", "x = []")
+  importer = ("pkg/a.py", "from lib import x")
+  package_use = each(("b.py", "import pkg.a as a"), ("pkg/b.py", "from .a import y"))
+  expect fate_among([top, inner, importer, package_use]) == "exposed"
+  expect fate_among([inner, top, importer, package_use]) == "exposed"
+  expect fate_among([inner, importer, package_use]) == "exposed"
+  expect fate_among([top, importer, package_use]) == "1 more"
+  expect fate_among([inner, top, importer]) == "1 more"
+}
+
+test "a package is imported before a module of the same name" {
+  files = [("lib/__init__.py", "x = []"), ("lib.py", "x = []"), ("a.py", "from lib import x")]
+  expect fate_among(files) == "1 more"
 }
