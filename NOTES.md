@@ -61,6 +61,8 @@
   that's found inside a package isn't followed, since Python may take another module of that name, and
   all of them count as used by unseen code. A package is a folder that an import names, or that has a
   relative import in it.
+- If the paths don't give a package's name, as when it's `.`, any import that isn't followed may mean
+  that package.
 - In a folder, it reads every .py file, apart from hidden files and those in hidden folders.
 - If any script can't be read or parsed, there's no advice, since that script might use the lists.
 - `--diff` exits with 1 if a file that it would edit isn't UTF-8. The report still has the edits.

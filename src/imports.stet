@@ -140,9 +140,22 @@ fn Names.expose_imported(edit self) {
     }
   }
 
+  // The paths may not give a package's name, as in `adviser .`, so any import might mean it.
+  nameless = (files_by_part.get("__init__") else []).filter(file => {
+    folders_of(@tree.files[file].name).last() is none | some("..")
+  })
+
   for id: Id, node in @tree.nodes {
     if node.kind == :imported and not node.children.any(name => @is_followed_import(name)) {
       @expose_candidates(files_by_part, id)
+      if node.parent.kind == :from_import {
+        for file in nameless { @expose_taken(file, id) }
+      }
+    }
+
+    if not nameless.is_empty() and @is_attribute_of_unknown_module(id) {
+      for file in nameless { @expose_taken(file, id) }
+      for file in files_by_part.get(node.text) else [] { @expose_module(file, id) }
     }
 
     meaning = @meanings[id] else continue
@@ -165,10 +178,22 @@ fn Names.expose_candidates(edit self, files_by_part: Map<Text, List<Size>>, impo
 
   (_, some(last_part)) = ".{imported.parent.text}".cut_last('.') else panic("it starts with a dot")
   for file in files_by_part.get(if last_part == "" { "__init__" } else { last_part }) else return {
-    if imported.text == "*" {
-      @expose_module(file, imported)
-    } else {
-      @expose(@top_level(file, imported.text), imported)
-    }
+    @expose_taken(file, imported)
   }
+}
+
+// Exposes what an attribute or a `from` import would take from a file.
+fn Names.expose_taken(edit self, file: Size, taker: Id) {
+  if taker.text == "*" {
+    @expose_module(file, taker)
+  } else {
+    @expose(@top_level(file, taker.text), taker)
+  }
+}
+
+fn Names.is_attribute_of_unknown_module(self, node: Id) -> Bool {
+  if node.kind != :attribute { return false }
+
+  owner = @variable(node.children[0]) else return false
+  owner.bindings.any(binding => binding.parent.parent.kind == :import_statement)
 }

@@ -180,6 +180,7 @@ fn Names.find_exposed(edit self) {
   for id: Id, node in @tree.nodes {
     for reach in @reach_of(id) { _ = causes.get_or_insert(reach, id) }
     if node.kind == :name and node.text == "__all__" { @expose_exports(node.statement) }
+    if node.kind == :name and node.text.starts_with("__") { @expose_private(id) }
 
     // A class's variable is an attribute too, and until it's assigned its name means the global.
     if @variable(id) is some(variable) and variable.scope.kind == :class {
@@ -194,6 +195,16 @@ fn Names.find_exposed(edit self) {
     for reach in [Reach.scope(scope), widest, :all_variables] {
       if causes.get(reach) is some(cause) { @expose(VariableId(at), cause) }
     }
+  }
+}
+
+// Inside a class C, Python reads `__x` as `_C__x`.
+fn Names.expose_private(edit self, name: Id) {
+  var scope = @scopes[name]
+  while scope.kind is not :class | :module_file { scope = @scopes[scope] }
+  class_name = scope.text[scope.text.skip(0, "_")..]
+  if scope.kind == :class {
+    @expose(@look_up(@scopes[name], "_{class_name}{name.text}"), name)
   }
 }
 

@@ -106,3 +106,23 @@ test "a package is imported before a module of the same name" {
   files = [("lib/__init__.py", "x = []"), ("lib.py", "x = []"), ("a.py", "from lib import x")]
   expect fate_among(files) == "1 more"
 }
+
+test "any import may mean a package whose folder has no name among the paths" {
+  for (source, fate) in [
+    ("from pkg import x", "exposed"),
+    ("from pkg import *", "exposed"),
+    ("import pkg\npkg.x.pop()", "exposed"),
+    ("import os\nfrom sys import argv\nos.remove(argv[1])", "0 more"),
+  ] {
+    expect fate_among([(each("__init__.py", "../__init__.py"), "x = []"), ("a.py", source)]) == fate
+  }
+
+  user = ("a.py", "import pkg\npkg.lib.x.pop()")
+  expect fate_among([("lib.py", "x = []"), ("__init__.py", "from .lib import f"), user])
+    == "exposed"
+}
+
+test "a class reaches a variable by its private name" {
+  expect fate_among([("a.py", "_C__x = []\nclass C:\n  def f(self): __x.pop()")]) == "exposed"
+  expect fate_among([("a.py", "_C__x = []\nclass D:\n  def f(self): __x.pop()")]) == "0 more"
+}
