@@ -91,6 +91,25 @@ test "the edits don't clash with a script's own names" {
   expect container_for("def f(set):\n  xs = []\n  for a in set: a in xs") != :set
 }
 
+test "the edits don't clash with another script's names, or with each other's" {
+  tree = parse_files([
+    ("lib.py", "def f():\n  xs = []\n  while xs: xs.pop(0)\nf()"),
+    ("a.py", "def deque(): pass\nfrom lib import *\ndeque()"),
+  ])
+  expect edited_source(tree, 0, advise(tree).edits()).contains("xs = deque_2()")
+
+  scan = "while a in xs: print(xs)"
+  inner = "def g():\n    global xs\n    xs.append(a)"
+  edited = rewritten("xs = []\n{scan}\ndef f():\n  xs = []\n  {inner}\n  {scan}")
+  expect edited.contains("\n  xs_index_2 = set()\n") and edited.contains("\n    xs_index.add(a)\n")
+}
+
+test "nothing is added above `from __future__`" {
+  expect rewritten("from __future__ import annotations; xs = []\nwhile xs: xs.pop(0)").starts_with(
+    "from __future__ import annotations\nfrom collections import deque\nxs = deque()\n"
+  )
+}
+
 test "a list is followed into another script" {
   tree = parse_files([
     ("clean.py", "import helpers\nxs = []\nfor a in b: helpers.note(xs, a)"),

@@ -21,10 +21,13 @@ fn companions_for(list: Surveyed) -> List<Companion> {
 }
 
 fn Rewriter.index_name(edit self, list: Id, companion: Companion) -> Text {
+  // A `global` can reach past a function's list of the same name, and mustn't find its index.
+  is_global = @flow.names().variable(list)?.scope.kind == :module_file
+  owner = if is_global { "global {list.text}" } else { copy list.text }
   match companion {
-    :members | :first_positions => @new_name(list.file, "{list.text}_index", "{list.text} items")
+    :members | :first_positions => @new_name(list.file, "{list.text}_index", "{owner} items")
     :by_key(key) => {
-      @new_name(list.file, "{list.text}_by_{describe(key)}", "{list.text} by {key.template}")
+      @new_name(list.file, "{list.text}_by_{describe(key)}", "{owner} by {key.template}")
     }
   }
 }

@@ -10,7 +10,7 @@ fn Rewriter.new_name(edit self, file: Size, wanted: Str, purpose: Str) -> Text {
   if spellings.by_purpose.get(purpose) is some(name) { return name }
 
   var name = copy wanted, number = 1
-  while spellings.taken.has(name) {
+  while spellings.taken.has(name) or @names_beside_stars.has(name) {
     number += 1
     name = "{wanted}_{number}"
   }
@@ -89,13 +89,21 @@ fn Rewriter.newline(self, at: Size) -> Str {
 pub fn Rewriter.definition_edits(self) -> List<Edit> {
   @definitions.map((at, definitions) => {
     file = @tree().files[at]
+    text = definitions.join("").replace("\n", @newline(at))
+
+    // Nothing may come before `from __future__`, so its line is split if that has other code.
+    if @heading(at).last_where(statement => statement.text == "__future__") is some(future)
+        and @end_of_line(future) is none {
+      end = @after_token(future, ";")
+      return Edit { file: at, start: future.end, end, text: @newline(at) + text, order: 0 }
+    }
+
     line = match @heading(at).last_where(statement => @end_of_line(statement) is not none) {
       some(statement) => file.line_at(statement.end) + 1
       none => @tree().line(file.root.children[0])
     }
 
     start = file.line_starts[line - 1]
-    text = definitions.join("").replace("\n", @newline(at))
     Edit { file: at, start, end: start, text, order: Int(file.root) }
   })
 }

@@ -93,6 +93,11 @@ fn Survey.lookup_for(self, list: Id, search: Search, changes: Changes) -> Lookup
     fail Obstacle { node: search.wanted }
   }
 
+  // A comprehension's list can see a class's names, and its test can't.
+  if not wanted.roots.all(root => @flow.names().means_the_same_at(root, list)) {
+    fail Obstacle { node: search.wanted }
+  }
+
   if @later_read_of_item(list.parent) is some(node) { fail Obstacle { node } }
   if (@find_unhashable(@values_of(search.key)) else @find_unhashable(@values_of(search.wanted)))
       is some(node) {

@@ -20,7 +20,7 @@ pub type Names {
   meanings: SideTable<Id, VariableId?>,
   by_name: Map<(Id, Text), VariableId> = Map(),
   declarations: Map<(Id, Text), Id> = Map(),  // the global or nonlocal statement for a name
-  files_with_star_import: Set<Size> = Set(),
+  pub readonly files_with_star_import: Set<Size> = Set(),
   imports: Imports = Imports {},
 }
 
@@ -40,6 +40,11 @@ pub fn Names.new(tree: Tree) -> Names {
 pub fn Names.variable_id(self, node: Id) -> VariableId? { @meanings[node] }
 
 pub fn Names.variable(self, node: Id) -> read Variable? { @variables[try @meanings[node]] }
+
+// Whether a name would mean the same if it were moved to where `node` is.
+pub fn Names.means_the_same_at(self, name: Id, node: Id) -> Bool {
+  @look_up(@scopes[name], name.text) == @look_up(@scopes[node], name.text)
+}
 
 // Whether this name would mean Python's builtin if it were written at `node`.
 pub fn Names.is_builtin_at(self, node: Id, name: Str) -> Bool {

@@ -12,11 +12,19 @@ pub data Step { use: Use, edits: List<Edit> }
 pub type Rewriter {
   flow: read Flow,
   spellings: Map<Size, Spellings> = Map(),
+  names_beside_stars: Set<Text> = Set(),  // those that an `import *` of a new name could replace
   definitions: Map<Size, List<Text>> = Map(),  // what each file has to import or define
-  edits: List<Edit> = [],                      // those of the use that's being rewritten
+  edits: List<Edit> = [],  // those of the use that's being rewritten
 }
 
-pub fn Rewriter.new(flow: Flow) -> Rewriter { Rewriter { flow } }
+pub fn Rewriter.new(flow: Flow) -> Rewriter {
+  var rewriter = Rewriter { flow }
+  for file in flow.names().files_with_star_import {
+    rewriter.names_beside_stars.add_all(rewriter.names_in(file))
+  }
+
+  rewriter
+}
 
 fn Rewriter.tree(self) -> read Tree { @flow.tree() }
 

@@ -193,6 +193,7 @@ test "a search isn't indexed if that could change what it finds" {
     "[r for r in xs if r.doi == next(keys)]",
     "[r for r in xs if r.doi == r.other]",
     "later = (r for r in xs if r.doi == k)",
+    "class C:\n  k = 1\n  [r for r in xs if r.doi == k]",
     "k = [1]\n[r for r in xs if r.authors == k]",
     "[r for r in xs if r.doi == k]\na.doi = 1",
     "[r for r in xs if r.doi == k]\nsetattr(a, b, c)",
