@@ -126,6 +126,29 @@ spec fn adds_no_duplicate(operation: Operation) -> Bool {
     or operation is :append_new | :remove_present | :size
 }
 
+pub spec fn only_reads(operation: Operation) -> Bool {
+  operation is :annotate | :pass_on | :glance | :contains | :size | :count | :peek | :item_at
+    or operation is :iterate | :iterate_live | :look_up | :search | :search_live
+    or operation is :index_of | :as_list
+}
+
+spec fn only_makes_or_adds(operation: Operation) -> Bool {
+  operation is :create | :create_distinct | :append | :append_new | :extend
+}
+
+// These are what a deque does as a list would, even to its errors' types.
+spec fn is_same_on_deque(operation: Operation) -> Bool {
+  is_blind_to_order(operation)
+    or operation is :iterate | :look_up | :search | :index_of | :peek
+    or operation is :pop_last | :pop_first | :delete_first | :push_first
+}
+
+// These are the methods in snippets/counted_list.py, and a deque's two more.
+spec fn is_tallied(operation: Operation) -> Bool {
+  only_makes_or_adds(operation)
+    or operation is :clear | :remove | :remove_present | :pop_last | :pop_first | :push_first
+}
+
 spec fn is_only_filled_and_scanned(facts: Facts) -> Bool {
   facts.operations.all(operation => is_blind_to_duplicates(operation))
     and not facts.slow_scans.is_empty()
@@ -159,10 +182,38 @@ pub fn choose(facts: Facts) -> Container {
       )
   }
 
-  // A list that unseen code can reach keeps its type.
-  claim if facts.operations.has(:escape) or facts.operations.has(:exposed) {
-    result == :list or (result is :companion | :lazy_companion and facts.has_one_owner)
+  // A list that unseen code can reach keeps its type, and so does one that may have come from
+  // there.
+  claim if facts.operations.any(operation => operation is :escape | :exposed | :foreign) {
+    result is :list | :companion | :lazy_companion
   }
+
+  claim if result is :companion | :lazy_companion { facts.has_one_owner }
+
+  // A deque is never shown, sliced, sorted, used in its middle, or changed while it's looped over.
+  claim if result is :queue | :counted_queue {
+    facts.operations.all(operation => is_same_on_deque(operation))
+  }
+
+  // No change gets past a count of the items.
+  claim if result is :counted_queue | :counted_list {
+    facts.operations.all(operation => only_reads(operation) or is_tallied(operation))
+  }
+
+  // A list that carries an index only grows at its end, unless it starts that index again.
+  claim if result == :indexed_list {
+    facts.operations.all(operation => {
+      only_reads(operation) or only_makes_or_adds(operation) or operation is :clear | :reorder
+    })
+  }
+
+  // Items that look unhashable aren't put in a set, or used as a dict's keys.
+  claim if facts.looks_unhashable {
+    result is not :set | :ordered_table | :counted_queue | :counted_list
+  }
+
+  // Any advice does away with at least one slow scan.
+  claim result == :list or facts.slow_scans.any(scan => result.speeds_up(scan))
 
   // A list whose index would keep being rebuilt gets no index, and no count of its items.
   claim if facts.is_rebuilt {
