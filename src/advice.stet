@@ -56,7 +56,7 @@ fn facts_about(names: Names, list: Surveyed) -> Facts {
     operations: list.uses.map(use => use.operation),
     slow_scans: list.uses.filter(use => use.is_slow).map(use => use.operation),
     key_count: list.keys().size,
-    has_one_owner: list.uses.any(use => use.is_upkeep),
+    has_one_owner: list.has_one_owner(),
     looks_unhashable: list.unhashable is not none,
     is_rebuilt: list.rebuild is not none,
     is_replaced_unscanned: list.is_replaced_unscanned,

@@ -291,6 +291,14 @@ test "a list that goes to unseen code only gets an index if nothing can make tha
     ("xs = ys = []\nsave(ys)\n{scan}", :list),
     ("xs = []\nif a: xs = fetch()\n{scan}", :list),
     ("xs = []\n{scan}\neval(a)", :list),
+    ("xs = []\n{scan}\nys = xs\nsave(ys)", :companion),
+    ("xs = []\nys = xs\n{scan}\nsave(ys)", :list),
+    ("xs = []\nys = xs\n{scan}\nfor a in b: a in ys\nsave(xs)", :list),
+    ("xs = []\nfor a in b: print(f'\{a in xs}')\nsave(xs)", :list),
+    ("xs = []\nfor a in b: a in xs or xs.append(a)\nsave(xs)", :list),
+    ("xs = []\nfor f in files:\n  {scan}\n  xs = []\n  save(xs)", :list),
+    ("xs = []\ndef reset():\n  global xs\n  xs = []\nreset()\n{scan}\nsave(xs)", :list),
+    ("kept = []\ndef load(): return kept\nsave(kept)\nxs = load()\n{scan}", :list),
   ] {
     found = advise(parse(source)).advice[0]
     expect found.depth() is not none and found.container == expected

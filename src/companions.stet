@@ -34,9 +34,9 @@ fn Rewriter.index_name(edit self, list: Id, companion: Companion) -> Text {
 
 fn Rewriter.rewrite_for_companions(edit self, use: Use, companions: [Companion]) {
   node = use.node
-  if use.is_upkeep {
+  if use.standing is :renewal | :mirrored {
     lines = companions.map(companion => {
-      if use.operation.changes() {
+      if use.standing == :mirrored {
         @index_update(node, companion)
       } else {
         @index_creation(node, companion)
@@ -71,7 +71,7 @@ const lazy_index_code: Str = embed "snippets/lazy_index.py"
 // One lazy index answers every kind of scan, and notices appends by itself.
 fn Rewriter.rewrite_for_lazy_companion(edit self, use: Use) {
   node = use.node
-  if use.is_upkeep and not use.operation.changes() {
+  if use.standing == :renewal {
     list = node.parent.children[0]
     class = @class_name(node.file, "LazyIndex", "", lazy_index_code)
     @add_statements(node.statement, ["{@index_name(list, :members)} = {class}({list.text})"])

@@ -2,30 +2,59 @@
 // variable to be the only way to change it, until the last scan that would use the index.
 part of survey
 
-// Returns the uses that would keep such an index up to date: the assignments and the appends.
-fn Survey.find_upkeep(self, uses: [Use]) -> Set<Id>? {
-  scans = uses.filter(use => use.is_slow and use.operation is :contains | :index_of | :look_up)
-  id = try @flow.names().variable_id((try scans.first()).node)
-  variable = @flow.names().variables[id]
-  if scans.any(scan => @flow.names().variable_id(scan.node) != id or scan.node.is_in_string) {
-    return none
+// How a use stands to the list's owner, which is the variable that would have the index beside it.
+pub type Standing =
+  | outside   // It doesn't go through the owner.
+  | renewal   // It gives the owner a list that nothing else holds.
+  | mirrored  // It's an append by the owner, which a statement after it can repeat on the index.
+  | early     // It's any other use by the owner that may come before a scan.
+  | late      // No scan can come after this use by the owner, until a renewal.
+
+// Whether an index beside the list would answer this use.
+pub fn Use.needs_index(self) -> Bool { @is_slow and @operation is :contains | :index_of | :look_up }
+
+// Whether only the owner's appends change the list, until its last scan.
+pub fn Surveyed.has_one_owner(self) -> Bool {
+  // The owner doesn't give the list to unseen code before the last scan.
+  claim if result {
+    @uses.all(use => use.operation != :escape or use.standing is :late | :outside)
   }
 
-  var upkeep = Set.of(try @fresh_values(variable, []))
-  others_only_read =
-    uses.all(use => @flow.names().variable_id(use.node) == id or not use.operation.changes())
-  for use in uses {
-    if @flow.names().variable_id(use.node) != id { continue }
+  // Nor does it give it another name, if unseen code can get at a list by one.
+  claim if result and @uses.any(use => use.standing == :outside and use.operation.is_unseen()) {
+    @uses.all(use => use.operation != :pass_on or use.standing != :early)
+  }
+
+  others_only_read = @uses.all(use => use.standing != :outside or not use.operation.changes())
+  @uses.any(use => use.standing == :renewal) and @uses.all(use => match use.standing {
+    :outside => not use.needs_index()
+    :renewal => use.operation.is_creation() or use.operation == :pass_on
+    :mirrored => use.operation is :append | :append_new
+    :early => use.operation.effect == :nothing
+      and not use.operation.is_source()
+      and (use.operation != :pass_on or others_only_read)
+    :late => not use.needs_index()
+  })
+}
+
+// Takes the variable of the first scan as the owner, and says how each use stands to it.
+fn Survey.find_standings(self, uses: [Use]) -> List<Standing>? {
+  scans = uses.filter(use => use.needs_index()).map(use => use.node)
+  id = try @flow.names().variable_id(try scans.first())
+  variable = @flow.names().variables[id]
+  if scans.any(scan => scan.is_in_string) { return none }
+
+  renewals = Set.of(try @fresh_values(variable, []))
+  uses.map(use => {
+    if renewals.has(use.node) { return :renewal }
+    if @flow.names().variable_id(use.node) != id { return :outside }
 
     is_statement = use.node.parent.parent.parent.kind == :expression_statement
-    if use.operation is :append | :append_new and is_statement {
-      upkeep.add(use.node)
-    } else if use.operation.changes() or (use.operation == :pass_on and not others_only_read) {
-      if not @comes_after(use.node, scans.map(scan => scan.node), variable) { return none }
-    }
-  }
+    if use.operation is :append | :append_new and is_statement { return :mirrored }
 
-  upkeep
+    matters = use.operation.changes() or use.operation == :pass_on
+    if matters and @comes_after(use.node, scans, variable) { :late } else { :early }
+  })
 }
 
 // Returns what's assigned to a variable, if each is a new list that nothing else holds.

@@ -23,11 +23,11 @@ import ./syntax { Id, Tree }
 pub data Use {
   node: Id,  // the expression whose value is the list, or else the annotation or the exposure
   operation: Operation,
-  depth: Int,               // the loops around it
-  is_slow: Bool = false,    // whether it's a scan that can run many times on the same list
-  is_upkeep: Bool = false,  // whether an index beside the list would be made or updated here
-  lookup: Lookup? = none,   // for :look_up
-  obstacle: Id? = none,     // for :search, what stops it from using an index
+  depth: Int,             // the loops around it
+  is_slow: Bool = false,  // whether it's a scan that can run many times on the same list
+  standing: Standing = :outside,
+  lookup: Lookup? = none,  // for :look_up
+  obstacle: Id? = none,    // for :search, what stops it from using an index
 }
 
 pub data Surveyed {
@@ -103,8 +103,8 @@ fn Survey.sum_up(self, members: [Id], take uses: List<Use>, repeated: Set<Id>) -
   creation = uses.first_where(use => use.operation.is_creation())?.node
   if creation is none and not uses.any(use => use.is_slow) { return none }
 
-  if @find_upkeep(uses) is some(upkeep) {
-    for edit use in uses { use.is_upkeep = upkeep.has(use.node) }
+  if @find_standings(uses) is some(standings) {
+    for at, edit use in uses { use.standing = standings[at] }
   }
 
   home = creation else uses.first_where(use => use.operation.is_source())?.node else members[0]

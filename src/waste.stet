@@ -3,13 +3,10 @@ part of survey
 
 // Whether a loop can give a list's variable one new list after another, and not scan them.
 fn Survey.is_replaced_unscanned(self, members: [Id], uses: [Use]) -> Bool {
-  values = uses.filter(use => {
-    use.is_upkeep and not use.operation.changes() and not @is_written_out(use.node)
-  })
-
+  values = uses.filter(use => use.standing == :renewal and not @is_written_out(use.node))
   if values.is_empty() { return false }
 
-  scans = uses.filter(use => use.is_slow and use.operation.can_use_index()).map(use => use.node)
+  scans = uses.filter(use => use.needs_index()).map(use => use.node)
   sites = @find_changes(members, scans).sites
   values.any(value => @may_repeat_without(value.node, sites))
 }
