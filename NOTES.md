@@ -35,7 +35,8 @@
   loop, recursion or unseen callers, so a few calls in a row don't count. A list with no slow scan is
   left alone.
 - A scan's depth counts the loops around it and around the deepest chain of calls to it. Recursion
-  counts as one, and so does a lambda that's passed to a call. Ties are in the order of the source.
+  counts as one, and so does a lambda that's passed to a call. Ties are in the order of the source,
+  by where each list first appears under any name, such as a helper's parameter.
 - Recursion, and a lambda that's passed to a call, can be a scan's innermost loop. If a loop is a
   generator's or a lambda, the loop that reads from it runs between its scans.
 - A method or a callback may run during any loop, unless that loop only runs as part of it. So may a

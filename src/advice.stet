@@ -8,11 +8,30 @@ import ./rewrite { Rewriter, Step }
 import ./survey { Surveyed, find_lists }
 import ./syntax { Tree }
 
-pub data Advice { list: Surveyed, facts: Facts, container: Container, steps: List<Step> }
+pub type Advice {
+  pub readonly list: Surveyed,
+  pub readonly facts: Facts,
+  pub readonly container: Container,
+  pub readonly steps: List<Step>,
+}
+  // What `choose` claims of the facts is true of the list, since they leave none of its uses out.
+  claim @container == choose(@facts)
+  claim @facts.operations == @list.uses.map(use => use.operation)
+  claim if @facts.has_one_owner { @list.has_one_owner() }
+  claim if @list.rebuild is not none { @facts.is_rebuilt }
 
-pub data Plan {
-  advice: List<Advice>,
-  definitions: List<Edit>,  // the imports and helpers that the edits need
+pub type Plan {
+  pub readonly advice: List<Advice>,
+  pub readonly definitions: List<Edit>,  // the imports and helpers that the edits need
+}
+  claim is_ranked(@advice)
+
+// The most deeply nested scans come first, and ties are in the order of the source.
+spec fn is_ranked(advice: [Advice]) -> Bool {
+  every at in 1..advice.size {
+    (above, below) = (advice[at - 1].depth() else -1, advice[at].depth() else -1)
+    above > below or (above == below and advice[at - 1].list.first <= advice[at].list.first)
+  }
 }
 
 pub fn Plan.edits(self) -> List<Edit> {
@@ -35,14 +54,12 @@ pub fn Advice.depth(self) -> Int? {
   deepest
 }
 
-// Puts the most deeply nested scans first, and lists with no slow scan last. Ties keep their order.
+// Lists with no slow scan come last.
 fn rank(take advice: List<Advice>) -> List<Advice> {
   claim is_permutation(result, old advice)
-  claim every at in 1..result.size {
-    (result[at - 1].depth() else -1) >= (result[at].depth() else -1)
-  }
+  claim is_ranked(result)
 
-  advice.sort_by(each => -(each.depth() else -1))
+  advice.sort_by(each => (-(each.depth() else -1), Int(each.list.first)))
   advice
 }
 

@@ -134,6 +134,11 @@ test "the most deeply nested scans come first" {
   expect plan.advice.map(each => each.list.name).join(" ") == "three two tied one unscanned"
 }
 
+test "a tie goes to the list that appears first, under any name" {
+  plan = advise(parse("def has(ids): a in ids\nxs, ys = [], []\nfor a in b: a in xs, has(ys)"))
+  expect plan.advice.map(each => each.list.name).join(" ") == "ys xs"
+}
+
 test "a list of distinct items that's read in order becomes a dict" {
   expect rewritten("""
     xs: list[str] = []

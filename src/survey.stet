@@ -32,7 +32,8 @@ pub data Use {
 
 pub data Surveyed {
   name: Text,
-  home: Id,  // where it's first created
+  first: Id,  // where it first appears, under any name
+  home: Id,   // where it's first created
   uses: List<Use>,
   unhashable: Id?,      // a sign that its items can't be hashed
   rebuild: Id? = none,  // where an index of it could be rebuilt as often as it's used
@@ -112,7 +113,7 @@ fn Survey.sum_up(self, members: [Id], take uses: List<Use>, repeated: Set<Id>) -
   name = try (named.first_where(id => id.statement == home.statement) else named.first())
   unhashable = @find_unhashable(@items_of(members[0]))
   is_replaced_unscanned = @is_replaced_unscanned(members, uses)
-  Surveyed { name: name.text, home, uses, unhashable, is_replaced_unscanned }
+  Surveyed { name: name.text, first: members[0], home, uses, unhashable, is_replaced_unscanned }
 }
 
 fn Survey.use(self, node: Id, operation: Operation) -> Use {
