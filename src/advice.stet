@@ -1,11 +1,14 @@
 // Puts the analysis together, and ranks the lists.
+part first_match
+
 import ./calls { Calls }
-import ./choice { Container, Facts, choose }
+import ./choice { Container, Facts, choose, only_reads }
 import ./edits { Edit }
 import ./flow { Flow }
 import ./names { Names }
+import ./operations { Operation }
 import ./rewrite { Rewriter, Step }
-import ./survey { Surveyed, find_lists }
+import ./survey { Surveyed, Use, find_lists }
 import ./syntax { Tree }
 
 pub type Advice {

@@ -7,7 +7,7 @@ fn Rewriter.rewrite_for_keyed_table(edit self, use: Use, key: Key) {
     :create | :create_distinct if @is_empty_list(node) => @replace_node(node, "\{}")
     :create | :create_distinct => @wrap(node, "{@grouper_name(node.file, key)}(", ")")
     :annotate => @rewrite_annotation(node, "dict", "object, list[", "]")
-    :append => match node.parent.parent.children[1] {
+    :append | :append_new => match node.parent.parent.children[1] {
       item if item.kind == :name =>
         @rename_method(node, "setdefault({key.of(item.text)}, []).append")
       else => @call_helper(node, @adder_name(node.file, key), "[", "]")
