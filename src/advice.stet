@@ -23,6 +23,10 @@ pub type Advice {
   claim if @facts.has_one_owner { @list.has_one_owner() }
   claim if @list.rebuild is not none { @facts.is_rebuilt }
 
+  // Every use has its step, and a list that's kept isn't edited.
+  claim @steps.map(step => step.use) == @list.uses
+  claim if @container == :list { @steps.all(step => step.edits.is_empty()) }
+
 pub type Plan {
   pub readonly advice: List<Advice>,
   pub readonly definitions: List<Edit>,  // the imports and helpers that the edits need

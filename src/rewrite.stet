@@ -28,11 +28,29 @@ pub fn Rewriter.new(flow: Flow) -> Rewriter {
 
 fn Rewriter.tree(self) -> read Tree { @flow.tree() }
 
+// Whether some edits do nothing but add code after the statement that a node is in.
+spec fn only_add_after(tree: Tree, node: Id, edits: [Edit]) -> Bool {
+  edits.all(each => {
+    tree.nodes.get(Int(node)) is some(inner)
+      and tree.nodes.get(Int(inner.statement)) is some(statement)
+      and statement.end <= each.start == each.end
+  })
+}
+
 // Returns a step for each use of the list.
 pub fn Rewriter.rewrite(edit self, list: Surveyed, container: Container) -> List<Step> {
+  claim result.map(step => step.use) == list.uses
+  claim if container == :list { result.all(step => step.edits.is_empty()) }
+
+  // A list with an index beside it is still made, changed and handed on by the same code.
+  claim if container is :companion | :lazy_companion {
+    result.all(step => step.use.is_slow or only_add_after(@tree(), step.use.node, step.edits))
+  }
+
   keys = list.keys()
   companions = companions_for(list)
   list.uses.map(use => {
+    @edits = []
     match container {
       :set => @rewrite_for_set(use)
       :ordered_table => @rewrite_for_ordered_table(use)
@@ -46,7 +64,7 @@ pub fn Rewriter.rewrite(edit self, list: Surveyed, container: Container) -> List
       :list => {}
     }
 
-    Step { use, edits: replace(edit @edits, []) }
+    Step { use, edits: @edits }
   })
 }
 
