@@ -296,6 +296,7 @@ test "a list that goes to unseen code only gets an index if nothing can make tha
     ("xs = ys = []\nsave(ys)\n{scan}", :list),
     ("xs = []\nif a: xs = fetch()\n{scan}", :list),
     ("xs = []\n{scan}\neval(a)", :list),
+    ("xs = []\nfor c in d:\n  if c: f()\n  {scan}\n  def f(): save(xs)", :list),
     ("xs = []\n{scan}\nys = xs\nsave(ys)", :companion),
     ("xs = []\nys = xs\n{scan}\nsave(ys)", :list),
     ("xs = []\nys = xs\n{scan}\nfor a in b: a in ys\nsave(xs)", :list),
@@ -308,6 +309,35 @@ test "a list that goes to unseen code only gets an index if nothing can make tha
     found = advise(parse(source)).advice[0]
     expect found.depth() is not none and found.container == expected
   }
+}
+
+test "no index goes beside a list that a helper may still change, or may not return" {
+  scan = "xs = load()\nfor a in b: xs.index(a)"
+  hook = "def add(): made.append(1)\n  register(add)"
+  for source in [
+    "def load():\n  made = []\n  {hook}\n  return made\n{scan}",
+    "def load():\n  if c: return []\n{scan}",
+  ] {
+    expect advise(parse(source)).advice[0].container == :indexed_list
+  }
+}
+
+test "no index goes beside a list that's appended to through an import" {
+  lib = "xs = []\ndef scan():\n  for a in b: xs.index(a)\nscan()"
+  for (own, other) in [
+    ("", "from lib import xs\nxs.append(a)"),
+    ("import lib\nlib.xs.append(a)", ""),
+  ] {
+    source = "{lib}\n{own}"
+    tree = parse_files([("lib.py", source[..]), ("a.py", other)])
+    expect advise(tree).advice[0].container == :indexed_list
+  }
+}
+
+test "a key that may be missing still isn't worked out for an empty list" {
+  search = "for a in b: [r for r in xs if r.doi == k]"
+  expect rewritten("xs = []\ndef f(k):\n  {search}").contains(" in xs.get(k, ()) ")
+  expect rewritten("xs = []\ndef f(k):\n  del k\n  {search}").contains(" in xs and xs.get(k, ()) ")
 }
 
 test "a list that helpers both change and scan carries its index with it" {

@@ -179,6 +179,7 @@ test "a loop that does something with the other items isn't a search" {
     "[r for r in xs if check(r) and r.doi == k]",
     "all(r.doi == k for r in xs)",
     "k in [r.doi for r in xs if check(r)]",
+    "k in \{r.doi: check(r) for r in xs}",
   )
   expect operations(source) == "iterate"
 }
@@ -187,6 +188,9 @@ test "a search isn't indexed if that could change what it finds" {
   source = each(
     "for r in xs:\n  if r.doi == k: break\nprint(r)",
     "for r in a:\n  for r in xs:\n    if r.doi == k: break\n  print(r)",
+    "for r in xs:\n  if r.doi == k: break\nr += a",
+    "for r in xs:\n  if r.doi == k: break\n__all__ = ['r']",
+    "f'\{[r for r in xs if r.doi == k]}'",
     "[lambda: r for r in xs if r.doi == k]",
     "for r in xs:\n  if r.doi == k: k = r.next",
     "for r in xs:\n  if r.doi == k: xs.remove(r)",
@@ -204,4 +208,8 @@ test "a search isn't indexed if that could change what it finds" {
     "[r for r in xs if r[0] == k]\na.reverse()",
   )
   expect operations(source).starts_with("search")
+}
+
+test "a search isn't indexed unless it names its list" {
+  expect operations("[r for r in (xs if a else None) if r.doi == k]").starts_with("search")
 }
