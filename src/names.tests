@@ -126,3 +126,8 @@ test "a class reaches a variable by its private name" {
   expect fate_among([("a.py", "_C__x = []\nclass C:\n  def f(self): __x.pop()")]) == "exposed"
   expect fate_among([("a.py", "_C__x = []\nclass D:\n  def f(self): __x.pop()")]) == "0 more"
 }
+
+test "a name that's both a package's variable and its submodule isn't followed" {
+  files = [("pkg/__init__.py", "x = []"), ("pkg/x.py", ""), ("a.py", "from pkg import x")]
+  expect fate_among(files) == "exposed"
+}

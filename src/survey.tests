@@ -34,6 +34,17 @@ test "each operation is recognized" {
   }
 }
 
+test "what's spelled so that it can't be edited is taken as an operation that needs a list" {
+  for (source, expected) in [
+    ("(xs.append)(a); xs.\u{ff41}ppend(a); f'\{xs.append(a)}'", "rewrite rewrite rewrite"),
+    ("xs += a, b\ndef f():\n  global xs\n  xs += yield", "rewrite rewrite"),
+    ("xs.index(a, 1); f'\{xs.index(a)}'", "item_at item_at"),
+    ("f'\{xs if a else []}'", "as_list pass_on foreign"),
+  ] {
+    expect operations(source) == expected
+  }
+}
+
 test "whatever isn't understood is an escape" {
   source = each(
     "save(xs)",
@@ -56,6 +67,11 @@ test "whatever isn't understood is an escape" {
     "def len(a, /): pass\nlen(a=xs)",
     "@cache\ndef f(a): pass\nf(xs)",
     "match xs:\n  case []: pass",
+    "a % xs",
+    "a.join(xs)",
+    "ys = a[0] = xs",
+    "def f(ys): pass\nf = g\nf(xs)",
+    "async def f():\n  async for a in xs: pass",
   )
   expect operations(source) == "escape"
 }
@@ -115,6 +131,8 @@ test "an append is known to add a new item only while its test still holds" {
     ("if a not in xs:\n  a = b\n  xs.append(a)", false),
     ("if a not in xs:\n  for b in c: xs.append(a)", false),
     ("if a not in xs:\n  def f(): xs.append(a)", false),
+    ("if a not in xs:\n  def f(): xs.append(a)\nf(), f()", false),
+    ("if a not in xs: print(xs.append(a))", false),
     ("if a not in xs:\n  xs.extend(b)\n  xs.append(a)", false),
     ("if a not in xs:\n  xs = [b]\n  xs.append(a)", false),
     ("ys = xs or [a]\nif a not in xs: ys.append(a)", false),
@@ -178,6 +196,8 @@ test "a loop that does something with the other items isn't a search" {
     "[r for r in xs if r.doi == k or a]",
     "[r for r in xs if check(r) and r.doi == k]",
     "all(r.doi == k for r in xs)",
+    "class C:\n  def f(self): [r for r in xs if r.__doi == k]",
+    "class C:\n  def lower(self): pass\n[r for r in xs if r.lower() == k]",
     "k in [r.doi for r in xs if check(r)]",
     "k in \{r.doi: check(r) for r in xs}",
   )
@@ -196,6 +216,9 @@ test "a search isn't indexed if that could change what it finds" {
     "for r in xs:\n  if r.doi == k: xs.remove(r)",
     "[r for r in xs if r.doi == next(keys)]",
     "[r for r in xs if r.doi == r.other]",
+    "import a\nk = 1\n[r for r in xs if r.doi == a.k]",
+    "k = 1\n__all__ = ['k']\n[r for r in xs if r.doi == k]",
+    "def f():\n  for r in xs:\n    if r.doi == k: yield\nfor k in f(): pass",
     "later = (r for r in xs if r.doi == k)",
     "class C:\n  k = 1\n  [r for r in xs if r.doi == k]",
     "k = [1]\n[r for r in xs if r.authors == k]",
@@ -204,6 +227,10 @@ test "a search isn't indexed if that could change what it finds" {
     "[r for r in xs if r.doi == k]\nclass R:\n  def __init__(self): keep(self); self.doi = 1",
     "[r for r in xs if r['doi'] == k]\na['doi'] = 1",
     "[r for r in xs if r['doi'] == k]\na.update(b)",
+    "[r for r in xs if r['doi'] == k]\na = load()\na |= b",
+    "[r for r in xs if r['doi'] == k]\na.pop('doi')",
+    "[r for r in xs if r['doi'] == k]\na = \{}\na['doi'] = 1\n__all__ = ['a']",
+    "[r for r in xs if r.doi == k]\nclass R:\n  def __init__(self):\n    while a: self.doi = a; keep(self)",
     "[r for r in xs if r['doi'] == k]\na = \{}\nxs.append(a)\na[b] = 1",
     "[r for r in xs if r[0] == k]\na.reverse()",
   )
