@@ -4,7 +4,7 @@
 There's a script for each way to load a list, scan it, reach it and be done with it. Work is counted
 and not timed, so it's the same on any machine. Comparing or hashing an item, reading its key,
 running a line, and shifting an item to make room at a list's front each count as one. Copying a
-whole list isn't counted.
+whole list isn't counted, so one script of a real size is also timed.
 """
 import contextlib
 import io
@@ -12,6 +12,8 @@ import itertools
 import re
 import sys
 import textwrap
+import time
+import timeit
 import types
 
 from advising import KEPT, take_advice
@@ -106,7 +108,27 @@ def find_fault(parts, before, after, entry):
         return f"went from {work:,} steps to {new_work:,}"
 
 
+def check_real_size():
+    before = """dois = [f"10.1/{number}" for number in range(8000)]
+ids = []
+for doi in dois:
+    ids = ids + [doi]
+for doi in dois[::4]:
+    ids.index(doi)
+"""
+    [entry], edited = take_advice({"script.py": before})
+    old, new = (
+        min(timeit.repeat(script, timer=time.process_time, number=1, repeat=5))
+        for script in [before, edited["script.py"]]
+    )
+    assert entry.verdict != KEPT
+
+    # The edits save a third of the time, which a busy machine could hide.
+    assert new < 2 * old, f"8,000 identifiers took {old:.2f} s, and {new:.2f} s after the edits"
+
+
 def main():
+    check_real_size()
     all_parts = [
         *itertools.product(LOADS, BESIDE + INSIDE + AT_FRONT, [BY_NAME, BY_HELPER], ENDINGS),
         *itertools.product([CHECKED_LOAD], BESIDE, [BY_NAME], ENDINGS),
