@@ -21,7 +21,11 @@ pub type Advice {
   claim @container == choose(@facts)
   claim @facts.operations == @list.uses.map(use => use.operation)
   claim if @facts.has_one_owner { @list.has_one_owner() }
-  claim if @list.rebuild is not none { @facts.is_rebuilt }
+  claim @facts.slow_scans == @list.uses.filter(use => use.is_slow).map(use => use.operation)
+  claim @facts.key_count == @list.keys().size
+  claim @facts.is_rebuilt == (@list.rebuild is not none)
+  claim @facts.looks_unhashable == (@list.unhashable is not none)
+  claim @facts.is_replaced_unscanned == @list.is_replaced_unscanned
 
   // Every use has its step, and a list that's kept isn't edited.
   claim @steps.map(step => step.use) == @list.uses
