@@ -4,6 +4,12 @@
 - **Which scans rule out an index, if the list is rebuilt between them?** Every `in`, `count`, `index`
   and lookup by key in the loop, even one that isn't slow and so wouldn't be edited, as rule 9 asks.
   A `remove`, a `pop(0)` or a search that no index can replace doesn't.
+- **Should advice be withheld where the new container could cost more than the scans do?** It isn't,
+  since a list that has just been loaded keeps its advice. These get slower with their edits:
+  - A list that's cleared and refilled from elsewhere at each turn, and scanned once: 15 to 50 times.
+  - A set or a dict that a loop makes again and again, with only the last one scanned: 5 to 15 times.
+  - A deque that's remade at each turn, as by `xs = [*xs, a]`: 2 to 3 times.
+  - A dict of 100,000 items that's drained by `remove(next(iter(xs)))`: 3 times.
 
 ## Rules that must always hold
 1. After I make the edits, my script gives the same results.

@@ -75,7 +75,7 @@ def main():
         if entry.verdict != verdict:
             sys.exit(f"This script was told to {entry.verdict}.\n\n{before}")
 
-        assert ("LazyIndex" in after) == between.startswith("for"), "only a load makes an index lazy"
+        assert ("LazyIndex" in after) == between.startswith("for"), "only a load makes it lazy"
 
         histories = list(itertools.product(range(len(steps)), repeat=LENGTH))
         runs = zip(histories, answers(before, histories), answers(after, histories))

@@ -1,8 +1,8 @@
 #!/usr/bin/env python3
 """Makes random scripts, takes the advice of $PROGRAM, and has Python run each before and after.
 
-They have to print the same and end with the same type of exception. A script with no trap also has to
-get the advice that README.md promises. To search further, pass the first seed and the number of
+They have to print the same and end with the same type of exception. A script with no trap also has
+to get advice, if there's any to give. To search further, pass the first seed and the number of
 scripts.
 """
 import collections
@@ -103,7 +103,7 @@ def make_script(rng, family):
 
 
 def must_be_advised(steps, ending, rebuild):
-    """Whether README.md promises advice for a scanned list, if there's no trap."""
+    """Whether some container is sure to suit a scanned list, if there's no trap."""
     if "unseen" in ending:
         return False
     if all(step in AT_FRONT or step in NOT_SCANS for step in steps):
