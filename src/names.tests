@@ -131,3 +131,11 @@ test "a name that's both a package's variable and its submodule isn't followed" 
   files = [("pkg/__init__.py", "x = []"), ("pkg/x.py", ""), ("a.py", "from pkg import x")]
   expect fate_among(files) == "exposed"
 }
+
+test "a script that runs another's file can reach its variables" {
+  source = each(
+    "exec(open('load.py').read())\nprint(x)",
+    "import runpy\nprint(runpy.run_path('load.py')['x'])",
+  )
+  expect fate_among([("load.py", "x = []"), ("a.py", source)]) == "exposed"
+}
