@@ -1,0 +1,57 @@
+"""Has a new Python run whole programs, before and after the patch that $PROGRAM makes for each.
+
+A program is a dict of its files' sources, and the first file is the one to run. Those in UNSEEN
+can be imported, but the adviser doesn't read them.
+"""
+import concurrent.futures
+import os
+import pathlib
+import subprocess
+import sys
+import tempfile
+
+UNSEEN = ".unseen"
+
+# This list becomes a set, unless some other code is known to use it.
+STORE = "ids = []\nfor a in 3, 1, 3, 2:\n    if a not in ids: ids.append(a)\n"
+
+
+def find_fault(files, must_be_edited):
+    with tempfile.TemporaryDirectory(dir=".") as folder:
+        for name, source in files.items():
+            path = pathlib.Path(folder, name)
+            path.parent.mkdir(parents=True, exist_ok=True)
+            path.write_text(source)
+
+        def run(*command, **options):
+            return subprocess.run(command, cwd=folder, capture_output=True, text=True, **options)
+
+        python = [sys.executable, "-B", "-S", next(iter(files))]
+        env = os.environ | {"PYTHONPATH": UNSEEN}
+        before = run(*python, env=env)
+        if before.returncode:
+            return f"is wrong as it was drawn: {before.stderr}"
+
+        patch = run(os.environ["PROGRAM"], "--diff", ".", check=True).stdout
+        if not patch:
+            return "got no advice" if must_be_edited else None
+        if run("patch", "-p0", "--force", input=patch).returncode:
+            return f"couldn't be patched by:\n{patch}"
+
+        after = run(*python, env=env)
+        if after.returncode or after.stdout != before.stdout:
+            return f"printed {before.stdout!r}, and then {after.stdout + after.stderr!r}:\n{patch}"
+
+
+def check(programs, must_be_edited=False):
+    """Exits unless each program prints the same once it's patched."""
+    programs = list(programs)
+    assert programs, "no program was drawn"
+    with concurrent.futures.ThreadPoolExecutor(4) as pool:
+        faults = pool.map(lambda files: find_fault(files, must_be_edited), programs)
+        wrong = [(files, fault) for files, fault in zip(programs, faults) if fault]
+    if wrong:
+        files, fault = wrong[0]
+        listing = "\n".join(f"# {name}\n{source}" for name, source in files.items())
+        sys.exit(f"{len(wrong)} of {len(programs)} programs are wrong.\n\n{listing}\nThis {fault}")
+    print(f"{len(programs)} programs gave the same results.")
