@@ -158,6 +158,10 @@ fn Names.expose_imported(edit self) {
       for file in files_by_part.get(node.text) else [] { @expose_module(file, id) }
     }
 
+    if @may_be_submodule(id) {
+      for file in files_by_part.get(node.text) else [] { @expose_module(file, id) }
+    }
+
     meaning = @meanings[id] else continue
     if node.kind == :attribute and node.access != :load { @expose(meaning, id) }
 
@@ -189,6 +193,13 @@ fn Names.expose_taken(edit self, file: Size, taker: Id) {
   } else {
     @expose(@top_level(file, taker.text), taker)
   }
+}
+
+// A package gets a variable for each submodule that's imported, with no statement to bind it.
+fn Names.may_be_submodule(self, node: Id) -> Bool {
+  node.kind == :name
+    and @meanings[node] is none
+    and @tree.files[node.file].name.ends_with("__init__.py")
 }
 
 fn Names.is_attribute_of_unknown_module(self, node: Id) -> Bool {

@@ -155,18 +155,48 @@ type Reach = scope(Id) | all_globals | all_variables
 fn Names.reach_of(self, node: Id) -> List<Reach> {
   if node.kind is not :name | :attribute | :imported { return [] }
 
-  is_builtin = node.kind == :name and @meanings[node] is none
+  owner = @module_of(node)
+  if reaches_any_module(owner, node.text) { return [:all_globals] }
+
+  is_builtin = (node.kind == :name and @meanings[node] is none) or owner == "builtins"
   has_argument = node.role == :callee and node.parent.children.size > 1
-  is_of_sys = node.parent.text == "sys" or node.children.any(owner => owner.text == "sys")
   match node.text {
     "*" => [:scope(@root_of(node))]
     "globals" if is_builtin => [:scope(@root_of(node))]
-    "eval" | "exec" | "locals" if is_builtin => @enclosing_scopes(node)
+    "eval" | "locals" if is_builtin => @enclosing_scopes(node)
+    "exec" if is_builtin => @enclosing_scopes(node) + [:all_globals]
     "vars" if is_builtin and not has_argument => @enclosing_scopes(node)
-    "modules" if is_of_sys => [:all_globals]
-    "__import__" | "import_module" | "__main__" | "__globals__" | "f_globals" => [:all_globals]
     "f_locals" => [:all_variables]
     else => []
+  }
+}
+
+// These hand over a module, or run code from a file or a string.
+table reaches_any_module(owner: Str, name: Str) -> Bool {
+  _                                | "__main__" or "__globals__" or "f_globals" => true
+  _                                | "__import__" or "import_module" => true
+  _                                | "exec_module" or "load_module" or "load_source" => true
+  "sys"                            | "modules"                       => true
+  "inspect"                        | "getmodule"                     => true
+  "pkgutil"                        | "resolve_name"                  => true
+  "pydoc"                          | "locate"                        => true
+  "runpy"                          | "run_path" or "run_module"      => true
+  "cProfile" or "profile" or "pdb" | "run"                           => true
+  "timeit"                         | "timeit" or "repeat" or "Timer" => true
+  "doctest"                        | "testmod" or "testfile"         => true
+  _                                | _                               => false
+}
+
+// Returns the name of the module that an attribute or an import may take a name from, or "".
+fn Names.module_of(self, node: Id) -> Str {
+  match node.kind {
+    :imported => node.parent.text
+    :attribute => {
+      owner = node.children[0]
+      binder = (@variable(owner)?.bindings.first() else owner).parent
+      if binder.kind == :imported { binder.text } else { owner.text }
+    }
+    else => ""
   }
 }
 
@@ -190,7 +220,8 @@ fn Names.find_exposed(edit self) {
     // A class's variable is an attribute too, and until it's assigned its name means the global.
     if @variable(id) is some(variable) and variable.scope.kind == :class {
       @expose(@meanings[id], id)
-      if node.access == :load { @expose(@look_up(@root_of(id), node.text), id) }
+      is_read = node.access == :load or node.parent.kind == :augmented_assign
+      if is_read { @expose(@look_up(@root_of(id), node.text), id) }
     }
   }
 
