@@ -139,3 +139,10 @@ test "a script that runs another's file can reach its variables" {
   )
   expect fate_among([("load.py", "x = []"), ("a.py", source)]) == "exposed"
 }
+
+test "an import isn't followed if the search path may lead to another module" {
+  store = ("shared/store.py", "x = []")
+  user = ("jobs/a.py", "import sys\nsys.path.insert(0, 'shared')\nfrom store import x")
+  expect fate_among([store, ("store.py", "x = []"), user]) == "exposed"
+  expect fate_among([("json.py", "x = []"), ("jobs/a.py", "from json import x")]) == "exposed"
+}
