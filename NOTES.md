@@ -69,6 +69,8 @@
   that's found inside a package isn't followed, since Python may take another module of that name, and
   all of them count as used by unseen code. A package is a folder that an import names, or that has a
   relative import in it.
+- An import that could mean two of the scripts, or one and a standard module, is only followed if it's
+  found beside the importer or above its package, and no script uses `sys.path`.
 - If the paths don't give a package's name, as when it's `.`, any import that isn't followed may mean
   that package.
 - In a folder, it reads every .py file, apart from hidden files and those in hidden folders.

@@ -19,13 +19,24 @@ pub fn Names.is_followed_import(self, node: Id) -> Bool { @imports.followed.has(
 
 type Layout {
   files: Map<Text, Size> = Map(),
-  packages: Set<Text> = Set(),  // the names of folders that may be imported
+  packages: Set<Text> = Set(),              // the names of folders that may be imported
+  namesakes: Map<Text, Set<Size>> = Map(),  // the files that "a.b" may mean, on any search path
+  is_path_changed: Bool = false,            // whether a script may change that path
+}
+
+fn Layout.add_file(edit self, name: Str, file: Size) {
+  @files[name] = file
+  parts = name.trim_suffix(".py").trim_suffix("/__init__").split('/').list()
+  for first in 0..parts.size {
+    @namesakes.get_or_insert(parts[first..].join("."), Set()).add(file)
+  }
 }
 
 fn Names.find_layout(self) -> Layout {
   var layout = Layout {}
-  for at, file in @tree.files { layout.files[file.name] = at }
-  for node in @tree.nodes {
+  for at, file in @tree.files { layout.add_file(file.name, at) }
+  for id: Id, node in @tree.nodes {
+    if node.text == "path" and @module_of(id) == "sys" { layout.is_path_changed = true }
     if node.kind is not :imported | :from_import { continue }
 
     layout.packages.extend(node.text.split('.').filter(part => part != "").map(part => copy part))
@@ -48,17 +59,28 @@ fn folders_of(file_name: Str) -> List<Str> {
 fn Layout.find_module(self, importer: Str, module_name: Str) -> Size? {
   dots = module_name.skip(0, ".")
   var folders = folders_of(importer)
+  is_in_package = @packages.has(folders.last() else "")
+  own_depth = folders.size
   folders.truncate(Size.of(folders.size + 1 - max(dots, 1)) else return none)
   parts = module_name.split('.').filter(part => part != "")
   loop {
     stem = (copy folders + copy parts).join("/")
     if (@files.get("{stem}/__init__.py") else @files.get("{stem}.py")) is some(file) {
+      if dots > 0 { return file }
+
       // Python doesn't look inside a package for an absolute import, unless it's run from there.
-      return if dots == 0 and @packages.has(folders.last() else "") { none } else { file }
+      if @packages.has(folders.last() else "") { return none }
+
+      is_first_on_path = not @is_path_changed and (is_in_package or folders.size == own_depth)
+      return if is_first_on_path or not @is_ambiguous(module_name) { file } else { none }
     }
 
     if dots > 0 or folders.pop() is none { return none }
   }
+}
+
+fn Layout.is_ambiguous(self, module_name: Str) -> Bool {
+  @namesakes.get(module_name)?.size != 1 or Python.is_standard_module(module_name.cut('.').0)
 }
 
 fn Names.top_level(self, file: Size, name: Str) -> VariableId? {

@@ -1,6 +1,7 @@
 // Works out which variable each name means, by Python's rules of scope.
 part imports
 
+import ./python { Python }
 import ./syntax { Id, Tree, is_comprehension }
 
 pub type VariableId = index of Names.variables
@@ -21,6 +22,7 @@ pub type Names {
   by_name: Map<(Id, Text), VariableId> = Map(),
   declarations: Map<(Id, Text), Id> = Map(),  // the global or nonlocal statement for a name
   pub readonly files_with_star_import: Set<Size> = Set(),
+  imported_as: Map<(Size, Text), Text> = Map(),  // what a file imports under each name
   imports: Imports = Imports {},
 }
 
@@ -89,6 +91,7 @@ fn Names.declare_variables(edit self) {
   for id: Id, node in @tree.nodes {
     if node.access == :declare { @declarations[(@scopes[id], node.text)] = node.parent }
     if node.kind == :imported and node.text == "*" { @files_with_star_import.add(node.file) }
+    if node.parent.kind == :imported { @imported_as[(node.file, node.text)] = node.parent.text }
   }
 
   for id: Id, node in @tree.nodes {
@@ -193,8 +196,7 @@ fn Names.module_of(self, node: Id) -> Str {
     :imported => node.parent.text
     :attribute => {
       owner = node.children[0]
-      binder = (@variable(owner)?.bindings.first() else owner).parent
-      if binder.kind == :imported { binder.text } else { owner.text }
+      @imported_as.get((node.file, owner.text)) else owner.text
     }
     else => ""
   }

@@ -2,6 +2,7 @@
 import ast
 import io
 import itertools
+import sys
 import tokenize
 import warnings
 
@@ -242,3 +243,7 @@ def parse(contents: bytes) -> Parsed:
     except (RecursionError, MemoryError):
         raise NotPython(1, "it's nested too deeply for Python's parser")
     return Parsed(source, flatten(tree, encoded))
+
+
+def is_standard_module(name: str) -> bool:
+    return name in sys.stdlib_module_names

@@ -108,4 +108,5 @@ pub data NotPython { line: Size, message: Text }
 
 pub port Python {
   parse(contents: [u8]) readonly -> Parsed fails NotPython
+  is_standard_module(name: Str) readonly -> Bool
 }
