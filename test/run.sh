@@ -25,3 +25,12 @@ test -s before
 cmp before after
 "$PROGRAM" example > report
 test "$(grep -c '^[0-9]*\. ' report)" = 0
+
+# A script and a link to it are one script, so its list is seen to be printed.
+mkdir job
+printf 'from store import xs\nprint(xs)\n' > job/a.py
+printf 'xs = []\nwhile a in xs: pass\n' > job/store_v2.py
+ln -s store_v2.py job/store.py
+"$PROGRAM" job > report
+grep -q '^1. xs (job/store_v2.py:1): make it a list that carries' report
+tail -n 1 report | grep -qx '1 of 1 list in 2 files can be faster.'
