@@ -16,12 +16,19 @@ UNSEEN = ".unseen"
 STORE = "ids = []\nfor a in 3, 1, 3, 2:\n    if a not in ids: ids.append(a)\n"
 
 
-def find_fault(files, must_be_edited):
+class Link(str):
+    """The target of a symbolic link, in place of a file's source."""
+
+
+def find_fault(files, paths, must_be_edited):
     with tempfile.TemporaryDirectory(dir=".") as folder:
         for name, source in files.items():
             path = pathlib.Path(folder, name)
             path.parent.mkdir(parents=True, exist_ok=True)
-            path.write_text(source)
+            if isinstance(source, Link):
+                path.symlink_to(source)
+            else:
+                path.write_text(source)
 
         def run(*command, **options):
             return subprocess.run(command, cwd=folder, capture_output=True, text=True, **options)
@@ -32,7 +39,7 @@ def find_fault(files, must_be_edited):
         if before.returncode:
             return f"is wrong as it was drawn: {before.stderr}"
 
-        patch = run(os.environ["PROGRAM"], "--diff", ".", check=True).stdout
+        patch = run(os.environ["PROGRAM"], "--diff", *paths, check=True).stdout
         if not patch:
             return "got no advice" if must_be_edited else None
         if run("patch", "-p0", "--force", input=patch).returncode:
@@ -43,12 +50,12 @@ def find_fault(files, must_be_edited):
             return f"printed {before.stdout!r}, and then {after.stdout + after.stderr!r}:\n{patch}"
 
 
-def check(programs, must_be_edited=False):
+def check(programs, paths=(".",), must_be_edited=False):
     """Exits unless each program prints the same once it's patched."""
     programs = list(programs)
     assert programs, "no program was drawn"
     with concurrent.futures.ThreadPoolExecutor(4) as pool:
-        faults = pool.map(lambda files: find_fault(files, must_be_edited), programs)
+        faults = pool.map(lambda files: find_fault(files, paths, must_be_edited), programs)
         wrong = [(files, fault) for files, fault in zip(programs, faults) if fault]
     if wrong:
         files, fault = wrong[0]
