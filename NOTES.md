@@ -73,6 +73,8 @@
   found beside the importer or above its package, and no script uses `sys.path`.
 - If the paths don't give a package's name, as when it's `.`, any import that isn't followed may mean
   that package.
-- In a folder, it reads every .py file, apart from hidden files and those in hidden folders.
+- In a folder, it reads every .py file, apart from hidden files and those in hidden or linked folders.
+- A script that's given by several paths or links is one script. It goes by the first that isn't a link,
+  and its imports are only followed if they mean the same from each.
 - If any script can't be read or parsed, there's no advice, since that script might use the lists.
 - `--diff` exits with 1 if a file that it would edit isn't UTF-8. The report still has the edits.

@@ -34,14 +34,19 @@ fn Layout.add_file(edit self, name: Str, file: Size) {
 
 fn Names.find_layout(self) -> Layout {
   var layout = Layout {}
-  for at, file in @tree.files { layout.add_file(file.name, at) }
+  for at, file in @tree.files {
+    for name in file.names() { layout.add_file(name, at) }
+  }
+
   for id: Id, node in @tree.nodes {
     if node.text == "path" and @module_of(id) == "sys" { layout.is_path_changed = true }
     if node.kind is not :imported | :from_import { continue }
 
     layout.packages.extend(node.text.split('.').filter(part => part != "").map(part => copy part))
     if node.text.starts_with(".") {
-      layout.packages.add(folders_of(@tree.files[node.file].name).last() else "")
+      for name in @tree.files[node.file].names() {
+        layout.packages.add(folders_of(name).last() else "")
+      }
     }
   }
 
@@ -54,9 +59,19 @@ fn folders_of(file_name: Str) -> List<Str> {
   folders
 }
 
+// Returns the module that a file imports, if that's the same under each of the file's names.
+fn Layout.find_module(self, importer: File, module_name: Str) -> Size? {
+  found = @find_from(importer.name, module_name)
+  if importer.other_names.all(name => @find_from(name, module_name) == found) {
+    found
+  } else {
+    none
+  }
+}
+
 // Finds a module, such as "a.b" or "..c", in the importer's folder or the nearest one above it.
 // Returns none if Python may well take another.
-fn Layout.find_module(self, importer: Str, module_name: Str) -> Size? {
+fn Layout.find_from(self, importer: Str, module_name: Str) -> Size? {
   dots = module_name.skip(0, ".")
   var folders = folders_of(importer)
   is_in_package = @packages.has(folders.last() else "")
@@ -89,7 +104,7 @@ fn Names.top_level(self, file: Size, name: Str) -> VariableId? {
 
 // Links the name that an import binds to what it imports, or returns false.
 fn Names.follow_import(edit self, layout: Layout, imported: Id, bound: VariableId) -> Bool {
-  importer = @tree.files[imported.file].name
+  importer = @tree.files[imported.file]
   var module_name = copy imported.text
   if imported.parent.kind == :from_import {
     from = imported.parent.text
@@ -108,7 +123,7 @@ fn Names.follow_import(edit self, layout: Layout, imported: Id, bound: VariableI
   }
 
   file = layout.find_module(importer, module_name) else return false
-  if @tree.files[file].name.ends_with("__init__.py") { return false }
+  if @tree.files[file].is_package() { return false }
 
   @imports.modules[bound] = file
   true
@@ -157,8 +172,10 @@ fn Names.expose_imported(edit self) {
   // Python's search path isn't known, so any file or folder of the right name might be meant.
   var files_by_part = Map<Text, List<Size>>()
   for at, file in @tree.files {
-    for part in file.name.trim_suffix(".py").split('/') {
-      files_by_part.get_or_insert(part, []).push(at)
+    for name in file.names() {
+      for part in name.trim_suffix(".py").split('/') {
+        files_by_part.get_or_insert(part, []).push(at)
+      }
     }
   }
 
@@ -219,9 +236,7 @@ fn Names.expose_taken(edit self, file: Size, taker: Id) {
 
 // A package gets a variable for each submodule that's imported, with no statement to bind it.
 fn Names.may_be_submodule(self, node: Id) -> Bool {
-  node.kind == :name
-    and @meanings[node] is none
-    and @tree.files[node.file].name.ends_with("__init__.py")
+  node.kind == :name and @meanings[node] is none and @tree.files[node.file].is_package()
 }
 
 fn Names.is_attribute_of_unknown_module(self, node: Id) -> Bool {

@@ -2,6 +2,7 @@
 //
 // Reads Python scripts, and says which of their lists a faster container could replace.
 import cli
+import file_details
 import io
 import system
 import ./advice { advise }
@@ -27,27 +28,59 @@ fn tidy_name(path: Str) -> Text {
   (if path.starts_with("/") { "/" } else { "" }) + parts.join("/")
 }
 
-fn add_script(edit tree: Tree, name: Str, path: Path) {
-  if tree.files.any(file => file.name == name) { return }
-
-  contents = io.read(path)
-  tree.add(name, contents) catch NotPython { line, message } {
-    fail Failure { exit_code: 1, message: "{name}:{line}: {message}" }
-  }
-}
+// A path that leads to a script.
+data Found { name: Text, path: Path, is_link: Bool }
 
 fn is_hidden(path: Str) -> Bool { path.starts_with(".") or path.contains("/.") }
 
-fn add_path(edit tree: Tree, given: cli.File) {
+fn find_scripts(given: cli.File) -> List<Found> {
   if io.stat(given.path())?.kind != :folder {
-    return add_script(edit tree, tidy_name(given.text()), given.path())
+    is_link = file_details.metadata(given.path(), follow: false)?.kind == :link
+    return [Found { name: tidy_name(given.text()), path: given.path(), is_link }]
   }
 
-  for entry in io.walk(given.path(), enter: below => not is_hidden(below)) {
-    if entry.name.ends_with(".py") and entry.stat.kind != :folder and not is_hidden(entry.name) {
-      add_script(edit tree, tidy_name("{given.text()}/{entry.name}"), entry.path)
+  io
+    .walk(given.path(), enter: below => not is_hidden(below))
+    .filter(
+      entry => entry.name.ends_with(".py")
+        and entry.stat.kind != :folder
+        and not is_hidden(entry.name)
+    )
+    .map(entry => Found {
+      name: tidy_name("{given.text()}/{entry.name}"),
+      path: entry.path,
+      is_link: entry.stat.kind == :link,
+    })
+}
+
+// Groups the paths by the script that they lead to.
+fn group_by_script(paths: [Found]) -> List<List<Found>> {
+  var scripts = List<List<Found>>(), by_inode = Map<Int?, List<Size>>()
+  for found in paths {
+    // Hard links share an inode too, but are separate scripts once `patch` has replaced one.
+    edit candidates = by_inode.get_or_insert(io.stat(found.path)?.inode, [])
+    if candidates.first_where(at => io.is_within(found.path, scripts[at][0].path)) is some(at) {
+      scripts[at].push(found)
+    } else {
+      candidates.push(scripts.size)
+      scripts.push([found])
     }
   }
+
+  scripts
+}
+
+fn read_scripts(given: Paths) -> Tree {
+  var tree = Tree()
+  for paths in group_by_script(given.flat_map(each => find_scripts(each))) {
+    // A script goes by a name that isn't a link, if it has one, since `patch` won't follow a link.
+    names = paths.sorted_by(each => each.is_link).map(each => each.name)
+    tree.add(names[0], io.read(paths[0].path), names[1..]) catch NotPython { line, message } {
+      fail Failure { exit_code: 1, message: "{names[0]}:{line}: {message}" }
+    }
+  }
+
+  tree
 }
 
 fn output_for(tree: Tree, options: Options) -> List<u8> {
@@ -60,9 +93,8 @@ fn output_for(tree: Tree, options: Options) -> List<u8> {
 }
 
 fn run(options: Options) {
-  var tree = Tree()
-  for given in options.paths {
-    add_path(edit tree, given) catch io.Error(e) { fail Failure { exit_code: 2, message: "{e}" } }
+  tree = read_scripts(options.paths) catch io.Error(e) {
+    fail Failure { exit_code: 2, message: "{e}" }
   }
 
   if tree.files.is_empty() {

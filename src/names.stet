@@ -2,7 +2,7 @@
 part imports
 
 import ./python { Python }
-import ./syntax { Id, Tree, is_comprehension }
+import ./syntax { File, Id, Tree, is_comprehension }
 
 pub type VariableId = index of Names.variables
 

@@ -22,6 +22,7 @@ pub data Node {
 
 pub data File {
   name: Text,
+  other_names: List<Text>,  // the links and other paths by which it was given
   source: Text,
   utf8_prefix: Text?,  // the byte-order mark or "" before that, or none in another encoding
   root: Id,
@@ -33,7 +34,7 @@ pub type Tree { pub readonly nodes: List<Node> = [], pub readonly files: List<Fi
 pub fn Tree.new() -> Tree { Tree {} }
 
 // Parses a script and adds it. Its name is its path, which decides what imports it.
-pub fn Tree.add(edit self, name: Str, contents: [u8]) {
+pub fn Tree.add(edit self, name: Str, contents: [u8], other_names: [Text] = []) {
   parsed = Python.parse(contents)
   first = @nodes.size
   for each in parsed.nodes {
@@ -69,7 +70,14 @@ pub fn Tree.add(edit self, name: Str, contents: [u8]) {
 
   line_starts = find_line_starts(parsed.source)
   utf8_prefix = contents.strip_suffix(parsed.source)?.utf8()
-  @files.push(File { name, source: parsed.source, utf8_prefix, root: Id(first), line_starts })
+  @files.push(File {
+    name,
+    other_names,
+    source: parsed.source,
+    utf8_prefix,
+    root: Id(first),
+    line_starts,
+  })
 }
 
 fn is_statement(role: Role, parent: Kind) -> Bool {
@@ -91,6 +99,10 @@ fn find_line_starts(source: Str) -> List<Size> {
 
   starts
 }
+
+pub fn File.names(self) -> List<Text> { @other_names + [@name] }
+
+pub fn File.is_package(self) -> Bool { @names().any(name => name.ends_with("__init__.py")) }
 
 // Returns the number of the line that holds an offset, counting from 1.
 pub fn File.line_at(self, offset: Size) -> Size {

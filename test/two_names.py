@@ -26,6 +26,8 @@ def shared():
 
 
 check(linked(), must_be_edited=True)
+for files in linked():
+    check([files], paths=list(files), must_be_edited=True)
 check(shared())
 project = {"jobs/main.py": MAIN, "jobs/store.py": STORE, "current": Link("jobs")}
 for again in ["jobs/../jobs/store.py", "jobs/../jobs", "current/store.py", "current"]:
