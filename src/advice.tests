@@ -397,3 +397,16 @@ test "a list in a package is kept if the package's own module is imported" {
     expect advise(parse_files([lib, ("a.py", source)])).advice[0].container == expected
   }
 }
+
+test "helpers that only call each other return their list to unseen code" {
+  expect container_for("""
+    def walk(doi, xs=None):
+        if xs is None: xs = []
+        if doi not in xs: follow(doi, xs)
+        return xs
+    def follow(doi, seen):
+        seen.append(doi)
+        for other in cites(doi): walk(other, seen)
+    """)
+    == :list
+}
