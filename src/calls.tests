@@ -94,3 +94,29 @@ test last_values {
   "match a:\n  case 1: x = 1\n  case _: x = 2\nx"         => "1 2"
   "match a:\n  case 1: x = 1\n  case _ if b: x = 2\nx"    => "- 1 2"
 }
+
+type Helper = Int where 0 <= it < 4
+
+test "every function is led to from a module's code or from unseen code" (
+  links: List<(Helper, Helper)>,
+  starts: List<Helper>,
+) {
+  var source = ""
+  for helper in 0..4 {
+    called = links.filter(link => link.0 == helper).map(link => "f{link.1}()")
+    source.add("def f{helper}(): [{called.join(", ")}]\n")
+  }
+
+  tree = parse(source + starts.map(helper => "f{helper}()\n").join(""))
+  names = Names(tree)
+  var entries = starts.map(helper => Int(helper))
+  for helper, function in Calls(names).functions.values() {
+    if function.is_open { entries.push(helper) }
+  }
+
+  reached = graph.reachable(
+    entries,
+    helper => links.filter(link => link.0 == helper).map(link => Int(link.1)),
+  )
+  expect reached.size == 4
+}
