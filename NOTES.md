@@ -26,7 +26,8 @@
 
 ## Other rules
 - The command sees Python's builtins and the files that it's given, taken as the whole program. A
-  function that nothing calls, and a name in `__all__`, count as used by unseen code.
+  function that nothing calls, functions that only call each other, and a name in `__all__`, count as
+  used by unseen code.
 - Items that look unhashable are never hashed. Otherwise the advice assumes that they can be, and if
   that's wrong, Python raises a TypeError.
 - The advice for a lookup assumes that every item has the key, and that unseen code doesn't change it.

@@ -247,6 +247,12 @@ fn Calls.measure_depths(edit self) {
       }
     }
 
+    // Functions that only call each other are there for someone else to call.
+    is_entered = members.any(member => {
+      function = @function(member)
+      function.is_open or function.callers.any(call => not members.has(@definition_around(call)))
+    })
+
     may_repeat = is_recursive or members.any(member => {
       @function(member).is_open or @function(member).callers.any(call => @may_repeat(call))
     })
@@ -254,6 +260,7 @@ fn Calls.measure_depths(edit self) {
     for member in members {
       edit function = @functions.get(member) else panic("every def has an entry")
       function.depth = if is_recursive { depth + 1 } else { depth }
+      if not is_entered { function.is_open = true }
       function.may_repeat = may_repeat
       function.component = position
     }
