@@ -410,3 +410,11 @@ test "helpers that only call each other return their list to unseen code" {
     """)
     == :list
 }
+
+test "a module's function isn't taken for the list method of the same name" {
+  tree = parse_files([
+    ("a.py", "import lib\nxs = []\nfor a in b:\n  if a not in xs: xs.append(a)\n  lib.extend(xs)"),
+    ("lib.py", "from database import extend"),
+  ])
+  expect advise(tree).advice[0].container == :list
+}
