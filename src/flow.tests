@@ -1,4 +1,4 @@
-import ./samples { find, parse }
+import ./samples { find, parse, parse_files }
 
 // Returns the names that can hold the value of `xs`, and whether that's sure to be a list.
 fn follow(source: Str) -> Text {
@@ -37,4 +37,21 @@ test follow {
   "for xs in a: pass"                                 => "xs: unsure"
   "a.items = xs"                                      => "xs items: unsure"
   "def f(a): pass\nf(xs)\nrun(f)"                     => "xs a: unsure"
+}
+
+test "a module isn't a list, and nor is what its unseen functions return" {
+  statement =
+    each("import lib as m", "import os as m", "from lib import os as m", "from os import path as m")
+  value = each("m", "m.copy()", "m.split(a)", "m.path.split(a)")
+  function = "def f():\n  ys = {value}\n"
+  is_import_first = each(true, false)
+  user = if is_import_first { "{statement}\n{function}" } else { "\n{function}{statement}" }
+  lib = "import os\nfrom database import copy, split"
+  var files = [("a.py", user[..]), ("lib.py", lib)]
+  if each(true, false) { files.reverse() }
+
+  tree = parse_files(files)
+  names = Names(tree)
+  calls = Calls(names)
+  expect not Flow(calls).is_list(find(tree, 3, "ys"))
 }
