@@ -120,7 +120,8 @@ fn Flow.is_imported(self, node: Id) -> Bool {
   var root = node
   while root.kind == :attribute { root = @tree().child(root, :value) }
   variable = @names().variable(root) else return false
-  variable.mentions[0].parent.kind == :imported and variable.mentions[0].parent.text != "re"
+  @names().is_module(root)
+    or variable.bindings.any(name => name.parent.kind == :imported and name.parent.text != "re")
 }
 
 fn Flow.find_method_names(self) -> Set<Text> {
@@ -178,7 +179,8 @@ fn Flow.destinations(edit self, node: Id) -> List<Id> {
   parent = node.parent
   if node.access == :store {
     // These keep the value that the name has, if any.
-    if parent.kind is :annotated_assign | :augmented_assign or @names().is_followed_import(node) {
+    is_imported_variable = @names().is_followed_import(node) and not @names().is_module(node)
+    if parent.kind is :annotated_assign | :augmented_assign or is_imported_variable {
       @is_assigned[node] = true
     }
 

@@ -17,6 +17,11 @@ fn Imports.original(self, variable: VariableId) -> VariableId {
 // Whether this is the name that an import binds, and it stands for something in a given script.
 pub fn Names.is_followed_import(self, node: Id) -> Bool { @imports.followed.has(node) }
 
+// Whether a name or an attribute stands for one of the given scripts.
+pub fn Names.is_module(self, node: Id) -> Bool {
+  @meanings[node] is some(variable) and @imports.modules.has(variable)
+}
+
 type Layout {
   files: Map<Text, Size> = Map(),
   packages: Set<Text> = Set(),              // the names of folders that may be imported
@@ -206,9 +211,7 @@ fn Names.expose_imported(edit self) {
 
     // A module that's passed around takes all of its variables with it.
     is_followed = node.parent.kind == :attribute and @meanings[node.parent] is not none
-    if @imports.modules.has(meaning) and node.access == :load and not is_followed {
-      @expose(meaning, id)
-    }
+    if @is_module(id) and node.access == :load and not is_followed { @expose(meaning, id) }
   }
 }
 
