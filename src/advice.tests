@@ -418,3 +418,25 @@ test "a module's function isn't taken for the list method of the same name" {
   ])
   expect advise(tree).advice[0].container == :list
 }
+
+test "a list that an import adds to during a loop over it doesn't become a dict" {
+  tree = parse_files([
+    ("store.py", "xs = []\ndef add(a):\n  if a not in xs: xs.append(a)\nfor a in b: add(a)"),
+    ("plugin.py", "from store import add\nadd(5)"),
+    ("a.py", "from store import xs\nfor a in xs:\n  import plugin"),
+  ])
+  expect advise(tree).advice[0].container == :indexed_list
+}
+
+test "a global that recursion adds to during a loop over it doesn't become a deque" {
+  expect container_for("""
+    def visit(depth):
+        global xs
+        if depth == 0: xs = []
+        xs.insert(0, depth)
+        for a in xs:
+            if more(): visit(depth + 1)
+    visit(0)
+    """)
+    == :list
+}
