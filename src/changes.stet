@@ -70,14 +70,19 @@ fn Survey.is_shared(self, node: Id) -> Bool {
   frame = @flow.calls.frame(node)
   is_held_by_generator =
     node.kind == :parameter and @flow.calls.functions.get(frame)?.is_lazy == true
-  is_held_by_generator or frame != @flow.calls.frame(variable.mentions[0])
+  is_held_by_generator or not @tree().holds(frame, variable.scope)
 }
 
 fn Survey.may_change_in(self, stretch: Stretch, changes: Changes) -> Bool {
   if stretch.holds_any(changes.sites) { return true }
   if not changes.is_shared or changes.sites.is_empty() { return false }
 
-  stretch.any(id => id.kind == :suspend or (changes.is_anytime and @may_run_other_code(id)))
+  stretch.any(id => @gives_way(id) or (changes.is_anytime and @may_run_other_code(id)))
+}
+
+// Whether a node lets the scripts' other code run, without calling it.
+fn Survey.gives_way(self, node: Id) -> Bool {
+  node.kind is :suspend | :import_statement | :from_import or node.is_async
 }
 
 fn Survey.may_run_other_code(self, node: Id) -> Bool {

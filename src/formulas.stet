@@ -107,7 +107,7 @@ fn Survey.is_name_steady(self, name: Id, stretch: Stretch) -> Bool {
     frame = @flow.calls.frame(binding)
     is_global_or_nonlocal = not @tree().holds(frame, variable.scope)
     not is_global_or_nonlocal
-      and (frame == @flow.calls.frame(name) or not stretch.any(id => id.kind == :suspend))
+      and (frame == @flow.calls.frame(name) or not stretch.any(id => @gives_way(id)))
   })
 }
 

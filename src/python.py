@@ -220,7 +220,7 @@ def flatten(tree, source):
         access = ACCESSES.get(type(getattr(node, "ctx", None)), Access.load)
         if isinstance(node, ast.arg):
             access = Access.store
-        is_async = isinstance(node, (ast.AsyncFunctionDef, ast.AsyncFor))
+        is_async = isinstance(node, (ast.AsyncFunctionDef, ast.AsyncFor, ast.AsyncWith))
         is_async = is_async or bool(getattr(node, "is_async", False))
 
         is_in_string = is_in_string or isinstance(node, ast.JoinedStr)
