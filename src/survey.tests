@@ -240,3 +240,12 @@ test "a search isn't indexed if that could change what it finds" {
 test "a search isn't indexed unless it names its list" {
   expect operations("[r for r in (xs if a else None) if r.doi == k]").starts_with("search")
 }
+
+test "a search isn't indexed if an item gets its key after it's added" {
+  change = each(
+    "row = []\nxs.append(row)\nrow.append(a)",
+    "row = deque(a)\nxs.append(row)\nrow.popleft()",
+    "class R:\n  def __getitem__(self, at): return self.doi\nxs.append(R())\na.doi = 1",
+  )
+  expect operations("[r for r in xs if r[0] == k]\n{change}").starts_with("search")
+}
