@@ -65,7 +65,8 @@
 - A list is what a display, a comprehension, `list`, `sorted`, `split`, `splitlines` or `readlines`
   makes, or a slice, copy or sum of those. Any other value, such as `json.load`'s, is never replaced.
 - A key isn't indexed if any given script may assign a field of that name, other than as an `__init__`
-  sets up its object.
+  sets up its object, or if a class works such fields out, by a property, `__getattr__` or the like.
+  Nor is a position, as in `row[0]`, if the list's rows are seen to be appended to.
 - An import is looked for in the importer's folder, and then in those above it. An absolute import
   that's found inside a package isn't followed, since Python may take another module of that name, and
   all of them count as used by unseen code. A package is a folder that an import names, or that has a

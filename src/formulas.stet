@@ -114,7 +114,9 @@ fn Survey.is_name_steady(self, name: Id, stretch: Stretch) -> Bool {
 fn Survey.find_field_changes(self) -> FieldChanges {
   var found = FieldChanges {}, scratch_groups = Map<Id, Bool>()
   for id: Id, _ in @tree().nodes {
-    if @changed_attribute(id) is some(field) { _ = found.causes.get_or_insert(field, id) }
+    if (@changed_attribute(id) else @computed_field(id)) is some(field) {
+      _ = found.causes.get_or_insert(field, id)
+    }
 
     (container, field) = @changed_item(id) else continue
     group = @flow.group(container)
@@ -130,13 +132,32 @@ fn Survey.find_field_changes(self) -> FieldChanges {
 
 fn Survey.changed_attribute(self, node: Id) -> Field? {
   if node.kind is not :name | :attribute { return none }
-  if node.text is "setattr" | "delattr" | "vars" | "__dict__" | "__setattr__" {
+  if node.text is "setattr" | "delattr" | "vars" | "__dict__" | "__setattr__"
+      or @sets_up_again(node) {
     return :any_attribute
   }
 
   if node.kind == :name or node.access == :load or @initializes(node) { return none }
 
   :attribute(node.text)
+}
+
+// If a node has a class work out fields from something else, returns which.
+fn Survey.computed_field(self, node: Id) -> Field? {
+  if node.access != :store or @flow.names().variable(node)?.scope.kind != :class { return none }
+  if node.text is "__getattr__" | "__getattribute__" | "__get__" { return :any_attribute }
+  if node.text is "__getitem__" | "__missing__" { return :any_key }
+
+  value = try @tree().find_child(node.parent, :value)
+  if value.kind == :call and value.children[0].text.ends_with("property") {
+    :attribute(node.text)
+  } else {
+    none
+  }
+}
+
+fn Survey.sets_up_again(self, node: Id) -> Bool {
+  node.kind == :attribute and node.text == "__init__" and @flow.calls.frame(node).text != "__init__"
 }
 
 // Whether this is `self.name = …` in an `__init__` that hasn't yet let anything else see `self`.
@@ -164,10 +185,12 @@ fn Survey.changed_item(self, node: Id) -> (Id, Field)? {
       key = if node.role == :callee { node.parent.children.get(1) } else { none }
       field: Field = match node.text {
         "insert" | "remove" | "reverse" | "sort" => :position
+        "appendleft" | "extendleft" | "popleft" | "rotate" => :position
         "pop" if node.role == :callee and key is none => :position
         "pop" | "setdefault" =>
           (if key is some(index) { @field_at(index) } else { none }) else :any_key
-        "clear" | "popitem" | "update" | "__setitem__" | "__delitem__" => :any_key
+        "clear" | "popitem" | "update" | "__setitem__" | "__delitem__" | "__ior__" => :any_key
+        "__init__" if @sets_up_again(node) => :any_key
         else => return none
       }
 

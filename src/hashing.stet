@@ -10,12 +10,23 @@ fn Survey.items_of(self, node: Id) -> Subject { :items(@flow.group(node)) }
 // Returns a node which suggests that this is unhashable.
 fn Survey.find_unhashable(self, subject: Subject) -> Id? { try @unhashables.get(subject) }
 
-// Finds each sign, and spreads it to everything that the value is put in or taken from.
 fn Survey.find_unhashables(self) -> Map<Subject, Id> {
-  var signs = Map<Subject, Id>(), dependents = Map<Subject, List<Subject>>()
+  var signs = Map<Subject, Id>()
   for id: Id, _ in @tree().nodes {
     if @looks_unhashable(id) { _ = signs.get_or_insert(@values_of(id), id) }
     if @reads_rows(id) { _ = signs.get_or_insert(@items_of(id), id) }
+  }
+
+  @spread(signs, _ => true)
+}
+
+// Spreads each sign to everything that the value is put in or taken from, by the nodes that carry
+// it.
+fn Survey.spread(self, take signs: Map<Subject, Id>, carries: fn(Id) -> Bool) -> Map<Subject, Id> {
+  var dependents = Map<Subject, List<Subject>>()
+  for id: Id, _ in @tree().nodes {
+    if not carries(id) { continue }
+
     for origin in @origins_of_value(id) {
       dependents.get_or_insert(origin, []).push(@values_of(id))
     }

@@ -89,6 +89,12 @@ fn Survey.lookup_for(self, list: Id, search: Search, changes: Changes) -> Lookup
   }
 
   if (@field_change(key) else @field_change(wanted)) is some(node) { fail Obstacle { node } }
+
+  // A row may be added while it's still too short to have the key.
+  if key.fields.has(:position) and @growths.get(@items_of(list)) is some(node) {
+    fail Obstacle { node }
+  }
+
   if not @is_steady(wanted, Stretch { first: list.parent, last: reading.last }) {
     fail Obstacle { node: search.wanted }
   }
@@ -106,6 +112,27 @@ fn Survey.lookup_for(self, list: Id, search: Search, changes: Changes) -> Lookup
 
   can_fail = not @is_sure_to_have_value(search.wanted)
   Lookup { key: Key { template: key.code }, wanted: wanted.code, can_fail }
+}
+
+// Finds the values that are added to at their end, and the lists that have those as items.
+fn Survey.find_growths(self) -> Map<Subject, Id> {
+  var signs = Map<Subject, Id>()
+  for id: Id, node in @tree().nodes {
+    is_growth = match node.kind {
+      :attribute => node.text is "append" | "extend" | "__iadd__"
+      :augmented_assign => node.text == "Add" and node.children.any(side => @flow.is_list(side))
+      else => false
+    }
+
+    if is_growth { _ = signs.get_or_insert(@values_of(node.children[0]), id) }
+  }
+
+  for id: Id, _ in @tree().nodes {
+    sign = signs.get(@values_of(id)) else continue
+    for origin in @origins_of_value(id) { _ = signs.get_or_insert(origin, sign) }
+  }
+
+  @spread(signs, id => id.kind != :tuple)
 }
 
 // A loop leaves its last item in its variable, and that's a different item once others are skipped.

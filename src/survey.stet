@@ -48,6 +48,7 @@ type Survey {
   flow: read Flow,
   field_changes: FieldChanges = FieldChanges {},
   unhashables: Map<Subject, Id> = Map(),
+  growths: Map<Subject, Id> = Map(),
 }
 
 fn Survey.tree(self) -> read Tree { @flow.tree() }
@@ -57,6 +58,7 @@ pub fn find_lists(flow: Flow) -> List<Surveyed> {
   var survey = Survey { flow }
   survey.field_changes = survey.find_field_changes()
   survey.unhashables = survey.find_unhashables()
+  survey.growths = survey.find_growths()
 
   var uses_by_group = Map<Id, List<Use>>(), scans = Set<Id>()
   for id: Id, _ in flow.tree().nodes {
