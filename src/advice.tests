@@ -440,3 +440,27 @@ test "a global that recursion adds to during a loop over it doesn't become a deq
     """)
     == :list
 }
+
+test "a list may hold duplicates if unseen code gets the row between the test and the append" {
+  expect container_for("""
+    from library import normalize
+    xs = []
+    for row in rows:
+        if row['doi'] not in xs:
+            normalize(row)
+            xs.append(row['doi'])
+    print(len(xs))
+    """)
+    == :companion
+}
+
+test "a search isn't indexed if unseen code can change what it seeks as it goes" {
+  expect container_for("""
+    import heapq
+    xs, wanted = list(a), list(b)
+    while wanted:
+        for paper in xs:
+            if paper.doi == wanted[0]: print(heapq.heappop(wanted))
+    """)
+    == :list
+}
