@@ -32,6 +32,9 @@
   that's wrong, Python raises a TypeError.
 - The advice for a lookup assumes that every item has the key, and that unseen code doesn't change it.
   If it does, a lookup can silently miss.
+- Unseen code may change an object during a call that's handed it, as `normalize(row)` is. Such a call
+  between `row["doi"] not in ids` and the append means that there may be duplicates. One in a search for
+  `row["doi"]` rules out an index, unless it's in a `for` that always ends at its first match.
 - A list that goes to unseen code may have an index beside it, if it only goes there after its last
   slow scan.
 - The same results means the same output and the same types of exception. A deque words its errors

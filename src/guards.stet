@@ -68,6 +68,7 @@ fn Survey.still_holds(self, guard: Guard, list: Id, item: Formula, changes: Chan
   between = Stretch { first: Id(Int(guard.check.last) + 1), last: Id(Int(list.statement) - 1) }
   not @may_change_in(between, changes)
     and @is_steady(item, between)
+    and not @is_handed_out_in(guard.check.children[0], between)
     and @is_name_steady(list, between)
 }
 

@@ -95,7 +95,8 @@ fn Survey.lookup_for(self, list: Id, search: Search, changes: Changes) -> Lookup
     fail Obstacle { node }
   }
 
-  if not @is_steady(wanted, Stretch { first: list.parent, last: reading.last }) {
+  turns = Stretch { first: list.parent, last: reading.last }
+  if not @is_steady(wanted, turns) or @is_handed_out_in(search.wanted, @between_tests(turns)) {
     fail Obstacle { node: search.wanted }
   }
 
@@ -112,6 +113,18 @@ fn Survey.lookup_for(self, list: Id, search: Search, changes: Changes) -> Lookup
 
   can_fail = not @is_sure_to_have_value(search.wanted)
   Lookup { key: Key { template: key.code }, wanted: wanted.code, can_fail }
+}
+
+// Returns what a search can run between two of its tests, which is less if a match always ends it.
+fn Survey.between_tests(self, turns: Stretch) -> Stretch {
+  around = turns.first
+  if around.kind != :for_loop { return turns }
+
+  body = @tree().children_as(around, :body)
+  on_match = if body.size > 1 { body[1..] } else { body[0].children[1..] }
+  ends_search = @leaves_block(on_match[on_match.size - 1])
+    and not Stretch { ..turns, first: on_match[0] }.any(id => id.kind == :continue_statement)
+  if ends_search { Stretch { ..turns, last: Id(Int(on_match[0]) - 1) } } else { turns }
 }
 
 // Finds the values that are added to at their end, and the lists that have those as items.

@@ -3,6 +3,7 @@ part classify
 part changes
 part formulas
 part guards
+part handouts
 part hashing
 part ingredients
 part interleaving
@@ -49,6 +50,7 @@ type Survey {
   field_changes: FieldChanges = FieldChanges {},
   unhashables: Map<Subject, Id> = Map(),
   growths: Map<Subject, Id> = Map(),
+  handouts: Map<Route, Changes> = Map(),
 }
 
 fn Survey.tree(self) -> read Tree { @flow.tree() }
@@ -59,6 +61,7 @@ pub fn find_lists(flow: Flow) -> List<Surveyed> {
   survey.field_changes = survey.find_field_changes()
   survey.unhashables = survey.find_unhashables()
   survey.growths = survey.find_growths()
+  survey.handouts = survey.find_handouts()
 
   var uses_by_group = Map<Id, List<Use>>(), scans = Set<Id>()
   for id: Id, _ in flow.tree().nodes {

@@ -121,6 +121,7 @@ test "an append is known to add a new item only while its test still holds" {
     ("for a in b:\n  if c or (a.x, 1) in xs: continue\n  if d: xs.append((a.x, 1))", true),
     ("if a in xs: pass\nelse: xs.append(a)", true),
     ("if a.x not in xs: xs.append(a.x)\na.x = 1", true),
+    ("a = b\nif a['k'] not in xs:\n  log(a)\n  xs.append(a['k'])", false),
     ("if a not in xs: xs.append(b)", false),
     ("if a in xs: xs.append(a)", false),
     ("if a in xs: pass\nxs.append(a)", false),
