@@ -464,3 +464,10 @@ test "a search isn't indexed if unseen code can change what it seeks as it goes"
     """)
     == :list
 }
+
+test "a scan inside an f-string is reported" {
+  for (scan, expected) in [("xs.index(a)", Container.indexed_list), ("xs.pop(0)", :list)] {
+    found = advise(parse("xs = list(b)\nfor a in b: print(f'\{{scan}}')")).advice[0]
+    expect found.depth() == 1 and found.container == expected
+  }
+}
