@@ -250,3 +250,19 @@ test "a search isn't indexed if an item gets its key after it's added" {
   )
   expect operations("[r for r in xs if r[0] == k]\n{change}").starts_with("search")
 }
+
+test "a scan is slow however it's spelled" {
+  scan = each(
+    "a in xs",
+    "xs.count(a)",
+    "xs.index(a)",
+    "xs.remove(a)",
+    "xs.pop(0)",
+    "xs.insert(0, a)",
+    "[r for r in xs if r.doi == a]",
+  )
+  in_parentheses = if scan.contains("(") { "({scan.replace("(", ")(")}" } else { "({scan})" }
+  spelling =
+    each(in_parentheses, "f'\{{scan}}'", "f'\{b:\{{scan}}}'", scan.replace(".i", ".\u{ff49}"))
+  expect operations("for a in b: {spelling}").ends_with("!")
+}
