@@ -51,12 +51,13 @@ fn Container.supports(self, operation: Operation) -> Bool {
 
 // A deque can't be sliced or sorted, is slow in the middle, and mustn't change during a loop.
 fn suits_deque(operation: Operation) -> Bool {
-  operation is not :iterate_live | :search_live | :reorder | :item_at | :as_list | :rewrite
+  operation is not :iterate_live | :search_live | :reorder | :item_at | :as_list
+    and operation is not :rewrite | :rewrite_scan
 }
 
 // A list looks empty while it's being sorted, and its counts wouldn't.
 fn keeps_counts(operation: Operation) -> Bool {
-  operation is not :reorder | :rewrite | :delete_first
+  operation is not :reorder | :rewrite | :rewrite_scan | :delete_first
 }
 
 pub fn Container.speeds_up(self, scan: Operation) -> Bool {

@@ -81,13 +81,16 @@ fn Survey.classify_method(self, method: Id) -> Operation {
     else => :escape
   }
 
-  // Python also accepts other spellings of a name, such as in full-width letters.
-  can_be_edited = not method.is_in_string
-    and call.start == method.start
-    and @tree().source(method).ends_with(method.text)
-  if operation.changes() and not operation.is_unseen() and not can_be_edited { return :rewrite }
+  if not operation.changes() or operation.is_unseen() or @can_be_edited(method) { return operation }
 
-  if operation == :index_of and not can_be_edited { :item_at } else { operation }
+  if operation.is_scan { :rewrite_scan } else { :rewrite }
+}
+
+// Python also accepts other spellings of a method's name, such as in full-width letters.
+fn Survey.can_be_edited(self, method: Id) -> Bool {
+  not method.is_in_string
+    and method.parent.start == method.start
+    and @tree().source(method).ends_with(method.text)
 }
 
 fn Survey.classify_subscript(self, subscript: Id) -> Operation {

@@ -37,6 +37,7 @@ pub table Operation | sees: Sight | effect: Effect | is_scan: Bool | label: Str 
   item_at           | :positions  | :nothing       | false         | "read by position"
   as_list           | :positions  | :nothing       | false         | "shown, compared, sliced or copied as a list"
   rewrite           | :positions  | :duplicate     | false         | "changed by position"
+  rewrite_scan      | :positions  | :duplicate     | true          | "scanned and changed, by code that can't be edited"
   escape            | :positions  | :duplicate     | false         | "passed or stored where it can't be followed"
   exposed           | :positions  | :duplicate     | false         | "within reach of code that can't be seen"
 }

@@ -42,7 +42,11 @@ fn Survey.find_standings(self, uses: [Use]) -> List<Standing>? {
   scans = uses.filter(use => use.needs_index()).map(use => use.node)
   id = try @flow.names().variable_id(try scans.first())
   variable = @flow.names().variables[id]
-  if scans.any(scan => scan.is_in_string) { return none }
+  can_be_edited = scans.all(scan => {
+    if scan.parent.role == :callee { @can_be_edited(scan.parent) } else { not scan.is_in_string }
+  })
+
+  if not can_be_edited { return none }
 
   renewals = Set.of(try @fresh_values(variable, []))
   uses.map(use => {

@@ -38,7 +38,7 @@ test "what's spelled so that it can't be edited is taken as an operation that ne
   for (source, expected) in [
     ("(xs.append)(a); xs.\u{ff41}ppend(a); f'\{xs.append(a)}'", "rewrite rewrite rewrite"),
     ("xs += a, b\ndef f():\n  global xs\n  xs += yield", "rewrite rewrite"),
-    ("xs.index(a, 1); f'\{xs.index(a)}'", "item_at item_at"),
+    ("xs.index(a, 1); f'\{xs.index(a)}'", "item_at index_of"),
     ("f'\{xs if a else []}'", "as_list pass_on foreign"),
   ] {
     expect operations(source) == expected

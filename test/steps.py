@@ -51,6 +51,8 @@ TRAPS = [
     "print(type(XS).__name__)",
     "print(XS == [], f'{XS} {a in XS}', '%s' % XS)",
     "print(f'{XS.append(a)}{XS.pop(0)}')",
+    "if a in XS: print(f'{XS.index(a)}')",
+    "if a in XS: print((XS.index)(a))",
     "XS.append(a)",
     "XS.remove(a)",
     "print(XS.index(a))",
