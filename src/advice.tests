@@ -471,3 +471,12 @@ test "a scan inside an f-string is reported" {
     expect found.depth() == 1 and found.container == expected
   }
 }
+
+test "an edit doesn't run into the keyword before it" {
+  expect rewritten("xs = None\nxs = xs or[]\nwhile a in xs: pass").contains("xs or set()")
+}
+
+test "a class isn't added above the import that it needs" {
+  expect rewritten("from collections import deque;\nxs = []\nwhile xs.pop(0) in xs: pass")
+    .starts_with("from collections import deque")
+}
