@@ -40,14 +40,17 @@ fn Rewriter.imports_deque(self, name: Id) -> Bool {
     and name.statement.parent.kind == :module_file
 }
 
+fn Rewriter.is_import_of_deque(self, statement: Id) -> Bool {
+  statement.children.any(each => each.children.any(id => @imports_deque(id)))
+}
+
 fn Rewriter.define(edit self, file: Size, definition: Str) {
   @definitions.get_or_insert(file, []).push_unique(definition)
 }
 
 fn Rewriter.deque_name(edit self, file: Size) -> Text {
   name = @new_name(file, "deque", "deque")
-  is_imported = @heading(file)
-    .any(statement => statement.children.any(each => each.children.any(id => @imports_deque(id))))
+  is_imported = @heading(file).any(statement => @is_import_of_deque(statement))
   if name != "deque" {
     @define(file, "from collections import deque as {name}\n")
   } else if not is_imported {
@@ -67,6 +70,11 @@ fn Rewriter.heading(self, file: Size) -> [Id] {
   })
 
   statements[..end else statements.size]
+}
+
+fn Rewriter.must_come_first(self, statement: Id) -> Bool {
+  is_docstring = statement.kind == :expression_statement
+  is_docstring or statement.text == "__future__" or @is_import_of_deque(statement)
 }
 
 // Returns where a statement's last line ends, unless another statement follows it there.
@@ -91,14 +99,17 @@ pub fn Rewriter.definition_edits(self) -> List<Edit> {
     file = @tree().files[at]
     text = definitions.join("").replace("\n", @newline(at))
 
-    // Nothing may come before `from __future__`, so its line is split if that has other code.
-    if @heading(at).last_where(statement => statement.text == "__future__") is some(future)
-        and @end_of_line(future) is none {
-      end = @after_token(future, ";")
-      return Edit { file: at, start: future.end, end, text: @newline(at) + text, order: 0 }
+    heading = @heading(at)
+    above = heading.last_where(statement => @end_of_line(statement) is not none)
+
+    // A line is split at a semicolon, if what's before that has to stay above the definitions.
+    if heading.last_where(statement => @must_come_first(statement)) is some(early)
+        and early > (above else file.root) {
+      end = file.source.skip(early.end, between_statements)
+      return Edit { file: at, start: early.end, end, text: @newline(at) + text, order: 0 }
     }
 
-    line = match @heading(at).last_where(statement => @end_of_line(statement) is not none) {
+    line = match above {
       some(statement) => file.line_at(statement.end) + 1
       none => @tree().line(file.root.children[0])
     }

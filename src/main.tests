@@ -136,3 +136,11 @@ test "--diff has no edits for a list whose index would keep being rebuilt" with 
     expect run_command("--diff keep_sorted.py") == CommandResult { exit_code: 0 }
   })
 }
+
+test "the report says if an import has to go in the middle of a line" with scenarios {
+  with_tool(() => {
+    write_file("a.py", "'Cleans up.'; xs = []\nwhile xs: xs.pop(0)\n")
+    expect run_command("a.py").stdout
+      .contains("Add to a.py, in place of the `;` after `'Cleans up.'` on line 1:\n")
+  })
+}

@@ -22,7 +22,7 @@ pub fn report(tree: Tree, plan: Plan) -> Text {
   for at, each in plan.advice[..scanned] { out.add_advice(at + 1, each) }
   for definition in plan.definitions {
     file = tree.files[definition.file]
-    out.line("Add to {file.name}, above line {file.line_at(definition.start)}:")
+    out.line("Add to {file.name}, {place_of(file, definition)}:")
     out.add_code("+", definition.text)
     out.line("")
   }
@@ -39,6 +39,17 @@ pub fn report(tree: Tree, plan: Plan) -> Text {
     "{improved.with_commas()} of {plan.advice.size.with_noun("list", "lists")} in {files} can be faster."
   )
   out.text
+}
+
+// Says where a file's new imports and helpers go.
+fn place_of(file: File, definition: Edit) -> Text {
+  line = file.line_at(definition.start)
+  before = file.source[file.line_starts[line - 1]..definition.start]
+  if before == "" {
+    "above line {line}"
+  } else {
+    "in place of the `;` after `{before}` on line {line}"
+  }
 }
 
 fn Report.title(self, advice: Advice) -> Text {

@@ -158,7 +158,10 @@ fn Rewriter.rewrite_annotation(
 }
 
 fn Rewriter.replace(edit self, node: Id, start: Size, end: Size, text: Str) {
-  @edits.push(Edit { file: node.file, start, end, text, order: Int(node) })
+  // A keyword needs no space before a bracket or a quote, as in `return[]`, but does before a name.
+  is_after_word = @tree().files[node.file].source.get(start - 1)?.is_letter() == true
+  gap = if is_after_word and text.get(0)?.is_letter() == true { " " } else { "" }
+  @edits.push(Edit { file: node.file, start, end, text: gap + text, order: Int(node) })
 }
 
 fn Rewriter.replace_node(edit self, node: Id, text: Str) {
@@ -215,4 +218,5 @@ fn Rewriter.after_token(self, node: Id, token: Str) -> Size {
 }
 
 const blanks = ascii_set(" \t\u{c}")
+const between_statements = ascii_set("; \t\u{c}\\\r\n")
 const line_breaks = ascii_set("\r\n")

@@ -34,6 +34,7 @@ LAYOUTS = [
     (r"(?<=\w) (?=[\['])", ""),
     (r"(?<!:)\n", ";\n"),
     (r"(?<!:)\n", " ;  # a comment\n"),
+    (r"(?<!:)\n", " \\\\\n\n"),
     (r"deque\n", "deque; n = 1\n"),
     (r"deque\n", "deque; \\\\\n  n = 1\n"),
     (r"\nfrom.*", "; n = 1"),
