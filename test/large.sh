@@ -60,3 +60,18 @@ awk 'BEGIN {
 
 "$PROGRAM" loaded.py > report
 test "$(grep -c '_index = LazyIndex(' report)" = 20000
+
+# A list comes from 30 helpers, each of which returns the next one's in two places.
+awk 'BEGIN {
+  for (n = 0; n < 30; n++) {
+    print "def load_" n "(path):"
+    print "    if path: return load_" n + 1 "(path)"
+    print "    return load_" n + 1 "(default)"
+  }
+  print "def load_30(path): return list(path)"
+  print "ids = load_0(name)"
+  print "for doi in dois: ids.index(doi)"
+}' > forks.py
+
+timeout 60 "$PROGRAM" forks.py > report
+grep -q '^1. .*: keep it, and add a companion index$' report
