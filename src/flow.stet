@@ -236,13 +236,15 @@ fn Flow.patterns_for(self, tuple: Id) -> List<Id>? {
   if tuple.parent.kind != :return_statement { return none }
 
   function = @calls.function(try @returning_function(tuple.parent))
+  if function.is_open { return none }
+
+  patterns = function.callers.filter_map(call => @pattern_for(call, tuple))
+  if patterns.size < function.callers.size { return none }
+
   returns_only_such_tuples = function.returns.all(
     statement => statement.children is [other] and @has_same_shape(other, tuple)
   )
-  if function.is_open or not returns_only_such_tuples { return none }
-
-  patterns = function.callers.filter_map(call => @pattern_for(call, tuple))
-  if patterns.size == function.callers.size { patterns } else { none }
+  if returns_only_such_tuples { patterns } else { none }
 }
 
 fn Flow.pattern_for(self, value: Id, tuple: Id) -> Id? {

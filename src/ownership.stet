@@ -48,7 +48,8 @@ fn Survey.find_standings(self, uses: [Use]) -> List<Standing>? {
 
   if not can_be_edited { return none }
 
-  renewals = Set.of(try @fresh_values(variable, []))
+  var known: Freshness = Map()
+  renewals = Set.of(try @fresh_values(variable, edit known))
   uses.map(use => {
     if renewals.has(use.node) { return :renewal }
     if @flow.names().variable_id(use.node) != id { return :outside }
@@ -61,8 +62,11 @@ fn Survey.find_standings(self, uses: [Use]) -> List<Standing>? {
   })
 }
 
+// For each function that has been examined, whether it only returns lists that nothing else holds.
+type Freshness = Map<Id, Bool>
+
 // Returns what's assigned to a variable, if each is a new list that nothing else holds.
-fn Survey.fresh_values(self, variable: Variable, within_functions: [Id]) -> List<Id>? {
+fn Survey.fresh_values(self, variable: Variable, edit known: Freshness) -> List<Id>? {
   is_private = variable.exposed_by is none
     and variable.mentions.all(name => name.kind == :name and name.file == variable.scope.file)
   values = variable.bindings.filter_map(binding => {
@@ -72,33 +76,42 @@ fn Survey.fresh_values(self, variable: Variable, within_functions: [Id]) -> List
     value = try @tree().find_child(statement, :value)
     is_own = @tree().children_as(statement, :target).size == 1
       and @tree().holds(@flow.calls.frame(binding), variable.scope)
-    if is_own and @is_fresh(value, within_functions) { value } else { none }
+    if is_own and @is_fresh(value, edit known) { value } else { none }
   })
 
   if is_private and values.size == variable.bindings.size { values } else { none }
 }
 
-fn Survey.is_fresh(self, value: Id, within_functions: [Id]) -> Bool {
+fn Survey.is_fresh(self, value: Id, edit known: Freshness) -> Bool {
   if @flow.makes_list(value) { return true }
 
   definition = @flow.calls.callee(value) else return false
+  if not known.has(definition) {
+    known[definition] = false  // That's the answer for a recursive call.
+    returns_fresh = @returns_fresh(definition, edit known)
+    known[definition] = returns_fresh
+  }
+
+  known[definition]
+}
+
+fn Survey.returns_fresh(self, definition: Id, edit known: Freshness) -> Bool {
   function = @flow.calls.function(definition)
   last_statement = @tree().children_as(definition, :body).last() else panic("a def has a body")
-  if function.is_lazy or within_functions.has(definition) { return false }
+  if function.is_lazy or last_statement.kind != :return_statement { return false }
 
-  last_statement.kind == :return_statement and function.returns.all(statement => {
+  function.returns.all(statement => {
     [returned] = statement.children else return false
-    @is_fresh(returned, within_functions + [definition])
-      or @is_let_go(returned, within_functions + [definition])
+    @is_fresh(returned, edit known) or @is_let_go(returned, edit known)
   })
 }
 
 // Whether a returned name is a local variable whose list has gone nowhere else.
-fn Survey.is_let_go(self, name: Id, within_functions: [Id]) -> Bool {
+fn Survey.is_let_go(self, name: Id, edit known: Freshness) -> Bool {
   variable = @flow.names().variable(name) else return false
   frame = @flow.calls.frame(name)
   variable.scope == frame
-    and @fresh_values(variable, within_functions) is not none
+    and @fresh_values(variable, edit known) is not none
     and variable.mentions.all(mention => {
       is_handed_on = @classify(mention) is some(:pass_on | :escape)
       @flow.calls.frame(mention) == frame
