@@ -213,6 +213,15 @@ pub fn choose(facts: Facts) -> Container {
     result is not :set | :ordered_table | :counted_queue | :counted_list
   }
 
+  // Nor does an index answer a scan for one of them.
+  claim if facts.looks_unhashable and result is :companion | :lazy_companion {
+    facts.slow_scans.all(scan => scan is not :contains | :index_of)
+  }
+
+  claim if facts.looks_unhashable and result == :indexed_list {
+    facts.operations.all(operation => operation is not :contains | :count | :index_of)
+  }
+
   // Any advice does away with at least one slow scan.
   claim result == :list or facts.slow_scans.any(scan => result.speeds_up(scan))
 
