@@ -6,10 +6,26 @@
   A `remove`, a `pop(0)` or a search that no index can replace doesn't.
 - **Should advice be withheld where the new container could cost more than the scans do?** It isn't,
   since a list that has just been loaded keeps its advice. These get slower with their edits:
-  - A list that's cleared and refilled from elsewhere at each turn, and scanned once: 15 to 50 times.
+  - A list that's cleared and refilled from elsewhere at each turn, and scanned once: 15 to 110 times.
   - A set or a dict that a loop makes again and again, with only the last one scanned: 5 to 15 times.
-  - A deque that's remade at each turn, as by `xs = [*xs, a]`: 2 to 3 times.
-  - A dict of 100,000 items that's drained by `remove(next(iter(xs)))`: 3 times.
+  - A deque that's remade at each turn, as by `xs = [*xs, a]`: 2 to 5 times.
+  - A dict of 100,000 items that's drained by `remove(next(iter(xs)))`: 3 to 4 times.
+- **Should advice be withheld where it rests on an assumption?** It isn't, since few lists would get any.
+  Rule 1 is broken silently by each of these:
+  - Unseen code changes an item's key after it's added, as `normalize(paper)` may. A lookup then misses.
+  - An item's own `__hash__` reads a field that later changes. Then `in` misses.
+  - A property or an operator changes the list, or several threads scan it at once.
+  - An unseen object's `split` returns something other than a list.
+
+  An item or a sought value that can't be hashed, or an item with no key, raises an error that it didn't.
+- **Is it the same result if a script prints an error's words, or a set in its order?** It's taken to be,
+  though "pop from empty list" becomes "pop from an empty deque", and `print(set(ids))` may be reordered.
+- **Should a link to a folder, inside a given folder, be read?** It's skipped with no warning, so a use in
+  its scripts is missed unless that folder is given too. The limits don't let a link lead outside.
+- **Should more searches be recognized?** One through `enumerate`, one by an `@property`, and
+  `ids.index(doi, start)` aren't, so their lists are said to have no repeated scan.
+- **Should the report merge two edits to one line?** Each is shown alone, against the old line. And should
+  a comment be kept if it's inside replaced code, such as an empty list's brackets? It's dropped.
 
 ## Rules that must always hold
 1. After I make the edits, my script gives the same results.
@@ -29,7 +45,7 @@
   function that nothing calls, functions that only call each other, and a name in `__all__`, count as
   used by unseen code.
 - Items that look unhashable are never hashed. Otherwise the advice assumes that they can be, and if
-  that's wrong, Python raises a TypeError.
+  that's wrong, Python raises a TypeError. It also assumes that a hash never changes.
 - The advice for a lookup assumes that every item has the key, and that unseen code doesn't change it.
   If it does, a lookup can silently miss.
 - Unseen code may change an object during a call that's handed it, as `normalize(row)` is. Such a call
