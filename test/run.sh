@@ -34,3 +34,7 @@ ln -s store_v2.py job/store.py
 "$PROGRAM" job > report
 grep -q '^1. xs (job/store_v2.py:1): make it a list that carries' report
 tail -n 1 report | grep -qx '1 of 1 list in 2 files can be faster.'
+
+# A link that leads out of its folder can be read if it's named first.
+ln -s ../script.py job/outside.py
+"$PROGRAM" job/outside.py job | tail -n 1 | grep -qx '1 of 1 list in 3 files can be faster.'
