@@ -55,8 +55,10 @@ fn find_scripts(given: cli.File) -> List<Found> {
 
 // Groups the paths by the script that they lead to.
 fn group_by_script(paths: [Found]) -> List<List<Found>> {
-  var scripts = List<List<Found>>(), by_inode = Map<Int?, List<Size>>()
+  var scripts = List<List<Found>>(), by_inode = Map<Int?, List<Size>>(), names = Set<Text>()
   for found in paths {
+    if not names.add(found.name) { continue }
+
     // Hard links share an inode too, but are separate scripts once `patch` has replaced one.
     edit candidates = by_inode.get_or_insert(io.stat(found.path)?.inode, [])
     if candidates.first_where(at => io.is_within(found.path, scripts[at][0].path)) is some(at) {
