@@ -1,4 +1,5 @@
 // These tests run the real main on a simulated machine.
+import file_details
 import server/scenarios { CommandResult, run_command, write_file }
 
 const cleanup = """
@@ -142,5 +143,21 @@ test "the report says if an import has to go in the middle of a line" with scena
     write_file("a.py", "'Cleans up.'; xs = []\nwhile xs: xs.pop(0)\n")
     expect run_command("a.py").stdout
       .contains("Add to a.py, in place of the `;` after `'Cleans up.'` on line 1:\n")
+  })
+}
+
+test "a linked folder that's skipped is named, unless it's given too" with scenarios {
+  with_tool(() => {
+    write_file("proj/clean.py", "ids = []\nwhile a in ids: pass\n")
+    write_file("shared/show.py", "from clean import ids\nprint(ids)\n")
+    options = each("", "--diff ")
+    unlinked = run_command("{options}proj")
+    file_details.make_symlink("../shared", "proj/common")
+    expect run_command("{options}proj") == CommandResult {
+      ..unlinked,
+      stderr: "adviser: proj/common wasn't read, since it's a link that may lead to a folder\n",
+    }
+
+    expect run_command("{options}proj proj/common").stderr == ""
   })
 }
