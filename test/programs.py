@@ -4,6 +4,7 @@ A program is a dict of its files' sources, and the first file is the one to run.
 can be imported, but the adviser doesn't read them.
 """
 import concurrent.futures
+import contextlib
 import os
 import pathlib
 import subprocess
@@ -20,7 +21,9 @@ class Link(str):
     """The target of a symbolic link, in place of a file's source."""
 
 
-def find_fault(files, paths, must_be_edited):
+@contextlib.contextmanager
+def folder_of(files):
+    """Gives the absolute path of a temporary folder that holds these files."""
     with tempfile.TemporaryDirectory(dir=".") as folder:
         for name, source in files.items():
             path = pathlib.Path(folder, name)
@@ -29,6 +32,11 @@ def find_fault(files, paths, must_be_edited):
                 path.symlink_to(source)
             else:
                 path.write_text(source)
+        yield os.path.abspath(folder)
+
+
+def find_fault(files, paths, must_be_edited):
+    with folder_of(files) as folder:
 
         def run(*command, **options):
             return subprocess.run(command, cwd=folder, capture_output=True, text=True, **options)
