@@ -20,8 +20,6 @@
   An item or a sought value that can't be hashed, or an item with no key, raises an error that it didn't.
 - **Is it the same result if a script prints an error's words, or a set in its order?** It's taken to be,
   though "pop from empty list" becomes "pop from an empty deque", and `print(set(ids))` may be reordered.
-- **Should a link to a folder, inside a given folder, be read?** It's skipped with no warning, so a use in
-  its scripts is missed unless that folder is given too. The limits don't let a link lead outside.
 - **Should more searches be recognized?** One through `enumerate`, one by an `@property`, and
   `ids.index(doi, start)` aren't, so their lists are said to have no repeated scan.
 - **Should the report merge two edits to one line?** Each is shown alone, against the old line. And should
@@ -39,6 +37,7 @@
    having no repeated scan.
 9. I'm never offered an index for a list that, once scanned, can be sorted, reversed or remade from
    its own items before that scan's innermost loop scans it again.
+10. If a linked folder is skipped, I'm told.
 
 ## Other rules
 - The command sees Python's builtins and the files that it's given, taken as the whole program. A
@@ -95,6 +94,8 @@
 - If the paths don't give a package's name, as when it's `.`, any import that isn't followed may mean
   that package.
 - In a folder, it reads every .py file, apart from hidden files and those in hidden or linked folders.
+- A skipped link is named on standard error if it leads to a folder, or out of the given folder, where
+  the command can't look. It isn't if it's hidden or was given too. Giving its target isn't enough.
 - A script that's given by several paths or links is one script. It goes by the first that isn't a link,
   and its imports are only followed if they mean the same from each.
 - If any script can't be read or parsed, there's no advice, since that script might use the lists.

@@ -22,10 +22,13 @@ Options is cli.Cli { paths as "PATH" }
 
 type Failure { exit_code: u8, message: Text }
 
+fn names_in(path: Str) -> List<Text> {
+  path.split('/').filter(part => part != "" and part != ".").map(part => copy part)
+}
+
 // Drops the parts of a path that say nothing, so that one file has one name.
 fn tidy_name(path: Str) -> Text {
-  parts = path.split('/').filter(part => part != "" and part != ".")
-  (if path.starts_with("/") { "/" } else { "" }) + parts.join("/")
+  (if path.starts_with("/") { "/" } else { "" }) + names_in(path).join("/")
 }
 
 // A path that leads to a script.
@@ -33,25 +36,77 @@ data Found { name: Text, path: Path, is_link: Bool }
 
 fn is_hidden(path: Str) -> Bool { path.starts_with(".") or path.contains("/.") }
 
-fn find_scripts(given: cli.File) -> List<Found> {
-  if io.stat(given.path())?.kind != :folder {
-    is_link = file_details.metadata(given.path(), follow: false)?.kind == :link
-    return [Found { name: tidy_name(given.text()), path: given.path(), is_link }]
+// What the given paths lead to.
+data Listing {
+  scripts: List<Found> = [],
+  skipped_links: Set<Text> = Set(),  // those that are, or may be, folders
+}
+
+fn list_paths(paths: Paths) -> Listing {
+  var listing = Listing {}
+  for given in paths {
+    if io.stat(given.path())?.kind != :folder {
+      is_link = file_details.metadata(given.path(), follow: false)?.kind == :link
+      listing.scripts.push(Found { name: tidy_name(given.text()), path: given.path(), is_link })
+      continue
+    }
+
+    for entry in io.walk(given.path(), enter: below => not is_hidden(below)) {
+      if entry.stat.kind == :folder or is_hidden(entry.name) { continue }
+
+      name = tidy_name("{given.text()}/{entry.name}")
+      is_link = entry.stat.kind == :link
+      if name.ends_with(".py") {
+        listing.scripts.push(Found { name, path: entry.path, is_link })
+      } else if is_link and (may_be_folder(given.path(), entry.name) catch _ { true }) {
+        if not is_among(paths, name, entry.stat) { listing.skipped_links.add(name) }
+      }
+    }
   }
 
-  io
-    .walk(given.path(), enter: below => not is_hidden(below))
-    .filter(
-      entry => entry.name.ends_with(".py")
-        and entry.stat.kind != :folder
-        and not is_hidden(entry.name)
-    )
-    .map(entry => Found {
-      name: tidy_name("{given.text()}/{entry.name}"),
-      path: entry.path,
-      is_link: entry.stat.kind == :link,
-    })
+  listing
 }
+
+const max_links = 40  // Linux takes a longer chain for a loop.
+
+// The limits don't let us see outside the given folder, and the runtime prints a complaint of its
+// own if `stat` tries to. So this follows a link one name at a time, and stops at the edge.
+fn may_be_folder(given: Path, link: Str) -> Bool {
+  var reached = List<Text>(), ahead = names_in(link).reversed(), links = 0
+  while ahead.pop() is some(name) {
+    if name == ".." {
+      if reached.pop() is none { return true }
+      continue
+    }
+
+    path = given.inside((copy reached + [name]).join("/")) else panic("these are plain names")
+    match io.stat_no_follow(path)?.kind {
+      some(:folder) => reached.push(name)
+      some(:link) if links < max_links => {
+        var target = system.decode_file_name(file_details.link_target(path))
+        if target.starts_with("/") {
+          target = copy (target.strip_prefix("{io.real_path(given)}/") else return true)
+          reached.clear()
+        }
+
+        ahead += names_in(target).reversed()
+        links += 1
+      }
+      else => return false
+    }
+  }
+
+  true
+}
+
+// Whether a link was given, by this name or by another way to it.
+fn is_among(paths: Paths, name: Str, link: io.Stat) -> Bool {
+  paths.any(given => {
+    tidy_name(given.text()) == name or io.stat_no_follow(given.path())?.is_same_file(link) == true
+  })
+}
+
+fn warn(message: Str) { Log.line("adviser: {system.unquoted_line(message)}") }
 
 // Groups the paths by the script that they lead to.
 fn group_by_script(paths: [Found]) -> List<List<Found>> {
@@ -73,8 +128,13 @@ fn group_by_script(paths: [Found]) -> List<List<Found>> {
 }
 
 fn read_scripts(given: Paths) -> Tree {
+  listing = list_paths(given)
+  for link in listing.skipped_links {
+    warn("{link} wasn't read, since it's a link that may lead to a folder")
+  }
+
   var tree = Tree()
-  for paths in group_by_script(given.flat_map(each => find_scripts(each))) {
+  for paths in group_by_script(listing.scripts) {
     // A script goes by a name that isn't a link, if it has one, since `patch` won't follow a link.
     names = paths.sorted_by(each => each.is_link).map(each => each.name)
     tree.add(names[0], io.read(paths[0].path), names[1..]) catch NotPython { line, message } {

@@ -12,13 +12,13 @@ import sys
 from programs import STORE, Link, folder_of
 
 FILES = {"proj/store.py": STORE, "proj/old/a.py": "", "proj/notes": "", "shared/b.py": "", "data": ""}
-FILES |= {"proj/.latest": Link("old"), "proj/.shared": Link("../shared")}
+FILES |= {"proj/.latest": Link("old"), "proj/.shared": Link("../shared"), "proj/.loop": Link(".loop")}
 PLACES = ["proj/common", "proj/sub/more/my lib", "proj/.common", "proj/.venv/lib64"]
 
 # The adviser can't see what's outside the given folder, so any of that may be a folder.
 FOLDERS = ["proj/old", "proj", "proj/.latest", "proj/.shared", "shared"]
 OUTSIDE = ["data", "missing"]
-OTHERS = ["proj/notes", "proj/missing"]
+OTHERS = ["proj/notes", "proj/missing", "proj/.latest/a.py", "proj/.loop"]
 
 # In these, LINK is the link's path, and TOP is the absolute path of the current folder.
 WITHOUT_LINK = [["proj"], ["--diff", "./proj/"], ["proj", "proj"], ["proj", "shared"]]
@@ -31,8 +31,11 @@ def run(top, arguments, **streams):
     return subprocess.run(command, cwd=top, stdout=subprocess.PIPE, text=True, **streams)
 
 
-def find_fault(place, target, template):
+def find_fault(place, target, template, is_absolute):
     with folder_of(FILES | {place: Link(os.path.relpath(target, os.path.dirname(place)))}) as top:
+        if is_absolute:
+            os.remove(f"{top}/{place}")
+            os.symlink(f"{top}/{target}", f"{top}/{place}")
         arguments = [each.replace("LINK", place).replace("TOP", top) for each in template]
         linked = run(top, arguments)
         os.remove(f"{top}/{place}")
@@ -48,8 +51,8 @@ def find_fault(place, target, template):
 
 def main():
     cases = [
-        *itertools.product(PLACES, FOLDERS + OUTSIDE + OTHERS, WITHOUT_LINK),
-        *itertools.product(PLACES[:2], ["proj/old", "shared"], WITH_LINK),
+        *itertools.product(PLACES, FOLDERS + OUTSIDE + OTHERS, WITHOUT_LINK, [False, True]),
+        *itertools.product(PLACES[:2], ["proj/old", "shared"], WITH_LINK, [False, True]),
     ]
     with concurrent.futures.ThreadPoolExecutor(4) as pool:
         faults = pool.map(lambda case: find_fault(*case), cases)
