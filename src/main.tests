@@ -161,3 +161,34 @@ test "a linked folder that's skipped is named, unless it's given too" with scena
     expect run_command("{options}proj proj/common").stderr == ""
   })
 }
+
+test "an import of a given script is named if it isn't followed" with scenarios {
+  with_tool(() => {
+    write_file(
+      "scripts/clean.py",
+      """
+        import sys
+        from store import read_dois, read_retracted
+
+        sys.path.insert(0, sys.argv[1])
+        from util import is_bad
+
+        retracted = list(read_retracted())
+        for doi in read_dois():
+            print(doi, is_bad(doi, retracted))
+        """,
+    )
+    write_file("scripts/util.py", "def is_bad(doi, ids):\n    return doi in ids\n")
+    write_file("old/util.py", "def is_bad(doi, ids):\n    return doi == ids[0]\n")
+    stderr = "adviser: scripts/clean.py:5: the import of util wasn't followed\n"
+    stdout = """
+      These stay as they are, since no scan was found to repeat on them:
+         retracted (scripts/clean.py:7)
+
+      0 of 1 list in 4 files can be faster.
+
+      """
+    expect run_command("scripts old") == CommandResult { exit_code: 0, stdout, stderr }
+    expect run_command("--diff scripts old") == CommandResult { exit_code: 0, stderr }
+  })
+}
