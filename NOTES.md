@@ -37,7 +37,7 @@
    having no repeated scan.
 9. I'm never offered an index for a list that, once scanned, can be sorted, reversed or remade from
    its own items before that scan's innermost loop scans it again.
-10. If a linked folder is skipped, I'm told.
+10. If a linked folder is skipped, or an import of one of my scripts isn't followed, I'm told.
 
 ## Other rules
 - The command sees Python's builtins and the files that it's given, taken as the whole program. A
@@ -93,6 +93,9 @@
   found beside the importer or above its package, and no script uses `sys.path`.
 - If the paths don't give a package's name, as when it's `.`, any import that isn't followed may mean
   that package.
+- An import names a script if the script's path, as it was given or in full, ends with that module, or if
+  the module is one name and then such a path as `scripts/util.py`. `import_module("util")` counts too.
+  The line that's given is the statement's first.
 - In a folder, it reads every .py file, apart from hidden files and those in hidden or linked folders.
 - A skipped link is named on standard error if it leads to a folder, or out of the given folder, where
   the command can't look. It isn't if it's hidden or was given too. Giving its target isn't enough.

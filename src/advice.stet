@@ -5,7 +5,7 @@ import ./calls { Calls }
 import ./choice { Container, Facts, choose, only_reads }
 import ./edits { Edit }
 import ./flow { Flow }
-import ./names { Names }
+import ./names { Names, Unfollowed }
 import ./operations { Operation }
 import ./rewrite { Rewriter, Step }
 import ./survey { Surveyed, Use, find_lists }
@@ -34,6 +34,7 @@ pub type Advice {
 pub type Plan {
   pub readonly advice: List<Advice>,
   pub readonly definitions: List<Edit>,  // the imports and helpers that the edits need
+  pub readonly unfollowed: List<Unfollowed>,
 }
   claim is_ranked(@advice)
 
@@ -103,7 +104,11 @@ pub fn advise(tree: Tree) -> Plan {
     Advice { list, facts, container, steps: rewriter.rewrite(list, container) }
   })
 
-  Plan { advice: rank(advice), definitions: rewriter.definition_edits() }
+  Plan {
+    advice: rank(advice),
+    definitions: rewriter.definition_edits(),
+    unfollowed: names.unfollowed_imports(),
+  }
 }
 
 // Returns a file's source with all of these edits to it made.

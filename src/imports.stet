@@ -107,13 +107,18 @@ fn Names.top_level(self, file: Size, name: Str) -> VariableId? {
   @look_up(@tree.files[file].root, name)
 }
 
+// Returns the submodule that `from package import name` could mean.
+fn full_name(package: Str, name: Str) -> Text {
+  if package.ends_with(".") { package + name } else { "{package}.{name}" }
+}
+
 // Links the name that an import binds to what it imports, or returns false.
 fn Names.follow_import(edit self, layout: Layout, imported: Id, bound: VariableId) -> Bool {
   importer = @tree.files[imported.file]
   var module_name = copy imported.text
   if imported.parent.kind == :from_import {
     from = imported.parent.text
-    module_name = if from.ends_with(".") { from + imported.text } else { "{from}.{imported.text}" }
+    module_name = full_name(from, imported.text)
     if layout.find_module(importer, from) is some(file)
         and @top_level(file, imported.text) is some(original) {
       // In a package, the name could mean a variable or a submodule.

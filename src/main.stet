@@ -137,7 +137,9 @@ fn read_scripts(given: Paths) -> Tree {
   for paths in group_by_script(listing.scripts) {
     // A script goes by a name that isn't a link, if it has one, since `patch` won't follow a link.
     names = paths.sorted_by(each => each.is_link).map(each => each.name)
-    tree.add(names[0], io.read(paths[0].path), names[1..]) catch NotPython { line, message } {
+    contents = io.read(paths[0].path)
+    real_path: Text? = io.real_path(paths[0].path) catch _ { none }  // A pipe has none.
+    tree.add(names[0], contents, names[1..], real_path) catch NotPython { line, message } {
       fail Failure { exit_code: 1, message: "{names[0]}:{line}: {message}" }
     }
   }
@@ -147,6 +149,10 @@ fn read_scripts(given: Paths) -> Tree {
 
 fn output_for(tree: Tree, options: Options) -> List<u8> {
   plan = advise(tree)
+  for each in plan.unfollowed {
+    warn("{tree.place(each.node)}: the import of {each.module_name} wasn't followed")
+  }
+
   if not options.diff { return report.report(tree, plan).into_bytes() }
 
   report.patch(tree, plan) catch NotUtf8 { name } {

@@ -1,5 +1,5 @@
 // Works out which variable each name means, by Python's rules of scope.
-part imports
+part imports, targets
 
 import ./python { Python }
 import ./syntax { File, Id, Tree, is_comprehension }

@@ -146,3 +146,22 @@ test "an import isn't followed if the search path may lead to another module" {
   expect fate_among([store, ("store.py", "x = []"), user]) == "exposed"
   expect fate_among([("json.py", "x = []"), ("jobs/a.py", "from json import x")]) == "exposed"
 }
+
+// Returns the warnings about a.py's imports, when it's given with scripts/util.py and lib.py.
+fn unfollowed_in(source: Str) -> Text {
+  tree = parse_files([("a.py", source), ("scripts/util.py", "x = y = 1"), ("lib.py", "x = 1")])
+  Names(tree)
+    .unfollowed_imports()
+    .map(each => "{tree.line(each.node)} {each.module_name}")
+    .join(", ")
+}
+
+test unfollowed_in {
+  "import lib\nfrom scripts.util import x"      => ""
+  "from util import (\n  x,\n  y)"              => "1 util"
+  "import util, os, scripts.util"               => "1 util, 1 scripts.util"
+  "from lib import x, missing"                  => "1 lib"
+  "def f():\n  from lib import *"               => "2 lib"
+  "from installed.scripts.util import x"        => "1 installed.scripts.util"
+  "from installed.lib import x\nimport scripts" => ""
+}

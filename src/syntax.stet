@@ -23,6 +23,7 @@ pub data Node {
 pub data File {
   name: Text,
   other_names: List<Text>,  // the links and other paths by which it was given
+  real_path: Text?,         // its absolute path, with no links
   source: Text,
   utf8_prefix: Text?,  // the byte-order mark or "" before that, or none in another encoding
   root: Id,
@@ -34,7 +35,13 @@ pub type Tree { pub readonly nodes: List<Node> = [], pub readonly files: List<Fi
 pub fn Tree.new() -> Tree { Tree {} }
 
 // Parses a script and adds it. Its name is its path, which decides what imports it.
-pub fn Tree.add(edit self, name: Str, contents: [u8], other_names: [Text] = []) {
+pub fn Tree.add(
+  edit self,
+  name: Str,
+  contents: [u8],
+  other_names: [Text] = [],
+  real_path: Text? = none,
+) {
   parsed = Python.parse(contents)
   first = @nodes.size
   for each in parsed.nodes {
@@ -73,6 +80,7 @@ pub fn Tree.add(edit self, name: Str, contents: [u8], other_names: [Text] = []) 
   @files.push(File {
     name,
     other_names,
+    real_path,
     source: parsed.source,
     utf8_prefix,
     root: Id(first),
@@ -101,6 +109,10 @@ fn find_line_starts(source: Str) -> List<Size> {
 }
 
 pub fn File.names(self) -> List<Text> { @other_names + [@name] }
+
+pub fn File.paths(self) -> List<Text> {
+  if @real_path is some(path) { @names() + [path] } else { @names() }
+}
 
 pub fn File.is_package(self) -> Bool { @names().any(name => name.ends_with("__init__.py")) }
 

@@ -74,7 +74,7 @@ def find_fault(files):
             subprocess.run(python, cwd=top, env=env, capture_output=True, check=True)
         for command in COMMANDS:
             result = advise(top, *command)
-            is_missed = "no scan was found" in result.stdout
+            is_missed = not is_stranger and "scanned for an item" not in result.stdout
             warning = r"adviser: \S*main\.py:2: the import of \S+ wasn't followed\n"
             if not re.fullmatch(warning if is_missed else "", result.stderr):
                 return f"{files}, given as {command}, got:\n{result.stdout}{result.stderr}"
