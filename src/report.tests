@@ -535,3 +535,38 @@ test "a list that would get no index anyway is kept for its own reason" {
     expect report_on("a.py", "xs = []\nwhile a in xs:\n  xs.sort()\n  {step}").contains(reason)
   }
 }
+
+test "a test that imports a helper by its folder doesn't cost a script its advice" {
+  clean = """
+    from store import read_dois, read_retracted
+    from util import is_bad
+
+    retracted = list(read_retracted())
+    for doi in read_dois():
+        print(doi, is_bad(doi, retracted))
+    """
+  tree = parse_files([
+    ("scripts/clean.py", clean),
+    ("scripts/util.py", "def is_bad(doi, ids):\n    return doi in ids\n"),
+    (
+      "tests/test_util.py",
+      "from scripts.util import is_bad\n\nassert is_bad(\"10.1/a\", [\"10.1/a\"])\n",
+    ),
+  ])
+  expect report(tree, advise(tree)) == """
+    1. retracted (scripts/clean.py:4): replace it with a set
+       Order doesn't matter. Duplicates don't matter. Positions don't matter.
+       This assumes that its items can be hashed.
+       scripts/util.py:2: scanned for an item, inside 1 loop (no edit)
+       scripts/clean.py:4: created
+         - retracted = list(read_retracted())
+         + retracted = set(read_retracted())
+       scripts/clean.py:6: passed on (no edit)
+       tests/test_util.py:3: created
+         - assert is_bad("10.1/a", ["10.1/a"])
+         + assert is_bad("10.1/a", \{"10.1/a"})
+
+    1 of 1 list in 3 files can be faster.
+
+    """
+}
