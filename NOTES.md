@@ -85,10 +85,13 @@
 - A key isn't indexed if any given script may assign a field of that name, other than as an `__init__`
   sets up its object, or if a class works such fields out, by a property, `__getattr__` or the like.
   Nor is a position, as in `row[0]`, if the list's rows are seen to be appended to.
-- An import is looked for in the importer's folder, and then in those above it. An absolute import
-  that's found inside a package isn't followed, since Python may take another module of that name, and
-  all of them count as used by unseen code. A package is a folder that an import names, or that has a
-  relative import in it.
+- An import is looked for in the importer's folder, and then in those above it. A package is a folder that
+  an import names, or that has a relative import in it. An absolute import that's found inside a package
+  is only followed if all of these hold, and otherwise each script of that name counts as used by unseen code:
+  - It's of a .py file in the importer's own folder.
+  - No other given script or standard module has that name, and no script uses `sys.path`.
+  - The importer has no relative import, and no script imports it as part of a package. An `__init__.py`
+    counts as imported so, as does each script in a package that has an `__all__` and is imported by `*`.
 - An import that could mean two of the scripts, or one and a standard module, is only followed if it's
   found beside the importer or above its package, and no script uses `sys.path`.
 - If the paths don't give a package's name, as when it's `.`, any import that isn't followed may mean

@@ -27,6 +27,7 @@ type Layout {
   packages: Set<Text> = Set(),              // the names of folders that may be imported
   namesakes: Map<Text, Set<Size>> = Map(),  // the files that "a.b" may mean, on any search path
   is_path_changed: Bool = false,            // whether a script may change that path
+  package_members: Set<Size> = Set(),       // the files that may run as part of a package
 }
 
 fn Layout.add_file(edit self, name: Str, file: Size) {
@@ -38,13 +39,13 @@ fn Layout.add_file(edit self, name: Str, file: Size) {
 }
 
 fn Names.find_layout(self) -> Layout {
-  var layout = Layout {}
+  var layout = Layout { package_members: @find_package_members() }
   for at, file in @tree.files {
     for name in file.names() { layout.add_file(name, at) }
   }
 
   for id: Id, node in @tree.nodes {
-    if node.text == "path" and @module_of(id) == "sys" { layout.is_path_changed = true }
+    if node.text is "path" | "*" and @module_of(id) == "sys" { layout.is_path_changed = true }
     if node.kind is not :imported | :from_import { continue }
 
     layout.packages.extend(node.text.split('.').filter(part => part != "").map(part => copy part))
@@ -89,7 +90,13 @@ fn Layout.find_from(self, importer: Str, module_name: Str) -> Size? {
       if dots > 0 { return file }
 
       // Python doesn't look inside a package for an absolute import, unless it's run from there.
-      if @packages.has(folders.last() else "") { return none }
+      if @packages.has(folders.last() else "") {
+        is_beside =
+          folders.size == own_depth and parts.size == 1 and @files.get("{stem}.py") == file
+        is_run_from_there = @files.get(importer) is some(at) and not @package_members.has(at)
+        is_sure = is_beside and is_run_from_there and not @is_path_changed
+        return if is_sure and not @is_ambiguous(module_name) { file } else { none }
+      }
 
       is_first_on_path = not @is_path_changed and (is_in_package or folders.size == own_depth)
       return if is_first_on_path or not @is_ambiguous(module_name) { file } else { none }

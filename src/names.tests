@@ -165,3 +165,22 @@ test unfollowed_in {
   "from installed.scripts.util import x"        => "1 installed.scripts.util"
   "from installed.lib import x\nimport scripts" => ""
 }
+
+test "an import in a package is followed to the script beside it, if nothing else can be meant" {
+  user = ("tests/t.py", "from pkg.sub import y")
+  lib = ("pkg/lib.py", "x = []")
+  importer = ("pkg/a.py", "from lib import x")
+  expect fate_among([lib, importer, user]) == "1 more"
+  spoiler = each(
+    ("old/lib.py", ""),
+    ("old/lib/__init__.py", ""),
+    ("b.py", "import sys\nprint(sys.path)"),
+    ("b.py", "from installed.pkg.a import y"),
+    ("pkg/sub/b.py", "from lib import x"),
+    ("pkg/b.py", "from . import c\nfrom lib import x"),
+  )
+  expect fate_among([lib, importer, user, spoiler]) == "exposed"
+  expect fate_among([("pkg/lib/__init__.py", "x = []"), importer, user]) == "exposed"
+  expect fate_among([("pkg/json.py", "x = []"), ("pkg/a.py", "from json import x"), user])
+    == "exposed"
+}

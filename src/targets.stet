@@ -21,6 +21,29 @@ pub fn Names.unfollowed_imports(self) -> List<Unfollowed> {
   unfollowed.keys()
 }
 
+// Returns the files that have a relative import, or that a script imports as part of a package.
+fn Names.find_package_members(self) -> Set<Size> {
+  layout = @find_full_layout()
+  var members = Set<Size>(), starred = Set<Size>()
+  for id: Id, node in @tree.nodes {
+    if node.kind == :from_import and node.text.starts_with(".") { members.add(node.file) }
+    for module_name in @modules_named_by(id) {
+      files = layout.files_named(@tree.files[node.file], module_name)
+      if module_name.has('.') { members.extend(files) }
+      if node.text == "*" { starred.extend(files) }
+    }
+  }
+
+  // A package's `__all__` can have `import *` import any of the scripts beside it.
+  for at, file in @tree.files {
+    packages = layout.files_named(file, ".")
+    is_listed = packages.any(each => starred.has(each) and @top_level(each, "__all__") is not none)
+    if is_listed or file.is_package() { members.add(at) }
+  }
+
+  members
+}
+
 // An import may name folders above those that were given, as `proj.util` does in `adviser .`.
 fn Names.find_full_layout(self) -> Layout {
   var layout = Layout {}

@@ -25,7 +25,7 @@ BYSTANDERS = [
     {"tests/test_util.py": "import scripts.util as util"},
     {"scripts/other.py": "from .util import is_bad"},
     {"scripts/other.py": "from . import util", "scripts/__init__.py": ""},
-    {"tests/test.py": "from scripts import other\nfrom store import clean", "scripts/other.py": ""},
+    {"tests/test.py": "from scripts import other\nfrom store.clean import a", "scripts/other.py": ""},
     {"tests/test.py": "from old.scripts import clean", "old/scripts/clean.py": ""},
 ]
 
