@@ -570,3 +570,51 @@ test "a test that imports a helper by its folder doesn't cost a script its advic
 
     """
 }
+
+// Returns the report on a script that times its scan, with these arguments.
+fn report_on_timed(arguments: Str) -> Text {
+  report_on(
+    "timed.py",
+    """
+      import timeit
+      from store import read_dois, read_retracted
+
+      retracted = list(read_retracted())
+
+
+      def clean():
+          for doi in read_dois():
+              print(doi, doi in retracted)
+
+
+      print(timeit.timeit({arguments}, number=1))
+      """,
+  )
+}
+
+test "timing a function doesn't cost a script its advice" {
+  expect report_on_timed("clean") == """
+    1. retracted (timed.py:4): replace it with a set
+       Order doesn't matter. Duplicates don't matter. Positions don't matter.
+       This assumes that its items can be hashed.
+       timed.py:9: scanned for an item, inside 1 loop (no edit)
+       timed.py:4: created
+         - retracted = list(read_retracted())
+         + retracted = set(read_retracted())
+
+    1 of 1 list in 1 file can be faster.
+
+    """
+}
+
+test "a setup that's text can reach the globals" {
+  expect report_on_timed(`clean, setup="import __main__; print(__main__.retracted[0])"`) == """
+    1. retracted (timed.py:4): keep it as it is
+       Order, duplicates and positions may all matter.
+       It keeps its type, since it's within reach of code that can't be seen (timed.py:12).
+       timed.py:9: scanned for an item, inside 1 loop
+
+    0 of 1 list in 1 file can be faster.
+
+    """
+}
