@@ -79,7 +79,9 @@
   counts as unseen code, and so does all of the standard library, including `json.dump`.
 - `eval`, `exec`, `locals`, `globals`, `import *`, `sys.modules` and the like put the variables that
   they can reach among those that unseen code may use. Whatever runs statements from a file or a
-  string, as `exec`, `runpy`, `cProfile.run`, `timeit` and `doctest` do, can reach every script's globals.
+  string, as `exec`, `runpy`, `cProfile.run` and `doctest` do, can reach every script's globals.
+- So can `timeit`, unless its statement and setup are sure to be functions: a lambda, an undecorated def,
+  or a variable that's only given those. A parameter, a method or a `partial` might be text.
 - A list is what a display, a comprehension, `list`, `sorted`, `split`, `splitlines` or `readlines`
   makes, or a slice, copy or sum of those. Any other value, such as `json.load`'s, is never replaced.
 - A key isn't indexed if any given script may assign a field of that name, other than as an `__init__`

@@ -19,8 +19,7 @@ pub fn Flow.find_bindings(self, holder: Id) -> Bindings {
     callers.map(call => @calls.frame(call)).filter(each => not @tree().holds(each, variable.scope))
   })
 
-  // An import or `__all__` lets unseen code read a variable, but it takes reflection to assign it.
-  is_anytime = variable.exposed_by.map(cause => cause.kind is not :imported | :string) == true
+  is_anytime = @names().may_be_assigned_unseen(variable)
     or (writers.any(writer => @calls.runs_unseen(writer)) and not outside.all(id => @binds_new(id)))
   may_repeat = variable.bindings.any(id => @calls.may_repeat(id))
   Bindings { sites: sites.sorted(), may_repeat, is_anytime }

@@ -1,6 +1,7 @@
 // Works out which variable each name means, by Python's rules of scope.
-part imports, targets
+part imports, targets, timers
 
+import graph
 import ./python { Python }
 import ./syntax { File, Id, Tree, is_comprehension }
 
@@ -35,6 +36,7 @@ pub fn Names.new(tree: Tree) -> Names {
   names.list_mentions()
   names.find_exposed()
   names.expose_imported()
+  names.expose_timed()
   names
 }
 
@@ -42,6 +44,11 @@ pub fn Names.new(tree: Tree) -> Names {
 pub fn Names.variable_id(self, node: Id) -> VariableId? { @meanings[node] }
 
 pub fn Names.variable(self, node: Id) -> read Variable? { @variables[try @meanings[node]] }
+
+// An import or `__all__` lets unseen code read a variable, but it takes reflection to assign it.
+pub fn Names.may_be_assigned_unseen(self, variable: Variable) -> Bool {
+  variable.exposed_by is some(cause) and cause.kind is not :imported | :string
+}
 
 // Whether a name would mean the same if it were moved to where `node` is.
 pub fn Names.means_the_same_at(self, name: Id, node: Id) -> Bool {
@@ -159,7 +166,7 @@ fn Names.reach_of(self, node: Id) -> List<Reach> {
   if node.kind is not :name | :attribute | :imported { return [] }
 
   owner = @module_of(node)
-  if reaches_any_module(owner, node.text) { return [:all_globals] }
+  if reaches_any_module(owner, node.text) or @may_time_text(node) { return [:all_globals] }
 
   is_builtin = (node.kind == :name and @meanings[node] is none) or owner == "builtins"
   has_argument = node.role == :callee and node.parent.children.size > 1
@@ -185,7 +192,6 @@ table reaches_any_module(owner: Str, name: Str) -> Bool {
   "pydoc"                          | "locate"                        => true
   "runpy"                          | "run_path" or "run_module"      => true
   "cProfile" or "profile" or "pdb" | "run"                           => true
-  "timeit"                         | "timeit" or "repeat" or "Timer" => true
   "doctest"                        | "testmod" or "testfile"         => true
   _                                | _                               => false
 }
