@@ -618,3 +618,59 @@ test "a setup that's text can reach the globals" {
 
     """
 }
+
+test "a list that's emptied at every turn gets no index" {
+  expect report_on(
+    "refs.py",
+    """
+      from store import cites, read_dois
+
+      refs = []
+      for doi in read_dois():
+          refs.clear()
+          refs.extend(cites(doi))
+          if doi in refs:
+              print(doi, refs[0], refs[-1])
+      """,
+  ) == """
+    1. refs (refs.py:3): keep it as it is
+       Order matters (refs.py:8). Duplicates matter (refs.py:8). Positions don't matter.
+       An index could be rebuilt as often as it's used (refs.py:5).
+       refs.py:7: scanned for an item, inside 1 loop
+
+    0 of 1 list in 1 file can be faster.
+
+    """
+}
+
+test "a list that's emptied in an outer loop keeps its index" {
+  expect report_on(
+    "refs.py",
+    """
+      from store import cites, read_dois, read_wanted
+
+      refs = []
+      for doi in read_dois():
+          refs.clear()
+          refs.extend(cites(doi))
+          for wanted in read_wanted():
+              if wanted in refs:
+                  print(doi, refs[0], refs[-1])
+      """,
+  )
+    .starts_with("""
+      1. refs (refs.py:3): make it a list that carries a companion index
+         Order matters (refs.py:9). Duplicates matter (refs.py:9). Positions don't matter.
+         This assumes that its items can be hashed.
+         refs.py:8: scanned for an item, inside 2 loops (no edit)
+         refs.py:3: created
+           - refs = []
+           + refs = IndexedList()
+         refs.py:5: cleared (no edit)
+         refs.py:6: extended (no edit)
+         refs.py:9: read at one end (no edit)
+         refs.py:9: read at one end (no edit)
+
+      Add to refs.py, above line 2:
+      """)
+}
