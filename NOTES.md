@@ -6,7 +6,6 @@
   A `remove`, a `pop(0)` or a search that no index can replace doesn't.
 - **Should advice be withheld where the new container could cost more than the scans do?** It isn't,
   since a list that has just been loaded keeps its advice. These get slower with their edits:
-  - A list that's cleared and refilled from elsewhere at each turn, and scanned once: 15 to 110 times.
   - A set or a dict that a loop makes again and again, with only the last one scanned: 5 to 15 times.
   - A deque that's remade at each turn, as by `xs = [*xs, a]`: 2 to 5 times.
   - A dict of 100,000 items that's drained by `remove(next(iter(xs)))`: 3 to 4 times.
@@ -37,7 +36,9 @@
    having no repeated scan.
 9. I'm never offered an index for a list that, once scanned, can be sorted, reversed or remade from
    its own items before that scan's innermost loop scans it again.
-10. If a linked folder is skipped, or an import of one of my scripts isn't followed, I'm told.
+10. I'm never offered an index for a list that's sure to be emptied at every turn of the innermost loop
+    of each of its slow scans.
+11. If a linked folder is skipped, or an import of one of my scripts isn't followed, I'm told.
 
 ## Other rules
 - The command sees Python's builtins and the files that it's given, taken as the whole program. A
@@ -69,6 +70,12 @@
 - A list is remade from its own items if the list that takes its place is built from them, by way of
   any other values, or if it's emptied or made anew and then filled with them. `+=` doesn't remake it,
   and nor does loading it by one of its items, as in `todo = list(cites(todo.pop()))`.
+- A list is emptied by `clear()`, or by a `while xs:` with no `break` or `return`, in the loop or in a
+  helper that it calls. A method, a callback or a generator isn't sure to run. Nor is what an exception
+  could skip, in a `try` or in a `with` other than `with open(…)`, unless `clear()` comes first there.
+- A turn that `continue`s before the list is emptied makes that conditional, and one that leaves the loop
+  doesn't. Lists that are decided together each have to be emptied.
+- A list that could get no index anyway, as after `del xs[:]`, is kept for that reason.
 - If a loop can give a variable one new list after another without reaching a scan, or a loop that
   scans, the index beside it is a `LazyIndex`, which is only filled by a lookup. A list that's written
   out item by item, such as `[start]`, doesn't count.

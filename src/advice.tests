@@ -480,3 +480,15 @@ test "a class isn't added above the import that it needs" {
   expect rewritten("from collections import deque;\nxs = []\nwhile xs.pop(0) in xs: pass")
     .starts_with("from collections import deque")
 }
+
+test "a list that's emptied at every turn gets the best container with no index" {
+  for (scan, container) in [
+    ("a in xs", Container.set),
+    ("[r for r in xs if r.doi == a]", :keyed_table),
+    ("a in xs and xs.pop(0)", :queue),
+    ("a in xs and xs.pop()", :list),
+  ] {
+    expect container_for("xs = []\nfor a in b:\n  xs.clear()\n  xs.extend(a)\n  {scan}")
+      == container
+  }
+}

@@ -160,7 +160,8 @@ fn Calls.before_turn(self, around: Id, focus: Focus) -> List<Point> {
   [Point.end(@names.tree.child(around, :iterable))] + @turn_ends(around, focus)
 }
 
-fn Calls.turn_ends(self, around: Id, focus: Focus) -> List<Point> {
+// Returns the points from which a `for` or a `while` goes on to another turn.
+pub fn Calls.turn_ends(self, around: Id, focus: Focus) -> List<Point> {
   @end_of(around, :body) + @departures(around, :continue_statement, focus)
 }
 

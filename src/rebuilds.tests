@@ -191,3 +191,50 @@ test "a callback or a generator may sort a list between any two scans but its ow
     )
   )
 }
+
+test "a list that's emptied at every turn is rebuilt, at the line that does it" {
+  check_rebuild(
+    each(
+      "for a in b:\n  a in xs\n  xs.clear() #!\n  xs += a\n  xs.clear()",
+      "for a in b:\n  if c: xs.clear()\n  xs.clear() #!\n  a in xs",
+      "for a in b:\n  if c: xs.clear() #!\n  else: xs.clear()\n  a in xs",
+      "for a in b:\n  xs.clear() #!\n  xs.extend(a); xs.sort()\n  a in xs",
+      "for a in b:\n  if c: break\n  xs.clear() #!\n  for r in xs:\n    if r.doi == a: break",
+      "for a in b:\n  try:\n    xs.clear() #!\n    xs += f(a)\n  except E: continue\n  a in xs",
+      "for a in b:\n  with lock:\n    xs.clear() #!\n  a in xs",
+      "for a in b:\n  a in xs\n  while xs: #!\n    xs.pop()",
+      "def load(ys):\n  ys.clear() #!\n  return f()\nwhile load(xs): a in xs",
+      "async def load(): xs.clear() #!\nasync def f():\n  for a in b: await load(); a in xs",
+      "def f(a, ys=xs):\n  ys.clear() #!\n  a in ys\nfor a in b: f(a)",
+    )
+  )
+}
+
+test "a list has to be emptied for each of its slow scans" {
+  has = "def has(zs, a): return a in zs\nys = list(load())"
+  check_rebuild(
+    each(
+      "for a in b: xs.clear(); a in xs #!\nfor a in b: xs.clear(); a in xs\nc in xs",
+      "for a in b: xs.clear(); a in xs\nfor a in b: a in xs",
+      "for a in b:\n  xs.clear(); a in xs\n  for c in a: c in xs",
+      "for a in b:\n  xs.clear(); a in xs\n  while xs: xs.pop(0)",
+      "{has}\nfor a in b: xs.clear(); has(xs, a); has(ys, a)",
+      "{has}\nfor a in b: xs.clear(); ys.clear(); has(xs, a); has(ys, a) #!",
+      "{has}\ndef test(): has([c], c)\nfor a in b: xs.clear(); has(xs, a) #!",
+    )
+  )
+}
+
+test "a list that may get through a turn without being emptied isn't rebuilt" {
+  check_rebuild(
+    each(
+      "for a in b:\n  if c: xs.clear(); a in xs",
+      "for a in b:\n  c and xs.clear(); a in xs",
+      "for a in b:\n  a in xs\n  if c: xs.clear()\n  break",
+      "while xs: xs.pop() in xs",
+      "def f(ys):\n  ys = list(ys)\n  ys.clear()\nfor a in b: f(xs); a in xs\nf([] or xs)",
+      "def f():\n  xs.clear()\n  yield\nfor a in b: f(); a in xs",
+      "def f(a):\n  if a in xs: return\n  xs.clear()\n  for c in a: f(c)\nf(b)",
+    )
+  )
+}

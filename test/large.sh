@@ -49,6 +49,21 @@ awk 'BEGIN {
 "$PROGRAM" rebuilt.py > report
 test "$(grep -c 'An index could be rebuilt' report)" = 10001
 
+# One loop empties 10,000 lists, which all go to one helper, and empties one more 10,000 times.
+awk 'BEGIN {
+  print "def has(ids, line): return ids.count(line)"
+  print "refs = []"
+  for (n = 0; n < 10000; n++) print "ids_" n " = []"
+  print "for line in lines:"
+  for (n = 0; n < 10000; n++) {
+    print "    ids_" n ".clear(); has(ids_" n ", line)"
+    print "    refs.clear(); refs.count(line)"
+  }
+}' > emptied.py
+
+"$PROGRAM" emptied.py > report
+test "$(grep -c 'An index could be rebuilt' report)" = 2
+
 # One loop loads 10,000 lists by sums, and another scans them.
 awk 'BEGIN {
   for (n = 0; n < 10000; n++) print "ids_" n " = []"

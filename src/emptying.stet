@@ -1,0 +1,183 @@
+// Works out whether a list is emptied at every turn of the innermost loop of each of its slow
+// scans. An index of it would then be filled again for each turn.
+//
+// A rebuild counts if it may happen, but this has to be sure to. So the lists of one group are told
+// apart by their holders, which are the first mentions of their variables.
+part of survey
+
+// Code that's sure to empty a list once it has started, and the line that does it.
+data Emptying { site: Id, cause: Id }
+
+// For each module, function or lambda, what empties each holder's list there.
+type Emptyings = Map<Id, Map<Id, List<Emptying>>>
+
+// One turn of a loop, or one run of a function or a lambda. In a recursion, `scan` tells a turn
+// from a base case, which returns without scanning.
+data Turn { around: Id, scan: Id? = none }
+
+// Returns the first place in the source at which the list is emptied like that.
+fn Survey.find_emptying(self, list: Surveyed) -> Id? {
+  clears = list.uses.filter(use => use.operation == :clear or @is_drained(use.node))
+  scans = list.uses.filter(use => use.is_slow)
+  if clears.is_empty() or scans.is_empty() { return none }
+
+  emptyings = @find_emptyings(clears.map(use => use.node))
+  var causes = List<Id>()
+  for (turn, holder) in @turns_around(scans.map(use => use.node)) {
+    is_frame = turn.around.kind is :function | :lambda
+    frame = if is_frame { turn.around } else { @flow.calls.running_frame(turn.around) }
+    in_frame = try emptyings.get(frame)
+    causes.push(try @cause_in(turn, try in_frame.get(holder)))
+  }
+
+  @first_in_source(causes)
+}
+
+// Whether a list is the test of a loop such as `while todo:`, which only ends once it's empty.
+fn Survey.is_drained(self, node: Id) -> Bool {
+  node.role == :test
+    and node.parent.kind == :while_loop
+    and not @whole(node.parent).any(id => id.kind is :break_statement | :return_statement)
+}
+
+// Returns the innermost loops of these scans, and which holder's list each of them scans.
+fn Survey.turns_around(self, scans: [Id]) -> Set<(Turn, Id)> {
+  leading = graph.reachable(scans.map(scan => (scan, @holder_of(scan))), ((node, holder)) => {
+    runner = @runner_of(node)
+    function = @flow.calls.functions.get(runner) else return []
+    if @is_recursive(runner) { return [] }
+
+    // A list that's made for one call is only scanned once.
+    function.callers
+      .map(call => (call, @holder_at(call, holder)))
+      .filter(((_, given)) => not @flow.makes_list(given))
+  })
+
+  Set.of(leading.filter_map(((node, holder)) => {
+    [around] = @loops_among([@runner_of(node)]) else return none
+    (Turn { around, scan: if @is_recursive(around) { node } else { none } }, holder)
+  }))
+}
+
+// Adds the calls that are sure to lead to these clears and drains.
+fn Survey.find_emptyings(self, clears: [Id]) -> Emptyings {
+  calls = @flow.calls
+  var emptyings: Emptyings = Map()
+  for node in clears {
+    edit in_frame = emptyings.get_or_insert(calls.running_frame(node), Map())
+    in_frame.get_or_insert(@holder_of(node), [])
+      .push(Emptying { site: @site_of(node), cause: node })
+  }
+
+  // A helper comes before those that call it.
+  sites = @find_changes(@flow.members(clears[0]), clears).sites
+  helpers = Set.of(sites.map(site => calls.running_frame(site))).filter(id => id.kind == :function)
+  for helper in helpers.keys().sorted_by(id => -calls.function(id).component) {
+    function = calls.function(helper)
+    for holder, inside in copy (emptyings.get(helper) else continue) {
+      cause = @cause_in(Turn { around: helper }, inside) else continue
+      for call in function.callers {
+        if calls.is_recursive(call) or (function.is_lazy and call.parent.kind != :suspend) {
+          continue
+        }
+
+        edit in_frame = emptyings.get_or_insert(calls.running_frame(call), Map())
+        in_frame.get_or_insert(@holder_at(call, holder), []).push(Emptying { site: call, cause })
+      }
+    }
+  }
+
+  emptyings
+}
+
+// No exception can skip a `clear` that's the first statement in a `try` or a `with`.
+fn Survey.site_of(self, clear: Id) -> Id {
+  if clear.role == :test { return clear.parent }
+
+  call = clear.parent.parent
+  if call.parent.kind != :expression_statement { return call }
+
+  var site = call.parent
+  while site.parent.kind is :try_statement | :with_statement
+      and @tree().find_child(site.parent, :body) == site {
+    site = site.parent
+  }
+
+  site
+}
+
+// Returns what empties a list in a turn, if every way through the turn does.
+fn Survey.cause_in(self, turn: Turn, in_frame: [Emptying]) -> Id? {
+  inside = in_frame
+    .filter(each => each.site != turn.around and @tree().holds(turn.around, each.site))
+    .sorted_by(each => (each.cause.file, each.cause.start))
+  if not @may_skip(turn, []) or @may_skip(turn, inside.map(each => each.site).sorted()) {
+    return none
+  }
+
+  (inside.first_where(each => not @may_skip(turn, [each.site])) else inside[0]).cause
+}
+
+// Whether a turn can end with none of these sorted sites having run. One that leaves its loop
+// doesn't count.
+fn Survey.may_skip(self, turn: Turn, sites: [Id]) -> Bool {
+  calls = @flow.calls
+  around = turn.around
+  focus = Focus { sites, extra: turn.scan }
+  start = @start_of_turn(around)
+  ends: List<Point> = match around.kind {
+    :function => calls.exits(around, focus)
+    :lambda => [:end(@tree().child(around, :body))]
+    :clause => around.children
+      .filter(child => child.role == :test or child.last == around.last)
+      .map(child => Point.end(child))
+    else => calls.turn_ends(around, focus)
+  }
+
+  before_end = @points_before(ends, start, focus)
+  scan = turn.scan else return before_end.has(start)
+  var next_turns = List<Point>()
+  for at in Int(around)..=Int(around.last) {
+    if calls.is_recursive(Id(at)) { next_turns.push(:ready(Id(at))) }
+  }
+
+  if before_end.has(:start(scan)) { next_turns.push(:start(scan)) }
+  @points_before(next_turns, start, focus).has(start)
+}
+
+// Returns the points since `start` that can lead to one of `ends`, and start no site on the way.
+fn Survey.points_before(self, ends: [Point], start: Point, focus: Focus) -> Set<Point> {
+  graph.reachable(ends, point => {
+    if point == start { return [] }
+
+    @flow.calls.before(point, focus).filter(earlier => {
+      not (earlier is :start(node) and Stretch { first: node, last: node }.holds_any(focus.sites))
+    })
+  })
+}
+
+// After `ys = xs`, both names have one holder, provided that neither is assigned again.
+fn Survey.holder_of(self, node: Id) -> Id {
+  names = graph.reachable([node], name => {
+    [giver] = @flow.givers_of(@only_binding(name) else return []) else return []
+    is_alias = giver.parent.kind is :assign | :annotated_assign and @only_binding(giver) is not none
+    if is_alias { [giver] } else { [] }
+  })
+
+  original = names.key_at(names.size - 1)
+  @flow.names().variable(original)?.mentions[0] else original
+}
+
+// Returns the holder that a call hands to a helper's, if that's one of its parameters.
+fn Survey.holder_at(self, call: Id, holder: Id) -> Id {
+  if holder.kind != :parameter or @only_binding(holder) is none { return holder }
+
+  @holder_of(@flow.calls.argument_for(call, holder) else return holder)
+}
+
+// `+=` doesn't count, since it leaves the same list in the variable.
+fn Survey.only_binding(self, name: Id) -> Id? {
+  bindings = (try @flow.names().variable(name)).bindings
+  [binding] = bindings.filter(id => id.parent.kind != :augmented_assign) else return none
+  binding
+}
