@@ -192,3 +192,56 @@ test "an import of a given script is named if it isn't followed" with scenarios 
     expect run_command("--diff scripts old") == CommandResult { exit_code: 0, stderr }
   })
 }
+
+test "a line that two uses rewrite is shown once, with both edits" with scenarios {
+  with_tool(() => {
+    write_file(
+      "dedupe.py",
+      """
+        from store import read_dois
+
+        seen = []
+        for doi in read_dois():
+            if doi not in seen: seen.append(doi)
+        print(seen)
+
+        """,
+    )
+    expect run_command("dedupe.py").stdout == """
+      1. seen (dedupe.py:3): keep it, and add a companion index
+         Order matters (dedupe.py:6). It never holds duplicates. Positions matter (dedupe.py:6).
+         This assumes that its items can be hashed.
+         dedupe.py:5: scanned for an item, inside 1 loop
+           -     if doi not in seen: seen.append(doi)
+           +     if doi not in seen_index: seen.append(doi); seen_index.add(doi)
+         dedupe.py:3: created
+             seen = []
+           + seen_index = set()
+         dedupe.py:5: appended to, if the item is new (edit shown above)
+         dedupe.py:6: shown, compared, sliced or copied as a list (no edit)
+
+      1 of 1 list in 1 file can be faster.
+
+      """
+    expect run_command("--diff dedupe.py").stdout.lines() == [
+      "--- dedupe.py\t",
+      "+++ dedupe.py\t",
+      "@@ -1,6 +1,7 @@",
+      " from store import read_dois",
+      " ",
+      " seen = []",
+      "+seen_index = set()",
+      " for doi in read_dois():",
+      "-    if doi not in seen: seen.append(doi)",
+      "+    if doi not in seen_index: seen.append(doi); seen_index.add(doi)",
+      " print(seen)",
+    ]
+  })
+}
+
+test "a line that ends inside a string is shown with its spaces" with scenarios {
+  with_tool(() => {
+    write_file("a.py", "xs = '''a, \nb'''.split(',')\nwhile a in xs: pass\n")
+    expect run_command("a.py").stdout.contains("+ xs = set('''a, \n")
+  })
+}
