@@ -21,8 +21,9 @@ VERDICTS = [
     COUNTED_LIST,
 ]
 
-Entry = collections.namedtuple("Entry", "name file verdict details")
+Entry = collections.namedtuple("Entry", "name file verdict details definitions")
 ENTRY = re.compile(r"^\d+\. (\w+) \((.*?):\d+\): (.*)\n((?: .*\n)*)", re.M)
+DEFINITIONS = re.compile(r"^Add to (.*?), .*\n((?: .*\n)*)", re.M)
 
 
 def take_advice(files):
@@ -37,4 +38,5 @@ def take_advice(files):
         subprocess.run(["patch", "-p0", "--silent"], input=patch, cwd=folder, check=True)
     edited = {name: (folder / name).read_text() for name in files}
     shutil.rmtree(folder)
-    return [Entry(*each) for each in ENTRY.findall(report)], edited
+    definitions = dict(DEFINITIONS.findall(report))
+    return [Entry(*each, definitions.get(each[1], "")) for each in ENTRY.findall(report)], edited
