@@ -21,8 +21,7 @@
   though "pop from empty list" becomes "pop from an empty deque", and `print(set(ids))` may be reordered.
 - **Should more searches be recognized?** One through `enumerate`, one by an `@property`, and
   `ids.index(doi, start)` aren't, so their lists are said to have no repeated scan.
-- **Should the report merge two edits to one line?** Each is shown alone, against the old line. And should
-  a comment be kept if it's inside replaced code, such as an empty list's brackets? It's dropped.
+- **Should a comment be kept if it's inside replaced code,** such as an empty list's brackets? It's dropped.
 
 ## Rules that must always hold
 1. After I make the edits, my script gives the same results.
@@ -39,6 +38,7 @@
 10. I'm never offered an index for a list that's sure to be emptied at every turn of the innermost loop
     of each of its slow scans.
 11. If a linked folder is skipped, or an import of one of my scripts isn't followed, I'm told.
+12. Making one list's edits as the report shows them gives a script that works as before.
 
 ## Other rules
 - The command sees Python's builtins and the files that it's given, taken as the whole program. A
@@ -114,4 +114,5 @@
 - A script that's given by several paths or links is one script. It goes by the first that isn't a link,
   and its imports are only followed if they mean the same from each.
 - If any script can't be read or parsed, there's no advice, since that script might use the lists.
+- A use that edits several lines says "(edit shown above)" if any of them was, and shows the rest.
 - `--diff` exits with 1 if a file that it would edit isn't UTF-8. The report still has the edits.

@@ -88,8 +88,9 @@ fn Report.add_advice(edit self, number: Int, advice: Advice) {
   steps = advice.steps.sorted_by(
     step => (if step.use.is_slow { -step.use.depth } else { 1 }, Int(step.use.node))
   )
+  var passages = find_passages(@tree, steps.flat_map(step => step.edits))
   for step in steps {
-    if step.use.is_slow or advice.container != :list { @add_step(advice, step) }
+    if step.use.is_slow or advice.container != :list { @add_step(advice, step, edit passages) }
   }
 
   @line("")
@@ -143,8 +144,9 @@ fn Report.obstacle(self, advice: Advice) -> Text {
   "Nothing faster supports all that's done to it."
 }
 
-fn Report.add_step(edit self, advice: Advice, step: Step) {
+fn Report.add_step(edit self, advice: Advice, step: Step, edit passages: [Passage]) {
   use = step.use
+  own = edits.sorted(step.edits).map(each => passage_of(passages, each))
   var line = "   {@tree.place(use.node)}: {use.operation.label}"
   if use.is_slow and use.depth > 0 { line.add(", inside {use.depth.with_noun("loop", "loops")}") }
   if advice.container != :list {
@@ -152,48 +154,63 @@ fn Report.add_step(edit self, advice: Advice, step: Step) {
       line.add(", and still slow")
     }
 
-    if step.edits.is_empty() { line.add(" (no edit)") }
+    if own.is_empty() { line.add(" (no edit)") }
+    if own.any(at => passages[at].is_shown) { line.add(" (edit shown above)") }
   }
 
   if use.obstacle is some(node) { line.add(" (see {@tree.place(node)})") }
   @line(line)
-  if step.edits.is_empty() { return }
+  for at in own {
+    if not passages[at].is_shown { @add_passage(passages[at]) }
+    passages[at].is_shown = true
+  }
+}
 
-  file = @tree.files[use.node.file]
-  for passage in find_passages(file, step.edits) {
-    before = file.source[passage.start..passage.end]
-    after = edits.apply(file.source, passage.edits, passage.start, passage.end)
-    if before.ends_with("\n") and after.starts_with(before) {
-      @add_code(" ", before)
-      @add_code("+", after[before.size..])
-    } else {
-      @add_code("-", before)
-      @add_code("+", after)
-    }
+fn Report.add_passage(edit self, passage: Passage) {
+  source = @tree.files[passage.file].source
+  before = source[passage.start..passage.end]
+  after = edits.apply(source, passage.edits, passage.start, passage.end)
+  if before.ends_with("\n") and after.starts_with(before) {
+    @add_code(" ", before)
+    @add_code("+", after[before.size..])
+  } else {
+    @add_code("-", before)
+    @add_code("+", after)
   }
 }
 
 fn Report.add_code(edit self, mark: Str, code: Str) {
-  for line in code.lines() { @line("     {mark} {line}".trim_end()) }
+  // The spaces at the end of a line matter if it ends inside a string.
+  keeps_spaces = code.contains(`"""`) or code.contains("'''")
+  for line in code.replace("\r\n", "\n").replace("\r", "\n").lines() {
+    marked = "     {mark} {line}"
+    @line(if keeps_spaces and line != "" { marked } else { marked.trim_end() })
+  }
 }
 
-// Whole lines of a file, and the edits that touch them.
-data Passage { start: Size, end: Size, edits: List<Edit> }
+// Whole lines of a file, and all of one list's edits that touch them.
+data Passage { file: Size, start: Size, end: Size, edits: List<Edit>, is_shown: Bool = false }
 
-fn find_passages(file: File, all_edits: [Edit]) -> List<Passage> {
+fn find_passages(tree: Tree, all_edits: [Edit]) -> List<Passage> {
   var passages = List<Passage>()
   for each in edits.sorted(all_edits) {
+    file = tree.files[each.file]
     start = file.line_starts[file.line_at(each.start) - 1]
     end = file.line_starts.get(file.line_at(each.end)) else file.source.size
-    if edit passages.last() is some(passage) and start < passage.end {
+    if edit passages.last() is some(passage) and passage.file == each.file and start < passage.end {
       passage.end = end
       passage.edits.push(each)
     } else {
-      passages.push(Passage { start, end, edits: [each] })
+      passages.push(Passage { file: each.file, start, end, edits: [each] })
     }
   }
 
   passages
+}
+
+// Returns the position of the passage that an edit is in.
+fn passage_of(passages: [Passage], wanted: Edit) -> Int {
+  passages.partition_point(each => (each.file, each.start) <= (wanted.file, wanted.start)) - 1
 }
 
 // The edits are to decoded text, so a patch to such a file wouldn't fit its bytes.

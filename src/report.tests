@@ -674,3 +674,8 @@ test "a list that's emptied in an outer loop keeps its index" {
       Add to refs.py, above line 2:
       """)
 }
+
+test "a line is shown the same however it ends" {
+  source = "xs = [a,\n  b]\nwhile a in xs: xs.append(a)\n"
+  expect report_on("a.py", source.replace("\n", each("\r\n", "\r"))) == report_on("a.py", source)
+}

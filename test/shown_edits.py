@@ -4,6 +4,7 @@
 No line may be shown twice for a list, and the script has to give the same results. If it has only
 one list, it has to come out as the patch makes it.
 """
+import ast
 import contextlib
 import io
 import itertools
@@ -79,7 +80,7 @@ def find_fault(script, entry, definitions, patched):
     edited = edit_as_shown(script, entry.details, definitions)
     if edited is None:
         return "don't fit"
-    if "ys = " not in script and edited != patched:
+    if "ys = " not in script and ast.dump(ast.parse(edited)) != ast.dump(ast.parse(patched)):
         return "aren't those of the patch"
     if run(edited) != run(script):
         return "change its results"
