@@ -1,27 +1,12 @@
 # Notes
 
 ## Open questions
-- **Which scans rule out an index, if the list is rebuilt between them?** Every `in`, `count`, `index`
-  and lookup by key in the loop, even one that isn't slow and so wouldn't be edited, as rule 9 asks.
-  A `remove`, a `pop(0)` or a search that no index can replace doesn't.
-- **Should advice be withheld where the new container could cost more than the scans do?** It isn't,
-  since a list that has just been loaded keeps its advice. These get slower with their edits:
-  - A set or a dict that a loop makes again and again, with only the last one scanned: 5 to 15 times.
-  - A deque that's remade at each turn, as by `xs = [*xs, a]`: 2 to 5 times.
-  - A dict of 100,000 items that's drained by `remove(next(iter(xs)))`: 3 to 4 times.
-- **Should advice be withheld where it rests on an assumption?** It isn't, since few lists would get any.
-  Rule 1 is broken silently by each of these:
-  - Unseen code changes an item's key after it's added, as `normalize(paper)` may. A lookup then misses.
-  - An item's own `__hash__` reads a field that later changes. Then `in` misses.
-  - A property or an operator changes the list, or several threads scan it at once.
-  - An unseen object's `split` returns something other than a list.
-
-  An item or a sought value that can't be hashed, or an item with no key, raises an error that it didn't.
-- **Is it the same result if a script prints an error's words, or a set in its order?** It's taken to be,
-  though "pop from empty list" becomes "pop from an empty deque", and `print(set(ids))` may be reordered.
-- **Should more searches be recognized?** One through `enumerate`, one by an `@property`, and
-  `ids.index(doi, start)` aren't, so their lists are said to have no repeated scan.
-- **Should a comment be kept if it's inside replaced code,** such as an empty list's brackets? It's dropped.
+- **Should a slow `pop(0)` or `remove` in another loop save an emptied list's index?** It does, since the
+  list has to be emptied in the loop of *each* slow scan, though no index answers those two.
+- **Should a list lose its index if it's emptied and scanned under the same condition,** as after
+  `if not doi: continue`? It doesn't, since that isn't at every turn, so those edits can be slower.
+- **Should the report show a control character that's written raw in an edited line?** It shows U+FFFD, so
+  that a script can't control the terminal. Copying such a line breaks rule 12. The patch has it right.
 
 ## Rules that must always hold
 1. After I make the edits, my script gives the same results.
@@ -44,19 +29,12 @@
 - The command sees Python's builtins and the files that it's given, taken as the whole program. A
   function that nothing calls, functions that only call each other, and a name in `__all__`, count as
   used by unseen code.
-- Items that look unhashable are never hashed. Otherwise the advice assumes that they can be, and if
-  that's wrong, Python raises a TypeError. It also assumes that a hash never changes.
-- The advice for a lookup assumes that every item has the key, and that unseen code doesn't change it.
-  If it does, a lookup can silently miss.
+- Items that look unhashable are never hashed.
 - Unseen code may change an object during a call that's handed it, as `normalize(row)` is. Such a call
   between `row["doi"] not in ids` and the append means that there may be duplicates. One in a search for
   `row["doi"]` rules out an index, unless it's in a `for` that always ends at its first match.
 - A list that goes to unseen code may have an index beside it, if it only goes there after its last
   slow scan.
-- The same results means the same output and the same types of exception. A deque words its errors
-  differently, and the order within a script's own sets may differ, as Python allows. A lookup by key
-  or a `+=` on a list that's still None may raise an AttributeError in place of a TypeError.
-- Only one thread is taken to use a list, and operators and properties are taken to change nothing.
 - A scan is slow if it can run many times on the same list, wherever that list is made. That takes a
   loop, recursion or unseen callers, so a few calls in a row don't count. A list with no slow scan is
   left alone.
@@ -87,8 +65,8 @@
 - `eval`, `exec`, `locals`, `globals`, `import *`, `sys.modules` and the like put the variables that
   they can reach among those that unseen code may use. Whatever runs statements from a file or a
   string, as `exec`, `runpy`, `cProfile.run` and `doctest` do, can reach every script's globals.
-- So can `timeit`, unless its statement and setup are sure to be functions: a lambda, an undecorated def,
-  or a variable that's only given those. A parameter, a method or a `partial` might be text.
+- So can `timeit`, if its statement or setup might be text. A parameter, a method or a `partial` might be,
+  and so might any name in a script with an `import *`, or one that reflection can assign.
 - A list is what a display, a comprehension, `list`, `sorted`, `split`, `splitlines` or `readlines`
   makes, or a slice, copy or sum of those. Any other value, such as `json.load`'s, is never replaced.
 - A key isn't indexed if any given script may assign a field of that name, other than as an `__init__`
