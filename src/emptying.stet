@@ -47,16 +47,24 @@ fn Survey.turns_around(self, scans: [Id]) -> Set<(Turn, Id)> {
     function = @flow.calls.functions.get(runner) else return []
     if @is_recursive(runner) { return [] }
 
-    // A list that's made for one call is only scanned once.
-    function.callers
-      .map(call => (call, @holder_at(call, holder)))
-      .filter(((_, given)) => not @flow.makes_list(given))
+    function.callers.map(call => (call, @holder_at(call, holder)))
   })
 
   Set.of(leading.filter_map(((node, holder)) => {
     [around] = @loops_among([@runner_of(node)]) else return none
+    if @is_made_afresh(holder, around, node) { return none }
+
     (Turn { around, scan: if @is_recursive(around) { node } else { none } }, holder)
   }))
+}
+
+// A helper's scan isn't slow on a list that's made for one call of it, or earlier in the same turn.
+fn Survey.is_made_afresh(self, holder: Id, around: Id, call: Id) -> Bool {
+  binding = @only_binding(holder) else return @flow.makes_list(holder)
+  binding.statement.parent == around
+    and binding.statement.last < call
+    and @flow.givers_of(binding) is [value]
+    and @flow.makes_list(value)
 }
 
 // Adds the calls that are sure to lead to these clears and drains.

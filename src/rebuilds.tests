@@ -220,6 +220,8 @@ test "a list has to be emptied for each of its slow scans" {
       "for a in b:\n  xs.clear(); a in xs\n  while xs: xs.pop(0)",
       "{has}\nfor a in b: xs.clear(); has(xs, a); has(ys, a)",
       "{has}\nfor a in b: xs.clear(); ys.clear(); has(xs, a); has(ys, a) #!",
+      "{has}\nfor c in d:\n  ws = c.split()\n  has(ws, c)\nfor a in b: xs.clear(); has(xs, a) #!",
+      "{has}\nfor c in d:\n  if c: ws = c.split()\n  has(ws, c)\nfor a in b: xs.clear(); has(xs, a)",
       "{has}\ndef test(): has([c], c)\nfor a in b: xs.clear(); has(xs, a) #!",
     )
   )
