@@ -184,3 +184,8 @@ test "an import in a package is followed to the script beside it, if nothing els
   expect fate_among([("pkg/json.py", "x = []"), ("pkg/a.py", "from json import x"), user])
     == "exposed"
 }
+
+test "a relative import doesn't take the current folder for the one above its parent" {
+  files = [("../../lib.py", "x = []"), ("lib.py", "x = []"), ("../a.py", "from ..lib import x")]
+  expect fate_among(files) == "exposed"
+}
