@@ -189,3 +189,25 @@ test "a relative import doesn't take the current folder for the one above its pa
   files = [("../../lib.py", "x = []"), ("lib.py", "x = []"), ("../a.py", "from ..lib import x")]
   expect fate_among(files) == "exposed"
 }
+
+test "a relative import is followed to its own script or to none, from any current folder" {
+  // There's a lib.py in each of four nested folders, and these are their depths.
+  (current, importer, target) = (each(0..4), each(0..4), each(0..4))
+  if target > importer { return }
+
+  folders = [0, 1, 2, 3].map(depth => if depth < current {
+    "../".repeat(current - depth)
+  } else {
+    "sub/".repeat(depth - current)
+  })
+
+  libs = folders.map(folder => "{folder}lib.py")
+  script = "{folders[importer]}a.py"
+  source = "from {".".repeat(importer - target + 1)}lib import x"
+  var files: List<(Str, Str)> = [(libs[target], "x = []"), (script, source)]
+  for depth, lib in libs {
+    if depth != target { files.push((lib, "x = []")) }
+  }
+
+  expect fate_among(files) is "1 more" | "exposed"
+}
