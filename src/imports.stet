@@ -82,7 +82,10 @@ fn Layout.find_from(self, importer: Str, module_name: Str) -> Size? {
   var folders = folders_of(importer)
   is_in_package = @packages.has(folders.last() else "")
   own_depth = folders.size
-  folders.truncate(Size.of(folders.size + 1 - max(dots, 1)) else return none)
+  depth = Size.of(folders.size + 1 - max(dots, 1)) else return none
+  if folders[depth..].has("..") { return none }  // Dropping a `..` goes down, not up.
+
+  folders.truncate(depth)
   parts = module_name.split('.').filter(part => part != "")
   loop {
     stem = (copy folders + copy parts).join("/")
