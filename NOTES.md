@@ -1,19 +1,19 @@
 # Notes
 
 ## Open questions
-- **Should a slow `pop(0)` or `remove` in another loop save an emptied list's index?** It does, since the
-  list has to be emptied in the loop of *each* slow scan, though no index answers those two.
-- **Should a list lose its index if it's emptied and scanned under the same condition,** as after
-  `if not doi: continue`? It doesn't, since that isn't at every turn, so those edits can be slower.
-- **Should the report show a control character that's written raw in an edited line?** It shows U+FFFD, so
-  that a script can't control the terminal. Copying such a line breaks rule 12. The patch has it right.
+- **Should a class that's only used for its static or class methods be out of sight?** It is, since no
+  script makes such an object. So a list in its body, or one that's handed to those methods, keeps its type.
+- **Should handing over a bound method, as in `pool.map(index.has, dois)`, put its object out of sight?** It
+  does, since the method holds the object, and `pickle` takes both. `map`, `filter` and a sort's `key` don't.
+- **Should saving one object cost its class an index, if only another object is scanned afterwards?** It
+  does, since they're decided together. An object that's made afresh for each turn or call keeps it.
 
 ## Rules that must always hold
 1. After I make the edits, my script gives the same results.
 2. A list whose order or duplicates can be observed is never replaced by a set.
 3. A lookup that found the first match still finds the first.
 4. A list that's passed to code that the command can't see keeps its type.
-5. No use of a list is missed, whatever name or helper function it goes through.
+5. No use of a list is missed, whatever name, attribute, helper function or method it goes through.
 6. The most deeply nested scans come first.
 7. My scripts are never run or changed by the command.
 8. A list that my script keeps scanning, in a way that the adviser recognizes, is never listed as
@@ -23,18 +23,24 @@
 10. I'm never offered an index for a list that's sure to be emptied at every turn of the innermost loop
     of each of its slow scans.
 11. If a linked folder is skipped, or an import of one of my scripts isn't followed, I'm told.
-12. Making one list's edits as the report shows them gives a script that works as before.
+12. Making one list's edits as the report shows them gives a script that works as before, unless an edited
+    line has a raw control character.
+13. An object that unseen code can reach has just the attributes that it had before, with the same types.
+14. An attribute of an unseen object is never edited.
 
 ## Other rules
 - The command sees Python's builtins and the files that it's given, taken as the whole program. A
-  function that nothing calls, functions that only call each other, and a name in `__all__`, count as
-  used by unseen code.
+  function or a method that nothing calls, those that only call each other, and a name in `__all__`, count
+  as used by unseen code. Such a method only puts its object out of sight if it hands it on or returns it.
 - Items that look unhashable are never hashed.
 - Unseen code may change an object during a call that's handed it, as `normalize(row)` is. Such a call
   between `row["doi"] not in ids` and the append means that there may be duplicates. One in a search for
   `row["doi"]` rules out an index, unless it's in a `for` that always ends at its first match.
 - A list that goes to unseen code may have an index beside it, if it only goes there after its last
-  slow scan.
+  slow scan. Methods and helpers may do the filling, scanning and saving of an attribute or a global, if one
+  function's calls, or one script's top level, show that order. If a save may come first, the list is kept.
+- An index beside an attribute is a new attribute, under a name that no script uses for one. In a dataclass
+  it's a field that isn't passed, shown or compared. An object with `__slots__`, or a frozen one, gets none.
 - A scan is slow if it can run many times on the same list, wherever that list is made. That takes a
   loop, recursion or unseen callers, so a few calls in a row don't count. A list with no slow scan is
   left alone.
@@ -43,14 +49,19 @@
   by where each list first appears under any name, such as a helper's parameter.
 - Recursion, and a lambda that's passed to a call, can be a scan's innermost loop. If a loop is a
   generator's or a lambda, the loop that reads from it runs between its scans.
-- A method or a callback may run during any loop, unless that loop only runs as part of it. So may a
-  generator function or a coroutine.
+- A method runs where it's called, and a call that may reach several counts for each. An object that's made
+  afresh at each turn has fresh lists.
+- A callback, a property or a special method may run during any loop, unless that loop only runs as part of
+  it. So may a generator function or a coroutine. The loops around its uses don't add to its scans' depth.
 - A list is remade from its own items if the list that takes its place is built from them, by way of
   any other values, or if it's emptied or made anew and then filled with them. `+=` doesn't remake it,
   and nor does loading it by one of its items, as in `todo = list(cites(todo.pop()))`.
 - A list is emptied by `clear()`, or by a `while xs:` with no `break` or `return`, in the loop or in a
-  helper that it calls. A method, a callback or a generator isn't sure to run. Nor is what an exception
-  could skip, in a `try` or in a `with` other than `with open(…)`, unless `clear()` comes first there.
+  helper or a method that it calls. If a call may reach several, each has to empty it. A callback, a special
+  method or a generator isn't sure to run. Nor is what an exception could skip, in a `try` or in a `with`
+  other than `with open(…)`, unless `clear()` comes first there.
+- A list has to be emptied in the loop of each slow scan, even a `pop(0)` or a `remove`, to lose its index.
+  It keeps it if it's emptied and scanned under the same condition.
 - A turn that `continue`s before the list is emptied makes that conditional, and one that leaves the loop
   doesn't. Lists that are decided together each have to be emptied.
 - A list that could get no index anyway, as after `del xs[:]`, is kept for that reason.
@@ -60,8 +71,22 @@
 - A list or a deque that counts its items only starts to at its first scan.
 - Lists that meet in one variable or parameter are decided together. A sort or a remake of one can
   rule out an index for all of them.
-- A list isn't followed into an attribute, another container, a method or a decorated function. That
-  counts as unseen code, and so does all of the standard library, including `json.dump`.
+- A list is followed through the attributes, constructors, methods and property getters of my own classes.
+  It isn't followed into another container, an unseen object, a decorated function, a property's setter or a
+  special method's parameters. That counts as unseen code, and so does all of the standard library.
+- All objects of a class are decided together, and so are two classes if one expression may be an object of
+  either. A method's `self` may be of any subclass. If an expression may also be an object from unseen code,
+  the class's lists keep their type, as within reach of unseen code at the first such expression.
+- Showing or comparing a dataclass does the same to the fields that its generated methods use.
+- An object is out of sight if it or its class is passed to unseen code, put in a container or held by an
+  object that's out of sight, or if reflection may reach its attributes. So is one whose class has an unseen
+  base, a metaclass or a decorator other than `dataclass`, or isn't made by any script, even as a subclass.
+  Its lists keep their type, and its methods count as handed to unseen code.
+- Printing an object, looping over it, `with`, `isinstance`, `len` and operators leave it in sight. A method
+  with a decorator other than `staticmethod`, `classmethod` or `property` doesn't. Nor does a `__new__`, or a
+  function or a descriptor that's assigned to its class.
+- The line that's given is the first that puts the object, or one that holds it, out of sight. If there's
+  none, since no script makes one, it's the class's.
 - `eval`, `exec`, `locals`, `globals`, `import *`, `sys.modules` and the like put the variables that
   they can reach among those that unseen code may use. Whatever runs statements from a file or a
   string, as `exec`, `runpy`, `cProfile.run` and `doctest` do, can reach every script's globals.
