@@ -1,4 +1,4 @@
-// Works out which helper function each call reaches, and how many loops are around each node.
+// Works out which functions each call may reach, and how many loops are around each node.
 part paths
 
 import graph
@@ -20,7 +20,7 @@ pub data Function {
 pub type Calls {
   pub readonly names: read Names,
   pub readonly functions: Map<Id, Function> = Map(),
-  callees: Map<Id, Id> = Map(),
+  callees: Map<Id, List<Id>> = Map(),
   frames: SideTable<Id, Id> = SideTable.new(),
   loops: SideTable<Id, Id?> = SideTable.new(),
   jumps: Map<Id, List<Id>> = Map(),  // the breaks and continues of each loop
@@ -34,8 +34,21 @@ pub fn Calls.new(names: Names) -> Calls {
   calls
 }
 
-// Returns the function that a call is sure to reach.
-pub fn Calls.callee(self, call: Id) -> Id? { try @callees.get(call) }
+// Returns the functions that a call may reach.
+pub fn Calls.callees(self, call: Id) -> [Id] { @callees.get(call) else [] }
+
+// Whether a call is sure to reach the scripts' own code.
+pub fn Calls.is_followed(self, call: Id) -> Bool { @callees.has(call) }
+
+// Returns the functions that may run before a call returns.
+pub fn Calls.run_by(self, call: Id) -> List<Id> {
+  @callees(call).filter(definition => not @function(definition).is_lazy)
+}
+
+// Whether one of those is sure to.
+pub fn Calls.is_sure_to_run(self, call: Id) -> Bool {
+  @is_followed(call) and @callees(call).all(definition => not @function(definition).is_lazy)
+}
 
 pub fn Calls.function(self, definition: Id) -> read Function {
   @functions.get(definition) else panic("every def has an entry")
@@ -88,8 +101,9 @@ pub fn Calls.may_repeat(self, node: Id) -> Bool {
 
 // Whether a call can lead back to the function that makes it.
 pub fn Calls.is_recursive(self, call: Id) -> Bool {
-  callee = @callee(call) else return false
-  @functions.get(@definition_around(call))?.component == @function(callee).component
+  @callees(call).any(callee => {
+    @functions.get(@definition_around(call))?.component == @function(callee).component
+  })
 }
 
 fn Calls.definition_around(self, node: Id) -> Id {
@@ -116,18 +130,36 @@ pub fn Calls.is_read_at_once(self, node: Id) -> Bool {
   }
 }
 
-// Returns the parameter that an argument is passed to.
-pub fn Calls.parameter_for(self, argument: Id) -> Id? {
+// Returns the call that a node is an argument of, by position or by keyword.
+pub fn Calls.call_given(self, argument: Id) -> Id? {
+  if argument.parent.kind == :keyword { return argument.parent.parent }
+
+  if argument.role == :argument { argument.parent } else { none }
+}
+
+pub fn Calls.arguments_of(self, call: Id) -> List<Id> {
+  call.children[1..].map(child => if child.kind == :keyword { child.children[0] } else { child })
+}
+
+// Returns the parameters that an argument may be passed to.
+pub fn Calls.parameters_for(self, argument: Id) -> List<Id> {
+  call = @call_given(argument) else return []
+  @callees(call).filter_map(function => @parameter_in(function, argument))
+}
+
+// Whether an argument is sure to go to one of those.
+pub fn Calls.is_received(self, argument: Id) -> Bool {
+  call = @call_given(argument) else return false
+  @is_followed(call) and @parameters_for(argument).size == @callees(call).size
+}
+
+fn Calls.parameter_in(self, function: Id, argument: Id) -> Id? {
   if argument.parent.kind == :keyword {
-    keyword = argument.parent
-    return try (try @callee(keyword.parent)).children.first_where(
-      child => child.role is :positional | :keyword_only and child.text == keyword.text
+    return try function.children.first_where(
+      child => child.role is :positional | :keyword_only and child.text == argument.parent.text
     )
   }
 
-  if argument.role != :argument { return none }
-
-  function = try @callee(argument.parent)
   earlier = @names.tree.children_as(argument.parent, :argument).filter(other => other <= argument)
   if earlier.any(other => other.kind == :starred) { return none }
 
@@ -135,11 +167,14 @@ pub fn Calls.parameter_for(self, argument: Id) -> Id? {
   try parameters.get(earlier.size - 1)
 }
 
+// Whether a node is a parameter of a function that a call may reach.
+pub fn Calls.sets_parameter(self, call: Id, node: Id) -> Bool {
+  node.kind == :parameter and @callees(call).has(node.parent)
+}
+
 // Returns the argument that a call passes to a parameter.
 pub fn Calls.argument_for(self, call: Id, parameter: Id) -> Id? {
-  arguments =
-    call.children.map(child => if child.kind == :keyword { child.children[0] } else { child })
-  try arguments.first_where(each => @parameter_for(each) == parameter)
+  try @arguments_of(call).first_where(each => @parameters_for(each).has(parameter))
 }
 
 fn Calls.is_repeated_by_parent(self, node: Id) -> Bool {
@@ -205,7 +240,7 @@ fn Calls.add_function(edit self, definition: Id) {
 
       if mention.role == :callee {
         function.callers.push(mention.parent)
-        @callees[mention.parent] = definition
+        @callees[mention.parent] = [definition]
       }
 
       if mention.role != :callee or @unpacks_arguments(mention.parent) { function.is_open = true }

@@ -44,7 +44,8 @@ test "arguments reach their parameters" {
   calls = Calls(names)
   arguments = [(2, "p"), (2, "q"), (2, "r"), (2, "s"), (2, "t"), (3, "v")]
   reached = arguments.map(((line, name)) => {
-    calls.parameter_for(find(tree, line, name)).map(id => copy tree.nodes[id].text) else "-"
+    calls.parameters_for(find(tree, line, name)).first().map(id => copy tree.nodes[id].text)
+      else "-"
   })
 
   expect reached.join(" ") == "a b - c - -"

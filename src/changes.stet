@@ -55,9 +55,10 @@ fn Survey.find_changes(self, members: [Id], changed: [Id]) -> Changes {
 fn Survey.find_handovers(self, members: [Id]) -> Map<Id, List<Id>> {
   var handovers = Map<Id, List<Id>>()
   for member in members {
-    parameter = @flow.calls.parameter_for(member) else continue
-    call = if member.parent.kind == :keyword { member.parent.parent } else { member.parent }
-    handovers.get_or_insert(parameter.parent, []).push(call)
+    call = @flow.calls.call_given(member) else continue
+    for parameter in @flow.calls.parameters_for(member) {
+      handovers.get_or_insert(parameter.parent, []).push(call)
+    }
   }
 
   handovers

@@ -77,7 +77,8 @@ fn Survey.find_emptyings(self, clears: [Id]) -> Emptyings {
       .push(Emptying { site: @site_of(node), cause: node })
   }
 
-  // A helper comes before those that call it.
+  // A helper comes before those that call it. A call counts once all that it may reach have.
+  var emptiers = Map<(Id, Id), Set<Id>>()
   sites = @find_changes(@flow.members(clears[0]), clears).sites
   helpers = Set.of(sites.map(site => calls.running_frame(site))).filter(id => id.kind == :function)
   for helper in helpers.keys().sorted_by(id => -calls.function(id).component) {
@@ -89,8 +90,13 @@ fn Survey.find_emptyings(self, clears: [Id]) -> Emptyings {
           continue
         }
 
+        outer = @holder_at(call, holder)
+        edit done = emptiers.get_or_insert((call, outer), Set())
+        done.add(helper)
+        if done.size < calls.callees(call).size or not calls.is_followed(call) { continue }
+
         edit in_frame = emptyings.get_or_insert(calls.running_frame(call), Map())
-        in_frame.get_or_insert(@holder_at(call, holder), []).push(Emptying { site: call, cause })
+        in_frame.get_or_insert(outer, []).push(Emptying { site: call, cause })
       }
     }
   }

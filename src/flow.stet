@@ -47,7 +47,7 @@ pub fn Flow.is_source(self, node: Id) -> Bool {
     :name | :attribute if node.access == :store => not @is_assigned[node]
     :name => node.access == :load and @names().variable_id(node) is none
     :parameter => node.role == :other or @calls.functions.get(node.parent)?.is_open != false
-    :call => @calls.callee(node).map(function => @calls.function(function).is_lazy) else true
+    :call => not @calls.is_sure_to_run(node)
     :attribute | :function | :conditional | :bool_operation | :walrus => false
     else => true
   }
@@ -153,9 +153,7 @@ fn Flow.form_groups(edit self) {
   for id: Id, node in @calls.names.tree.nodes {
     var linked = @destinations(id)
     for destination in linked { @givers.get_or_insert(destination, []).push(id) }
-    if node.kind == :call and @calls.callee(id) is some(function) and not @is_source(id) {
-      linked.push(function)
-    }
+    linked += @calls.run_by(id)
 
     // A list in an attribute is never changed. Grouping each `self.ids` just lets its scans be
     // shown.
@@ -194,6 +192,11 @@ fn Flow.destinations(edit self, node: Id) -> List<Id> {
     return if parent.kind == :walrus { named + [parent] } else { named }
   }
 
+  if @calls.call_given(node) is not none {
+    @is_passed_on[node] = @calls.is_received(node)
+    return @calls.parameters_for(node)
+  }
+
   destination = @handed_to(node) else return []
   @is_passed_on[node] = @calls.functions.get(destination)?.is_open != true
   [destination]
@@ -206,7 +209,6 @@ fn Flow.handed_to(self, node: Id) -> Id? {
     :conditional if node.role != :test => parent
     :bool_operation if not @is_condition(parent) => parent
     :parameter if node.role == :default_value => parent
-    :call | :keyword if node.kind != :starred => @calls.parameter_for(node)
     :return_statement => @returning_function(parent)
     else => none
   }
@@ -236,7 +238,10 @@ fn Flow.patterns_for(self, tuple: Id) -> List<Id>? {
   if tuple.parent.kind != :return_statement { return none }
 
   function = @calls.function(try @returning_function(tuple.parent))
-  if function.is_open { return none }
+  has_all_calls =
+    function.callers.all(call => { @calls.is_followed(call) and @calls.callees(call).size == 1 })
+
+  if function.is_open or not has_all_calls { return none }
 
   patterns = function.callers.filter_map(call => @pattern_for(call, tuple))
   if patterns.size < function.callers.size { return none }

@@ -40,9 +40,10 @@ fn Survey.unpacked_from(self, target: Id, want: Want, scanned: Id) -> List<Step>
 
 // Returns the yields, awaits and results of the generator or coroutine that a call starts.
 fn Survey.yielded_by(self, call: Id) -> List<Id> {
-  definition = @flow.calls.callee(call) else return []
-  function = @flow.calls.function(definition)
-  function.suspends + function.returns
+  @flow.calls.callees(call).flat_map(definition => {
+    function = @flow.calls.function(definition)
+    function.suspends + function.returns
+  })
 }
 
 // If a node is a container that's being added to, returns what's put in it.

@@ -72,7 +72,7 @@ fn find_possible_lists(flow: Flow) -> List<Bool> {
       (flow.is_source(id) and node.kind != :none_constant) or flow.exposure(id) is not none
     )
     for giver in flow.givers_of(id) { suppliers.add(Int(giver)) }
-    if flow.calls.callee(id) is some(definition) { suppliers.add(Int(definition)) }
+    for definition in flow.calls.callees(id) { suppliers.add(Int(definition)) }
     if flow.names().variable(id) is some(variable) {
       first = variable.mentions[0]
       for other in if id == first { variable.bindings } else { [first] } {
@@ -119,7 +119,7 @@ fn Lifetimes.is_parameter_of(self, definition: Id, holder: Id) -> Bool {
 // Returns where a list was at a call, if `holder` had it when the called function began.
 fn Lifetimes.handed_over(self, call: Id, holder: Id) -> Place {
   calls = @flow.calls
-  if holder.kind != :parameter or calls.callee(call) != holder.parent { return :held_by(holder) }
+  if not calls.sets_parameter(call, holder) { return :held_by(holder) }
 
   if calls.argument_for(call, holder) is some(argument) { return :value_of(argument) }
   if calls.unpacks_arguments(call) { return :value_of(holder) }

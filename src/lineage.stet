@@ -146,11 +146,12 @@ fn Lineage.walk(edit self, watch: Watch, scanned: Set<Id>) -> Walk {
 
 // Lets the walk come back out of a helper at this call, if it's a call of one.
 fn Lineage.enter(self, edit walk: Walk, call: Id) {
-  definition = @survey.flow.calls.callee(call) else return
-  if not walk.entered.get_or_insert(definition, Set()).add(call) { return }
+  for definition in @survey.flow.calls.callees(call) {
+    if not walk.entered.get_or_insert(definition, Set()).add(call) { continue }
 
-  for lead in copy (walk.entries.get(definition) else []) {
-    walk.link(:held(lead), @hand_back(lead, call))
+    for lead in copy (walk.entries.get(definition) else []) {
+      walk.link(:held(lead), @hand_back(lead, call))
+    }
   }
 }
 
@@ -158,7 +159,7 @@ fn Lineage.hand_back(self, lead: Lead, call: Id) -> List<Step> {
   calls = @survey.flow.calls
   at_call = Lead { ..lead, point: :ready(call) }
   holder = lead.holder else return @step_back(at_call)
-  if holder.kind != :parameter or calls.callee(call) != holder.parent { return @step_back(at_call) }
+  if not calls.sets_parameter(call, holder) { return @step_back(at_call) }
 
   if calls.argument_for(call, holder) is some(argument) { return [:value(argument, lead.want)] }
 
@@ -177,10 +178,11 @@ fn Lineage.trace_value(edit self, edit walk: Walk, node: Id, want: Want) -> List
   }
 
   @enter(edit walk, node)
-  givers = flow.givers_of(flow.calls.callee(node) else node)
-  if not givers.is_empty() { return givers.map(giver => Step.value(giver, want)) }
+  givers = (flow.calls.run_by(node) + [node]).flat_map(each => values(flow.givers_of(each), want))
+  is_only_given = not givers.is_empty() and (node.kind != :call or not flow.is_source(node))
+  if is_only_given or want == :same_list { return givers }
 
-  if want == :same_list { [] } else { @survey.ingredients_of(node, want, walk.watch.group) }
+  givers + @survey.ingredients_of(node, want, walk.watch.group)
 }
 
 // A list that's passed or assigned can still be changed or scanned by the operands after it.
@@ -193,11 +195,10 @@ fn Lineage.sites_after(self, node: Id, group: Id) -> [Id] {
 }
 
 fn Lineage.trace_change(self, edit walk: Walk, site: Id, group: Id) -> List<Step> {
-  var next = List<Step>()
-  if @survey.flow.calls.callee(site) is some(definition) {
-    @enter(edit walk, site)
-    next = @survey.whole(definition).among(@sites[group]).map(inner => Step.change(inner, group))
-  }
+  @enter(edit walk, site)
+  var next = @survey.flow.calls.callees(site).flat_map(definition => {
+    @survey.whole(definition).among(@sites[group]).map(inner => Step.change(inner, group))
+  })
 
   if @survey.classify(site) == :reorder { next.push(:value(site, :same_list)) }
   next + @survey.added_to(site)
@@ -216,7 +217,7 @@ fn Lineage.follow(self, edit walk: Walk, lead: Lead) -> List<Step> {
     // Only an exception leads here from a helper that assigns the holder, and it may be halfway.
     :ready(node) => {
       var next = @step_back(lead)
-      if @rebinding_helper(lead, node) is some(definition) {
+      for definition in @rebinding_helpers(lead, node) {
         @enter(edit walk, node)
         focus = @focus(lead)
         body = @survey.whole(definition)
@@ -269,9 +270,11 @@ fn Lineage.follow_out(self, edit walk: Walk, lead: Lead, frame: Id) -> List<Step
 // Follows a lead back through what a node does once its children have run.
 fn Lineage.follow_through(self, edit walk: Walk, lead: Lead, node: Id) -> List<Step> {
   flow = @survey.flow
-  if @rebinding_helper(lead, node) is some(definition) {
+  helpers = @rebinding_helpers(lead, node)
+  if not helpers.is_empty() {
     @enter(edit walk, node)
-    return @exits(lead, definition)
+    exits = helpers.flat_map(definition => @exits(lead, definition))
+    return if flow.calls.is_sure_to_run(node) { exits } else { exits + @step_back(lead) }
   }
 
   is_assigned = node.access is :store | :delete
@@ -294,12 +297,12 @@ fn Lineage.follow_through(self, edit walk: Walk, lead: Lead, node: Id) -> List<S
   next
 }
 
-// Returns the helper that a call reaches, if that may assign the holder before it returns.
-fn Lineage.rebinding_helper(self, lead: Lead, call: Id) -> Id? {
-  calls = @survey.flow.calls
-  definition = try calls.callee(call)
-  is_site = Stretch { first: call, last: call }.holds_any(@focus(lead).sites)
-  if is_site and not calls.function(definition).is_lazy { definition } else { none }
+// Returns the helpers that a call may reach, if it may assign the holder before it returns.
+fn Lineage.rebinding_helpers(self, lead: Lead, call: Id) -> List<Id> {
+  helpers = @survey.flow.calls.run_by(call)
+  if helpers.is_empty() { return [] }
+
+  if Stretch { first: call, last: call }.holds_any(@focus(lead).sites) { helpers } else { [] }
 }
 
 fn Lineage.exits(self, lead: Lead, frame: Id) -> List<Step> {

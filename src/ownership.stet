@@ -85,20 +85,21 @@ fn Survey.fresh_values(self, variable: Variable, edit known: Freshness) -> List<
 fn Survey.is_fresh(self, value: Id, edit known: Freshness) -> Bool {
   if @flow.makes_list(value) { return true }
 
-  definition = @flow.calls.callee(value) else return false
-  if not known.has(definition) {
-    known[definition] = false  // That's the answer for a recursive call.
-    returns_fresh = @returns_fresh(definition, edit known)
-    known[definition] = returns_fresh
-  }
+  @flow.calls.is_sure_to_run(value) and @flow.calls.callees(value).all(definition => {
+    if not known.has(definition) {
+      known[definition] = false  // That's the answer for a recursive call.
+      returns_fresh = @returns_fresh(definition, edit known)
+      known[definition] = returns_fresh
+    }
 
-  known[definition]
+    known[definition]
+  })
 }
 
 fn Survey.returns_fresh(self, definition: Id, edit known: Freshness) -> Bool {
   function = @flow.calls.function(definition)
   last_statement = @tree().children_as(definition, :body).last() else panic("a def has a body")
-  if function.is_lazy or last_statement.kind != :return_statement { return false }
+  if last_statement.kind != :return_statement { return false }
 
   function.returns.all(statement => {
     [returned] = statement.children else return false

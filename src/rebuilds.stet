@@ -30,7 +30,7 @@ fn Lineage.find_rebuild(edit self, list: Surveyed) -> Id? {
   var rebuilds = List<Id>()
   for around in survey.loops_among(by_runner.keys()) {
     leading = graph.reachable(by_runner[around], node => {
-      by_runner.get(survey.flow.calls.callee(node) else return []) else []
+      survey.flow.calls.callees(node).flat_map(callee => copy (by_runner.get(callee) else []))
     })
 
     rebuilds += @rebuilds_in(Watch { group, around, scans: leading }, is_scanned)

@@ -63,9 +63,11 @@ fn Lifetimes.trace_value(edit self, question: Question, node: Id) {
 
   if node.kind == :parameter or @flow.is_source(node) {
     if @flow.may_be_old(node) { @found(question, :unknown) }
-  } else if @flow.calls.callee(node) is some(definition) {
-    @enter(question, node, Question { at: definition, place: :value_of(definition) })
   } else {
+    for definition in @flow.calls.callees(node) {
+      @enter(question, node, Question { at: definition, place: :value_of(definition) })
+    }
+
     for giver in @flow.givers_of(node) { @trace_value(question, giver) }
   }
 }
@@ -124,7 +126,7 @@ fn Lifetimes.follow(edit self, lead: Lead) {
     :end(node) => @follow_through(lead, node)
 
     // Only an exception leads here, and the helper may have stopped halfway.
-    :ready(call) if @rebinding_helper(holder, call) is not none => @found(question, :unknown)
+    :ready(call) if @is_rebinding(holder, call) => @found(question, :unknown)
     :ready(node) => @leave(question, holder, node)
     :start(_) => @step_back(lead)
   }
@@ -138,8 +140,12 @@ fn Lifetimes.follow_through(edit self, lead: Lead, node: Id) {
     for giver in givers { @trace_assigned(question, node, giver) }
     if @flow.is_source(node) { return @trace_value(question, node) }
     if node.access == :delete or not givers.is_empty() { return }
-  } else if @rebinding_helper(holder, node) is some(definition) {
-    return @enter(question, node, Question { at: definition, place: :held_by(holder) })
+  } else if @is_rebinding(holder, node) {
+    for definition in @flow.calls.run_by(node) {
+      @enter(question, node, Question { at: definition, place: :held_by(holder) })
+    }
+
+    if @flow.calls.is_sure_to_run(node) { return }
   } else if @may_swap_unseen(holder, node) {
     return @found(question, :unknown)
   }
@@ -209,12 +215,11 @@ fn Lifetimes.is_same_holder(self, holder: Id, node: Id) -> Bool {
   node.kind == :attribute and @tree().source(node) == @tree().source(holder)
 }
 
-// Returns the helper that a call reaches, if that may assign the holder before it returns.
-fn Lifetimes.rebinding_helper(self, holder: Id, call: Id) -> Id? {
-  definition = try @flow.calls.callee(call)
+// Whether a call reaches a helper that may assign the holder before it returns.
+fn Lifetimes.is_rebinding(self, holder: Id, call: Id) -> Bool {
   sites = @bindings[holder].sites
-  is_site = sites.get(sites.partition_point(site => site < call)) == call
-  if is_site and not @flow.calls.function(definition).is_lazy { definition } else { none }
+  sites.get(sites.partition_point(site => site < call)) == call
+    and not @flow.calls.run_by(call).is_empty()
 }
 
 fn Lifetimes.may_swap_unseen(self, holder: Id, node: Id) -> Bool {
