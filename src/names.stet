@@ -242,14 +242,23 @@ fn Names.find_exposed(edit self) {
   }
 }
 
-// Inside a class C, Python reads `__x` as `_C__x`.
-fn Names.expose_private(edit self, name: Id) {
-  var scope = @scopes[name]
+pub fn Names.class_around(self, node: Id) -> Id? {
+  var scope = @scopes[node]
   while scope.kind is not :class | :module_file { scope = @scopes[scope] }
-  class_name = scope.text[scope.text.skip(0, "_")..]
-  if scope.kind == :class {
-    @expose(@look_up(@scopes[name], "_{class_name}{name.text}"), name)
-  }
+  if scope.kind == :class { scope } else { none }
+}
+
+// Inside a class C, Python reads `__x` as `_C__x`.
+pub fn Names.real_name(self, name: Id) -> Text {
+  if not name.text.starts_with("__") or name.text.ends_with("__") { return name.text }
+
+  class = @class_around(name) else return name.text
+  "_{class.text[class.text.skip(0, "_")..]}{name.text}"
+}
+
+fn Names.expose_private(edit self, name: Id) {
+  real_name = @real_name(name)
+  if real_name != name.text { @expose(@look_up(@scopes[name], real_name), name) }
 }
 
 fn Names.expose_exports(edit self, statement: Id) {
