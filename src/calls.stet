@@ -2,6 +2,7 @@
 part paths
 
 import graph
+import ./classes { Classes }
 import ./names { Names }
 import ./python { Kind, Role }
 import ./syntax { Id, Tree }
@@ -17,8 +18,14 @@ pub data Function {
   component: Int = 0,        // the same number for functions that lead to each other
 }
 
+// A `bound` call passes its receiver as the first argument, and a constructor passes a new object.
+pub type Style = direct | bound | constructor
+
+// A function that a call may reach, and how.
+pub data Entry { definition: Id, style: Style = :direct }
+
 pub type Calls {
-  pub readonly names: read Names,
+  pub readonly classes: Classes,
   pub readonly functions: Map<Id, Function> = Map(),
   callees: Map<Id, List<Id>> = Map(),
   frames: SideTable<Id, Id> = SideTable.new(),
@@ -27,11 +34,25 @@ pub type Calls {
 }
 
 pub fn Calls.new(names: Names) -> Calls {
-  var calls = Calls { names }
-  calls.place_nodes()
-  calls.find_functions()
+  var calls = Calls.of_functions(names)
+  calls.open_uncalled()
   calls.measure_depths()
   calls
+}
+
+// Only finds the calls of plain functions.
+pub fn Calls.of_functions(names: Names) -> Calls {
+  var calls = Calls { classes: Classes(names) }
+  calls.place_nodes()
+  calls.find_functions()
+  calls
+}
+
+pub fn Calls.names(self) -> read Names { @classes.names }
+pub fn Calls.tree(self) -> read Tree { @classes.names.tree }
+
+pub fn Calls.entries(self, call: Id) -> List<Entry> {
+  @callees(call).map(definition => Entry { definition })
 }
 
 // Returns the functions that a call may reach.
@@ -118,21 +139,22 @@ pub fn Calls.is_read_at_once(self, node: Id) -> Bool {
   if call.kind == :starred { return true }
   if node.role != :argument or call.children[1] != node { return false }
 
-  callee = @names.tree.child(call, :callee)
+  callee = @tree().child(call, :callee)
   if callee.kind == :attribute {
-    return callee.text == "join" and @names.tree.child(callee, :value).kind == :string
+    return callee.text == "join" and @tree().child(callee, :value).kind == :string
   }
 
-  match @names.called_builtin(call) else "" {
+  match @names().called_builtin(call) else "" {
     "all" | "any" | "frozenset" | "list" | "next" | "set" | "sorted" | "sum" | "tuple" => true
-    "min" | "max" => @names.tree.children_as(call, :argument).size == 1
+    "min" | "max" => @tree().children_as(call, :argument).size == 1
     else => false
   }
 }
 
 // Returns the call that a node is an argument of, by position or by keyword.
 pub fn Calls.call_given(self, argument: Id) -> Id? {
-  if argument.parent.kind == :keyword { return argument.parent.parent }
+  is_keyword = argument.parent.kind == :keyword and argument.parent.parent.kind == :call
+  if is_keyword { return argument.parent.parent }
 
   if argument.role == :argument { argument.parent } else { none }
 }
@@ -144,7 +166,7 @@ pub fn Calls.arguments_of(self, call: Id) -> List<Id> {
 // Returns the parameters that an argument may be passed to.
 pub fn Calls.parameters_for(self, argument: Id) -> List<Id> {
   call = @call_given(argument) else return []
-  @callees(call).filter_map(function => @parameter_in(function, argument))
+  @entries(call).filter_map(entry => @parameter_in(entry, argument))
 }
 
 // Whether an argument is sure to go to one of those.
@@ -153,18 +175,19 @@ pub fn Calls.is_received(self, argument: Id) -> Bool {
   @is_followed(call) and @parameters_for(argument).size == @callees(call).size
 }
 
-fn Calls.parameter_in(self, function: Id, argument: Id) -> Id? {
+pub fn Calls.parameter_in(self, entry: Entry, argument: Id) -> Id? {
+  function = entry.definition
   if argument.parent.kind == :keyword {
     return try function.children.first_where(
       child => child.role is :positional | :keyword_only and child.text == argument.parent.text
     )
   }
 
-  earlier = @names.tree.children_as(argument.parent, :argument).filter(other => other <= argument)
+  earlier = @tree().children_as(argument.parent, :argument).filter(other => other <= argument)
   if earlier.any(other => other.kind == :starred) { return none }
 
   parameters = function.children.filter(child => child.role is :positional_only | :positional)
-  try parameters.get(earlier.size - 1)
+  try parameters.get(if entry.style == :direct { earlier.size - 1 } else { earlier.size })
 }
 
 // Whether a node is a parameter of a function that a call may reach.
@@ -175,6 +198,25 @@ pub fn Calls.sets_parameter(self, call: Id, node: Id) -> Bool {
 // Returns the argument that a call passes to a parameter.
 pub fn Calls.argument_for(self, call: Id, parameter: Id) -> Id? {
   try @arguments_of(call).first_where(each => @parameters_for(each).has(parameter))
+}
+
+// If a node is a call of `super` that's understood, returns the class whose bases it looks in.
+pub fn Calls.super_class(self, node: Id) -> Id? {
+  if @names().called_builtin(node) != "super" { return none }
+  if node.children is [_, class, _] { return @classes.class_named(class) }
+
+  method = @frames[node]
+  is_in_method = node.children.size == 1 and @classes.first_parameter(method) is not none
+  if is_in_method { @names().class_around(node) } else { none }
+}
+
+// Returns the node that gives a receiver's object, which for `super()` is the method's `self`.
+pub fn Calls.object_in(self, receiver: Id) -> Id {
+  if @super_class(receiver) is none { return receiver }
+
+  receiver.children.get(2)
+    else @classes.first_parameter(@frames[receiver])
+    else panic("it's in a method")
 }
 
 fn Calls.is_repeated_by_parent(self, node: Id) -> Bool {
@@ -191,7 +233,7 @@ fn Calls.is_repeated_by_parent(self, node: Id) -> Bool {
 }
 
 fn Calls.place_nodes(edit self) {
-  for id: Id, node in @names.tree.nodes {
+  for id: Id, node in @classes.names.tree.nodes {
     parent = node.parent
     is_inside = node.role == :body or node.kind == :parameter
     if parent.kind == :module_file or (parent.kind == :function and is_inside) {
@@ -215,7 +257,7 @@ fn Calls.place_nodes(edit self) {
 }
 
 fn Calls.find_functions(edit self) {
-  for id: Id, node in @names.tree.nodes {
+  for id: Id, node in @classes.names.tree.nodes {
     if node.kind == :function { @add_function(id) }
     if node.kind is not :return_statement | :suspend { continue }
 
@@ -230,13 +272,15 @@ fn Calls.find_functions(edit self) {
 }
 
 fn Calls.add_function(edit self, definition: Id) {
-  var function = Function { is_lazy: definition.is_async, is_open: true }
-  name = @names.tree.child(definition, :target)
-  is_plain = @names.tree.find_child(definition, :decorator) is none
-  if is_plain and @names.variable(name) is some(variable) and variable.bindings.size == 1 {
+  method = @classes.methods.get(definition)
+  is_open = method is none | some(:wrapped | :wrapped_static)
+  var function = Function { is_lazy: definition.is_async, is_open }
+  name = @tree().child(definition, :target)
+  is_plain = method is none and @tree().find_child(definition, :decorator) is none
+  if is_plain and @classes.names.variable(name) is some(variable) and variable.bindings.size == 1 {
     function.is_open = variable.exposed_by is not none
     for mention in variable.mentions {
-      if mention == name or @names.is_followed_import(mention) { continue }
+      if mention == name or @names().is_followed_import(mention) { continue }
 
       if mention.role == :callee {
         function.callers.push(mention.parent)
@@ -247,8 +291,6 @@ fn Calls.add_function(edit self, definition: Id) {
     }
   }
 
-  // What nothing here calls is there for someone else to call.
-  if function.callers.all(call => @names.tree.holds(definition, call)) { function.is_open = true }
   @functions[definition] = function
 }
 
@@ -258,19 +300,48 @@ pub fn Calls.unpacks_arguments(self, call: Id) -> Bool {
   )
 }
 
-// Visits callers before the functions that they call. Recursion counts as one more loop.
-fn Calls.measure_depths(edit self) {
-  definitions = @functions.keys()
+// Returns the calls of each function.
+pub fn Calls.callers(self) -> Map<Id, List<Id>> {
+  Map.of_pairs(@functions.map((definition, function) => (definition, copy function.callers)))
+}
+
+// Groups the functions that lead to each other. Callers come before the functions that they call.
+fn Calls.components(self, callers: Map<Id, List<Id>>) -> List<Set<Id>> {
+  definitions = callers.keys()
   var numbers = Map<Id, Int>()
   for number, definition in definitions { numbers[definition] = number }
-  callers = graph.Graph.of(definitions, (edges, definition) => {
-    for call in @function(definition).callers {
+  calling = graph.Graph.of(definitions, (edges, definition) => {
+    for call in callers[definition] {
       if numbers.get(@definition_around(call)) is some(caller) { edges.add(caller) }
     }
   })
 
-  for position, component in callers.strongly_connected_components().to_lists() {
-    members = Set.of(component.map(number => definitions[number]))
+  calling.strongly_connected_components()
+    .to_lists()
+    .map(component => Set.of(component.map(number => definitions[number])))
+}
+
+// A function that nothing here calls is there for someone else to call, and so are functions that
+// only call each other.
+pub fn Calls.find_uncalled(self, callers: Map<Id, List<Id>>, is_open: fn(Id) -> Bool) -> List<Id> {
+  @components(callers).flat_map(members => {
+    is_entered = members.any(member => {
+      is_open(member) or callers[member].any(call => not members.has(@definition_around(call)))
+    })
+
+    if is_entered { [] } else { members.keys() }
+  })
+}
+
+fn Calls.open_uncalled(edit self) {
+  for definition in @find_uncalled(@callers(), each => @function(each).is_open) {
+    @functions[definition].is_open = true
+  }
+}
+
+// Recursion counts as one more loop.
+fn Calls.measure_depths(edit self) {
+  for position, members in @components(@callers()) {
     var depth = 0, is_recursive = false
     for member in members {
       for call in @function(member).callers {
@@ -282,12 +353,6 @@ fn Calls.measure_depths(edit self) {
       }
     }
 
-    // Functions that only call each other are there for someone else to call.
-    is_entered = members.any(member => {
-      function = @function(member)
-      function.is_open or function.callers.any(call => not members.has(@definition_around(call)))
-    })
-
     may_repeat = is_recursive or members.any(member => {
       @function(member).is_open or @function(member).callers.any(call => @may_repeat(call))
     })
@@ -295,7 +360,6 @@ fn Calls.measure_depths(edit self) {
     for member in members {
       edit function = @functions.get(member) else panic("every def has an entry")
       function.depth = if is_recursive { depth + 1 } else { depth }
-      if not is_entered { function.is_open = true }
       function.may_repeat = may_repeat
       function.component = position
     }

@@ -21,7 +21,7 @@ pub data Meaning {
 }
 
 pub type Classes {
-  names: read Names,
+  pub readonly names: read Names,
   pub readonly all: Map<Id, Class> = Map(),
   pub readonly methods: Map<Id, MethodKind> = Map(),
 }
@@ -57,6 +57,19 @@ pub fn Classes.seen_ancestors(self, class: Id) -> List<Id> {
 pub fn Classes.body_of(self, name: Id) -> Id? {
   scope = (try @names.variable(name)).scope
   if scope.kind == :class { scope } else { none }
+}
+
+pub fn Classes.methods_in(self, class: Id) -> List<Id> {
+  @all[class].members.values()
+    .flat_map(bindings => bindings.map(binding => binding.parent))
+    .filter(statement => statement.kind == :function)
+}
+
+// Whether a class's objects are handed any object that has one of them in its class.
+pub fn Classes.is_descriptor(self, class: Id) -> Bool {
+  ["__get__", "__set__", "__delete__", "__set_name__"].any(
+    name => not @look_up(class, name).methods.is_empty()
+  )
 }
 
 // Returns a method's `self` or `cls`.
@@ -156,18 +169,13 @@ fn Classes.kind_of(self, method: Id) -> MethodKind {
     [only] if @is_builtin(only, "staticmethod") => :static
     [only] if @is_builtin(only, "classmethod") => :of_class
     [only] if @is_builtin(only, "property") => :getter
-    [only] if @extends_property(only) => if only.text == "getter" { :getter } else { :setter }
+    [only] if @tree().extends_property(only) => if only.text == "getter" {
+      :getter
+    } else {
+      :setter
+    }
     [outer, ..] => if @is_builtin(outer, "staticmethod") { :wrapped_static } else { :wrapped }
   }
-}
-
-// Whether a node is a decorator such as `@ids.setter`, on another def of `ids`.
-fn Classes.extends_property(self, node: Id) -> Bool {
-  node.role == :decorator
-    and node.kind == :attribute
-    and node.text is "getter" | "setter" | "deleter"
-    and node.children[0].kind == :name
-    and node.children[0].text == node.parent.text
 }
 
 fn Classes.find_hider(self, class: Id) -> Id? {
@@ -182,7 +190,7 @@ fn Classes.find_hider(self, class: Id) -> Id? {
     if variable.bindings.any(binding => binding.parent.kind == :function) {
       // A method that its class's body reads may be given any other name, or be wrapped.
       hiders += variable.mentions.filter(
-        name => name.access == :load and not @extends_property(name.parent)
+        name => name.access == :load and not @tree().extends_property(name.parent)
       )
     }
   }

@@ -19,7 +19,7 @@ pub type Flow {
 }
 
 pub fn Flow.new(calls: Calls) -> Flow {
-  unmarked = SideTable<Id, Bool>.filled(calls.names.tree.nodes, false)
+  unmarked = SideTable<Id, Bool>.filled(calls.tree().nodes, false)
   var flow = Flow { calls, is_passed_on: unmarked, is_assigned: unmarked }
   flow.method_names = flow.find_method_names()
   flow.form_groups()
@@ -27,8 +27,8 @@ pub fn Flow.new(calls: Calls) -> Flow {
   flow
 }
 
-pub fn Flow.tree(self) -> read Tree { @calls.names.tree }
-pub fn Flow.names(self) -> read Names { @calls.names }
+pub fn Flow.tree(self) -> read Tree { @calls.tree() }
+pub fn Flow.names(self) -> read Names { @calls.names() }
 
 pub fn Flow.group(self, node: Id) -> Id { @groups[Int(node)] }
 
@@ -60,7 +60,9 @@ pub fn Flow.is_consumed(self, node: Id) -> Bool {
 
 // Returns what lets unseen code reach the variable or the attribute that a node names.
 pub fn Flow.exposure(self, node: Id) -> Id? {
-  if @names().variable(node) is some(variable) { return variable.exposed_by }
+  if @names().variable(node) is some(variable) {
+    return if variable.scope.kind == :class { variable.mentions[0] } else { variable.exposed_by }
+  }
 
   if node.kind == :attribute { node } else { none }
 }
@@ -150,7 +152,7 @@ fn Flow.find_impure(self) -> Set<Id> {
 
 fn Flow.form_groups(edit self) {
   var sets = graph.UnionFind(), attributes = Map<(Size, Text, Text), Id>()
-  for id: Id, node in @calls.names.tree.nodes {
+  for id: Id, node in @calls.tree().nodes {
     var linked = @destinations(id)
     for destination in linked { @givers.get_or_insert(destination, []).push(id) }
     linked += @calls.run_by(id)

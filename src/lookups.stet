@@ -153,6 +153,7 @@ fn Survey.later_read_of_item(self, around: Id) -> Id? {
   target = @tree().child(around, :target)
   item = @flow.names().variable(target) else panic("a loop binds its target")
   if item.exposed_by is some(cause) { return cause }
+  if item.scope.kind == :class { return target }
 
   try item.mentions.first_where(mention => {
     is_write = mention.access == :store and mention.parent.kind != :augmented_assign

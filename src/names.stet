@@ -225,11 +225,14 @@ fn Names.find_exposed(edit self) {
     if node.kind == :name and node.text == "__all__" { @expose_exports(node.statement) }
     if node.kind == :name and node.text.starts_with("__") { @expose_private(id) }
 
-    // A class's variable is an attribute too, and until it's assigned its name means the global.
-    if @variable(id) is some(variable) and variable.scope.kind == :class {
+    // Until a class's variable is assigned, its name means the global.
+    is_read = (node.access == :load and not @tree.extends_property(node.parent))
+      or node.parent.kind == :augmented_assign
+    if is_read
+        and @variable(id)?.scope.kind == :class
+        and @look_up(@root_of(id), node.text) is some(global) {
       @expose(@meanings[id], id)
-      is_read = node.access == :load or node.parent.kind == :augmented_assign
-      if is_read { @expose(@look_up(@root_of(id), node.text), id) }
+      @expose(global, id)
     }
   }
 

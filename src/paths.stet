@@ -69,7 +69,7 @@ fn Calls.before_start(self, node: Id, focus: Focus) -> List<Point> {
     (:while_loop, :test) => [Point.start(parent)] + @turn_ends(parent, focus)
     (:for_loop, :iterable) => [:start(parent)]
     (:for_loop | :clause, :target | :else_body) => @before_turn(parent, focus)
-    (:for_loop, :body) => [:end(@names.tree.child(parent, :target))]
+    (:for_loop, :body) => [:end(@tree().child(parent, :target))]
     (:try_statement, :else_body) => @end_of(parent, :body)
     (:try_statement, :final_body) => @anywhere_in(parent, earlier, focus)
     else => {
@@ -145,7 +145,7 @@ fn Calls.decided(self, condition: Id, outcome: Bool) -> List<Point> {
     :unary_operation if condition.text == "Not" => @decided(condition.children[0], not outcome)
     :bool_operation if outcome == (condition.text == "And") =>
       @decided(condition.children[condition.children.size - 1], outcome)
-    else => if not outcome and @names.tree.source(condition) is "True" | "1" {
+    else => if not outcome and @tree().source(condition) is "True" | "1" {
       []
     } else {
       [:end(condition)]
@@ -157,7 +157,7 @@ fn Calls.decided(self, condition: Id, outcome: Bool) -> List<Point> {
 fn Calls.before_turn(self, around: Id, focus: Focus) -> List<Point> {
   if around.kind == :clause { return ends(around.children) }
 
-  [Point.end(@names.tree.child(around, :iterable))] + @turn_ends(around, focus)
+  [Point.end(@tree().child(around, :iterable))] + @turn_ends(around, focus)
 }
 
 // Returns the points from which a `for` or a `while` goes on to another turn.
@@ -200,7 +200,7 @@ fn Calls.anywhere_in(self, statement: Id, parts: [Id], focus: Focus) -> List<Poi
 
 // A `with` carries on after an exception if its manager says so. An open file never does.
 fn Calls.may_swallow_errors(self, statement: Id) -> Bool {
-  @names.tree.children_as(statement, :other).any(item => {
+  @tree().children_as(statement, :other).any(item => {
     manager = item.children[0]
     manager.kind != :call or manager.children[0].text != "open"
   })
@@ -209,7 +209,7 @@ fn Calls.may_swallow_errors(self, statement: Id) -> Bool {
 // Returns the points at which a `case` can be passed over.
 fn Calls.mismatches(self, case: Id) -> List<Point> {
   heading = case.children.filter(child => child.role != :body)
-  if heading is [pattern] and @names.tree.source(pattern) == "_" { return [] }
+  if heading is [pattern] and @tree().source(pattern) == "_" { return [] }
 
   [Point.start(case)] + ends(heading)
 }

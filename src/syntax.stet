@@ -137,6 +137,15 @@ pub fn Tree.children_as(self, node: Id, role: Role) -> List<Id> {
 // Whether `inner` is `outer` or is inside it.
 pub fn Tree.holds(self, outer: Id, inner: Id) -> Bool { outer <= inner <= outer.last }
 
+// Whether a node is a decorator such as `@ids.setter`, on another def of `ids`.
+pub fn Tree.extends_property(self, node: Id) -> Bool {
+  node.role == :decorator
+    and node.kind == :attribute
+    and node.text is "getter" | "setter" | "deleter"
+    and node.children[0].kind == :name
+    and node.children[0].text == node.parent.text
+}
+
 pub fn Tree.source(self, node: Id) -> Str { @files[node.file].source[node.start..node.end] }
 
 pub fn Tree.line(self, node: Id) -> Size { @files[node.file].line_at(node.start) }

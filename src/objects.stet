@@ -1,0 +1,209 @@
+// Works out which classes' objects each expression may be, and so which methods a call may reach,
+// and which objects are out of sight.
+//
+// The objects of one class aren't told apart. Values spread from cell to cell until nothing
+// changes.
+part dispatch, sight
+
+import ./calls { Calls, Entry, Style }
+import ./classes { Classes, Meaning, is_special }
+import ./names { Names, VariableId }
+import ./syntax { Id, Tree }
+
+// What a call may reach.
+pub data Dispatch {
+  entries: Set<Entry> = Set(),
+  made: Set<Id> = Set(),  // the classes whose objects it makes
+  may_be_unseen: Bool = false,
+}
+
+pub data Objects {
+  dispatches: Map<Id, Dispatch> = Map(),
+  open: Set<Id> = Set(),  // the functions that unseen code may call
+}
+
+// None isn't a value here, since nothing can be done with it.
+type Value =
+  | object(Id)
+  | class(Id)
+  | method_of(Id)  // a method that's bound to this class, or to one of its objects
+  | tuple(Id)      // one that's on its way to be taken apart
+  | builtin        // a string, a container or the like
+  | unseen
+
+// What has attributes: all of a class's objects, or the class itself.
+type Owner = objects(Id) | body(Id)
+
+data Slot { owner: Owner, name: Text }
+
+type Cell =
+  | node(Id)  // For a def, that's its result.
+  | variable(VariableId)
+  | slot(Slot)
+  | held_by(Owner)     // all that's in its slots
+  | written_to(Owner)  // what unseen code may put in any of them
+  | called_on(Id, Id)  // a class's variable that this node calls, on an object of this class
+  | handed(Id)         // this argument of an unseen call, or item of a container
+  | lost(Id)           // what goes out of sight at this node
+
+type Tracker {
+  calls: read Calls,
+  found: Objects = Objects {},
+  values: Map<Cell, Set<Value>> = Map(),
+  edges: Map<Cell, Set<Cell>> = Map(),
+  pending: List<(Cell, Value)> = [],
+  made: Set<Id> = Set(),
+  sight: Sight = Sight {},
+}
+
+fn Tracker.tree(self) -> read Tree { @calls.tree() }
+fn Tracker.names(self) -> read Names { @calls.names() }
+fn Tracker.classes(self) -> read Classes { @calls.classes }
+
+// `calls` only has to know the calls of plain functions.
+pub fn find_objects(calls: Calls) -> Objects { track(calls).found }
+
+fn track(calls: Calls) -> Tracker {
+  var tracker = Tracker { calls }
+  for id: Id, _ in calls.tree().nodes { tracker.start(id) }
+  tracker.settle()
+  tracker.lose_unmade()
+  tracker.open_uncalled()
+  tracker
+}
+
+fn Tracker.settle(edit self) {
+  loop {
+    while @pending.pop() is some((cell, value)) { @spread(cell, value) }
+    if @sight.losses.is_empty() { return }
+
+    @apply_losses()
+  }
+}
+
+fn Tracker.put(edit self, cell: Cell, value: Value) {
+  if value is :tuple(tuple) and not @passes_on(cell, tuple) {
+    for item in tuple.children { @connect(:node(item), :handed(item)) }
+    return @put(cell, :builtin)
+  }
+
+  if @values.get_or_insert(cell, Set()).add(value) { @pending.push((cell, value)) }
+}
+
+fn Tracker.values_in(self, cell: Cell) -> List<Value> { @values.get(cell)?.keys() else [] }
+
+fn Tracker.connect(edit self, from: Cell, to: Cell) {
+  if not @edges.get_or_insert(from, Set()).add(to) { return }
+
+  for value in @values_in(from) { @put(to, value) }
+}
+
+// A tuple is only followed as far as `a, b = x, y` or `a, b = f()`.
+fn Tracker.passes_on(self, cell: Cell, tuple: Id) -> Bool {
+  :node(node) = cell else return false
+  if node.access == :store {
+    return node.kind == :tuple
+      and node.children.size == tuple.children.size
+      and (copy node.children + tuple.children).all(item => item.kind != :starred)
+  }
+
+  node.kind == :function or node.parent.kind is :assign | :return_statement
+}
+
+// Gives a node the value that it has by itself, if any.
+fn Tracker.start(edit self, node: Id) {
+  if node.access == :store { return @start_target(node) }
+
+  match node.kind {
+    :name if node.access == :load and @names().variable_id(node) is none => {
+      @put(:node(node), if node.text == "NotImplemented" { :builtin } else { :unseen })
+      if node.text == "__class__" { @lose_class_around(node) }
+    }
+    :function => if @calls.function(node).is_open { @open(node) }
+    :class => if @classes().all[node].hidden_by is some(cause) { @lose(:class(node), cause) }
+    :call => @start_call(node)
+    :tuple => @put(:node(node), :tuple(node))
+    :string | :integer | :other_constant | :compare | :other => @put(:node(node), :builtin)
+    :list | :set | :dict | :generator => @put(:node(node), :builtin)
+    :list_comprehension | :set_comprehension | :dict_comprehension => @put(:node(node), :builtin)
+    :binary_operation | :unary_operation => @put(:node(node), :unseen)
+    :subscript | :suspend | :lambda => @put(:node(node), :unseen)
+    else => {}
+  }
+}
+
+fn Tracker.start_target(edit self, target: Id) {
+  if @names().variable_id(target) is some(id) and @names().variables[id].exposed_by is some(cause) {
+    @connect(:variable(id), :lost(cause))
+    @put(:variable(id), :unseen)
+    if @classes().body_of(target) is some(class) { @lose(:class(class), cause) }
+  }
+
+  parent = target.parent
+  if parent.kind == :class { return @put(:node(target), :class(parent)) }
+
+  is_given = match parent.kind {
+    :assign | :annotated_assign | :walrus | :tuple | :list | :starred => true
+    :function => (target.kind == :parameter and target.role != :other)
+      or (target.role == :target and @classes().methods.has(parent))
+    else => @names().is_followed_import(target) and not @names().is_module(target)
+  }
+
+  if not is_given { @put(:node(target), :unseen) }
+}
+
+fn Tracker.spread(edit self, cell: Cell, value: Value) {
+  for next in @edges.get(cell)?.keys() else [] { @put(next, value) }
+  match cell {
+    :node(node) if node.access == :store => @store(node, value)
+    :node(node) => if node.kind != :function { @consume(node, value) }
+    :variable(id) => for mention in @calls.classes.names.variables[id].mentions {
+      if @is_read(mention) { @put(:node(mention), value) }
+    }
+    :called_on(node, class) => if value == :unseen { @lose(:object(class), node) }
+    :handed(node) => @hand_over(node, value)
+    :lost(cause) => @lose(value, cause)
+    :slot(_) | :held_by(_) | :written_to(_) => {}
+  }
+}
+
+fn Tracker.is_read(self, node: Id) -> Bool {
+  node.access == :load or node.parent.kind == :augmented_assign
+}
+
+// An attribute's value goes to its slots by the edges that its receiver has made.
+fn Tracker.store(edit self, target: Id, value: Value) {
+  if @names().variable_id(target) is some(id) {
+    @put(:variable(id), value)
+    if @classes().body_of(target) is some(class) { @store_in_class(target, class, value) }
+  } else if target.kind == :subscript {
+    @lose(value, target)
+  } else if value is :tuple(tuple) {
+    for at, item in tuple.children { @connect(:node(item), :node(target.children[at])) }
+  } else if target.kind != :attribute {
+    for item in target.children { @put(:node(item), :unseen) }
+  }
+}
+
+// Does with a value what the code around its node does.
+fn Tracker.consume(edit self, node: Id, value: Value) {
+  parent = node.parent
+  if parent.kind == :attribute { return @access(parent, value) }
+  if @calls.super_class(node) is not none { return @lose(value, node) }
+  if node.role == :callee { return @call(parent, value) }
+  if @calls.call_given(node) is not none or parent.kind == :tuple { return }
+
+  match parent.kind {
+    :assign | :annotated_assign | :walrus if node.role == :value => {
+      for target in @tree().children_as(parent, :target) { @put(:node(target), value) }
+      if parent.kind == :walrus { @put(:node(parent), value) }
+    }
+    :conditional | :bool_operation | :parameter if node.role is not :test | :annotation =>
+      @put(:node(parent), value)
+    :return_statement if not @calls.function(@calls.frame(node)).is_lazy =>
+      @put(:node(@calls.frame(node)), value)
+    else => if value is not :builtin | :unseen and not @leaves_in_sight(node, value) {
+      @lose(value, node)
+    }
+  }
+}

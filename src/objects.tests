@@ -1,0 +1,118 @@
+import ./samples { parse }
+
+const heading = """
+  class A:
+    def __init__(self, held=None): self.held = held
+    def same(self): return self
+    @classmethod
+    def make(cls): return cls()
+    @staticmethod
+    def first(a): return a
+  class B(A): pass
+  A.make(); B().same(); A.first(None)
+
+  """
+
+// Returns what the last statement's value may be.
+fn values_of_last(sample: Str) -> Text {
+  tree = parse(heading + sample)
+  names = Names(tree)
+  calls = Calls.of_functions(names)
+  statement = tree.nodes[0].children.last() else panic("the sample has statements")
+  track(calls)
+    .values_in(:node(tree.child(statement, :value)))
+    .map(value => match value {
+      :object(class) => copy tree.nodes[class].text
+      :class(class) => "class {tree.nodes[class].text}"
+      else => "?"
+    })
+    .sorted()
+    .join(" ")
+}
+
+test values_of_last {
+  "a = A() if c else None\nb = a or B()\nb" => "A B"
+  "def f(a): return a\nf(a=B())"            => "B"
+  "def f(): return A(), B()\na, b = f()\nb" => "B"
+  "A(B()).held"                             => "B"
+  "A.first(B())"                            => "B"
+  "type(B())"                               => "class B"
+  "B().__class__()"                         => "B"
+  "class C(A):\n  def same(self): return super().first(B())\nC().same()" => "B"
+  "class C:\n  shared = A()\nclass D(C): pass\nD().shared" => "A"
+  "a = A() if c else load()\na"             => "? A"
+  "a, *b = A(), B()\na"                     => "?"
+  "[A()][0]"                                => "?"
+  "save(A())\nA().held"                     => "?"
+}
+
+// Checks that C's objects go out of sight on the line that ends with "#!", if there's one.
+fn check_sight(source: Str) {
+  tree = parse(source)
+  names = Names(tree)
+  calls = Calls.of_functions(names)
+  class = calls.classes.all.keys().first_where(id => tree.nodes[id].text == "C")
+    else panic("the sample has a class C")
+  expect track(calls).sight.causes.get(:objects(class)).map(cause => tree.line(cause) - 1)
+    == source.lines().find_where(line => line.ends_with("#!"))
+}
+
+const made = "class C:\n  def same(self): return self\n  def f(self): pass\nc = C().same()"
+
+test "an object goes out of sight where unseen code can get it" {
+  route = each(
+    "save(c)",
+    "save(C)",
+    "save(c.f)",
+    "save(type(c))",
+    "a.b = c",
+    "a[0] = c",
+    "a[c]",
+    "a = [c]",
+    "a = c, 1",
+    "a = lambda: c",
+    "def g(): return c",
+    "def g(): yield c",
+    "print(1, file=c)",
+    "vars(c)",
+    "getattr(c, a)",
+    "c.__dict__",
+    "c.f = a",
+    "C.g = lambda self: 0",
+    "C.g = a; c.g()",
+    "eval(a)",
+    "__all__ = ['C']",
+    "class D(mixed(C)): pass",
+  )
+  check_sight("{made}\n{route} #!\nsave(a)")
+}
+
+test "looking at an object leaves it in sight" {
+  use = each(
+    "print(c, f'\{c}', str(c), len(c), not c, c is None)",
+    "for a in c: print(*c, sorted(c))",
+    "isinstance(c, (C, int)); type(c) == C; type(c).__name__",
+    "def g(a: Optional[C]) -> C | None: pass\ng(c)",
+    "class D(C): pass\nD()",
+    "class D:\n  def g(self, a): a.f()\nD().g(c)",
+    "a, b = c, 1",
+    "sorted(a, key=c.f)",
+  )
+  check_sight("{made}\n{use}")
+}
+
+test "an object is out of sight along with what holds it, from the first line that does it" {
+  holder = "class D:\n  def __init__(self, c): self.c = c"
+  check_sight(
+    each(
+      "{holder}\n{made}\nd = D(c)\nsave(d) #!\nsave(c)",
+      "{holder}\n{made}\nd = D(c)\nsave(c) #!\nsave(d)",
+      "{made}\nclass D:\n  shared = c\nclass E(D): pass\nsave(E()) #!",
+      "class B: pass\nclass C(B): pass\nC()\nsave(B) #!",
+      "class B(Unseen): pass #!\nclass C(B): pass\nC()",
+      "class C: #!\n  def f(self): pass",
+      "class C:\n  def f(self): return self #!\nC()",
+      "class F:\n  def __get__(self, a, b): pass\nclass C:\n  f = F() #!\nC()",
+    )
+  )
+}

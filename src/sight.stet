@@ -1,0 +1,156 @@
+// Finds the objects that unseen code can reach, and the first line that lets it.
+part of objects
+
+type Sight {
+  causes: Map<Owner, Id> = Map(),
+  losses: List<(Owner, Id)> = [],  // those whose effects haven't been followed yet
+}
+
+fn Tracker.lose(edit self, value: Value, cause: Id) {
+  match value {
+    :object(class) | :method_of(class) => @sight.losses.push((:objects(class), cause))
+    :class(class) => for descendant in @calls.classes.all[class].descendants {
+      @sight.losses.push((:objects(descendant), cause))
+    }
+    :tuple(_) | :builtin | :unseen => {}
+  }
+}
+
+fn Tracker.lose_class_around(edit self, node: Id) {
+  if @names().class_around(node) is some(class) { @lose(:class(class), node) }
+}
+
+// A line that only loses an object because it's already out of sight comes in a later batch, so it
+// isn't taken for the cause.
+fn Tracker.apply_losses(edit self) {
+  batch = replace(edit @sight.losses, []).sorted_by(((_, cause)) => (cause.file, cause.start))
+  for loss in batch {
+    @sight.losses.push(loss)
+    while @sight.losses.pop() is some((owner, cause)) {
+      if not @sight.causes.has(owner) { @apply_loss(owner, cause) }
+    }
+  }
+}
+
+fn Tracker.apply_loss(edit self, owner: Owner, cause: Id) {
+  @sight.causes[owner] = cause
+  for value in @values_in(:held_by(owner)) { @lose(value, cause) }
+  @connect(:held_by(owner), :lost(cause))
+  @put(:written_to(owner), :unseen)
+  match owner {
+    :objects(class) => {
+      @make(class)
+      for ancestor in @classes().seen_ancestors(class) {
+        @sight.losses.push((:body(ancestor), cause))
+        for method in @classes().methods_in(ancestor) { @give_class(method, class) }
+      }
+    }
+    :body(class) => for method in @classes().methods_in(class) { @open(method) }
+  }
+}
+
+fn Tracker.give_class(edit self, method: Id, class: Id) {
+  if @classes().methods[method] == :of_class and @classes().first_parameter(method) is some(cls) {
+    @put(:node(cls), :class(class))
+  }
+}
+
+// Lets unseen code call a function. A method's first parameter still only gets its own objects.
+fn Tracker.open(edit self, definition: Id) {
+  if not @found.open.add(definition) { return }
+
+  first = @classes().first_parameter(definition)
+  for child in definition.children {
+    if child.kind == :parameter and child != first { @put(:node(child), :unseen) }
+  }
+
+  for statement in @calls.function(definition).returns {
+    for result in statement.children { @connect(:node(result), :lost(result)) }
+  }
+}
+
+// A class that nothing here makes is there for someone else to make.
+fn Tracker.lose_unmade(edit self) {
+  for id, class in @calls.classes.all {
+    if not class.descendants.any(each => @made.has(each)) { @lose(:object(id), id) }
+  }
+
+  @settle()
+}
+
+fn Tracker.open_uncalled(edit self) {
+  var callers = @calls.callers()
+  for call, dispatch in @found.dispatches {
+    for entry in dispatch.entries { callers[entry.definition].push(call) }
+  }
+
+  for definition in @calls.find_uncalled(callers, each => @found.open.has(each)) {
+    @open(definition)
+    class = @classes().body_of(@tree().child(definition, :target)) else continue
+    for descendant in @calls.classes.all[class].descendants {
+      if @made.has(descendant) { @give_class(definition, descendant) }
+    }
+  }
+
+  @settle()
+}
+
+// Whether the code around a node only looks at its value.
+fn Tracker.leaves_in_sight(self, node: Id, value: Value) -> Bool {
+  parent = node.parent
+  node.role is :test | :iterable
+    or parent.kind is :expression_statement | :starred | :formatted_value
+    or (parent.kind == :unary_operation and parent.text == "Not")
+    or (parent.kind == :compare and parent.text is "Is" | "IsNot")
+    or (value is :class(_) and @only_names_class(node))
+}
+
+// Whether a class is just named as a type, and not handed to anything that could use it.
+fn Tracker.only_names_class(self, node: Id) -> Bool {
+  if node.parent.kind == :class and node.role == :other {
+    return @classes().class_named(node) is not none
+  }
+
+  var outer = node
+  while outer.parent.kind is :subscript | :tuple | :list | :binary_operation {
+    outer = outer.parent
+  }
+
+  outer.role == :annotation
+    or (outer.role == :argument
+      and @names().called_builtin(outer.parent) is some("isinstance" | "issubclass"))
+    or node.parent.kind == :compare
+}
+
+// Python's builtins are seen, and some of them leave an object in sight.
+fn Tracker.hand_over(edit self, node: Id, value: Value) {
+  call = @calls.call_given(node)
+  if call is some(asker) and @asks_for_type(asker) {
+    return @put(:node(asker), if value is :object(class) { :class(class) } else { :builtin })
+  }
+
+  if value is :builtin | :unseen { return }
+
+  is_kept = @calls.is_read_at_once(node)
+    or (value is :class(_) and @only_names_class(node))
+    or (value is :method_of(_) and @is_callback(node))
+    or (node.role == :argument
+      and @names().called_builtin(node.parent) is some(name)
+      and looking_builtins.has(name))
+  if not is_kept { @lose(value, node) }
+}
+
+const looking_builtins: [Str] = [
+  "ascii", "bool", "callable", "dict", "enumerate", "filter", "float", "format", "id", "int",
+  "isinstance", "len", "print", "repr", "str", "zip",
+]
+
+// Whether a builtin only calls this argument.
+fn Tracker.is_callback(self, argument: Id) -> Bool {
+  call = @calls.call_given(argument) else return false
+  builtin = @names().called_builtin(call) else ""
+  if argument.role == :argument { return builtin is "map" | "filter" }
+
+  argument.parent.text == "key"
+    and (builtin is "sorted" | "min" | "max" or call.children[0].text == "sort")
+}
