@@ -7,6 +7,7 @@ pub data Class {
   descendants: List<Id> = [],    // itself too
   members: Map<Text, List<Id>>,  // the names in its body that assign each attribute
   hidden_by: Id? = none,         // what in its own definition lets unseen code reach its objects
+  has_special_methods: Bool = false,
 }
 
 // A `wrapped` method has a decorator that's unseen code. A deleter counts as a setter.
@@ -38,7 +39,12 @@ pub fn Classes.new(names: Names) -> Classes {
 
   for class in classes.all.keys() {
     classes.all[class].hidden_by = classes.find_hider(class)
-    for ancestor in classes.seen_ancestors(class) { classes.all[ancestor].descendants.push(class) }
+    for ancestor in classes.seen_ancestors(class) {
+      classes.all[ancestor].descendants.push(class)
+      if classes.methods_in(ancestor).any(method => classes.is_special_method(method)) {
+        classes.all[class].has_special_methods = true
+      }
+    }
   }
 
   classes
@@ -63,6 +69,18 @@ pub fn Classes.methods_in(self, class: Id) -> List<Id> {
   @all[class].members.values()
     .flat_map(bindings => bindings.map(binding => binding.parent))
     .filter(statement => statement.kind == :function)
+}
+
+// Whether Python may run a method at any time. It only runs a constructor where that's called.
+pub fn Classes.is_special_method(self, definition: Id) -> Bool {
+  @methods.has(definition) and is_special(definition.text) and definition.text != "__init__"
+}
+
+pub fn Classes.is_property(self, meaning: Meaning) -> Bool {
+  not meaning.methods.is_empty()
+    and meaning.methods.all(method => @methods[method] is :getter | :setter)
+    and not meaning.has_variable
+    and not meaning.may_be_inherited_unseen
 }
 
 // Whether a class's objects are handed any object that has one of them in its class.

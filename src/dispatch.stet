@@ -38,7 +38,7 @@ fn Tracker.call(edit self, call: Id, callee: Value) {
 
   match callee {
     :class(class) => @construct(call, class)
-    :object(_) => @lose(callee, call)
+    :object(class) => @call_object(call, class)
     else => @call_unseen(call)
   }
 }
@@ -92,6 +92,10 @@ fn Tracker.access(edit self, node: Id, receiver: Value) {
       after = @calls.super_class(node.children[0])
       meaning = @classes().look_up(class, @names().real_name(node), after)
       owner: Owner = if receiver is :object(_) { :objects(class) } else { :body(class) }
+      if owner is :objects(_) and @classes().is_property(meaning) {
+        return @use_property(node, meaning)
+      }
+
       if node.access != :load { @write(node, owner, meaning) }
       if @is_read(node) { @read(node, owner, meaning) }
     }

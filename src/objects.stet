@@ -3,7 +3,7 @@
 //
 // The objects of one class aren't told apart. Values spread from cell to cell until nothing
 // changes.
-part dispatch, sight
+part dispatch, operators, sight
 
 import ./calls { Calls, Entry, Style }
 import ./classes { Classes, Meaning, is_special }
@@ -19,7 +19,8 @@ pub data Dispatch {
 
 pub data Objects {
   dispatches: Map<Id, Dispatch> = Map(),
-  open: Set<Id> = Set(),  // the functions that unseen code may call
+  open: Set<Id> = Set(),   // the functions that unseen code may call
+  hooks: Set<Id> = Set(),  // the nodes at which a property or a special method may run
 }
 
 // None isn't a value here, since nothing can be done with it.
@@ -39,6 +40,7 @@ data Slot { owner: Owner, name: Text }
 type Cell =
   | node(Id)  // For a def, that's its result.
   | variable(VariableId)
+  | anything  // It only holds `unseen`.
   | slot(Slot)
   | held_by(Owner)     // all that's in its slots
   | written_to(Owner)  // what unseen code may put in any of them
@@ -65,6 +67,7 @@ pub fn find_objects(calls: Calls) -> Objects { track(calls).found }
 
 fn track(calls: Calls) -> Tracker {
   var tracker = Tracker { calls }
+  tracker.put(:anything, :unseen)
   for id: Id, _ in calls.tree().nodes { tracker.start(id) }
   tracker.settle()
   tracker.lose_unmade()
@@ -119,14 +122,17 @@ fn Tracker.start(edit self, node: Id) {
       @put(:node(node), if node.text == "NotImplemented" { :builtin } else { :unseen })
       if node.text == "__class__" { @lose_class_around(node) }
     }
-    :function => if @calls.function(node).is_open { @open(node) }
+    :function => {
+      is_run_unseen = @classes().is_special_method(node) and not is_followed_special(node.text)
+      if is_run_unseen or @calls.function(node).is_open { @open(node) }
+    }
     :class => if @classes().all[node].hidden_by is some(cause) { @lose(:class(node), cause) }
     :call => @start_call(node)
     :tuple => @put(:node(node), :tuple(node))
     :string | :integer | :other_constant | :compare | :other => @put(:node(node), :builtin)
     :list | :set | :dict | :generator => @put(:node(node), :builtin)
     :list_comprehension | :set_comprehension | :dict_comprehension => @put(:node(node), :builtin)
-    :binary_operation | :unary_operation => @put(:node(node), :unseen)
+    :unary_operation if node.text == "Not" => @put(:node(node), :builtin)
     :subscript | :suspend | :lambda => @put(:node(node), :unseen)
     else => {}
   }
@@ -144,6 +150,8 @@ fn Tracker.start_target(edit self, target: Id) {
 
   is_given = match parent.kind {
     :assign | :annotated_assign | :walrus | :tuple | :list | :starred => true
+    :augmented_assign => true
+    :other => parent.parent.kind == :with_statement
     :function => (target.kind == :parameter and target.role != :other)
       or (target.role == :target and @classes().methods.has(parent))
     else => @names().is_followed_import(target) and not @names().is_module(target)
@@ -155,15 +163,17 @@ fn Tracker.start_target(edit self, target: Id) {
 fn Tracker.spread(edit self, cell: Cell, value: Value) {
   for next in @edges.get(cell)?.keys() else [] { @put(next, value) }
   match cell {
-    :node(node) if node.access == :store => @store(node, value)
-    :node(node) => if node.kind != :function { @consume(node, value) }
+    :node(node) => {
+      if node.access == :store { @store(node, value) }
+      if @is_read(node) and node.kind != :function { @consume(node, value) }
+    }
     :variable(id) => for mention in @calls.classes.names.variables[id].mentions {
       if @is_read(mention) { @put(:node(mention), value) }
     }
     :called_on(node, class) => if value == :unseen { @lose(:object(class), node) }
     :handed(node) => @hand_over(node, value)
     :lost(cause) => @lose(value, cause)
-    :slot(_) | :held_by(_) | :written_to(_) => {}
+    :anything | :slot(_) | :held_by(_) | :written_to(_) => {}
   }
 }
 
@@ -189,6 +199,10 @@ fn Tracker.store(edit self, target: Id, value: Value) {
 fn Tracker.consume(edit self, node: Id, value: Value) {
   parent = node.parent
   if parent.kind == :attribute { return @access(parent, value) }
+  if value is :object(class) and @classes().all[class].has_special_methods {
+    @found.hooks.add(node)
+  }
+
   if @calls.super_class(node) is not none { return @lose(value, node) }
   if node.role == :callee { return @call(parent, value) }
   if @calls.call_given(node) is not none or parent.kind == :tuple { return }
@@ -202,6 +216,9 @@ fn Tracker.consume(edit self, node: Id, value: Value) {
       @put(:node(parent), value)
     :return_statement if not @calls.function(@calls.frame(node)).is_lazy =>
       @put(:node(@calls.frame(node)), value)
+    :binary_operation | :unary_operation | :augmented_assign => @operate(node, value)
+    :compare if value is :object(class) => @compare(node, class)
+    :other if parent.parent.kind == :with_statement => @enter_with(node, value)
     else => if value is not :builtin | :unseen and not @leaves_in_sight(node, value) {
       @lose(value, node)
     }

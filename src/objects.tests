@@ -46,6 +46,25 @@ test values_of_last {
   "save(A())\nA().held"                     => "?"
 }
 
+test "an object is followed through special methods and properties" {
+  (method, use) = each(
+    ("def __add__(self, a): return a", "C() + B()"),
+    ("def __ror__(self, a): return B()", "None | C()"),
+    ("def __neg__(self): return B()", "-C()"),
+    ("def __isub__(self, a): self.b = a; return self", "c = C(); c -= B(); c.b"),
+    ("def __gt__(self, a): self.b = a", "c = C(); B() < c; c.b"),
+    ("def __contains__(self, a): self.b = a", "c = C(); B() in c; c.b"),
+    ("def __call__(self, a): return a", "C()(B())"),
+    ("def __enter__(self): return B()", "with C() as b: pass\nb"),
+    ("@property\n  def b(self): return B()", "C().b"),
+    (
+      "@property\n  def a(self): pass\n  @a.setter\n  def a(self, b): self.b = b",
+      "c = C(); c.a = B(); c.b",
+    ),
+  )
+  expect values_of_last("class C:\n  {method}\n{use}") == "B"
+}
+
 // Checks that C's objects go out of sight on the line that ends with "#!", if there's one.
 fn check_sight(source: Str) {
   tree = parse(source)
@@ -75,6 +94,8 @@ test "an object goes out of sight where unseen code can get it" {
     "def g(): yield c",
     "print(1, file=c)",
     "vars(c)",
+    "'\{0.a}'.format(c)",
+    "dict(c)",
     "getattr(c, a)",
     "c.__dict__",
     "c.f = a",
@@ -96,6 +117,9 @@ test "looking at an object leaves it in sight" {
     "class D(C): pass\nD()",
     "class D:\n  def g(self, a): a.f()\nD().g(c)",
     "a, b = c, 1",
+    "a in c; c in a; c == a; c[a]; -c + a; c += a",
+    "'%s %s' % (c, a); '\{:.2}.'.format(c)",
+    "with c as a: pass",
     "sorted(a, key=c.f)",
   )
   check_sight("{made}\n{use}")
@@ -110,6 +134,8 @@ test "an object is out of sight along with what holds it, from the first line th
       "{made}\nclass D:\n  shared = c\nclass E(D): pass\nsave(E()) #!",
       "class B: pass\nclass C(B): pass\nC()\nsave(B) #!",
       "class B(Unseen): pass #!\nclass C(B): pass\nC()",
+      "class C:\n  def __iter__(self): return self\nfor a in C(): pass\nsave(iter(C())) #!",
+      "class C:\n  def __getitem__(self, a): return self #!\nC()",
       "class C: #!\n  def f(self): pass",
       "class C:\n  def f(self): return self #!\nC()",
       "class F:\n  def __get__(self, a, b): pass\nclass C:\n  f = F() #!\nC()",

@@ -84,7 +84,13 @@ fn Tracker.open_uncalled(edit self) {
     for entry in dispatch.entries { callers[entry.definition].push(call) }
   }
 
-  for definition in @calls.find_uncalled(callers, each => @found.open.has(each)) {
+  uncalled = @calls.find_uncalled(callers, each => {
+    @found.open.has(each)
+      or @classes().is_special_method(each)
+      or @classes().methods.get(each) == :setter
+  })
+
+  for definition in uncalled {
     @open(definition)
     class = @classes().body_of(@tree().child(definition, :target)) else continue
     for descendant in @calls.classes.all[class].descendants {
@@ -100,7 +106,7 @@ fn Tracker.leaves_in_sight(self, node: Id, value: Value) -> Bool {
   parent = node.parent
   node.role is :test | :iterable
     or parent.kind is :expression_statement | :starred | :formatted_value
-    or (parent.kind == :unary_operation and parent.text == "Not")
+    or (parent.kind == :subscript and node.role == :value and value is :object(_))
     or (parent.kind == :compare and parent.text is "Is" | "IsNot")
     or (value is :class(_) and @only_names_class(node))
 }
@@ -131,19 +137,42 @@ fn Tracker.hand_over(edit self, node: Id, value: Value) {
 
   if value is :builtin | :unseen { return }
 
+  builtin = if node.role == :argument { @names().called_builtin(node.parent) else "" } else { "" }
+  if builtin == "iter" and node.parent.children.size == 2 and value is :object(class) {
+    _ = @run_special(class, "__iter__", none, :lost(node))
+    return
+  }
+
   is_kept = @calls.is_read_at_once(node)
+    or looking_builtins.has(builtin)
+    or (builtin is "map" | "filter" and node.parent.children[1] != node)
+    or @is_formatted(node)
     or (value is :class(_) and @only_names_class(node))
     or (value is :method_of(_) and @is_callback(node))
-    or (node.role == :argument
-      and @names().called_builtin(node.parent) is some(name)
-      and looking_builtins.has(name))
   if not is_kept { @lose(value, node) }
 }
 
 const looking_builtins: [Str] = [
-  "ascii", "bool", "callable", "dict", "enumerate", "filter", "float", "format", "id", "int",
-  "isinstance", "len", "print", "repr", "str", "zip",
+  "ascii", "bool", "callable", "enumerate", "float", "format", "id", "int",
+  "isinstance", "len", "print", "repr", "reversed", "str", "zip",
 ]
+
+// Whether a value goes into a string, as by `"%s %s" % (a, b)` or `"{} {}".format(a, b)`.
+fn Tracker.is_formatted(self, node: Id) -> Bool {
+  operand = if node.parent.kind == :tuple { node.parent } else { node }
+  if operand.role == :right and operand.parent.text == "Mod" {
+    return operand.parent.children[0].kind == :string
+  }
+
+  method = (@calls.call_given(node) else return false).children[0]
+  if method.text != "format" or method.kind != :attribute { return false }
+
+  // A field such as `{0.ids}` reads an attribute.
+  template = method.children[0]
+  template.kind == :string and template.text.split('{')
+    .list()[1..]
+    .all(field => { not field.cut('}').0.cut(':').0.has('.') })
+}
 
 // Whether a builtin only calls this argument.
 fn Tracker.is_callback(self, argument: Id) -> Bool {
