@@ -492,3 +492,71 @@ test "a list that's emptied at every turn gets the best container with no index"
       == container
   }
 }
+
+test "a list is followed into and out of each kind of method" {
+  (method, call) = each(
+    ("def note(self, ys, a):", "c.note(xs, a)"),
+    ("def note(self, a, ys):", "C.note(c, a, xs)"),
+    ("def note(self, a, *, ys):", "D().note(a, ys=xs)"),
+    ("@staticmethod\n  def note(ys, a):", "c.note(xs, a)"),
+    ("@classmethod\n  def note(cls, ys, a):", "D.note(xs, a)"),
+    ("def __init__(self, ys, a):", "D(xs, a)"),
+  )
+  edited = rewritten("""
+    class C:
+      def load(self): return list(b)
+      {method}
+        if a not in ys: ys.append(a)
+    class D(C): pass
+    c, d = C(None, a), D(None, a)
+    xs = c.load()
+    for a in b: {call}
+    """)
+  expect edited.contains("return set(b)") and edited.contains("ys.add(a)")
+}
+
+test "every method that a call may reach counts" {
+  both = """
+    class C:
+      def use(self, ys): a in ys
+    class D:
+      def use(self, ys): ys.count(a)
+    xs = list(b)
+    """
+  for (receiver, expected) in [
+    ("C()", Container.set),
+    ("(C() if a else D())", :indexed_list),
+    ("(C() if a else load())", :list),
+  ] {
+    expect container_for("{both}\nfor a in b: {receiver}.use(xs)") == expected
+  }
+}
+
+test "a list that's handed to a special method, or to an object that's out of sight, keeps its type" {
+  use = each("c + xs", "xs == c", "c(xs)", "c.look(xs); save(c)")
+  expect container_for("""
+    class C:
+      def __add__(self, ys): save(ys)
+      def __eq__(self, ys): save(ys)
+      def __call__(self, ys): save(ys)
+      def look(self, ys): a in ys
+    c, xs = C(), []
+    for a in b:
+      {use}
+      xs.count(a)
+    """)
+    == :list
+}
+
+test "a method that's named like a list's doesn't make its object one, or change any key" {
+  plan = advise(parse("""
+    class C:
+      def append(self, a): pass
+      def clear(self): pass
+      def __contains__(self, a): pass
+    c, xs = C(), list(b)
+    for a in b:
+      if a not in c: c.append(any(r['doi'] == a for r in xs)); c.clear()
+    """))
+  expect plan.advice.map(each => each.container) == [:keyed_table]
+}

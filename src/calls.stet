@@ -4,6 +4,7 @@ part paths
 import graph
 import ./classes { Classes }
 import ./names { Names }
+import ./objects { Objects, find_objects }
 import ./python { Kind, Role }
 import ./syntax { Id, Tree }
 
@@ -11,7 +12,7 @@ pub data Function {
   callers: List<Id> = [],
   returns: List<Id> = [],    // its return statements
   suspends: List<Id> = [],   // its yields and awaits
-  is_open: Bool = false,     // whether unseen code may call it
+  is_open: Bool = false,     // whether unseen code, or Python itself, may call it
   is_lazy: Bool = false,     // whether its body runs later than the call, as a generator's does
   depth: Int = 0,            // the most loops around any chain of calls to it
   may_repeat: Bool = false,  // whether it may be called many times
@@ -26,6 +27,7 @@ pub data Entry { definition: Id, style: Style = :direct }
 
 pub type Calls {
   pub readonly classes: Classes,
+  pub readonly objects: Objects = Objects {},
   pub readonly functions: Map<Id, Function> = Map(),
   callees: Map<Id, List<Id>> = Map(),
   frames: SideTable<Id, Id> = SideTable.new(),
@@ -35,6 +37,11 @@ pub type Calls {
 
 pub fn Calls.new(names: Names) -> Calls {
   var calls = Calls.of_functions(names)
+  if not calls.classes.all.is_empty() {
+    calls.objects = find_objects(calls)
+    calls.add_methods()
+  }
+
   calls.open_uncalled()
   calls.measure_depths()
   calls
@@ -52,6 +59,8 @@ pub fn Calls.names(self) -> read Names { @classes.names }
 pub fn Calls.tree(self) -> read Tree { @classes.names.tree }
 
 pub fn Calls.entries(self, call: Id) -> List<Entry> {
+  if @objects.dispatches.get(call) is some(dispatch) { return dispatch.entries.keys() }
+
   @callees(call).map(definition => Entry { definition })
 }
 
@@ -59,7 +68,21 @@ pub fn Calls.entries(self, call: Id) -> List<Entry> {
 pub fn Calls.callees(self, call: Id) -> [Id] { @callees.get(call) else [] }
 
 // Whether a call is sure to reach the scripts' own code.
-pub fn Calls.is_followed(self, call: Id) -> Bool { @callees.has(call) }
+pub fn Calls.is_followed(self, call: Id) -> Bool {
+  @objects.dispatches.get(call).map(dispatch => not dispatch.may_be_unseen) else @callees.has(call)
+}
+
+// Returns the classes whose objects a call may make.
+pub fn Calls.made_by(self, call: Id) -> List<Id> {
+  @objects.dispatches.get(call)?.made.keys() else []
+}
+
+// Whether a function's result may go anywhere but to its callers. A getter may run at any time, but
+// only where it's read.
+pub fn Calls.returns_unseen(self, definition: Id) -> Bool {
+  is_getter = @classes.methods.get(definition) == :getter
+  if is_getter { @objects.open.has(definition) } else { @function(definition).is_open }
+}
 
 // Returns the functions that may run before a call returns.
 pub fn Calls.run_by(self, call: Id) -> List<Id> {
@@ -172,7 +195,8 @@ pub fn Calls.parameters_for(self, argument: Id) -> List<Id> {
 // Whether an argument is sure to go to one of those.
 pub fn Calls.is_received(self, argument: Id) -> Bool {
   call = @call_given(argument) else return false
-  @is_followed(call) and @parameters_for(argument).size == @callees(call).size
+  count = @parameters_for(argument).size
+  @is_followed(call) and count > 0 and count == @entries(call).size
 }
 
 pub fn Calls.parameter_in(self, entry: Entry, argument: Id) -> Id? {
@@ -197,6 +221,13 @@ pub fn Calls.sets_parameter(self, call: Id, node: Id) -> Bool {
 
 // Returns the argument that a call passes to a parameter.
 pub fn Calls.argument_for(self, call: Id, parameter: Id) -> Id? {
+  method = parameter.parent
+  if @classes.first_parameter(method) == parameter
+      and @entries(call).has(Entry { definition: method, style: :bound }) {
+    attribute = if call.kind == :attribute { call } else { call.children[0] }
+    return @object_in(attribute.children[0])
+  }
+
   try @arguments_of(call).first_where(each => @parameters_for(each).has(parameter))
 }
 
@@ -294,6 +325,23 @@ fn Calls.add_function(edit self, definition: Id) {
   @functions[definition] = function
 }
 
+fn Calls.add_methods(edit self) {
+  for call in @objects.dispatches.keys().sorted() {
+    for definition in Set.of(@entries(call).map(entry => entry.definition)) {
+      @callees.get_or_insert(call, []).push(definition)
+      @functions[definition].callers.push(call)
+    }
+  }
+
+  for method, kind in @classes.methods {
+    if @objects.open.has(method)
+        or kind is :getter | :setter
+        or @classes.is_special_method(method) {
+      @functions[method].is_open = true
+    }
+  }
+}
+
 pub fn Calls.unpacks_arguments(self, call: Id) -> Bool {
   call.children.any(
     child => child.kind == :starred or (child.kind == :keyword and child.text == "")
@@ -339,7 +387,7 @@ fn Calls.open_uncalled(edit self) {
   }
 }
 
-// Recursion counts as one more loop.
+// Recursion counts as one more loop. A property may run at any time, so its reads add none.
 fn Calls.measure_depths(edit self) {
   for position, members in @components(@callers()) {
     var depth = 0, is_recursive = false
@@ -347,7 +395,7 @@ fn Calls.measure_depths(edit self) {
       for call in @function(member).callers {
         if members.has(@definition_around(call)) {
           is_recursive = true
-        } else {
+        } else if call.kind == :call {
           depth = max(depth, @depth(call))
         }
       }

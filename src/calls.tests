@@ -19,6 +19,22 @@ test depth_of_x {
   "def f(): x; g()\ndef g(): f()\nwhile a: g()", 1 => 2
 }
 
+test "a method runs where it's called, but a property or a special method has no such place" {
+  for (method, use, depth) in [
+    ("def f(self): x", "for a in b: C().f()", 1),
+    ("def __init__(self): x", "for a in b: D()", 1),
+    ("@staticmethod\n  def f(): x", "for a in b: [C.f() for c in d]", 2),
+    ("@classmethod\n  def f(cls): x", "for a in b: D.f()", 1),
+    ("def f(self): x", "for a in b: (C() if a else load()).f()", 1),
+    ("def f(self): x", "for a in b: load().f()", 0),
+    ("@property\n  def f(self): x", "for a in b: C().f", 0),
+    ("def __len__(self): x", "for a in b: len(C())", 0),
+  ] {
+    source = "class C:\n  {method}\nclass D(C): pass\nC()\n{use}"
+    expect depth_of_x(source, 1 + method.lines().size) == depth
+  }
+}
+
 fn is_f_open(source: Str) -> Bool {
   tree = parse(source)
   names = Names(tree)
@@ -27,15 +43,20 @@ fn is_f_open(source: Str) -> Bool {
 }
 
 test is_f_open {
-  "def f(a): pass\nf(1)"               => false
-  "def f(a): pass"                     => true
-  "def f(a): f(a)"                     => true
-  "def f(a): pass\nf(1)\nmap(f, b)"    => true
-  "def f(a): pass\nf(*b)"              => true
-  "def f(a): pass\nf(**b)"             => true
-  "def f(a): pass\nf = g\nf(1)"        => true
-  "@cache\ndef f(a): pass\nf(1)"       => true
-  "class C:\n  def f(a): pass\n  f(1)" => true
+  "def f(a): pass\nf(1)"                               => false
+  "def f(a): pass"                                     => true
+  "def f(a): f(a)"                                     => true
+  "def f(a): pass\nf(1)\nmap(f, b)"                    => true
+  "def f(a): pass\nf(*b)"                              => true
+  "def f(a): pass\nf(**b)"                             => true
+  "def f(a): pass\nf = g\nf(1)"                        => true
+  "@cache\ndef f(a): pass\nf(1)"                       => true
+  "class C:\n  def f(a): pass\n  f(1)"                 => true
+  "class C:\n  def f(a): pass\nC().f()"                => false
+  "class C:\n  def f(a): pass\nC()"                    => true
+  "class C:\n  def f(a): pass\nC().f(*b)"              => true
+  "class C:\n  def f(a): pass\nC().f()\nmap(C().f, b)" => true
+  "class C:\n  def f(a): pass\nC().f()\nsave(C())"     => true
 }
 
 test "arguments reach their parameters" {

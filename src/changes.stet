@@ -87,6 +87,8 @@ fn Survey.gives_way(self, node: Id) -> Bool {
 }
 
 fn Survey.may_run_other_code(self, node: Id) -> Bool {
+  if @flow.calls.objects.hooks.has(node) { return true }
+
   match node.kind {
     :name | :attribute | :subscript | :string | :integer | :none_constant | :other_constant => false
     :compare | :bool_operation | :unary_operation | :binary_operation => false

@@ -31,6 +31,7 @@ fn Survey.classify_consumer(self, node: Id) -> Operation {
 
   parent = node.parent
   match parent.kind {
+    :binary_operation | :compare if @meets_special_method(node) => :escape
     :expression_statement => :glance
     :formatted_value => :as_list
     :binary_operation if parent.text is "Add" | "Mult" => :as_list
@@ -53,6 +54,13 @@ fn Survey.classify_consumer(self, node: Id) -> Operation {
   }
 }
 
+// Whether another operand may be an object whose special method is handed this one.
+fn Survey.meets_special_method(self, operand: Id) -> Bool {
+  operation = operand.parent
+  operation.text is not "In" | "NotIn" | "Is" | "IsNot"
+    and operation.children.any(other => other != operand and @flow.calls.objects.hooks.has(other))
+}
+
 fn Survey.is_compared_with_zero(self, size: Id) -> Bool {
   @flow.is_condition(size)
     or (size.parent.kind == :compare and size.parent.children is [_, other] and other.text == "0")
@@ -62,6 +70,7 @@ fn Survey.classify_method(self, method: Id) -> Operation {
   call = method.parent
   arguments = call.children[1..]
   is_at_front = arguments is [first, ..] and first.kind == :integer and first.text == "0"
+  if @flow.calls.is_followed(call) { return :escape }  // It's an object's own, and not a list's.
   if method.text == "sort" { return :reorder }
   if arguments.any(argument => argument.kind is :starred | :keyword) { return :escape }
 

@@ -96,10 +96,12 @@ fn Tracker.access(edit self, node: Id, receiver: Value) {
         return @use_property(node, meaning)
       }
 
+      @dispatch(node).may_be_unseen = true
       if node.access != :load { @write(node, owner, meaning) }
       if @is_read(node) { @read(node, owner, meaning) }
     }
     else => {
+      @dispatch(node).may_be_unseen = true
       @lose(receiver, node)
       if node.access == :store { @connect(:node(node), :lost(node)) }
       if @is_read(node) { @put(:node(node), :unseen) }

@@ -46,8 +46,10 @@ pub fn Flow.is_source(self, node: Id) -> Bool {
   match node.kind {
     :name | :attribute if node.access == :store => not @is_assigned[node]
     :name => node.access == :load and @names().variable_id(node) is none
-    :parameter => node.role == :other or @calls.functions.get(node.parent)?.is_open != false
-    :call => not @calls.is_sure_to_run(node)
+    :parameter => node.role == :other
+      or @calls.functions.get(node.parent)?.is_open != false
+      or @calls.classes.first_parameter(node.parent) == node
+    :call => not @calls.is_sure_to_run(node) or not @calls.made_by(node).is_empty()
     :attribute | :function | :conditional | :bool_operation | :walrus => false
     else => true
   }
@@ -64,7 +66,7 @@ pub fn Flow.exposure(self, node: Id) -> Id? {
     return if variable.scope.kind == :class { variable.mentions[0] } else { variable.exposed_by }
   }
 
-  if node.kind == :attribute { node } else { none }
+  if node.kind == :attribute and not @calls.is_sure_to_run(node) { node } else { none }
 }
 
 // Whether a node's value is sure to be a list or None.
@@ -155,13 +157,13 @@ fn Flow.form_groups(edit self) {
   for id: Id, node in @calls.tree().nodes {
     var linked = @destinations(id)
     for destination in linked { @givers.get_or_insert(destination, []).push(id) }
-    linked += @calls.run_by(id)
+    linked += @calls.run_by(id).filter(definition => definition.text != "__init__")
 
     // A list in an attribute is never changed. Grouping each `self.ids` just lets its scans be
     // shown.
     if @names().variable(id) is some(variable) {
       linked.push(variable.mentions[0])
-    } else if node.kind == :attribute and node.children[0].kind == :name {
+    } else if @exposure(id) == id and node.children[0].kind == :name {
       linked.push(attributes.get_or_insert((node.file, node.children[0].text, node.text), id))
     }
 
@@ -200,7 +202,7 @@ fn Flow.destinations(edit self, node: Id) -> List<Id> {
   }
 
   destination = @handed_to(node) else return []
-  @is_passed_on[node] = @calls.functions.get(destination)?.is_open != true
+  @is_passed_on[node] = destination.kind != :function or not @calls.returns_unseen(destination)
   [destination]
 }
 

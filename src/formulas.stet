@@ -181,6 +181,7 @@ fn Survey.changed_item(self, node: Id) -> (Id, Field)? {
     :subscript if node.access != :load =>
       (node.children[0], @field_at(node.children[1]) else :any_key)
     :augmented_assign if node.text == "BitOr" => (node.children[0], :any_key)
+    :attribute if node.role == :callee and @flow.calls.is_followed(node.parent) => none
     :attribute => {
       key = if node.role == :callee { node.parent.children.get(1) } else { none }
       field: Field = match node.text {

@@ -10,11 +10,11 @@ import ./classes { Classes, Meaning, is_special }
 import ./names { Names, VariableId }
 import ./syntax { Id, Tree }
 
-// What a call may reach.
+// What a call may reach. Reading a property counts as a call of its getter.
 pub data Dispatch {
   entries: Set<Entry> = Set(),
-  made: Set<Id> = Set(),  // the classes whose objects it makes
-  may_be_unseen: Bool = false,
+  made: Set<Id> = Set(),        // the classes whose objects it makes
+  may_be_unseen: Bool = false,  // whether it may do anything else
 }
 
 pub data Objects {

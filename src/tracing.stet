@@ -59,7 +59,8 @@ fn Lifetimes.trace_value(edit self, question: Question, node: Id) {
     return @found(question, :unknown)
   }
 
-  if node.kind is :name | :attribute and node.access == :load { return @trace_read(question, node) }
+  is_read = node.kind is :name | :attribute and node.access == :load
+  if is_read and not @flow.calls.is_sure_to_run(node) { return @trace_read(question, node) }
 
   if node.kind == :parameter or @flow.is_source(node) {
     if @flow.may_be_old(node) { @found(question, :unknown) }
