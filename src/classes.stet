@@ -174,9 +174,7 @@ fn Classes.add_member(edit self, binding: Id) {
   class = @body_of(binding) else return
   statement = binding.parent
   if statement.kind == :function { @methods[statement] = @kind_of(statement) }
-  if statement.kind == :annotated_assign and @tree().find_child(statement, :value) is none {
-    return
-  }
+  if @tree().is_only_annotated(binding) { return }
 
   @all[class].members.get_or_insert(@names.real_name(binding), []).push(binding)
 }
@@ -213,7 +211,7 @@ fn Classes.find_hider(self, class: Id) -> Id? {
     }
   }
 
-  try hiders.min_by(node => node.start)
+  @tree().first_in_source(hiders)
 }
 
 // Whether a member of a class may be handed its objects, in a way that isn't followed.
@@ -246,7 +244,8 @@ pub fn Classes.may_be_method(self, value: Id) -> Bool {
   })
 }
 
-fn Classes.is_function(self, node: Id) -> Bool {
+// Whether a node is a lambda, or a name that a def assigns.
+pub fn Classes.is_function(self, node: Id) -> Bool {
   node.kind == :lambda
     or @names.variable(node)?.bindings.any(binding => binding.parent.kind == :function) == true
 }

@@ -93,6 +93,7 @@ fn Tracker.access(edit self, node: Id, receiver: Value) {
       meaning = @classes().look_up(class, @names().real_name(node), after)
       owner: Owner = if receiver is :object(_) { :objects(class) } else { :body(class) }
       if owner is :objects(_) and @classes().is_property(meaning) {
+        @accesses.strays.add(node)
         return @use_property(node, meaning)
       }
 
@@ -102,6 +103,7 @@ fn Tracker.access(edit self, node: Id, receiver: Value) {
     }
     else => {
       @dispatch(node).may_be_unseen = true
+      @accesses.strays.add(node)
       @lose(receiver, node)
       if node.access == :store { @connect(:node(node), :lost(node)) }
       if @is_read(node) { @put(:node(node), :unseen) }
@@ -125,6 +127,7 @@ fn Owner.value(self) -> Value {
 fn Tracker.write(edit self, target: Id, owner: Owner, meaning: Meaning) {
   slot = @slot(owner, target)
   @connect(:node(target), slot)
+  @touch(target, owner)
   adds_method = owner is :body(_)
     and @tree().find_child(target.statement, :value) is some(value)
     and @classes().may_be_method(value)
@@ -145,6 +148,12 @@ fn Tracker.read(edit self, node: Id, owner: Owner, meaning: Meaning) {
   if is_special(node.text) and meaning.methods.is_empty() { return @read_special(node, owner) }
 
   class = owner.class()
+  if not meaning.methods.is_empty() { @accesses.strays.add(node) }
+  if meaning.methods.is_empty() or meaning.has_variable {
+    @touch(node, owner)
+    for body in meaning.bodies { @touch(node, :body(body)) }
+  }
+
   if owner is :objects(_) { @connect(@slot(owner, node), :node(node)) }
   if meaning.methods.is_empty() { @connect(:written_to(:objects(class)), :node(node)) }
   name = @names().real_name(node)

@@ -30,7 +30,7 @@ fn Survey.find_emptying(self, list: Surveyed) -> Id? {
     causes.push(try @cause_in(turn, try in_frame.get(holder)))
   }
 
-  @first_in_source(causes)
+  @tree().first_in_source(causes)
 }
 
 // Whether a list is the test of a loop such as `while todo:`, which only ends once it's empty.

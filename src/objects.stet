@@ -3,8 +3,9 @@
 //
 // The objects of one class aren't told apart. Values spread from cell to cell until nothing
 // changes.
-part dispatch, operators, sight
+part attributes, dispatch, operators, sight
 
+import graph
 import ./calls { Calls, Entry, Style }
 import ./classes { Classes, Meaning, is_special }
 import ./names { Names, VariableId }
@@ -18,6 +19,8 @@ pub data Dispatch {
 }
 
 pub data Objects {
+  attributes: Map<Id, Attribute> = Map(),
+  first_mentions: Map<Id, Id> = Map(),  // for each mention of an attribute
   dispatches: Map<Id, Dispatch> = Map(),
   open: Set<Id> = Set(),   // the functions that unseen code may call
   hooks: Set<Id> = Set(),  // the nodes at which a property or a special method may run
@@ -56,6 +59,7 @@ type Tracker {
   pending: List<(Cell, Value)> = [],
   made: Set<Id> = Set(),
   sight: Sight = Sight {},
+  accesses: Accesses = Accesses {},
 }
 
 fn Tracker.tree(self) -> read Tree { @calls.tree() }
@@ -72,6 +76,7 @@ fn track(calls: Calls) -> Tracker {
   tracker.settle()
   tracker.lose_unmade()
   tracker.open_uncalled()
+  tracker.gather_attributes()
   tracker
 }
 
@@ -115,6 +120,10 @@ fn Tracker.passes_on(self, cell: Cell, tuple: Id) -> Bool {
 
 // Gives a node the value that it has by itself, if any.
 fn Tracker.start(edit self, node: Id) {
+  if @classes().body_of(node) is some(class) and not @classes().is_function(node) {
+    @touch(node, :body(class))
+  }
+
   if node.access == :store { return @start_target(node) }
 
   match node.kind {
@@ -164,6 +173,7 @@ fn Tracker.spread(edit self, cell: Cell, value: Value) {
   for next in @edges.get(cell)?.keys() else [] { @put(next, value) }
   match cell {
     :node(node) => {
+      @note_mixing(node, value)
       if node.access == :store { @store(node, value) }
       if @is_read(node) and node.kind != :function { @consume(node, value) }
     }

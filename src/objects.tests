@@ -142,3 +142,41 @@ test "an object is out of sight along with what holds it, from the first line th
     )
   )
 }
+
+// Lists the lines of each attribute named xs, and after a "!" the line that exposes it.
+fn attributes_named_xs(source: Str) -> Text {
+  tree = parse(source)
+  names = Names(tree)
+  found = Calls(names).objects.attributes.filter((first, _) => tree.nodes[first].text == "xs")
+  found.values()
+    .map(attribute => {
+      lines = attribute.mentions.map(mention => "{tree.line(mention)}").join(" ")
+      lines + (attribute.exposed_by.map(cause => " !{tree.line(cause)}") else "")
+    })
+    .sorted()
+    .join(", ")
+}
+
+test "unrelated classes' attributes are apart, unless one expression may be an object of either" {
+  classes = "class A:\n  def __init__(self): self.xs = []\nclass B:\n  xs = []\na, b = A(), B()"
+  for (use, expected) in [
+    ("a.xs\nb.xs\nload().xs", "2 6, 4 7"),
+    ("B.xs\nclass C(B): pass\nC().xs", "2, 4 6 8"),
+    ("(a or b).xs", "2 4 6"),
+    ("b.xs\nc = a or b", "2 4 6"),
+    ("c = a or load()", "2 !6, 4"),
+    ("(a or '').xs", "2 6 !6, 4"),
+    ("a.xs\nsave(b)", "2 6, 4 !7"),
+  ] {
+    expect attributes_named_xs("{classes}\n{use}") == expected
+  }
+}
+
+test attributes_named_xs {
+  "class A: pass\nclass B(A): pass\nclass C(A): pass\nB().xs = 1\nC().xs = 1" => "4, 5"
+  "class A:\n  xs = []\nclass B(A):\n  xs = []\nA().xs\nB().xs" => "2 5, 4 6"
+  "class A:\n  xs: list\nA().xs = A().xs"                       => "2 3 3"
+  "class A:\n  xs = []\n  locals()\nA()"                        => "2 !3"
+  "xs = []\nclass A:\n  xs = xs\nA()"                           => "3 3 !3"
+  "class A: pass\nA().xs"                                       => "2 !2"
+}

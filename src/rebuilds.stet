@@ -40,7 +40,7 @@ fn Lineage.find_rebuild(edit self, list: Surveyed) -> Id? {
     rebuilds += @rebuilds_in(Watch { group, around, is_interleaved: true }, is_scanned)
   }
 
-  survey.first_in_source(rebuilds)
+  survey.tree().first_in_source(rebuilds)
 }
 
 fn Survey.start_of_turn(self, around: Id) -> Point {

@@ -3,6 +3,7 @@ part of objects
 
 type Sight {
   causes: Map<Owner, Id> = Map(),
+  mixed_at: Map<Id, Id> = Map(),   // the first node that may be a class's object, or an unseen one
   losses: List<(Owner, Id)> = [],  // those whose effects haven't been followed yet
 }
 
@@ -52,6 +53,17 @@ fn Tracker.apply_loss(edit self, owner: Owner, cause: Id) {
 fn Tracker.give_class(edit self, method: Id, class: Id) {
   if @classes().methods[method] == :of_class and @classes().first_parameter(method) is some(cls) {
     @put(:node(cls), :class(class))
+  }
+}
+
+// An unseen object may be of the same class, as one from `pickle.load` is, with anything in it.
+fn Tracker.note_mixing(edit self, node: Id, value: Value) {
+  if value is not :object(_) | :unseen or not @values[:node(node)].has(:unseen) { return }
+
+  for each in if value == :unseen { @values_in(:node(node)) } else { [value] } {
+    :object(class) = each else continue
+    @sight.mixed_at[class] = min(node, @sight.mixed_at.get(class) else node)
+    @put(:written_to(:objects(class)), :unseen)
   }
 }
 

@@ -56,10 +56,6 @@ type Survey {
 
 fn Survey.tree(self) -> read Tree { @flow.tree() }
 
-fn Survey.first_in_source(self, nodes: [Id]) -> Id? {
-  try nodes.min_by(node => (node.file, node.start))
-}
-
 // Returns the lists that have a name, in the order that they appear.
 pub fn find_lists(flow: Flow) -> List<Surveyed> {
   var survey = Survey { flow }
@@ -81,7 +77,7 @@ pub fn find_lists(flow: Flow) -> List<Surveyed> {
   var lineage = Lineage { survey }
   uses_by_group.filter_map((group, uses) => {
     list = try survey.sum_up(flow.members(group), uses, repeated)
-    rebuild = survey.first_in_source(
+    rebuild = survey.tree().first_in_source(
       [lineage.find_rebuild(list), survey.find_emptying(list)].filter_map(node => node)
     )
     Surveyed { ..list, rebuild }

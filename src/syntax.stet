@@ -146,6 +146,15 @@ pub fn Tree.extends_property(self, node: Id) -> Bool {
     and node.children[0].text == node.parent.text
 }
 
+// Whether a target is given an annotation, and no value.
+pub fn Tree.is_only_annotated(self, target: Id) -> Bool {
+  target.parent.kind == :annotated_assign and @find_child(target.parent, :value) is none
+}
+
+pub fn Tree.first_in_source(self, nodes: [Id]) -> Id? {
+  try nodes.min_by(node => (node.file, node.start))
+}
+
 pub fn Tree.source(self, node: Id) -> Str { @files[node.file].source[node.start..node.end] }
 
 pub fn Tree.line(self, node: Id) -> Size { @files[node.file].line_at(node.start) }
