@@ -377,7 +377,7 @@ test "a list whose index would keep being rebuilt gets the best other container"
   }
 }
 
-test "a list in an attribute is kept, but its scans are still found" {
+test "a list in an object that no script makes is kept, but its scans are still found" {
   found = advise(parse("""
     class Cleaner:
         def __init__(self): self.seen = []
@@ -559,4 +559,50 @@ test "a method that's named like a list's doesn't make its object one, or change
       if a not in c: c.append(any(r['doi'] == a for r in xs)); c.clear()
     """))
   expect plan.advice.map(each => each.container) == [:keyed_table]
+}
+
+test "an attribute is edited as a variable is, however it's reached" {
+  edited = rewritten("""
+    class Index:
+      shared: ClassVar[list[str]] = []
+      def __init__(self, rows): self.__seen, self.rows = [], rows
+      def add(self, a):
+        if a not in self.__seen: self.__seen.append(a)
+        Index.shared += [a in self.shared]
+    class Job: pass
+    job = Job()
+    job.index = Index([])
+    for a in b:
+      job.index.add(a)
+      job.index.rows += a
+      print([r for r in (job).index.rows if r.doi == a.doi], *job.index._Index__seen)
+    """)
+  expect edited.ends_with("""
+    class Index:
+      shared: ClassVar[set[str]] = set()
+      def __init__(self, rows): self.__seen, self.rows = \{}, rows
+      def add(self, a):
+        if a not in self.__seen: self.__seen[a] = None
+        Index.shared.update([a in self.shared])
+    class Job: pass
+    job = Job()
+    job.index = Index(\{})
+    for a in b:
+      job.index.add(a)
+      add_by_doi(job.index.rows, a)
+      print([r for r in job.index.rows and job.index.rows.get(a.doi, ()) if r.doi == a.doi], *job.index._Index__seen)
+    """)
+}
+
+test "the uses in properties and special methods count" {
+  for (method, use, expected) in [
+    ("def __contains__(self, a): return a in self.xs", "a in c", Container.set),
+    ("@property\n  def all(self): return self.xs", "a in c.all", :set),
+    ("@property\n  def all(self): return self.xs", "a in c.xs; save(c.all)", :list),
+    ("def __eq__(self, other): save(other.xs)", "a in c.xs; c == C()", :list),
+    ("def __getitem__(self, a): return self.xs", "a in c.xs", :list),
+  ] {
+    class = "class C:\n  def __init__(self): self.xs = []\n  {method}"
+    expect container_for("{class}\nc = C()\nfor a in b: {use}") == expected
+  }
 }

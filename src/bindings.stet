@@ -1,4 +1,4 @@
-// Finds the places at which a variable can be assigned.
+// Finds the places at which a variable or an attribute can be assigned.
 part of flow
 
 // What can give a variable another value.
@@ -9,20 +9,33 @@ pub data Bindings {
 }
 
 pub fn Flow.find_bindings(self, holder: Id) -> Bindings {
+  if @attribute(holder) is some(attribute) {
+    return @find_sites(attribute.bindings, none, attribute.exposed_by is not none)
+  }
+
   variable = @names().variable(holder)
     else return Bindings { sites: [], may_repeat: true, is_anytime: true }
-  outside = variable.bindings.filter(id => not @tree().holds(@calls.frame(id), variable.scope))
-  var sites = copy variable.bindings
+  @find_sites(variable.bindings, variable.scope, @names().may_be_assigned_unseen(variable))
+}
+
+// An attribute has no scope, since its object may outlast any call.
+fn Flow.find_sites(self, bindings: [Id], scope: Id?, is_exposed: Bool) -> Bindings {
+  outside = bindings.filter(id => @is_outside(@calls.frame(id), scope))
+  var sites = copy bindings
   writers = graph.reachable(outside.map(id => @calls.frame(id)), frame => {
     callers = copy (@calls.functions.get(frame)?.callers else [])
     sites.extend(callers)
-    callers.map(call => @calls.frame(call)).filter(each => not @tree().holds(each, variable.scope))
+    callers.map(call => @calls.frame(call)).filter(each => @is_outside(each, scope))
   })
 
-  is_anytime = @names().may_be_assigned_unseen(variable)
+  is_anytime = is_exposed
     or (writers.any(writer => @calls.runs_unseen(writer)) and not outside.all(id => @binds_new(id)))
-  may_repeat = variable.bindings.any(id => @calls.may_repeat(id))
+  may_repeat = bindings.any(id => @calls.may_repeat(id))
   Bindings { sites: sites.sorted(), may_repeat, is_anytime }
+}
+
+fn Flow.is_outside(self, frame: Id, scope: Id?) -> Bool {
+  not (scope is some(own) and @tree().holds(frame, own))
 }
 
 fn Flow.binds_new(self, target: Id) -> Bool {

@@ -143,6 +143,19 @@ pub fn Calls.may_repeat(self, node: Id) -> Bool {
   }
 }
 
+// Whether a node is sure to run at most once.
+pub fn Calls.runs_once(self, node: Id) -> Bool {
+  var site = node
+  while not @may_repeat(site) {
+    if @frames[site].kind == :module_file { return true }
+
+    [only] = (@functions.get(@frames[site]) else return false).callers else return false
+    site = only
+  }
+
+  false
+}
+
 // Whether a call can lead back to the function that makes it.
 pub fn Calls.is_recursive(self, call: Id) -> Bool {
   @callees(call).any(callee => {

@@ -66,6 +66,7 @@ fn Survey.find_handovers(self, members: [Id]) -> Map<Id, List<Id>> {
 
 fn Survey.is_shared(self, node: Id) -> Bool {
   if node.role == :default_value or @flow.exposure(node) is not none { return true }
+  if @flow.attribute(node) is not none { return true }
 
   variable = @flow.names().variable(node) else return false
   frame = @flow.calls.frame(node)

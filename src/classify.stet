@@ -16,13 +16,23 @@ fn Survey.annotation_of(self, node: Id) -> Id? {
 fn Survey.classify(self, node: Id) -> Operation? {
   if node.role == :target and node.parent.kind == :augmented_assign {
     is_tuple = @tree().child(node.parent, :value).kind is :tuple | :suspend
-    return if node.parent.text == "Add" and not is_tuple { :extend } else { :rewrite }
+    is_extension = node.parent.text == "Add" and not is_tuple and @can_drop_assignment(node)
+    return if is_extension { :extend } else { :rewrite }
   }
 
   if @flow.is_consumed(node) { return @classify_consumer(node) }
 
   is_named = node.access == :load and node.kind is :name | :attribute
   if is_named or (node.kind == :call and not @flow.is_source(node)) { :pass_on } else { none }
+}
+
+// Whether a call could replace `+=` on this target. On a class's list, `self.ids += more` also
+// gives the object that list for its own, and it keeps that if the class's is replaced.
+fn Survey.can_drop_assignment(self, target: Id) -> Bool {
+  attribute = @flow.attribute(target) else return true
+  @flow.is_plain_name(target)
+    and (not attribute.is_in_class
+      or attribute.bindings.count(id => id.parent.kind != :augmented_assign) == 1)
 }
 
 fn Survey.classify_consumer(self, node: Id) -> Operation {

@@ -1,10 +1,11 @@
 // Follows values through names, arguments and results. Nodes that can hold the same value form a
 // group. Lists that meet in a group share their uses, so they have to be the same container.
-part bindings
+part bindings, holders
 
 import graph
 import ./calls { Calls }
 import ./names { Names }
+import ./objects { Attribute }
 import ./syntax { Id, Tree }
 
 pub type Flow {
@@ -62,9 +63,8 @@ pub fn Flow.is_consumed(self, node: Id) -> Bool {
 
 // Returns what lets unseen code reach the variable or the attribute that a node names.
 pub fn Flow.exposure(self, node: Id) -> Id? {
-  if @names().variable(node) is some(variable) {
-    return if variable.scope.kind == :class { variable.mentions[0] } else { variable.exposed_by }
-  }
+  if @attribute(node) is some(attribute) { return attribute.exposed_by }
+  if @names().variable(node) is some(variable) { return variable.exposed_by }
 
   if node.kind == :attribute and not @calls.is_sure_to_run(node) { node } else { none }
 }
@@ -159,10 +159,10 @@ fn Flow.form_groups(edit self) {
     for destination in linked { @givers.get_or_insert(destination, []).push(id) }
     linked += @calls.run_by(id).filter(definition => definition.text != "__init__")
 
-    // A list in an attribute is never changed. Grouping each `self.ids` just lets its scans be
+    // A list in an unseen object is never changed. Grouping each `row.ids` just lets its scans be
     // shown.
-    if @names().variable(id) is some(variable) {
-      linked.push(variable.mentions[0])
+    if @first_mention(id) is some(first) {
+      linked.push(first)
     } else if @exposure(id) == id and node.children[0].kind == :name {
       linked.push(attributes.get_or_insert((node.file, node.children[0].text, node.text), id))
     }

@@ -8,6 +8,7 @@ data Formula {
   code: Text,
   roots: List<Id> = [],  // the names that it reads
   fields: List<Field> = [],
+  attributes: List<Id> = [],  // the nodes that read one
 }
 
 // What the whole program does to the fields of its objects, which aren't told apart.
@@ -26,7 +27,9 @@ fn Survey.formula(self, node: Id, item_as: Str? = none) -> Formula? {
       is_plain = not node.text.starts_with("__") and not @flow.method_names.has(node.text)
       if not is_plain or @flow.names().variable_id(node) is not none { return none }
 
-      (try @formula(node.children[0], item_as)).extended(".{node.text}", :attribute(node.text))
+      var formula = try @formula(node.children[0], item_as)
+      formula.attributes.push(node)
+      formula.extended(".{node.text}", :attribute(node.text))
     }
     :subscript => {
       index = node.children[1]
@@ -41,6 +44,7 @@ fn Survey.formula(self, node: Id, item_as: Str? = none) -> Formula? {
         code: "({parts.map(part => part.code).join(", ")})",
         roots: parts.flat_map(part => part.roots),
         fields: parts.flat_map(part => part.fields),
+        attributes: parts.flat_map(part => part.attributes),
       }
     }
     else => none
@@ -93,13 +97,20 @@ fn Survey.is_steady(self, formula: Formula, stretch: Stretch) -> Bool {
   if not stretch.any(id => @may_run_other_code(id)) { return true }
 
   reads_scratch = not formula.fields.is_empty()
-    and formula.roots.any(root => @field_changes.scratch.has(@flow.group(root)))
+    and (formula.roots + formula.attributes).any(id => @field_changes.scratch.has(@flow.group(id)))
   not reads_scratch
     and @field_change(formula) is none
     and formula.roots.all(root => @is_name_steady(root, stretch))
 }
 
 fn Survey.is_name_steady(self, name: Id, stretch: Stretch) -> Bool {
+  if name.kind == :attribute and @flow.attribute(name) is some(attribute) {
+    return attribute.exposed_by is none
+      and (not stretch.any(id => @may_run_other_code(id))
+        or (@is_name_steady(name.children[0], stretch)
+          and not @may_change_in(stretch, @find_changes([name], attribute.bindings))))
+  }
+
   variable = @flow.names().variable(name) else return true
   if variable.exposed_by is not none or stretch.holds_any(variable.bindings) { return false }
 

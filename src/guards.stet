@@ -50,14 +50,14 @@ fn Survey.rest_of_block(self, statement: Id) -> Stretch {
 // Whether a call such as `seen.append(doi)` is sure to find its argument present, or else absent.
 fn Survey.is_guarded(self, list: Id, is_present: Bool, guards: [Guard], changes: Changes) -> Bool {
   call = list.parent.parent
-  if list.kind != :name or call.parent.kind != :expression_statement { return false }
+  if not @flow.is_plain_name(list) or call.parent.kind != :expression_statement { return false }
 
   item = @formula(call.children[1]) else return false
   guards.any(guard => {
     guard.is_present == is_present
       and guard.covers.first <= call <= guard.covers.last
       and @is_same_formula(guard.check.children[0], call.children[1])
-      and @is_same_formula(guard.check.children[1], list)
+      and @flow.is_same_name(guard.check.children[1], list)
       and @flow.calls.frame(guard.check) == @flow.calls.frame(call)
       and @flow.calls.loop_around(guard.check) == @flow.calls.loop_around(call)
       and @still_holds(guard, list, item, changes)

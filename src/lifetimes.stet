@@ -73,9 +73,8 @@ fn find_possible_lists(flow: Flow) -> List<Bool> {
     )
     for giver in flow.givers_of(id) { suppliers.add(Int(giver)) }
     for definition in flow.calls.callees(id) { suppliers.add(Int(definition)) }
-    if flow.names().variable(id) is some(variable) {
-      first = variable.mentions[0]
-      for other in if id == first { variable.bindings } else { [first] } {
+    if flow.first_mention(id) is some(first) {
+      for other in if id == first { flow.bindings_of(id) } else { [first] } {
         suppliers.add(Int(other))
       }
     }

@@ -7,8 +7,8 @@ part of survey
 // What's being traced: the very same list, the items in a value, or a value that may be one item.
 type Want = same_list | items | one_item
 
-// A variable that may hold what's wanted at some point. With no holder, it's kept somewhere that
-// the loop can't assign.
+// A variable or an attribute that may hold what's wanted at some point. With no holder, it's kept
+// somewhere that the loop can't assign.
 data Lead { group: Id, holder: Id?, point: Point, want: Want }
 
 type Step =
@@ -47,7 +47,7 @@ fn Step.is_of_same_list(self) -> Bool {
 
 // Whether a step has got back to items that an earlier scan may have seen.
 fn Lineage.is_at_scan(self, step: Step, watch: Watch) -> Bool {
-  if step is :value(node, _) and node.kind == :name {
+  if step is :value(node, _) and @survey.flow.is_plain_name(node) {
     return @sites_after(node, watch.group).any(site => watch.scans.has(site))
   }
 
@@ -121,8 +121,8 @@ fn Lineage.walk(edit self, watch: Watch, scanned: Set<Id>) -> Walk {
   if watch.is_interleaved {
     point = @survey.start_of_turn(watch.around)
     for member in @survey.flow.members(watch.group) {
-      variable = @survey.flow.names().variable(member) else continue
-      walk.steps.add(@lead(watch.group, variable.mentions[0], point, :items))
+      holder = @survey.flow.first_mention(member) else continue
+      walk.steps.add(@lead(watch.group, holder, point, :items))
     }
   }
 
@@ -132,6 +132,7 @@ fn Lineage.walk(edit self, watch: Watch, scanned: Set<Id>) -> Walk {
     next = match step {
       :value(node, :same_list) => @trace_value(edit walk, node, :same_list)
       :value(node, want) => @trace_value(edit walk, node, want)
+        + @trace_special(node, watch.group)
         + @sites_after(node, watch.group).map(site => Step.change(site, watch.group))
       :held(lead) => @follow(edit walk, lead)
       :change(site, group) => @trace_change(edit walk, site, group)
@@ -170,10 +171,8 @@ fn Lineage.hand_back(self, lead: Lead, call: Id) -> List<Step> {
 
 fn Lineage.trace_value(edit self, edit walk: Walk, node: Id, want: Want) -> List<Step> {
   flow = @survey.flow
-  if node.access == :load and flow.names().variable(node) is some(variable) {
-    // After `from m import xs`, this name keeps the old list even if m assigns its own.
-    is_imported = node.kind == :name and node.file != variable.scope.file
-    holder: Id? = if is_imported { none } else { variable.mentions[0] }
+  if node.access == :load and flow.first_mention(node) is some(first) {
+    holder: Id? = if flow.is_imported_name(node) { none } else { first }
     return [@lead(flow.group(node), holder, :start(node), want)]
   }
 
@@ -183,6 +182,15 @@ fn Lineage.trace_value(edit self, edit walk: Walk, node: Id, want: Want) -> List
   if is_only_given or want == :same_list { return givers }
 
   givers + @survey.ingredients_of(node, want, walk.watch.group)
+}
+
+// An object's special methods may give the items of a list that it holds, as in `sorted(self)`.
+fn Lineage.trace_special(edit self, node: Id, group: Id) -> List<Step> {
+  flow = @survey.flow
+  if not flow.calls.objects.hooks.has(node) or not flow.calls.callees(node).is_empty() { return [] }
+
+  holders = Set.of(flow.members(group).filter_map(member => flow.attribute(member)?.mentions[0]))
+  holders.keys().map(holder => @lead(group, holder, :start(node), :items))
 }
 
 // A list that's passed or assigned can still be changed or scanned by the operands after it.
@@ -279,14 +287,16 @@ fn Lineage.follow_through(self, edit walk: Walk, lead: Lead, node: Id) -> List<S
 
   is_assigned = node.access is :store | :delete
     and lead.holder is some(holder)
-    and flow.names().variable_id(node) == flow.names().variable_id(holder)
+    and flow.first_mention(node) == holder
   if is_assigned and (flow.is_source(node) or not flow.givers_of(node).is_empty()) {
     // In `a, b = f()`, the giver is inside f.
     if node.parent.kind == :tuple and flow.tree().find_child(node.statement, :value) is some(call) {
       @enter(edit walk, call)
     }
 
-    return [:value(node, lead.want)]
+    // It may be another object's attribute that's assigned.
+    is_sure = flow.attribute(node) is none or flow.is_single(node)
+    return (if is_sure { [] } else { @step_back(lead) }) + [:value(node, lead.want)]
   }
 
   var next = @step_back(lead)

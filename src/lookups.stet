@@ -84,7 +84,7 @@ fn Survey.lookup_for(self, list: Id, search: Search, changes: Changes) -> Lookup
   key = @formula(search.key, item_as: "\u{0}") else panic("find_search checked that")
   wanted = @formula(search.wanted) else fail Obstacle { node: search.wanted }
   reading = @while_read(list) else fail Obstacle { node: list }
-  if list.kind != :name or list.is_in_string or @may_change_in(reading, changes) {
+  if not @flow.is_plain_name(list) or list.is_in_string or @may_change_in(reading, changes) {
     fail Obstacle { node: list }
   }
 

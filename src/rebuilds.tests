@@ -240,3 +240,40 @@ test "a list that may get through a turn without being emptied isn't rebuilt" {
     )
   )
 }
+
+// This has the list in one object, or in one of several.
+fn check_rebuild_in_class(methods: Str, use: Str) {
+  others = each("", "; d = C([])")
+  check_rebuild("""
+    class C:
+      def __init__(self, ys): self.ys = ys
+      def has(self, a): return a in self.ys
+      {methods}
+    c = C(xs){others}
+    {use}
+    """)
+}
+
+test "a method's sorts and remakes happen where it's called" {
+  change = each(
+    "self.ys.sort()",
+    "self.ys = self.ys + [a]",
+    "zs = self.ys[1:]; self.ys = zs",
+    "self.ys = list(self.all)",
+    "self.ys = sorted(self)",
+  )
+  readers =
+    "def __iter__(self): return iter(self.ys[:])\n  @property\n  def all(self): return self.ys[:]"
+  check_rebuild_in_class(
+    "{readers}\n  def f(self): {change} #!",
+    "for a in b:\n  if c.has(a): c.f()",
+  )
+  check_rebuild_in_class(
+    "{readers}\n  def f(self): {change}",
+    "for e in b:\n  for a in e: c.has(a)\n  c.f()",
+  )
+}
+
+test "a list is remade if a new object is made from its items" {
+  check_rebuild_in_class("", "for a in b:\n  if c.has(a): c = C(c.ys + [a]) #!")
+}

@@ -2,8 +2,10 @@
 import ./advice { advise }
 import ./samples { parse_files }
 
-fn report_on(name: Str, source: Str) -> Text {
-  tree = parse_files([(name, source)])
+fn report_on(name: Str, source: Str) -> Text { report_on_files([(name, source)]) }
+
+fn report_on_files(files: [(Str, Str)]) -> Text {
+  tree = parse_files(files)
   report(tree, advise(tree))
 }
 
@@ -678,4 +680,264 @@ test "a list that's emptied in an outer loop keeps its index" {
 test "a line is shown the same however it ends" {
   source = "xs = [a,\n  b]\nwhile a in xs: xs.append(a)\n"
   expect report_on("a.py", source.replace("\n", each("\r\n", "\r"))) == report_on("a.py", source)
+}
+
+test "lists in attributes become a set and a keyed table" {
+  expect report_on_files([
+    (
+      "index.py",
+      """
+        from store import read_cited, read_records
+
+
+        class Index:
+            def __init__(self):
+                self.records = []
+                self.retracted = []
+
+            def add(self, record):
+                self.records.append(record)
+                if record["retracted"]:
+                    self.retracted.append(record["doi"])
+
+            def find(self, doi):
+                for record in self.records:
+                    if record["doi"] == doi:
+                        return record
+
+            def is_retracted(self, doi):
+                return doi in self.retracted
+
+
+        index = Index()
+        for row in read_records():
+            index.add(row)
+        for doi in read_cited():
+            for cited in index.find(doi)["cites"]:
+                print(doi, cited, index.is_retracted(cited))
+        """,
+    ),
+  ]) == """
+    1. retracted (index.py:7): replace it with a set
+       Order doesn't matter. Duplicates don't matter. Positions don't matter.
+       This assumes that its items can be hashed.
+       index.py:20: scanned for an item, inside 2 loops (no edit)
+       index.py:7: created
+         -         self.retracted = []
+         +         self.retracted = set()
+       index.py:12: appended to
+         -             self.retracted.append(record["doi"])
+         +             self.retracted.add(record["doi"])
+
+    2. records (index.py:6): replace it with a keyed table (a dict of the items with each key, in order)
+       Order matters (index.py:15). Duplicates matter (index.py:15). Positions don't matter.
+       This assumes that every item has item['doi'], which can be hashed, and which unseen code leaves alone.
+       index.py:15: scanned for a key, inside 1 loop
+         -         for record in self.records:
+         +         for record in self.records.get(doi, ()):
+       index.py:6: created
+         -         self.records = []
+         +         self.records = \{}
+       index.py:10: appended to
+         -         self.records.append(record)
+         +         self.records.setdefault(record['doi'], []).append(record)
+
+    2 of 2 lists in 1 file can be faster.
+
+    """
+}
+
+test "a local list is followed into a static method" {
+  expect report_on_files([
+    (
+      "cleaner.py",
+      """
+        from store import read_dois
+
+
+        class Cleaner:
+            def run(self):
+                seen = []
+                for doi in read_dois():
+                    if self.is_known(doi, seen):
+                        print("again", doi)
+                    seen.append(doi)
+
+            @staticmethod
+            def is_known(doi, known):
+                return doi in known
+
+
+        Cleaner().run()
+        """,
+    ),
+  ]) == """
+    1. seen (cleaner.py:6): replace it with a set
+       Order doesn't matter. Duplicates don't matter. Positions don't matter.
+       This assumes that its items can be hashed.
+       cleaner.py:14: scanned for an item, inside 1 loop (no edit)
+       cleaner.py:6: created
+         -         seen = []
+         +         seen = set()
+       cleaner.py:8: passed on (no edit)
+       cleaner.py:10: appended to
+         -             seen.append(doi)
+         +             seen.add(doi)
+
+    1 of 1 list in 1 file can be faster.
+
+    """
+}
+
+test "unrelated classes' attributes of one name are decided apart, and an unseen object's isn't edited" {
+  expect report_on_files([
+    (
+      "two.py",
+      """
+        from store import options, read_dois
+
+
+        class Blocklist:
+            def __init__(self):
+                self.dois = []
+
+            def has(self, doi):
+                return doi in self.dois
+
+
+        class Backlog:
+            def __init__(self):
+                self.dois = []
+
+            def take(self):
+                return self.dois.pop(0)
+
+
+        blocked = Blocklist()
+        blocked.dois.extend(options().dois)
+        backlog = Backlog()
+        backlog.dois.extend(read_dois())
+        while backlog.dois:
+            doi = backlog.take()
+            print(doi, blocked.has(doi))
+        """,
+    ),
+  ]) == """
+    1. dois (two.py:6): replace it with a set
+       Order doesn't matter. Duplicates don't matter. Positions don't matter.
+       This assumes that its items can be hashed.
+       two.py:9: scanned for an item, inside 1 loop (no edit)
+       two.py:6: created
+         -         self.dois = []
+         +         self.dois = set()
+       two.py:21: extended
+         - blocked.dois.extend(options().dois)
+         + blocked.dois.update(options().dois)
+
+    2. dois (two.py:14): replace it with a queue (a deque)
+       Order matters (two.py:17). Duplicates matter (two.py:17). Positions don't matter.
+       two.py:17: popped at the front, inside 1 loop
+         -         return self.dois.pop(0)
+         +         return self.dois.popleft()
+       two.py:14: created
+         -         self.dois = []
+         +         self.dois = deque()
+       two.py:23: extended (no edit)
+       two.py:24: tested for being empty or None (no edit)
+
+    Add to two.py, above line 2:
+         + from collections import deque
+
+    2 of 2 lists in 1 file can be faster.
+
+    """
+}
+
+test "a subclass in another script counts" {
+  expect report_on_files([
+    (
+      "base.py",
+      """
+        class Index:
+            def __init__(self):
+                self.dois = []
+
+            def add(self, doi):
+                if doi not in self.dois:
+                    self.dois.append(doi)
+        """,
+    ),
+    (
+      "run.py",
+      """
+        from base import Index
+        from store import read_dois
+
+
+        class Listing(Index):
+            def show(self):
+                for doi in self.dois:
+                    print(doi)
+
+
+        listing = Listing()
+        for doi in read_dois():
+            listing.add(doi)
+        listing.show()
+        """,
+    ),
+  ]) == """
+    1. dois (base.py:3): replace it with a keyed table (a dict of its items, in order)
+       Order matters (run.py:7). It never holds duplicates. Positions don't matter.
+       This assumes that its items can be hashed.
+       base.py:6: scanned for an item, inside 1 loop (no edit)
+       base.py:3: created
+         -         self.dois = []
+         +         self.dois = \{}
+       base.py:7: appended to, if the item is new
+         -             self.dois.append(doi)
+         +             self.dois[doi] = None
+       run.py:7: read in order (no edit)
+
+    1 of 1 list in 2 files can be faster.
+
+    """
+}
+
+test "an object that's pickled keeps its list" {
+  expect report_on_files([
+    (
+      "whole.py",
+      """
+        import pickle
+        from store import read_dois
+
+
+        class Index:
+            def __init__(self):
+                self.dois = []
+
+            def add(self, doi):
+                if doi not in self.dois:
+                    self.dois.append(doi)
+
+            def save(self):
+                return pickle.dumps(self)
+
+
+        index = Index()
+        for doi in read_dois():
+            index.add(doi)
+        print(index.save())
+        """,
+    ),
+  ]) == """
+    1. dois (whole.py:7): keep it as it is
+       Order, duplicates and positions may all matter.
+       It keeps its type, since it's within reach of code that can't be seen (whole.py:14).
+       whole.py:10: scanned for an item, inside 1 loop
+
+    0 of 1 list in 1 file can be faster.
+
+    """
 }

@@ -95,10 +95,12 @@ fn Rewriter.rewrite_for_ordered_table(edit self, use: Use) {
     :create_distinct if @is_empty_list(node) => @replace_node(node, "\{}")
     :create_distinct => @wrap(node, "dict.fromkeys(", ")")
     :annotate => @rewrite_annotation(node, "dict", after_item: ", None")
-    :append_new =>
-      @replace_node(call.parent, "{node.text}[{@tree().source(call.children[1])}] = None")
+    :append_new => @replace_node(
+      call.parent,
+      "{@tree().dotted(node)}[{@tree().source(call.children[1])}] = None",
+    )
     :remove_present =>
-      @replace_node(call.parent, "del {node.text}[{@tree().source(call.children[1])}]")
+      @replace_node(call.parent, "del {@tree().dotted(node)}[{@tree().source(call.children[1])}]")
     else => {}
   }
 }
@@ -138,7 +140,8 @@ fn Rewriter.construct(edit self, node: Id, constructor: Str) {
 fn Rewriter.list_type_in(self, node: Id) -> Id? {
   match node.kind {
     :name | :attribute if node.text is "list" | "List" => node
-    :subscript if node.children[0].text == "Optional" => @list_type_in(node.children[1])
+    :subscript if node.children[0].text is "Optional" | "ClassVar" =>
+      @list_type_in(node.children[1])
     :subscript => @list_type_in(node.children[0])
     :binary_operation => @list_type_in(node.children[0]) else @list_type_in(node.children[1])
     else => none

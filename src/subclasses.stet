@@ -28,7 +28,7 @@ fn Rewriter.rewrite_for_indexed_list(edit self, use: Use) {
   if use.operation.is_creation() {
     @construct(node, @class_name(node.file, "IndexedList", "list", indexed_list_code))
   } else if use.is_slow and use.lookup is some(lookup) {
-    @narrow_search(node, lookup, matching_call(node.text, lookup))
+    @narrow_search(node, lookup, matching_call(@tree().dotted(node), lookup))
   }
 }
 

@@ -118,7 +118,9 @@ fn Survey.sum_up(self, members: [Id], take uses: List<Use>, repeated: Set<Id>) -
 
   home = creation else uses.first_where(use => use.operation.is_source())?.node else members[0]
   named = members.filter(id => id.kind is :name | :attribute | :parameter)
-  name = try (named.first_where(id => id.statement == home.statement) else named.first())
+  name = try (named.first_where(id => id.statement == home.statement)
+    else named.first_where(id => @flow.attribute(id) is not none)
+    else named.first())
   unhashable = @find_unhashable(@items_of(members[0]))
   is_replaced_unscanned = @is_replaced_unscanned(members, uses)
   Surveyed { name: name.text, first: members[0], home, uses, unhashable, is_replaced_unscanned }
@@ -139,7 +141,11 @@ fn Survey.gather(self, members: [Id]) -> List<Use> {
     if @classify(node) is some(operation) { uses.push(@use(node, operation)) }
   }
 
-  if members.filter_map(node => @flow.exposure(node)).first() is some(cause) {
+  // That an object is out of sight comes first, since that's why its methods' results escape.
+  causes = members.filter_map(node => @flow.attribute(node)?.exposed_by)
+  if @tree().first_in_source(causes) is some(cause) {
+    uses.insert(0, @use(cause, :exposed))
+  } else if members.filter_map(node => @flow.exposure(node)).first() is some(cause) {
     uses.push(@use(cause, :exposed))
   }
 

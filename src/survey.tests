@@ -266,3 +266,17 @@ test "a scan is slow however it's spelled" {
     each(in_parentheses, "f'\{{scan}}'", "f'\{b:\{{scan}}}'", scan.replace(".i", ".\u{ff49}"))
   expect operations("for a in b: {spelling}").ends_with("!")
 }
+
+test "an append to an attribute only adds a new item if that's still the list that was tested" {
+  class = "class C:\n  def reset(self): self.ys = [a]\n  def log(self): pass"
+  for (source, is_new) in [
+    ("if a not in c.ys:\n  c.log()\n  c.ys.append(a)", true),
+    ("if a not in c.ys: d.ys.append(a)", false),
+    ("if a not in c.ys:\n  d.reset()\n  c.ys.append(a)", false),
+    ("if a not in c.ys:\n  c = d\n  c.ys.append(a)", false),
+    ("c.row = \{}\nif c.row['k'] not in c.ys:\n  d.row[b] = 1\n  c.ys.append(c.row['k'])", false),
+  ] {
+    made = "{class}\nc = C(); d = c or C(); c.reset(); c.ys = xs"
+    expect operations("{made}\n{source}").contains("append_new") == is_new
+  }
+}

@@ -157,6 +157,11 @@ pub fn Tree.first_in_source(self, nodes: [Id]) -> Id? {
 
 pub fn Tree.source(self, node: Id) -> Str { @files[node.file].source[node.start..node.end] }
 
+// Spells out a name such as `self.ids`, without the spaces or brackets that its source may have.
+pub fn Tree.dotted(self, node: Id) -> Text {
+  if node.kind == :attribute { "{@dotted(node.children[0])}.{node.text}" } else { node.text }
+}
+
 pub fn Tree.line(self, node: Id) -> Size { @files[node.file].line_at(node.start) }
 
 // Returns a node's place, as in "clean.py:12".

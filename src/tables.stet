@@ -13,18 +13,21 @@ fn Rewriter.rewrite_for_keyed_table(edit self, use: Use, key: Key) {
       else => @call_helper(node, @adder_name(node.file, key), "[", "]")
     }
     :extend if node.role == :target => {
-      @replace_operator(node, "{@adder_name(node.file, key)}({node.text}, ", ")")
+      @replace_operator(node, "{@adder_name(node.file, key)}({@tree().dotted(node)}, ", ")")
     }
     :extend => @call_helper(node, @adder_name(node.file, key), "", "")
     else => if use.lookup is some(lookup) {
-      @narrow_search(node, lookup, "{node.text}.get({lookup.wanted}, ())")
+      @narrow_search(node, lookup, "{@tree().dotted(node)}.get({lookup.wanted}, ())")
     }
   }
 }
 
 // Has a search loop over `matches`. If the list is empty, the key still isn't worked out.
 fn Rewriter.narrow_search(edit self, list: Id, lookup: Lookup, matches: Str) {
-  @replace_node(list, if lookup.can_fail { "{list.text} and {matches}" } else { matches })
+  @replace_node(
+    list,
+    if lookup.can_fail { "{@tree().dotted(list)} and {matches}" } else { matches },
+  )
 }
 
 // Turns `receiver.method(argument)` into `helper(receiver, argument)`, with text around the

@@ -98,12 +98,13 @@ fn Lifetimes.is_never_renewed(self, holder: Id, node: Id, scan: Id) -> Bool {
 }
 
 fn Lifetimes.holder_of(self, node: Id) -> Id? {
+  if @flow.attribute(node) is not none { return none }
+
   variable = @flow.names().variable(node) else {
     return if node.kind == :attribute and node.children[0].kind == :name { node } else { none }
   }
 
-  // After `from m import xs`, this name keeps the old list even if m assigns its own.
-  if node.kind == :name and node.file != variable.scope.file { none } else { variable.mentions[0] }
+  if @flow.is_imported_name(node) { none } else { variable.mentions[0] }
 }
 
 // Traces a value that's stored or passed on. The scan or the call may have run in between.
