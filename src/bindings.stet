@@ -8,6 +8,16 @@ pub data Bindings {
   is_anytime: Bool,  // whether unseen code may put an old list in it
 }
 
+// Returns what can give any part of a holder another value.
+pub fn Flow.find_all_bindings(self, holder: Holder) -> Bindings {
+  parts = (copy holder.trail + [holder.root]).map(part => @find_bindings(part))
+  Bindings {
+    sites: parts.flat_map(part => part.sites).sorted(),
+    may_repeat: parts.any(part => part.may_repeat),
+    is_anytime: parts.any(part => part.is_anytime),
+  }
+}
+
 pub fn Flow.find_bindings(self, holder: Id) -> Bindings {
   if @attribute(holder) is some(attribute) {
     return @find_sites(attribute.bindings, none, attribute.exposed_by is not none)
@@ -38,7 +48,16 @@ fn Flow.is_outside(self, frame: Id, scope: Id?) -> Bool {
   not (scope is some(own) and @tree().holds(frame, own))
 }
 
+// Whether a target is given a new list, or is an attribute of a new object.
 fn Flow.binds_new(self, target: Id) -> Bool {
+  method = @calls.frame(target)
+  if method.text == "__init__"
+      and target.kind == :attribute
+      and @calls.classes.first_parameter(method) is some(first)
+      and @first_mention(target.children[0]) == first {
+    return true
+  }
+
   not @is_source(target)
     and @givers_of(target).all(giver => @is_source(giver) and not @may_be_old(giver))
 }

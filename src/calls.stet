@@ -77,6 +77,13 @@ pub fn Calls.made_by(self, call: Id) -> List<Id> {
   @objects.dispatches.get(call)?.made.keys() else []
 }
 
+// Whether a call is sure to make a new object of one of the scripts' classes.
+pub fn Calls.is_construction(self, call: Id) -> Bool {
+  @is_followed(call)
+    and not @made_by(call).is_empty()
+    and @entries(call).all(entry => entry.style == :constructor)
+}
+
 // Whether a function's result may go anywhere but to its callers. A getter may run at any time, but
 // only where it's read.
 pub fn Calls.returns_unseen(self, definition: Id) -> Bool {

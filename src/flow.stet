@@ -16,6 +16,7 @@ pub type Flow {
   is_passed_on: SideTable<Id, Bool>,  // whether a node's value only goes to others in its group
   is_assigned: SideTable<Id, Bool>,  // whether a target's value comes from its group
   pub readonly method_names: Set<Text> = Set(),  // of the methods that the scripts define
+  singles: Set<Id> = Set(),  // the attributes that only one object or class has
   impure: Set<Id> = Set(),  // the groups that may hold something other than a list or None
 }
 
@@ -23,6 +24,7 @@ pub fn Flow.new(calls: Calls) -> Flow {
   unmarked = SideTable<Id, Bool>.filled(calls.tree().nodes, false)
   var flow = Flow { calls, is_passed_on: unmarked, is_assigned: unmarked }
   flow.method_names = flow.find_method_names()
+  flow.singles = flow.find_singles()
   flow.form_groups()
   flow.impure = flow.find_impure()
   flow

@@ -1,6 +1,38 @@
 // Says which variable or attribute a node names.
 part of flow
 
+// Attributes that are read one after another, as in `.state.ids`.
+pub type Trail = List<Id>
+
+// Where a list is kept: in a variable, or at the end of a trail from one. An attribute that only
+// one object has can be the root too.
+pub data Holder { root: Id, trail: Trail = [] }
+
+// A loop such as `node = node.next` would make trails without end.
+const max_trail_size = 4
+
+pub fn Holder.then(self, rest: [Id]) -> Holder? {
+  if @trail.size + rest.size > max_trail_size { return none }
+
+  Holder { root: @root, trail: @trail + rest }
+}
+
+// If this is `outer`, or is reached from it, returns the rest of the way.
+pub fn Holder.beyond(self, outer: Holder) -> Trail? {
+  if @root != outer.root or @trail.first_items(outer.trail.size) != outer.trail { return none }
+
+  copy @trail[outer.trail.size..]
+}
+
+pub fn Flow.holder_of(self, node: Id) -> Holder? {
+  first = try @first_mention(node)
+  if @is_imported_name(node) { return none }
+  if @attribute(node) is none or @is_single(node) { return Holder { root: first } }
+  if node.kind != :attribute { return none }
+
+  (try @holder_of(@calls.object_in(node.children[0]))).then([first])
+}
+
 // Returns the attribute of the scripts' own classes that a node names.
 pub fn Flow.attribute(self, node: Id) -> read Attribute? { @calls.objects.attribute(node) }
 
@@ -17,7 +49,13 @@ pub fn Flow.bindings_of(self, node: Id) -> [Id] {
 // Whether all of an attribute's mentions mean one place, as a global's do, since only one object or
 // class has it.
 pub fn Flow.is_single(self, node: Id) -> Bool {
-  @attribute(node)?.only_maker is some(maker) and @calls.runs_once(maker)
+  @attribute(node) is some(attribute) and @singles.has(attribute.mentions[0])
+}
+
+fn Flow.find_singles(self) -> Set<Id> {
+  Set.of(@calls.objects.attributes.filter_map((first, attribute) => {
+    if @calls.runs_once(try attribute.only_maker) { first } else { none }
+  }))
 }
 
 // Whether a node is a name, or one such as `self.state.ids`. Reading that again has no effect.

@@ -7,11 +7,14 @@ part tracing
 
 import graph
 import ./calls { Focus, Point }
-import ./flow { Bindings, Flow }
+import ./flow { Bindings, Flow, Holder, Trail }
 import ./syntax { Id, Tree }
 
-// Where a list is. A variable is known by its first mention, and an attribute by a read of it.
-type Place = value_of(Id) | held_by(Id)
+// Where a list is. The root of a holder may also be a read of an unseen object's attribute.
+type Place =
+  | value_of(Id, Trail)
+  | held_by(Holder)
+  | unset(Id, Trail)  // in the object that this call makes, before any method has run
 
 // Where did the list in this place come from? That's asked at a scan, at a call that leads to one,
 // or at a def, for when that function returns.
@@ -21,14 +24,14 @@ data Question { at: Id, place: Place }
 type Origin =
   | unknown         // It may be any list at all.
   | earlier(Place)  // It was here the last time that the scan or the call ran.
-  | entry(Id)       // This parameter or outer variable held it when the function began.
+  | entry(Holder)   // This parameter or outer variable held it when the function began.
   | recursion       // It came back from a recursive call.
 
 type Lifetimes {
   flow: read Flow,
   may_be_list: List<Bool>,  // for each node
   traces: Map<Question, Trace> = Map(),
-  bindings: Map<Id, Bindings> = Map(),
+  bindings: Map<Holder, Bindings> = Map(),
   pending: List<Task> = [],
 }
 
@@ -37,7 +40,7 @@ fn Lifetimes.tree(self) -> read Tree { @flow.tree() }
 // Returns those of these expressions that may give the same list many times.
 pub fn find_repeated(flow: Flow, scans: Set<Id>) -> Set<Id> {
   var lifetimes = Lifetimes { flow, may_be_list: find_possible_lists(flow) }
-  var questions = Set.of(scans.map(scan => Question { at: scan, place: :value_of(scan) }))
+  var questions = Set.of(scans.map(scan => Question { at: scan, place: :value_of(scan, []) }))
   var leads_to = graph.Graph.new(), may_last = List<Bool>()
   while may_last.size < questions.size {
     next = lifetimes.follow_ups(questions.key_at(may_last.size))
@@ -100,7 +103,8 @@ fn Lifetimes.follow_ups(edit self, question: Question) -> List<Question>? {
           next.push(Question { at: call, place: @handed_over(call, holder) })
         }
 
-        // A generator reads an outer variable whenever it's resumed, and not when it's called.
+        // A generator reads an outer variable or an attribute whenever it's resumed, and not when
+        // it's called.
         is_read_later =
           function.is_lazy and not @is_parameter_of(@flow.calls.running_frame(question.at), holder)
         if function.is_open or is_read_later { return none }
@@ -111,17 +115,25 @@ fn Lifetimes.follow_ups(edit self, question: Question) -> List<Question>? {
   next
 }
 
-fn Lifetimes.is_parameter_of(self, definition: Id, holder: Id) -> Bool {
-  holder.kind == :parameter and holder.parent == definition
+fn Lifetimes.is_parameter_of(self, definition: Id, holder: Holder) -> Bool {
+  holder.root.kind == :parameter and holder.root.parent == definition and holder.trail.is_empty()
 }
 
 // Returns where a list was at a call, if `holder` had it when the called function began.
-fn Lifetimes.handed_over(self, call: Id, holder: Id) -> Place {
+fn Lifetimes.handed_over(self, call: Id, holder: Holder) -> Place {
   calls = @flow.calls
-  if not calls.sets_parameter(call, holder) { return :held_by(holder) }
+  Holder { root, trail } = holder
+  if not calls.sets_parameter(call, root) { return :held_by(holder) }
 
-  if calls.argument_for(call, holder) is some(argument) { return :value_of(argument) }
-  if calls.unpacks_arguments(call) { return :value_of(holder) }
+  if calls.argument_for(call, root) is some(argument) {
+    // An object's attribute may be assigned by the arguments after it.
+    outer = if trail.is_empty() { none } else { @flow.holder_of(argument)?.then(trail) }
+    return outer.map(each => Place.held_by(each)) else :value_of(argument, trail)
+  }
 
-  :value_of(@tree().find_child(holder, :default_value) else holder)
+  is_new = calls.is_construction(call) and calls.classes.first_parameter(root.parent) == root
+  if is_new and not trail.is_empty() { return :unset(call, trail) }
+  if calls.unpacks_arguments(call) { return :value_of(root, trail) }
+
+  :value_of(@tree().find_child(root, :default_value) else root, trail)
 }

@@ -102,3 +102,74 @@ test "a list that's made afresh for each call isn't scanned again" {
   )
   expect not repeats(source)
 }
+
+const classes = """
+  class C:
+    def __init__(self, xs=None): self.xs = xs or []
+    def has(self, a): return a in self.xs
+    def reset(self): self.xs = []
+    def share(self, other): self.xs = other.xs
+  class D(C):
+    def __init__(self): super().__init__()
+  class Outer:
+    def __init__(self, c): self.c = c
+    def has(self, a): return self.c.has(a)
+    def reset(self): self.c.reset()
+  def make(): return C(a.split())
+  kept = make(); o = Outer(D()); o.has(a); o.reset(); kept.share(C())
+
+  """
+
+test "an object that's made afresh, or given a new list, at each turn has fresh lists" {
+  turn = each(
+    "C(a.split()).has(a)",
+    "c = C(); log(a); c.has(a); c.has(b)",
+    "c = make(); c.has(a)",
+    "D().has(a)",
+    "Outer(C()).has(a)",
+    "c = C(); Outer(c).has(a)",
+    "kept.xs = []; kept.has(a)",
+    "kept.reset(); kept.has(a)",
+    "o.has(a); o.reset()",
+    "o.c = C(); o.has(a)",
+    "c = C(); kept.share(c); kept.has(a)",
+  )
+  expect not repeats("{classes}for a in b: {turn}")
+}
+
+test "an object that lasts, or that's handed a list that does, is scanned again" {
+  turn = each(
+    "kept.has(a)",
+    "C(); kept.has(a)",
+    "C().reset(); kept.has(a)",
+    "C(kept.xs).has(a)",
+    "Outer(kept).has(a)",
+    "c = C(); c.share(kept); c.has(a)",
+    "c = C(); d = c; d.share(kept); c.has(a)",
+    "c = C(); c.xs = kept.xs; c.has(a)",
+    "c = C(); [c.has(d) for d in a]",
+    "a and o.reset(); o.has(a)",
+    "c = C() if a else load(); c.has(a)",
+  )
+  expect repeats("{classes}for a in b: {turn}")
+}
+
+test "a new object shares its class's list until it's given its own" {
+  for (body, is_shared) in [
+    ("xs = []", true),
+    ("xs = []\n  def __init__(self): self.xs = []", false),
+    ("xs = []\n  def __init__(self):\n    if a: self.xs = []", true),
+    ("xs = None\n  def __init__(self):\n    if a: self.xs = []", false),
+  ] {
+    expect repeats("class C:\n  {body}\nfor a in b: a in C().xs") == is_shared
+  }
+}
+
+test "a chain of objects counts as lasting once it's too long to follow" {
+  expect repeats("""
+    class C:
+      def __init__(self, rest): self.rest, self.xs = rest, []
+    c = C(C(None))
+    while c: a in c.xs; c = c.rest
+    """)
+}

@@ -941,3 +941,54 @@ test "an object that's pickled keeps its list" {
 
     """
 }
+
+test "a fresh object has fresh lists, and a method's sort happens where it's called" {
+  expect report_on_files([
+    (
+      "turns.py",
+      """
+        from store import read_dois, read_lines
+
+
+        class Byline:
+            def __init__(self, line):
+                self.authors = line.split(";")
+
+            def has(self, name):
+                return name in self.authors
+
+
+        class Ranking:
+            def __init__(self):
+                self.dois = []
+
+            def add(self, doi):
+                if doi not in self.dois:
+                    self.dois.append(doi)
+                    self.tidy()
+
+            def tidy(self):
+                self.dois.sort()
+
+
+        for line in read_lines():
+            print(Byline(line).has("Ng"))
+        ranking = Ranking()
+        for doi in read_dois():
+            ranking.add(doi)
+        print(ranking.dois[0])
+        """,
+    ),
+  ]) == """
+    1. dois (turns.py:14): keep it as it is
+       Order matters (turns.py:22). It never holds duplicates. Positions don't matter.
+       An index could be rebuilt as often as it's used (turns.py:22).
+       turns.py:17: scanned for an item, inside 1 loop
+
+    These stay as they are, since no scan was found to repeat on them:
+       authors (turns.py:6)
+
+    0 of 2 lists in 1 file can be faster.
+
+    """
+}

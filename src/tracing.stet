@@ -7,7 +7,7 @@ data Trace {
 }
 
 // A variable or an attribute that may hold the list at some point.
-data Lead { question: Question, holder: Id, point: Point }
+data Lead { question: Question, holder: Holder, point: Point }
 
 // Helpers can be nested to any depth, so the work is queued.
 type Task = begin(Question) | follow(Lead) | hand_back(asker: Question, call: Id, origin: Origin)
@@ -41,7 +41,8 @@ fn Lifetimes.found(edit self, question: Question, origin: Origin) {
 
 fn Lifetimes.begin(edit self, question: Question) {
   match question.place {
-    :value_of(node) => @trace_value(question, node)
+    :value_of(node, trail) => @trace_value(question, node, trail)
+    :unset(_, trail) => @trace_unset(question, trail)
     :held_by(holder) if question.at.kind == :function => {
       @learn_bindings(holder)
       for point in @flow.calls.exits(question.at, @focus(question, holder)) {
@@ -52,7 +53,8 @@ fn Lifetimes.begin(edit self, question: Question) {
   }
 }
 
-fn Lifetimes.trace_value(edit self, question: Question, node: Id) {
+// Traces the list that's at the end of a trail from a node's value.
+fn Lifetimes.trace_value(edit self, question: Question, node: Id, trail: Trail) {
   // A default is made once, and then lasts for every call.
   is_default = node.role == :default_value
   if is_default and (node.kind is :list | :name or not node.children.is_empty()) {
@@ -60,23 +62,50 @@ fn Lifetimes.trace_value(edit self, question: Question, node: Id) {
   }
 
   is_read = node.kind is :name | :attribute and node.access == :load
-  if is_read and not @flow.calls.is_sure_to_run(node) { return @trace_read(question, node) }
+  if is_read and not @flow.calls.is_sure_to_run(node) { return @trace_read(question, node, trail) }
+  if not trail.is_empty() and @flow.calls.is_construction(node) {
+    return @trace_new_object(question, node, trail)
+  }
 
   if node.kind == :parameter or @flow.is_source(node) {
     if @flow.may_be_old(node) { @found(question, :unknown) }
   } else {
     for definition in @flow.calls.callees(node) {
-      @enter(question, node, Question { at: definition, place: :value_of(definition) })
+      @enter(question, node, Question { at: definition, place: :value_of(definition, copy trail) })
     }
 
-    for giver in @flow.givers_of(node) { @trace_value(question, giver) }
+    for giver in @flow.givers_of(node) { @trace_value(question, giver, trail) }
   }
 }
 
-fn Lifetimes.trace_read(edit self, question: Question, node: Id) {
-  if not @may_be_list[Int(node)] { return }
+fn Lifetimes.trace_new_object(edit self, question: Question, call: Id, trail: Trail) {
+  methods = @flow.calls.run_by(call)
+  if methods.size < @flow.calls.made_by(call).size { @trace_unset(question, trail) }
+  for method in methods {
+    root = @flow.calls.classes.first_parameter(method) else return @found(question, :unknown)
+    @enter(question, call, Question {
+      at: method,
+      place: :held_by(Holder { root, trail: copy trail }),
+    })
+  }
+}
 
-  holder = @holder_of(node) else return @found(question, :unknown)
+// An object that hasn't been given an attribute shares its class's.
+fn Lifetimes.trace_unset(edit self, question: Question, trail: Trail) {
+  if @flow.attribute(trail[0])?.is_in_class == true { @found(question, :unknown) }
+}
+
+fn Lifetimes.trace_read(edit self, question: Question, node: Id, trail: Trail) {
+  if not @may_be_list[Int(node)] { return }
+  if node.kind == :attribute
+      and @flow.attribute(node) is some(attribute)
+      and not @flow.is_single(node) {
+    longer = Holder { root: node, trail: [attribute.mentions[0]] }.then(trail)
+      else return @found(question, :unknown)
+    return @trace_value(question, node.children[0], longer.trail)
+  }
+
+  holder = @holder_of(node)?.then(trail) else return @found(question, :unknown)
   @learn_bindings(holder)
 
   if question.at.kind != :function and @is_never_renewed(holder, node, question.at) {
@@ -87,32 +116,32 @@ fn Lifetimes.trace_read(edit self, question: Question, node: Id) {
 }
 
 // Most lists need no trace: the variable is read again and again, and isn't assigned meanwhile.
-fn Lifetimes.is_never_renewed(self, holder: Id, node: Id, scan: Id) -> Bool {
+fn Lifetimes.is_never_renewed(self, holder: Holder, node: Id, scan: Id) -> Bool {
   bindings = @bindings[holder]
   if not bindings.may_repeat { return @flow.calls.may_repeat(node) }
 
   around = @flow.calls.loop_around(scan) else return false
   next = bindings.sites.get(bindings.sites.partition_point(site => site < around))
-  is_renewed = @is_attribute(holder) or (next is some(site) and site <= around.last)
+  is_renewed = @is_of_unseen_object(holder) or (next is some(site) and site <= around.last)
   @tree().holds(around, node) and not is_renewed
 }
 
-fn Lifetimes.holder_of(self, node: Id) -> Id? {
-  if @flow.attribute(node) is not none { return none }
+fn Lifetimes.holder_of(self, node: Id) -> Holder? {
+  if @flow.first_mention(node) is not none { return @flow.holder_of(node) }
 
-  variable = @flow.names().variable(node) else {
-    return if node.kind == :attribute and node.children[0].kind == :name { node } else { none }
+  if node.kind == :attribute and node.children[0].kind == :name {
+    Holder { root: node }
+  } else {
+    none
   }
-
-  if @flow.is_imported_name(node) { none } else { variable.mentions[0] }
 }
 
 // Traces a value that's stored or passed on. The scan or the call may have run in between.
-fn Lifetimes.trace_given(edit self, question: Question, value: Id) {
+fn Lifetimes.trace_given(edit self, question: Question, value: Id, trail: Trail) {
   if question.at.kind != :function and value.statement == question.at.statement {
-    @found(question, :earlier(:value_of(value)))
+    @found(question, :earlier(:value_of(value, trail)))
   } else {
-    @trace_value(question, value)
+    @trace_value(question, value, trail)
   }
 }
 
@@ -120,9 +149,10 @@ fn Lifetimes.follow(edit self, lead: Lead) {
   Lead { question, holder, point } = lead
   match point {
     :entry(frame) => {
-      is_own = @flow.names().variable(holder)?.scope == frame and holder.kind != :parameter
+      is_own =
+        @flow.names().variable(holder.root)?.scope == frame and holder.root.kind != :parameter
       if frame.kind != :module_file and not is_own {
-        @found(question, if @is_attribute(holder) { :unknown } else { :entry(holder) })
+        @found(question, if @is_of_unseen_object(holder) { :unknown } else { :entry(holder) })
       }
     }
     :end(node) => @follow_through(lead, node)
@@ -137,14 +167,28 @@ fn Lifetimes.follow(edit self, lead: Lead) {
 // Follows a lead back through what a node does once its children have run.
 fn Lifetimes.follow_through(edit self, lead: Lead, node: Id) {
   Lead { question, holder, .. } = lead
-  if node.access is :store | :delete and @is_same_holder(holder, node) {
-    givers = @flow.givers_of(node)
-    for giver in givers { @trace_assigned(question, node, giver) }
-    if @flow.is_source(node) { return @trace_value(question, node) }
-    if node.access == :delete or not givers.is_empty() { return }
+  is_target = node.access is :store | :delete
+  if is_target and @trail_from(node, holder) is some(trail) {
+    @trace_target(question, node, trail)
+    if node.access == :delete or @flow.is_source(node) or not @flow.givers_of(node).is_empty() {
+      return
+    }
+  } else if is_target and not holder.trail.is_empty() and @flow.attribute(node) is some(attribute) {
+    // The object that's assigned to may be one on the trail, by another name.
+    for at, each in holder.trail {
+      if each == attribute.mentions[0] {
+        @trace_target(question, node, copy holder.trail[at + 1..])
+      }
+    }
   } else if @is_rebinding(holder, node) {
+    // A recursive call's variables would be taken for those of this one.
+    if not holder.trail.is_empty() and @flow.calls.is_recursive(node) {
+      return @found(question, :unknown)
+    }
+
     for definition in @flow.calls.run_by(node) {
-      @enter(question, node, Question { at: definition, place: :held_by(holder) })
+      inner = @holder_inside(node, definition, holder)
+      @enter(question, node, Question { at: definition, place: :held_by(inner) })
     }
 
     if @flow.calls.is_sure_to_run(node) { return }
@@ -155,18 +199,37 @@ fn Lifetimes.follow_through(edit self, lead: Lead, node: Id) {
   @step_back(lead)
 }
 
-fn Lifetimes.trace_assigned(edit self, question: Question, target: Id, giver: Id) {
+// If a call is handed an object on a holder's trail, its function knows that by a parameter.
+fn Lifetimes.holder_inside(edit self, call: Id, definition: Id, holder: Holder) -> Holder {
+  for root in definition.children {
+    if root.kind != :parameter or @flow.bindings_of(root).size > 1 { continue }
+
+    outer = @flow.holder_of(@flow.calls.argument_for(call, root) else continue) else continue
+    trail = holder.beyond(outer) else continue
+    @learn_bindings(outer)
+    if not trail.is_empty() and not @is_rebinding(outer, call) { return Holder { root, trail } }
+  }
+
+  holder
+}
+
+fn Lifetimes.trace_target(edit self, question: Question, target: Id, trail: Trail) {
+  for giver in @flow.givers_of(target) { @trace_assigned(question, target, giver, trail) }
+  if @flow.is_source(target) { @trace_value(question, target, trail) }
+}
+
+fn Lifetimes.trace_assigned(edit self, question: Question, target: Id, giver: Id, trail: Trail) {
   if giver.parent.kind != :tuple or giver.parent.parent.kind != :return_statement {
-    return @trace_given(question, giver)
+    return @trace_given(question, giver, trail)
   }
 
   // This is `a, b = f()`.
   call = @tree().child(target.statement, :value)
-  @enter(question, call, Question { at: @flow.calls.frame(giver), place: :value_of(giver) })
+  @enter(question, call, Question { at: @flow.calls.frame(giver), place: :value_of(giver, trail) })
 }
 
 // Goes on from the moment at which a node is about to act.
-fn Lifetimes.leave(edit self, question: Question, holder: Id, node: Id) {
+fn Lifetimes.leave(edit self, question: Question, holder: Holder, node: Id) {
   if node == question.at and node.kind != :function {
     @found(question, :earlier(:held_by(holder)))
   } else {
@@ -194,7 +257,8 @@ fn Lifetimes.enter(edit self, asker: Question, call: Id, inner: Question) {
 fn Lifetimes.hand_back(edit self, asker: Question, call: Id, origin: Origin) {
   match origin {
     :entry(holder) => match @handed_over(call, holder) {
-      :value_of(argument) => @trace_given(asker, argument)
+      :value_of(argument, trail) => @trace_given(asker, argument, trail)
+      :unset(_, trail) => @trace_unset(asker, trail)
       :held_by(outer) => @leave(asker, outer, call)
     }
     :recursion if not @flow.calls.is_recursive(call) => {}
@@ -202,37 +266,41 @@ fn Lifetimes.hand_back(edit self, asker: Question, call: Id, origin: Origin) {
   }
 }
 
-fn Lifetimes.focus(self, question: Question, holder: Id) -> Focus {
+fn Lifetimes.focus(self, question: Question, holder: Holder) -> Focus {
   bindings = @bindings[holder]
   Focus { sites: bindings.sites, extra: question.at, is_everything: bindings.is_anytime }
 }
 
-fn Lifetimes.is_attribute(self, holder: Id) -> Bool { @flow.names().variable_id(holder) is none }
+fn Lifetimes.is_of_unseen_object(self, holder: Holder) -> Bool {
+  @flow.first_mention(holder.root) is none
+}
 
-fn Lifetimes.is_same_holder(self, holder: Id, node: Id) -> Bool {
-  if not @is_attribute(holder) {
-    return @flow.names().variable_id(node) == @flow.names().variable_id(holder)
-  }
+// If a target is sure to be a holder, or on the way to it, returns the rest of the way.
+fn Lifetimes.trail_from(self, target: Id, holder: Holder) -> Trail? {
+  if not @is_of_unseen_object(holder) { return holder.beyond(try @flow.holder_of(target)) }
 
-  node.kind == :attribute and @tree().source(node) == @tree().source(holder)
+  is_same = target.kind == :attribute and @tree().source(target) == @tree().source(holder.root)
+  if is_same { holder.trail } else { none }
 }
 
 // Whether a call reaches a helper that may assign the holder before it returns.
-fn Lifetimes.is_rebinding(self, holder: Id, call: Id) -> Bool {
+fn Lifetimes.is_rebinding(self, holder: Holder, call: Id) -> Bool {
   sites = @bindings[holder].sites
   sites.get(sites.partition_point(site => site < call)) == call
     and not @flow.calls.run_by(call).is_empty()
 }
 
-fn Lifetimes.may_swap_unseen(self, holder: Id, node: Id) -> Bool {
-  if node.kind is :call | :suspend | :for_loop | :clause { return @bindings[holder].is_anytime }
+fn Lifetimes.may_swap_unseen(self, holder: Holder, node: Id) -> Bool {
+  if node.kind is :call | :suspend | :for_loop | :clause or @flow.calls.objects.hooks.has(node) {
+    return @bindings[holder].is_anytime
+  }
 
   // Objects aren't told apart, and the name before the dot may come to mean another.
-  @is_attribute(holder)
+  @is_of_unseen_object(holder)
     and node.access == :store
-    and (node.text == holder.text or node.text == holder.children[0].text)
+    and (node.text == holder.root.text or node.text == holder.root.children[0].text)
 }
 
-fn Lifetimes.learn_bindings(edit self, holder: Id) {
-  if not @bindings.has(holder) { @bindings[holder] = @flow.find_bindings(holder) }
+fn Lifetimes.learn_bindings(edit self, holder: Holder) {
+  if not @bindings.has(holder) { @bindings[holder] = @flow.find_all_bindings(holder) }
 }
