@@ -2,14 +2,14 @@
 // scans. An index of it would then be filled again for each turn.
 //
 // A rebuild counts if it may happen, but this has to be sure to. So the lists of one group are told
-// apart by their holders, which are the first mentions of their variables.
+// apart by their holders.
 part of survey
 
 // Code that's sure to empty a list once it has started, and the line that does it.
 data Emptying { site: Id, cause: Id }
 
 // For each module, function or lambda, what empties each holder's list there.
-type Emptyings = Map<Id, Map<Id, List<Emptying>>>
+type Emptyings = Map<Id, Map<Holder, List<Emptying>>>
 
 // One turn of a loop, or one run of a function or a lambda. In a recursion, `scan` tells a turn
 // from a base case, which returns without scanning.
@@ -41,7 +41,7 @@ fn Survey.is_drained(self, node: Id) -> Bool {
 }
 
 // Returns the innermost loops of these scans, and which holder's list each of them scans.
-fn Survey.turns_around(self, scans: [Id]) -> Set<(Turn, Id)> {
+fn Survey.turns_around(self, scans: [Id]) -> Set<(Turn, Holder)> {
   leading = graph.reachable(scans.map(scan => (scan, @holder_of(scan))), ((node, holder)) => {
     runner = @runner_of(node)
     function = @flow.calls.functions.get(runner) else return []
@@ -59,12 +59,16 @@ fn Survey.turns_around(self, scans: [Id]) -> Set<(Turn, Id)> {
 }
 
 // A helper's scan isn't slow on a list that's made for one call of it, or earlier in the same turn.
-fn Survey.is_made_afresh(self, holder: Id, around: Id, call: Id) -> Bool {
-  binding = @only_binding(holder) else return @flow.makes_list(holder)
+fn Survey.is_made_afresh(self, holder: Holder, around: Id, call: Id) -> Bool {
+  binding = @only_binding(holder.root) else return @is_new(holder.root)
   binding.statement.parent == around
     and binding.statement.last < call
     and @flow.givers_of(binding) is [value]
-    and @flow.makes_list(value)
+    and @is_new(value)
+}
+
+fn Survey.is_new(self, value: Id) -> Bool {
+  @flow.makes_list(value) or @flow.calls.is_construction(value)
 }
 
 // Adds the calls that are sure to lead to these clears and drains.
@@ -78,7 +82,7 @@ fn Survey.find_emptyings(self, clears: [Id]) -> Emptyings {
   }
 
   // A helper comes before those that call it. A call counts once all that it may reach have.
-  var emptiers = Map<(Id, Id), Set<Id>>()
+  var emptiers = Map<(Id, Holder), Set<Id>>()
   sites = @find_changes(@flow.members(clears[0]), clears).sites
   helpers = Set.of(sites.map(site => calls.running_frame(site))).filter(id => id.kind == :function)
   for helper in helpers.keys().sorted_by(id => -calls.function(id).component) {
@@ -170,28 +174,38 @@ fn Survey.points_before(self, ends: [Point], start: Point, focus: Focus) -> Set<
   })
 }
 
-// After `ys = xs`, both names have one holder, provided that neither is assigned again.
-fn Survey.holder_of(self, node: Id) -> Id {
-  names = graph.reachable([node], name => {
-    [giver] = @flow.givers_of(@only_binding(name) else return []) else return []
+// After `ys = xs`, both names have one holder, provided that neither is assigned again. A value
+// with no name is its own.
+fn Survey.holder_of(self, node: Id) -> Holder {
+  start = @flow.holder_of(node, through_imports: true) else Holder { root: node }
+  holders = graph.reachable([start], holder => {
+    [giver] = @flow.givers_of(@only_binding(holder.root) else return []) else return []
     is_alias = giver.parent.kind is :assign | :annotated_assign and @only_binding(giver) is not none
-    if is_alias { [giver] } else { [] }
+    if is_alias
+        and @flow.holder_of(giver, through_imports: true)?.then(holder.trail) is some(original) {
+      [original]
+    } else {
+      []
+    }
   })
 
-  original = names.key_at(names.size - 1)
-  @flow.names().variable(original)?.mentions[0] else original
+  holders.key_at(holders.size - 1)
 }
 
-// Returns the holder that a call hands to a helper's, if that's one of its parameters.
-fn Survey.holder_at(self, call: Id, holder: Id) -> Id {
-  if holder.kind != :parameter or @only_binding(holder) is none { return holder }
+// Returns the holder that a call hands to a helper's, if that starts at one of its parameters.
+fn Survey.holder_at(self, call: Id, holder: Holder) -> Holder {
+  calls = @flow.calls
+  root = holder.root
+  if not calls.sets_parameter(call, root) or @only_binding(root) is none { return holder }
 
-  @holder_of(@flow.calls.argument_for(call, holder) else return holder)
+  is_made = calls.is_construction(call) and calls.classes.first_parameter(root.parent) == root
+  argument = if is_made { call } else { calls.argument_for(call, root) else return holder }
+  @holder_of(argument).then(holder.trail) else holder
 }
 
 // `+=` doesn't count, since it leaves the same list in the variable.
 fn Survey.only_binding(self, name: Id) -> Id? {
-  bindings = (try @flow.names().variable(name)).bindings
-  [binding] = bindings.filter(id => id.parent.kind != :augmented_assign) else return none
+  bindings = @flow.bindings_of(name).filter(id => id.parent.kind != :augmented_assign)
+  [binding] = bindings else return none
   binding
 }

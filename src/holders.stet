@@ -24,13 +24,14 @@ pub fn Holder.beyond(self, outer: Holder) -> Trail? {
   copy @trail[outer.trail.size..]
 }
 
-pub fn Flow.holder_of(self, node: Id) -> Holder? {
+// An imported name only counts as its original if `through_imports` is set.
+pub fn Flow.holder_of(self, node: Id, through_imports: Bool = false) -> Holder? {
   first = try @first_mention(node)
-  if @is_imported_name(node) { return none }
+  if @is_imported_name(node) and not through_imports { return none }
   if @attribute(node) is none or @is_single(node) { return Holder { root: first } }
   if node.kind != :attribute { return none }
 
-  (try @holder_of(@calls.object_in(node.children[0]))).then([first])
+  (try @holder_of(@calls.object_in(node.children[0]), through_imports)).then([first])
 }
 
 // Returns the attribute of the scripts' own classes that a node names.

@@ -1,6 +1,6 @@
 import ./calls { Calls }
 import ./names { Names }
-import ./samples { parse }
+import ./samples { parse, parse_files }
 
 // Checks where an index of `xs`, which starts empty, could be rebuilt as often as it's used. That's
 // on the line that ends with "#!", or nowhere if there's no such line.
@@ -276,4 +276,35 @@ test "a method's sorts and remakes happen where it's called" {
 
 test "a list is remade if a new object is made from its items" {
   check_rebuild_in_class("", "for a in b:\n  if c.has(a): c = C(c.ys + [a]) #!")
+}
+
+test "a method's clears happen where it's called" {
+  for (clear, turn) in [
+    ("self.ys.clear() #!", "c.f(); c.has(a)"),
+    ("zs = self.ys; zs.clear() #!", "e = c; e.f(); c.has(a)"),
+    ("while self.ys: self.ys.pop() #!", "c.has(a); C.f(c)"),
+    ("self.ys.clear() #!", "c.f(); c.has(a); C([a]).has(a)"),
+    ("self.ys.clear()", "a and c.f(); c.has(a)"),
+    ("self.ys.clear()", "C([]).f(); c.has(a)"),
+  ] {
+    check_rebuild_in_class("def f(self):\n    {clear}", "for a in b: {turn}")
+  }
+}
+
+test "each method that a call may reach has to empty the list" {
+  classes = "class C:\n  def f(self): xs.clear()MARK\nclass D:\n  def f(self): BODY"
+  for (body, mark) in [("xs.clear()", " #!"), ("pass", "")] {
+    both = classes.replace("BODY", body).replace("MARK", mark)
+    check_rebuild("{both}\nc = C() if a else D()\nfor a in b: c.f(); a in xs")
+  }
+}
+
+test "a list that's emptied under its imported name is rebuilt" {
+  tree = parse_files([
+    ("lib.py", "xs = []"),
+    ("a.py", "from lib import xs\nfor a in b: xs.clear(); a in xs"),
+  ])
+  names = Names(tree)
+  calls = Calls(names)
+  expect find_lists(Flow(calls))[0].rebuild is not none
 }

@@ -16,7 +16,7 @@ part waste
 
 import graph
 import ./calls { Focus, Point }
-import ./flow { Flow }
+import ./flow { Flow, Holder }
 import ./lifetimes { find_repeated }
 import ./names { Variable, VariableId }
 import ./operations { Operation }
