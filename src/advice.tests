@@ -606,3 +606,57 @@ test "the uses in properties and special methods count" {
     expect container_for("{class}\nc = C()\nfor a in b: {use}") == expected
   }
 }
+
+test "an index beside an attribute is a new attribute, under a name that's free" {
+  expect rewritten("""
+    class C:
+      shared = []
+      def __init__(self): self.shared_index = 0
+      def load(self, rows):
+        self.rows = list(rows)
+        self.__all = []
+      def add(self, a):
+        if a not in self.shared: C.shared.append(a)
+        self.__all.append(f(a))
+        self.rows.append(a)
+    c = C(); c.load(b)
+    for a in b: c.add([r.doi == a for r in c.rows if r.doi == a][0] in c._C__all)
+    print(c.shared, c.rows, c._C__all)
+    """)
+    .ends_with("""
+      class C:
+        shared = []
+        shared_index_2 = set()
+        def __init__(self): self.shared_index = 0
+        def load(self, rows):
+          self.rows = list(rows)
+          self.rows_by_doi = group_by_doi(self.rows)
+          self.__all = []
+          self.__all_index = set()
+        def add(self, a):
+          if a not in self.shared_index_2: C.shared.append(a); C.shared_index_2.add(a)
+          self.__all.append(f(a))
+          self.__all_index.add(self.__all[-1])
+          self.rows.append(a)
+          self.rows_by_doi.setdefault(a.doi, []).append(a)
+      c = C(); c.load(b)
+      for a in b: c.add([r.doi == a for r in c.rows_by_doi.get(a, ()) if r.doi == a][0] in c._C__all_index)
+      print(c.shared, c.rows, c._C__all)
+      """)
+}
+
+test "an attribute gets the best other advice if an index can't be kept beside it" {
+  for (body, use, expected) in [
+    ("pass", "c.xs.append(a)", Container.companion),
+    ("__slots__ = ['xs']", "c.xs.append(a)", :indexed_list),
+    ("def same(self): return self", "c.same().xs.append(a)", :indexed_list),
+    ("def reset(self): self.xs = []", "c.xs.append(c.reset())", :indexed_list),
+    ("pass", "C().xs = c.xs", :indexed_list),
+    ("pass", "ys = c.xs; ys.append(a)", :indexed_list),
+  ] {
+    class = "class C:\n  def __init__(self): self.xs = []\n  {body}"
+    expect container_for(
+      "{class}\nc = C()\nfor a in b: c.xs.index(a)\nwhile a: {use}; c.xs.index(a)"
+    ) == expected
+  }
+}

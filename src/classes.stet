@@ -83,6 +83,11 @@ pub fn Classes.is_property(self, meaning: Meaning) -> Bool {
     and not meaning.may_be_inherited_unseen
 }
 
+// Whether its objects can be given an attribute that the class doesn't know of.
+pub fn Classes.can_take_attribute(self, class: Id) -> Bool {
+  @seen_ancestors(class).any(ancestor => not @all[ancestor].members.has("__slots__"))
+}
+
 // Whether a class's objects are handed any object that has one of them in its class.
 pub fn Classes.is_descriptor(self, class: Id) -> Bool {
   ["__get__", "__set__", "__delete__", "__set_name__"].any(

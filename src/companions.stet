@@ -1,4 +1,4 @@
-// The edits for a list that stays a list, with indexes in variables beside it.
+// The edits for a list that stays a list, with indexes in variables or attributes beside it.
 part of rewrite
 
 // An index of the items, of where each item is first, or of the items with each key.
@@ -21,15 +21,17 @@ fn companions_for(list: Surveyed) -> List<Companion> {
 }
 
 fn Rewriter.index_name(edit self, list: Id, companion: Companion) -> Text {
+  (suffix, purpose) = match companion {
+    :members | :first_positions => (copy "_index", copy "items")
+    :by_key(key) => ("_by_{describe(key)}", "by {key.template}")
+  }
+
+  if @flow.attribute(list) is not none { return @new_attribute(list, suffix, purpose) }
+
   // A `global` can reach past a function's list of the same name, and mustn't find its index.
   is_global = @flow.names().variable(list)?.scope.kind == :module_file
   owner = if is_global { "global {list.text}" } else { copy list.text }
-  match companion {
-    :members | :first_positions => @new_name(list.file, "{list.text}_index", "{owner} items")
-    :by_key(key) => {
-      @new_name(list.file, "{list.text}_by_{describe(key)}", "{owner} by {key.template}")
-    }
-  }
+  @new_name(list.file, "{list.text}{suffix}", "{owner} {purpose}")
 }
 
 fn Rewriter.rewrite_for_companions(edit self, use: Use, companions: [Companion]) {
@@ -74,7 +76,9 @@ fn Rewriter.rewrite_for_lazy_companion(edit self, use: Use) {
   if use.standing == :renewal {
     list = node.parent.children[0]
     class = @class_name(node.file, "LazyIndex", "", lazy_index_code)
-    @add_statements(node.statement, ["{@index_name(list, :members)} = {class}({list.text})"])
+    @add_statements(node.statement, [
+      "{@index_name(list, :members)} = {class}({@tree().dotted(list)})",
+    ])
   } else if use.is_slow and use.lookup is some(lookup) {
     @narrow_search(node, lookup, matching_call(@index_name(node, :members), lookup))
   } else if use.is_slow and use.operation is :contains | :index_of {
@@ -84,11 +88,12 @@ fn Rewriter.rewrite_for_lazy_companion(edit self, use: Use) {
 
 fn Rewriter.index_creation(edit self, value: Id, companion: Companion) -> Text {
   list = value.parent.children[0]
+  name = @tree().dotted(list)
   index = match companion {
-    :members => if @is_empty_list(value) { "set()" } else { "set({list.text})" }
+    :members => if @is_empty_list(value) { "set()" } else { "set({name})" }
     _ if @is_empty_list(value) => "\{}"
-    :first_positions => "\{item: at for at, item in reversed(list(enumerate({list.text})))}"
-    :by_key(key) => "{@grouper_name(list.file, key)}({list.text})"
+    :first_positions => "\{item: at for at, item in reversed(list(enumerate({name})))}"
+    :by_key(key) => "{@grouper_name(list.file, key)}({name})"
   }
 
   "{@index_name(list, companion)} = {index}"
@@ -96,11 +101,12 @@ fn Rewriter.index_creation(edit self, value: Id, companion: Companion) -> Text {
 
 fn Rewriter.index_update(edit self, list: Id, companion: Companion) -> Text {
   argument = list.parent.parent.children[1]
-  item = if argument.kind == :name { copy argument.text } else { "{list.text}[-1]" }
+  name = @tree().dotted(list)
+  item = if argument.kind == :name { copy argument.text } else { "{name}[-1]" }
   index = @index_name(list, companion)
   match companion {
     :members => "{index}.add({item})"
-    :first_positions => "{index}.setdefault({item}, len({list.text}) - 1)"
+    :first_positions => "{index}.setdefault({item}, len({name}) - 1)"
     :by_key(key) => "{index}.setdefault({key.of(item)}, []).append({item})"
   }
 }

@@ -3,21 +3,53 @@ part of rewrite
 
 type Spellings { taken: Set<Text>, by_purpose: Map<Text, Text> = Map() }
 
-// Returns a name like `wanted` that the file doesn't use. One purpose always gets the same name.
-fn Rewriter.new_name(edit self, file: Size, wanted: Str, purpose: Str) -> Text {
-  if not @spellings.has(file) { @spellings[file] = Spellings { taken: @names_in(file) } }
-  edit spellings = @spellings.get(file) else panic("it was just added")
-  if spellings.by_purpose.get(purpose) is some(name) { return name }
+// One purpose always gets the same name.
+fn Spellings.name_for(edit self, wanted: Str, purpose: Str, also_taken: Set<Text>) -> Text {
+  if @by_purpose.get(purpose) is some(name) { return name }
 
   var name = copy wanted, number = 1
-  while spellings.taken.has(name) or @names_beside_stars.has(name) {
+  while @taken.has(name) or also_taken.has(name) {
     number += 1
     name = "{wanted}_{number}"
   }
 
-  spellings.taken.add(name)
-  spellings.by_purpose[purpose] = name
+  @taken.add(name)
+  @by_purpose[purpose] = name
   name
+}
+
+// Returns a name like `wanted` that the file doesn't use.
+fn Rewriter.new_name(edit self, file: Size, wanted: Str, purpose: Str) -> Text {
+  if not @spellings.has(file) { @spellings[file] = Spellings { taken: @names_in(file) } }
+  edit spellings = @spellings.get(file) else panic("it was just added")
+  spellings.name_for(wanted, purpose, @names_beside_stars)
+}
+
+// Returns the name of a new attribute beside this one, which no script uses for any attribute.
+fn Rewriter.new_attribute(edit self, beside: Id, suffix: Str, purpose: Str) -> Text {
+  if @attribute_spellings is none {
+    @attribute_spellings = Spellings { taken: @attribute_names() }
+  }
+
+  real_name = @flow.names().real_name(beside)
+  edit spellings = @attribute_spellings else panic("it was just set")
+  name = spellings.name_for(real_name + suffix, "{real_name} {purpose}", Set())
+
+  // Python renames a private name and the new one alike.
+  "{@tree().dotted(beside)}{name[real_name.size..]}"
+}
+
+// A name that a class's body reads counts too, since a new variable there would hide it.
+fn Rewriter.attribute_names(self) -> Set<Text> {
+  names = @flow.names()
+  var taken = Set<Text>()
+  for id: Id, node in @tree().nodes {
+    if node.kind == :attribute or (node.kind == :name and names.is_in_class_body(id)) {
+      taken.add(names.real_name(id))
+    }
+  }
+
+  taken
 }
 
 // Returns the names that a file uses, apart from a `deque` that only ever means the usual one.

@@ -245,6 +245,8 @@ fn Names.find_exposed(edit self) {
   }
 }
 
+pub fn Names.is_in_class_body(self, node: Id) -> Bool { @scopes[node].kind == :class }
+
 pub fn Names.class_around(self, node: Id) -> Id? {
   var scope = @scopes[node]
   while scope.kind is not :class | :module_file { scope = @scopes[scope] }

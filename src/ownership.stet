@@ -1,8 +1,8 @@
-// Works out whether an index can be kept in a variable beside a list's own. That needs the list's
-// variable to be the only way to change it, until the last scan that would use the index.
+// Works out whether an index can be kept in a variable or an attribute beside a list's own. That
+// has to be the only way to change the list, until the last scan that would use the index.
 part of survey
 
-// How a use stands to the list's owner, which is the variable that would have the index beside it.
+// How a use stands to the list's owner, which would have the index beside it.
 pub type Standing =
   | outside   // It doesn't go through the owner.
   | renewal   // It gives the owner a list that nothing else holds.
@@ -37,49 +37,79 @@ pub fn Surveyed.has_one_owner(self) -> Bool {
   })
 }
 
-// Takes the variable of the first scan as the owner, and says how each use stands to it.
+// Takes the variable or the attribute of the first scan as the owner, and says how each use stands
+// to it.
 fn Survey.find_standings(self, uses: [Use]) -> List<Standing>? {
   scans = uses.filter(use => use.needs_index()).map(use => use.node)
-  id = try @flow.names().variable_id(try scans.first())
-  variable = @flow.names().variables[id]
+  owner = try @flow.first_mention(try scans.first())
   can_be_edited = scans.all(scan => {
-    if scan.parent.role == :callee { @can_be_edited(scan.parent) } else { not scan.is_in_string }
+    @flow.is_plain_name(scan)
+      and if scan.parent.role == :callee {
+        @can_be_edited(scan.parent)
+      } else {
+        not scan.is_in_string
+      }
   })
 
   if not can_be_edited { return none }
 
   var known: Freshness = Map()
-  renewals = Set.of(try @fresh_values(variable, edit known))
+  renewals = Set.of(try @fresh_values(owner, edit known))
   uses.map(use => {
     if renewals.has(use.node) { return :renewal }
-    if @flow.names().variable_id(use.node) != id { return :outside }
+    if @flow.first_mention(use.node) != owner { return :outside }
 
-    is_statement = use.node.parent.parent.parent.kind == :expression_statement
-    if use.operation is :append | :append_new and is_statement { return :mirrored }
+    if use.operation is :append | :append_new and @can_be_mirrored(use.node) { return :mirrored }
 
     matters = use.operation.changes() or use.operation == :pass_on
-    if matters and @comes_after(use.node, scans, variable) { :late } else { :early }
+    if matters and @comes_after(use.node, scans, owner) { :late } else { :early }
   })
+}
+
+// Whether a statement after an append can name the list again, and is sure to get the same one.
+fn Survey.can_be_mirrored(self, list: Id) -> Bool {
+  call = list.parent.parent
+  call.parent.kind == :expression_statement
+    and @flow.is_plain_name(list)
+    and (list.kind == :name or @is_name_steady(list, @whole(call.children[1])))
 }
 
 // For each function that has been examined, whether it only returns lists that nothing else holds.
 type Freshness = Map<Id, Bool>
 
-// Returns what's assigned to a variable, if each is a new list that nothing else holds.
-fn Survey.fresh_values(self, variable: Variable, edit known: Freshness) -> List<Id>? {
-  is_private = variable.exposed_by is none
-    and variable.mentions.all(name => name.kind == :name and name.file == variable.scope.file)
-  values = variable.bindings.filter_map(binding => {
-    statement = binding.parent
-    if statement.kind is not :assign | :annotated_assign { return none }
-
-    value = try @tree().find_child(statement, :value)
-    is_own = @tree().children_as(statement, :target).size == 1
-      and @tree().holds(@flow.calls.frame(binding), variable.scope)
-    if is_own and @is_fresh(value, edit known) { value } else { none }
+// Returns what's assigned to a variable or an attribute, if each is a new list that nothing else
+// holds, and if an index could be set wherever it is.
+fn Survey.fresh_values(self, owner: Id, edit known: Freshness) -> List<Id>? {
+  bindings = @flow.bindings_of(owner)
+  values = bindings.filter_map(binding => {
+    value = try @only_given_to(binding)
+    if @is_fresh(value, edit known) { value } else { none }
   })
 
-  if is_private and values.size == variable.bindings.size { values } else { none }
+  has_room = match @flow.attribute(owner) {
+    some(attribute) => attribute.exposed_by is none
+      and bindings.all(binding => @flow.is_plain_name(binding))
+      and attribute.classes.all(class => @flow.calls.classes.can_take_attribute(class))
+    none => @is_private(owner)
+  }
+
+  if has_room and values.size == bindings.size { values } else { none }
+}
+
+// Returns the value of an assignment that has no other target.
+fn Survey.only_given_to(self, target: Id) -> Id? {
+  statement = target.parent
+  is_only = statement.kind is :assign | :annotated_assign
+    and @tree().children_as(statement, :target).size == 1
+  if is_only { @tree().find_child(statement, :value) } else { none }
+}
+
+// Whether a variable is only named in its own script, and only assigned in its own scope.
+fn Survey.is_private(self, name: Id) -> Bool {
+  variable = @flow.names().variable(name) else return false
+  variable.exposed_by is none
+    and variable.mentions.all(each => each.kind == :name and each.file == variable.scope.file)
+    and variable.bindings.all(binding => @tree().holds(@flow.calls.frame(binding), variable.scope))
 }
 
 fn Survey.is_fresh(self, value: Id, edit known: Freshness) -> Bool {
@@ -112,7 +142,7 @@ fn Survey.is_let_go(self, name: Id, edit known: Freshness) -> Bool {
   variable = @flow.names().variable(name) else return false
   frame = @flow.calls.frame(name)
   variable.scope == frame
-    and @fresh_values(variable, edit known) is not none
+    and @fresh_values(name, edit known) is not none
     and variable.mentions.all(mention => {
       is_handed_on = @classify(mention) is some(:pass_on | :escape)
       @flow.calls.frame(mention) == frame
@@ -121,7 +151,10 @@ fn Survey.is_let_go(self, name: Id, edit known: Freshness) -> Bool {
 }
 
 // Whether none of the scans can run after this use, until the variable has been given a new list.
-fn Survey.comes_after(self, node: Id, scans: [Id], variable: Variable) -> Bool {
+fn Survey.comes_after(self, node: Id, scans: [Id], owner: Id) -> Bool {
+  if @flow.attribute(owner) is not none { return false }
+
+  variable = @flow.names().variable(owner) else panic("an owner is a variable or an attribute")
   frame = @flow.calls.frame(variable.bindings[0])
   if @flow.calls.frame(node) != frame or scans.any(scan => @flow.calls.frame(scan) != frame) {
     return false

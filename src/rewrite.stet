@@ -12,6 +12,7 @@ pub data Step { use: Use, edits: List<Edit> }
 pub type Rewriter {
   flow: read Flow,
   spellings: Map<Size, Spellings> = Map(),
+  attribute_spellings: Spellings? = none,
   names_beside_stars: Set<Text> = Set(),  // those that an `import *` of a new name could replace
   definitions: Map<Size, List<Text>> = Map(),  // what each file has to import or define
   edits: List<Edit> = [],  // those of the use that's being rewritten
