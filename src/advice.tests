@@ -650,7 +650,7 @@ test "an attribute gets the best other advice if an index can't be kept beside i
     ("pass", "c.xs.append(a)", Container.companion),
     ("__slots__ = ['xs']", "c.xs.append(a)", :indexed_list),
     ("def same(self): return self", "c.same().xs.append(a)", :indexed_list),
-    ("def reset(self): self.xs = []", "c.xs.append(c.reset())", :indexed_list),
+    ("def reset(self): self.xs = []", "c.xs.append(a or c.reset())", :indexed_list),
     ("pass", "C().xs = c.xs", :indexed_list),
     ("pass", "ys = c.xs; ys.append(a)", :indexed_list),
   ] {
@@ -658,5 +658,95 @@ test "an attribute gets the best other advice if an index can't be kept beside i
     expect container_for(
       "{class}\nc = C()\nfor a in b: c.xs.index(a)\nwhile a: {use}; c.xs.index(a)"
     ) == expected
+  }
+}
+
+// Checks that a list gets an index beside it or is kept, as a global and as an attribute.
+fn check_saving(use: Str, expected: Container) {
+  helpers = """
+    def add(SELF a):
+      if a not in XS: XS.append(a)
+    def fill(SELF):
+      for a in b: OWNadd(a)
+    def save(SELF): dump(XS)
+    def run(SELF): OWNfill(); OWNsave()
+    """
+  as_global = "xs = []\n" + helpers.replace("SELF", "").replace("XS", "xs").replace("OWN", "")
+  methods = helpers.replace("SELF", "self,").replace("XS", "self.xs").replace("OWN", "self.")
+  as_class =
+    "class C:\n  def __init__(self): self.xs = []\n  {methods.replace("\n", "\n  ")}\nc = C()"
+  (heading, receiver) = each((as_global, ""), (as_class, "c."))
+
+  // What nothing calls may run at any time, so `run` is left out unless it's used.
+  lines = heading.lines().filter(line => use.contains("run") or not line.contains("run"))
+  expect container_for("{lines.join("\n")}\n{use.replace("c.", receiver)}") == expected
+}
+
+test "a list that helpers or methods save after its last scan gets an index beside it" {
+  use = each(
+    "c.fill(); c.add(a)\nc.save(); c.save()",
+    "c.run()",
+    "def main():\n  c.fill()\n  for a in b: c.save()\nif a: main()",
+    "try: c.fill()\nfinally: c.save()",
+    "def main():\n  for a in b:\n    c.fill()\n    if a: return c.save()\nmain()",
+  )
+  check_saving(use, :companion)
+}
+
+test "a list that may be saved before a scan is kept" {
+  use = each(
+    "c.save()\nc.fill()",
+    "for a in b:\n  c.fill()\n  c.save()",
+    "c.run()\nc.run()",
+    "c.run()\nc.add(a)",
+    "c.fill()\nc.add(c.save())",
+    "c.fill()\ntry: c.save()\nexcept E: c.add(a)",
+    "c.fill()",
+    "def main(): c.run()",
+    "register(lambda: c.add(a))\nc.run()",
+    "later = (c.add(a) for a in b)\nc.run()",
+    "def f(n):\n  c.fill()\n  if n: f(n - 1)\n  c.fill()\n  c.save()\nf(2)",
+  )
+  check_saving(use, :list)
+}
+
+test "an object that's made afresh can be saved at each turn" {
+  classes = """
+    class C:
+      def __init__(self): self.xs = []
+      def fill(self):
+        for a in b: a in self.xs
+        return self
+      def save(self): dump(self.xs)
+    class Job:
+      def __init__(self): self.c = C()
+    """
+  for (use, expected) in [
+    ("for f in d:\n  c = C()\n  c.fill()\n  c.save()", Container.companion),
+    ("def main():\n  j = Job()\n  j.c.fill()\n  j.c.save()", :companion),
+    ("def run(c):\n  c.fill()\n  c.save()\nfor f in d: run(C())", :companion),
+    ("c = C()\nfor f in d:\n  c.fill()\n  c = C()\n  c.save()", :list),
+    ("for f in d:\n  if f: c = C()\n  c.fill()\n  c.save()", :list),
+    ("old = C()\nfor f in d:\n  c = C()\n  old.fill()\n  c.save()\n  old = c", :list),
+    ("old = C()\nfor f in d:\n  j = Job()\n  j.c = old\n  j.c.fill()\n  j.c.save()", :list),
+    ("class D(C):\n  def __init__(self): self.xs = []; self.save()\nc = D()\nc.fill()", :list),
+  ] {
+    expect container_for("{classes}\nJob()\n{use}") == expected
+  }
+}
+
+test "a save in one script doesn't come after the scans in another" {
+  lib = "xs = []\ndef has(a): return a in xs\ndef save(): dump(xs)"
+  scan = "for a in b: lib.has(a)"
+  for (first, second, expected) in [
+    ("{scan}\nlib.save()", "", Container.companion),
+    ("lib.save()\nimport b", scan, Container.list),
+  ] {
+    (a, b) = ("import lib\n{first}", "import lib\n{second}")
+    expect advise(parse_files([
+      ("lib.py", lib),
+      ("a.py", a[..]),
+      ("b.py", b[..]),
+    ])).advice[0].container == expected
   }
 }

@@ -84,6 +84,11 @@ pub fn Calls.is_construction(self, call: Id) -> Bool {
     and @entries(call).all(entry => entry.style == :constructor)
 }
 
+// Whether a parameter is the `self` that a call gives its new object to.
+pub fn Calls.makes_object_for(self, call: Id, parameter: Id) -> Bool {
+  @is_construction(call) and @classes.first_parameter(parameter.parent) == parameter
+}
+
 // Whether a function's result may go anywhere but to its callers. A getter may run at any time, but
 // only where it's read.
 pub fn Calls.returns_unseen(self, definition: Id) -> Bool {

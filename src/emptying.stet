@@ -198,7 +198,7 @@ fn Survey.holder_at(self, call: Id, holder: Holder) -> Holder {
   root = holder.root
   if not calls.sets_parameter(call, root) or @only_binding(root) is none { return holder }
 
-  is_made = calls.is_construction(call) and calls.classes.first_parameter(root.parent) == root
+  is_made = calls.makes_object_for(call, root)
   argument = if is_made { call } else { calls.argument_for(call, root) else return holder }
   @holder_of(argument).then(holder.trail) else holder
 }

@@ -131,8 +131,7 @@ fn Lifetimes.handed_over(self, call: Id, holder: Holder) -> Place {
     return outer.map(each => Place.held_by(each)) else :value_of(argument, trail)
   }
 
-  is_new = calls.is_construction(call) and calls.classes.first_parameter(root.parent) == root
-  if is_new and not trail.is_empty() { return :unset(call, trail) }
+  if calls.makes_object_for(call, root) and not trail.is_empty() { return :unset(call, trail) }
   if calls.unpacks_arguments(call) { return :value_of(root, trail) }
 
   :value_of(@tree().find_child(root, :default_value) else root, trail)

@@ -55,15 +55,48 @@ fn Survey.find_standings(self, uses: [Use]) -> List<Standing>? {
 
   var known: Freshness = Map()
   renewals = Set.of(try @fresh_values(owner, edit known))
-  uses.map(use => {
-    if renewals.has(use.node) { return :renewal }
+  var standings = uses.map(use => {
+    if renewals.has(use.node) { return Standing.renewal }
     if @flow.first_mention(use.node) != owner { return :outside }
 
-    if use.operation is :append | :append_new and @can_be_mirrored(use.node) { return :mirrored }
-
-    matters = use.operation.changes() or use.operation == :pass_on
-    if matters and @comes_after(use.node, scans, owner) { :late } else { :early }
+    if use.operation is :append | :append_new and @can_be_mirrored(use.node) {
+      :mirrored
+    } else {
+      :early
+    }
   })
+
+  var risky = List<Id>()
+  for at, use in uses {
+    matters = use.operation.changes() or use.operation == :pass_on
+    if standings[at] == :early and matters { risky.push(use.node) }
+  }
+
+  is_saved = uses.any(use => use.operation == :escape)
+  late = @keep_late(risky, scans, owner, is_saved)
+  for at, use in uses {
+    if late.has(use.node) and standings[at] == :early { standings[at] = :late }
+  }
+
+  standings
+}
+
+// Returns those of an owner's uses that come after the last scan. That's only traced from one
+// function to another for a list that's saved, since any other can carry its index.
+fn Survey.keep_late(self, nodes: [Id], scans: [Id], owner: Id, is_saved: Bool) -> Set<Id> {
+  frame = @flow.calls.frame(scans[0])
+  is_one_frame = scans.all(scan => @flow.calls.frame(scan) == frame)
+  beside = Set.of(nodes.filter(node => is_one_frame and @flow.calls.frame(node) == frame))
+  if @flow.attribute(owner) is not none {
+    return @find_late(nodes.filter(node => is_saved or beside.has(node)), scans, owner)
+  }
+
+  variable = @flow.names().variable(owner) else panic("an owner is a variable or an attribute")
+  is_at_home = @flow.calls.frame(variable.bindings[0]) == frame
+  is_traced = is_saved and variable.scope.kind == :module_file
+  apart = nodes.filter(node => is_traced and not (is_at_home and beside.has(node)))
+  @find_late(apart, scans, owner)
+    .union(beside.filter(node => is_at_home and @comes_after(node, scans, variable)))
 }
 
 // Whether a statement after an append can name the list again, and is sure to get the same one.
@@ -151,15 +184,8 @@ fn Survey.is_let_go(self, name: Id, edit known: Freshness) -> Bool {
 }
 
 // Whether none of the scans can run after this use, until the variable has been given a new list.
-fn Survey.comes_after(self, node: Id, scans: [Id], owner: Id) -> Bool {
-  if @flow.attribute(owner) is not none { return false }
-
-  variable = @flow.names().variable(owner) else panic("an owner is a variable or an attribute")
-  frame = @flow.calls.frame(variable.bindings[0])
-  if @flow.calls.frame(node) != frame or scans.any(scan => @flow.calls.frame(scan) != frame) {
-    return false
-  }
-
+// They're all in the variable's own frame.
+fn Survey.comes_after(self, node: Id, scans: [Id], variable: Variable) -> Bool {
   holder = if node.parent.kind == :tuple { node.parent.parent } else { node.parent }
   if holder.kind == :return_statement { return true }
   if scans.any(scan => scan > node.statement) { return false }

@@ -992,3 +992,50 @@ test "a fresh object has fresh lists, and a method's sort happens where it's cal
 
     """
 }
+
+test "a list that a method saves after its last scan gets an index beside it" {
+  expect report_on_files([
+    (
+      "save.py",
+      """
+        import json
+        from store import read_dois
+
+
+        class Index:
+            def __init__(self):
+                self.dois = []
+
+            def add(self, doi):
+                if doi not in self.dois:
+                    self.dois.append(doi)
+
+            def save(self):
+                return json.dumps(self.dois)
+
+
+        index = Index()
+        for doi in read_dois():
+            index.add(doi)
+        print(index.save())
+        """,
+    ),
+  ]) == """
+    1. dois (save.py:7): keep it, and add a companion index
+       Order, duplicates and positions may all matter.
+       This assumes that its items can be hashed.
+       save.py:10: scanned for an item, inside 1 loop
+         -         if doi not in self.dois:
+         +         if doi not in self.dois_index:
+       save.py:7: created
+                   self.dois = []
+         +         self.dois_index = set()
+       save.py:11: appended to, if the item is new
+                       self.dois.append(doi)
+         +             self.dois_index.add(doi)
+       save.py:14: passed or stored where it can't be followed (no edit)
+
+    1 of 1 list in 1 file can be faster.
+
+    """
+}

@@ -12,6 +12,7 @@ part lineage
 part lookups
 part ownership
 part rebuilds
+part saving
 part waste
 
 import graph
