@@ -750,3 +750,83 @@ test "a save in one script doesn't come after the scans in another" {
     ])).advice[0].container == expected
   }
 }
+
+const dataclasses =
+  "import dataclasses as dc\nfrom dataclasses import dataclass, field, InitVar, KW_ONLY"
+
+test "a list is passed to the field that Python gives it to" {
+  (fields, call) = each(
+    ("ys: list\n  zs: list", "C(xs, load())"),
+    ("zs: list\n  ys: list = None", "C(ys=xs, zs=load())"),
+    ("n: ClassVar[int] = 0\n  zs: list = field(init=False)\n  ys: list", "C(xs)"),
+    ("zs: list = dc.field(kw_only=True)\n  ys: list", "C(xs, zs=load())"),
+    (
+      "ys: list\n  _: KW_ONLY\n  zs: list\n@dc.dataclass()\nclass D(C):\n  n: int",
+      "D(xs, 1, zs=load())",
+    ),
+    ("zs: InitVar[list]\n  ys: list\n  def __post_init__(self, zs): save(zs)", "C(load(), xs)"),
+    ("ys: list\nclass D(C):\n  def __init__(self, ws): super().__init__(ws)", "D(xs)"),
+  )
+  expect container_for(
+    "{dataclasses}\n@dataclass\nclass C:\n  {fields}\nxs = []\nc = {call}\nfor a in b: a in c.ys"
+  ) == :set
+}
+
+test "a field keeps its type if its value may come from unseen code" {
+  (value, call) = each(
+    ("field(default_factory=list)", "C(**a)"),
+    ("field(default_factory=list)", "C(load())"),
+    ("field(default_factory=load)", "C([])"),
+    ("field(default_factory=list, init=a)", "C([])"),
+  )
+  class = "@dataclass\nclass C:\n  xs: list = {value}"
+  expect container_for("{dataclasses}\n{class}\nc = {call}\nfor a in b: a in c.xs") == :list
+}
+
+test "showing or comparing a dataclass does the same to its fields" {
+  for (options, method, use, is_seen) in [
+    ("", "", "print(c)", true),
+    ("", "", "f'\{c}'", true),
+    ("", "", "'%s' % c", true),
+    ("", "", "c != C()", true),
+    ("", "", "c in a", true),
+    ("", "", "repr(outer)", true),
+    ("", "", "outer == Outer()", true),
+    ("", "def __str__(self): return ''", "repr(c)", true),
+    ("", "def __str__(self): return ''", "print(c)", false),
+    ("", "def __repr__(self): return ''", "print(c)", false),
+    (", repr=False", "", "print(c)", false),
+    (", repr=False", "", "c == C()", true),
+    (", compare=False", "", "c == C()", false),
+    ("", "", "c is None; len(c)", false),
+  ] {
+    found = container_for("""
+      {dataclasses}
+      @dataclass
+      class C:
+        xs: list = field(default_factory=list{options})
+        {method}
+      @dataclass
+      class Outer:
+        c: C = field(default_factory=C)
+      outer = Outer()
+      c = outer.c
+      for a in b: a in c.xs
+      {use}
+      """)
+    expect found == if is_seen { :indexed_list } else { :set }
+  }
+}
+
+test "a field's factory makes its new container" {
+  for (use, factory) in [
+    ("c.xs.pop(0)", "deque"),
+    ("if a not in c.xs: c.xs.append(a); print(*c.xs)", "dict"),
+    ("[r for r in c.xs if r.doi == a]", "dict"),
+    ("c.xs.count(a)", "IndexedList"),
+  ] {
+    class = "@dataclass\nclass C:\n  xs: Any = field(default_factory=list)"
+    expect rewritten("{dataclasses}\n{class}\nc = C()\nfor a in b:\n  {use}")
+      .contains("(default_factory={factory})")
+  }
+}

@@ -6,6 +6,7 @@ part of objects
 pub data Attribute {
   mentions: List<Id> = [],    // in order, along with its names in a class's body
   bindings: List<Id> = [],    // those that assign or delete it
+  observers: List<Id> = [],   // the nodes that show or compare a dataclass with it as a field
   classes: Set<Id> = Set(),   // those whose objects are used to reach it
   is_in_class: Bool = false,  // whether a class may hold a value in it, for its objects to share
   only_maker: Id? = none,     // the call or the class that makes what holds it, if there's just one
@@ -14,9 +15,11 @@ pub data Attribute {
 
 // What the tracker has seen of attributes.
 type Accesses {
-  slots: Map<Slot, Set<Id>> = Map(),  // the nodes that may mean each
-  declared: Set<Slot> = Set(),        // the slots of classes that are assigned or annotated
-  strays: Set<Id> = Set(),            // the nodes that may mean something other than a slot
+  slots: Map<Slot, Set<Id>> = Map(),    // the nodes that may mean each
+  declared: Set<Slot> = Set(),          // the slots that are assigned or annotated
+  filled: Set<Slot> = Set(),            // the slots that may be given something other than None
+  observers: Map<Id, Set<Id>> = Map(),  // for each field
+  strays: Set<Id> = Set(),              // the nodes that may mean something other than a slot
 }
 
 pub fn Objects.attribute(self, node: Id) -> read Attribute? {
@@ -26,8 +29,27 @@ pub fn Objects.attribute(self, node: Id) -> read Attribute? {
 fn Tracker.touch(edit self, node: Id, owner: Owner) {
   slot = Slot { owner, name: @names().real_name(node) }
   @accesses.slots.get_or_insert(slot, Set()).add(node)
-  is_declared = node.access != :load or node.kind == :name
-  if owner is :body(_) and is_declared { @accesses.declared.add(slot) }
+}
+
+// Takes a target, or a name in a class's body.
+fn Tracker.declare(edit self, node: Id, owner: Owner) {
+  slot = Slot { owner, name: @names().real_name(node) }
+  @accesses.declared.add(slot)
+  if node.access != :store or @tree().is_only_annotated(node) { return }
+
+  value = match @classes().field(node) {
+    some(field) => field.default_value else return
+    none => @tree().find_child(node.parent, :value) else node
+  }
+
+  if owner is :objects(_) or value.kind != :none_constant { @accesses.filled.add(slot) }
+}
+
+// A field is assigned by its dataclass's constructor.
+fn Tracker.is_binding(self, node: Id) -> Bool {
+  field =
+    @classes().field(node) else return node.access != :load and not @tree().is_only_annotated(node)
+  field.is_passed or (field.default_value else field.factory) is not none
 }
 
 fn Tracker.gather_attributes(edit self) {
@@ -83,9 +105,9 @@ fn Tracker.find_alternatives(self) -> Set<List<Id>> {
 
 fn Tracker.attribute_in(self, slots: [Slot], makers: Map<Id, List<Id>>) -> Attribute {
   mentions = Set.of(slots.flat_map(slot => @accesses.slots[slot].keys())).keys().sorted()
-  bindings = mentions.filter(node => node.access != :load and not @tree().is_only_annotated(node))
+  bindings = mentions.filter(node => @is_binding(node))
   classes = Set.of(slots.filter(slot => slot.owner is :objects(_)).map(slot => slot.owner.class()))
-  filled = slots.filter(slot => @accesses.slots[slot].any(node => @fills(node, slot.owner)))
+  filled = slots.filter(slot => @accesses.filled.has(slot))
   is_in_class = filled.any(slot => slot.owner is :body(_))
   all_makers = if is_in_class {
     filled.map(slot => slot.owner.class())
@@ -96,13 +118,13 @@ fn Tracker.attribute_in(self, slots: [Slot], makers: Map<Id, List<Id>>) -> Attri
   exposed_by = @tree().first_in_source(slots.filter_map(slot => @sight.causes.get(slot.owner)))
     else @tree().first_in_source(classes.filter_map(class => @sight.mixed_at.get(class)))
     else mentions.first_where(node => bindings.is_empty() or @accesses.strays.has(node))
-  only_maker: Id? = if all_makers is [only] and exposed_by is none { only } else { none }
-  Attribute { mentions, bindings, classes, is_in_class, only_maker, exposed_by }
-}
+  has_default = is_in_class and bindings.any(node => @classes().field(node) is not none)
+  only_maker: Id? = if all_makers is [only] and exposed_by is none and not has_default {
+    only
+  } else {
+    none
+  }
 
-// Whether a node may put something other than None in an owner's slot.
-fn Tracker.fills(self, node: Id, owner: Owner) -> Bool {
-  if node.access != :store or @tree().is_only_annotated(node) { return false }
-
-  owner is :objects(_) or @tree().find_child(node.parent, :value)?.kind != :none_constant
+  observers = mentions.flat_map(node => @accesses.observers.get(node)?.keys() else [])
+  Attribute { mentions, bindings, observers, classes, is_in_class, only_maker, exposed_by }
 }

@@ -20,12 +20,22 @@ pub fn Flow.find_all_bindings(self, holder: Holder) -> Bindings {
 
 pub fn Flow.find_bindings(self, holder: Id) -> Bindings {
   if @attribute(holder) is some(attribute) {
-    return @find_sites(attribute.bindings, none, attribute.exposed_by is not none)
+    bindings = attribute.bindings + attribute.bindings.flat_map(binding => @calls_setting(binding))
+    return @find_sites(bindings, none, attribute.exposed_by is not none)
   }
 
   variable = @names().variable(holder)
     else return Bindings { sites: [], may_repeat: true, is_anytime: true }
   @find_sites(variable.bindings, variable.scope, @names().may_be_assigned_unseen(variable))
+}
+
+// Returns the calls that pass a value to a dataclass's field.
+pub fn Flow.calls_setting(self, name: Id) -> List<Id> {
+  if @calls.classes.field(name) is none { return [] }
+
+  @givers_of(name)
+    .filter(giver => giver.statement != name.statement)
+    .filter_map(giver => @calls.call_given(giver))
 }
 
 // An attribute has no scope, since its object may outlast any call.
@@ -50,8 +60,10 @@ fn Flow.is_outside(self, frame: Id, scope: Id?) -> Bool {
 
 // Whether a target is given a new list, or is an attribute of a new object.
 fn Flow.binds_new(self, target: Id) -> Bool {
+  if target.kind == :call { return true }
+
   method = @calls.frame(target)
-  if method.text == "__init__"
+  if is_constructor(method.text)
       and target.kind == :attribute
       and @calls.classes.first_parameter(method) is some(first)
       and @first_mention(target.children[0]) == first {

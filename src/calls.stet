@@ -20,9 +20,10 @@ pub data Function {
 }
 
 // A `bound` call passes its receiver as the first argument, and a constructor passes a new object.
-pub type Style = direct | bound | constructor
+// `setup` is for a `__post_init__`, which only gets the object.
+pub type Style = direct | bound | constructor | setup
 
-// A function that a call may reach, and how.
+// A function that a call may reach, and how. A dataclass stands for its generated constructor.
 pub data Entry { definition: Id, style: Style = :direct }
 
 pub type Calls {
@@ -81,7 +82,7 @@ pub fn Calls.made_by(self, call: Id) -> List<Id> {
 pub fn Calls.is_construction(self, call: Id) -> Bool {
   @is_followed(call)
     and not @made_by(call).is_empty()
-    and @entries(call).all(entry => entry.style == :constructor)
+    and @entries(call).all(entry => entry.style is :constructor | :setup)
 }
 
 // Whether a parameter is the `self` that a call gives its new object to.
@@ -158,7 +159,7 @@ pub fn Calls.may_repeat(self, node: Id) -> Bool {
 // Whether a node is sure to run at most once.
 pub fn Calls.runs_once(self, node: Id) -> Bool {
   var site = node
-  while not @may_repeat(site) {
+  while not @may_repeat(site) and not @classes.is_factory(site) {
     if @frames[site].kind == :module_file { return true }
 
     [only] = (@functions.get(@frames[site]) else return false).callers else return false
@@ -208,6 +209,8 @@ pub fn Calls.call_given(self, argument: Id) -> Id? {
 }
 
 pub fn Calls.arguments_of(self, call: Id) -> List<Id> {
+  if call.kind != :call { return [] }
+
   call.children[1..].map(child => if child.kind == :keyword { child.children[0] } else { child })
 }
 
@@ -221,22 +224,40 @@ pub fn Calls.parameters_for(self, argument: Id) -> List<Id> {
 pub fn Calls.is_received(self, argument: Id) -> Bool {
   call = @call_given(argument) else return false
   count = @parameters_for(argument).size
-  @is_followed(call) and count > 0 and count == @entries(call).size
+  @is_followed(call) and count > 0 and count == @entries(call).count(entry => entry.style != :setup)
 }
 
 pub fn Calls.parameter_in(self, entry: Entry, argument: Id) -> Id? {
   function = entry.definition
+  if entry.style == :setup { return none }
+  if function.kind == :class { return @field_in(function, argument) }
   if argument.parent.kind == :keyword {
     return try function.children.first_where(
       child => child.role is :positional | :keyword_only and child.text == argument.parent.text
     )
   }
 
-  earlier = @tree().children_as(argument.parent, :argument).filter(other => other <= argument)
-  if earlier.any(other => other.kind == :starred) { return none }
-
+  position = try @position_of(argument)
   parameters = function.children.filter(child => child.role is :positional_only | :positional)
-  try parameters.get(if entry.style == :direct { earlier.size - 1 } else { earlier.size })
+  try parameters.get(if entry.style == :direct { position } else { position + 1 })
+}
+
+fn Calls.position_of(self, argument: Id) -> Int? {
+  earlier = @tree().children_as(argument.parent, :argument).filter(other => other <= argument)
+  if earlier.any(other => other.kind == :starred) { none } else { earlier.size - 1 }
+}
+
+// A dataclass's fields are the parameters of its constructor.
+fn Calls.field_in(self, dataclass: Id, argument: Id) -> Id? {
+  fields = @classes.fields_of(dataclass).filter(field => field.is_passed)
+  positional = fields.filter(field => not field.is_keyword_only)
+  field = try (if argument.parent.kind == :keyword {
+    fields.first_where(each => @names().real_name(each.name) == argument.parent.text)
+  } else {
+    positional.get(try @position_of(argument))
+  })
+
+  if field.is_stored { field.name } else { none }
 }
 
 // Whether a node is a parameter of a function that a call may reach.
@@ -248,12 +269,16 @@ pub fn Calls.sets_parameter(self, call: Id, node: Id) -> Bool {
 pub fn Calls.argument_for(self, call: Id, parameter: Id) -> Id? {
   method = parameter.parent
   if @classes.first_parameter(method) == parameter
-      and @entries(call).has(Entry { definition: method, style: :bound }) {
+      and @entries(call).any(entry => entry.definition == method and @has_receiver(call, entry)) {
     attribute = if call.kind == :attribute { call } else { call.children[0] }
     return @object_in(attribute.children[0])
   }
 
   try @arguments_of(call).first_where(each => @parameters_for(each).has(parameter))
+}
+
+fn Calls.has_receiver(self, call: Id, entry: Entry) -> Bool {
+  entry.style == :bound or (entry.style == :setup and @made_by(call).is_empty())
 }
 
 // If a node is a call of `super` that's understood, returns the class whose bases it looks in.
@@ -353,8 +378,12 @@ fn Calls.add_function(edit self, definition: Id) {
 fn Calls.add_methods(edit self) {
   for call in @objects.dispatches.keys().sorted() {
     for definition in Set.of(@entries(call).map(entry => entry.definition)) {
+      edit function = @functions.get(definition) else continue
+      function.callers.push(call)
+
+      // A field's factory isn't called where it's named.
+      if @classes.is_factory(call) { function.is_open = true }
       @callees.get_or_insert(call, []).push(definition)
-      @functions[definition].callers.push(call)
     }
   }
 

@@ -1,4 +1,6 @@
 // Reads the scripts' classes: what each one inherits, and what an attribute of it may mean.
+part fields
+
 import ./names { Names }
 import ./syntax { Id, Tree }
 
@@ -18,6 +20,7 @@ pub data Meaning {
   bodies: List<Id> = [],  // the classes that Python may look in
   methods: List<Id> = [],
   has_variable: Bool = false,  // whether one of those classes assigns it, other than by a def
+  generated_by: Id? = none,    // the dataclass, if it's a method that's made for one
   may_be_inherited_unseen: Bool = false,
 }
 
@@ -25,6 +28,7 @@ pub type Classes {
   pub readonly names: read Names,
   pub readonly all: Map<Id, Class> = Map(),
   pub readonly methods: Map<Id, MethodKind> = Map(),
+  dataclasses: Map<Id, Dataclass> = Map(),
 }
 
 pub fn Classes.new(names: Names) -> Classes {
@@ -54,6 +58,8 @@ fn Classes.tree(self) -> read Tree { @names.tree }
 
 pub fn is_special(name: Str) -> Bool { name.starts_with("__") and name.ends_with("__") }
 
+pub fn is_constructor(name: Str) -> Bool { name is "__init__" | "__post_init__" }
+
 // Leaves out the unseen bases, which are listed as the expressions that name them.
 pub fn Classes.seen_ancestors(self, class: Id) -> List<Id> {
   @all[class].ancestors.filter(ancestor => ancestor.kind == :class)
@@ -73,7 +79,7 @@ pub fn Classes.methods_in(self, class: Id) -> List<Id> {
 
 // Whether Python may run a method at any time. It only runs a constructor where that's called.
 pub fn Classes.is_special_method(self, definition: Id) -> Bool {
-  @methods.has(definition) and is_special(definition.text) and definition.text != "__init__"
+  @methods.has(definition) and is_special(definition.text) and not is_constructor(definition.text)
 }
 
 pub fn Classes.is_property(self, meaning: Meaning) -> Bool {
@@ -85,7 +91,11 @@ pub fn Classes.is_property(self, meaning: Meaning) -> Bool {
 
 // Whether its objects can be given an attribute that the class doesn't know of.
 pub fn Classes.can_take_attribute(self, class: Id) -> Bool {
-  @seen_ancestors(class).any(ancestor => not @all[ancestor].members.has("__slots__"))
+  ancestors = @seen_ancestors(class)
+  not ancestors.any(each => @has_option(each, "frozen", false))
+    and ancestors.any(
+      each => not @all[each].members.has("__slots__") and not @has_option(each, "slots", false)
+    )
 }
 
 // Whether a class's objects are handed any object that has one of them in its class.
@@ -114,7 +124,13 @@ pub fn Classes.look_up(self, class: Id, name: Str, after: Id? = none) -> Meaning
     }
 
     meaning.bodies.push(ancestor)
-    bindings = @all[ancestor].members.get(name) else continue
+    bindings = @all[ancestor].members.get(name) else {
+      if not @generates(ancestor, name) { continue }
+
+      meaning.generated_by = ancestor
+      break
+    }
+
     for binding in bindings {
       if binding.parent.kind == :function {
         meaning.methods.push(binding.parent)
@@ -128,6 +144,12 @@ pub fn Classes.look_up(self, class: Id, name: Str, after: Id? = none) -> Meaning
     if is_sure { break }
   }
 
+  // A dataclass sets its fields in the object, whatever a subclass's body has.
+  for ancestor in ancestors.filter(each => @has_field(each, name)) {
+    meaning.bodies.push_unique(ancestor)
+    meaning.has_variable = true
+  }
+
   meaning
 }
 
@@ -135,6 +157,7 @@ fn Classes.add_class(edit self, class: Id) {
   if @all.has(class) { return }
 
   @all[class] = Class { ancestors: [], members: Map() }
+  @add_fields(class)
   var bases = List<Id>(), lines = List<List<Id>>()
   for base in @tree().children_as(class, :other) {
     if @is_builtin(base, "object") { continue }
@@ -179,6 +202,7 @@ fn Classes.add_member(edit self, binding: Id) {
   class = @body_of(binding) else return
   statement = binding.parent
   if statement.kind == :function { @methods[statement] = @kind_of(statement) }
+  if @obscures_fields(class, binding) { @all[class].hidden_by = @all[class].hidden_by else binding }
   if @tree().is_only_annotated(binding) { return }
 
   @all[class].members.get_or_insert(@names.real_name(binding), []).push(binding)
@@ -200,7 +224,10 @@ fn Classes.kind_of(self, method: Id) -> MethodKind {
 }
 
 fn Classes.find_hider(self, class: Id) -> Id? {
-  var hiders = @tree().children_as(class, :keyword) + @tree().children_as(class, :decorator)
+  var hiders = @tree().children_as(class, :keyword) + @tree()
+    .children_as(class, :decorator)
+    .filter(each => each != @dataclasses.get(class)?.decorator)
+  if @all[class].hidden_by is some(found) { hiders.push(found) }
   if @all[class].ancestors.any(ancestor => ancestor.kind != :class) {
     hiders.push(@tree().child(class, :target))
   }
@@ -222,6 +249,7 @@ fn Classes.find_hider(self, class: Id) -> Id? {
 // Whether a member of a class may be handed its objects, in a way that isn't followed.
 fn Classes.hides_objects(self, binding: Id) -> Bool {
   if reflective_methods.has(binding.text) { return true }
+  if @field(binding)?.declaration is not none { return false }
   if @methods.get(binding.parent) is some(kind) {
     if kind is :static | :wrapped_static { return is_special(binding.text) }
 

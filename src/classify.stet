@@ -22,7 +22,8 @@ fn Survey.classify(self, node: Id) -> Operation? {
 
   if @flow.is_consumed(node) { return @classify_consumer(node) }
 
-  is_named = node.access == :load and node.kind is :name | :attribute
+  is_named =
+    node.access == :load and node.kind is :name | :attribute and not @flow.is_list_factory(node)
   if is_named or (node.kind == :call and not @flow.is_source(node)) { :pass_on } else { none }
 }
 

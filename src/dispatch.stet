@@ -21,7 +21,14 @@ fn Tracker.link(edit self, call: Id, entry: Entry) {
     @connect(:node(argument), parameter.map(id => Cell.node(id)) else :lost(argument))
   }
 
-  if @calls.unpacks_arguments(call) { @open(entry.definition) }
+  is_unpacked = @calls.unpacks_arguments(call)
+  if entry.definition.kind == :class {
+    return if is_unpacked { @unpack_into(entry.definition) }
+  }
+
+  if is_unpacked { @open(entry.definition) }
+  if entry.style == :constructor { return }
+
   if @calls.function(entry.definition).is_lazy {
     @put(:node(call), :unseen)
   } else {
@@ -37,7 +44,7 @@ fn Tracker.call(edit self, call: Id, callee: Value) {
   if @calls.is_followed(call) or @calls.super_class(call) is not none { return }
 
   match callee {
-    :class(class) => @construct(call, class)
+    :class(class) => @construct(call, class, :node(call))
     :object(class) => @call_object(call, class)
     else => @call_unseen(call)
   }
@@ -46,19 +53,20 @@ fn Tracker.call(edit self, call: Id, callee: Value) {
 fn Tracker.call_unseen(edit self, call: Id) {
   @dispatch(call).may_be_unseen = true
   for argument in @calls.arguments_of(call) { @connect(:node(argument), :handed(argument)) }
-  if not @asks_for_type(call) { @put(:node(call), :unseen) }
+  if not @asks_for_type(call) and not @classes().declares_field(call) { @put(:node(call), :unseen) }
 }
 
 fn Tracker.asks_for_type(self, call: Id) -> Bool {
   @names().called_builtin(call) == "type" and call.children is [_, only] and only.kind != :starred
 }
 
-fn Tracker.construct(edit self, call: Id, class: Id) {
+fn Tracker.construct(edit self, call: Id, class: Id, result: Cell) {
   @dispatch(call).made.add(class)
   @make(class)
-  @put(:node(call), :object(class))
+  @put(result, :object(class))
   meaning = @classes().look_up(class, "__init__")
   for definition in meaning.methods { @enter(call, Entry { definition, style: :constructor }) }
+  if meaning.generated_by is some(dataclass) { @fill_fields(call, class, dataclass, :constructor) }
   if meaning.may_be_inherited_unseen or meaning.has_variable {
     @dispatch(call).may_be_unseen = true
     for argument in @calls.arguments_of(call) { @connect(:node(argument), :lost(argument)) }
@@ -128,6 +136,8 @@ fn Tracker.write(edit self, target: Id, owner: Owner, meaning: Meaning) {
   slot = @slot(owner, target)
   @connect(:node(target), slot)
   @touch(target, owner)
+  @declare(target, owner)
+  for body in meaning.bodies { @touch(target, :body(body)) }
   adds_method = owner is :body(_)
     and @tree().find_child(target.statement, :value) is some(value)
     and @classes().may_be_method(value)
@@ -145,7 +155,9 @@ fn Tracker.store_in_class(edit self, name: Id, class: Id, value: Value) {
 fn Tracker.read(edit self, node: Id, owner: Owner, meaning: Meaning) {
   for method in meaning.methods { @bind(node, owner, method) }
   if meaning.may_be_inherited_unseen { @put(:node(node), :unseen) }
-  if is_special(node.text) and meaning.methods.is_empty() { return @read_special(node, owner) }
+  if is_special(node.text) and meaning.methods.is_empty() {
+    return @read_special(node, owner, meaning)
+  }
 
   class = owner.class()
   if not meaning.methods.is_empty() { @accesses.strays.add(node) }
@@ -165,17 +177,25 @@ fn Tracker.read(edit self, node: Id, owner: Owner, meaning: Meaning) {
     }
 
     // A function in a class's variable is a method too.
-    if node.role == :callee { @connect(slot, :called_on(node, class)) }
+    if node.role == :callee and not @classes().has_field(body, name) {
+      @connect(slot, :called_on(node, class))
+    }
   }
 }
 
 // Any other attribute that Python itself provides, such as `__dict__`, is reflection.
-fn Tracker.read_special(edit self, node: Id, owner: Owner) {
+fn Tracker.read_special(edit self, node: Id, owner: Owner, meaning: Meaning) {
   if node.text == "__class__" { return @put(:node(node), :class(owner.class())) }
 
+  is_super_init = node.text == "__init__"
+    and node.role == :callee
+    and @calls.super_class(node.children[0]) is not none
+  if is_super_init and meaning.generated_by is some(dataclass) {
+    return @fill_fields(node.parent, owner.class(), dataclass, :bound)
+  }
+
   @put(:node(node), :builtin)
-  is_harmless = node.text is "__name__" | "__qualname__" | "__module__" | "__doc__"
-    or (node.text == "__init__" and node.role == :callee and owner is :objects(_))
+  is_harmless = is_super_init or node.text is "__name__" | "__qualname__" | "__module__" | "__doc__"
   if not is_harmless { @lose(owner.value(), node) }
 }
 

@@ -4,6 +4,7 @@ part bindings, holders
 
 import graph
 import ./calls { Calls }
+import ./classes { is_constructor }
 import ./names { Names }
 import ./objects { Attribute }
 import ./syntax { Id, Tree }
@@ -47,7 +48,8 @@ pub fn Flow.givers_of(self, node: Id) -> [Id] { @givers.get(node) else [] }
 // Whether a value enters its group at this node.
 pub fn Flow.is_source(self, node: Id) -> Bool {
   match node.kind {
-    :name | :attribute if node.access == :store => not @is_assigned[node]
+    :name | :attribute if node.access == :store =>
+      not @is_assigned[node] or @calls.objects.unpacked_fields.has(node)
     :name => node.access == :load and @names().variable_id(node) is none
     :parameter => node.role == :other
       or @calls.functions.get(node.parent)?.is_open != false
@@ -79,6 +81,14 @@ pub fn Flow.makes_list(self, node: Id) -> Bool {
   @list_ingredients(node) is some(ingredients) and ingredients.all(each => @is_list(each))
 }
 
+// Whether a node is the `list` of a dataclass's `default_factory=list`.
+pub fn Flow.is_list_factory(self, node: Id) -> Bool {
+  node.text == "list"
+    and node.kind == :name
+    and @calls.classes.is_factory(node)
+    and @names().is_builtin_at(node, "list")
+}
+
 // Whether a source may give a list that was already there, as unseen code or a container may.
 pub fn Flow.may_be_old(self, source: Id) -> Bool {
   source.kind is :name | :attribute | :parameter | :call | :subscript | :suspend
@@ -99,6 +109,7 @@ fn Flow.list_ingredients(self, node: Id) -> List<Id>? {
 
   match node.kind {
     :list | :list_comprehension => []
+    :name if @is_list_factory(node) => []
     :binary_operation if node.text == "Add" => node.children
     :binary_operation if node.text == "Mult" => [@tree().child(node, :left)]
     :subscript if @tree().child(node, :index).kind == :slice => [@tree().child(node, :value)]
@@ -159,7 +170,7 @@ fn Flow.form_groups(edit self) {
   for id: Id, node in @calls.tree().nodes {
     var linked = @destinations(id)
     for destination in linked { @givers.get_or_insert(destination, []).push(id) }
-    linked += @calls.run_by(id).filter(definition => definition.text != "__init__")
+    linked += @calls.run_by(id).filter(definition => not is_constructor(definition.text))
 
     // A list in an unseen object is never changed. Grouping each `row.ids` just lets its scans be
     // shown.
@@ -228,6 +239,17 @@ fn Flow.returning_function(self, statement: Id) -> Id? {
 // Returns the targets that a value is assigned to, as in `a = b = value` or `a, b = x, value`.
 fn Flow.assigned_to(self, node: Id) -> List<Id>? {
   parent = node.parent
+  if @calls.classes.field_around(node) is some(field) and field.declaration is some(declaration) {
+    // What any other factory makes is taken to come from the call of `field`.
+    given = match field.factory {
+      some(factory) => if @is_list_factory(factory) { factory } else { declaration }
+      none => field.default_value
+    }
+
+    if node == given { return [field.name] }
+    if node == declaration { return [] }
+  }
+
   if node.role == :value and parent.kind is :assign | :annotated_assign | :walrus {
     return @tree().children_as(parent, :target)
   }

@@ -82,6 +82,7 @@ fn Survey.is_same_formula(self, a: Id, b: Id) -> Bool {
 
 // Whether an expression that makes a list never puts an item in it twice.
 fn Survey.is_distinct(self, maker: Id) -> Bool {
+  if @flow.is_list_factory(maker) { return true }
   if maker.kind == :list {
     items = maker.children
     if items.size <= 1 { return items.all(item => item.kind != :starred) }

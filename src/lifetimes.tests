@@ -173,3 +173,30 @@ test "a chain of objects counts as lasting once it's too long to follow" {
     while c: a in c.xs; c = c.rest
     """)
 }
+
+test "a new dataclass has a fresh list, unless it's passed one that lasts" {
+  for (made, is_slow) in [
+    ("C()", false),
+    ("C(a.split())", false),
+    ("Outer().c", false),
+    ("C(kept)", true),
+    ("C(*a)", true),
+    ("Outer(C(xs=kept)).c", true),
+  ] {
+    expect repeats("""
+      from dataclasses import dataclass, field
+      @dataclass
+      class C:
+        xs: list = field(default_factory=list)
+        def __post_init__(self): log()
+      @dataclass
+      class Outer:
+        c: C = field(default_factory=C)
+      kept = []; Outer()
+      for a in b:
+        c = {made}
+        a in c.xs
+      """)
+      == is_slow
+  }
+}

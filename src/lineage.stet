@@ -278,10 +278,11 @@ fn Lineage.follow_out(self, edit walk: Walk, lead: Lead, frame: Id) -> List<Step
 // Follows a lead back through what a node does once its children have run.
 fn Lineage.follow_through(self, edit walk: Walk, lead: Lead, node: Id) -> List<Step> {
   flow = @survey.flow
+  fields = values(@passed_to_field(node, lead.holder), lead.want)
   helpers = @rebinding_helpers(lead, node)
   if not helpers.is_empty() {
     @enter(edit walk, node)
-    exits = helpers.flat_map(definition => @exits(lead, definition))
+    exits = fields + helpers.flat_map(definition => @exits(lead, definition))
     return if flow.calls.is_sure_to_run(node) { exits } else { exits + @step_back(lead) }
   }
 
@@ -299,12 +300,22 @@ fn Lineage.follow_through(self, edit walk: Walk, lead: Lead, node: Id) -> List<S
     return (if is_sure { [] } else { @step_back(lead) }) + [:value(node, lead.want)]
   }
 
-  var next = @step_back(lead)
+  var next = @step_back(lead) + fields
   if lead.want != :same_list and Stretch { first: node, last: node }.holds_any(@sites[lead.group]) {
     next.push(:change(node, lead.group))
   }
 
   next
+}
+
+// Returns the arguments that a call of a dataclass puts in the holder.
+fn Lineage.passed_to_field(self, call: Id, holder: Id?) -> List<Id> {
+  flow = @survey.flow
+  if flow.attribute(holder else return []) is none { return [] }
+
+  flow.calls.arguments_of(call).filter(argument => {
+    flow.calls.parameters_for(argument).any(name => flow.first_mention(name) == holder)
+  })
 }
 
 // Returns the helpers that a call may reach, if it may assign the holder before it returns.

@@ -60,6 +60,23 @@ pub fn Names.is_builtin_at(self, node: Id, name: Str) -> Bool {
   @look_up(@scopes[node], name) is none and not @files_with_star_import.has(node.file)
 }
 
+// Whether a node is sure to mean this name of a module that isn't given, however that's imported.
+pub fn Names.is_from_module(self, node: Id, module_name: Str, name: Str) -> Bool {
+  is_attribute = node.kind == :attribute
+  variable = @variable(if is_attribute { node.children[0] } else { node }) else return false
+  not variable.bindings.is_empty() and variable.bindings.all(binding => {
+    imported = binding.parent
+    imported.kind == :imported
+      and if is_attribute {
+        imported.parent.kind == :import_statement
+          and imported.text == module_name
+          and node.text == name
+      } else {
+        imported.parent.text == module_name and imported.text == name
+      }
+  })
+}
+
 // Returns the name of the builtin that a call calls.
 pub fn Names.called_builtin(self, call: Id) -> Str? {
   if call.kind != :call { return none }

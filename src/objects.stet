@@ -3,11 +3,11 @@
 //
 // The objects of one class aren't told apart. Values spread from cell to cell until nothing
 // changes.
-part attributes, dispatch, operators, sight
+part attributes, dispatch, generated, operators, sight
 
 import graph
 import ./calls { Calls, Entry, Style }
-import ./classes { Classes, Meaning, is_special }
+import ./classes { Classes, Field, Meaning, is_special }
 import ./names { Names, VariableId }
 import ./syntax { Id, Tree }
 
@@ -22,8 +22,9 @@ pub data Objects {
   attributes: Map<Id, Attribute> = Map(),
   first_mentions: Map<Id, Id> = Map(),  // for each mention of an attribute
   dispatches: Map<Id, Dispatch> = Map(),
-  open: Set<Id> = Set(),   // the functions that unseen code may call
-  hooks: Set<Id> = Set(),  // the nodes at which a property or a special method may run
+  open: Set<Id> = Set(),             // the functions that unseen code may call
+  unpacked_fields: Set<Id> = Set(),  // those that a `*` or a `**` may be passed to
+  hooks: Set<Id> = Set(),            // the nodes at which a property or a special method may run
 }
 
 // None isn't a value here, since nothing can be done with it.
@@ -45,11 +46,12 @@ type Cell =
   | variable(VariableId)
   | anything  // It only holds `unseen`.
   | slot(Slot)
-  | held_by(Owner)     // all that's in its slots
-  | written_to(Owner)  // what unseen code may put in any of them
-  | called_on(Id, Id)  // a class's variable that this node calls, on an object of this class
-  | handed(Id)         // this argument of an unseen call, or item of a container
-  | lost(Id)           // what goes out of sight at this node
+  | held_by(Owner)      // all that's in its slots
+  | written_to(Owner)   // what unseen code may put in any of them
+  | called_on(Id, Id)   // a class's variable that this node calls, on an object of this class
+  | in_field(Id, Look)  // what this node shows or compares, inside a dataclass
+  | handed(Id)          // this argument of an unseen call, or item of a container
+  | lost(Id)            // what goes out of sight at this node
 
 type Tracker {
   calls: read Calls,
@@ -122,6 +124,7 @@ fn Tracker.passes_on(self, cell: Cell, tuple: Id) -> Bool {
 fn Tracker.start(edit self, node: Id) {
   if @classes().body_of(node) is some(class) and not @classes().is_function(node) {
     @touch(node, :body(class))
+    @declare(node, :body(class))
   }
 
   if node.access == :store { return @start_target(node) }
@@ -181,6 +184,7 @@ fn Tracker.spread(edit self, cell: Cell, value: Value) {
       if @is_read(mention) { @put(:node(mention), value) }
     }
     :called_on(node, class) => if value == :unseen { @lose(:object(class), node) }
+    :in_field(node, look) => if value is :object(class) { @look_at_field(node, class, look) }
     :handed(node) => @hand_over(node, value)
     :lost(cause) => @lose(value, cause)
     :anything | :slot(_) | :held_by(_) | :written_to(_) => {}
@@ -228,6 +232,7 @@ fn Tracker.consume(edit self, node: Id, value: Value) {
       @put(:node(@calls.frame(node)), value)
     :binary_operation | :unary_operation | :augmented_assign => @operate(node, value)
     :compare if value is :object(class) => @compare(node, class)
+    :formatted_value => if value is :object(class) { @look_at(node, class, :show) }
     :other if parent.parent.kind == :with_statement => @enter_with(node, value)
     else => if value is not :builtin | :unseen and not @leaves_in_sight(node, value) {
       @lose(value, node)

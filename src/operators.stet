@@ -63,6 +63,7 @@ fn Tracker.operate(edit self, operand: Id, value: Value) {
 
   other = operation.children.first_where(child => child != operand).map(id => Cell.node(id))
   if not is_left {
+    if stem == "mod" { @look_at(operand, class, :show) }
     _ = @run_special(class, "__r{stem}__", other, result)
     return
   }
@@ -89,6 +90,7 @@ fn Tracker.compare(edit self, operand: Id, class: Id) {
 }
 
 fn Tracker.compare_with(edit self, operand: Id, class: Id, other: Cell) {
+  @look_at(operand, class, :compare)
   for name in comparisons { _ = @run_special(class, name, other, :node(operand.parent)) }
 }
 

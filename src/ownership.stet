@@ -131,6 +131,8 @@ fn Survey.fresh_values(self, owner: Id, edit known: Freshness) -> List<Id>? {
 
 // Returns the value of an assignment that has no other target.
 fn Survey.only_given_to(self, target: Id) -> Id? {
+  if @flow.calls.classes.field(target) is not none { return none }
+
   statement = target.parent
   is_only = statement.kind is :assign | :annotated_assign
     and @tree().children_as(statement, :target).size == 1

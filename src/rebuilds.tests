@@ -308,3 +308,8 @@ test "a list that's emptied under its imported name is rebuilt" {
   calls = Calls(names)
   expect find_lists(Flow(calls))[0].rebuild is not none
 }
+
+test "a list is remade if a dataclass is made from its items" {
+  class = "from dataclasses import dataclass\n@dataclass\nclass C:\n  ys: list"
+  check_rebuild("{class}\nc = C(xs)\nfor a in b:\n  if a in c.ys: c = C(c.ys + [a]) #!")
+}

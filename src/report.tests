@@ -1039,3 +1039,52 @@ test "a list that a method saves after its last scan gets an index beside it" {
 
     """
 }
+
+test "a dataclass's field is followed through the object that holds it" {
+  expect report_on_files([
+    (
+      "crawl.py",
+      """
+        from dataclasses import dataclass, field
+        from store import read_dois
+
+
+        @dataclass
+        class State:
+            seen: list[str] = field(default_factory=list)
+
+
+        class Crawler:
+            def __init__(self):
+                self.state = State()
+
+            def visit(self, doi):
+                if doi not in self.state.seen:
+                    self.state.seen.append(doi)
+                    print(doi)
+
+
+        crawler = Crawler()
+        for doi in read_dois():
+            crawler.visit(doi)
+        print(len(crawler.state.seen))
+        """,
+    ),
+  ]) == """
+    1. seen (crawl.py:7): replace it with a set
+       Order doesn't matter. It never holds duplicates. Positions don't matter.
+       This assumes that its items can be hashed.
+       crawl.py:15: scanned for an item, inside 1 loop (no edit)
+       crawl.py:7: annotated
+         -     seen: list[str] = field(default_factory=list)
+         +     seen: set[str] = field(default_factory=set)
+       crawl.py:7: created (edit shown above)
+       crawl.py:16: appended to, if the item is new
+         -             self.state.seen.append(doi)
+         +             self.state.seen.add(doi)
+       crawl.py:23: measured (no edit)
+
+    1 of 1 list in 1 file can be faster.
+
+    """
+}

@@ -93,7 +93,7 @@ fn Rewriter.rewrite_for_ordered_table(edit self, use: Use) {
   node = use.node
   call = node.parent.parent
   match use.operation {
-    :create_distinct if @is_empty_list(node) => @replace_node(node, "\{}")
+    :create_distinct if @is_empty_list(node) => @make_empty_dict(node)
     :create_distinct => @wrap(node, "dict.fromkeys(", ")")
     :annotate => @rewrite_annotation(node, "dict", after_item: ", None")
     :append_new => @replace_node(
@@ -123,11 +123,16 @@ fn Rewriter.rewrite_for_queue(edit self, use: Use) {
 }
 
 fn Rewriter.is_empty_list(self, node: Id) -> Bool {
-  node.kind == :list and node.children.is_empty()
+  (node.kind == :list and node.children.is_empty()) or @flow.is_list_factory(node)
+}
+
+fn Rewriter.make_empty_dict(edit self, node: Id) {
+  @replace_node(node, if @flow.is_list_factory(node) { "dict" } else { "\{}" })
 }
 
 // Has a constructor make the container, where `node` made a list.
 fn Rewriter.construct(edit self, node: Id, constructor: Str) {
+  if @flow.is_list_factory(node) { return @replace_node(node, constructor) }
   if @is_empty_list(node) { return @replace_node(node, "{constructor}()") }
 
   if @flow.names().called_builtin(node) == "list" {

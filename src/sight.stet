@@ -93,7 +93,9 @@ fn Tracker.lose_unmade(edit self) {
 fn Tracker.open_uncalled(edit self) {
   var callers = @calls.callers()
   for call, dispatch in @found.dispatches {
-    for entry in dispatch.entries { callers[entry.definition].push(call) }
+    for entry in dispatch.entries {
+      if entry.definition.kind == :function { callers[entry.definition].push(call) }
+    }
   }
 
   uncalled = @calls.find_uncalled(callers, each => {
@@ -117,7 +119,7 @@ fn Tracker.open_uncalled(edit self) {
 fn Tracker.leaves_in_sight(self, node: Id, value: Value) -> Bool {
   parent = node.parent
   node.role is :test | :iterable
-    or parent.kind is :expression_statement | :starred | :formatted_value
+    or parent.kind is :expression_statement | :starred
     or (parent.kind == :subscript and node.role == :value and value is :object(_))
     or (parent.kind == :compare and parent.text is "Is" | "IsNot")
     or (value is :class(_) and @only_names_class(node))
@@ -147,13 +149,25 @@ fn Tracker.hand_over(edit self, node: Id, value: Value) {
     return @put(:node(asker), if value is :object(class) { :class(class) } else { :builtin })
   }
 
+  if @classes().field_around(node) is some(field)
+      and (node == field.default_value or node == field.factory) {
+    return @give_default(field, node, value)
+  }
+
   if value is :builtin | :unseen { return }
 
-  builtin = if node.role == :argument { @names().called_builtin(node.parent) else "" } else { "" }
+  builtin = if node.role == :argument {
+    @calls.classes.names.called_builtin(node.parent) else ""
+  } else {
+    ""
+  }
+
   if builtin == "iter" and node.parent.children.size == 2 and value is :object(class) {
     _ = @run_special(class, "__iter__", none, :lost(node))
     return
   }
+
+  if value is :object(class) and @shows_repr(node, builtin, class) { @look_at(node, class, :show) }
 
   is_kept = @calls.is_read_at_once(node)
     or looking_builtins.has(builtin)
@@ -168,6 +182,14 @@ const looking_builtins: [Str] = [
   "ascii", "bool", "callable", "enumerate", "float", "format", "id", "int",
   "isinstance", "len", "print", "repr", "reversed", "str", "zip",
 ]
+
+fn Tracker.shows_repr(self, node: Id, builtin: Str, class: Id) -> Bool {
+  if builtin is "print" | "str" {
+    return @classes().look_up(class, "__str__").methods.is_empty()
+  }
+
+  builtin is "repr" | "ascii" | "format" or @is_formatted(node)
+}
 
 // Whether a value goes into a string, as by `"%s %s" % (a, b)` or `"{} {}".format(a, b)`.
 fn Tracker.is_formatted(self, node: Id) -> Bool {

@@ -142,6 +142,14 @@ fn Survey.gather(self, members: [Id]) -> List<Use> {
     if @classify(node) is some(operation) { uses.push(@use(node, operation)) }
   }
 
+  observers = Set.of(
+    members.flat_map(node => copy (@flow.calls.objects.attributes.get(node)?.observers else []))
+  )
+  if not observers.is_empty() {
+    uses += observers.map(node => @use(node, :as_list))
+    uses.sort_by(use => use.node)
+  }
+
   // That an object is out of sight comes first, since that's why its methods' results escape.
   causes = members.filter_map(node => @flow.attribute(node)?.exposed_by)
   if @tree().first_in_source(causes) is some(cause) {

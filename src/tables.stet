@@ -4,7 +4,7 @@ part of rewrite
 fn Rewriter.rewrite_for_keyed_table(edit self, use: Use, key: Key) {
   node = use.node
   match use.operation {
-    :create | :create_distinct if @is_empty_list(node) => @replace_node(node, "\{}")
+    :create | :create_distinct if @is_empty_list(node) => @make_empty_dict(node)
     :create | :create_distinct => @wrap(node, "{@grouper_name(node.file, key)}(", ")")
     :annotate => @rewrite_annotation(node, "dict", "object, list[", "]")
     :append | :append_new => match node.parent.parent.children[1] {

@@ -42,7 +42,7 @@ fn Lifetimes.found(edit self, question: Question, origin: Origin) {
 fn Lifetimes.begin(edit self, question: Question) {
   match question.place {
     :value_of(node, trail) => @trace_value(question, node, trail)
-    :unset(_, trail) => @trace_unset(question, trail)
+    :unset(call, trail) => @trace_unset(question, call, trail)
     :held_by(holder) if question.at.kind == :function => {
       @learn_bindings(holder)
       for point in @flow.calls.exits(question.at, @focus(question, holder)) {
@@ -80,7 +80,7 @@ fn Lifetimes.trace_value(edit self, question: Question, node: Id, trail: Trail) 
 
 fn Lifetimes.trace_new_object(edit self, question: Question, call: Id, trail: Trail) {
   methods = @flow.calls.run_by(call)
-  if methods.size < @flow.calls.made_by(call).size { @trace_unset(question, trail) }
+  if methods.size < @flow.calls.made_by(call).size { @trace_unset(question, call, trail) }
   for method in methods {
     root = @flow.calls.classes.first_parameter(method) else return @found(question, :unknown)
     @enter(question, call, Question {
@@ -90,9 +90,32 @@ fn Lifetimes.trace_new_object(edit self, question: Question, call: Id, trail: Tr
   }
 }
 
-// An object that hasn't been given an attribute shares its class's.
-fn Lifetimes.trace_unset(edit self, question: Question, trail: Trail) {
-  if @flow.attribute(trail[0])?.is_in_class == true { @found(question, :unknown) }
+// Until its methods run, a new object has its dataclass's fields, and shares its class's variables.
+fn Lifetimes.trace_unset(edit self, question: Question, call: Id, trail: Trail) {
+  calls = @flow.calls
+  attribute = @flow.attribute(trail[0]) else panic("a trail is of attributes")
+  dataclasses = calls.entries(call).map(entry => entry.definition).filter(id => id.kind == :class)
+  fields = dataclasses
+    .flat_map(class => calls.classes.fields_of(class))
+    .filter(field => @flow.first_mention(field.name) == trail[0])
+  is_set_elsewhere =
+    fields.is_empty() and attribute.bindings.any(id => calls.classes.field(id) is not none)
+  if attribute.is_in_class
+      or is_set_elsewhere
+      or (not fields.is_empty() and calls.unpacks_arguments(call)) {
+    return @found(question, :unknown)
+  }
+
+  rest: Trail = copy trail[1..]
+  for field in fields {
+    if calls.argument_for(call, field.name) is some(argument) {
+      @trace_given(question, argument, rest)
+    } else if field.factory is some(factory) and not @flow.is_list_factory(factory) {
+      if rest.is_empty() or not calls.is_construction(factory) { return @found(question, :unknown) }
+
+      @trace_new_object(question, factory, rest)
+    }
+  }
 }
 
 fn Lifetimes.trace_read(edit self, question: Question, node: Id, trail: Trail) {
@@ -258,7 +281,8 @@ fn Lifetimes.hand_back(edit self, asker: Question, call: Id, origin: Origin) {
   match origin {
     :entry(holder) => match @handed_over(call, holder) {
       :value_of(argument, trail) => @trace_given(asker, argument, trail)
-      :unset(_, trail) => @trace_unset(asker, trail)
+      :unset(_, trail) => @trace_unset(asker, call, trail)
+      :held_by(_) if @flow.calls.classes.is_factory(call) => @found(asker, :unknown)
       :held_by(outer) => @leave(asker, outer, call)
     }
     :recursion if not @flow.calls.is_recursive(call) => {}
