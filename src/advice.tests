@@ -814,7 +814,7 @@ test "showing or comparing a dataclass does the same to its fields" {
       for a in b: a in c.xs
       {use}
       """)
-    expect found == if is_seen { :indexed_list } else { :set }
+    expect found == if is_seen { :companion } else { :set }
   }
 }
 
@@ -829,4 +829,26 @@ test "a field's factory makes its new container" {
     expect rewritten("{dataclasses}\n{class}\nc = C()\nfor a in b:\n  {use}")
       .contains("(default_factory={factory})")
   }
+}
+
+test "an index beside a field is a field that isn't passed, shown or compared" {
+  script = """
+    {dataclasses}
+    @dataclass(OPTIONS)
+    class C:
+      xs: list = dc.field(default_factory=list)
+    c = C(GIVEN)
+    for a in b:
+      if a not in c.xs: c.xs.append(a)
+    print(c)
+    """
+  plain = script.replace("OPTIONS", "").replace("GIVEN", "")
+  expect rewritten(plain).contains(
+    "\n  xs_index: set = dc.field(default_factory=set, init=False, repr=False, compare=False)\n"
+  )
+
+  (options, given) = each(("frozen=True", ""), ("slots=True", ""), ("", "[]"))
+  expect container_for(script.replace("OPTIONS", options).replace("GIVEN", given)) == :indexed_list
+  expect container_for("{plain}\nfor a in b: c.xs = c.xs + [a]\nfor a in b: a in c.xs")
+    == :indexed_list
 }

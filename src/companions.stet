@@ -87,7 +87,14 @@ fn Rewriter.rewrite_for_lazy_companion(edit self, use: Use) {
 }
 
 fn Rewriter.index_creation(edit self, value: Id, companion: Companion) -> Text {
-  list = value.parent.children[0]
+  list = value.statement.children[0]
+  if @flow.is_list_factory(value) {
+    kind = if companion == :members { "set" } else { "dict" }
+    field = @tree().dotted(value.parent.parent.children[0])
+    options = "default_factory={kind}, init=False, repr=False, compare=False"
+    return "{@index_name(list, companion)}: {kind} = {field}({options})"
+  }
+
   name = @tree().dotted(list)
   index = match companion {
     :members => if @is_empty_list(value) { "set()" } else { "set({name})" }

@@ -122,6 +122,9 @@ fn Survey.fresh_values(self, owner: Id, edit known: Freshness) -> List<Id>? {
   has_room = match @flow.attribute(owner) {
     some(attribute) => attribute.exposed_by is none
       and bindings.all(binding => @flow.is_plain_name(binding))
+      and values.all(
+        value => not @flow.is_list_factory(value) or @flow.names().is_builtin_at(value, "dict")
+      )
       and attribute.classes.all(class => @flow.calls.classes.can_take_attribute(class))
     none => @is_private(owner)
   }
@@ -129,9 +132,13 @@ fn Survey.fresh_values(self, owner: Id, edit known: Freshness) -> List<Id>? {
   if has_room and values.size == bindings.size { values } else { none }
 }
 
-// Returns the value of an assignment that has no other target.
+// Returns the value of an assignment that has no other target, or the factory of a field that's
+// never passed one.
 fn Survey.only_given_to(self, target: Id) -> Id? {
-  if @flow.calls.classes.field(target) is not none { return none }
+  if @flow.calls.classes.field(target) is some(field) {
+    is_passed = @flow.is_source(target) or not @flow.calls_setting(target).is_empty()
+    return if is_passed { none } else { field.factory }
+  }
 
   statement = target.parent
   is_only = statement.kind is :assign | :annotated_assign

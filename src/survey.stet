@@ -124,6 +124,12 @@ fn Survey.sum_up(self, members: [Id], take uses: List<Use>, repeated: Set<Id>) -
     else named.first())
   unhashable = @find_unhashable(@items_of(members[0]))
   is_replaced_unscanned = @is_replaced_unscanned(members, uses)
+
+  // A lazy index is made from its list, which a field's factory isn't given.
+  if is_replaced_unscanned and uses.any(use => @flow.is_list_factory(use.node)) {
+    for edit use in uses { use.standing = :outside }
+  }
+
   Surveyed { name: name.text, first: members[0], home, uses, unhashable, is_replaced_unscanned }
 }
 
