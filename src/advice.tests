@@ -852,3 +852,12 @@ test "an index beside a field is a field that isn't passed, shown or compared" {
   expect container_for("{plain}\nfor a in b: c.xs = c.xs + [a]\nfor a in b: a in c.xs")
     == :indexed_list
 }
+
+test "a dict of an object's own isn't taken for one of its records" {
+  class = each(
+    "class C:\n  def __init__(self): self.xs, self.counts = [], \{}",
+    "@dataclass\nclass C:\n  xs: list = field(default_factory=list)\n  counts: dict = field(default_factory=dict)",
+  )
+  use = "for a in b: c.counts[a] = [r for r in c.xs if r['doi'] == a]"
+  expect container_for("{dataclasses}\n{class}\nc = C()\n{use}") == :keyed_table
+}

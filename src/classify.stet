@@ -37,7 +37,7 @@ fn Survey.can_drop_assignment(self, target: Id) -> Bool {
 }
 
 fn Survey.classify_consumer(self, node: Id) -> Operation {
-  if @flow.is_condition(node) { return :glance }
+  if @tree().is_condition(node) { return :glance }
   if @is_iterated(node) { return :iterate }
 
   parent = node.parent
@@ -73,7 +73,7 @@ fn Survey.meets_special_method(self, operand: Id) -> Bool {
 }
 
 fn Survey.is_compared_with_zero(self, size: Id) -> Bool {
-  @flow.is_condition(size)
+  @tree().is_condition(size)
     or (size.parent.kind == :compare and size.parent.children is [_, other] and other.text == "0")
 }
 

@@ -96,13 +96,6 @@ pub fn Flow.may_be_old(self, source: Id) -> Bool {
     and not (source.access == :store and source.parent.kind == :starred)
 }
 
-// Whether only the truth of a node's value is used.
-pub fn Flow.is_condition(self, node: Id) -> Bool {
-  var outer = node
-  while outer.parent.kind == :bool_operation { outer = outer.parent }
-  outer.role == :test or (outer.parent.kind == :unary_operation and outer.parent.text == "Not")
-}
-
 // If an expression makes a new list provided that some of its operands are lists, returns those.
 fn Flow.list_ingredients(self, node: Id) -> List<Id>? {
   if node.access != :load { return none }
@@ -224,7 +217,7 @@ fn Flow.handed_to(self, node: Id) -> Id? {
   parent = node.parent
   match parent.kind {
     :conditional if node.role != :test => parent
-    :bool_operation if not @is_condition(parent) => parent
+    :bool_operation if not @tree().is_condition(parent) => parent
     :parameter if node.role == :default_value => parent
     :return_statement => @returning_function(parent)
     else => none

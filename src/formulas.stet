@@ -224,8 +224,15 @@ fn Survey.is_scratch(self, container: Id) -> Bool {
 }
 
 fn Survey.makes_container(self, node: Id) -> Bool {
+  classes = @flow.calls.classes
+  maker = if classes.declares_field(node) {
+    classes.field_around(node)?.factory
+  } else {
+    node.children.first()
+  }
+
   @flow.makes_list(node)
     or node.kind is :dict | :dict_comprehension | :set | :set_comprehension
     or (node.kind == :call
-      and node.children[0].text is "dict" | "set" | "defaultdict" | "Counter" | "deque")
+      and (maker?.text else "") is "dict" | "set" | "defaultdict" | "Counter" | "deque")
 }

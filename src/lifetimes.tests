@@ -108,6 +108,7 @@ const classes = """
     def __init__(self, xs=None): self.xs = xs or []
     def has(self, a): return a in self.xs
     def reset(self): self.xs = []
+    def __or__(self, other): return self
     def share(self, other): self.xs = other.xs
   class D(C):
     def __init__(self): super().__init__()
@@ -144,6 +145,7 @@ test "an object that lasts, or that's handed a list that does, is scanned again"
     "C().reset(); kept.has(a)",
     "C(kept.xs).has(a)",
     "Outer(kept).has(a)",
+    "(kept | C()).has(a)",
     "c = C(); c.share(kept); c.has(a)",
     "c = C(); d = c; d.share(kept); c.has(a)",
     "c = C(); c.xs = kept.xs; c.has(a)",

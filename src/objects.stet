@@ -226,6 +226,7 @@ fn Tracker.consume(edit self, node: Id, value: Value) {
       for target in @tree().children_as(parent, :target) { @put(:node(target), value) }
       if parent.kind == :walrus { @put(:node(parent), value) }
     }
+    :bool_operation if @tree().is_condition(parent) => {}
     :conditional | :bool_operation | :parameter if node.role is not :test | :annotation =>
       @put(:node(parent), value)
     :return_statement if not @calls.function(@calls.frame(node)).is_lazy =>

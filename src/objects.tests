@@ -164,6 +164,7 @@ test "unrelated classes' attributes are apart, unless one expression may be an o
     ("B.xs\nclass C(B): pass\nC().xs", "2, 4 6 8"),
     ("(a or b).xs", "2 4 6"),
     ("b.xs\nc = a or b", "2 4 6"),
+    ("if a and load() or b: pass", "2, 4"),
     ("c = a or load()", "2 !6, 4"),
     ("(a or '').xs", "2 6 !6, 4"),
     ("a.xs\nsave(b)", "2 6, 4 !7"),

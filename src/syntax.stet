@@ -146,6 +146,13 @@ pub fn Tree.extends_property(self, node: Id) -> Bool {
     and node.children[0].text == node.parent.text
 }
 
+// Whether only the truth of a node's value is used.
+pub fn Tree.is_condition(self, node: Id) -> Bool {
+  var outer = node
+  while outer.parent.kind == :bool_operation { outer = outer.parent }
+  outer.role == :test or (outer.parent.kind == :unary_operation and outer.parent.text == "Not")
+}
+
 // Whether a target is given an annotation, and no value.
 pub fn Tree.is_only_annotated(self, target: Id) -> Bool {
   target.parent.kind == :annotated_assign and @find_child(target.parent, :value) is none

@@ -68,7 +68,9 @@ fn Lifetimes.trace_value(edit self, question: Question, node: Id, trail: Trail) 
   }
 
   if node.kind == :parameter or @flow.is_source(node) {
-    if @flow.may_be_old(node) { @found(question, :unknown) }
+    // An operator may give an object that was already there.
+    is_from_operator = not trail.is_empty() and node.kind is :binary_operation | :unary_operation
+    if is_from_operator or @flow.may_be_old(node) { @found(question, :unknown) }
   } else {
     for definition in @flow.calls.callees(node) {
       @enter(question, node, Question { at: definition, place: :value_of(definition, copy trail) })

@@ -6,13 +6,11 @@ to get advice, if there's any to give. To search further, pass the first seed an
 scripts.
 """
 import collections
-import contextlib
-import io
 import random
 import sys
 
 import advising
-from steps import AT_FRONT, NOT_SCANS, THEMES, TRAPS, indent, new_unseen
+from steps import AT_FRONT, NOT_SCANS, THEMES, TRAPS, indent, run
 
 FAMILIES = ["plain", "made late", "rebuilt", "loaded"]
 CREATIONS = ["[]", "[]", "[]", "list()", "[DATA[1], DATA[1]]", "[b for b in DATA[2:6]]", "DATA[:2]"]
@@ -125,17 +123,6 @@ def take_advice(scripts):
             verdicts |= {entry.file: entry.verdict for entry in entries}
             edited |= patched
     return verdicts, edited
-
-
-def run(script):
-    code = compile(script, "script", "exec")
-    sys.modules["unseen"] = new_unseen()
-    with contextlib.redirect_stdout(io.StringIO()) as output:
-        try:
-            exec(code, {})
-        except Exception as error:
-            print(type(error))
-    return output.getvalue()
 
 
 def find_fault(script, after, verdict):

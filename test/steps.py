@@ -1,4 +1,7 @@
 """The steps that random scripts are made of, and the unseen code that they call."""
+import contextlib
+import io
+import sys
 import textwrap
 import types
 
@@ -105,6 +108,17 @@ def new_unseen():
     module.show = lambda value: print(type(value), value)
     module.hold, module.tick, module.make, module.call = held.append, tick, list, lambda f: f()
     return module
+
+
+def run(script):
+    code = compile(script, "script", "exec")
+    sys.modules["unseen"] = new_unseen()
+    with contextlib.redirect_stdout(io.StringIO()) as output:
+        try:
+            exec(code, {})
+        except Exception as error:
+            print(type(error))
+    return output.getvalue()
 
 
 def indent(code):
