@@ -14,7 +14,7 @@ type Order {
   marks: List<Id>,  // the uses that are asked about, and the calls that lead to them
   // whether each scan is of an object that a variable was given new, so that an older one is safe
   is_confined: Bool,
-  before_scans: Map<(Id, Id?), Set<Point>> = Map(),  // for each frame and root
+  before_scans: Map<(Id, Id?), Set<Id>> = Map(),  // the marks that are, for each frame and root
 }
 
 // Returns those of an owner's uses that no scan of the same list can follow.
@@ -23,35 +23,53 @@ fn Survey.find_late(self, nodes: [Id], scans: [Id], owner: Id) -> Set<Id> {
 
   members = @flow.members(owner)
   leading = @find_changes(members, scans)
+  is_confined = @are_confined(scans)
   var order = Order {
     owner,
     scans: leading,
     scans_by_frame: leading.sites.group_by(site => @flow.calls.frame(site)),
     marks: @find_changes(members, nodes).sites,
-    is_confined: @are_confined(scans),
+    is_confined,
   }
 
-  var early = List<Visit>(), below = Map<Visit, List<Visit>>()
-  _ = graph.reachable(nodes.map(node => @first_visit(node)), visit => {
-    is_last = order.is_confined and @is_at_home(visit)
-    if is_last and visit.root?.kind == :call { return [] }  // No variable has that object.
-    if @may_scan_next(edit order, visit) or not (is_last or @sees_all_after(order, visit.site)) {
-      early.push(visit)
-      return []
-    }
+  var safe = Set<Visit>()
+  Set.of(nodes.filter(node => {
+    var passed = List<Visit>()
+    too_soon = graph.first_reachable(
+      [@first_visit(node)],
+      visit => {
+        passed.push(visit)
+        not safe.has(visit) and @is_too_soon(edit order, visit)
+      },
+      visit => if safe.has(visit) { [] } else { @later_visits(visit, is_confined) },
+    )
 
-    // An object that's saved as it's made may go on to be scanned, unless it's dropped at once.
-    above = (if is_last { [] } else { @visits_above(visit) }).map(each => {
-      is_kept = each.root == each.site and each.site.parent.kind != :expression_statement
-      if is_kept { Visit { ..each, root: none } } else { each }
-    })
+    if too_soon is none { safe.extend(passed) }
+    too_soon is none
+  }))
+}
 
-    for each in above { below.get_or_insert(each, []).push(visit) }
-    above
+fn Survey.later_visits(self, visit: Visit, is_confined: Bool) -> List<Visit> {
+  if is_confined and @is_at_home(visit) { return [] }
+
+  // An object that's saved as it's made may go on to be scanned, unless it's dropped at once.
+  @visits_above(visit).map(each => {
+    is_kept = each.root == each.site and each.site.parent.kind != :expression_statement
+    if is_kept { Visit { ..each, root: none } } else { each }
   })
+}
 
-  too_soon = graph.reachable(early, visit => below.get(visit) else [])
-  Set.of(nodes.filter(node => not too_soon.has(@first_visit(node))))
+// Whether a scan may follow a visit, other than by way of its function's callers.
+fn Survey.is_too_soon(self, edit order: Order, visit: Visit) -> Bool {
+  site = visit.site
+  if not order.is_confined or not @is_at_home(visit) {
+    return not @sees_all_after(order, site) or @may_scan_next(edit order, site, none)
+  }
+
+  // No variable has an object that's only made to be passed. The first test just saves time.
+  visit.root?.kind != :call
+    and @may_scan_next(edit order, site, none)
+    and @may_scan_next(edit order, site, visit.root)
 }
 
 // Whether all that can run after a node's frame ends is at that frame's calls.
@@ -63,10 +81,10 @@ fn Survey.sees_all_after(self, order: Order, node: Id) -> Bool {
     and order.scans_by_frame.all((other, _) => other.kind != :module_file or other == frame)
 }
 
-// Whether a frame can go on from a visit to a scan, with no new list or object in between.
-fn Survey.may_scan_next(self, edit order: Order, visit: Visit) -> Bool {
+// Whether a frame can go on from a site to a scan, with no new list in between, and no new object
+// in the root.
+fn Survey.may_scan_next(self, edit order: Order, site: Id, root: Id?) -> Bool {
   calls = @flow.calls
-  site = visit.site
   frame = calls.frame(site)
   scans = order.scans_by_frame.get(frame) else return false
 
@@ -76,7 +94,6 @@ fn Survey.may_scan_next(self, edit order: Order, visit: Visit) -> Bool {
     return true
   }
 
-  root = if order.is_confined and @is_at_home(visit) { visit.root } else { none }
   if not order.before_scans.has((frame, root)) {
     is_one_place = @flow.attribute(order.owner) is none or @flow.is_single(order.owner)
     var renewals = Set.of(if is_one_place { @flow.bindings_of(order.owner) } else { [] })
@@ -88,10 +105,10 @@ fn Survey.may_scan_next(self, edit order: Order, visit: Visit) -> Bool {
       if point is :end(node) and renewals.has(node) { [] } else { calls.before(point, focus) }
     })
 
-    order.before_scans[(frame, root)] = points
+    order.before_scans[(frame, root)] = Set.of(order.marks.filter(mark => points.has(:end(mark))))
   }
 
-  order.before_scans[(frame, root)].has(:end(site))
+  order.before_scans[(frame, root)].has(site)
 }
 
 fn Survey.are_confined(self, scans: [Id]) -> Bool {
