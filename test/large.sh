@@ -90,3 +90,42 @@ awk 'BEGIN {
 
 timeout 60 "$PROGRAM" forks.py > report
 grep -q '^1. .*: keep it, and add a companion index$' report
+
+# 5,000 classes each save their list, and one more has 5,000 objects and a chain of 5,000 methods.
+awk 'BEGIN {
+  for (n = 0; n <= 5000; n++) {
+    print "class Index" n ":"
+    print "    def __init__(self): self.ids = []"
+    print "    def save(self): dump(self.ids)"
+    print "    def add_0(self, doi):"
+    print "        if doi not in self.ids: self.ids.append(doi)"
+  }
+  for (n = 1; n <= 5000; n++) print "    def add_" n "(self, doi): self.add_" n - 1 "(doi)"
+  for (n = 0; n < 5000; n++) {
+    print "index_" n ", other_" n " = Index" n "(), Index5000()"
+    print "for doi in dois: index_" n ".add_0(doi); other_" n ".add_5000(doi)"
+  }
+  for (n = 0; n < 5000; n++) print "index_" n ".save(); other_" n ".save()"
+}' > classes.py
+
+"$PROGRAM" classes.py > report
+test "$(grep -c ': keep it, and add a companion index$' report)" = 5001
+
+# Each of 40 classes holds two objects of the next, so there are too many ways to follow one by one.
+awk 'BEGIN {
+  for (n = 0; n < 40; n++) {
+    print "class Tree" n ":"
+    print "    def __init__(self): self.left = Tree" n + 1 "(); self.right = Tree" n + 1 "()"
+    print "    def add(self, doi): self.left.add(doi); self.right.add(doi)"
+    print "    def clear(self): self.left.clear(); self.right.clear()"
+  }
+  print "class Tree40:"
+  print "    def __init__(self): self.ids = []"
+  print "    def add(self, doi): self.ids.append(doi in self.ids)"
+  print "    def clear(self): self.ids.clear()"
+  print "tree = Tree0()"
+  print "for doi in dois: tree.add(doi); tree.clear()"
+}' > nested.py
+
+timeout 60 "$PROGRAM" nested.py > report
+grep -q '^1. .*: replace it with a set$' report
