@@ -259,7 +259,7 @@ fn Classes.hides_objects(self, binding: Id) -> Bool {
   }
 
   value = @tree().find_child(binding.statement, :value) else return is_special(binding.text)
-  is_data = value.kind is :none_constant | :string | :tuple | :list
+  is_data = value.kind is :none_constant | :string | :integer | :tuple | :list | :set | :dict
   @may_be_method(value) or (is_special(binding.text) and not is_data)
 }
 

@@ -10,6 +10,7 @@ import textwrap
 import types
 
 from advising import KEPT, take_advice
+from in_class import in_class
 
 HEADING = """from unseen import TURN, flip, load
 xs = []
@@ -97,13 +98,26 @@ def is_always_emptied(script):
 def main():
     all_parts = itertools.product(CLEARS, PLACES, SCANS, ORDERS, LOOPS)
     scripts = {f"script_{at}.py": make_script(*parts) for at, parts in enumerate(all_parts)}
+    emptied = {name for name, script in scripts.items() if is_always_emptied(script)}
+    check(scripts, emptied)
+
+    # Some go through again, with the list in an attribute and the helpers as methods.
+    in_classes = {}
+    for at, (name, script) in enumerate(list(scripts.items())[::5]):
+        # In a callback or a recursion, `self` may be either of two objects, so `alias` isn't known
+        # to be its list.
+        is_unsure = "alias.clear" in script and ("map(step" in script or "step(a - 1)" in script)
+        in_classes[name] = in_class(script, ["xs"], has_twin=at % 2 and not is_unsure)
+    check(in_classes, emptied)
+
+
+def check(scripts, emptied):
     entries, _ = take_advice(scripts)
     is_indexed = {entry.file: entry.verdict != KEPT for entry in entries if entry.name == "xs"}
-    emptied = {name for name, script in scripts.items() if is_always_emptied(script)}
     if wrong := [name for name in scripts if is_indexed[name] == (name in emptied)]:
         fault = "got an index" if wrong[0] in emptied else "got no index"
         sys.exit(f"{len(wrong)} of {len(scripts)} scripts are wrong. This {fault}.\n\n{scripts[wrong[0]]}")
-    print(f"Of {len(scripts)} lists, {len(emptied)} were emptied at every turn.")
+    print(f"Of {len(scripts)} lists, {len(emptied & scripts.keys())} were emptied at every turn.")
 
 
 main()

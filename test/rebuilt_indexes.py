@@ -2,7 +2,8 @@
 """Makes random scripts with one scan each, and has Python watch the list from scan to scan.
 
 If it's sorted, reversed or remade from its own items between two scans in the innermost loop,
-$PROGRAM mustn't offer an index. To search further, pass the first seed and the number of scripts.
+$PROGRAM mustn't offer an index, even once the script is rewritten as a class. To search further, pass
+the first seed and the number of scripts.
 """
 import ast
 import collections
@@ -14,6 +15,8 @@ import re
 import subprocess
 import sys
 import textwrap
+
+from in_class import in_class
 
 RUNS = 12  # of each script, in which its conditions come out differently
 
@@ -240,14 +243,14 @@ def is_rebuilt(script):
     return False
 
 
-def find_indexed(scripts):
+def find_indexed(scripts, folder_name):
     """Returns the seeds of the scripts in which the adviser offers an index or a count."""
-    folder = pathlib.Path("scripts")
+    folder = pathlib.Path(folder_name)
     folder.mkdir()
     for seed, script in scripts.items():
         (folder / f"{seed}.py").write_text(script)
     report = subprocess.check_output([os.environ["PROGRAM"], folder], text=True)
-    verdict = r"^\d+\. \w+ \(scripts/(\d+)\.py:\d+\): .*(?:index|count)"
+    verdict = r"^\d+\. \w+ \(\w+/(\d+)\.py:\d+\): .*(?:index|count)"
     return {int(seed) for seed in re.findall(verdict, report, re.M)}
 
 
@@ -255,7 +258,13 @@ def main():
     first, count = map(int, sys.argv[1:] or [0, 3000])
     scripts = {seed: Maker(seed).script() for seed in range(first, first + count)}
     rebuilt = {seed for seed, script in scripts.items() if is_rebuilt(script)}
-    indexed = find_indexed(scripts)
+    check(scripts, rebuilt, "scripts")
+    in_classes = {seed: in_class(each, ["xs", "ys"], seed % 2) for seed, each in scripts.items()}
+    check(in_classes, rebuilt, "classes")
+
+
+def check(scripts, rebuilt, folder_name):
+    count, indexed = len(scripts), find_indexed(scripts, folder_name)
     print(f"Of {count} lists, {len(rebuilt)} were rebuilt, and {len(indexed)} got an index.")
     if slower := rebuilt & indexed:
         seed = min(slower, key=lambda seed: len(scripts[seed]))
