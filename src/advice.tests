@@ -861,3 +861,19 @@ test "a dict of an object's own isn't taken for one of its records" {
   use = "for a in b: c.counts[a] = [r for r in c.xs if r['doi'] == a]"
   expect container_for("{dataclasses}\n{class}\nc = C()\n{use}") == :keyed_table
 }
+
+test "a scan is still found if its object comes back from a container under the same name" {
+  found = advise(parse("""
+    class Paper: pass
+    def load():
+      paper = Paper(); paper.xs = []; papers.append(paper)
+    def scan():
+      for paper in papers: a in paper.xs
+    """)).advice[0]
+  expect found.container == :list and found.depth() == 1
+}
+
+test "a module that's used like a list gets no advice" {
+  tree = parse_files([("a.py", "import lib\nfor a in b: lib.append(a in lib)"), ("lib.py", "")])
+  expect advise(tree).edits().is_empty()
+}

@@ -176,6 +176,18 @@ fn Flow.form_groups(edit self) {
     for other in linked { _ = sets.union(Int(id), Int(other)) }
   }
 
+  // An object that's out of sight may come back from unseen code under the same name.
+  for _, attribute in @calls.objects.attributes {
+    if attribute.exposed_by is none { continue }
+
+    for id in attribute.mentions {
+      if id.kind == :attribute
+          and attributes.get((id.file, id.children[0].text, id.text)) is some(other) {
+        _ = sets.union(Int(id), Int(other))
+      }
+    }
+  }
+
   @groups = sets.labels(@is_passed_on.items.size).map(label => Id(label))
   for at, group in @groups {
     if Id(at) != group { @members.get_or_insert(group, [group]).push(Id(at)) }

@@ -206,6 +206,8 @@ fn Tracker.store(edit self, target: Id, value: Value) {
     for at, item in tuple.children { @connect(:node(item), :node(target.children[at])) }
   } else if target.kind != :attribute {
     for item in target.children { @put(:node(item), :unseen) }
+  } else if value is :object(class) and @classes().is_descriptor(class) {
+    @connect(:node(target.children[0]), :lost(target))
   }
 }
 

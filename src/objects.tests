@@ -101,6 +101,7 @@ test "an object goes out of sight where unseen code can get it" {
     "c.f = a",
     "C.g = lambda self: 0",
     "C.g = a; c.g()",
+    "class F:\n  def __get__(self, a, b): pass\nC.g = F()",
     "eval(a)",
     "__all__ = ['C']",
     "class D(mixed(C)): pass",

@@ -92,7 +92,7 @@ fn Survey.keep_late(self, nodes: [Id], scans: [Id], owner: Id, is_saved: Bool) -
   }
 
   variable = @flow.names().variable(owner) else panic("an owner is a variable or an attribute")
-  is_at_home = @flow.calls.frame(variable.bindings[0]) == frame
+  is_at_home = variable.bindings.first().map(binding => @flow.calls.frame(binding)) == frame
   is_traced = is_saved and variable.scope.kind == :module_file
   apart = nodes.filter(node => is_traced and not (is_at_home and beside.has(node)))
   @find_late(apart, scans, owner)
