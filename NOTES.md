@@ -82,9 +82,9 @@
   object that's out of sight, or if reflection may reach its attributes. So is one whose class has an unseen
   base, a metaclass or a decorator other than `dataclass`, or isn't made by any script, even as a subclass.
   Its lists keep their type, and its methods count as handed to unseen code.
-- Printing an object, looping over it, `with`, `isinstance`, `len` and operators leave it in sight. A method
-  with a decorator other than `staticmethod`, `classmethod` or `property` doesn't. Nor does a `__new__`, or a
-  function or a descriptor that's assigned to its class.
+- `isinstance`, `type` and `str.format` leave an object in sight, unless a format reads an attribute. A
+  `__new__` or a `__getattr__` puts it out of sight, and so does a function or a descriptor that's assigned
+  to its class. So does being an index or an item, as in `table[index]` or `self[key] = index`.
 - The line that's given is the first that puts the object, or one that holds it, out of sight. If there's
   none, since no script makes one, it's the class's.
 - `eval`, `exec`, `locals`, `globals`, `import *`, `sys.modules` and the like put the variables that
