@@ -1,12 +1,12 @@
 # Notes
 
 ## Open questions
-- **Should a class that's only used for its static or class methods be out of sight?** It is, since no
-  script makes such an object. So a list in its body, or one that's handed to those methods, keeps its type.
-- **Should handing over a bound method, as in `pool.map(index.has, dois)`, put its object out of sight?** It
-  does, since the method holds the object, and `pickle` takes both. `map`, `filter` and a sort's `key` don't.
-- **Should saving one object cost its class an index, if only another object is scanned afterwards?** It
-  does, since they're decided together. An object that's made afresh for each turn or call keeps it.
+- **Should an excluded script that isn't Python, such as an old one in Python 2, stop the command?** It does,
+  with 1 as before, since it might use my lists. Leave it out of the paths, or move it to a hidden folder.
+- **Should a list that an excluded script makes get edits that are all in mine,** such as an index beside
+  `ids = vendor.load()`? It gets none, since it isn't reported.
+- **Should my list get advice if it meets an excluded script's list, as in a helper that both are passed to?**
+  They're decided together, so it keeps its type, and can only get an index beside it.
 
 ## Rules that must always hold
 1. After I make the edits, my script gives the same results.
@@ -27,6 +27,8 @@
     line has a raw control character.
 13. An object that unseen code can reach has just the attributes that it had before, with the same types.
 14. An attribute of an unseen object is never edited.
+15. No edit that I'm offered changes an excluded script.
+16. Without `--exclude`, every report and patch is as it was before there was such an option.
 
 ## Other rules
 - The command sees Python's builtins and the files that it's given, taken as the whole program. A
@@ -39,6 +41,8 @@
 - A list that goes to unseen code may have an index beside it, if it only goes there after its last
   slow scan. Methods and helpers may do the filling, scanning and saving of an attribute or a global, if one
   function's calls, or one script's top level, show that order. If a save may come first, the list is kept.
+  Saving one object costs its class the index even if only another is scanned afterwards, unless each is
+  made afresh for its turn or call.
 - An index beside an attribute is a new attribute, under a name that no script uses for one. In a dataclass
   it's a field that isn't passed, shown or compared. An object with `__slots__`, or a frozen one, gets none.
 - A scan is slow if it can run many times on the same list, wherever that list is made. That takes a
@@ -81,7 +85,10 @@
 - An object is out of sight if it or its class is passed to unseen code, put in a container or held by an
   object that's out of sight, or if reflection may reach its attributes. So is one whose class has an unseen
   base, a metaclass or a decorator other than `dataclass`, or isn't made by any script, even as a subclass.
-  Its lists keep their type, and its methods count as handed to unseen code.
+  Its lists keep their type, and its methods count as handed to unseen code. That goes for a class that's
+  only used for its static or class methods too.
+- Handing over a bound method, as in `pool.map(index.has, dois)`, puts its object out of sight. `map`,
+  `filter` and a sort's `key` don't.
 - `isinstance`, `type` and `str.format` leave an object in sight, unless a format reads an attribute. A
   `__new__` or a `__getattr__` puts it out of sight, and so does a function or a descriptor that's assigned
   to its class. So does being an index or an item, as in `table[index]` or `self[key] = index`.
@@ -119,3 +126,12 @@
 - If any script can't be read or parsed, there's no advice, since that script might use the lists.
 - A use that edits several lines says "(edit shown above)" if any of them was, and shows the rest.
 - `--diff` exits with 1 if a file that it would edit isn't UTF-8. The report still has the edits.
+- An excluded script is still read as part of the program. What it does to my lists counts, its scans rank
+  them, and its imports and links get the usual warnings.
+- If a list's advice would edit an excluded script, even just an annotation, it gets the best advice that
+  wouldn't. If there's none, it's kept, and the report names the first use that the usual advice would edit there.
+- A list that's made both in an excluded script and in one of mine is reported, at the first place in mine. A
+  value such as `json.load`'s is made where it comes in. My parameter doesn't make an excluded script's list mine.
+- A script is excluded if its file is at or below a PATH, or if a link by which it was found is.
+- Each PATH that covers no script is named. That, and whether every script is excluded, is checked before
+  any script is read.
