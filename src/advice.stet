@@ -104,9 +104,10 @@ pub fn advise(tree: Tree) -> Plan {
     Advice { list, facts, container, steps: rewriter.rewrite(list, container) }
   })
 
+  needed = advice.flat_map(each => each.steps.flat_map(step => step.definitions))
   Plan {
     advice: rank(advice),
-    definitions: rewriter.definition_edits(),
+    definitions: rewriter.definition_edits(needed),
     unfollowed: names.unfollowed_imports(),
   }
 }

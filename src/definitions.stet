@@ -76,8 +76,8 @@ fn Rewriter.is_import_of_deque(self, statement: Id) -> Bool {
   statement.children.any(each => each.children.any(id => @imports_deque(id)))
 }
 
-fn Rewriter.define(edit self, file: Size, definition: Str) {
-  @definitions.get_or_insert(file, []).push_unique(definition)
+fn Rewriter.define(edit self, file: Size, code: Str) {
+  @definitions.push(Definition { file, code })
 }
 
 fn Rewriter.deque_name(edit self, file: Size) -> Text {
@@ -126,8 +126,11 @@ fn Rewriter.newline(self, at: Size) -> Str {
 }
 
 // Returns an edit for each file that needs definitions, which adds them below its imports.
-pub fn Rewriter.definition_edits(self) -> List<Edit> {
-  @definitions.map((at, definitions) => {
+pub fn Rewriter.definition_edits(self, needed: [Definition]) -> List<Edit> {
+  var by_file = Map<Size, List<Text>>()
+  for each in needed { by_file.get_or_insert(each.file, []).push_unique(each.code) }
+
+  by_file.map((at, definitions) => {
     file = @tree().files[at]
     text = definitions.join("").replace("\n", @newline(at))
 

@@ -7,15 +7,18 @@ import ./flow { Flow }
 import ./survey { Key, Lookup, Surveyed, Use }
 import ./syntax { Id, Tree }
 
-pub data Step { use: Use, edits: List<Edit> }
+// An import or a helper that a file needs.
+pub data Definition { file: Size, code: Text }
+
+pub data Step { use: Use, edits: List<Edit>, definitions: List<Definition> }
 
 pub type Rewriter {
   flow: read Flow,
   spellings: Map<Size, Spellings> = Map(),
   attribute_spellings: Spellings? = none,
   names_beside_stars: Set<Text> = Set(),  // those that an `import *` of a new name could replace
-  definitions: Map<Size, List<Text>> = Map(),  // what each file has to import or define
-  edits: List<Edit> = [],  // those of the use that's being rewritten
+  edits: List<Edit> = [],                 // those of the use that's being rewritten
+  definitions: List<Definition> = [],     // what those need
 }
 
 pub fn Rewriter.new(flow: Flow) -> Rewriter {
@@ -52,6 +55,7 @@ pub fn Rewriter.rewrite(edit self, list: Surveyed, container: Container) -> List
   companions = companions_for(list)
   list.uses.map(use => {
     @edits = []
+    @definitions = []
     match container {
       :set => @rewrite_for_set(use)
       :ordered_table => @rewrite_for_ordered_table(use)
@@ -65,7 +69,7 @@ pub fn Rewriter.rewrite(edit self, list: Surveyed, container: Container) -> List
       :list => {}
     }
 
-    Step { use, edits: @edits }
+    Step { use, edits: @edits, definitions: @definitions }
   })
 }
 
