@@ -9,13 +9,14 @@ import ./names { Names, Unfollowed }
 import ./operations { Operation }
 import ./rewrite { Rewriter, Step }
 import ./survey { Surveyed, Use, find_lists }
-import ./syntax { Tree }
+import ./syntax { Id, Tree }
 
 pub type Advice {
   pub readonly list: Surveyed,
   pub readonly facts: Facts,
   pub readonly container: Container,
   pub readonly steps: List<Step>,
+  pub readonly barred_by: Id?,  // a use in an excluded script, which the usual advice would edit
 }
   // What `choose` claims of the facts is true of the list, since they leave none of its uses out.
   claim @container == choose(@facts)
@@ -93,17 +94,26 @@ fn facts_about(names: Names, list: Surveyed) -> Facts {
   }
 }
 
+// Takes the best container whose edits leave the excluded scripts alone.
+fn advise_on(names: Names, list: Surveyed, edit rewriter: Rewriter) -> Advice {
+  var facts = facts_about(names, list), barred_by: Id? = none
+  loop {
+    container = choose(facts)
+    steps = rewriter.rewrite(list, container)
+    barred = steps.first_where(step => step.changes_any(names.tree.excluded))
+      else return Advice { list, facts, container, steps, barred_by }
+
+    facts.barred.push(container)
+    barred_by = barred_by else barred.use.node
+  }
+}
+
 pub fn advise(tree: Tree) -> Plan {
   names = Names(tree)
   calls = Calls(names)
   flow = Flow(calls)
   var rewriter = Rewriter(flow)
-  advice = find_lists(flow).map(list => {
-    facts = facts_about(names, list)
-    container = choose(facts)
-    Advice { list, facts, container, steps: rewriter.rewrite(list, container) }
-  })
-
+  advice = find_lists(flow).map(list => advise_on(names, list, edit rewriter))
   needed = advice.flat_map(each => each.steps.flat_map(step => step.definitions))
   Plan {
     advice: rank(advice),

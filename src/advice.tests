@@ -877,3 +877,35 @@ test "a module that's used like a list gets no advice" {
   tree = parse_files([("a.py", "import lib\nfor a in b: lib.append(a in lib)"), ("lib.py", "")])
   expect advise(tree).edits().is_empty()
 }
+
+// The list `xs` is made and scanned in a.py, and passed to an excluded helper.
+fn plan_with_helper(scan: Str, helper: Str) -> Plan {
+  advise(parse_files([
+    ("a.py", "from vendor.lib import use\nxs = list(b)\nfor a in b:\n  {scan}\n  use(xs, a)"),
+    ("vendor/lib.py", helper),
+  ]))
+}
+
+fn container_with_helper(scan: Str, helper: Str) -> Container {
+  plan = plan_with_helper(scan, helper)
+  expect plan.edits().all(each => each.file == 0)
+  plan.advice[0].container
+}
+
+// An excluded script's uses still count, and a list gets the best advice that doesn't edit them.
+test container_with_helper {
+  "pass", "def use(ys, y): y in ys"                     => :set
+  "a in xs", "def use(ys, y): print(ys)"                => :companion
+  "a in xs", "def use(ys, y): ys.append(y)"             => :indexed_list
+  "pass", "def use(ys: list[str], y): y in ys"          => :indexed_list
+  "xs.pop(0)", "def use(ys, y): ys.append(y)"           => :queue
+  "a in xs", "def use(ys, y): ys.pop(0)"                => :counted_list
+  "pass", "def use(ys, y): ys.pop(0)"                   => :list
+  "pass", "def use(ys, y): [r for r in ys if r.k == y]" => :list
+  "xs.count(a)", "def use(ys, y): y in ys\nuse([], 1)"  => :list
+}
+
+test "advice that's passed over leaves no import or helper behind" {
+  helper = each("def use(ys, y): ys.pop(0)", "def use(ys, y): [r for r in ys if r.k == y]")
+  expect plan_with_helper("pass", helper).edits().is_empty()
+}

@@ -12,6 +12,7 @@ pub data Facts {
   looks_unhashable: Bool = false,
   is_rebuilt: Bool = false,          // whether an index could be rebuilt as often as it's used
   hidden_builtins: List<Text> = [],  // those that may mean something else where the list is used
+  barred: List<Container> = [],      // those whose edits would change an excluded script
 }
 
 // The simplest come first. A count of the items is an index too. `builtins` are those that a
@@ -92,6 +93,7 @@ pub fn Facts.hashes_items(self, container: Container) -> Bool {
 }
 
 fn Facts.allows(self, container: Container) -> Bool {
+  if @barred.has(container) { return false }
   if @hidden_builtins.any(name => container.builtins.has(name)) { return false }
   if @looks_unhashable and @hashes_items(container) { return false }
   if @is_rebuilt and container.has_index { return false }
@@ -156,6 +158,7 @@ spec fn is_only_filled_and_scanned(facts: Facts) -> Bool {
     and facts.slow_scans.all(scan => scan == :contains)
     and facts.hidden_builtins.is_empty()
     and not facts.looks_unhashable
+    and not facts.barred.has(:set)
 }
 
 // Returns the container that speeds up the most scans, and the simplest one in a tie.
@@ -221,6 +224,8 @@ pub fn choose(facts: Facts) -> Container {
   claim if facts.looks_unhashable and result == :indexed_list {
     facts.operations.all(operation => operation is not :contains | :count | :index_of)
   }
+
+  claim result == :list or not facts.barred.has(result)
 
   // Any advice does away with at least one slow scan.
   claim result == :list or facts.slow_scans.any(scan => result.speeds_up(scan))

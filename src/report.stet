@@ -121,6 +121,10 @@ fn Report.observation(self, advice: Advice, sight: Sight, seen: Str, unseen: Str
 
 // Says why a list with slow scans is kept.
 fn Report.obstacle(self, advice: Advice) -> Text {
+  if advice.barred_by is some(node) {
+    return "Its edits would change an excluded script ({@tree.place(node)})."
+  }
+
   if advice.list.rebuild is some(node)
       and choose(Facts { ..advice.facts, is_rebuilt: false }) != :list {
     return "An index could be rebuilt as often as it's used ({@tree.place(node)})."

@@ -12,6 +12,10 @@ pub data Definition { file: Size, code: Text }
 
 pub data Step { use: Use, edits: List<Edit>, definitions: List<Definition> }
 
+pub fn Step.changes_any(self, files: Set<Size>) -> Bool {
+  @edits.any(each => files.has(each.file)) or @definitions.any(each => files.has(each.file))
+}
+
 pub type Rewriter {
   flow: read Flow,
   spellings: Map<Size, Spellings> = Map(),

@@ -1,9 +1,13 @@
 // Helpers that the tests share.
 import ./syntax { Id, Tree }
 
+// The files in vendor/ are excluded.
 pub fn parse_files(files: [(Str, Str)]) -> Tree {
   var tree = Tree()
-  for (name, source) in files { tree.add(name, source) }
+  for (name, source) in files {
+    tree.add(name, source, is_excluded: name.starts_with("vendor/"))
+  }
+
   tree
 }
 

@@ -30,7 +30,11 @@ pub data File {
   line_starts: List<Size>,
 }
 
-pub type Tree { pub readonly nodes: List<Node> = [], pub readonly files: List<File> = [] }
+pub type Tree {
+  pub readonly nodes: List<Node> = [],
+  pub readonly files: List<File> = [],
+  pub readonly excluded: Set<Size> = Set(),  // the files that are read, but mustn't be edited
+}
 
 pub fn Tree.new() -> Tree { Tree {} }
 
@@ -41,6 +45,7 @@ pub fn Tree.add(
   contents: [u8],
   other_names: [Text] = [],
   real_path: Text? = none,
+  is_excluded: Bool = false,
 ) {
   parsed = Python.parse(contents)
   first = @nodes.size
@@ -74,6 +79,8 @@ pub fn Tree.add(
     node = Id(at)
     if node.children.last() is some(child) { node.last = child.last }
   }
+
+  if is_excluded { @excluded.add(@files.size) }
 
   line_starts = find_line_starts(parsed.source)
   utf8_prefix = contents.strip_suffix(parsed.source)?.utf8()
