@@ -909,3 +909,37 @@ test "advice that's passed over leaves no import or helper behind" {
   helper = each("def use(ys, y): ys.pop(0)", "def use(ys, y): [r for r in ys if r.k == y]")
   expect plan_with_helper("pass", helper).edits().is_empty()
 }
+
+// Returns where each reported list is said to be made. The excluded script comes first.
+fn homes(excluded: Str, own: Str) -> Text {
+  tree = parse_files([
+    ("vendor/lib.py", "def has(ids, a): return a in ids\n{excluded}"),
+    ("a.py", "import vendor.lib as lib\n{own}"),
+  ])
+  advise(tree).advice.map(each => tree.place(each.list.home)).join(" ")
+}
+
+test homes {
+  "xs = []\nwhile a in xs: pass", ""                              => ""
+  "xs = []", "print(lib.xs)"                                      => ""
+  "xs = []", "while a in lib.xs: lib.xs.append(a)"                => ""
+  "def load(): return []", "xs = lib.load()\nwhile a in xs: pass" => ""
+  "xs = json.load(f)", "while a in lib.xs: lib.xs.append(a)"      => ""
+  "while a in row.ids: row.ids.append(a)", ""                     => ""
+  "xs = []", "def f(ys): a in ys\nf(lib.xs)\nrun(f)"              => ""
+  "", "xs = []\nwhile lib.has(xs, a): pass"                       => "a.py:2"
+  "has([], a)", "xs = []\nwhile lib.has(xs, a): pass"             => "a.py:2"
+  "has([], a)", "xs = json.load(f)\nwhile lib.has(xs, a): pass"   => "a.py:2"
+  "", "while a in row.ids: row.ids.append(a)"                     => "a.py:2"
+  "", "def f(ys): ys.pop(0)"                                      => "a.py:2"
+}
+
+test "a list that's only made in an excluded script gets no edit in mine either" {
+  scan = each("while a not in xs: xs.append(a)", "while xs: xs.pop(0)", "while a: xs.index(a)")
+  expect advise(parse_files([
+    ("a.py", "from vendor.lib import load\nxs = load()\n{scan}"),
+    ("vendor/lib.py", "def load(): return []"),
+  ]))
+    .edits()
+    .is_empty()
+}

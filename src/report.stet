@@ -34,7 +34,7 @@ pub fn report(tree: Tree, plan: Plan) -> Text {
   }
 
   improved = plan.advice.count(each => each.container != :list)
-  files = tree.files.size.with_noun("file", "files")
+  files = (tree.files.size - tree.excluded.size).with_noun("file", "files")
   out.line(
     "{improved.with_commas()} of {plan.advice.size.with_noun("list", "lists")} in {files} can be faster."
   )

@@ -1093,13 +1093,13 @@ test "a list that's kept for an excluded script's sake says so" {
   expect report_on_files([
     ("crawl.py", "from vendor.jobs import drain\n\ntodo = list(read_dois())\ndrain(todo)\n"),
     ("vendor/jobs.py", "def drain(jobs):\n    while jobs:\n        print(jobs.pop(0))\n"),
-  ])
-    .starts_with("""
-      1. todo (crawl.py:3): keep it as it is
-         Order matters (vendor/jobs.py:3). Duplicates matter (vendor/jobs.py:3). Positions don't matter.
-         Its edits would change an excluded script (vendor/jobs.py:3).
-         vendor/jobs.py:3: popped at the front, inside 1 loop
+  ]) == """
+    1. todo (crawl.py:3): keep it as it is
+       Order matters (vendor/jobs.py:3). Duplicates matter (vendor/jobs.py:3). Positions don't matter.
+       Its edits would change an excluded script (vendor/jobs.py:3).
+       vendor/jobs.py:3: popped at the front, inside 1 loop
 
-      0 of 1 list
-      """)
+    0 of 1 list in 1 file can be faster.
+
+    """
 }

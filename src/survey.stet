@@ -36,7 +36,7 @@ pub data Use {
 pub data Surveyed {
   name: Text,
   first: Id,  // where it first appears, under any name
-  home: Id,   // where it's first created
+  home: Id,   // where it's first created, in a script that isn't excluded
   uses: List<Use>,
   unhashable: Id?,      // a sign that its items can't be hashed
   rebuild: Id? = none,  // where an index of it could be rebuilt as often as it's used
@@ -57,7 +57,7 @@ type Survey {
 
 fn Survey.tree(self) -> read Tree { @flow.tree() }
 
-// Returns the lists that have a name, in the order that they appear.
+// Returns the lists that have a name and a home, in the order that they appear.
 pub fn find_lists(flow: Flow) -> List<Surveyed> {
   var survey = Survey { flow }
   survey.field_changes = survey.find_field_changes()
@@ -109,15 +109,11 @@ fn Survey.sum_up(self, members: [Id], take uses: List<Use>, repeated: Set<Id>) -
     use.is_slow = use.operation.is_scan and repeated.has(use.node)
   }
 
-  // A value from elsewhere is only worth a mention if it's being scanned.
-  creation = uses.first_where(use => use.operation.is_creation())?.node
-  if creation is none and not uses.any(use => use.is_slow) { return none }
-
+  home = try @find_home(members, uses)
   if @find_standings(uses) is some(standings) {
     for at, edit use in uses { use.standing = standings[at] }
   }
 
-  home = creation else uses.first_where(use => use.operation.is_source())?.node else members[0]
   named = members.filter(id => id.kind is :name | :attribute | :parameter)
   name = try (named.first_where(id => id.statement == home.statement)
     else named.first_where(id => @flow.attribute(id) is not none)
@@ -131,6 +127,24 @@ fn Survey.sum_up(self, members: [Id], take uses: List<Use>, repeated: Set<Id>) -
   }
 
   Surveyed { name: name.text, first: members[0], home, uses, unhashable, is_replaced_unscanned }
+}
+
+// Returns where a list is first created, or else where it comes in. Excluded scripts don't count.
+fn Survey.find_home(self, members: [Id], uses: [Use]) -> Id? {
+  excluded = @tree().excluded
+  sources = uses.filter(use => use.operation.is_source())
+  own = sources.filter(use => not excluded.has(use.node.file))
+  if own.first_where(use => use.operation.is_creation()) is some(use) { return use.node }
+
+  // A value from elsewhere is only worth a mention if it's being scanned.
+  if not uses.any(use => use.is_slow) { return none }
+  if sources.is_empty() {
+    return try members.first_where(id => not excluded.has(id.file))
+  }
+
+  // If an excluded script creates the list, a parameter only receives it.
+  is_created = sources.any(use => use.operation.is_creation())
+  own.first_where(use => not is_created or use.node.kind != :parameter)?.node
 }
 
 fn Survey.use(self, node: Id, operation: Operation) -> Use {
