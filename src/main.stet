@@ -1,6 +1,8 @@
-// adviser [--diff] PATH...
+// adviser [--diff] [--exclude PATH]... PATH...
 //
 // Reads Python scripts, and says which of their lists a faster container could replace.
+part exclusions
+
 import cli
 import file_details
 import io
@@ -14,11 +16,13 @@ import ./syntax { Tree }
 data Options {
   paths: Paths,  // scripts, or folders of them, which together are the whole program
   diff: Bool,    // print all of the edits as a patch, for `patch -p0`
+  // read this script or folder, but don't edit it or report its lists (may be repeated)
+  exclude: List<cli.File>,
 }
 
 type Paths = List<cli.File> where it.size > 0, "name at least one script or folder"
 
-Options is cli.Cli { paths as "PATH" }
+Options is cli.Cli { paths as "PATH", exclude as "--exclude PATH" }
 
 type Failure { exit_code: u8, message: Text }
 
@@ -127,19 +131,29 @@ fn group_by_script(paths: [Found]) -> List<List<Found>> {
   scripts
 }
 
-fn read_scripts(given: Paths) -> Tree {
-  listing = list_paths(given)
+fn read_scripts(options: Options) -> Tree {
+  listing = list_paths(options.paths)
   for link in listing.skipped_links {
     warn("{link} wasn't read, since it's a link that may lead to a folder")
   }
 
+  scripts = group_by_script(listing.scripts)
+  excluded = find_excluded(scripts, options)
+
+  // An excluded script is read too, since it may use the others' lists.
   var tree = Tree()
-  for paths in group_by_script(listing.scripts) {
+  for at, paths in scripts {
     // A script goes by a name that isn't a link, if it has one, since `patch` won't follow a link.
     names = paths.sorted_by(each => each.is_link).map(each => each.name)
     contents = io.read(paths[0].path)
     real_path: Text? = io.real_path(paths[0].path) catch _ { none }  // A pipe has none.
-    tree.add(names[0], contents, names[1..], real_path) catch NotPython { line, message } {
+    tree.add(
+      names[0],
+      contents,
+      names[1..],
+      real_path,
+      excluded[at],
+    ) catch NotPython { line, message } {
       fail Failure { exit_code: 1, message: "{names[0]}:{line}: {message}" }
     }
   }
@@ -161,9 +175,7 @@ fn output_for(tree: Tree, options: Options) -> List<u8> {
 }
 
 fn run(options: Options) {
-  tree = read_scripts(options.paths) catch io.Error(e) {
-    fail Failure { exit_code: 2, message: "{e}" }
-  }
+  tree = read_scripts(options) catch io.Error(e) { fail Failure { exit_code: 2, message: "{e}" } }
 
   if tree.files.is_empty() {
     fail Failure { exit_code: 2, message: "there are no .py files there" }

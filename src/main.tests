@@ -27,6 +27,10 @@ fn with_tool(scene: fn()) {
     ("cleanup.py", cleanup),
     ("notes/README", "("),
   ]
+  with_files(files, scene)
+}
+
+fn with_files(files: [(Str, Str)], scene: fn()) {
   scenarios.run(
     main,
     autostart: false,
@@ -243,5 +247,192 @@ test "a line that ends inside a string is shown with its spaces" with scenarios 
   with_tool(() => {
     write_file("a.py", "xs = '''a, \nb'''.split(',')\nwhile a in xs: pass\n")
     expect run_command("a.py").stdout.contains("+ xs = set('''a, \n")
+  })
+}
+
+const uses_vendor = """
+  from store import read_dois, read_retracted
+  from vendor.text import tidy
+
+  retracted = list(read_retracted())
+  for doi in read_dois():
+      print(tidy(doi), doi in retracted)
+
+  """
+
+const vendor_text = """
+  def tidy(title):
+      small = ["a", "an", "the"]
+      words = []
+      for line in title.splitlines():
+          for word in line.split():
+              if word not in small:
+                  words.append(word)
+      return " ".join(words)
+
+  """
+
+const scans_retracted = """
+  from store import read_dois, read_retracted
+
+  retracted = list(read_retracted())
+  for doi in read_dois():
+      print(doi, doi in retracted)
+
+  """
+
+const scans_wanted = """
+  from store import cites, read_dois, read_wanted
+
+  wanted = list(read_wanted())
+  for doi in read_dois():
+      for cited in cites(doi):
+          print(cited in wanted)
+
+  """
+
+const scans_seen = """
+  from store import read_dois
+
+  seen = []
+  for doi in read_dois():
+      if doi not in seen:
+          seen.append(doi)
+          print(doi)
+
+  """
+
+const scans_nothing = "from store import read_dois\n\ndois = sorted(read_dois())\nprint(dois[0])\n"
+
+// The report's first entry, if `retracted` is made on this line.
+fn retracted_entry(file: Str, line: Size) -> Text {
+  """
+    1. retracted ({file}:{line}): replace it with a set
+       Order doesn't matter. Duplicates don't matter. Positions don't matter.
+       This assumes that its items can be hashed.
+       {file}:{line + 2}: scanned for an item, inside 1 loop (no edit)
+       {file}:{line}: created
+         - retracted = list(read_retracted())
+         + retracted = set(read_retracted())
+
+    """
+}
+
+fn printed(stdout: Str) -> CommandResult { CommandResult { exit_code: 0, stdout } }
+
+fn refused(message: Str) -> CommandResult {
+  CommandResult { exit_code: 2, stderr: "adviser: {message}\n" }
+}
+
+test "an excluded folder's lists are neither reported nor patched" with scenarios {
+  with_files([("clean.py", uses_vendor), ("vendor/text.py", vendor_text)], () => {
+    expect run_command("--exclude vendor .")
+      == printed("{retracted_entry("clean.py", 4)}\n1 of 1 list in 1 file can be faster.\n")
+    expect run_command("--diff . --exclude vendor") == printed("""
+      --- clean.py\t
+      +++ clean.py\t
+      @@ -1,6 +1,6 @@
+       from store import read_dois, read_retracted
+       from vendor.text import tidy
+      {" "}
+      -retracted = list(read_retracted())
+      +retracted = set(read_retracted())
+       for doi in read_dois():
+           print(tidy(doi), doi in retracted)
+
+      """)
+  })
+}
+
+test "--exclude takes several paths, which aren't patterns" with scenarios {
+  files = [
+    ("clean.py", scans_retracted),
+    ("old/2019/cited.py", scans_wanted),
+    ("old_dois.py", scans_seen),
+    ("scratch.py", scans_wanted),
+  ]
+  with_files(files, () => {
+    old_folder = each("./old/", "old", "old/2019/..")
+    expect run_command(". --exclude {old_folder} --exclude scratch.py") == printed("""
+      {retracted_entry("clean.py", 3)}
+      2. seen (old_dois.py:3): replace it with a set
+         Order doesn't matter. It never holds duplicates. Positions don't matter.
+         This assumes that its items can be hashed.
+         old_dois.py:5: scanned for an item, inside 1 loop (no edit)
+         old_dois.py:3: created
+           - seen = []
+           + seen = set()
+         old_dois.py:6: appended to, if the item is new
+           -         seen.append(doi)
+           +         seen.add(doi)
+
+      2 of 2 lists in 2 files can be faster.
+
+      """)
+  })
+}
+
+test "a script is excluded even if it's given by name" with scenarios {
+  files = [
+    ("scripts/clean.py", scans_retracted),
+    ("scripts/first.py", scans_nothing),
+    ("cited.py", scans_wanted),
+  ]
+  with_files(files, () => {
+    expect run_command("scripts cited.py --exclude cited.py") == printed("""
+      {retracted_entry("scripts/clean.py", 3)}
+      These stay as they are, since no scan was found to repeat on them:
+         dois (scripts/first.py:3)
+
+      1 of 2 lists in 2 files can be faster.
+
+      """)
+  })
+}
+
+test "an excluded list isn't among those with no repeated scan" with scenarios {
+  with_files([("first.py", scans_nothing), ("vendor/text.py", vendor_text)], () => {
+    expect run_command(". --exclude vendor") == printed("""
+      These stay as they are, since no scan was found to repeat on them:
+         dois (first.py:3)
+
+      0 of 1 list in 1 file can be faster.
+
+      """)
+  })
+}
+
+test "each PATH has to exclude a script, and one script has to be left" with scenarios {
+  with_files([("clean.py", scans_retracted), ("vendor/text.py", vendor_text)], () => {
+    none_by = "none of the scripts found is excluded by"
+    expect run_command("--diff . --exclude vendr") == refused("{none_by} vendr")
+    expect run_command("clean.py --exclude vendor") == refused("{none_by} vendor")
+    expect run_command(". --exclude ./ven/ --exclude vendor --exclude *.py")
+      == refused("{none_by} ./ven/ or *.py")
+    expect run_command("vendor --exclude vendor/text.py") == refused("every script is excluded")
+    expect run_command("vendor --exclude .") == refused("every script is excluded")
+    expect run_command(". --exclude vendor --exclude vendor/text.py").exit_code == 0
+  })
+}
+
+test "an excluded script is still read, with the usual warnings and exit statuses" with scenarios {
+  with_files([("clean.py", scans_retracted), ("old/a.py", "from clean import *\n")], () => {
+    expect run_command("--diff . --exclude old") == CommandResult {
+      exit_code: 0,
+      stderr: "adviser: old/a.py:1: the import of clean wasn't followed\n",
+    }
+
+    write_file("old/a.py", concat(["# coding: latin-1\nxs = ['", [0xe9], "']\nwhile a in xs: 0\n"]))
+    expect run_command("--diff . --exclude old") == run_command("--diff clean.py")
+
+    write_file("old/a.py", "y = (\n")
+    expect run_command(". --exclude old")
+      == CommandResult { exit_code: 1, stderr: "adviser: old/a.py:1: '(' was never closed\n" }
+  })
+}
+
+test "the help describes --exclude" with scenarios {
+  with_tool(() => {
+    expect run_command("--help").stdout.contains("--exclude PATH  read this script or folder")
   })
 }
