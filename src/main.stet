@@ -16,7 +16,7 @@ import ./syntax { Tree }
 data Options {
   paths: Paths,  // scripts, or folders of them, which together are the whole program
   diff: Bool,    // print all of the edits as a patch, for `patch -p0`
-  // read this script or folder, but don't edit it or report its lists (may be repeated)
+  // read this script or folder, but don't edit it or report its lists
   exclude: List<cli.File>,
 }
 
