@@ -26,15 +26,16 @@ ENTRY = re.compile(r"^\d+\. (\w+) \((.*?):\d+\): (.*)\n((?: .*\n)*)", re.M)
 DEFINITIONS = re.compile(r"^Add to (.*?), .*\n((?: .*\n)*)", re.M)
 
 
-def take_advice(files):
+def take_advice(files, options=()):
     """Returns the entries of the report on some files, and those files once they're patched."""
     folder = pathlib.Path(tempfile.mkdtemp(dir="."))
     for name, source in files.items():
         (folder / name).parent.mkdir(parents=True, exist_ok=True)
         (folder / name).write_text(source)
 
-    report = subprocess.check_output([os.environ["PROGRAM"], "."], cwd=folder, text=True)
-    if patch := subprocess.check_output([os.environ["PROGRAM"], "--diff", "."], cwd=folder):
+    command = [os.environ["PROGRAM"], ".", *options]
+    report = subprocess.check_output(command, cwd=folder, text=True)
+    if patch := subprocess.check_output([*command, "--diff"], cwd=folder):
         subprocess.run(["patch", "-p0", "--silent"], input=patch, cwd=folder, check=True)
     edited = {name: (folder / name).read_text() for name in files}
     shutil.rmtree(folder)
