@@ -12,13 +12,22 @@ fn places_of(path: Str) -> List<Text> {
   places
 }
 
-// What the paths on the command line are in full, with no links. One that's missing has no entry.
+fn folder_of(path: Str) -> Text { places_of(path).reversed()[1] }
+
+// What the paths on the command line, and their folders, are in full with no links, if that's
+// known.
 type RealPaths = Map<Text, Text>
 
 fn find_real_paths(paths: [cli.File]) -> RealPaths {
   var real_paths: RealPaths = Map()
   for given in paths {
-    real_paths[tidy_name(given.text())] = io.real_path(given.path()) catch _ { continue }
+    real_path = io.real_path(given.path()) catch _ { continue }
+    real_paths[tidy_name(given.text())] = real_path
+
+    ends_in_name = given.text().split('/').last() is not some("" | "." | "..")
+    if ends_in_name and io.stat_no_follow(given.path())?.kind is some(:file | :folder) {
+      real_paths[folder_of(given.text())] = folder_of(real_path)
+    }
   }
 
   real_paths
