@@ -7,7 +7,7 @@ import ./edits { Edit }
 import ./flow { Flow }
 import ./names { Names, Unfollowed }
 import ./operations { Operation }
-import ./rewrite { Rewriter, Step }
+import ./rewrite { Definition, Rewriter, Step }
 import ./survey { Surveyed, Use, find_lists }
 import ./syntax { Id, Tree }
 
@@ -47,7 +47,31 @@ spec fn is_ranked(advice: [Advice]) -> Bool {
   }
 }
 
+// Whether no step edits one of these files, or needs a definition there.
+spec fn spares(advice: [Advice], files: Set<Size>) -> Bool {
+  every each in advice {
+    every step in each.steps {
+      step.edits.all(made => not files.has(made.file))
+        and step.definitions.all(needed => not files.has(needed.file))
+    }
+  }
+}
+
+fn definitions_for(advice: [Advice]) -> List<Definition> {
+  claim every files: Set<Size> {
+    if spares(advice, files) { result.all(each => not files.has(each.file)) }
+  }
+
+  advice.flat_map(each => each.steps.flat_map(step => step.definitions))
+}
+
 pub fn Plan.edits(self) -> List<Edit> {
+  claim every files: Set<Size> {
+    if spares(@advice, files) and @definitions.all(each => not files.has(each.file)) {
+      result.all(each => not files.has(each.file))
+    }
+  }
+
   @definitions + @advice.flat_map(each => each.steps.flat_map(step => step.edits))
 }
 
@@ -96,6 +120,9 @@ fn facts_about(names: Names, list: Surveyed) -> Facts {
 
 // Takes the best container whose edits leave the excluded scripts alone.
 fn advise_on(names: Names, list: Surveyed, edit rewriter: Rewriter) -> Advice {
+  claim result.steps.all(step => not step.changes_any(names.tree.excluded))
+  claim if names.tree.excluded.is_empty() { result.facts.barred.is_empty() }
+
   var facts = facts_about(names, list), barred_by: Id? = none
   loop {
     container = choose(facts)
@@ -109,17 +136,22 @@ fn advise_on(names: Names, list: Surveyed, edit rewriter: Rewriter) -> Advice {
 }
 
 pub fn advise(tree: Tree) -> Plan {
+  // No edit, import or helper that's offered goes in an excluded script.
+  claim result.edits().all(each => not tree.excluded.has(each.file))
+
   names = Names(tree)
   calls = Calls(names)
   flow = Flow(calls)
   var rewriter = Rewriter(flow)
   advice = find_lists(flow).map(list => advise_on(names, list, edit rewriter))
-  needed = advice.flat_map(each => each.steps.flat_map(step => step.definitions))
-  Plan {
-    advice: rank(advice),
-    definitions: rewriter.definition_edits(needed),
-    unfollowed: names.unfollowed_imports(),
-  }
+  prove spares(advice, tree.excluded)
+  needed = definitions_for(advice)
+  prove needed.all(each => not tree.excluded.has(each.file))
+  definitions = rewriter.definition_edits(needed)
+  prove definitions.all(each => not tree.excluded.has(each.file))
+  ranked = rank(advice)
+  prove spares(ranked, tree.excluded)
+  Plan { advice: ranked, definitions, unfollowed: names.unfollowed_imports() }
 }
 
 // Returns a file's source with all of these edits to it made.

@@ -127,8 +127,14 @@ fn Rewriter.newline(self, at: Size) -> Str {
 
 // Returns an edit for each file that needs definitions, which adds them below its imports.
 pub fn Rewriter.definition_edits(self, needed: [Definition]) -> List<Edit> {
+  claim result.all(made => needed.any(each => each.file == made.file))
+
   var by_file = Map<Size, List<Text>>()
-  for each in needed { by_file.get_or_insert(each.file, []).push_unique(each.code) }
+  for each in needed {
+    invariant every file, _ in by_file { needed.any(other => other.file == file) }
+
+    by_file.get_or_insert(each.file, []).push_unique(each.code)
+  }
 
   by_file.map((at, definitions) => {
     file = @tree().files[at]
