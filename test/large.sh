@@ -129,3 +129,18 @@ awk 'BEGIN {
 
 timeout 60 "$PROGRAM" nested.py > report
 grep -q '^1. .*: replace it with a set$' report
+
+# Each of 3,000 scripts has a list that an excluded one appends to, and those are excluded one by one.
+mkdir many
+awk 'BEGIN {
+  for (n = 0; n < 3000; n++) {
+    own = "many/own_" n ".py"; theirs = "many/theirs_" n ".py"
+    print "from theirs_" n " import add\nids = []\nwhile doi not in ids: add(ids, doi)" > own
+    print "def add(ids, doi): ids.append(doi)\nsmall = []\nwhile a in small: pass" > theirs
+    close(own); close(theirs)
+  }
+}'
+
+"$PROGRAM" many $(printf ' --exclude %s' many/theirs_*.py) > report
+test "$(grep -c ': make it a list that carries a companion index$' report)" = 3000
+test "$(tail -n 1 report)" = '3,000 of 3,000 lists in 3,000 files can be faster.'
