@@ -9,6 +9,11 @@ fn report_on_files(files: [(Str, Str)]) -> Text {
   report(tree, advise(tree))
 }
 
+fn patch_for(files: [(Str, Str)]) -> Text {
+  tree = parse_files(files)
+  patch(tree, advise(tree)).utf8_lossy()
+}
+
 test "a list that a recursive helper starts and hands on is scanned again" {
   expect report_on(
     "walk.py",
@@ -1100,6 +1105,116 @@ test "a list that's kept for an excluded script's sake says so" {
        vendor/jobs.py:3: popped at the front, inside 1 loop
 
     0 of 1 list in 1 file can be faster.
+
+    """
+}
+
+test "a list that a test patches by name is kept, with no index" {
+  files = [
+    (
+      "cleanup.py",
+      """
+        from store import download, read_retracted
+
+        retracted = list(read_retracted())
+
+        def fetch(doi):
+            return download(doi)
+
+        def keep(dois):
+            return [fetch(doi) for doi in dois if doi not in retracted]
+
+        def show():
+            print(retracted)
+        """,
+    ),
+    (
+      "test_cleanup.py",
+      """
+        from unittest import mock
+        import cleanup
+
+        with mock.patch("cleanup.retracted", ["b"]):
+            print(cleanup.keep(("a", "b")))
+        """,
+    ),
+  ]
+  expect report_on_files(files) == """
+    1. retracted (cleanup.py:3): keep it as it is
+       Order, duplicates and positions may all matter.
+       It keeps its type, since it's within reach of code that can't be seen (test_cleanup.py:4).
+       cleanup.py:9: scanned for an item, inside 1 loop
+
+    0 of 1 list in 2 files can be faster.
+
+    """
+}
+
+test "a list that a test replaces by name doesn't become a set" {
+  files = [
+    (
+      "cleanup.py",
+      """
+        seen = []
+
+        def show_fresh(dois):
+            for doi in dois:
+                if doi not in seen:
+                    seen.append(doi)
+                    print(doi)
+        """,
+    ),
+    (
+      "test_cleanup.py",
+      """
+        import cleanup
+
+        def test_fresh(monkeypatch):
+            monkeypatch.setattr("cleanup.seen", [])
+            cleanup.show_fresh(("a", "b", "a"))
+        """,
+    ),
+  ]
+  expect patch_for(files) == ""
+}
+
+test "patching something else by name doesn't cost a list its advice" {
+  files = [
+    (
+      "cleanup.py",
+      """
+        from store import download, read_retracted
+
+        retracted = list(read_retracted())
+
+        def fetch(doi):
+            return download(doi)
+
+        def keep(dois):
+            return [fetch(doi) for doi in dois if doi not in retracted]
+        """,
+    ),
+    (
+      "test_cleanup.py",
+      """
+        from unittest import mock
+        import cleanup
+
+        with mock.patch("cleanup.fetch"), mock.patch("store.retracted"):
+            cleanup.keep(("a", "b"))
+        """,
+    ),
+  ]
+  expect report_on_files(files) == """
+    1. retracted (cleanup.py:3): replace it with a set
+       Order doesn't matter. Duplicates don't matter. Positions don't matter.
+       This assumes that its items can be hashed.
+       cleanup.py:9: scanned for an item, inside 1 loop (no edit)
+       cleanup.py:3: created
+         - retracted = list(read_retracted())
+         + retracted = set(read_retracted())
+
+    1 of 1 list in 2 files can be faster.
 
     """
 }
