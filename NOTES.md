@@ -1,12 +1,7 @@
 # Notes
 
 ## Open questions
-- **Should an excluded script that isn't Python, such as an old one in Python 2, stop the command?** It does,
-  with 1 as before, since it might use my lists. Leave it out of the paths, or move it to a hidden folder.
-- **Should a list that an excluded script makes get edits that are all in mine,** such as an index beside
-  `ids = vendor.load()`? It gets none, since it isn't reported.
-- **Should my list get advice if it meets an excluded script's list, as in a helper that both are passed to?**
-  They're decided together, so it keeps its type, and can only get an index beside it.
+None.
 
 ## Rules that must always hold
 1. After I make the edits, my script gives the same results.
@@ -135,3 +130,6 @@
 - A script is excluded if its file is at or below a PATH, or if a link by which it was found is.
 - Each PATH that covers no script is named. That, and whether every script is excluded, is checked before
   any script is read.
+- An excluded script that isn't Python stops the command too, with 1, since it might use my lists.
+- A list that only excluded scripts make gets no edits, even if they'd all be in my scripts.
+- A list of mine that meets an excluded script's, as in a helper that both are passed to, keeps its type.
