@@ -4,7 +4,7 @@
 None.
 
 ## Rules that must always hold
-1. After I make the edits, my script gives the same results.
+1. After I make the edits, my scripts and their tests give the same results.
 2. A list whose order or duplicates can be observed is never replaced by a set.
 3. A lookup that found the first match still finds the first.
 4. A list that's passed to code that the command can't see keeps its type.
@@ -94,6 +94,14 @@ None.
   string, as `exec`, `runpy`, `cProfile.run` and `doctest` do, can reach every script's globals.
 - So can `timeit`, if its statement or setup might be text. A parameter, a method or a `partial` might be,
   and so might any name in a script with an `import *`, or one that reflection can assign.
+- Literal text names something of mine if it's a script's module and then a global, as in `"jobs.cleanup.ids"`,
+  `"cleanup:ids"` or `"ext://__main__.ids"`, where `__main__` may be any script. So does
+  `patch.multiple("cleanup", ids=[])`. It counts as given to unseen code unless it's only printed, compared,
+  opened, raised or used as an annotation, directly or by way of variables and helpers.
+- Text that names a class, a method, or an object or its attribute puts that object out of sight. Text that
+  names another variable of a class only reaches that variable.
+- If unseen code may replace a helper, by its name or through its module or class, a list that the helper
+  returns, or is handed before the last scan, gets no index beside it.
 - A list is what a display, a comprehension, `list`, `sorted`, `split`, `splitlines` or `readlines`
   makes, or a slice, copy or sum of those. Any other value, such as `json.load`'s, is never replaced.
 - A key isn't indexed if any given script may assign a field of that name, other than as an `__init__`

@@ -117,6 +117,7 @@ fn Tracker.attribute_in(self, slots: [Slot], makers: Map<Id, List<Id>>) -> Attri
 
   exposed_by = @tree().first_in_source(slots.filter_map(slot => @sight.causes.get(slot.owner)))
     else @tree().first_in_source(classes.filter_map(class => @sight.mixed_at.get(class)))
+    else mentions.filter_map(node => @names().variable(node)?.spelled_at).first()
     else mentions.first_where(node => bindings.is_empty() or @accesses.strays.has(node))
   has_default = is_in_class and bindings.any(node => @classes().field(node) is not none)
   only_maker: Id? = if all_makers is [only] and exposed_by is none and not has_default {

@@ -1,8 +1,8 @@
 // Works out which variable each name means, by Python's rules of scope.
-part imports, targets, timers
+part dotted, imports, targets, timers
 
 import graph
-import ./python { Python }
+import ./python { Kind, Python }
 import ./syntax { File, Id, Tree, is_comprehension }
 
 pub type VariableId = index of Names.variables
@@ -13,6 +13,7 @@ pub data Variable {
   bindings: List<Id> = [],  // the nodes that assign or delete it
   mentions: List<Id> = [],  // those, and the nodes that read it
   exposed_by: Id? = none,   // something that lets unseen code read or assign it
+  spelled_at: Id? = none,   // text that does so, by giving its dotted name
 }
 
 pub type Names {
@@ -25,6 +26,7 @@ pub type Names {
   pub readonly files_with_star_import: Set<Size> = Set(),
   imported_as: Map<(Size, Text), Text> = Map(),  // what a file imports under each name
   imports: Imports = Imports {},
+  spelled_attributes: Set<Text> = Set(),  // those that unseen code may be told to replace
 }
 
 pub fn Names.new(tree: Tree) -> Names {
@@ -36,6 +38,7 @@ pub fn Names.new(tree: Tree) -> Names {
   names.list_mentions()
   names.find_exposed()
   names.expose_imported()
+  names.expose_spelled()
   names.expose_timed()
   names
 }
@@ -47,7 +50,8 @@ pub fn Names.variable(self, node: Id) -> read Variable? { @variables[try @meanin
 
 // An import or `__all__` lets unseen code read a variable, but it takes reflection to assign it.
 pub fn Names.may_be_assigned_unseen(self, variable: Variable) -> Bool {
-  variable.exposed_by is some(cause) and cause.kind is not :imported | :string
+  variable.spelled_at is not none
+    or (variable.exposed_by is some(cause) and cause.kind is not :imported | :string)
 }
 
 // Whether a name would mean the same if it were moved to where `node` is.
@@ -201,16 +205,18 @@ fn Names.reach_of(self, node: Id) -> List<Reach> {
 // These hand over a module, or run code from a file or a string.
 table reaches_any_module(owner: Str, name: Str) -> Bool {
   _                                | "__main__" or "__globals__" or "f_globals" => true
-  _                                | "__import__" or "import_module" => true
+  _                                | "__import__" or "import_module"  => true
   _                                | "exec_module" or "load_module" or "load_source" => true
-  "sys"                            | "modules"                       => true
-  "inspect"                        | "getmodule"                     => true
-  "pkgutil"                        | "resolve_name"                  => true
-  "pydoc"                          | "locate"                        => true
-  "runpy"                          | "run_path" or "run_module"      => true
-  "cProfile" or "profile" or "pdb" | "run"                           => true
-  "doctest"                        | "testmod" or "testfile"         => true
-  _                                | _                               => false
+  "sys"                            | "modules"                        => true
+  "inspect"                        | "getmodule"                      => true
+  "pkgutil"                        | "resolve_name"                   => true
+  "pydoc"                          | "locate"                         => true
+  "runpy"                          | "run_path" or "run_module"       => true
+  "cProfile" or "profile" or "pdb" | "run"                            => true
+  "doctest"                        | "testmod" or "testfile"          => true
+  "doctest"                        | "DocTestSuite" or "DocFileSuite" => true
+  "doctest"                        | "DocTestFinder" or "run_docstring_examples" => true
+  _                                | _                                => false
 }
 
 // Returns the name of the module that an attribute or an import may take a name from, or "".

@@ -154,7 +154,7 @@ fn Tracker.start_target(edit self, target: Id) {
   if @names().variable_id(target) is some(id) and @names().variables[id].exposed_by is some(cause) {
     @connect(:variable(id), :lost(cause))
     @put(:variable(id), :unseen)
-    if @classes().body_of(target) is some(class) { @lose(:class(class), cause) }
+    if @classes().body_of(target) is some(class) { @expose_member(target, class, cause) }
   }
 
   parent = target.parent

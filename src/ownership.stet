@@ -75,10 +75,21 @@ fn Survey.find_standings(self, uses: [Use]) -> List<Standing>? {
   is_saved = uses.any(use => use.operation == :escape)
   late = @keep_late(risky, scans, owner, is_saved)
   for at, use in uses {
-    if late.has(use.node) and standings[at] == :early { standings[at] = :late }
+    if standings[at] != :early { continue }
+
+    if late.has(use.node) {
+      standings[at] = :late
+    } else if @flow.calls.call_given(use.node) is some(call) and @may_reach_mock(call) {
+      return none
+    }
   }
 
   standings
+}
+
+// What replaces a helper may change the list that it's handed, or return one that it keeps.
+fn Survey.may_reach_mock(self, call: Id) -> Bool {
+  @flow.calls.callees(call).any(definition => @flow.names().may_be_replaced(definition))
 }
 
 // Returns those of an owner's uses that come after the last scan. That's only traced from one
@@ -156,6 +167,7 @@ fn Survey.is_private(self, name: Id) -> Bool {
 
 fn Survey.is_fresh(self, value: Id, edit known: Freshness) -> Bool {
   if @flow.makes_list(value) { return true }
+  if @may_reach_mock(value) { return false }
 
   @flow.calls.is_sure_to_run(value) and @flow.calls.callees(value).all(definition => {
     if not known.has(definition) {

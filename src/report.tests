@@ -1218,3 +1218,15 @@ test "patching something else by name doesn't cost a list its advice" {
 
     """
 }
+
+test "a list that's named by text is kept for that text's line, whatever else reaches it" {
+  (source, name) = each(
+    ("xs = []\nwhile a in xs: pass\nsave(xs)", "xs"),
+    ("__all__ = ['xs']\nxs = []\nwhile a in xs: pass", "xs"),
+    ("def load():\n  ys = []\n  while a in ys: pass\n  return ys\nxs = load()", "xs"),
+    ("class C:\n  xs = []\nwhile a in C().xs: pass\nsave(C)", "C.xs"),
+  )
+  text = report_on_files([("a.py", source), ("b.py", "\npatch('a.{name}')")])
+  expect text.contains(": keep it as it is\n")
+  expect text.contains("within reach of code that can't be seen (b.py:2).")
+}

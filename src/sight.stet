@@ -17,6 +17,17 @@ fn Tracker.lose(edit self, value: Value, cause: Id) {
   }
 }
 
+// Text that names a class's variable only reaches that. What replaces a method is given the object.
+fn Tracker.expose_member(edit self, name: Id, class: Id, cause: Id) {
+  if @names().variable(name)?.spelled_at != cause or @classes().is_function(name) {
+    return @lose(:class(class), cause)
+  }
+
+  slot = @slot(:body(class), name)
+  @connect(slot, :lost(cause))
+  @put(slot, :unseen)
+}
+
 fn Tracker.lose_class_around(edit self, node: Id) {
   if @names().class_around(node) is some(class) { @lose(:class(class), node) }
 }
@@ -131,11 +142,7 @@ fn Tracker.only_names_class(self, node: Id) -> Bool {
     return @classes().class_named(node) is not none
   }
 
-  var outer = node
-  while outer.parent.kind is :subscript | :tuple | :list | :binary_operation {
-    outer = outer.parent
-  }
-
+  outer = @tree().outermost_type(node)
   outer.role == :annotation
     or (outer.role == :argument
       and @names().called_builtin(outer.parent) is some("isinstance" | "issubclass"))

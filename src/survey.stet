@@ -110,7 +110,7 @@ fn Survey.sum_up(self, members: [Id], take uses: List<Use>, repeated: Set<Id>) -
   }
 
   home = try @find_home(members, uses)
-  if @find_standings(uses) is some(standings) {
+  if @find_spelling(members) is none and @find_standings(uses) is some(standings) {
     for at, edit use in uses { use.standing = standings[at] }
   }
 
@@ -172,13 +172,18 @@ fn Survey.gather(self, members: [Id]) -> List<Use> {
 
   // That an object is out of sight comes first, since that's why its methods' results escape.
   causes = members.filter_map(node => @flow.attribute(node)?.exposed_by)
-  if @tree().first_in_source(causes) is some(cause) {
+  if (@find_spelling(members) else @tree().first_in_source(causes)) is some(cause) {
     uses.insert(0, @use(cause, :exposed))
   } else if members.filter_map(node => @flow.exposure(node)).first() is some(cause) {
     uses.push(@use(cause, :exposed))
   }
 
   uses
+}
+
+// Returns text that gives unseen code the name of one of a list's variables.
+fn Survey.find_spelling(self, members: [Id]) -> Id? {
+  @tree().first_in_source(members.filter_map(node => @flow.names().variable(node)?.spelled_at))
 }
 
 // Sharpens an operation by what's known once all of the list's changes have been found.

@@ -160,6 +160,16 @@ pub fn Tree.is_condition(self, node: Id) -> Bool {
   outer.role == :test or (outer.parent.kind == :unary_operation and outer.parent.text == "Not")
 }
 
+// Returns the whole of a type such as `Optional[A | B]`, if a node is part of one.
+pub fn Tree.outermost_type(self, node: Id) -> Id {
+  var outer = node
+  while outer.parent.kind is :subscript | :tuple | :list | :binary_operation {
+    outer = outer.parent
+  }
+
+  outer
+}
+
 // Whether a target is given an annotation, and no value.
 pub fn Tree.is_only_annotated(self, target: Id) -> Bool {
   target.parent.kind == :annotated_assign and @find_child(target.parent, :value) is none
