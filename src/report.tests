@@ -1230,3 +1230,49 @@ test "a list that's named by text is kept for that text's line, whatever else re
   expect text.contains(": keep it as it is\n")
   expect text.contains("within reach of code that can't be seen (b.py:2).")
 }
+
+test "a method that a class's body imports is given the object" {
+  files = [
+    (
+      "main.py",
+      """
+        from store import read_dois
+
+        class Index:
+            from saving import save
+
+            def __init__(self):
+                self.ids = list(read_dois())
+
+        index = Index()
+        for doi in read_dois():
+            print(doi in index.ids)
+        index.save()
+        """,
+    ),
+    (
+      "saving.py",
+      """
+        def save(self):
+            print(len(self.ids))
+        """,
+    ),
+  ]
+  expect report_on_files(files) == """
+    1. ids (main.py:7): keep it as it is
+       Order, duplicates and positions may all matter.
+       It keeps its type, since it's within reach of code that can't be seen (main.py:4).
+       main.py:11: scanned for an item, inside 1 loop
+
+    0 of 1 list in 2 files can be faster.
+
+    """
+}
+
+test "a list that a class's body imports can be measured through the class" {
+  files = [
+    ("settings.py", "SKIP = ['a', 'b', 'a']\nwhile doi in SKIP: pass"),
+    ("main.py", "class Config:\n  from settings import SKIP\nprint(len(Config().SKIP))"),
+  ]
+  expect report_on_files(files).starts_with("1. SKIP (settings.py:1): make it a list that carries")
+}
