@@ -76,6 +76,7 @@ None.
 - All objects of a class are decided together, and so are two classes if one expression may be an object of
   either. A method's `self` may be of any subclass. If an expression may also be an object from unseen code,
   the class's lists keep their type, as within reach of unseen code at the first such expression.
+- An import in a class's body counts as assigning that value there.
 - Showing or comparing a dataclass does the same to the fields that its generated methods use.
 - An object is out of sight if it or its class is passed to unseen code, put in a container or held by an
   object that's out of sight, or if reflection may reach its attributes. So is one whose class has an unseen

@@ -258,7 +258,8 @@ fn Classes.hides_objects(self, binding: Id) -> Bool {
       or (is_special(binding.text) and kind != :plain)
   }
 
-  value = @tree().find_child(binding.statement, :value) else return is_special(binding.text)
+  binder = if binding.parent.kind == :imported { binding.parent } else { binding.statement }
+  value = @tree().find_child(binder, :value) else return is_special(binding.text)
   is_data = value.kind is :none_constant | :string | :integer | :tuple | :list | :set | :dict
   @may_be_method(value) or (is_special(binding.text) and not is_data)
 }

@@ -255,7 +255,7 @@ fn Flow.assigned_to(self, node: Id) -> List<Id>? {
     if node == declaration { return [] }
   }
 
-  if node.role == :value and parent.kind is :assign | :annotated_assign | :walrus {
+  if node.role == :value and parent.kind is :assign | :annotated_assign | :walrus | :imported {
     return @tree().children_as(parent, :target)
   }
 

@@ -5,6 +5,7 @@ part of names
 type Imports {
   originals: Map<VariableId, VariableId> = Map(),  // what `from m import x` is another name for
   modules: Map<VariableId, Size> = Map(),          // the file that `import m` names
+  held_by_classes: Map<Id, Size> = Map(),          // the same, for an import in a class's body
   followed: Set<Id> = Set(),
 }
 
@@ -14,7 +15,8 @@ fn Imports.original(self, variable: VariableId) -> VariableId {
   id
 }
 
-// Whether this is the name that an import binds, and it stands for something in a given script.
+// Whether this is the name that an import binds, or its value in a class's body, and it stands for
+// something in a given script.
 pub fn Names.is_followed_import(self, node: Id) -> Bool { @imports.followed.has(node) }
 
 // Whether a name or an attribute stands for one of the given scripts.
@@ -122,8 +124,10 @@ fn full_name(package: Str, name: Str) -> Text {
   if package.ends_with(".") { package + name } else { "{package}.{name}" }
 }
 
-// Links the name that an import binds to what it imports, or returns false.
-fn Names.follow_import(edit self, layout: Layout, imported: Id, bound: VariableId) -> Bool {
+// What an import takes from the given scripts.
+type Taken = variable(VariableId) | script(Size)
+
+fn Names.find_taken(self, layout: Layout, imported: Id) -> Taken? {
   importer = @tree.files[imported.file]
   var module_name = copy imported.text
   if imported.parent.kind == :from_import {
@@ -132,21 +136,37 @@ fn Names.follow_import(edit self, layout: Layout, imported: Id, bound: VariableI
     if layout.find_module(importer, from) is some(file)
         and @top_level(file, imported.text) is some(original) {
       // In a package, the name could mean a variable or a submodule.
-      if layout.find_module(importer, module_name) is not none { return false }
-      if @imports.original(original) == bound { return false }
+      if layout.find_module(importer, module_name) is not none { return none }
 
-      @imports.originals[bound] = original
-      return true
+      return :variable(original)
     }
-  } else if module_name.starts_with("{@variables[bound].name}.") {
-    return false  // `import a.b` binds the package a.
+  } else if module_name.starts_with("{imported.children[0].text}.") {
+    return none  // `import a.b` binds the package a.
   }
 
-  file = layout.find_module(importer, module_name) else return false
-  if @tree.files[file].is_package() { return false }
+  file = try layout.find_module(importer, module_name)
+  if @tree.files[file].is_package() { none } else { :script(file) }
+}
 
-  @imports.modules[bound] = file
-  true
+// Links the name that an import binds to what it imports.
+fn Names.follow_import(edit self, layout: Layout, name: Id, bound: VariableId) {
+  match @find_taken(layout, name.parent) else return {
+    :variable(original) if @imports.original(original) == bound => return
+    :variable(original) => @imports.originals[bound] = original
+    :script(file) => @imports.modules[bound] = file
+  }
+
+  @imports.followed.add(name)
+}
+
+// A class keeps a variable of its own, so it's the import's value that's linked.
+fn Names.follow_into_class(edit self, layout: Layout, value: Id) {
+  match @find_taken(layout, value.parent) else return {
+    :variable(original) => @meanings[value] = original
+    :script(file) => @imports.held_by_classes[value] = file
+  }
+
+  @imports.followed.add(value)
 }
 
 fn Names.follow_imports(edit self) {
@@ -156,12 +176,13 @@ fn Names.follow_imports(edit self) {
     if node.access != :load and @meanings[id] is some(bound) { binding_counts.increment(bound) }
   }
 
-  for id: Id, node in @tree.nodes {
-    if node.parent.kind != :imported { continue }
+  for node in @tree.nodes {
+    if node.kind != :imported { continue }
 
-    bound = @meanings[id] else continue
-    if binding_counts.get(bound) == 1 and @follow_import(layout, node.parent, bound) {
-      @imports.followed.add(id)
+    if node.children is [_, value] {
+      @follow_into_class(layout, value)
+    } else if node.children is [name] and @meanings[name] is some(bound) {
+      if binding_counts.get(bound) == 1 { @follow_import(layout, name, bound) }
     }
   }
 
@@ -220,6 +241,8 @@ fn Names.expose_imported(edit self) {
     if @may_be_submodule(id) {
       for file in files_by_part.get(node.text) else [] { @expose_module(file, id) }
     }
+
+    if @imports.held_by_classes.get(id) is some(file) { @expose_module(file, id) }
 
     meaning = @meanings[id] else continue
     if node.kind == :attribute and node.access != :load { @expose(meaning, id) }

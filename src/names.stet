@@ -156,7 +156,8 @@ fn Names.look_up(self, innermost: Id, name: Str) -> VariableId? {
 
 fn Names.resolve_names(edit self) {
   for id: Id, node in @tree.nodes {
-    if node.kind is :name | :parameter and node.access != :declare {
+    is_imported_value = node.role == :value and node.parent.kind == :imported
+    if node.kind is :name | :parameter and node.access != :declare and not is_imported_value {
       @meanings[id] = @look_up(@scopes[id], node.text)
     }
   }

@@ -28,14 +28,15 @@ fn is_x_exposed(rest: Str) -> Bool {
 }
 
 test is_x_exposed {
-  "print(x, vars(options))" => false
-  "__all__ = ['y']"         => false
-  "__all__ = ['x']"         => true
-  "eval(text)"              => true
-  "print(vars())"           => true
-  "from other import *"     => true
-  "sys.modules[__name__].x" => true
-  "class C:\n  x = x"       => true
+  "print(x, vars(options))"               => false
+  "__all__ = ['y']"                       => false
+  "__all__ = ['x']"                       => true
+  "eval(text)"                            => true
+  "print(vars())"                         => true
+  "from other import *"                   => true
+  "sys.modules[__name__].x"               => true
+  "class C:\n  x = x"                     => true
+  "class C:\n  from timeit import timeit" => true
 }
 
 test "only some reflection reaches a function's own variables" {

@@ -163,6 +163,7 @@ fn Tracker.start_target(edit self, target: Id) {
   is_given = match parent.kind {
     :assign | :annotated_assign | :walrus | :tuple | :list | :starred => true
     :augmented_assign => true
+    :imported if parent.children.size > 1 => true
     :other => parent.parent.kind == :with_statement
     :function => (target.kind == :parameter and target.role != :other)
       or (target.role == :target and @classes().methods.has(parent))
@@ -224,7 +225,7 @@ fn Tracker.consume(edit self, node: Id, value: Value) {
   if @calls.call_given(node) is not none or parent.kind == :tuple { return }
 
   match parent.kind {
-    :assign | :annotated_assign | :walrus if node.role == :value => {
+    :assign | :annotated_assign | :walrus | :imported if node.role == :value => {
       for target in @tree().children_as(parent, :target) { @put(:node(target), value) }
       if parent.kind == :walrus { @put(:node(parent), value) }
     }

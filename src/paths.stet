@@ -130,7 +130,8 @@ fn Calls.end_of(self, node: Id, role: Role) -> List<Point> {
 fn Calls.steps_of(self, node: Id) -> List<Id> {
   match node.kind {
     :function | :lambda => node.children.filter(child => child.role != :body)
-    :assign | :annotated_assign | :walrus => node.children.sorted_by(child => child.role != :value)
+    :assign | :annotated_assign | :walrus | :imported =>
+      node.children.sorted_by(child => child.role != :value)
     else => node.children
   }
 }

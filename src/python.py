@@ -102,6 +102,7 @@ ROLES = {
 
 ACCESSES = {ast.Store: Access.store, ast.Del: Access.delete, Access: Access.declare}
 COMPREHENSIONS = (ast.ListComp, ast.SetComp, ast.DictComp, ast.GeneratorExp)
+DEFINITIONS = (ast.FunctionDef, ast.AsyncFunctionDef, ast.ClassDef)
 MARKERS = (ast.expr_context, ast.boolop, ast.operator, ast.unaryop, ast.cmpop)
 
 # The statements and patterns that bind a name without an ast.Name, and the field that holds it.
@@ -146,7 +147,7 @@ def nested_clauses(comprehension):
     return inner[0]
 
 
-def children(node):
+def children(node, scope):
     if isinstance(node, COMPREHENSIONS):
         yield Role.body, nested_clauses(node)
         return
@@ -154,7 +155,10 @@ def children(node):
         for name in node.names:
             yield Role.target, ast.Name(name, Access.declare)
     elif isinstance(node, ast.alias) and node.name != "*":
-        yield Role.target, ast.Name(node.asname or node.name.partition(".")[0], ast.Store())
+        name = node.asname or node.name.partition(".")[0]
+        yield Role.target, ast.Name(name, ast.Store())
+        if scope is Kind("class"):
+            yield Role.value_, ast.Name(name, ast.Load())
     elif name := getattr(node, BINDERS.get(type(node), ""), None):
         yield Role.target, ast.Name(name, ast.Store())
     elif default := getattr(node, "default", None):
@@ -206,9 +210,9 @@ def span(node, line_starts):
 def flatten(tree, source):
     line_starts = [0, *itertools.accumulate(map(len, source.splitlines(keepends=True)))]
     nodes = []
-    pending = [(tree, Role.other, 0, (0, len(source)), False)]
+    pending = [(tree, Role.other, 0, (0, len(source)), False, None)]
     while pending:
-        node, role, parent, offsets, is_in_string = pending.pop()
+        node, role, parent, offsets, is_in_string, scope = pending.pop()
 
         # Python 3.11 misplaces what's inside an f-string, so that gets the whole string's span.
         if hasattr(node, "lineno") and not is_in_string:
@@ -224,8 +228,10 @@ def flatten(tree, source):
         is_async = is_async or bool(getattr(node, "is_async", False))
 
         is_in_string = is_in_string or isinstance(node, ast.JoinedStr)
-        for child_role, child in reversed(list(children(node))):
-            pending.append((child, child_role, len(nodes), offsets, is_in_string))
+        if isinstance(node, DEFINITIONS):
+            scope = kind
+        for child_role, child in reversed(list(children(node, scope))):
+            pending.append((child, child_role, len(nodes), offsets, is_in_string, scope))
         nodes.append(ParsedNode(kind, role, access, parent, *offsets, is_async, label))
     return nodes
 

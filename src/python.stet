@@ -87,7 +87,8 @@ pub type Role =
 pub type Access = load | store | delete | declare
 
 // The nodes of a file come parent first. Every name that a statement binds, even that of a def or
-// an import, is a `name` or a `parameter` with `store` access.
+// an import, is a `name` or a `parameter` with `store` access. In a class's body, an import is an
+// assignment, whose value is a second `name` that stands for what's imported.
 pub data ParsedNode {
   kind: Kind,
   role: Role,

@@ -8,6 +8,7 @@ fn Names.may_time_text(self, node: Id) -> Bool {
 
   timer = @variable(node.children[0]) else return true
   timer.exposed_by is not none
+    or timer.scope.kind == :class
     or timer.mentions.any(each => each.access == :load and not @times_only_functions(each))
 }
 
