@@ -101,8 +101,8 @@ None.
   opened, raised or used as an annotation, directly or by way of variables and helpers.
 - Text that names a class, a method, or an object or its attribute puts that object out of sight. Text that
   names another variable of a class only reaches that variable.
-- If unseen code may replace a helper, by its name or through its module or class, a list that the helper
-  returns, or is handed before the last scan, gets no index beside it.
+- If text names a helper or a method, even as in `patch.object(cleanup, "load")`, a list that it returns, or
+  is handed before the last scan, gets no index beside it.
 - A list is what a display, a comprehension, `list`, `sorted`, `split`, `splitlines` or `readlines`
   makes, or a slice, copy or sum of those. Any other value, such as `json.load`'s, is never replaced.
 - A key isn't indexed if any given script may assign a field of that name, other than as an `__init__`

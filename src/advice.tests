@@ -943,3 +943,9 @@ test "a list that's only made in an excluded script gets no edit in mine either"
     .edits()
     .is_empty()
 }
+
+test "only a helper that text names is taken to be replaced" {
+  source = "def load(): return []\ndef run():\n  xs = load()\n  while a in xs: pass\n"
+  expect container_for(source + "import_module(name)") == :companion
+  expect container_for(source + "patch('a.load')") == :list
+}

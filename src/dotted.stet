@@ -108,9 +108,9 @@ fn Names.parameter_taking(self, argument: Id) -> Id? {
     .get(earlier.size)
 }
 
-// Whether unseen code may put something else in the place of a def, as a test does with a mock.
+// Whether unseen code may be told to put something else in the place of a def, such as a mock.
 pub fn Names.may_be_replaced(self, definition: Id) -> Bool {
   variable = @variable(@tree.child(definition, :target)) else return true
-  @may_be_assigned_unseen(variable)
-    or (variable.scope.kind == :class and @spelled_attributes.has(definition.text))
+  is_attribute = variable.scope.kind == :class or variable.exposed_by is not none
+  variable.spelled_at is not none or (is_attribute and @spelled_attributes.has(definition.text))
 }
