@@ -10,6 +10,12 @@ data Watch {
   is_interleaved: Bool = false,  // whether it only takes turns with the scans
 }
 
+// Returns the first place in the source at which an index of the list could be rebuilt or emptied.
+fn Lineage.find_spoiler(edit self, list: Surveyed) -> Id? {
+  spoilers = [@find_rebuild(list), @survey.find_emptying(list)].filter_map(node => node)
+  @survey.tree().first_in_source(spoilers)
+}
+
 // Returns the first place in the source at which an index of the list could be rebuilt like that.
 fn Lineage.find_rebuild(edit self, list: Surveyed) -> Id? {
   survey = @survey

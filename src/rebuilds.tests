@@ -9,10 +9,16 @@ fn check_rebuild(sample: Str) {
   tree = parse(source)
   names = Names(tree)
   calls = Calls(names)
-  lists = find_lists(Flow(calls))
+  flow = Flow(calls)
+  lists = find_lists(flow)
   list = lists.first_where(each => each.name == "xs") else panic("the sample has a list named xs")
   expect list.uses.any(use => use.is_slow)
-  expect list.rebuild.map(node => tree.line(node) - 1)
+
+  // That isn't asked of a list that could have no index anyway.
+  survey = Survey(flow)
+  var lineage = Lineage { survey }
+  rebuild = if list.may_have_index() { list.rebuild } else { lineage.find_spoiler(list) }
+  expect rebuild.map(node => tree.line(node) - 1)
     == source.lines().find_where(line => line.ends_with("#!"))
 }
 

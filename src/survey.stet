@@ -47,6 +47,11 @@ pub data Surveyed {
 // Returns the keys that it's looked up by.
 pub fn Surveyed.keys(self) -> List<Key> { Set.of(@uses.filter_map(use => use.lookup?.key)).keys() }
 
+// A list that keeps its type can only have an index beside it, and that takes an owner.
+fn Surveyed.may_have_index(self) -> Bool {
+  @has_one_owner() or not @uses.any(use => use.operation.is_unseen() or use.operation == :foreign)
+}
+
 type Survey {
   flow: read Flow,
   field_changes: FieldChanges = FieldChanges {},
@@ -57,14 +62,18 @@ type Survey {
 
 fn Survey.tree(self) -> read Tree { @flow.tree() }
 
-// Returns the lists that have a name and a home, in the order that they appear.
-pub fn find_lists(flow: Flow) -> List<Surveyed> {
+fn Survey.new(flow: Flow) -> Survey {
   var survey = Survey { flow }
   survey.field_changes = survey.find_field_changes()
   survey.unhashables = survey.find_unhashables()
   survey.growths = survey.find_growths()
   survey.handouts = survey.find_handouts()
+  survey
+}
 
+// Returns the lists that have a name and a home, in the order that they appear.
+pub fn find_lists(flow: Flow) -> List<Surveyed> {
+  survey = Survey(flow)
   var uses_by_group = Map<Id, List<Use>>(), scans = Set<Id>()
   for id: Id, _ in flow.tree().nodes {
     if flow.group(id) == id and survey.examine(flow.members(id)) is some(uses) {
@@ -78,9 +87,7 @@ pub fn find_lists(flow: Flow) -> List<Surveyed> {
   var lineage = Lineage { survey }
   uses_by_group.filter_map((group, uses) => {
     list = try survey.sum_up(flow.members(group), uses, repeated)
-    rebuild = survey.tree().first_in_source(
-      [lineage.find_rebuild(list), survey.find_emptying(list)].filter_map(node => node)
-    )
+    rebuild: Id? = if list.may_have_index() { lineage.find_spoiler(list) } else { none }
     Surveyed { ..list, rebuild }
   })
 }
