@@ -29,7 +29,15 @@ type Lineage {
   survey: read Survey,
   bindings: Map<Id, List<Id>> = Map(),  // for each holder, the sites that can assign it
   sites: Map<Id, List<Id>> = Map(),     // for each group, its changes in place and its scans
+  steps_left: Int = 0,                  // for the list that's being traced
+  spare_steps: Int = 3_000_000,         // for all those that need more than their own
 }
+
+// Most lists take a few hundred steps, and a million take about a second.
+const own_steps = 10_000
+const steps_per_member = 100
+
+type TooTangled {}
 
 fn Walk.number(edit self, step: Step) -> Int {
   @steps.add(step)
@@ -128,6 +136,9 @@ fn Lineage.walk(edit self, watch: Watch, scanned: Set<Id>) -> Walk {
 
   var done = 0
   while done < walk.steps.size {
+    if @steps_left == 0 { fail TooTangled {} }
+
+    @steps_left -= 1
     step = copy walk.steps.key_at(done)
     next = match step {
       :value(node, :same_list) => @trace_value(edit walk, node, :same_list)

@@ -17,13 +17,14 @@ fn Lineage.find_spoiler(edit self, list: Surveyed) -> Id? {
 }
 
 // Returns the first place in the source at which an index of the list could be rebuilt like that.
+// If that's too tangled to trace, any place that makes, sorts or clears it many times will do.
 fn Lineage.find_rebuild(edit self, list: Surveyed) -> Id? {
   survey = @survey
   scans = list.uses.filter(use => use.operation.can_use_index())
-  suspects = list.uses.filter(use => {
-    (use.operation.is_creation() or use.operation is :reorder | :clear)
-      and survey.flow.calls.may_repeat(use.node)
-  })
+  suspects = list.uses
+    .filter(use => use.operation.is_creation() or use.operation is :reorder | :clear)
+    .map(use => use.node)
+    .filter(node => survey.flow.calls.may_repeat(node))
 
   slow_scans = scans.filter(use => use.is_slow).map(use => use.node)
   if suspects.is_empty() or slow_scans.is_empty() { return none }
@@ -31,6 +32,23 @@ fn Lineage.find_rebuild(edit self, list: Surveyed) -> Id? {
   group = survey.flow.group(list.home)
   scanned = scans.map(use => use.node)
   @learn_sites(group, scanned)
+
+  // A tangled list leaves half of the spare steps for the others.
+  @steps_left = own_steps + steps_per_member * survey.flow.members(group).size + @spare_steps / 2
+  kept_back = @spare_steps - @spare_steps / 2
+  rebuilds = @find_rebuilds(group, scanned, slow_scans, suspects) catch TooTangled { suspects }
+  @spare_steps = min(@spare_steps, kept_back + @steps_left)
+  survey.tree().first_in_source(rebuilds)
+}
+
+fn Lineage.find_rebuilds(
+  edit self,
+  group: Id,
+  scanned: [Id],
+  slow_scans: [Id],
+  suspects: [Id],
+) -> List<Id> {
+  survey = @survey
   by_runner = survey.climb_to_loops(scanned)
   is_scanned = Set.of(scanned)
   var rebuilds = List<Id>()
@@ -42,11 +60,11 @@ fn Lineage.find_rebuild(edit self, list: Surveyed) -> Id? {
     rebuilds += @rebuilds_in(Watch { group, around, scans: leading }, is_scanned)
   }
 
-  for around in Set.of(survey.interleaved_loops(slow_scans, suspects.map(use => use.node))) {
+  for around in Set.of(survey.interleaved_loops(slow_scans, suspects)) {
     rebuilds += @rebuilds_in(Watch { group, around, is_interleaved: true }, is_scanned)
   }
 
-  survey.tree().first_in_source(rebuilds)
+  rebuilds
 }
 
 fn Survey.start_of_turn(self, around: Id) -> Point {
