@@ -32,7 +32,7 @@ fn Survey.whole(self, node: Id) -> Stretch { Stretch { first: node, last: node.l
 fn Survey.find_changes(self, members: [Id], changed: [Id]) -> Changes {
   calls = @flow.calls
   is_shared = members.any(member => @is_shared(member))
-  handovers = @find_handovers(members)
+  handovers = @find_handovers(if is_shared { [] } else { members })
 
   // A function can only change a list that isn't shared if it's handed that list.
   var sites = copy changed

@@ -35,6 +35,15 @@ type Value =
   | tuple(Id)      // one that's on its way to be taken apart
   | builtin        // a string, a container or the like
   | unseen
+  | tangled  // any of too many objects to follow, which always comes along with `unseen`
+
+// Most nodes only ever hold these, so they take no set.
+data Plain { builtin: Bool = false, unseen: Bool = false }
+
+// Objects are followed exactly until nodes have been given this many beyond the size of a crowd.
+// That takes hundreds of classes with a base in common.
+const max_crowded = 500_000
+const crowd_size = 16
 
 // What has attributes: all of a class's objects, or the class itself.
 type Owner = objects(Id) | body(Id)
@@ -56,7 +65,10 @@ type Cell =
 type Tracker {
   calls: read Calls,
   found: Objects = Objects {},
+  plain: SideTable<Id, Plain>,
   values: Map<Cell, Set<Value>> = Map(),
+  room: Int,  // for how many more values in crowded nodes
+  crowded_out: Set<Value> = Set(),
   edges: Map<Cell, Set<Cell>> = Map(),
   pending: List<(Cell, Value)> = [],
   made: Set<Id> = Set(),
@@ -71,8 +83,8 @@ fn Tracker.classes(self) -> read Classes { @calls.classes }
 // `calls` only has to know the calls of plain functions.
 pub fn find_objects(calls: Calls) -> Objects { track(calls).found }
 
-fn track(calls: Calls) -> Tracker {
-  var tracker = Tracker { calls }
+fn track(calls: Calls, room: Int = max_crowded) -> Tracker {
+  var tracker = Tracker { calls, room, plain: SideTable.filled(calls.tree().nodes, Plain {}) }
   tracker.put(:anything, :unseen)
   for id: Id, _ in calls.tree().nodes { tracker.start(id) }
   tracker.settle()
@@ -97,10 +109,42 @@ fn Tracker.put(edit self, cell: Cell, value: Value) {
     return @put(cell, :builtin)
   }
 
-  if @values.get_or_insert(cell, Set()).add(value) { @pending.push((cell, value)) }
+  is_new = match (cell, value) {
+    (:node(node), :builtin) => not replace(edit @plain[node].builtin, true)
+    (:node(node), :unseen) => not replace(edit @plain[node].unseen, true)
+    (:node(node), :object(_) | :class(_) | :method_of(_)) => @admit(node, value)
+    (:handed(_), _) => true  // Only its own node gives it values, and gives each once.
+    (:lost(_), :builtin | :unseen) => false
+    else => @values.get_or_insert(cell, Set()).add(value)
+  }
+
+  if is_new { @pending.push((cell, value)) }
 }
 
-fn Tracker.values_in(self, cell: Cell) -> List<Value> { @values.get(cell)?.keys() else [] }
+// What there's no room for goes out of sight, as if it had passed through unseen code.
+fn Tracker.admit(edit self, node: Id, value: Value) -> Bool {
+  edit held = @values.get_or_insert(:node(node), Set())
+  if held.size < crowd_size or held.has(value) { return held.add(value) }
+  if @room > 0 {
+    @room -= 1
+    return held.add(value)
+  }
+
+  if @crowded_out.add(value) { @lose(value, node) }
+  @put(:node(node), :unseen)
+  @put(:node(node), :tangled)
+  false
+}
+
+fn Tracker.values_in(self, cell: Cell) -> List<Value> {
+  var found = @values.get(cell)?.keys() else []
+  if cell is :node(node) {
+    if @plain[node].builtin { found.push(:builtin) }
+    if @plain[node].unseen { found.push(:unseen) }
+  }
+
+  found
+}
 
 fn Tracker.connect(edit self, from: Cell, to: Cell) {
   if not @edges.get_or_insert(from, Set()).add(to) { return }
@@ -212,9 +256,21 @@ fn Tracker.store(edit self, target: Id, value: Value) {
   }
 }
 
+// Any property or special method may run on a tangled value, and may give another such value.
+fn Tracker.tangle_around(edit self, node: Id) {
+  parent = node.parent
+  @found.hooks.add(if parent.kind == :attribute { parent } else { node })
+  is_operand = parent.kind is :attribute | :binary_operation | :unary_operation
+  if is_operand or node.role == :callee {
+    @put(:node(parent), :unseen)
+    @put(:node(parent), :tangled)
+  }
+}
+
 // Does with a value what the code around its node does.
 fn Tracker.consume(edit self, node: Id, value: Value) {
   parent = node.parent
+  if value == :tangled { @tangle_around(node) }
   if parent.kind == :attribute { return @access(parent, value) }
   if value is :object(class) and @classes().all[class].has_special_methods {
     @found.hooks.add(node)

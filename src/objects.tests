@@ -1,4 +1,4 @@
-import ./samples { parse }
+import ./samples { find, parse }
 
 const heading = """
   class A:
@@ -181,4 +181,20 @@ test attributes_named_xs {
   "class A:\n  xs = []\n  locals()\nA()"                        => "2 !3"
   "xs = []\nclass A:\n  xs = xs\nA()"                           => "3 3 !3"
   "class A: pass\nA().xs"                                       => "2 !2"
+}
+
+test "once there's no room, an object that joins a crowd goes out of sight, and no other does" {
+  kinds = List.filled_by(crowd_size + 4, at => "class Kind{at}(Base): pass\nKind{at}().f()\n")
+  tree = parse("class Base:\n  def f(self): -self.a\n{kinds.join("")}class C: pass\nC()")
+  names = Names(tree)
+  calls = Calls.of_functions(names)
+  for room in [0, 100] {
+    tracker = track(calls, room)
+    lost = calls.classes.all.keys().filter(class => tracker.sight.causes.has(:objects(class)))
+    expect lost.size == if room == 0 { 4 } else { 0 }
+    expect lost.all(class => tree.nodes[class].text.starts_with("Kind"))
+
+    // What's read from such an object may have special methods too.
+    expect tracker.found.hooks.has(find(tree, 2, "self.a")) == (room == 0)
+  }
 }

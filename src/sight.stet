@@ -13,7 +13,7 @@ fn Tracker.lose(edit self, value: Value, cause: Id) {
     :class(class) => for descendant in @calls.classes.all[class].descendants {
       @sight.losses.push((:objects(descendant), cause))
     }
-    :tuple(_) | :builtin | :unseen => {}
+    :tuple(_) | :builtin | :unseen | :tangled => {}
   }
 }
 
@@ -69,7 +69,7 @@ fn Tracker.give_class(edit self, method: Id, class: Id) {
 
 // An unseen object may be of the same class, as one from `pickle.load` is, with anything in it.
 fn Tracker.note_mixing(edit self, node: Id, value: Value) {
-  if value is not :object(_) | :unseen or not @values[:node(node)].has(:unseen) { return }
+  if value is not :object(_) | :unseen or not @plain[node].unseen { return }
 
   for each in if value == :unseen { @values_in(:node(node)) } else { [value] } {
     :object(class) = each else continue
