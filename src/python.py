@@ -1,5 +1,6 @@
 """Turns Python's syntax tree into the flat list of nodes that python.stet describes."""
 import ast
+import functools
 import io
 import itertools
 import sys
@@ -101,9 +102,11 @@ ROLES = {
 }
 
 ACCESSES = {ast.Store: Access.store, ast.Del: Access.delete, Access: Access.declare}
-COMPREHENSIONS = (ast.ListComp, ast.SetComp, ast.DictComp, ast.GeneratorExp)
-DEFINITIONS = (ast.FunctionDef, ast.AsyncFunctionDef, ast.ClassDef)
-MARKERS = (ast.expr_context, ast.boolop, ast.operator, ast.unaryop, ast.cmpop)
+COMPREHENSIONS = {ast.ListComp, ast.SetComp, ast.DictComp, ast.GeneratorExp}
+DEFINITIONS = {ast.FunctionDef, ast.AsyncFunctionDef, ast.ClassDef}
+ASYNC = {ast.AsyncFunctionDef, ast.AsyncFor, ast.AsyncWith}
+LEAVES = {ast.Name, ast.Constant}
+MARKER_FIELDS = {"ctx", "op", "ops"}
 
 # The statements and patterns that bind a name without an ast.Name, and the field that holds it.
 BINDERS = {
@@ -115,6 +118,7 @@ BINDERS = {
     ast.MatchStar: "name",
     ast.MatchMapping: "rest",
 }
+IMPLYING = {*BINDERS, ast.Global, ast.Nonlocal, ast.alias, ast.arg}
 
 
 def parameters(arguments):
@@ -147,29 +151,43 @@ def nested_clauses(comprehension):
     return inner[0]
 
 
-def children(node, scope):
-    if isinstance(node, COMPREHENSIONS):
-        yield Role.body, nested_clauses(node)
-        return
+@functools.cache
+def fields_of(node_class):
+    """Returns the fields that may hold a node's children, each with its role."""
+    fields = [field for field in node_class._fields if field not in MARKER_FIELDS]
+    return [(field, ROLES.get(field, Role.other)) for field in fields]
+
+
+def implied_children(node, scope):
+    """Yields the names that a statement binds or declares, or a parameter's default."""
     if isinstance(node, (ast.Global, ast.Nonlocal)):
         for name in node.names:
             yield Role.target, ast.Name(name, Access.declare)
     elif isinstance(node, ast.alias) and node.name != "*":
         name = node.asname or node.name.partition(".")[0]
         yield Role.target, ast.Name(name, ast.Store())
-        if scope is Kind("class"):
+        if scope is ast.ClassDef:
             yield Role.value_, ast.Name(name, ast.Load())
     elif name := getattr(node, BINDERS.get(type(node), ""), None):
         yield Role.target, ast.Name(name, ast.Store())
     elif default := getattr(node, "default", None):
         yield Role.default_value, default
 
-    for field, value in ast.iter_fields(node):
-        for child in value if isinstance(value, list) else [value]:
-            if isinstance(child, ast.arguments):
-                yield from parameters(child)
-            elif isinstance(child, ast.AST) and not isinstance(child, MARKERS):
-                yield ROLES.get(field, Role.other), child
+
+def children(node, scope):
+    node_class = type(node)
+    if node_class in COMPREHENSIONS:
+        return [(Role.body, nested_clauses(node))]
+
+    found = list(implied_children(node, scope)) if node_class in IMPLYING else []
+    for field, role in fields_of(node_class):
+        value = getattr(node, field)
+        for child in value if type(value) is list else [value]:
+            if type(child) is ast.arguments:
+                found += parameters(child)
+            elif isinstance(child, ast.AST):
+                found.append((role, child))
+    return found
 
 
 def constant(value):
@@ -182,57 +200,52 @@ def constant(value):
     return Kind.other_constant, ""
 
 
-def text(node):
-    match node:
-        case ast.Name(id=name) | ast.Attribute(attr=name) | ast.alias(name=name):
-            return name
-        case ast.arg(arg=name) | ast.keyword(arg=name):
-            return name or ""
-        case ast.FunctionDef(name=name) | ast.AsyncFunctionDef(name=name) | ast.ClassDef(name=name):
-            return name
-        case ast.ImportFrom(module=module, level=level):
-            return "." * level + (module or "")
-        case ast.Compare(ops=operators):
-            return " ".join(type(operator).__name__ for operator in operators)
-        case ast.BoolOp(op=op) | ast.BinOp(op=op) | ast.UnaryOp(op=op) | ast.AugAssign(op=op):
-            return type(op).__name__
-    return ""
-
-
-def span(node, line_starts):
-    """Returns a node's offsets. A definition starts with the line of its first decorator."""
-    start = line_starts[node.lineno - 1] + node.col_offset
-    if decorators := getattr(node, "decorator_list", None):
-        start = line_starts[decorators[0].lineno - 1]
-    return start, line_starts[node.end_lineno - 1] + node.end_col_offset
+TEXTS = {
+    node_class: text
+    for text, classes in [
+        (lambda node: node.id, [ast.Name]),
+        (lambda node: node.attr, [ast.Attribute]),
+        (lambda node: node.arg or "", [ast.arg, ast.keyword]),
+        (lambda node: node.name, [ast.alias, *DEFINITIONS]),
+        (lambda node: "." * node.level + (node.module or ""), [ast.ImportFrom]),
+        (lambda node: " ".join(type(each).__name__ for each in node.ops), [ast.Compare]),
+        (lambda node: type(node.op).__name__, [ast.BoolOp, ast.BinOp, ast.UnaryOp, ast.AugAssign]),
+    ]
+    for node_class in classes
+}
 
 
 def flatten(tree, source):
+    """This runs for millions of nodes, so it looks their classes up and calls little."""
     line_starts = [0, *itertools.accumulate(map(len, source.splitlines(keepends=True)))]
+    other, load, store = Kind.other, Access.load, Access.store
     nodes = []
-    pending = [(tree, Role.other, 0, (0, len(source)), False, None)]
+    pending = [(tree, Role.other, 0, 0, len(source), False, None)]
     while pending:
-        node, role, parent, offsets, is_in_string, scope = pending.pop()
+        node, role, parent, start, end, is_in_string, scope = pending.pop()
+        node_class, fields = type(node), node.__dict__
 
         # Python 3.11 misplaces what's inside an f-string, so that gets the whole string's span.
-        if hasattr(node, "lineno") and not is_in_string:
-            offsets = span(node, line_starts)
-        if isinstance(node, ast.Constant):
+        if "lineno" in fields and not is_in_string:
+            start = line_starts[node.lineno - 1] + node.col_offset
+            end = line_starts[node.end_lineno - 1] + node.end_col_offset
+        if node_class is ast.Constant:
             kind, label = constant(node.value)
         else:
-            kind, label = KINDS.get(type(node), Kind.other), text(node)
-        access = ACCESSES.get(type(getattr(node, "ctx", None)), Access.load)
-        if isinstance(node, ast.arg):
-            access = Access.store
-        is_async = isinstance(node, (ast.AsyncFunctionDef, ast.AsyncFor, ast.AsyncWith))
-        is_async = is_async or bool(getattr(node, "is_async", False))
+            kind = KINDS.get(node_class, other)
+            label = TEXTS[node_class](node) if node_class in TEXTS else ""
+        access = store if node_class is ast.arg else ACCESSES.get(type(fields.get("ctx")), load)
+        is_async = node_class in ASYNC or bool(fields.get("is_async"))
 
-        is_in_string = is_in_string or isinstance(node, ast.JoinedStr)
-        if isinstance(node, DEFINITIONS):
-            scope = kind
-        for child_role, child in reversed(list(children(node, scope))):
-            pending.append((child, child_role, len(nodes), offsets, is_in_string, scope))
-        nodes.append(ParsedNode(kind, role, access, parent, *offsets, is_async, label))
+        if node_class in DEFINITIONS:
+            scope = node_class
+            if node.decorator_list:  # A definition starts with the line of its first decorator.
+                start = line_starts[node.decorator_list[0].lineno - 1]
+        if node_class not in LEAVES:
+            inherited = (len(nodes), start, end, is_in_string or node_class is ast.JoinedStr, scope)
+            for child_role, child in reversed(children(node, scope)):
+                pending.append((child, child_role) + inherited)
+        nodes.append(ParsedNode(kind, role, access, parent, start, end, is_async, label))
     return nodes
 
 
