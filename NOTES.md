@@ -29,7 +29,10 @@ None.
 - The command sees Python's builtins and the files that it's given, taken as the whole program. A
   function or a method that nothing calls, those that only call each other, and a name in `__all__`, count
   as used by unseen code. Such a method only puts its object out of sight if it hands it on or returns it.
-- Items that look unhashable are never hashed.
+- Items that look unhashable are never hashed. An object with its own equality counts as one, and so does a
+  tuple or a dataclass that holds it. What `str`, an f-string or `lower()` makes of it is ordinary.
+- If unseen code that's given such an object is named like a class, as a named tuple is, its result's
+  attributes count as such objects too.
 - Unseen code may change an object during a call that's handed it, as `normalize(row)` is. Such a call
   between `row["doi"] not in ids` and the append means that there may be duplicates. One in a search for
   `row["doi"]` rules out an index, unless it's in a `for` that always ends at its first match.

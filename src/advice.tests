@@ -949,3 +949,40 @@ test "only a helper that text names is taken to be replaced" {
   expect container_for(source + "import_module(name)") == :companion
   expect container_for(source + "patch('a.load')") == :list
 }
+
+const doi_class = """
+  class Doi(str):
+    def __eq__(self, other): return self.lower() == other.lower()
+    def __hash__(self): return hash(self.lower())
+    @classmethod
+    def parse(cls, text): return cls(text)
+  @dataclass
+  class Row:
+    @classmethod
+    def parse(cls, text): return cls()
+  doi = Doi.parse(text)
+
+  """
+
+test "what unseen code returns only counts as having its own equality if the call gave it such a thing" {
+  for (sought, expected) in [
+    ("clean(doi)", Container.list),
+    ("load(text, Doi)", :list),
+    ("clean(\{'doi': [doi]})['year']", :list),
+    ("Record(doi).year", :list),
+    ("download(doi).year", :set),
+    ("load(text)", :set),
+    ("load(text).doi", :set),
+    ("doi.lower()", :set),
+    ("str(doi) + f'\{doi}' + '%s' % doi + ', '.join([doi])", :set),
+    ("Row.parse(text)", :set),
+  ] {
+    expect container_for("{doi_class}xs = []\nwhile {sought} in xs: pass") == expected
+  }
+}
+
+test "an object that's nested too deeply to follow still isn't hashed" {
+  source =
+    "{doi_class}a = doi\nfor _ in b: a = [a]\nwhile c: a = a[0]\nxs = []\nwhile a[0] in xs: pass"
+  expect container_for(source) == :list
+}

@@ -105,6 +105,13 @@ pub fn Classes.is_descriptor(self, class: Id) -> Bool {
   )
 }
 
+// Whether a class's body, or a base's, has an `__eq__` or a `__hash__`.
+pub fn Classes.defines_equality(self, class: Id) -> Bool {
+  @seen_ancestors(class).any(each => {
+    @all[each].members.has("__eq__") or @all[each].members.has("__hash__")
+  })
+}
+
 // Returns a method's `self` or `cls`.
 pub fn Classes.first_parameter(self, definition: Id) -> Id? {
   if @methods.get(definition) is none | some(:static | :wrapped_static) { return none }

@@ -126,7 +126,7 @@ fn Flow.list_ingredients(self, node: Id) -> List<Id>? {
 }
 
 // Whether a node is something like `os.path`, whose split doesn't return a list.
-fn Flow.is_imported(self, node: Id) -> Bool {
+pub fn Flow.is_imported(self, node: Id) -> Bool {
   var root = node
   while root.kind == :attribute { root = @tree().child(root, :value) }
   variable = @names().variable(root) else return false

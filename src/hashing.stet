@@ -10,6 +10,20 @@ fn Survey.items_of(self, node: Id) -> Subject { :items(@flow.group(node)) }
 // Returns a node which suggests that this is unhashable.
 fn Survey.find_unhashable(self, subject: Subject) -> Id? { try @unhashables.get(subject) }
 
+// Returns a node that gives an object with its own equality, if this value may be or contain one.
+fn Survey.find_odd_value(self, node: Id) -> Id? { @own_equality[@flow.group(node)] }
+
+// The same, for any item that a list holds or is scanned for.
+fn Survey.find_odd_item(self, list: Id, uses: [Use]) -> Id? {
+  sought = uses.filter_map(use => match use.operation {
+    :contains => use.node.parent.children[0]
+    :count | :index_of | :remove | :remove_present => use.node.parent.parent.children[1]
+    else => none
+  })
+
+  try ([list] + sought).filter_map(node => @find_odd_value(node)).first()
+}
+
 fn Survey.find_unhashables(self) -> Map<Subject, Id> {
   var signs = Map<Subject, Id>()
   for id: Id, _ in @tree().nodes {

@@ -111,6 +111,10 @@ fn Survey.lookup_for(self, list: Id, search: Search, changes: Changes) -> Lookup
     fail Obstacle { node }
   }
 
+  if (@find_odd_value(search.key) else @find_odd_value(search.wanted)) is some(node) {
+    fail Obstacle { node }
+  }
+
   can_fail = not @is_sure_to_have_value(search.wanted)
   Lookup { key: Key { template: key.code }, wanted: wanted.code, can_fail }
 }

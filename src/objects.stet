@@ -25,6 +25,9 @@ pub data Objects {
   open: Set<Id> = Set(),             // the functions that unseen code may call
   unpacked_fields: Set<Id> = Set(),  // those that a `*` or a `**` may be passed to
   hooks: Set<Id> = Set(),            // the nodes at which a property or a special method may run
+  // the nodes that may be an object whose class defines its own equality or hash, or such a class
+  with_own_equality: List<Id> = [],
+  making_own_equality: List<Id> = [],
 }
 
 // None isn't a value here, since nothing can be done with it.
@@ -91,7 +94,24 @@ fn track(calls: Calls, room: Int = max_crowded) -> Tracker {
   tracker.lose_unmade()
   tracker.open_uncalled()
   tracker.gather_attributes()
+  tracker.find_own_equality()
   tracker
+}
+
+fn Tracker.find_own_equality(edit self) {
+  classes = Set.of(@classes().all.keys().filter(class => @classes().defines_equality(class)))
+  if classes.is_empty() { return }
+
+  for id: Id, _ in @calls.tree().nodes {
+    values = @values.get(:node(id)) else continue
+    if values.any(value => value == :tangled or (value is :object(class) and classes.has(class))) {
+      @found.with_own_equality.push(id)
+    }
+
+    if values.any(value => value == :tangled or (value is :class(class) and classes.has(class))) {
+      @found.making_own_equality.push(id)
+    }
+  }
 }
 
 fn Tracker.settle(edit self) {

@@ -17,6 +17,7 @@ part waste
 
 import graph
 import ./calls { Focus, Point }
+import ./equality { find_own_equality }
 import ./flow { Flow, Holder }
 import ./lifetimes { find_repeated }
 import ./names { Variable, VariableId }
@@ -56,6 +57,7 @@ type Survey {
   flow: read Flow,
   field_changes: FieldChanges = FieldChanges {},
   unhashables: Map<Subject, Id> = Map(),
+  own_equality: SideTable<Id, Id?>,  // for each group
   growths: Map<Subject, Id> = Map(),
   handouts: Map<Route, Changes> = Map(),
 }
@@ -63,7 +65,7 @@ type Survey {
 fn Survey.tree(self) -> read Tree { @flow.tree() }
 
 fn Survey.new(flow: Flow) -> Survey {
-  var survey = Survey { flow }
+  var survey = Survey { flow, own_equality: find_own_equality(flow) }
   survey.field_changes = survey.find_field_changes()
   survey.unhashables = survey.find_unhashables()
   survey.growths = survey.find_growths()
@@ -125,7 +127,7 @@ fn Survey.sum_up(self, members: [Id], take uses: List<Use>, repeated: Set<Id>) -
   name = try (named.first_where(id => id.statement == home.statement)
     else named.first_where(id => @flow.attribute(id) is not none)
     else named.first())
-  unhashable = @find_unhashable(@items_of(members[0]))
+  unhashable = @find_unhashable(@items_of(members[0])) else @find_odd_item(members[0], uses)
   is_replaced_unscanned = @is_replaced_unscanned(members, uses)
 
   // A lazy index is made from its list, which a field's factory isn't given.
