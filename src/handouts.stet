@@ -42,13 +42,17 @@ fn Survey.find_handouts(self) -> Map<Route, Changes> {
     groups.add(@flow.group(id))
   }
 
-  var handouts = Map<Route, Changes>()
+  // Many routes may lead to one large group.
+  var handouts = Map<Route, Changes>(), handed_by_group = Map<Id, List<Id>>()
   for route, groups in groups_by_route {
+    handed = groups.keys().flat_map(group => copy handed_by_group.get_or_insert_by(group, () => {
+      @flow.members(group).filter(member => @is_handed_out(member))
+    }))
+
+    if handed.is_empty() { continue }
+
     members = groups.keys().flat_map(group => copy @flow.members(group))
-    handed = members.filter(member => @is_handed_out(member))
-    if not handed.is_empty() {
-      handouts[route] = @find_changes(members + @flow.members(route.root), handed)
-    }
+    handouts[route] = @find_changes(members + @flow.members(route.root), handed)
   }
 
   handouts

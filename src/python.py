@@ -1,6 +1,7 @@
 """Turns Python's syntax tree into the flat list of nodes that python.stet describes."""
 import ast
 import functools
+import gc
 import io
 import itertools
 import sys
@@ -11,6 +12,9 @@ from stet import Access, Kind, NotPython, Parsed, ParsedNode, Role
 
 # A doubtful escape in someone's script isn't ours to warn about.
 warnings.simplefilter("ignore")
+
+# A syntax tree has many objects and no cycles, so looking for those often only takes time.
+gc.set_threshold(100_000)
 
 
 class Clause(ast.AST):
