@@ -21,8 +21,8 @@ VERDICTS = [
     COUNTED_LIST,
 ]
 
-Entry = collections.namedtuple("Entry", "name file verdict details definitions")
-ENTRY = re.compile(r"^\d+\. (\w+) \((.*?):\d+\): (.*)\n((?: .*\n)*)", re.M)
+Entry = collections.namedtuple("Entry", "name file line verdict details definitions")
+ENTRY = re.compile(r"^\d+\. (\w+) \((.*?):(\d+)\): (.*)\n((?: .*\n)*)", re.M)
 DEFINITIONS = re.compile(r"^Add to (.*?), .*\n((?: .*\n)*)", re.M)
 
 
