@@ -46,6 +46,9 @@ None.
 - A scan is slow if it can run many times on the same list, wherever that list is made. That takes a
   loop, recursion or unseen callers, so a few calls in a row don't count. A list with no slow scan is
   left alone.
+- A scan of a sum, a slice, a `copy()`, a `list(…)`, a `sorted(…)` or a `[*xs]`, written right there, counts for
+  each list in it. One of an unknown object's attribute, property or method's result counts for each list that an
+  out-of-sight class has, or an unknown object is given, under that name. Such scans rank a list, and change no edit.
 - A scan's depth counts the loops around it and around the deepest chain of calls to it. Recursion
   counts as one, and so does a lambda that's passed to a call. Ties are in the order of the source,
   by where each list first appears under any name, such as a helper's parameter.

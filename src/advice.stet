@@ -77,14 +77,14 @@ pub fn Plan.edits(self) -> List<Edit> {
 
 // Returns the loops around the most deeply nested slow scan, or none if there's no slow scan.
 pub fn Advice.depth(self) -> Int? {
-  claim (result is none) == @list.uses.all(use => not use.is_slow)
+  claim (result is none) == (@list.uses + @list.indirect_scans).all(use => not use.is_slow)
   claim if result is some(deepest) {
-    @list.uses.all(use => not use.is_slow or use.depth <= deepest)
-      and @list.uses.any(use => use.is_slow and use.depth == deepest)
+    (@list.uses + @list.indirect_scans).all(use => not use.is_slow or use.depth <= deepest)
+      and (@list.uses + @list.indirect_scans).any(use => use.is_slow and use.depth == deepest)
   }
 
   var deepest: Int? = none
-  for use in @list.uses {
+  for use in @list.uses + @list.indirect_scans {
     if use.is_slow { deepest = max(deepest else use.depth, use.depth) }
   }
 

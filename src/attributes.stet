@@ -61,6 +61,7 @@ fn Tracker.gather_attributes(edit self) {
   for slots in @group_slots() {
     attribute = @attribute_in(slots, makers)
     for mention in attribute.mentions { @found.first_mentions[mention] = attribute.mentions[0] }
+    @found.strays.extend(attribute.mentions.filter(node => @accesses.strays.has(node)))
     @found.attributes[attribute.mentions[0]] = attribute
   }
 }

@@ -97,7 +97,7 @@ pub fn Flow.may_be_old(self, source: Id) -> Bool {
 }
 
 // If an expression makes a new list provided that some of its operands are lists, returns those.
-fn Flow.list_ingredients(self, node: Id) -> List<Id>? {
+pub fn Flow.list_ingredients(self, node: Id) -> List<Id>? {
   if node.access != :load { return none }
 
   match node.kind {

@@ -280,7 +280,7 @@ fn Names.may_be_submodule(self, node: Id) -> Bool {
   node.kind == :name and @meanings[node] is none and @tree.files[node.file].is_package()
 }
 
-fn Names.is_attribute_of_unknown_module(self, node: Id) -> Bool {
+pub fn Names.is_attribute_of_unknown_module(self, node: Id) -> Bool {
   if node.kind != :attribute { return false }
 
   owner = @variable(node.children[0]) else return false

@@ -22,9 +22,10 @@ pub data Objects {
   attributes: Map<Id, Attribute> = Map(),
   first_mentions: Map<Id, Id> = Map(),  // for each mention of an attribute
   dispatches: Map<Id, Dispatch> = Map(),
-  open: Set<Id> = Set(),             // the functions that unseen code may call
+  open: Set<Id> = Set(),  // the functions that unseen code may call
   unpacked_fields: Set<Id> = Set(),  // those that a `*` or a `**` may be passed to
-  hooks: Set<Id> = Set(),            // the nodes at which a property or a special method may run
+  hooks: Set<Id> = Set(),  // the nodes at which a property or a special method may run
+  strays: Set<Id> = Set(),  // the mentions of an attribute that may mean something else too
   // the nodes that may be an object whose class defines its own equality or hash, or such a class
   with_own_equality: List<Id> = [],
   making_own_equality: List<Id> = [],

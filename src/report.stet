@@ -85,12 +85,17 @@ fn Report.add_advice(edit self, number: Int, advice: Advice) {
     }
   }
 
-  steps = advice.steps.sorted_by(
-    step => (if step.use.is_slow { -step.use.depth } else { 1 }, Int(step.use.node))
+  direct = advice.steps.map(step => (step, advice.container.speeds_up(step.use.operation)))
+  indirect =
+    advice.list.indirect_scans.map(use => (Step { use, edits: [], definitions: [] }, false))
+  steps = (direct + indirect).sorted_by(
+    ((step, _)) => (if step.use.is_slow { -step.use.depth } else { 1 }, Int(step.use.node))
   )
-  var passages = find_passages(@tree, steps.flat_map(step => step.edits))
-  for step in steps {
-    if step.use.is_slow or advice.container != :list { @add_step(advice, step, edit passages) }
+  var passages = find_passages(@tree, steps.flat_map(((step, _)) => step.edits))
+  for (step, is_faster) in steps {
+    if step.use.is_slow or advice.container != :list {
+      @add_step(advice, step, is_faster, edit passages)
+    }
   }
 
   @line("")
@@ -148,15 +153,19 @@ fn Report.obstacle(self, advice: Advice) -> Text {
   "Nothing faster supports all that's done to it."
 }
 
-fn Report.add_step(edit self, advice: Advice, step: Step, edit passages: [Passage]) {
+fn Report.add_step(
+  edit self,
+  advice: Advice,
+  step: Step,
+  is_faster: Bool,
+  edit passages: [Passage],
+) {
   use = step.use
   own = edits.sorted(step.edits).map(each => passage_of(passages, each))
   var line = "   {@tree.place(use.node)}: {use.operation.label}"
   if use.is_slow and use.depth > 0 { line.add(", inside {use.depth.with_noun("loop", "loops")}") }
   if advice.container != :list {
-    if use.is_slow and not advice.container.speeds_up(use.operation) {
-      line.add(", and still slow")
-    }
+    if use.is_slow and not is_faster { line.add(", and still slow") }
 
     if own.is_empty() { line.add(" (no edit)") }
     if own.any(at => passages[at].is_shown) { line.add(" (edit shown above)") }

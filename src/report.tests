@@ -1466,7 +1466,7 @@ test "each list in a sum that's scanned has an entry, and keeps its edits" {
        main.py:4: shown, compared, sliced or copied as a list (no edit)
        main.py:5: appended to
                    new.append(doi)
-         +         new_index.add(new[-1])
+         +         new_index.add(doi)
 
     1 of 2 lists in 1 file can be faster.
 

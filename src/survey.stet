@@ -6,6 +6,7 @@ part formulas
 part guards
 part handouts
 part hashing
+part indirect
 part ingredients
 part interleaving
 part lineage
@@ -39,8 +40,9 @@ pub data Surveyed {
   first: Id,  // where it first appears, under any name
   home: Id,   // where it's first created, in a script that isn't excluded
   uses: List<Use>,
-  unhashable: Id?,      // a sign that its items can't be hashed
-  rebuild: Id? = none,  // where an index of it could be rebuilt as often as it's used
+  indirect_scans: List<Use>,  // the slow scans of its sums and copies, or of what may be it
+  unhashable: Id?,            // a sign that its items can't be hashed
+  rebuild: Id? = none,        // where an index of it could be rebuilt as often as it's used
   // whether a loop can give its variable one new list after another, and not scan them
   is_replaced_unscanned: Bool,
 }
@@ -84,11 +86,15 @@ pub fn find_lists(flow: Flow) -> List<Surveyed> {
     }
   }
 
+  indirect = survey.find_indirect_scans(Set.of(uses_by_group.keys()))
+  for _, found in indirect { scans.extend(found.map(scan => scan.subject)) }
+
   // A scan that runs once for each list costs no more than making the list did.
   repeated = find_repeated(flow, scans)
   var lineage = Lineage { survey }
   uses_by_group.filter_map((group, uses) => {
-    list = try survey.sum_up(flow.members(group), uses, repeated)
+    indirect_scans = slow_among(indirect.get(group) else [], repeated)
+    list = try survey.sum_up(flow.members(group), uses, indirect_scans, repeated)
     rebuild: Id? = if list.may_have_index() { lineage.find_spoiler(list) } else { none }
     Surveyed { ..list, rebuild }
   })
@@ -113,12 +119,18 @@ fn Survey.examine(self, members: [Id]) -> List<Use>? {
   uses
 }
 
-fn Survey.sum_up(self, members: [Id], take uses: List<Use>, repeated: Set<Id>) -> Surveyed? {
+fn Survey.sum_up(
+  self,
+  members: [Id],
+  take uses: List<Use>,
+  take indirect_scans: List<Use>,
+  repeated: Set<Id>,
+) -> Surveyed? {
   for edit use in uses {
     use.is_slow = use.operation.is_scan and repeated.has(use.node)
   }
 
-  home = try @find_home(members, uses)
+  home = try @find_home(members, uses + indirect_scans)
   if @find_spelling(members) is none and @find_standings(uses) is some(standings) {
     for at, edit use in uses { use.standing = standings[at] }
   }
@@ -135,7 +147,15 @@ fn Survey.sum_up(self, members: [Id], take uses: List<Use>, repeated: Set<Id>) -
     for edit use in uses { use.standing = :outside }
   }
 
-  Surveyed { name: name.text, first: members[0], home, uses, unhashable, is_replaced_unscanned }
+  Surveyed {
+    name: name.text,
+    first: members[0],
+    home,
+    uses,
+    indirect_scans,
+    unhashable,
+    is_replaced_unscanned,
+  }
 }
 
 // Returns where a list is first created, or else where it comes in. Excluded scripts don't count.

@@ -63,6 +63,7 @@ def find_fault(source):
     entries, _ = advising.take_advice({"main.py": source})
     scan = source.count("\n")
     found = {(int(each.line), scan) for each in entries if f"main.py:{scan}: scanned" in each.details}
+    found.discard((scan, scan))  # That's the empty list of `LIST or []`, which is scanned too.
     if found != expected:
         return f"{source}\nThe lists and scans on these lines were reported: {found}, and not {expected}."
 

@@ -49,4 +49,5 @@ for shape, use in itertools.product([reloaded, subclassed], ["print(len(found))"
         except subprocess.TimeoutExpired:
             sys.exit(f"There was no report in 40 seconds on `{shape.__name__}`, with `{use}`.")
     assert b". ids (store.py:1): replace it with a set\n" in report, "a list lost its advice"
+    assert b"   found (" not in report, "a repeated scan was missed"
     check([files])
