@@ -971,6 +971,7 @@ test "what unseen code returns only counts as having its own equality if the cal
     ("clean(\{'doi': [doi]})['year']", :list),
     ("Record(doi).year", :list),
     ("download(doi).year", :set),
+    ("[doi][0].parse(a).parse(b).parse(c).parse(d)", :list),
     ("load(text)", :set),
     ("load(text).doi", :set),
     ("doi.lower()", :set),
@@ -985,4 +986,9 @@ test "an object that's nested too deeply to follow still isn't hashed" {
   source =
     "{doi_class}a = doi\nfor _ in b: a = [a]\nwhile c: a = a[0]\nxs = []\nwhile a[0] in xs: pass"
   expect container_for(source) == :list
+}
+
+test "a class that unseen code is given isn't taken to be called with its own objects" {
+  source = "{doi_class}run(Doi.parse, texts)\nxs = []\nwhile a in xs: Doi.parse(a)"
+  expect container_for(source) == :set
 }

@@ -10,6 +10,7 @@ fn Tracer.find_links(edit self) {
   }
 
   @link_unfollowed_imports()
+  @link_chains()
   for id: Id, _ in flow.tree().nodes { @link_node(id) }
 }
 
@@ -207,6 +208,26 @@ fn Tracer.link_member(edit self, class: Id, name: Str, binding: Id) {
     "__getitem__" | "__next__" | "__anext__" => @share(method, [], class, [:item])
     "__call__" => @share(binding, [], class, [])
     else => {}
+  }
+}
+
+// A chain such as `doi.parent().parent()` would take a path that's too long, so such an object's
+// method that returns another is known by its name.
+fn Tracer.link_chains(edit self) {
+  flow = @flow
+  classes = flow.calls.classes
+  makers = Set.of(
+    classes.all.keys()
+      .filter(class => classes.defines_equality(class))
+      .flat_map(class => classes.methods_in(class))
+      .filter(method => @signs[flow.group(method)] is not none)
+      .map(method => copy flow.tree().nodes[method].text)
+  )
+
+  for id: Id, node in flow.tree().nodes {
+    if node.kind == :attribute and makers.has(node.text) {
+      @give(node.children[0], [:anything], id, if node.role == :callee { [:result] } else { [] })
+    }
   }
 }
 

@@ -78,15 +78,17 @@ fn Tracer.link_unseen(edit self, call: Id, arguments: [Id]) {
     if arguments is [list, item, ..] { @share(item, [], list, [:item], :change) }
   }
 
-  for argument in arguments {
-    given = if argument.kind == :starred { argument.children[0] } else { argument }
+  all_given = arguments.map(each => if each.kind == :starred { each.children[0] } else { each })
+  for given in all_given {
     @give(given, [:anything], call, [:anything])
     if looks_like_class(callee.text) {
       @give(given, [:anything], call, [:attribute(none), :anything])
     }
 
-    if @may_be_called(given) {
-      @give(call, [:anything], given, [:argument(none), :anything], :change)
+    if not @may_be_called(given) { continue }
+
+    for other in all_given.filter(each => each != given) {
+      @give(other, [:anything], given, [:argument(none), :anything], :change)
     }
   }
 }
