@@ -1,4 +1,6 @@
 # Reviews
+Since these were written, bugs 1 to 3 of the first and 1 and 6 of the second have been fixed, and the questions
+for the owner have been settled as the program behaves. README.md lists the other bugs that can change results.
 
 ## 2027-01-09, at 265406a
 I ran about 90 small programs before and after `adviser --diff . | patch -p0`, aimed at guards, keys that change,
