@@ -32,6 +32,7 @@ type Way = on | change | back
 // What's at `taken` in one group's value is at `put` in another's.
 data Link { from: Id, to: Id, taken: PathId, put: PathId, way: Way }
 
+// A path that a group has, and whether it comes of a change to the group's value.
 data Lead { path: PathId, is_change: Bool }
 
 // Objects hold and return each other without end. So a group only takes another path while it has
@@ -48,21 +49,21 @@ type Tracer {
   dicts: Set<Id> = Set(),  // the groups in which a dict is made
   unfollowed: Set<Id> = Set(),  // the groups that an unfollowed import may give one of our globals
   leads: Map<Id, List<Lead>> = Map(),  // for each group
-  pending: Deque<(Id, Lead, Id)> = Deque(),
+  pending: Deque<(Id, Lead, Id)> = Deque(),  // each group's new leads, with their signs
   signs: SideTable<Id, Id?>,
 }
 
 fn Tracer.tree(self) -> read Tree { @flow.tree() }
 
 // For each group whose values may be or contain such an object, returns a node that gives one.
-pub fn find_own_equality(flow: Flow) -> SideTable<Id, Id?> {
+pub fn find_own_equality(flow: Flow, steps: Int = max_steps) -> SideTable<Id, Id?> {
   var tracer = Tracer { flow, signs: SideTable.filled(flow.tree().nodes, none) }
   objects = flow.calls.objects
   for node in objects.with_own_equality { tracer.add(flow.group(node), [], false, node) }
   for node in objects.making_own_equality { tracer.add(flow.group(node), [:result], false, node) }
   if not tracer.pending.is_empty() {
     tracer.find_links()
-    tracer.settle()
+    tracer.settle(steps)
     tracer.flood()
   }
 
@@ -96,10 +97,10 @@ fn Tracer.links_from(self, group: Id) -> [Link] {
   rest[..rest.partition_point(link => link.from == group)]
 }
 
-fn Tracer.settle(edit self) {
+fn Tracer.settle(edit self, limit: Int) {
   @links.sort_by_int(link => Int(link.from))
   var steps = 0
-  while steps < max_steps and @pending.pop_front() is some((group, lead, sign)) {
+  while steps < limit and @pending.pop_front() is some((group, lead, sign)) {
     path = copy @paths.key_at(lead.path)
     for link in copy @links_from(group) {
       steps += 1
