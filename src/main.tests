@@ -58,6 +58,21 @@ test "there's no advice unless every script can be read" with scenarios {
   })
 }
 
+test "a script in Python 2 stops the command" with scenarios {
+  files = [
+    (
+      "main.py",
+      "seen = []\nfor doi in \"aba\":\n    if doi not in seen:\n        seen.append(doi)\n",
+    ),
+    ("old.py", "import sys\nprint \"done\"\n"),
+  ]
+  with_files(files, () => {
+    done = run_command(".")
+    expect done.exit_code == 1 and done.stdout == ""
+    expect done.stderr.starts_with("adviser: old.py:2: ")
+  })
+}
+
 test "the report has every use of each list, with the deepest scans first" with scenarios {
   with_tool(() => {
     expect run_command("cleanup.py").stdout == """

@@ -1,5 +1,5 @@
 // The reports on lists in attributes and fields, and on the methods that use them.
-import ./reporting { report_on_files }
+import ./reporting { patch_for, report_on_files }
 
 test "lists in attributes become a set and a keyed table" {
   expect report_on_files([
@@ -404,6 +404,49 @@ test "a dataclass's field is followed through the object that holds it" {
        crawl.py:23: measured (no edit)
 
     1 of 1 list in 1 file can be faster.
+
+    """
+}
+
+test "the index beside a dataclass's saved list is a field" {
+  source = """
+    import json
+    from dataclasses import dataclass, field
+
+    @dataclass
+    class Index:
+        dois: list = field(default_factory=list)
+
+        def add(self, doi):
+            if doi not in self.dois:
+                self.dois.append(doi)
+
+        def save(self):
+            print(json.dumps(self.dois))
+
+    index = Index()
+    for doi in ("10.1/b", "10.1/a", "10.1/b"):
+        index.add(doi)
+    index.save()
+
+    """
+  expect patch_for([("main.py", source)]) == """
+    --- main.py\t
+    +++ main.py\t
+    @@ -4,10 +4,12 @@
+     @dataclass
+     class Index:
+         dois: list = field(default_factory=list)
+    +    dois_index: set = field(default_factory=set, init=False, repr=False, compare=False)
+    \u{20}
+         def add(self, doi):
+    -        if doi not in self.dois:
+    +        if doi not in self.dois_index:
+                 self.dois.append(doi)
+    +            self.dois_index.add(doi)
+    \u{20}
+         def save(self):
+             print(json.dumps(self.dois))
 
     """
 }

@@ -281,3 +281,156 @@ test "a list that's emptied in an outer loop keeps its index" {
       Add to refs.py, above line 2:
       """)
 }
+
+test "a list that's loaded by a sum at each turn gets a lazy index" {
+  source = """
+    dois = ("10.1/a", "10.1/b", "10.1/a")
+    ids = []
+    for doi in dois:
+        ids = ids + [doi]
+    for doi in dois:
+        print(ids.index(doi))
+    """
+  expect report_on("main.py", source) == """
+    1. ids (main.py:2): keep it, and add a companion index
+       Order matters (main.py:4). Duplicates matter (main.py:4). Positions matter (main.py:4).
+       This assumes that its items can be hashed.
+       main.py:6: scanned for an item's position, inside 1 loop
+         -     print(ids.index(doi))
+         +     print(ids_index.index(doi))
+       main.py:2: created
+           ids = []
+         + ids_index = LazyIndex(ids)
+       main.py:4: created
+               ids = ids + [doi]
+         +     ids_index = LazyIndex(ids)
+       main.py:4: shown, compared, sliced or copied as a list (no edit)
+
+    Add to main.py, above line 1:
+         +
+         + class LazyIndex:
+         +     \"""A companion index, which costs nothing until a lookup takes in its list's new items.
+         +
+         +     Until the last lookup, the list may be appended to, but not changed in other ways.
+         +     \"""
+         +
+         +     def __init__(self, items):
+         +         self.items, self.indexes = items, \{}
+         +
+         +     def positions(self, wanted, key=lambda item: item):
+         +         done, index = self.indexes.get(key.__code__, (0, \{}))
+         +         for at in range(done, len(self.items)):
+         +             index.setdefault(key(self.items[at]), []).append(at)
+         +         self.indexes[key.__code__] = len(self.items), index
+         +         return index.get(wanted, ())
+         +
+         +     def matching(self, wanted, key):
+         +         return (self.items[at] for at in self.positions(wanted, key))
+         +
+         +     def __contains__(self, item):
+         +         return len(self.positions(item)) > 0
+         +
+         +     def index(self, item):
+         +         found = self.positions(item)
+         +         return found[0] if found else self.items.index(item)
+         +
+
+    1 of 1 list in 1 file can be faster.
+
+    """
+}
+
+test "a list that's removed from and shown counts its items" {
+  source = """
+    pending = ["10.1/a", "10.1/b", "10.1/a"]
+    for doi in ("10.1/a", "10.1/c"):
+        if doi in pending:
+            pending.remove(doi)
+    print(pending)
+    """
+  expect report_on("main.py", source) == """
+    1. pending (main.py:1): make it a list that carries a companion count of its items
+       Order matters (main.py:5). Duplicates matter (main.py:4). Positions matter (main.py:5).
+       This assumes that its items can be hashed.
+       main.py:3: scanned for an item, inside 1 loop (no edit)
+       main.py:4: scanned to remove an item that's there, inside 1 loop, and still slow (no edit)
+       main.py:1: created
+         - pending = ["10.1/a", "10.1/b", "10.1/a"]
+         + pending = CountedList(["10.1/a", "10.1/b", "10.1/a"])
+       main.py:5: shown, compared, sliced or copied as a list (no edit)
+
+    Add to main.py, above line 1:
+         +
+         + class CountedList(list):
+         +     \"""Counts each item, from the first scan on. Only the methods below may change it.\"""
+         +
+         +     counts = None
+         +
+         +     def tally(self, item, change):
+         +         if self.counts is not None and (count := self.counts.pop(item, 0) + change):
+         +             self.counts[item] = count
+         +         return item
+         +
+         +     def start_counting(self):
+         +         self.counts = \{}
+         +         for item in self:
+         +             self.counts[item] = self.counts.get(item, 0) + 1
+         +         return self.counts
+         +
+         +     def __contains__(self, item):
+         +         return item in (self.counts or self.start_counting())
+         +
+         +     def count(self, item):
+         +         return (self.counts or self.start_counting()).get(item, 0)
+         +
+         +     def append(self, item):
+         +         super().append(self.tally(item, 1))
+         +
+         +     def extend(self, items):
+         +         for item in list(items) if items is self else items:
+         +             self.append(item)
+         +
+         +     def __iadd__(self, items):
+         +         self.extend(items)
+         +         return self
+         +
+         +     def insert(self, at, item):
+         +         super().insert(at, self.tally(item, 1))
+         +
+         +     def pop(self, *at):
+         +         return self.tally(super().pop(*at), -1)
+         +
+         +     def remove(self, item):
+         +         super().remove(item)
+         +         self.tally(item, -1)
+         +
+         +     def clear(self):
+         +         super().clear()
+         +         self.counts = None
+         +
+
+    1 of 1 list in 1 file can be faster.
+
+    """
+}
+
+test "a list that's both sorted and emptied is kept for whichever comes first" {
+  source = """
+    batch = ["10.1/b"]
+    for doi in ("10.1/a", "10.1/b"):
+        batch.append(doi)
+        print(batch.count(doi))
+        if doi > "10.1/a":
+            batch.sort()
+        batch.clear()
+    """
+  expect report_on("main.py", source) == """
+    1. batch (main.py:1): keep it as it is
+       Order matters (main.py:6). Duplicates matter (main.py:4). Positions don't matter.
+       An index could be rebuilt as often as it's used (main.py:6).
+       main.py:4: scanned to count an item, inside 1 loop
+
+    0 of 1 list in 1 file can be faster.
+
+    """
+}
