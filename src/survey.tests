@@ -169,6 +169,11 @@ test "signs that items can't be hashed are found" {
     ("xs.append(json.loads(a))", true),
     ("@dataclass\nclass C: pass\nxs.append(C())", true),
     ("class C:\n  def __eq__(a, b): pass\nclass D(C): pass\nxs.append(D())", true),
+    ("@attr.s(frozen=True)\nclass C: pass\nxs.append(C())", false),
+    ("@dataclass(frozen = True)\nclass C: pass\nxs.append(C())", true),
+    ("class C:\n  __hash__: ClassVar[None]\nxs.append(C())", true),
+    ("class C:\n  if a:\n    def __eq__(a, b): pass\nxs.append(C())", true),
+    ("class C(TypedDict): pass\nif a: C = other\nxs.append(C())", true),
   ] {
     found = survey_of("xs = []\nwhile a in xs: pass\n{source}").unhashable
     expect (found is not none) == is_unhashable
