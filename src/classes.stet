@@ -1,6 +1,7 @@
 // Reads the scripts' classes: what each one inherits, and what an attribute of it may mean.
-part fields
+part class_hashes, fields
 
+import graph
 import ./names { Names }
 import ./syntax { Id, Tree }
 
@@ -10,6 +11,7 @@ pub data Class {
   members: Map<Text, List<Id>>,  // the names in its body that assign each attribute
   hidden_by: Id? = none,         // what in its own definition lets unseen code reach its objects
   has_special_methods: Bool = false,
+  looks_unhashable: Bool,  // by its own definition, whatever its bases are
 }
 
 // A `wrapped` method has a decorator that's unseen code. A deleter counts as a setter.
@@ -105,13 +107,6 @@ pub fn Classes.is_descriptor(self, class: Id) -> Bool {
   )
 }
 
-// Whether a class's body, or a base's, has an `__eq__` or a `__hash__`.
-pub fn Classes.defines_equality(self, class: Id) -> Bool {
-  @seen_ancestors(class).any(each => {
-    @all[each].members.has("__eq__") or @all[each].members.has("__hash__")
-  })
-}
-
 // Returns a method's `self` or `cls`.
 pub fn Classes.first_parameter(self, definition: Id) -> Id? {
   if @methods.get(definition) is none | some(:static | :wrapped_static) { return none }
@@ -163,7 +158,7 @@ pub fn Classes.look_up(self, class: Id, name: Str, after: Id? = none) -> Meaning
 fn Classes.add_class(edit self, class: Id) {
   if @all.has(class) { return }
 
-  @all[class] = Class { ancestors: [], members: Map() }
+  @all[class] = Class { ancestors: [], members: Map(), looks_unhashable: @looks_unhashable(class) }
   @add_fields(class)
   var bases = List<Id>(), lines = List<List<Id>>()
   for base in @tree().children_as(class, :other) {

@@ -125,7 +125,9 @@ fn Survey.reads_rows(self, node: Id) -> Bool {
 fn Survey.looks_unhashable(self, node: Id) -> Bool {
   parent = node.parent
   if @makes_container(node) { return true }
-  if node.kind == :call and @makes_unhashable_object(node.children[0]) { return true }
+  if node.kind == :call and @flow.calls.classes.may_make_unhashable(node.children[0]) {
+    return true
+  }
 
   match parent.kind {
     :subscript if node.role == :value =>
@@ -135,28 +137,4 @@ fn Survey.looks_unhashable(self, node: Id) -> Bool {
     }
     else => false
   }
-}
-
-// A class that defines equality may have no hash, or one that changes with its fields.
-fn Survey.makes_unhashable_object(self, callee: Id) -> Bool {
-  ancestors = graph.reachable([callee], name => {
-    @classes_named(name).flat_map(class => class.children.filter(child => child.role == :other))
-  })
-
-  ancestors.any(name => {
-    name.text is "dict" | "list" | "set" | "loads" | "copy" | "TypedDict" | "BaseModel"
-        | "SimpleNamespace"
-      or @classes_named(name).any(class => class.children.any(child => @defines_equality(child)))
-  })
-}
-
-fn Survey.classes_named(self, name: Id) -> List<Id> {
-  variable = @flow.names().variable(name) else return []
-  variable.bindings.map(binding => binding.parent).filter(parent => parent.kind == :class)
-}
-
-fn Survey.defines_equality(self, part: Id) -> Bool {
-  if part.role == :decorator { return not @tree().source(part).contains("frozen=True") }
-
-  part.children.any(name => name.role == :target and name.text is "__eq__" | "__hash__")
 }

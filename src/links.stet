@@ -218,7 +218,7 @@ fn Tracer.link_chains(edit self) {
   classes = flow.calls.classes
   makers = Set.of(
     classes.all.keys()
-      .filter(class => classes.defines_equality(class))
+      .filter(class => classes.has_own_equality(class))
       .flat_map(class => classes.methods_in(class))
       .filter(method => @signs[flow.group(method)] is not none)
       .map(method => copy flow.tree().nodes[method].text)

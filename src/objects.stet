@@ -100,7 +100,7 @@ fn track(calls: Calls, room: Int = max_crowded) -> Tracker {
 }
 
 fn Tracker.find_own_equality(edit self) {
-  classes = Set.of(@classes().all.keys().filter(class => @classes().defines_equality(class)))
+  classes = Set.of(@classes().all.keys().filter(class => @classes().has_own_equality(class)))
   if classes.is_empty() { return }
 
   for id: Id, _ in @calls.tree().nodes {
