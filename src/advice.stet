@@ -25,7 +25,7 @@ pub type Advice {
   claim @facts.slow_scans == @list.uses.filter(use => use.is_slow).map(use => use.operation)
   claim @facts.key_count == @list.keys().size
   claim @facts.is_rebuilt == (@list.rebuild is not none)
-  claim @facts.looks_unhashable == (@list.unhashable is not none)
+  claim @facts.is_unsafe_to_hash == (@list.hash_obstacle is not none)
   claim @facts.is_replaced_unscanned == @list.is_replaced_unscanned
 
   // Every use has its step, and a list that's kept isn't edited.
@@ -111,7 +111,7 @@ fn facts_about(names: Names, list: Surveyed) -> Facts {
     slow_scans: list.uses.filter(use => use.is_slow).map(use => use.operation),
     key_count: list.keys().size,
     has_one_owner: list.has_one_owner(),
-    looks_unhashable: list.unhashable is not none,
+    is_unsafe_to_hash: list.hash_obstacle is not none,
     is_rebuilt: list.rebuild is not none,
     is_replaced_unscanned: list.is_replaced_unscanned,
     hidden_builtins: find_hidden_builtins(names, list),

@@ -9,10 +9,10 @@ pub data Facts {
   has_one_owner: Bool = false,
   // whether a loop can give that variable one new list after another, and not scan them
   is_replaced_unscanned: Bool = false,
-  looks_unhashable: Bool = false,
-  is_rebuilt: Bool = false,          // whether an index could be rebuilt as often as it's used
+  is_unsafe_to_hash: Bool = false,  // whether its items look unhashable, or have their own equality
+  is_rebuilt: Bool = false,  // whether an index could be rebuilt as often as it's used
   hidden_builtins: List<Text> = [],  // those that may mean something else where the list is used
-  barred: List<Container> = [],      // those whose edits would change an excluded script
+  barred: List<Container> = [],  // those whose edits would change an excluded script
 }
 
 // The simplest come first. A count of the items is an index too. `builtins` are those that a
@@ -95,7 +95,7 @@ pub fn Facts.hashes_items(self, container: Container) -> Bool {
 fn Facts.allows(self, container: Container) -> Bool {
   if @barred.has(container) { return false }
   if @hidden_builtins.any(name => container.builtins.has(name)) { return false }
-  if @looks_unhashable and @hashes_items(container) { return false }
+  if @is_unsafe_to_hash and @hashes_items(container) { return false }
   if @is_rebuilt and container.has_index { return false }
 
   @operations.all(operation => container.supports(operation)) and match container {
@@ -157,7 +157,7 @@ spec fn is_only_filled_and_scanned(facts: Facts) -> Bool {
     and not facts.slow_scans.is_empty()
     and facts.slow_scans.all(scan => scan == :contains)
     and facts.hidden_builtins.is_empty()
-    and not facts.looks_unhashable
+    and not facts.is_unsafe_to_hash
     and not facts.barred.has(:set)
 }
 
@@ -211,17 +211,17 @@ pub fn choose(facts: Facts) -> Container {
     })
   }
 
-  // Items that look unhashable aren't put in a set, or used as a dict's keys.
-  claim if facts.looks_unhashable {
+  // Items that aren't safe to hash aren't put in a set, or used as a dict's keys.
+  claim if facts.is_unsafe_to_hash {
     result is not :set | :ordered_table | :counted_queue | :counted_list
   }
 
   // Nor does an index answer a scan for one of them.
-  claim if facts.looks_unhashable and result is :companion | :lazy_companion {
+  claim if facts.is_unsafe_to_hash and result is :companion | :lazy_companion {
     facts.slow_scans.all(scan => scan is not :contains | :index_of)
   }
 
-  claim if facts.looks_unhashable and result == :indexed_list {
+  claim if facts.is_unsafe_to_hash and result == :indexed_list {
     facts.operations.all(operation => operation is not :contains | :count | :index_of)
   }
 

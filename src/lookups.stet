@@ -106,14 +106,7 @@ fn Survey.lookup_for(self, list: Id, search: Search, changes: Changes) -> Lookup
   }
 
   if @later_read_of_item(list.parent) is some(node) { fail Obstacle { node } }
-  if (@find_unhashable(@values_of(search.key)) else @find_unhashable(@values_of(search.wanted)))
-      is some(node) {
-    fail Obstacle { node }
-  }
-
-  if (@find_odd_value(search.key) else @find_odd_value(search.wanted)) is some(node) {
-    fail Obstacle { node }
-  }
+  if @hash_obstacle_for_keys(search) is some(node) { fail Obstacle { node } }
 
   can_fail = not @is_sure_to_have_value(search.wanted)
   Lookup { key: Key { template: key.code }, wanted: wanted.code, can_fail }

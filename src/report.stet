@@ -142,7 +142,7 @@ fn Report.obstacle(self, advice: Advice) -> Text {
     return "It keeps its type, since it's {use.operation.label} ({@tree.place(use.node)})."
   }
 
-  if advice.list.unhashable is some(sign) {
+  if advice.list.hash_obstacle is some(sign) {
     return "Its items look as if they can't be hashed ({@tree.place(sign)})."
   }
 

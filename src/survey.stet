@@ -14,6 +14,7 @@ part lookups
 part ownership
 part rebuilds
 part saving
+part unhashables
 part waste
 
 import graph
@@ -41,7 +42,7 @@ pub data Surveyed {
   home: Id,   // where it's first created, in a script that isn't excluded
   uses: List<Use>,
   indirect_scans: List<Use>,  // the slow scans of its sums and copies, or of what may be it
-  unhashable: Id?,            // a sign that its items can't be hashed
+  hash_obstacle: Id?,         // a sign that its items are unhashable, or have their own equality
   rebuild: Id? = none,        // where an index of it could be rebuilt as often as it's used
   // whether a loop can give its variable one new list after another, and not scan them
   is_replaced_unscanned: Bool,
@@ -139,7 +140,7 @@ fn Survey.sum_up(
   name = try (named.first_where(id => id.statement == home.statement)
     else named.first_where(id => @flow.attribute(id) is not none)
     else named.first())
-  unhashable = @find_unhashable(@items_of(members[0])) else @find_odd_item(members[0], uses)
+  hash_obstacle = @hash_obstacle_for_items(members[0], uses)
   is_replaced_unscanned = @is_replaced_unscanned(members, uses)
 
   // A lazy index is made from its list, which a field's factory isn't given.
@@ -153,7 +154,7 @@ fn Survey.sum_up(
     home,
     uses,
     indirect_scans,
-    unhashable,
+    hash_obstacle,
     is_replaced_unscanned,
   }
 }

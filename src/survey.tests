@@ -175,7 +175,7 @@ test "signs that items can't be hashed are found" {
     ("class C:\n  if a:\n    def __eq__(a, b): pass\nxs.append(C())", true),
     ("class C(TypedDict): pass\nif a: C = other\nxs.append(C())", true),
   ] {
-    found = survey_of("xs = []\nwhile a in xs: pass\n{source}").unhashable
+    found = survey_of("xs = []\nwhile a in xs: pass\n{source}").hash_obstacle
     expect (found is not none) == is_unhashable
   }
 }
