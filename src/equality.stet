@@ -3,7 +3,7 @@
 //
 // Unlike objects.stet, this goes on through containers and unseen code. Each group of nodes gets
 // the paths that lead from its value to such an object, and links carry those from group to group.
-part links, passing
+part equality_calls, equality_links
 
 import ./flow { Flow }
 import ./python { Kind }
@@ -56,7 +56,7 @@ type Tracer {
 fn Tracer.tree(self) -> read Tree { @flow.tree() }
 
 // For each group whose values may be or contain such an object, returns a node that gives one.
-pub fn find_own_equality(flow: Flow, steps: Int = max_steps) -> SideTable<Id, Id?> {
+pub fn trace_own_equality(flow: Flow, steps: Int = max_steps) -> SideTable<Id, Id?> {
   var tracer = Tracer { flow, signs: SideTable.filled(flow.tree().nodes, none) }
   objects = flow.calls.objects
   for node in objects.with_own_equality { tracer.add(flow.group(node), [], false, node) }

@@ -13,7 +13,7 @@ test "with too few steps, whatever is linked to such an object counts as one, an
   calls = Calls(names)
   flow = Flow(calls)
   for steps in [0, 1, max_steps] {
-    signs = find_own_equality(flow, steps)
+    signs = trace_own_equality(flow, steps)
     has_sign = [`row["doi"]`, `row["year"]`, `load()["doi"]`].map(
       source => signs[flow.group(find(tree, 4, source))] is not none
     )

@@ -95,11 +95,12 @@ fn track(calls: Calls, room: Int = max_crowded) -> Tracker {
   tracker.lose_unmade()
   tracker.open_uncalled()
   tracker.gather_attributes()
-  tracker.find_own_equality()
+  tracker.list_own_equality_sources()
   tracker
 }
 
-fn Tracker.find_own_equality(edit self) {
+// equality.stet follows these on from here, through containers and unseen code.
+fn Tracker.list_own_equality_sources(edit self) {
   classes = Set.of(@classes().all.keys().filter(class => @classes().has_own_equality(class)))
   if classes.is_empty() { return }
 

@@ -19,7 +19,7 @@ part waste
 
 import graph
 import ./calls { Focus, Point }
-import ./equality { find_own_equality }
+import ./equality { trace_own_equality }
 import ./flow { Flow, Holder }
 import ./lifetimes { find_repeated }
 import ./names { Variable, VariableId }
@@ -68,7 +68,7 @@ type Survey {
 fn Survey.tree(self) -> read Tree { @flow.tree() }
 
 fn Survey.new(flow: Flow) -> Survey {
-  var survey = Survey { flow, own_equality: find_own_equality(flow) }
+  var survey = Survey { flow, own_equality: trace_own_equality(flow) }
   survey.field_changes = survey.find_field_changes()
   survey.unhashables = survey.find_unhashables()
   survey.growths = survey.find_growths()

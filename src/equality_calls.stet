@@ -1,5 +1,5 @@
-// Links values into and out of calls. What unseen code returns may be anything that the call gave
-// it.
+// Makes the links that carry an object with its own equality into and out of calls. What unseen
+// code returns may be anything that the call gave it.
 part of equality
 
 fn Tracer.link_function(edit self, function: Id) {

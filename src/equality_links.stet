@@ -1,4 +1,5 @@
-// Links each value to those that it's put in or taken from, other than by a call.
+// Makes the links that carry an object with its own equality from each value to those that it's put
+// in or taken from, other than by a call.
 part of equality
 
 fn Tracer.find_links(edit self) {
