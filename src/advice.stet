@@ -24,7 +24,7 @@ pub type Advice {
   claim if @facts.has_one_owner { @list.has_one_owner() }
   claim @facts.slow_scans == @list.uses.filter(use => use.is_slow).map(use => use.operation)
   claim @facts.key_count == @list.keys().size
-  claim @facts.is_rebuilt == (@list.rebuild is not none)
+  claim @facts.is_index_spoiled == (@list.index_spoiler is not none)
   claim @facts.is_unsafe_to_hash == (@list.hash_obstacle is not none)
   claim @facts.is_replaced_unscanned == @list.is_replaced_unscanned
 
@@ -112,7 +112,7 @@ fn facts_about(names: Names, list: Surveyed) -> Facts {
     key_count: list.keys().size,
     has_one_owner: list.has_one_owner(),
     is_unsafe_to_hash: list.hash_obstacle is not none,
-    is_rebuilt: list.rebuild is not none,
+    is_index_spoiled: list.index_spoiler is not none,
     is_replaced_unscanned: list.is_replaced_unscanned,
     hidden_builtins: find_hidden_builtins(names, list),
   }

@@ -10,7 +10,7 @@ pub data Facts {
   // whether a loop can give that variable one new list after another, and not scan them
   is_replaced_unscanned: Bool = false,
   is_unsafe_to_hash: Bool = false,  // whether its items look unhashable, or have their own equality
-  is_rebuilt: Bool = false,  // whether an index could be rebuilt as often as it's used
+  is_index_spoiled: Bool = false,  // whether it's sorted, remade or emptied too often for an index
   hidden_builtins: List<Text> = [],  // those that may mean something else where the list is used
   barred: List<Container> = [],  // those whose edits would change an excluded script
 }
@@ -96,7 +96,7 @@ fn Facts.allows(self, container: Container) -> Bool {
   if @barred.has(container) { return false }
   if @hidden_builtins.any(name => container.builtins.has(name)) { return false }
   if @is_unsafe_to_hash and @hashes_items(container) { return false }
-  if @is_rebuilt and container.has_index { return false }
+  if @is_index_spoiled and container.has_index { return false }
 
   @operations.all(operation => container.supports(operation)) and match container {
     :set => not @shows_duplicates()
@@ -230,8 +230,8 @@ pub fn choose(facts: Facts) -> Container {
   // Any advice does away with at least one slow scan.
   claim result == :list or facts.slow_scans.any(scan => result.speeds_up(scan))
 
-  // A list whose index would keep being rebuilt gets no index, and no count of its items.
-  claim if facts.is_rebuilt {
+  // A list whose index would keep being spoiled gets no index, and no count of its items.
+  claim if facts.is_index_spoiled {
     result is :list | :set | :ordered_table | :keyed_table | :queue
   }
 

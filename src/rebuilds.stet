@@ -11,7 +11,7 @@ data Watch {
 }
 
 // Returns the first place in the source at which an index of the list could be rebuilt or emptied.
-fn Lineage.find_spoiler(edit self, list: Surveyed) -> Id? {
+fn Lineage.find_index_spoiler(edit self, list: Surveyed) -> Id? {
   spoilers = [@find_rebuild(list), @survey.find_emptying(list)].filter_map(node => node)
   @survey.tree().first_in_source(spoilers)
 }

@@ -2,9 +2,9 @@ import ./calls { Calls }
 import ./names { Names }
 import ./samples { parse, parse_files }
 
-// Checks where an index of `xs`, which starts empty, could be rebuilt as often as it's used. That's
-// on the line that ends with "#!", or nowhere if there's no such line.
-fn check_rebuild(sample: Str) {
+// Checks where an index of `xs`, which starts empty, is spoiled by a sort, a remake or an emptying.
+// That's on the line that ends with "#!", or nowhere if there's no such line.
+fn check_spoiler(sample: Str) {
   source = "xs = []\n{sample}"
   tree = parse(source)
   names = Names(tree)
@@ -17,8 +17,13 @@ fn check_rebuild(sample: Str) {
   // That isn't asked of a list that could have no index anyway.
   survey = Survey(flow)
   var lineage = Lineage { survey }
-  rebuild = if list.may_have_index() { list.rebuild } else { lineage.find_spoiler(list) }
-  expect rebuild.map(node => tree.line(node) - 1)
+  spoiler = if list.may_have_index() {
+    list.index_spoiler
+  } else {
+    lineage.find_index_spoiler(list)
+  }
+
+  expect spoiler.map(node => tree.line(node) - 1)
     == source.lines().find_where(line => line.ends_with("#!"))
 }
 
@@ -42,7 +47,7 @@ test "each way to sort, reverse or remake a list is found" {
     "a, *ys = xs; xs = list(ys)",
     "xs, c = sorted(xs) if a else xs, 1",
   )
-  check_rebuild("for a in b:\n  a in xs\n  if c: {change} #!")
+  check_spoiler("for a in b:\n  a in xs\n  if c: {change} #!")
 }
 
 test "a list that only grows, or is made from other items, isn't rebuilt" {
@@ -59,12 +64,12 @@ test "a list that only grows, or is made from other items, isn't rebuilt" {
     "ys = xs[:]; ys.sort()",
     "ys = xs; xs = []; ys.sort()",
   )
-  check_rebuild("for a in b:\n  a in xs\n  if c: {change}")
+  check_spoiler("for a in b:\n  a in xs\n  if c: {change}")
 }
 
 test "a new or emptied list that's filled with the old one's items is remade" {
   scan = "for a in b:\n  if a not in xs: continue"
-  check_rebuild(
+  check_spoiler(
     each(
       "{scan}\n  ys = []\n  for x in xs:\n    if x: ys.append(x.strip()) #!\n  xs = ys",
       "{scan}\n  ys, xs = xs, []\n  while ys: xs += [ys.pop()] #!",
@@ -80,13 +85,13 @@ test "a new or emptied list that's filled with the old one's items is remade" {
 
 test "only a scan that an index can answer counts" {
   scan = each("xs.count(a)", "xs.index(a)", "[r for r in xs if r.doi == a]")
-  check_rebuild("for a in b:\n  {scan}\n  xs.sort() #!")
-  check_rebuild("while xs:\n  xs.pop(0)\n  for a in b: a in xs\n  if c: xs = sorted(xs)")
-  check_rebuild("for a in b: a in xs\nfor a in b:\n  xs.remove(a)\n  if c: xs = sorted(xs)")
+  check_spoiler("for a in b:\n  {scan}\n  xs.sort() #!")
+  check_spoiler("while xs:\n  xs.pop(0)\n  for a in b: a in xs\n  if c: xs = sorted(xs)")
+  check_spoiler("for a in b: a in xs\nfor a in b:\n  xs.remove(a)\n  if c: xs = sorted(xs)")
 }
 
 test "a rebuild has to come between two scans in their innermost loop" {
-  check_rebuild(
+  check_spoiler(
     each(
       "for a in b:\n  if c: xs.sort() #!\n  else: a in xs",
       "while a in xs:\n  for c in d: xs.sort() #!",
@@ -111,12 +116,12 @@ test "a list that has just been loaded isn't rebuilt" {
     "xs = tidy(list(load()))",
   )
   tidy = "def tidy(ys):\n  ys.sort()\n  return ys[1:]\ntidy(list(first))"
-  check_rebuild("{tidy}\nfor a in b:\n  if c: {load}\n  a in xs")
+  check_spoiler("{tidy}\nfor a in b:\n  if c: {load}\n  a in xs")
 }
 
 test "helpers count" {
   has = "def has(ys, a): return a in ys"
-  check_rebuild(
+  check_spoiler(
     each(
       "def add(ys): return ys + [1] #!\nfor a in b:\n  if a in xs: xs = add(xs)",
       "def add(ys): return 1, ys[1:] #!\nfor a in b:\n  if a in xs: c, xs = add(ys=xs)",
@@ -134,7 +139,7 @@ test "helpers count" {
 }
 
 test "recursion counts as a loop" {
-  check_rebuild(
+  check_spoiler(
     each(
       "def f(ys):\n  a in ys\n  ys.sort() #!\n  if c: g(ys)\ndef g(zs): f(zs)\nf(xs)",
       "def f(ys):\n  a in ys\n  for c in d: f(ys + [c] if c else ys) #!\nf(xs)",
@@ -145,7 +150,7 @@ test "recursion counts as a loop" {
 }
 
 test "the first line that's in the way is named" {
-  check_rebuild(
+  check_spoiler(
     each(
       "xs.sort()\nfor a in b:\n  xs.reverse() #!\n  if a in xs: xs = xs[1:]",
       "def tidy(ys): ys.sort() #!\nfor a in b:\n  if a in xs:\n    xs = xs + [a]\n    tidy(xs)",
@@ -156,7 +161,7 @@ test "the first line that's in the way is named" {
 
 test "a loop that scans lazily takes turns with the loop that reads from it" {
   new = "def new(ys):\n  for a in b:\n    if a not in ys: yield a"
-  check_rebuild(
+  check_spoiler(
     each(
       "for c in (a for a in b if a not in xs): xs.sort() #!",
       "ys = enumerate(filter(lambda a: a not in xs, b))\nwhile next(ys): xs = xs + [c] #!",
@@ -170,7 +175,7 @@ test "a loop that scans lazily takes turns with the loop that reads from it" {
 
 test "a scan that unseen code calls may come between the turns of any loop" {
   scan = "class C:\n  def has(self, a): return a in xs"
-  check_rebuild(
+  check_spoiler(
     each(
       "def note(a):\n  a in xs\n  xs.sort() #!\nregister(note)",
       "{scan}\nfor a in b:\n  if c.has(a): xs = xs + [a] #!",
@@ -184,7 +189,7 @@ test "a scan that unseen code calls may come between the turns of any loop" {
 }
 
 test "a callback or a generator may sort a list between any two scans but its own" {
-  check_rebuild(
+  check_spoiler(
     each(
       "class C:\n  def tidy(self): xs.sort() #!\nwhile a in xs: c.tidy()",
       "def f():\n  while True:\n    xs.sort() #!\n    yield\nfor a in f(): a in xs",
@@ -199,7 +204,7 @@ test "a callback or a generator may sort a list between any two scans but its ow
 }
 
 test "a list that's emptied at every turn is rebuilt, at the line that does it" {
-  check_rebuild(
+  check_spoiler(
     each(
       "for a in b:\n  a in xs\n  xs.clear() #!\n  xs += a\n  xs.clear()",
       "for a in b:\n  if c: xs.clear()\n  xs.clear() #!\n  a in xs",
@@ -218,7 +223,7 @@ test "a list that's emptied at every turn is rebuilt, at the line that does it" 
 
 test "a list has to be emptied for each of its slow scans" {
   has = "def has(zs, a): return a in zs\nys = list(load())"
-  check_rebuild(
+  check_spoiler(
     each(
       "for a in b: xs.clear(); a in xs #!\nfor a in b: xs.clear(); a in xs\nc in xs",
       "for a in b: xs.clear(); a in xs\nfor a in b: a in xs",
@@ -234,7 +239,7 @@ test "a list has to be emptied for each of its slow scans" {
 }
 
 test "a list that may get through a turn without being emptied isn't rebuilt" {
-  check_rebuild(
+  check_spoiler(
     each(
       "for a in b:\n  if c: xs.clear(); a in xs",
       "for a in b:\n  c and xs.clear(); a in xs",
@@ -248,9 +253,9 @@ test "a list that may get through a turn without being emptied isn't rebuilt" {
 }
 
 // This has the list in one object, or in one of several.
-fn check_rebuild_in_class(methods: Str, use: Str) {
+fn check_spoiler_in_class(methods: Str, use: Str) {
   others = each("", "; d = C([])")
-  check_rebuild("""
+  check_spoiler("""
     class C:
       def __init__(self, ys): self.ys = ys
       def has(self, a): return a in self.ys
@@ -270,18 +275,18 @@ test "a method's sorts and remakes happen where it's called" {
   )
   readers =
     "def __iter__(self): return iter(self.ys[:])\n  @property\n  def all(self): return self.ys[:]"
-  check_rebuild_in_class(
+  check_spoiler_in_class(
     "{readers}\n  def f(self): {change} #!",
     "for a in b:\n  if c.has(a): c.f()",
   )
-  check_rebuild_in_class(
+  check_spoiler_in_class(
     "{readers}\n  def f(self): {change}",
     "for e in b:\n  for a in e: c.has(a)\n  c.f()",
   )
 }
 
 test "a list is remade if a new object is made from its items" {
-  check_rebuild_in_class("", "for a in b:\n  if c.has(a): c = C(c.ys + [a]) #!")
+  check_spoiler_in_class("", "for a in b:\n  if c.has(a): c = C(c.ys + [a]) #!")
 }
 
 test "a method's clears happen where it's called" {
@@ -293,7 +298,7 @@ test "a method's clears happen where it's called" {
     ("self.ys.clear()", "a and c.f(); c.has(a)"),
     ("self.ys.clear()", "C([]).f(); c.has(a)"),
   ] {
-    check_rebuild_in_class("def f(self):\n    {clear}", "for a in b: {turn}")
+    check_spoiler_in_class("def f(self):\n    {clear}", "for a in b: {turn}")
   }
 }
 
@@ -301,7 +306,7 @@ test "each method that a call may reach has to empty the list" {
   classes = "class C:\n  def f(self): xs.clear()MARK\nclass D:\n  def f(self): BODY"
   for (body, mark) in [("xs.clear()", " #!"), ("pass", "")] {
     both = classes.replace("BODY", body).replace("MARK", mark)
-    check_rebuild("{both}\nc = C() if a else D()\nfor a in b: c.f(); a in xs")
+    check_spoiler("{both}\nc = C() if a else D()\nfor a in b: c.f(); a in xs")
   }
 }
 
@@ -312,10 +317,10 @@ test "a list that's emptied under its imported name is rebuilt" {
   ])
   names = Names(tree)
   calls = Calls(names)
-  expect find_lists(Flow(calls))[0].rebuild is not none
+  expect find_lists(Flow(calls))[0].index_spoiler is not none
 }
 
 test "a list is remade if a dataclass is made from its items" {
   class = "from dataclasses import dataclass\n@dataclass\nclass C:\n  ys: list"
-  check_rebuild("{class}\nc = C(xs)\nfor a in b:\n  if a in c.ys: c = C(c.ys + [a]) #!")
+  check_spoiler("{class}\nc = C(xs)\nfor a in b:\n  if a in c.ys: c = C(c.ys + [a]) #!")
 }

@@ -130,8 +130,8 @@ fn Report.obstacle(self, advice: Advice) -> Text {
     return "Its edits would change an excluded script ({@tree.place(node)})."
   }
 
-  if advice.list.rebuild is some(node)
-      and choose(Facts { ..advice.facts, is_rebuilt: false }) != :list {
+  if advice.list.index_spoiler is some(node)
+      and choose(Facts { ..advice.facts, is_index_spoiled: false }) != :list {
     return "An index could be rebuilt as often as it's used ({@tree.place(node)})."
   }
 

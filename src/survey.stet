@@ -43,7 +43,7 @@ pub data Surveyed {
   uses: List<Use>,
   indirect_scans: List<Use>,  // the slow scans of its sums and copies, or of what may be it
   hash_obstacle: Id?,         // a sign that its items are unhashable, or have their own equality
-  rebuild: Id? = none,        // where an index of it could be rebuilt as often as it's used
+  index_spoiler: Id? = none,  // where it's sorted, remade or emptied too often for an index to pay
   // whether a loop can give its variable one new list after another, and not scan them
   is_replaced_unscanned: Bool,
 }
@@ -96,8 +96,8 @@ pub fn find_lists(flow: Flow) -> List<Surveyed> {
   uses_by_group.filter_map((group, uses) => {
     indirect_scans = slow_among(indirect.get(group) else [], repeated)
     list = try survey.sum_up(flow.members(group), uses, indirect_scans, repeated)
-    rebuild: Id? = if list.may_have_index() { lineage.find_spoiler(list) } else { none }
-    Surveyed { ..list, rebuild }
+    index_spoiler: Id? = if list.may_have_index() { lineage.find_index_spoiler(list) } else { none }
+    Surveyed { ..list, index_spoiler }
   })
 }
 
