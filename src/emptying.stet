@@ -83,7 +83,7 @@ fn Survey.find_emptyings(self, clears: [Id]) -> Emptyings {
 
   // A helper comes before those that call it. A call counts once all that it may reach have.
   var emptiers = Map<(Id, Holder), Set<Id>>()
-  sites = @find_changes(@flow.members(clears[0]), clears).sites
+  sites = @find_occasions(@flow.members(clears[0]), clears).sites
   helpers = Set.of(sites.map(site => calls.running_frame(site))).filter(id => id.kind == :function)
   for helper in helpers.keys().sorted_by(id => -calls.function(id).component) {
     function = calls.function(helper)

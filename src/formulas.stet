@@ -108,7 +108,7 @@ fn Survey.is_name_steady(self, name: Id, stretch: Stretch) -> Bool {
     return attribute.exposed_by is none
       and (not stretch.any(id => @may_run_other_code(id))
         or (@is_name_steady(name.children[0], stretch)
-          and not @may_change_in(stretch, @find_changes([name], attribute.bindings))))
+          and not @may_occur_in(stretch, @find_occasions([name], attribute.bindings))))
   }
 
   variable = @flow.names().variable(name) else return true

@@ -48,7 +48,13 @@ fn Survey.rest_of_block(self, statement: Id) -> Stretch {
 }
 
 // Whether a call such as `seen.append(doi)` is sure to find its argument present, or else absent.
-fn Survey.is_guarded(self, list: Id, is_present: Bool, guards: [Guard], changes: Changes) -> Bool {
+fn Survey.is_guarded(
+  self,
+  list: Id,
+  is_present: Bool,
+  guards: [Guard],
+  changes: Occasions,
+) -> Bool {
   call = list.parent.parent
   if not @flow.is_plain_name(list) or call.parent.kind != :expression_statement { return false }
 
@@ -64,9 +70,9 @@ fn Survey.is_guarded(self, list: Id, is_present: Bool, guards: [Guard], changes:
   })
 }
 
-fn Survey.still_holds(self, guard: Guard, list: Id, item: Formula, changes: Changes) -> Bool {
+fn Survey.still_holds(self, guard: Guard, list: Id, item: Formula, changes: Occasions) -> Bool {
   between = Stretch { first: Id(Int(guard.check.last) + 1), last: Id(Int(list.statement) - 1) }
-  not @may_change_in(between, changes)
+  not @may_occur_in(between, changes)
     and @is_steady(item, between)
     and not @is_handed_out_in(guard.check.children[0], between)
     and @is_name_steady(list, between)

@@ -25,11 +25,11 @@ fn Survey.holders_in(self, formula: Id) -> List<Route> {
 // Whether unseen code may be handed one of those objects in a stretch of code.
 fn Survey.is_handed_out_in(self, formula: Id, stretch: Stretch) -> Bool {
   @holders_in(formula)
-    .any(route => @handouts.get(route) is some(changes) and @may_change_in(stretch, changes))
+    .any(route => @handouts.get(route) is some(handouts) and @may_occur_in(stretch, handouts))
 }
 
 // Finds where that happens, for each object that has a field in a comparison.
-fn Survey.find_handouts(self) -> Map<Route, Changes> {
+fn Survey.find_handouts(self) -> Map<Route, Occasions> {
   var groups_by_route = Map<Route, Set<Id>>()
   for id: Id, node in @tree().nodes {
     if node.parent.kind != :compare or @formula(id) is none { continue }
@@ -43,7 +43,7 @@ fn Survey.find_handouts(self) -> Map<Route, Changes> {
   }
 
   // Many routes may lead to one large group.
-  var handouts = Map<Route, Changes>(), handed_by_group = Map<Id, List<Id>>()
+  var handouts = Map<Route, Occasions>(), handed_by_group = Map<Id, List<Id>>()
   for route, groups in groups_by_route {
     handed = groups.keys().flat_map(group => copy handed_by_group.get_or_insert_by(group, () => {
       @flow.members(group).filter(member => @is_handed_out(member))
@@ -52,7 +52,7 @@ fn Survey.find_handouts(self) -> Map<Route, Changes> {
     if handed.is_empty() { continue }
 
     members = groups.keys().flat_map(group => copy @flow.members(group))
-    handouts[route] = @find_changes(members + @flow.members(route.root), handed)
+    handouts[route] = @find_occasions(members + @flow.members(route.root), handed)
   }
 
   handouts

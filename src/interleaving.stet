@@ -22,7 +22,7 @@ fn Survey.interleaved_loops(self, slow_scans: [Id], suspects: [Id]) -> List<Id> 
 }
 
 fn Survey.all_loops_around(self, uses: [Id]) -> List<Id> {
-  innermost = @find_changes(@flow.members(uses[0]), uses).sites.map(site => @runner_of(site))
+  innermost = @find_occasions(@flow.members(uses[0]), uses).sites.map(site => @runner_of(site))
   runners = graph.reachable(innermost, runner => {
     if runner.kind == :function { [] } else { [@runner_of(runner)] }
   })

@@ -374,5 +374,5 @@ fn Lineage.learn_sites(edit self, group: Id, scans: [Id]) {
     @survey.classify(member) is some(:reorder | :clear) or not @survey.added_to(member).is_empty()
   })
 
-  @sites[group] = @survey.find_changes(members, changed + scans).sites
+  @sites[group] = @survey.find_occasions(members, changed + scans).sites
 }

@@ -80,11 +80,11 @@ fn Survey.operands(self, test: Id, operator: Str) -> (Id, Id)? {
 // What stops a search from using an index.
 data Obstacle { node: Id }
 
-fn Survey.lookup_for(self, list: Id, search: Search, changes: Changes) -> Lookup {
+fn Survey.lookup_for(self, list: Id, search: Search, changes: Occasions) -> Lookup {
   key = @formula(search.key, item_as: "\u{0}") else panic("find_search checked that")
   wanted = @formula(search.wanted) else fail Obstacle { node: search.wanted }
   reading = @while_read(list) else fail Obstacle { node: list }
-  if not @flow.is_plain_name(list) or list.is_in_string or @may_change_in(reading, changes) {
+  if not @flow.is_plain_name(list) or list.is_in_string or @may_occur_in(reading, changes) {
     fail Obstacle { node: list }
   }
 

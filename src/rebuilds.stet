@@ -85,7 +85,7 @@ fn Survey.runner_of(self, node: Id) -> Id {
 // Groups some uses of a list by their runners. If one is a function, its calls are added in turn.
 fn Survey.climb_to_loops(self, nodes: [Id]) -> Map<Id, List<Id>> {
   calls = @flow.calls
-  leading = Set.of(@find_changes(@flow.members(nodes[0]), nodes).sites)
+  leading = Set.of(@find_occasions(@flow.members(nodes[0]), nodes).sites)
   var by_runner = Map<Id, List<Id>>(), pending = nodes.map(node => (@runner_of(node), node))
   while pending.pop() is some((runner, node)) {
     if not by_runner.has(runner) and calls.functions.get(runner) is some(function) {

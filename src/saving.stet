@@ -9,7 +9,7 @@ data Visit { site: Id, root: Id? }
 
 type Order {
   owner: Id,
-  scans: Changes,
+  scans: Occasions,
   scans_by_frame: Map<Id, List<Id>>,
   marks: List<Id>,  // the uses that are asked about, and the calls that lead to them
   // whether each scan is of an object that a variable was given new, so that an older one is safe
@@ -22,13 +22,13 @@ fn Survey.find_late(self, nodes: [Id], scans: [Id], owner: Id) -> Set<Id> {
   if nodes.is_empty() { return Set() }
 
   members = @flow.members(owner)
-  leading = @find_changes(members, scans)
+  leading = @find_occasions(members, scans)
   is_confined = @are_confined(scans)
   var order = Order {
     owner,
     scans: leading,
     scans_by_frame: leading.sites.group_by(site => @flow.calls.frame(site)),
-    marks: @find_changes(members, nodes).sites,
+    marks: @find_occasions(members, nodes).sites,
     is_confined,
   }
 

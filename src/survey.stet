@@ -1,6 +1,5 @@
 // Gathers everything that's done to each list.
 part classify
-part changes
 part emptying
 part formulas
 part guards
@@ -11,6 +10,7 @@ part ingredients
 part interleaving
 part lineage
 part lookups
+part occasions
 part ownership
 part rebuilds
 part saving
@@ -62,7 +62,7 @@ type Survey {
   unhashables: Map<Subject, Id> = Map(),
   own_equality: SideTable<Id, Id?>,  // for each group
   growths: Map<Subject, Id> = Map(),
-  handouts: Map<Route, Changes> = Map(),
+  handouts: Map<Route, Occasions> = Map(),
 }
 
 fn Survey.tree(self) -> read Tree { @flow.tree() }
@@ -110,7 +110,7 @@ fn Survey.examine(self, members: [Id]) -> List<Use>? {
   if not is_list { return none }
 
   changed = uses.filter(use => use.operation.changes()).map(use => use.node)
-  changes = @find_changes(members, changed)
+  changes = @find_occasions(members, changed)
   guards = uses.filter(use => use.operation == :contains).flat_map(use => @guards_of(use.node))
   for edit use in uses {
     use.operation = @refine(use, changes, guards)
@@ -217,7 +217,7 @@ fn Survey.find_spelling(self, members: [Id]) -> Id? {
 }
 
 // Sharpens an operation by what's known once all of the list's changes have been found.
-fn Survey.refine(self, use: Use, changes: Changes, guards: [Guard]) -> Operation {
+fn Survey.refine(self, use: Use, changes: Occasions, guards: [Guard]) -> Operation {
   match use.operation {
     :iterate if @may_change_while_read(use.node, changes) => :iterate_live
     :append if @is_guarded(use.node, false, guards, changes) => :append_new
@@ -226,7 +226,7 @@ fn Survey.refine(self, use: Use, changes: Changes, guards: [Guard]) -> Operation
   }
 }
 
-fn Survey.refine_search(self, edit use: Use, changes: Changes) {
+fn Survey.refine_search(self, edit use: Use, changes: Occasions) {
   search = @find_search(use.node) else return
   use.lookup = @lookup_for(use.node, search, changes) catch Obstacle { node } {
     use.operation = if use.operation == :iterate { :search } else { :search_live }

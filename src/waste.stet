@@ -7,7 +7,7 @@ fn Survey.is_replaced_unscanned(self, members: [Id], uses: [Use]) -> Bool {
   if values.is_empty() { return false }
 
   scans = uses.filter(use => use.needs_index()).map(use => use.node)
-  sites = @find_changes(members, scans).sites
+  sites = @find_occasions(members, scans).sites
   values.any(value => @may_repeat_without(value.node, sites))
 }
 

@@ -1,10 +1,12 @@
-// Works out whether a list can change while some stretch of code runs.
+// Works out whether some uses of a value, such as its changes or its scans, can occur while a
+// stretch of code runs.
 part of survey
 
-type Changes {
-  sites: List<Id>,   // the changes, and the calls that lead to them, in order
-  is_shared: Bool,   // whether code can reach the list without being handed it
-  is_anytime: Bool,  // whether such code changes it, and can run without a visible call
+// When those uses can occur.
+type Occasions {
+  sites: List<Id>,   // the uses, and the calls that lead to them, in order
+  is_shared: Bool,   // whether code can reach the value without being handed it
+  is_anytime: Bool,  // whether such code has one of the uses, and can run without a visible call
 }
 
 // The nodes from `first` to `last`, inclusive.
@@ -29,14 +31,14 @@ fn Stretch.among(self, sorted: [Id]) -> [Id] {
 fn Survey.whole(self, node: Id) -> Stretch { Stretch { first: node, last: node.last } }
 
 // Adds the calls that lead to these uses of a group.
-fn Survey.find_changes(self, members: [Id], changed: [Id]) -> Changes {
+fn Survey.find_occasions(self, members: [Id], uses: [Id]) -> Occasions {
   calls = @flow.calls
   is_shared = members.any(member => @is_shared(member))
   handovers = @find_handovers(if is_shared { [] } else { members })
 
-  // A function can only change a list that isn't shared if it's handed that list.
-  var sites = copy changed
-  writers = graph.reachable(sites.map(site => calls.frame(site)), frame => {
+  // A function can only use a value that isn't shared if it's handed that value.
+  var sites = copy uses
+  users = graph.reachable(sites.map(site => calls.frame(site)), frame => {
     callers = copy (if is_shared {
       calls.functions.get(frame)?.callers else []
     } else {
@@ -47,11 +49,11 @@ fn Survey.find_changes(self, members: [Id], changed: [Id]) -> Changes {
     callers.map(call => calls.frame(call))
   })
 
-  is_anytime = is_shared and writers.any(writer => calls.runs_unseen(writer))
-  Changes { sites: sites.sorted(), is_shared, is_anytime }
+  is_anytime = is_shared and users.any(frame => calls.runs_unseen(frame))
+  Occasions { sites: sites.sorted(), is_shared, is_anytime }
 }
 
-// Returns the calls that hand the list to each function.
+// Returns the calls that hand the value to each function.
 fn Survey.find_handovers(self, members: [Id]) -> Map<Id, List<Id>> {
   var handovers = Map<Id, List<Id>>()
   for member in members {
@@ -75,11 +77,11 @@ fn Survey.is_shared(self, node: Id) -> Bool {
   is_held_by_generator or not @tree().holds(frame, variable.scope)
 }
 
-fn Survey.may_change_in(self, stretch: Stretch, changes: Changes) -> Bool {
-  if stretch.holds_any(changes.sites) { return true }
-  if not changes.is_shared or changes.sites.is_empty() { return false }
+fn Survey.may_occur_in(self, stretch: Stretch, occasions: Occasions) -> Bool {
+  if stretch.holds_any(occasions.sites) { return true }
+  if not occasions.is_shared or occasions.sites.is_empty() { return false }
 
-  stretch.any(id => @gives_way(id) or (changes.is_anytime and @may_run_other_code(id)))
+  stretch.any(id => @gives_way(id) or (occasions.is_anytime and @may_run_other_code(id)))
 }
 
 // Whether a node lets the scripts' other code run, without calling it.
@@ -114,7 +116,7 @@ fn Survey.while_read(self, node: Id) -> Stretch? {
   if @flow.calls.is_read_at_once(reader) { @whole(reader.parent) } else { none }
 }
 
-fn Survey.may_change_while_read(self, node: Id, changes: Changes) -> Bool {
+fn Survey.may_change_while_read(self, node: Id, changes: Occasions) -> Bool {
   stretch = @while_read(node) else return not changes.sites.is_empty()
-  @may_change_in(stretch, changes)
+  @may_occur_in(stretch, changes)
 }
