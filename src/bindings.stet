@@ -18,13 +18,13 @@ pub fn Flow.find_all_bindings(self, holder: Holder) -> Bindings {
   }
 }
 
-pub fn Flow.find_bindings(self, holder: Id) -> Bindings {
-  if @attribute(holder) is some(attribute) {
+pub fn Flow.find_bindings(self, name: Id) -> Bindings {
+  if @attribute(name) is some(attribute) {
     bindings = attribute.bindings + attribute.bindings.flat_map(binding => @calls_setting(binding))
     return @find_sites(bindings, none, attribute.exposed_by is not none)
   }
 
-  variable = @names().variable(holder)
+  variable = @names().variable(name)
     else return Bindings { sites: [], may_repeat: true, is_anytime: true }
   @find_sites(variable.bindings, variable.scope, @names().may_be_assigned_unseen(variable))
 }

@@ -33,7 +33,7 @@ type Way = on | change | back
 data Link { from: Id, to: Id, taken: PathId, put: PathId, way: Way }
 
 // A path that a group has, and whether it comes of a change to the group's value.
-data Lead { path: PathId, is_change: Bool }
+data KnownPath { path: PathId, is_change: Bool }
 
 // Objects hold and return each other without end. So a group only takes another path while it has
 // fewer than this, halved for each of the path's parts.
@@ -48,8 +48,8 @@ type Tracer {
   links: List<Link> = [],
   dicts: Set<Id> = Set(),  // the groups in which a dict is made
   unfollowed: Set<Id> = Set(),  // the groups that an unfollowed import may give one of our globals
-  leads: Map<Id, List<Lead>> = Map(),  // for each group
-  pending: Deque<(Id, Lead, Id)> = Deque(),  // each group's new leads, with their signs
+  known_paths: Map<Id, List<KnownPath>> = Map(),  // for each group
+  pending: Deque<(Id, KnownPath, Id)> = Deque(),  // each group's new paths, with their signs
   signs: SideTable<Id, Id?>,
 }
 
@@ -78,15 +78,15 @@ fn number(edit paths: Set<Path>, path: [Part]) -> PathId {
 }
 
 fn Tracer.add(edit self, group: Id, path: [Part], is_change: Bool, sign: Id) {
-  edit known = @leads.get_or_insert(group, [])
-  if known.size >= max_paths_in_group >> path.size { return }
+  edit in_group = @known_paths.get_or_insert(group, [])
+  if in_group.size >= max_paths_in_group >> path.size { return }
 
-  lead = Lead { path: number(edit @paths, path), is_change }
-  if known.has(lead) { return }
+  known = KnownPath { path: number(edit @paths, path), is_change }
+  if in_group.has(known) { return }
 
-  known.push(lead)
+  in_group.push(known)
   if path.all(part => is_contained(part)) { @signs[group] = @signs[group] else sign }
-  @pending.push_back((group, lead, sign))
+  @pending.push_back((group, known, sign))
 }
 
 // Whether a value's equality may depend on this part of it.
@@ -100,11 +100,11 @@ fn Tracer.links_from(self, group: Id) -> [Link] {
 fn Tracer.settle(edit self, limit: Int) {
   @links.sort_by_int(link => Int(link.from))
   var steps = 0
-  while steps < limit and @pending.pop_front() is some((group, lead, sign)) {
-    path = copy @paths.key_at(lead.path)
+  while steps < limit and @pending.pop_front() is some((group, known, sign)) {
+    path = copy @paths.key_at(known.path)
     for link in copy @links_from(group) {
       steps += 1
-      if link.way == :back and not lead.is_change { continue }
+      if link.way == :back and not known.is_change { continue }
 
       rest = rest_of(path, @paths.key_at(link.taken)) else continue
 

@@ -100,11 +100,11 @@ fn Survey.loops_reading(self, value: Id) -> List<Id> {
   }))
 }
 
-// Whether code that takes turns with a loop may change the list that a lead is on.
-fn Lineage.may_change_meanwhile(self, lead: Lead, watch: Watch) -> Bool {
+// Whether code that takes turns with a loop may change the list in a holding.
+fn Lineage.may_change_meanwhile(self, holding: Holding, watch: Watch) -> Bool {
   survey = @survey
   calls = survey.flow.calls
-  focus = @focus(lead)
+  focus = @focus(holding)
   is_changed = (focus.sites + focus.more_sites).any(site => {
     frame = calls.frame(site)
     is_unseen = calls.runs_unseen(frame) and frame != survey.frame_of_turns(watch.around)
@@ -112,5 +112,5 @@ fn Lineage.may_change_meanwhile(self, lead: Lead, watch: Watch) -> Bool {
     is_unseen or (watch.is_interleaved and is_outside)
   })
 
-  is_changed and survey.flow.members(lead.group).any(member => survey.flow.makes_list(member))
+  is_changed and survey.flow.members(holding.group).any(member => survey.flow.makes_list(member))
 }

@@ -7,13 +7,13 @@ part of survey
 // What's being traced: the very same list, the items in a value, or a value that may be one item.
 type Want = same_list | items | one_item
 
-// A variable or an attribute that may hold what's wanted at some point. With no holder, it's kept
-// somewhere that the loop can't assign.
-data Lead { group: Id, holder: Id?, point: Point, want: Want }
+// A variable or an attribute that may hold what's wanted at some point. Its `name` is its first
+// mention. With none, the value is kept somewhere that the loop can't assign.
+data Holding { group: Id, name: Id?, point: Point, want: Want }
 
 type Step =
   | value(node: Id, want: Want)
-  | held(Lead)
+  | held(Holding)
   | change(site: Id, group: Id)  // a change in place, or a call that may lead to one
 
 data Walk {
@@ -21,13 +21,14 @@ data Walk {
   is_confined: Bool,  // whether the walk ends at the start of the loop
   steps: Set<Step> = Set(),
   edges: List<(Int, Int)> = [],
-  entered: Map<Id, Set<Id>> = Map(),     // the calls by which the walk has gone into each function
-  entries: Map<Id, List<Lead>> = Map(),  // the leads that have got back to each function's start
+  entered: Map<Id, Set<Id>> = Map(),  // the calls by which the walk has gone into each function
+  // the holdings that have got back to each function's start
+  entries: Map<Id, List<Holding>> = Map(),
 }
 
 type Lineage {
   survey: read Survey,
-  bindings: Map<Id, List<Id>> = Map(),  // for each holder, the sites that can assign it
+  bindings: Map<Id, List<Id>> = Map(),  // for each name, the sites that can assign it
   sites: Map<Id, List<Id>> = Map(),     // for each group, its changes in place and its scans
   steps_left: Int = 0,                  // for the list that's being traced
   spare_steps: Int = 3_000_000,         // for all those that need more than their own
@@ -50,7 +51,7 @@ fn Walk.link(edit self, from: Step, targets: [Step]) {
 }
 
 fn Step.is_of_same_list(self) -> Bool {
-  self is :value(_, :same_list) | :held(Lead { want: :same_list, .. })
+  self is :value(_, :same_list) | :held(Holding { want: :same_list, .. })
 }
 
 // Whether a step has got back to items that an earlier scan may have seen.
@@ -59,11 +60,15 @@ fn Lineage.is_at_scan(self, step: Step, watch: Watch) -> Bool {
     return @sites_after(node, watch.group).any(site => watch.scans.has(site))
   }
 
-  :held(lead) = step else return false
-  is_at_turn = lead.point == @survey.start_of_turn(watch.around)
-  if lead.group != watch.group { return is_at_turn and @may_change_meanwhile(lead, watch) }
+  :held(holding) = step else return false
+  is_at_turn = holding.point == @survey.start_of_turn(watch.around)
+  if holding.group != watch.group { return is_at_turn and @may_change_meanwhile(holding, watch) }
 
-  if watch.is_interleaved { is_at_turn } else { lead.point is :end(node) and watch.scans.has(node) }
+  if watch.is_interleaved {
+    is_at_turn
+  } else {
+    holding.point is :end(node) and watch.scans.has(node)
+  }
 }
 
 // Returns the places at which a list may be sorted, reversed or remade between two of a loop's
@@ -77,23 +82,23 @@ fn Lineage.rebuilds_in(edit self, watch: Watch, scanned: Set<Id>) -> List<Id> {
 
   // Adding a list's own items to it only remakes it if it can have been emptied or made anew.
   is_renewed = steps.any(step => @renews(step, watch.group))
-  var remakes = Set<Id>(), leads = List<Int>()
+  var remakes = Set<Id>(), of_list = List<Int>()
   for at, step in steps {
     if not is_between[at] { continue }
 
     match step {
       :value(node, _) if @renews(step, watch.group) => remakes.add(node)
-      :value(node, _) if @survey.flow.group(node) == watch.group => leads.push(at)
+      :value(node, _) if @survey.flow.group(node) == watch.group => of_list.push(at)
       :change(site, group) if is_renewed and group == watch.group => {
         if not @survey.added_to(site).is_empty() { remakes.add(site) }
       }
-      :held(lead) if lead.group == watch.group => leads.push(at)
+      :held(holding) if holding.group == watch.group => of_list.push(at)
       else => {}
     }
   }
 
   // A sort counts if it's passed on the way, and sorts a list that has been scanned or remade.
-  is_passed = paths.reached_along(leads, (_, to) => steps[to] is :change(_, _))
+  is_passed = paths.reached_along(of_list, (_, to) => steps[to] is :change(_, _))
   is_scanned = paths.ancestors(steps.map(step => {
     @is_at_scan(step, watch) or (step is :value(node, _) and remakes.has(node))
   }))
@@ -129,8 +134,8 @@ fn Lineage.walk(edit self, watch: Watch, scanned: Set<Id>) -> Walk {
   if watch.is_interleaved {
     point = @survey.start_of_turn(watch.around)
     for member in @survey.flow.members(watch.group) {
-      holder = @survey.flow.first_mention(member) else continue
-      walk.steps.add(@lead(watch.group, holder, point, :items))
+      name = @survey.flow.first_mention(member) else continue
+      walk.steps.add(@held_in(watch.group, name, point, :items))
     }
   }
 
@@ -145,7 +150,7 @@ fn Lineage.walk(edit self, watch: Watch, scanned: Set<Id>) -> Walk {
       :value(node, want) => @trace_value(edit walk, node, want)
         + @trace_special(node, watch.group)
         + @sites_after(node, watch.group).map(site => Step.change(site, watch.group))
-      :held(lead) => @follow(edit walk, lead)
+      :held(holding) => @follow(edit walk, holding)
       :change(site, group) => @trace_change(edit walk, site, group)
     }
 
@@ -161,30 +166,31 @@ fn Lineage.enter(self, edit walk: Walk, call: Id) {
   for definition in @survey.flow.calls.callees(call) {
     if not walk.entered.get_or_insert(definition, Set()).add(call) { continue }
 
-    for lead in copy (walk.entries.get(definition) else []) {
-      walk.link(:held(lead), @hand_back(lead, call))
+    for holding in copy (walk.entries.get(definition) else []) {
+      walk.link(:held(holding), @hand_back(holding, call))
     }
   }
 }
 
-fn Lineage.hand_back(self, lead: Lead, call: Id) -> List<Step> {
+fn Lineage.hand_back(self, holding: Holding, call: Id) -> List<Step> {
   calls = @survey.flow.calls
-  at_call = Lead { ..lead, point: :ready(call) }
-  holder = lead.holder else return @step_back(at_call)
-  if not calls.sets_parameter(call, holder) { return @step_back(at_call) }
+  at_call = Holding { ..holding, point: :ready(call) }
+  name = holding.name else return @step_back(at_call)
+  if not calls.sets_parameter(call, name) { return @step_back(at_call) }
 
-  if calls.argument_for(call, holder) is some(argument) { return [:value(argument, lead.want)] }
+  if calls.argument_for(call, name) is some(argument) { return [:value(argument, holding.want)] }
 
   // A default lasts from call to call.
-  unpacked = if calls.unpacks_arguments(call) or holder.role == :other { call.children } else { [] }
-  @step_back(Lead { ..at_call, holder: none }) + unpacked.map(each => Step.value(each, lead.want))
+  unpacked = if calls.unpacks_arguments(call) or name.role == :other { call.children } else { [] }
+  @step_back(Holding { ..at_call, name: none })
+    + unpacked.map(each => Step.value(each, holding.want))
 }
 
 fn Lineage.trace_value(edit self, edit walk: Walk, node: Id, want: Want) -> List<Step> {
   flow = @survey.flow
   if node.access == :load and flow.first_mention(node) is some(first) {
-    holder: Id? = if flow.is_imported_name(node) { none } else { first }
-    return [@lead(flow.group(node), holder, :start(node), want)]
+    name: Id? = if flow.is_imported_name(node) { none } else { first }
+    return [@held_in(flow.group(node), name, :start(node), want)]
   }
 
   @enter(edit walk, node)
@@ -200,8 +206,8 @@ fn Lineage.trace_special(edit self, node: Id, group: Id) -> List<Step> {
   flow = @survey.flow
   if not flow.calls.objects.hooks.has(node) or not flow.calls.callees(node).is_empty() { return [] }
 
-  holders = Set.of(flow.members(group).filter_map(member => flow.attribute(member)?.mentions[0]))
-  holders.keys().map(holder => @lead(group, holder, :start(node), :items))
+  names = Set.of(flow.members(group).filter_map(member => flow.attribute(member)?.mentions[0]))
+  names.keys().map(name => @held_in(group, name, :start(node), :items))
 }
 
 // A list that's passed or assigned can still be changed or scanned by the operands after it.
@@ -223,27 +229,27 @@ fn Lineage.trace_change(self, edit walk: Walk, site: Id, group: Id) -> List<Step
   next + @survey.added_to(site)
 }
 
-fn Lineage.follow(self, edit walk: Walk, lead: Lead) -> List<Step> {
-  match lead.point {
-    :entry(frame) => @follow_out(edit walk, lead, frame)
+fn Lineage.follow(self, edit walk: Walk, holding: Holding) -> List<Step> {
+  match holding.point {
+    :entry(frame) => @follow_out(edit walk, holding, frame)
     :start(node) if walk.is_confined and node == walk.watch.around => []
-    :start(node) if walk.is_confined and @is_never_assigned(lead, node, walk.watch) => [
-      :held(Lead { ..lead, holder: none }),
+    :start(node) if walk.is_confined and @is_never_assigned(holding, node, walk.watch) => [
+      :held(Holding { ..holding, name: none }),
     ]
-    :start(_) => @step_back(lead)
-    :end(node) => @follow_through(edit walk, lead, node)
+    :start(_) => @step_back(holding)
+    :end(node) => @follow_through(edit walk, holding, node)
 
-    // Only an exception leads here from a helper that assigns the holder, and it may be halfway.
+    // Only an exception leads here from a helper that assigns the name, and it may be halfway.
     :ready(node) => {
-      var next = @step_back(lead)
-      for definition in @rebinding_helpers(lead, node) {
+      var next = @step_back(holding)
+      for definition in @rebinding_helpers(holding, node) {
         @enter(edit walk, node)
-        focus = @focus(lead)
+        focus = @focus(holding)
         body = @survey.whole(definition)
         for site in body.among(focus.sites) + body.among(focus.more_sites) {
           next += [
-            :held(Lead { ..lead, point: :ready(site) }),
-            :held(Lead { ..lead, point: :end(site) }),
+            :held(Holding { ..holding, point: :ready(site) }),
+            :held(Holding { ..holding, point: :end(site) }),
           ]
         }
       }
@@ -261,45 +267,45 @@ fn Survey.is_confined(self, around: Id) -> Bool {
     or not @whole(around).any(node => @flow.calls.is_recursive(node))
 }
 
-// The variables that a loop never assigns all have the same way back, so they share one lead.
-fn Lineage.is_never_assigned(self, lead: Lead, node: Id, watch: Watch) -> Bool {
-  holder = lead.holder else return false
-  lead.group == watch.group
+// The variables that a loop never assigns all have the same way back, so they share one holding.
+fn Lineage.is_never_assigned(self, holding: Holding, node: Id, watch: Watch) -> Bool {
+  name = holding.name else return false
+  holding.group == watch.group
     and @survey.tree().holds(watch.around, node)
-    and not @survey.whole(watch.around).holds_any(@bindings[holder])
+    and not @survey.whole(watch.around).holds_any(@bindings[name])
 }
 
-// Follows a lead back from the start of a function or a lambda.
-fn Lineage.follow_out(self, edit walk: Walk, lead: Lead, frame: Id) -> List<Step> {
+// Follows a holding back from the start of a function or a lambda.
+fn Lineage.follow_out(self, edit walk: Walk, holding: Holding, frame: Id) -> List<Step> {
   flow = @survey.flow
-  is_own = lead.holder is some(holder) and flow.names().variable(holder)?.scope == frame
-  if is_own and lead.holder?.kind != :parameter { return [] }
+  is_own = holding.name is some(name) and flow.names().variable(name)?.scope == frame
+  if is_own and holding.name?.kind != :parameter { return [] }
 
-  walk.entries.get_or_insert(frame, []).push(lead)
+  walk.entries.get_or_insert(frame, []).push(holding)
   callers = walk.entered.get(frame)?.keys() else []
-  var next = callers.flat_map(call => @hand_back(lead, call))
+  var next = callers.flat_map(call => @hand_back(holding, call))
 
   // One run may follow another, with no call to be seen between them.
   is_rerun = flow.calls.runs_unseen(frame) or walk.watch.is_interleaved
-  if frame == walk.watch.around and is_rerun and not is_own { next += @exits(lead, frame) }
+  if frame == walk.watch.around and is_rerun and not is_own { next += @exits(holding, frame) }
 
   next
 }
 
-// Follows a lead back through what a node does once its children have run.
-fn Lineage.follow_through(self, edit walk: Walk, lead: Lead, node: Id) -> List<Step> {
+// Follows a holding back through what a node does once its children have run.
+fn Lineage.follow_through(self, edit walk: Walk, holding: Holding, node: Id) -> List<Step> {
   flow = @survey.flow
-  fields = values(@passed_to_field(node, lead.holder), lead.want)
-  helpers = @rebinding_helpers(lead, node)
+  fields = values(@passed_to_field(node, holding.name), holding.want)
+  helpers = @rebinding_helpers(holding, node)
   if not helpers.is_empty() {
     @enter(edit walk, node)
-    exits = fields + helpers.flat_map(definition => @exits(lead, definition))
-    return if flow.calls.is_sure_to_run(node) { exits } else { exits + @step_back(lead) }
+    exits = fields + helpers.flat_map(definition => @exits(holding, definition))
+    return if flow.calls.is_sure_to_run(node) { exits } else { exits + @step_back(holding) }
   }
 
   is_assigned = node.access is :store | :delete
-    and lead.holder is some(holder)
-    and flow.first_mention(node) == holder
+    and holding.name is some(name)
+    and flow.first_mention(node) == name
   if is_assigned and (flow.is_source(node) or not flow.givers_of(node).is_empty()) {
     // In `a, b = f()`, the giver is inside f.
     if node.parent.kind == :tuple and flow.tree().find_child(node.statement, :value) is some(call) {
@@ -308,64 +314,65 @@ fn Lineage.follow_through(self, edit walk: Walk, lead: Lead, node: Id) -> List<S
 
     // It may be another object's attribute that's assigned.
     is_sure = flow.attribute(node) is none or flow.is_single(node)
-    return (if is_sure { [] } else { @step_back(lead) }) + [:value(node, lead.want)]
+    return (if is_sure { [] } else { @step_back(holding) }) + [:value(node, holding.want)]
   }
 
-  var next = @step_back(lead) + fields
-  if lead.want != :same_list and Stretch { first: node, last: node }.holds_any(@sites[lead.group]) {
-    next.push(:change(node, lead.group))
+  var next = @step_back(holding) + fields
+  if holding.want != :same_list
+      and Stretch { first: node, last: node }.holds_any(@sites[holding.group]) {
+    next.push(:change(node, holding.group))
   }
 
   next
 }
 
-// Returns the arguments that a call of a dataclass puts in the holder.
-fn Lineage.passed_to_field(self, call: Id, holder: Id?) -> List<Id> {
+// Returns the arguments that a call of a dataclass puts in the name.
+fn Lineage.passed_to_field(self, call: Id, name: Id?) -> List<Id> {
   flow = @survey.flow
-  if flow.attribute(holder else return []) is none { return [] }
+  if flow.attribute(name else return []) is none { return [] }
 
   flow.calls.arguments_of(call).filter(argument => {
-    flow.calls.parameters_for(argument).any(name => flow.first_mention(name) == holder)
+    flow.calls.parameters_for(argument).any(field => flow.first_mention(field) == name)
   })
 }
 
-// Returns the helpers that a call may reach, if it may assign the holder before it returns.
-fn Lineage.rebinding_helpers(self, lead: Lead, call: Id) -> List<Id> {
+// Returns the helpers that a call may reach, if it may assign the name before it returns.
+fn Lineage.rebinding_helpers(self, holding: Holding, call: Id) -> List<Id> {
   helpers = @survey.flow.calls.run_by(call)
   if helpers.is_empty() { return [] }
 
-  if Stretch { first: call, last: call }.holds_any(@focus(lead).sites) { helpers } else { [] }
+  if Stretch { first: call, last: call }.holds_any(@focus(holding).sites) { helpers } else { [] }
 }
 
-fn Lineage.exits(self, lead: Lead, frame: Id) -> List<Step> {
+fn Lineage.exits(self, holding: Holding, frame: Id) -> List<Step> {
   survey = @survey
   points: List<Point> = if frame.kind == :lambda {
     [:end(survey.tree().child(frame, :body))]
   } else {
-    survey.flow.calls.exits(frame, @focus(lead))
+    survey.flow.calls.exits(frame, @focus(holding))
   }
 
-  points.map(point => Step.held(Lead { ..lead, point }))
+  points.map(point => Step.held(Holding { ..holding, point }))
 }
 
-fn Lineage.step_back(self, lead: Lead) -> List<Step> {
+fn Lineage.step_back(self, holding: Holding) -> List<Step> {
   calls = @survey.flow.calls
-  calls.before(lead.point, @focus(lead)).map(point => Step.held(Lead { ..lead, point }))
+  calls.before(holding.point, @focus(holding)).map(point => Step.held(Holding { ..holding, point }))
 }
 
-fn Lineage.focus(self, lead: Lead) -> Focus {
-  holder = lead.holder else return Focus { sites: [], more_sites: @sites[lead.group] }
-  Focus { sites: @bindings[holder], more_sites: @sites[lead.group] }
+fn Lineage.focus(self, holding: Holding) -> Focus {
+  name = holding.name else return Focus { sites: [], more_sites: @sites[holding.group] }
+  Focus { sites: @bindings[name], more_sites: @sites[holding.group] }
 }
 
-// Starts a lead on a variable, or on a name that keeps its value if `holder` is none.
-fn Lineage.lead(edit self, group: Id, holder: Id?, point: Point, want: Want) -> Step {
+// Starts to trace what a variable holds. With no `name`, it's one that keeps its value.
+fn Lineage.held_in(edit self, group: Id, name: Id?, point: Point, want: Want) -> Step {
   if not @sites.has(group) { @learn_sites(group, []) }
-  if holder is some(first) and not @bindings.has(first) {
+  if name is some(first) and not @bindings.has(first) {
     @bindings[first] = @survey.flow.find_bindings(first).sites
   }
 
-  :held(Lead { group, holder, point, want })
+  :held(Holding { group, name, point, want })
 }
 
 fn Lineage.learn_sites(edit self, group: Id, scans: [Id]) {
