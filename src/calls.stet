@@ -170,10 +170,16 @@ pub fn Calls.runs_once(self, node: Id) -> Bool {
 }
 
 // Whether a call can lead back to the function that makes it.
-pub fn Calls.is_recursive(self, call: Id) -> Bool {
+pub fn Calls.is_recursive_call(self, call: Id) -> Bool {
   @callees(call).any(callee => {
     @functions.get(@definition_around(call))?.component == @function(callee).component
   })
+}
+
+// Whether a frame is a function that such a call may reach.
+pub fn Calls.is_recursive_function(self, frame: Id) -> Bool {
+  function = @functions.get(frame) else return false
+  function.callers.any(call => @is_recursive_call(call))
 }
 
 fn Calls.definition_around(self, node: Id) -> Id {

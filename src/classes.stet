@@ -273,15 +273,15 @@ const reflective_methods: [Str] = [
 
 // Whether a value looks like a function, or like a descriptor that's made from one.
 pub fn Classes.may_be_method(self, value: Id) -> Bool {
-  if value.kind != :call { return @is_function(value) }
+  if value.kind != :call { return @may_be_function(value) }
 
   value.children[0].text.ends_with("property") or value.children[1..].any(argument => {
-    @is_function(if argument.kind == :keyword { argument.children[0] } else { argument })
+    @may_be_function(if argument.kind == :keyword { argument.children[0] } else { argument })
   })
 }
 
-// Whether a node is a lambda, or a name that a def assigns.
-pub fn Classes.is_function(self, node: Id) -> Bool {
+// Whether a node is a lambda, or a name that a def assigns, whatever else may assign it.
+pub fn Classes.may_be_function(self, node: Id) -> Bool {
   node.kind == :lambda
     or @names.variable(node)?.bindings.any(binding => binding.parent.kind == :function) == true
 }

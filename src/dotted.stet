@@ -68,12 +68,12 @@ fn Names.definition_of(self, variable: VariableId, kind: Kind) -> Id? {
 // Text is followed through variables and helpers. It stays in sight if it's only shown or compared.
 fn Names.may_go_unseen(self, text: Id) -> Bool {
   graph
-    .reachable([text], node => @next_holders(node) else [])
-    .any(node => @next_holders(node) is none)
+    .reachable([text], node => @receivers_of(node) else [])
+    .any(node => @receivers_of(node) is none)
 }
 
 // Returns the nodes that get a node's value, or none if it may go elsewhere too.
-fn Names.next_holders(self, node: Id) -> List<Id>? {
+fn Names.receivers_of(self, node: Id) -> List<Id>? {
   if node.access == :store {
     variable = try @variable(node)
     if variable.exposed_by is not none or variable.scope.kind == :class { return none }

@@ -42,10 +42,10 @@ fn Survey.is_drained(self, node: Id) -> Bool {
 
 // Returns the innermost loops of these scans, and which holder's list each of them scans.
 fn Survey.turns_around(self, scans: [Id]) -> Set<(Turn, Holder)> {
-  leading = graph.reachable(scans.map(scan => (scan, @holder_of(scan))), ((node, holder)) => {
+  leading = graph.reachable(scans.map(scan => (scan, @original_holder(scan))), ((node, holder)) => {
     runner = @runner_of(node)
     function = @flow.calls.functions.get(runner) else return []
-    if @is_recursive(runner) { return [] }
+    if @flow.calls.is_recursive_function(runner) { return [] }
 
     function.callers.map(call => (call, @holder_at(call, holder)))
   })
@@ -54,7 +54,10 @@ fn Survey.turns_around(self, scans: [Id]) -> Set<(Turn, Holder)> {
     [around] = @loops_among([@runner_of(node)]) else return none
     if @is_made_afresh(holder, around, node) { return none }
 
-    (Turn { around, scan: if @is_recursive(around) { node } else { none } }, holder)
+    (
+      Turn { around, scan: if @flow.calls.is_recursive_function(around) { node } else { none } },
+      holder,
+    )
   }))
 }
 
@@ -77,7 +80,7 @@ fn Survey.find_emptyings(self, clears: [Id]) -> Emptyings {
   var emptyings: Emptyings = Map()
   for node in clears {
     edit in_frame = emptyings.get_or_insert(calls.running_frame(node), Map())
-    in_frame.get_or_insert(@holder_of(node), [])
+    in_frame.get_or_insert(@original_holder(node), [])
       .push(Emptying { site: @site_of(node), cause: node })
   }
 
@@ -90,7 +93,7 @@ fn Survey.find_emptyings(self, clears: [Id]) -> Emptyings {
     for holder, inside in copy (emptyings.get(helper) else continue) {
       cause = @cause_in(Turn { around: helper }, inside) else continue
       for call in function.callers {
-        if calls.is_recursive(call) or (function.is_lazy and call.parent.kind != :suspend) {
+        if calls.is_recursive_call(call) or (function.is_lazy and call.parent.kind != :suspend) {
           continue
         }
 
@@ -156,7 +159,7 @@ fn Survey.may_skip(self, turn: Turn, sites: [Id]) -> Bool {
   scan = turn.scan else return before_end.has(start)
   var next_turns = List<Point>()
   for at in Int(around)..=Int(around.last) {
-    if calls.is_recursive(Id(at)) { next_turns.push(:ready(Id(at))) }
+    if calls.is_recursive_call(Id(at)) { next_turns.push(:ready(Id(at))) }
   }
 
   if before_end.has(:start(scan)) { next_turns.push(:start(scan)) }
@@ -176,7 +179,7 @@ fn Survey.points_before(self, ends: [Point], start: Point, focus: Focus) -> Set<
 
 // After `ys = xs`, both names have one holder, provided that neither is assigned again. A value
 // with no name is its own.
-fn Survey.holder_of(self, node: Id) -> Holder {
+fn Survey.original_holder(self, node: Id) -> Holder {
   start = @flow.holder_of(node, through_imports: true) else Holder { root: node }
   holders = graph.reachable([start], holder => {
     [giver] = @flow.givers_of(@only_binding(holder.root) else return []) else return []
@@ -200,7 +203,7 @@ fn Survey.holder_at(self, call: Id, holder: Holder) -> Holder {
 
   is_made = calls.makes_object_for(call, root)
   argument = if is_made { call } else { calls.argument_for(call, root) else return holder }
-  @holder_of(argument).then(holder.trail) else holder
+  @original_holder(argument).then(holder.trail) else holder
 }
 
 // `+=` doesn't count, since it leaves the same list in the variable.

@@ -60,7 +60,7 @@ fn Tracer.link_call(edit self, call: Id) {
 // Whether a call looks like one of the scripts' own functions, which the other links lead through.
 fn Tracer.reaches_own_code(self, call: Id) -> Bool {
   callee = call.children[0]
-  @flow.calls.classes.is_function(callee)
+  @flow.calls.classes.may_be_function(callee)
     or not @flow.calls.callees(call).is_empty()
     or @unfollowed.has(@flow.group(callee))
     or (callee.kind == :attribute
@@ -98,7 +98,7 @@ fn looks_like_class(name: Str) -> Bool { name.get(0) is not some('a'..='z') }
 
 fn Tracer.may_be_called(self, node: Id) -> Bool {
   classes = @flow.calls.classes
-  classes.is_function(node)
+  classes.may_be_function(node)
     or classes.class_named(node) is not none
     or (node.kind == :attribute and @flow.method_names.has(node.text))
 }

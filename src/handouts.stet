@@ -13,18 +13,18 @@ fn Survey.route_to(self, node: Id) -> Route? {
 }
 
 // Returns the objects whose fields a formula reads.
-fn Survey.holders_in(self, formula: Id) -> List<Route> {
+fn Survey.objects_read_by(self, formula: Id) -> List<Route> {
   parent = formula.parent
-  is_holder = formula.role == :value
+  is_read_from = formula.role == :value
     and parent.kind is :attribute | :subscript
     and (parent.role != :callee or parent.text == "get")
-  inner = formula.children.flat_map(child => @holders_in(child))
-  if is_holder and @route_to(formula) is some(route) { inner + [route] } else { inner }
+  inner = formula.children.flat_map(child => @objects_read_by(child))
+  if is_read_from and @route_to(formula) is some(route) { inner + [route] } else { inner }
 }
 
 // Whether unseen code may be handed one of those objects in a stretch of code.
 fn Survey.is_handed_out_in(self, formula: Id, stretch: Stretch) -> Bool {
-  @holders_in(formula)
+  @objects_read_by(formula)
     .any(route => @handouts.get(route) is some(handouts) and @may_occur_in(stretch, handouts))
 }
 
@@ -34,7 +34,7 @@ fn Survey.find_handouts(self) -> Map<Route, Occasions> {
   for id: Id, node in @tree().nodes {
     if node.parent.kind != :compare or @formula(id) is none { continue }
 
-    for route in @holders_in(id) { groups_by_route[route] = Set() }
+    for route in @objects_read_by(id) { groups_by_route[route] = Set() }
   }
 
   for id: Id, _ in @tree().nodes {

@@ -263,8 +263,8 @@ fn Lineage.follow(self, edit walk: Walk, holding: Holding) -> List<Step> {
 fn Survey.is_confined(self, around: Id) -> Bool {
   if around.kind is :function | :lambda { return false }
 
-  not @is_recursive(@flow.calls.running_frame(around))
-    or not @whole(around).any(node => @flow.calls.is_recursive(node))
+  not @flow.calls.is_recursive_function(@flow.calls.running_frame(around))
+    or not @whole(around).any(node => @flow.calls.is_recursive_call(node))
 }
 
 // The variables that a loop never assigns all have the same way back, so they share one holding.

@@ -188,7 +188,7 @@ fn Tracker.passes_on(self, cell: Cell, tuple: Id) -> Bool {
 
 // Gives a node the value that it has by itself, if any.
 fn Tracker.start(edit self, node: Id) {
-  if @classes().body_of(node) is some(class) and not @classes().is_function(node) {
+  if @classes().body_of(node) is some(class) and not @classes().may_be_function(node) {
     @touch(node, :body(class))
     @declare(node, :body(class))
   }

@@ -48,7 +48,8 @@ pub fn Operation.is_source(self) -> Bool { @is_creation() or self == :foreign }
 
 pub fn Operation.is_unseen(self) -> Bool { self is :escape | :exposed }
 
-// Whether it's a scan that an index, or a count of the items, can answer.
+// Whether it's a scan that an index, or a count of the items, can answer. `Use.needs_index` is
+// narrower, since it's only about an index that's kept beside the list.
 pub fn Operation.can_use_index(self) -> Bool { self is :contains | :count | :index_of | :look_up }
 
 // Whether it can change a list that already exists.

@@ -10,7 +10,8 @@ pub type Standing =
   | early     // It's any other use by the owner that may come before a scan.
   | late      // No scan can come after this use by the owner, until a renewal.
 
-// Whether an index beside the list would answer this use.
+// Whether an index beside the list would answer this use. That leaves out `count`, which only a
+// list or a deque that carries its own index can speed up (see `Container.speeds_up`).
 pub fn Use.needs_index(self) -> Bool { @is_slow and @operation is :contains | :index_of | :look_up }
 
 // Whether only the owner's appends change the list, until its last scan.
@@ -207,8 +208,8 @@ fn Survey.is_let_go(self, name: Id, edit known: Freshness) -> Bool {
 // Whether none of the scans can run after this use, until the variable has been given a new list.
 // They're all in the variable's own frame.
 fn Survey.comes_after(self, node: Id, scans: [Id], variable: Variable) -> Bool {
-  holder = if node.parent.kind == :tuple { node.parent.parent } else { node.parent }
-  if holder.kind == :return_statement { return true }
+  outer = if node.parent.kind == :tuple { node.parent.parent } else { node.parent }
+  if outer.kind == :return_statement { return true }
   if scans.any(scan => scan > node.statement) { return false }
 
   var inner = node

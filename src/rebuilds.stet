@@ -89,9 +89,9 @@ fn Survey.climb_to_loops(self, nodes: [Id]) -> Map<Id, List<Id>> {
   var by_runner = Map<Id, List<Id>>(), pending = nodes.map(node => (@runner_of(node), node))
   while pending.pop() is some((runner, node)) {
     if not by_runner.has(runner) and calls.functions.get(runner) is some(function) {
-      is_recursive = @is_recursive(runner)
+      is_recursive = calls.is_recursive_function(runner)
       for call in function.callers {
-        if calls.is_recursive(call) {
+        if calls.is_recursive_call(call) {
           pending.push((calls.running_frame(call), call))
         } else if not is_recursive and leading.has(call) {
           pending.push((@runner_of(call), call))
@@ -109,12 +109,7 @@ fn Survey.climb_to_loops(self, nodes: [Id]) -> Map<Id, List<Id>> {
 fn Survey.loops_among(self, runners: [Id]) -> List<Id> {
   runners.filter(runner => match runner.kind {
     :module_file => false
-    :function => @is_recursive(runner) or @flow.calls.function(runner).is_open
+    :function => @flow.calls.is_recursive_function(runner) or @flow.calls.function(runner).is_open
     else => true
   })
-}
-
-fn Survey.is_recursive(self, frame: Id) -> Bool {
-  function = @flow.calls.functions.get(frame) else return false
-  function.callers.any(call => @flow.calls.is_recursive(call))
 }

@@ -19,7 +19,7 @@ fn Tracker.lose(edit self, value: Value, cause: Id) {
 
 // Text that names a class's variable only reaches that. What replaces a method is given the object.
 fn Tracker.expose_member(edit self, name: Id, class: Id, cause: Id) {
-  if @names().variable(name)?.spelled_at != cause or @classes().is_function(name) {
+  if @names().variable(name)?.spelled_at != cause or @classes().may_be_function(name) {
     return @lose(:class(class), cause)
   }
 

@@ -20,12 +20,14 @@ fn Names.times_only_functions(self, timer: Id) -> Bool {
   keywords = @tree.children_as(call, :keyword).filter(each => each.text is "stmt" | "setup" | "")
   code = copy @tree.children_as(call, :argument).first_items(2) + keywords
   code.all(each => {
-    @is_function(if each.kind == :keyword and each.text != "" { each.children[0] } else { each })
+    @is_sure_to_be_function(
+      if each.kind == :keyword and each.text != "" { each.children[0] } else { each }
+    )
   })
 }
 
 // Whether an expression is sure to give a function or a lambda.
-fn Names.is_function(self, expression: Id) -> Bool {
+fn Names.is_sure_to_be_function(self, expression: Id) -> Bool {
   graph.reachable([expression], node => @choices_for(node) else []).all(node => {
     is_plain_def = node.kind == :function and @tree.find_child(node, :decorator) is none
     is_plain_def or node.kind == :lambda or @choices_for(node) is not none

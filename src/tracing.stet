@@ -130,7 +130,7 @@ fn Lifetimes.trace_read(edit self, question: Question, node: Id, trail: Trail) {
     return @trace_value(question, node.children[0], longer.trail)
   }
 
-  holder = @holder_of(node)?.then(trail) else return @found(question, :unknown)
+  holder = @holder_to_trace(node)?.then(trail) else return @found(question, :unknown)
   @learn_bindings(holder)
 
   if question.at.kind != :function and @is_never_renewed(holder, node, question.at) {
@@ -151,7 +151,8 @@ fn Lifetimes.is_never_renewed(self, holder: Holder, node: Id, scan: Id) -> Bool 
   @tree().holds(around, node) and not is_renewed
 }
 
-fn Lifetimes.holder_of(self, node: Id) -> Holder? {
+// Unlike `Flow.holder_of`, this also takes an unseen object's attribute, such as `row.ids`.
+fn Lifetimes.holder_to_trace(self, node: Id) -> Holder? {
   if @flow.first_mention(node) is not none { return @flow.holder_of(node) }
 
   if node.kind == :attribute and node.children[0].kind == :name {
@@ -207,7 +208,7 @@ fn Lifetimes.follow_through(edit self, lead: Lead, node: Id) {
     }
   } else if @is_rebinding(holder, node) {
     // A recursive call's variables would be taken for those of this one.
-    if not holder.trail.is_empty() and @flow.calls.is_recursive(node) {
+    if not holder.trail.is_empty() and @flow.calls.is_recursive_call(node) {
       return @found(question, :unknown)
     }
 
@@ -271,7 +272,9 @@ fn Lifetimes.step_back(edit self, lead: Lead) {
 
 // Has a trace go on inside the helper that a call reaches. Every call shares that work.
 fn Lifetimes.enter(edit self, asker: Question, call: Id, inner: Question) {
-  if asker.at.kind == :function and @flow.calls.is_recursive(call) { @found(asker, :recursion) }
+  if asker.at.kind == :function and @flow.calls.is_recursive_call(call) {
+    @found(asker, :recursion)
+  }
 
   @ask(inner)
   if not @traces[inner].askers.add((asker, call)) { return }
@@ -287,7 +290,7 @@ fn Lifetimes.hand_back(edit self, asker: Question, call: Id, origin: Origin) {
       :held_by(_) if @flow.calls.classes.is_factory(call) => @found(asker, :unknown)
       :held_by(outer) => @leave(asker, outer, call)
     }
-    :recursion if not @flow.calls.is_recursive(call) => {}
+    :recursion if not @flow.calls.is_recursive_call(call) => {}
     else => @found(asker, origin)
   }
 }

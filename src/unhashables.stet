@@ -83,8 +83,8 @@ fn Survey.origins_of_items(self, node: Id) -> List<Subject> {
 
   // In each of these, the item is the last operand, apart from `item in list`.
   parent = node.parent
-  holder = if parent.kind == :attribute { parent.parent } else { parent }
-  operand = holder.children.last() else return origins
+  outer = if parent.kind == :attribute { parent.parent } else { parent }
+  operand = outer.children.last() else return origins
   match @classify(node) else :pass_on {
     :contains => origins.push(@values_of(parent.children[0]))
     :append | :push_first | :count | :index_of | :remove => origins.push(@values_of(operand))
