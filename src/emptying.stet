@@ -37,7 +37,7 @@ fn Survey.find_emptying(self, list: Surveyed) -> Id? {
 fn Survey.is_drained(self, node: Id) -> Bool {
   node.role == :test
     and node.parent.kind == :while_loop
-    and not @whole(node.parent).any(id => id.kind is :break_statement | :return_statement)
+    and not @tree().whole(node.parent).any(id => id.kind is :break_statement | :return_statement)
 }
 
 // Returns the innermost loops of these scans, and which holder's list each of them scans.
@@ -172,7 +172,7 @@ fn Survey.points_before(self, ends: [Point], start: Point, focus: Focus) -> Set<
     if point == start { return [] }
 
     @flow.calls.before(point, focus).filter(earlier => {
-      not (earlier is :start(node) and Stretch { first: node, last: node }.holds_any(focus.sites))
+      not (earlier is :start(node) and is_in_sorted(node, focus.sites))
     })
   })
 }

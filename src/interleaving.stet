@@ -66,7 +66,7 @@ fn Survey.is_turned_unseen(self, around: Id) -> Bool {
 fn Survey.yielding_function(self, around: Id) -> Id? {
   frame = @flow.calls.frame(around)
   suspends = (try @flow.calls.functions.get(frame)).suspends
-  if not frame.is_async and @whole(around).holds_any(suspends) { frame } else { none }
+  if not frame.is_async and @tree().whole(around).holds_any(suspends) { frame } else { none }
 }
 
 // If a loop is a generator's or a lambda, returns the loops that may make it take its turns.

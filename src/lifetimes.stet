@@ -8,7 +8,7 @@ part tracing
 import graph
 import ./calls { Focus, Point }
 import ./flow { Bindings, Flow, Holder, Trail }
-import ./syntax { Id, Tree }
+import ./syntax { Id, Tree, is_in_sorted }
 
 // Where a list is. The root of a holder may also be a read of an unseen object's attribute.
 type Place =

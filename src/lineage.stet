@@ -215,14 +215,14 @@ fn Lineage.sites_after(self, node: Id, group: Id) -> [Id] {
   outer = if node.parent.kind == :keyword { node.parent.parent } else { node.parent }
   if @survey.flow.group(node) != group or outer.kind is not :tuple | :call { return [] }
 
-  sites = @survey.whole(outer).among(@sites[group])
+  sites = @survey.tree().whole(outer).among(@sites[group])
   sites[sites.partition_point(site => site <= node.last)..]
 }
 
 fn Lineage.trace_change(self, edit walk: Walk, site: Id, group: Id) -> List<Step> {
   @enter(edit walk, site)
   var next = @survey.flow.calls.callees(site).flat_map(definition => {
-    @survey.whole(definition).among(@sites[group]).map(inner => Step.change(inner, group))
+    @survey.tree().whole(definition).among(@sites[group]).map(inner => Step.change(inner, group))
   })
 
   if @survey.classify(site) == :reorder { next.push(:value(site, :same_list)) }
@@ -245,7 +245,7 @@ fn Lineage.follow(self, edit walk: Walk, holding: Holding) -> List<Step> {
       for definition in @rebinding_helpers(holding, node) {
         @enter(edit walk, node)
         focus = @focus(holding)
-        body = @survey.whole(definition)
+        body = @survey.tree().whole(definition)
         for site in body.among(focus.sites) + body.among(focus.more_sites) {
           next += [
             :held(Holding { ..holding, point: :ready(site) }),
@@ -264,7 +264,7 @@ fn Survey.is_confined(self, around: Id) -> Bool {
   if around.kind is :function | :lambda { return false }
 
   not @flow.calls.is_recursive_function(@flow.calls.running_frame(around))
-    or not @whole(around).any(node => @flow.calls.is_recursive_call(node))
+    or not @tree().whole(around).any(node => @flow.calls.is_recursive_call(node))
 }
 
 // The variables that a loop never assigns all have the same way back, so they share one holding.
@@ -272,7 +272,7 @@ fn Lineage.is_never_assigned(self, holding: Holding, node: Id, watch: Watch) -> 
   name = holding.name else return false
   holding.group == watch.group
     and @survey.tree().holds(watch.around, node)
-    and not @survey.whole(watch.around).holds_any(@bindings[name])
+    and not @survey.tree().whole(watch.around).holds_any(@bindings[name])
 }
 
 // Follows a holding back from the start of a function or a lambda.
@@ -318,8 +318,7 @@ fn Lineage.follow_through(self, edit walk: Walk, holding: Holding, node: Id) -> 
   }
 
   var next = @step_back(holding) + fields
-  if holding.want != :same_list
-      and Stretch { first: node, last: node }.holds_any(@sites[holding.group]) {
+  if holding.want != :same_list and is_in_sorted(node, @sites[holding.group]) {
     next.push(:change(node, holding.group))
   }
 
@@ -341,7 +340,7 @@ fn Lineage.rebinding_helpers(self, holding: Holding, call: Id) -> List<Id> {
   helpers = @survey.flow.calls.run_by(call)
   if helpers.is_empty() { return [] }
 
-  if Stretch { first: call, last: call }.holds_any(@focus(holding).sites) { helpers } else { [] }
+  if is_in_sorted(call, @focus(holding).sites) { helpers } else { [] }
 }
 
 fn Lineage.exits(self, holding: Holding, frame: Id) -> List<Step> {

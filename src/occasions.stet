@@ -9,27 +9,6 @@ type Occasions {
   is_anytime: Bool,  // whether such code has one of the uses, and can run without a visible call
 }
 
-// The nodes from `first` to `last`, inclusive.
-data Stretch { first: Id, last: Id }
-
-fn Stretch.any(self, is_wanted: fn(Id) -> Bool) -> Bool {
-  for at in Int(@first)..Int(@last) + 1 {
-    if is_wanted(Id(at)) { return true }
-  }
-
-  false
-}
-
-fn Stretch.holds_any(self, sorted: [Id]) -> Bool {
-  sorted.get(sorted.partition_point(id => id < @first)) is some(id) and id <= @last
-}
-
-fn Stretch.among(self, sorted: [Id]) -> [Id] {
-  sorted[sorted.partition_point(id => id < @first)..sorted.partition_point(id => id <= @last)]
-}
-
-fn Survey.whole(self, node: Id) -> Stretch { Stretch { first: node, last: node.last } }
-
 // Adds the calls that lead to these uses of a group.
 fn Survey.find_occasions(self, members: [Id], uses: [Id]) -> Occasions {
   calls = @flow.calls
@@ -111,9 +90,9 @@ fn Survey.while_read(self, node: Id) -> Stretch? {
   }
 
   while reader.kind == :clause { reader = reader.parent }
-  if reader.kind != :generator { return @whole(reader) }
+  if reader.kind != :generator { return @tree().whole(reader) }
 
-  if @flow.calls.is_read_at_once(reader) { @whole(reader.parent) } else { none }
+  if @flow.calls.is_read_at_once(reader) { @tree().whole(reader.parent) } else { none }
 }
 
 fn Survey.may_change_while_read(self, node: Id, changes: Occasions) -> Bool {

@@ -116,7 +116,7 @@ fn Survey.can_be_mirrored(self, list: Id) -> Bool {
   call = list.parent.parent
   call.parent.kind == :expression_statement
     and @flow.is_plain_name(list)
-    and (list.kind == :name or @is_name_steady(list, @whole(call.children[1])))
+    and (list.kind == :name or @is_name_steady(list, @tree().whole(call.children[1])))
 }
 
 // For each function that has been examined, whether it only returns lists that nothing else holds.

@@ -89,7 +89,7 @@ fn Survey.may_scan_next(self, edit order: Order, site: Id, root: Id?) -> Bool {
   scans = order.scans_by_frame.get(frame) else return false
 
   // The parts of one statement don't all act in the order that they're read.
-  beside = @whole(site.statement).among(scans)
+  beside = @tree().whole(site.statement).among(scans)
   if beside.any(scan => scan.statement == site.statement and not @tree().holds(site, scan)) {
     return true
   }

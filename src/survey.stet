@@ -24,7 +24,7 @@ import ./flow { Flow, Holder }
 import ./lifetimes { find_repeated }
 import ./names { Variable, VariableId }
 import ./operations { Operation }
-import ./syntax { Id, Tree }
+import ./syntax { Id, Stretch, Tree, is_in_sorted }
 
 pub data Use {
   node: Id,  // the expression whose value is the list, or else the annotation or the exposure

@@ -1,4 +1,6 @@
 // The syntax of all the scripts, as one tree for each file in a single list of nodes.
+part stretches
+
 import ./python { Access, Kind, Python, Role }
 
 // A parent comes before its children, so the nodes inside one are a range of ids.

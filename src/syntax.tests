@@ -38,6 +38,17 @@ test "a comprehension's clauses hold what they repeat" {
   expect tree.nodes[tree.nodes[inner].statement].kind == :assign
 }
 
+test "a sorted list of nodes is searched as a plain scan would" (picks: List<u8>) {
+  tree = parse("f(a, [b, c])\nd = e")
+  sorted = picks.map(pick => Id(Int(pick) % tree.nodes.size)).sorted()
+  for id: Id, _ in tree.nodes {
+    inside = sorted.filter(each => tree.holds(id, each))
+    expect is_in_sorted(id, sorted) == sorted.has(id)
+    expect tree.whole(id).holds_any(sorted) == (inside.size > 0)
+    expect tree.whole(id).among(sorted) == inside
+  }
+}
+
 test "what isn't Python is refused" {
   expect parse("x = 1\ny = (") fails NotPython { line: 2, .. }
   expect parse("x = 1\u{0}") fails NotPython { .. }

@@ -146,8 +146,7 @@ fn Lifetimes.is_never_renewed(self, holder: Holder, node: Id, scan: Id) -> Bool 
   if not bindings.may_repeat { return @flow.calls.may_repeat(node) }
 
   around = @flow.calls.loop_around(scan) else return false
-  next = bindings.sites.get(bindings.sites.partition_point(site => site < around))
-  is_renewed = @is_of_unseen_object(holder) or (next is some(site) and site <= around.last)
+  is_renewed = @is_of_unseen_object(holder) or @tree().whole(around).holds_any(bindings.sites)
   @tree().holds(around, node) and not is_renewed
 }
 
@@ -314,9 +313,7 @@ fn Lifetimes.trail_from(self, target: Id, holder: Holder) -> Trail? {
 
 // Whether a call reaches a helper that may assign the holder before it returns.
 fn Lifetimes.is_rebinding(self, holder: Holder, call: Id) -> Bool {
-  sites = @bindings[holder].sites
-  sites.get(sites.partition_point(site => site < call)) == call
-    and not @flow.calls.run_by(call).is_empty()
+  is_in_sorted(call, @bindings[holder].sites) and not @flow.calls.run_by(call).is_empty()
 }
 
 fn Lifetimes.may_swap_unseen(self, holder: Holder, node: Id) -> Bool {

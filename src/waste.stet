@@ -25,9 +25,9 @@ fn Survey.may_repeat_without(self, node: Id, sites: [Id]) -> Bool {
   points = graph.reachable([Point.start(node)], point => {
     is_site = point is :end(passed)
       and if passed.kind is :for_loop | :while_loop | :clause {
-        not @tree().holds(passed, node) and @whole(passed).holds_any(sites)
+        not @tree().holds(passed, node) and @tree().whole(passed).holds_any(sites)
       } else {
-        Stretch { first: passed, last: passed }.holds_any(sites)
+        is_in_sorted(passed, sites)
       }
 
     if is_site { [] } else { @flow.calls.before(point, focus) }
