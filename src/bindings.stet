@@ -35,7 +35,7 @@ pub fn Flow.calls_setting(self, name: Id) -> List<Id> {
 
   @givers_of(name)
     .filter(giver => giver.statement != name.statement)
-    .filter_map(giver => @calls.call_given(giver))
+    .filter_map(giver => @tree().call_given(giver))
 }
 
 // An attribute has no scope, since its object may outlast any call.

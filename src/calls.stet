@@ -206,29 +206,15 @@ pub fn Calls.is_read_at_once(self, node: Id) -> Bool {
   }
 }
 
-// Returns the call that a node is an argument of, by position or by keyword.
-pub fn Calls.call_given(self, argument: Id) -> Id? {
-  is_keyword = argument.parent.kind == :keyword and argument.parent.parent.kind == :call
-  if is_keyword { return argument.parent.parent }
-
-  if argument.role == :argument { argument.parent } else { none }
-}
-
-pub fn Calls.arguments_of(self, call: Id) -> List<Id> {
-  if call.kind != :call { return [] }
-
-  call.children[1..].map(child => if child.kind == :keyword { child.children[0] } else { child })
-}
-
 // Returns the parameters that an argument may be passed to.
 pub fn Calls.parameters_for(self, argument: Id) -> List<Id> {
-  call = @call_given(argument) else return []
+  call = @tree().call_given(argument) else return []
   @entries(call).filter_map(entry => @parameter_in(entry, argument))
 }
 
 // Whether an argument is sure to go to one of those.
 pub fn Calls.is_received(self, argument: Id) -> Bool {
-  call = @call_given(argument) else return false
+  call = @tree().call_given(argument) else return false
   count = @parameters_for(argument).size
   @is_followed(call) and count > 0 and count == @entries(call).count(entry => entry.style != :setup)
 }
@@ -237,20 +223,8 @@ pub fn Calls.parameter_in(self, entry: Entry, argument: Id) -> Id? {
   function = entry.definition
   if entry.style == :setup { return none }
   if function.kind == :class { return @field_in(function, argument) }
-  if argument.parent.kind == :keyword {
-    return try function.children.first_where(
-      child => child.role is :positional | :keyword_only and child.text == argument.parent.text
-    )
-  }
 
-  position = try @position_of(argument)
-  parameters = function.children.filter(child => child.role is :positional_only | :positional)
-  try parameters.get(if entry.style == :direct { position } else { position + 1 })
-}
-
-fn Calls.position_of(self, argument: Id) -> Int? {
-  earlier = @tree().children_as(argument.parent, :argument).filter(other => other <= argument)
-  if earlier.any(other => other.kind == :starred) { none } else { earlier.size - 1 }
+  @tree().parameter_for(function, argument, is_bound: entry.style != :direct)
 }
 
 // A dataclass's fields are the parameters of its constructor.
@@ -260,7 +234,7 @@ fn Calls.field_in(self, dataclass: Id, argument: Id) -> Id? {
   field = try (if argument.parent.kind == :keyword {
     fields.first_where(each => @names().real_name(each.name) == argument.parent.text)
   } else {
-    positional.get(try @position_of(argument))
+    positional.get(try @tree().position_of(argument))
   })
 
   if field.is_stored { field.name } else { none }
@@ -280,7 +254,7 @@ pub fn Calls.argument_for(self, call: Id, parameter: Id) -> Id? {
     return @object_in(attribute.children[0])
   }
 
-  try @arguments_of(call).first_where(each => @parameters_for(each).has(parameter))
+  try @tree().arguments_of(call).first_where(each => @parameters_for(each).has(parameter))
 }
 
 fn Calls.has_receiver(self, call: Id, entry: Entry) -> Bool {
@@ -374,7 +348,9 @@ fn Calls.add_function(edit self, definition: Id) {
         @callees[mention.parent] = [definition]
       }
 
-      if mention.role != :callee or @unpacks_arguments(mention.parent) { function.is_open = true }
+      if mention.role != :callee or @tree().unpacks_arguments(mention.parent) {
+        function.is_open = true
+      }
     }
   }
 
@@ -400,12 +376,6 @@ fn Calls.add_methods(edit self) {
       @functions[method].is_open = true
     }
   }
-}
-
-pub fn Calls.unpacks_arguments(self, call: Id) -> Bool {
-  call.children.any(
-    child => child.kind == :starred or (child.kind == :keyword and child.text == "")
-  )
 }
 
 // Returns the calls of each function.

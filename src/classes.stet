@@ -111,7 +111,7 @@ pub fn Classes.is_descriptor(self, class: Id) -> Bool {
 pub fn Classes.first_parameter(self, definition: Id) -> Id? {
   if @methods.get(definition) is none | some(:static | :wrapped_static) { return none }
 
-  try definition.children.first_where(child => child.role is :positional_only | :positional)
+  @tree().parameter_at(definition, 0)
 }
 
 // With `after`, this starts beyond that ancestor, as `super()` does.
@@ -275,9 +275,8 @@ const reflective_methods: [Str] = [
 pub fn Classes.may_be_method(self, value: Id) -> Bool {
   if value.kind != :call { return @may_be_function(value) }
 
-  value.children[0].text.ends_with("property") or value.children[1..].any(argument => {
-    @may_be_function(if argument.kind == :keyword { argument.children[0] } else { argument })
-  })
+  value.children[0].text.ends_with("property")
+    or @tree().arguments_of(value).any(argument => @may_be_function(argument))
 }
 
 // Whether a node is a lambda, or a name that a def assigns, whatever else may assign it.

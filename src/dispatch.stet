@@ -16,12 +16,12 @@ fn Tracker.dispatch(edit self, call: Id) -> edit Dispatch {
 
 // Has a call's arguments and result go to and from one function that it may reach.
 fn Tracker.link(edit self, call: Id, entry: Entry) {
-  for argument in @calls.arguments_of(call) {
+  for argument in @tree().arguments_of(call) {
     parameter = @calls.parameter_in(entry, argument)
     @connect(:node(argument), parameter.map(id => Cell.node(id)) else :lost(argument))
   }
 
-  is_unpacked = @calls.unpacks_arguments(call)
+  is_unpacked = @tree().unpacks_arguments(call)
   if entry.definition.kind == :class {
     return if is_unpacked { @unpack_into(entry.definition) }
   }
@@ -52,7 +52,7 @@ fn Tracker.call(edit self, call: Id, callee: Value) {
 
 fn Tracker.call_unseen(edit self, call: Id) {
   @dispatch(call).may_be_unseen = true
-  for argument in @calls.arguments_of(call) { @connect(:node(argument), :handed(argument)) }
+  for argument in @tree().arguments_of(call) { @connect(:node(argument), :handed(argument)) }
   if not @asks_for_type(call) and not @classes().declares_field(call) { @put(:node(call), :unseen) }
 }
 
@@ -69,7 +69,7 @@ fn Tracker.construct(edit self, call: Id, class: Id, result: Cell) {
   if meaning.generated_by is some(dataclass) { @fill_fields(call, class, dataclass, :constructor) }
   if meaning.may_be_inherited_unseen or meaning.has_variable {
     @dispatch(call).may_be_unseen = true
-    for argument in @calls.arguments_of(call) { @connect(:node(argument), :lost(argument)) }
+    for argument in @tree().arguments_of(call) { @connect(:node(argument), :lost(argument)) }
   }
 }
 

@@ -94,18 +94,12 @@ fn Names.receivers_of(self, node: Id) -> List<Id>? {
   }
 }
 
+// `Calls` isn't known yet, so this only follows a call that names an undecorated def.
 fn Names.parameter_taking(self, argument: Id) -> Id? {
-  call = argument.parent
-  helper = try @definition_of(try @meanings[call.children[0]], :function)
-  earlier = call.children[1..].filter(other => other < argument)
-  if @tree.find_child(helper, :decorator) is not none
-      or earlier.any(each => each.kind == :starred) {
-    return none
-  }
+  helper = try @definition_of(try @meanings[argument.parent.children[0]], :function)
+  if @tree.find_child(helper, :decorator) is not none { return none }
 
-  try helper.children
-    .filter(child => child.role is :positional_only | :positional)
-    .get(earlier.size)
+  @tree.parameter_for(helper, argument)
 }
 
 // Whether unseen code may be told to put something else in the place of a def, such as a mock.

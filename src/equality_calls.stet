@@ -32,7 +32,7 @@ fn Tracer.link_parameters(edit self, name: Id, function: Id) {
 fn Tracer.link_call(edit self, call: Id) {
   calls = @flow.calls
   callee = call.children[0]
-  arguments = calls.arguments_of(call)
+  arguments = @tree().arguments_of(call)
   for class in calls.made_by(call) { @share(class, [], call, []) }
   for definition in calls.callees(call) { @share(definition, [], call, []) }
   if not calls.is_followed(call) { @give(callee, [:result], call, []) }
@@ -131,7 +131,7 @@ fn Tracer.link_builtin(edit self, call: Id) -> Bool {
       @share(owner, [:attribute(name.text.trim_chars("'"))], call, [])
       for default in arguments[2..] { @share(default, [], call, []) }
     }
-    ("dict", []) if not @flow.calls.unpacks_arguments(call) => for keyword in call.children[1..] {
+    ("dict", []) if not @tree().unpacks_arguments(call) => for keyword in call.children[1..] {
       @share(keyword.children[0], [], call, [:at("'{keyword.text}'")])
     }
     (name, _) => return plain_builtins.has(name)
@@ -180,7 +180,7 @@ fn Tracer.link_method(edit self, call: Id) -> Bool {
     ("append" | "appendleft" | "add" | "put" | "put_nowait", [item]) | ("insert", [_, item]) =>
       @share(item, [], container, [:item], :change)
     ("extend" | "extendleft", [items]) => @share_items(items, container, [:item], :change)
-    ("update", _) => for given in @flow.calls.arguments_of(call) {
+    ("update", _) => for given in @tree().arguments_of(call) {
       @give(given, [:anything], container, [:item, :anything], :change)
     }
     ("setdefault", [key, value]) => {

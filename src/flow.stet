@@ -214,7 +214,7 @@ fn Flow.destinations(edit self, node: Id) -> List<Id> {
     return if parent.kind == :walrus { named + [parent] } else { named }
   }
 
-  if @calls.call_given(node) is not none {
+  if @tree().call_given(node) is not none {
     @is_passed_on[node] = @calls.is_received(node)
     return @calls.parameters_for(node)
   }

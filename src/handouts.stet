@@ -58,11 +58,11 @@ fn Survey.find_handouts(self) -> Map<Route, Occasions> {
   handouts
 }
 
-// Whether a value is the receiver or an argument of a call that isn't understood.
+// Whether a value is an argument, the receiver or the callee of a call that isn't understood.
 fn Survey.is_handed_out(self, node: Id) -> Bool {
   parent = node.parent
   is_receiver = parent.kind == :attribute and parent.role == :callee
-  call = if is_receiver or parent.kind == :keyword { parent.parent } else { parent }
+  call = @tree().call_given(node) else if is_receiver { parent.parent } else { parent }
   if call.kind != :call or not @flow.is_consumed(node) { return false }
 
   callee = call.children[0]

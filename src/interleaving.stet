@@ -84,11 +84,8 @@ fn Survey.loops_reading(self, value: Id) -> List<Id> {
   groups = graph.reachable(
     [@flow.group(value)],
     group => @flow.members(group).filter_map(member => {
-      call = if member.parent.kind == :keyword { member.parent.parent } else { member.parent }
-      is_wrapped = call.kind == :call
-        and member.role != :callee
-        and not calls.is_read_at_once(call.children[1])
-      if is_wrapped { @flow.group(call) } else { none }
+      call = try @tree().call_given(member)
+      if calls.is_read_at_once(call.children[1]) { none } else { @flow.group(call) }
     }),
   )
 

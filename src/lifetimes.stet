@@ -132,7 +132,7 @@ fn Lifetimes.handed_over(self, call: Id, holder: Holder) -> Place {
   }
 
   if calls.makes_object_for(call, root) and not trail.is_empty() { return :unset(call, trail) }
-  if calls.unpacks_arguments(call) { return :value_of(root, trail) }
+  if @tree().unpacks_arguments(call) { return :value_of(root, trail) }
 
   :value_of(@tree().find_child(root, :default_value) else root, trail)
 }

@@ -181,7 +181,12 @@ fn Lineage.hand_back(self, holding: Holding, call: Id) -> List<Step> {
   if calls.argument_for(call, name) is some(argument) { return [:value(argument, holding.want)] }
 
   // A default lasts from call to call.
-  unpacked = if calls.unpacks_arguments(call) or name.role == :other { call.children } else { [] }
+  unpacked = if @survey.tree().unpacks_arguments(call) or name.role == :other {
+    call.children
+  } else {
+    []
+  }
+
   @step_back(Holding { ..at_call, name: none })
     + unpacked.map(each => Step.value(each, holding.want))
 }
@@ -212,7 +217,7 @@ fn Lineage.trace_special(edit self, node: Id, group: Id) -> List<Step> {
 
 // A list that's passed or assigned can still be changed or scanned by the operands after it.
 fn Lineage.sites_after(self, node: Id, group: Id) -> [Id] {
-  outer = if node.parent.kind == :keyword { node.parent.parent } else { node.parent }
+  outer = @survey.tree().call_given(node) else node.parent
   if @survey.flow.group(node) != group or outer.kind is not :tuple | :call { return [] }
 
   sites = @survey.tree().whole(outer).among(@sites[group])
@@ -330,7 +335,7 @@ fn Lineage.passed_to_field(self, call: Id, name: Id?) -> List<Id> {
   flow = @survey.flow
   if flow.attribute(name else return []) is none { return [] }
 
-  flow.calls.arguments_of(call).filter(argument => {
+  @survey.tree().arguments_of(call).filter(argument => {
     flow.calls.parameters_for(argument).any(field => flow.first_mention(field) == name)
   })
 }

@@ -300,7 +300,7 @@ fn Tracker.consume(edit self, node: Id, value: Value) {
 
   if @calls.super_class(node) is not none { return @lose(value, node) }
   if node.role == :callee { return @call(parent, value) }
-  if @calls.call_given(node) is not none or parent.kind == :tuple { return }
+  if @tree().call_given(node) is not none or parent.kind == :tuple { return }
 
   match parent.kind {
     :assign | :annotated_assign | :walrus | :imported if node.role == :value => {

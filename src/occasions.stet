@@ -36,7 +36,7 @@ fn Survey.find_occasions(self, members: [Id], uses: [Id]) -> Occasions {
 fn Survey.find_handovers(self, members: [Id]) -> Map<Id, List<Id>> {
   var handovers = Map<Id, List<Id>>()
   for member in members {
-    call = @flow.calls.call_given(member) else continue
+    call = @tree().call_given(member) else continue
     for parameter in @flow.calls.parameters_for(member) {
       handovers.get_or_insert(parameter.parent, []).push(call)
     }

@@ -39,8 +39,7 @@ fn Tracker.run_special(edit self, class: Id, name: Str, operand: Cell?, result: 
 
 fn Tracker.run(edit self, method: Id, operand: Cell?, result: Cell?) {
   if operand is some(from) {
-    parameters = method.children.filter(child => child.role is :positional_only | :positional)
-    @connect(from, parameters.get(1).map(id => Cell.node(id)) else :lost(method))
+    @connect(from, @tree().parameter_at(method, 1).map(id => Cell.node(id)) else :lost(method))
   }
 
   to = result else return

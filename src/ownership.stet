@@ -80,7 +80,7 @@ fn Survey.find_standings(self, uses: [Use]) -> List<Standing>? {
 
     if late.has(use.node) {
       standings[at] = :late
-    } else if @flow.calls.call_given(use.node) is some(call) and @may_reach_mock(call) {
+    } else if @tree().call_given(use.node) is some(call) and @may_reach_mock(call) {
       return none
     }
   }

@@ -151,7 +151,7 @@ fn Tracker.only_names_class(self, node: Id) -> Bool {
 
 // Python's builtins are seen, and some of them leave an object in sight.
 fn Tracker.hand_over(edit self, node: Id, value: Value) {
-  call = @calls.call_given(node)
+  call = @tree().call_given(node)
   if call is some(asker) and @asks_for_type(asker) {
     return @put(:node(asker), if value is :object(class) { :class(class) } else { :builtin })
   }
@@ -205,7 +205,7 @@ fn Tracker.is_formatted(self, node: Id) -> Bool {
     return operand.parent.children[0].kind == :string
   }
 
-  method = (@calls.call_given(node) else return false).children[0]
+  method = (@tree().call_given(node) else return false).children[0]
   if method.text != "format" or method.kind != :attribute { return false }
 
   // A field such as `{0.ids}` reads an attribute.
@@ -217,7 +217,7 @@ fn Tracker.is_formatted(self, node: Id) -> Bool {
 
 // Whether a builtin only calls this argument.
 fn Tracker.is_callback(self, argument: Id) -> Bool {
-  call = @calls.call_given(argument) else return false
+  call = @tree().call_given(argument) else return false
   builtin = @names().called_builtin(call) else ""
   if argument.role == :argument { return builtin is "map" | "filter" }
 

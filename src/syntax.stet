@@ -1,5 +1,5 @@
 // The syntax of all the scripts, as one tree for each file in a single list of nodes.
-part stretches
+part arguments, stretches
 
 import ./python { Access, Kind, Python, Role }
 

@@ -49,6 +49,24 @@ test "a sorted list of nodes is searched as a plain scan would" (picks: List<u8>
   }
 }
 
+// Returns the parameter of `def f(a, /, b, *c, d)` that a call passes x to.
+fn parameter_for_x(call: Str, is_bound: Bool) -> Text? {
+  tree = parse("def f(a, /, b, *c, d): pass\n{call}")
+  function = tree.nodes[find(tree, 1, "pass")].parent
+  tree.nodes[try tree.parameter_for(function, find(tree, 2, "x"), is_bound)].text
+}
+
+test parameter_for_x {
+  "f(x)", false        => "a"
+  "f(x)", true         => "b"
+  "f(y, x, *z)", false => "b"
+  "f(y, x)", true      => none
+  "f(*y, x)", false    => none
+  "f(d=x)", false      => "d"
+  "f(a=x)", false      => none
+  "f(**x)", false      => none
+}
+
 test "what isn't Python is refused" {
   expect parse("x = 1\ny = (") fails NotPython { line: 2, .. }
   expect parse("x = 1\u{0}") fails NotPython { .. }

@@ -104,7 +104,7 @@ fn Lifetimes.trace_unset(edit self, question: Question, call: Id, trail: Trail) 
     fields.is_empty() and attribute.bindings.any(id => calls.classes.field(id) is not none)
   if attribute.is_in_class
       or is_set_elsewhere
-      or (not fields.is_empty() and calls.unpacks_arguments(call)) {
+      or (not fields.is_empty() and @tree().unpacks_arguments(call)) {
     return @found(question, :unknown)
   }
 
