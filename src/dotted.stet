@@ -9,7 +9,7 @@ fn Names.expose_spelled(edit self) {
   for id: Id, node in @tree.nodes {
     if node.kind != :string { continue }
 
-    text = node.text.trim_chars("'").trim_prefix("ext://").replace(":", ".")
+    text = node.unquoted().trim_prefix("ext://").replace(":", ".")
     if text.bytes.any(byte => byte < 128 and not name_bytes.has(byte)) { continue }
 
     callee = if node.role == :argument { node.parent.children[0].text[..] } else { "" }

@@ -128,7 +128,7 @@ fn Tracer.link_builtin(edit self, call: Id) -> Bool {
       @give(items, [@turn_of(items)], function, [:argument("0")], :change)
     }
     ("getattr", [owner, name, ..]) if name.kind == :string => {
-      @share(owner, [:attribute(name.text.trim_chars("'"))], call, [])
+      @share(owner, [:attribute(name.unquoted())], call, [])
       for default in arguments[2..] { @share(default, [], call, []) }
     }
     ("dict", []) if not @tree().unpacks_arguments(call) => for keyword in call.children[1..] {
@@ -143,7 +143,7 @@ fn Tracer.link_builtin(edit self, call: Id) -> Bool {
 fn Tracer.link_mapped(edit self, function: Id, items: Id, call: Id) {
   @give(function, [:result], call, [:item])
   if function.children is [getter, name] and getter.text == "attrgetter" {
-    @share(items, [:item, :attribute(name.text.trim_chars("'"))], call, [:item])
+    @share(items, [:item, :attribute(name.unquoted())], call, [:item])
   } else if not @may_be_called(function) and not plain_builtins.has(function.text) {
     @give(items, [:anything], call, [:item, :anything])
     if looks_like_class(function.text) {

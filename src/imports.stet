@@ -176,12 +176,12 @@ fn Names.follow_imports(edit self) {
     if node.access != :load and @meanings[id] is some(bound) { binding_counts.increment(bound) }
   }
 
-  for node in @tree.nodes {
+  for id: Id, node in @tree.nodes {
     if node.kind != :imported { continue }
 
-    if node.children is [_, value] {
+    if @tree.value_imported_in_class(id) is some(value) {
       @follow_into_class(layout, value)
-    } else if node.children is [name] and @meanings[name] is some(bound) {
+    } else if @tree.find_child(id, :target) is some(name) and @meanings[name] is some(bound) {
       if binding_counts.get(bound) == 1 { @follow_import(layout, name, bound) }
     }
   }

@@ -156,7 +156,7 @@ fn Names.look_up(self, innermost: Id, name: Str) -> VariableId? {
 
 fn Names.resolve_names(edit self) {
   for id: Id, node in @tree.nodes {
-    is_imported_value = node.role == :value and node.parent.kind == :imported
+    is_imported_value = @tree.value_imported_in_class(node.parent) == id
     if node.kind is :name | :parameter and node.access != :declare and not is_imported_value {
       @meanings[id] = @look_up(@scopes[id], node.text)
     }
@@ -293,8 +293,6 @@ fn Names.expose_private(edit self, name: Id) {
 fn Names.expose_exports(edit self, statement: Id) {
   for at in Int(statement)..=Int(statement.last) {
     node = Id(at)
-    if node.kind == :string {
-      @expose(@look_up(@root_of(node), node.text.trim_chars("'")), node)
-    }
+    if node.kind == :string { @expose(@look_up(@root_of(node), node.unquoted()), node) }
   }
 }

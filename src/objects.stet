@@ -229,7 +229,7 @@ fn Tracker.start_target(edit self, target: Id) {
   is_given = match parent.kind {
     :assign | :annotated_assign | :walrus | :tuple | :list | :starred => true
     :augmented_assign => true
-    :imported if parent.children.size > 1 => true
+    :imported if @tree().value_imported_in_class(parent) is not none => true
     :other => parent.parent.kind == :with_statement
     :function => (target.kind == :parameter and target.role != :other)
       or (target.role == :target and @classes().methods.has(parent))

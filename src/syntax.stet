@@ -22,6 +22,11 @@ pub data Node {
   end: Size,
 }
 
+// Returns the name that a node gives, whether or not it's in quotes. A string's text is Python's
+// `repr` of it, which for a name or a dotted one only adds single quotes, however it was written.
+// Any other string may keep its escapes or its double quotes.
+pub fn Node.unquoted(self) -> Str { @text.trim_chars("'") }
+
 pub data File {
   name: Text,
   other_names: List<Text>,  // the links and other paths by which it was given
@@ -153,6 +158,11 @@ pub fn Tree.extends_property(self, node: Id) -> Bool {
     and node.text is "getter" | "setter" | "deleter"
     and node.children[0].kind == :name
     and node.children[0].text == node.parent.text
+}
+
+// Returns an import's value, which it only has in a class's body, where it counts as an assignment.
+pub fn Tree.value_imported_in_class(self, node: Id) -> Id? {
+  if node.kind == :imported { @find_child(node, :value) } else { none }
 }
 
 // Whether only the truth of a node's value is used.

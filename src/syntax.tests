@@ -67,6 +67,22 @@ test parameter_for_x {
   "f(**x)", false      => none
 }
 
+test "a name in quotes is the same however it's written" {
+  written = each(`'a.b'`, `"a.b"`, `r"a.b"`, `"a" '.b'`, `"\x61.b"`)
+  tree = parse(written)
+  expect tree.nodes[find(tree, 1, written)].unquoted() == "a.b"
+}
+
+test "only an import in a class's body has a value" {
+  tree = parse("import a\nclass C:\n  from m import b as c\n  def f(self): import d")
+  var values = List<Text>()
+  for id: Id, _ in tree.nodes {
+    if tree.value_imported_in_class(id) is some(value) { values.push(tree.nodes[value].text) }
+  }
+
+  expect values == ["c"]
+}
+
 test "what isn't Python is refused" {
   expect parse("x = 1\ny = (") fails NotPython { line: 2, .. }
   expect parse("x = 1\u{0}") fails NotPython { .. }

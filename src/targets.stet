@@ -67,7 +67,7 @@ fn Names.modules_named_by(self, node: Id) -> List<Text> {
     and parent.children[1] == node
   if node.kind != :imported and not is_dynamic { return [] }
 
-  name = node.text.trim_chars("'")
+  name = node.unquoted()
   var modules = List<Text>()
   for end in name.skip(0, ".")..name.size {
     if name[end] == '.' { modules.push(name[..end]) }
