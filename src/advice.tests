@@ -280,6 +280,14 @@ test "an index is only lazy if a loop can replace the list without scanning it" 
   }
 }
 
+test "a field's factory can't make a lazy index, so the list gets none beside it" {
+  class = "@dataclass\nclass C:\n  xs: list = field(default_factory=list)\nc = C()"
+  start = "from dataclasses import dataclass, field\n{class}"
+  scan = "for a in b: c.xs.index(a)"
+  expect container_for("{start}\nc.xs = list(d)\n{scan}") == :companion
+  expect container_for("{start}\nfor e in d: c.xs = list(e)\n{scan}") == :indexed_list
+}
+
 test "a list that goes to unseen code only gets an index if nothing can make that stale" {
   scan = "for a in b: a in xs"
   load = "def load():\n  made = []\n  made.append(1)"
