@@ -8,7 +8,7 @@ import ./flow { Flow }
 import ./names { Names, Unfollowed }
 import ./operations { Operation }
 import ./rewrite { Definition, Rewriter, Step }
-import ./survey { Surveyed, Use, find_lists }
+import ./survey { Surveyed, Use, find_lists, has_one_owner }
 import ./syntax { Id, Tree }
 
 pub type Advice {
@@ -21,7 +21,7 @@ pub type Advice {
   // What `choose` claims of the facts is true of the list, since they leave none of its uses out.
   claim @container == choose(@facts)
   claim @facts.operations == @list.uses.map(use => use.operation)
-  claim if @facts.has_one_owner { @list.has_one_owner() }
+  claim if @facts.has_one_owner { has_one_owner(@list.uses) }
   claim @facts.slow_scans == @list.uses.filter(use => use.is_slow).map(use => use.operation)
   claim @facts.key_count == @list.keys().size
   claim @facts.is_index_spoiled == (@list.index_spoiler is not none)
@@ -110,7 +110,7 @@ fn facts_about(names: Names, list: Surveyed) -> Facts {
     operations: list.uses.map(use => use.operation),
     slow_scans: list.uses.filter(use => use.is_slow).map(use => use.operation),
     key_count: list.keys().size,
-    has_one_owner: list.has_one_owner(),
+    has_one_owner: has_one_owner(list.uses),
     is_unsafe_to_hash: list.hash_obstacle is not none,
     is_index_spoiled: list.index_spoiler is not none,
     is_replaced_unscanned: list.is_replaced_unscanned,

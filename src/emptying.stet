@@ -16,9 +16,9 @@ type Emptyings = Map<Id, Map<Holder, List<Emptying>>>
 data Turn { around: Id, scan: Id? = none }
 
 // Returns the first place in the source at which the list is emptied like that.
-fn Survey.find_emptying(self, list: Surveyed) -> Id? {
-  clears = list.uses.filter(use => use.operation == :clear or @is_drained(use.node))
-  scans = list.uses.filter(use => use.is_slow)
+fn Survey.find_emptying(self, uses: [Use]) -> Id? {
+  clears = uses.filter(use => use.operation == :clear or @is_drained(use.node))
+  scans = uses.filter(use => use.is_slow)
   if clears.is_empty() or scans.is_empty() { return none }
 
   emptyings = @find_emptyings(clears.map(use => use.node))

@@ -15,19 +15,19 @@ pub type Standing =
 pub fn Use.needs_index(self) -> Bool { @is_slow and @operation is :contains | :index_of | :look_up }
 
 // Whether only the owner's appends change the list, until its last scan.
-pub fn Surveyed.has_one_owner(self) -> Bool {
+pub fn has_one_owner(uses: [Use]) -> Bool {
   // The owner doesn't give the list to unseen code before the last scan.
   claim if result {
-    @uses.all(use => use.operation != :escape or use.standing is :late | :outside)
+    uses.all(use => use.operation != :escape or use.standing is :late | :outside)
   }
 
   // Nor does it give it another name, if unseen code can get at a list by one.
-  claim if result and @uses.any(use => use.standing == :outside and use.operation.is_unseen()) {
-    @uses.all(use => use.operation != :pass_on or use.standing != :early)
+  claim if result and uses.any(use => use.standing == :outside and use.operation.is_unseen()) {
+    uses.all(use => use.operation != :pass_on or use.standing != :early)
   }
 
-  others_only_read = @uses.all(use => use.standing != :outside or not use.operation.changes())
-  @uses.any(use => use.standing == :renewal) and @uses.all(use => match use.standing {
+  others_only_read = uses.all(use => use.standing != :outside or not use.operation.changes())
+  uses.any(use => use.standing == :renewal) and uses.all(use => match use.standing {
     :outside => not use.needs_index()
     :renewal => use.operation.is_creation() or use.operation == :pass_on
     :mirrored => use.operation is :append | :append_new
@@ -36,6 +36,25 @@ pub fn Surveyed.has_one_owner(self) -> Bool {
       and (use.operation != :pass_on or others_only_read)
     :late => not use.needs_index()
   })
+}
+
+data Ownership {
+  uses: List<Use>,  // each with its standing
+  is_replaced_unscanned: Bool = false,
+}
+
+// Returns none if there's nowhere to keep an index, so that every use stays `outside`.
+fn Survey.find_ownership(self, members: [Id], uses: [Use]) -> Ownership? {
+  if @find_spelling(members) is not none { return none }
+
+  standings = try @find_standings(uses)
+  placed = List.filled_by(uses.size, at => Use { ..uses[at], standing: standings[at] })
+  is_replaced_unscanned = @is_replaced_unscanned(members, placed)
+
+  // That takes a lazy index, which is made from its list, and a field's factory isn't given that.
+  if is_replaced_unscanned and uses.any(use => @flow.is_list_factory(use.node)) { return none }
+
+  Ownership { uses: placed, is_replaced_unscanned }
 }
 
 // Takes the variable or the attribute of the first scan as the owner, and says how each use stands

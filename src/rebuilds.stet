@@ -11,17 +11,17 @@ data Watch {
 }
 
 // Returns the first place in the source at which an index of the list could be rebuilt or emptied.
-fn Lineage.find_index_spoiler(edit self, list: Surveyed) -> Id? {
-  spoilers = [@find_rebuild(list), @survey.find_emptying(list)].filter_map(node => node)
+fn Lineage.find_index_spoiler(edit self, list: Id, uses: [Use]) -> Id? {
+  spoilers = [@find_rebuild(list, uses), @survey.find_emptying(uses)].filter_map(node => node)
   @survey.tree().first_in_source(spoilers)
 }
 
 // Returns the first place in the source at which an index of the list could be rebuilt like that.
 // If that's too tangled to trace, any place that makes, sorts or clears it many times will do.
-fn Lineage.find_rebuild(edit self, list: Surveyed) -> Id? {
+fn Lineage.find_rebuild(edit self, list: Id, uses: [Use]) -> Id? {
   survey = @survey
-  scans = list.uses.filter(use => use.operation.can_use_index())
-  suspects = list.uses
+  scans = uses.filter(use => use.operation.can_use_index())
+  suspects = uses
     .filter(use => use.operation.is_creation() or use.operation is :reorder | :clear)
     .map(use => use.node)
     .filter(node => survey.flow.calls.may_repeat(node))
@@ -29,7 +29,7 @@ fn Lineage.find_rebuild(edit self, list: Surveyed) -> Id? {
   slow_scans = scans.filter(use => use.is_slow).map(use => use.node)
   if suspects.is_empty() or slow_scans.is_empty() { return none }
 
-  group = survey.flow.group(list.home)
+  group = survey.flow.group(list)
   scanned = scans.map(use => use.node)
   @learn_sites(group, scanned)
 

@@ -17,10 +17,10 @@ fn check_spoiler(sample: Str) {
   // That isn't asked of a list that could have no index anyway.
   survey = Survey(flow)
   var lineage = Lineage { survey }
-  spoiler = if list.may_have_index() {
+  spoiler = if may_have_index(list.uses) {
     list.index_spoiler
   } else {
-    lineage.find_index_spoiler(list)
+    lineage.find_index_spoiler(list.first, list.uses)
   }
 
   expect spoiler.map(node => tree.line(node) - 1)

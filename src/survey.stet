@@ -43,7 +43,7 @@ pub data Surveyed {
   uses: List<Use>,
   indirect_scans: List<Use>,  // the slow scans of its sums and copies, or of what may be it
   hash_obstacle: Id?,         // a sign that its items are unhashable, or have their own equality
-  index_spoiler: Id? = none,  // where it's sorted, remade or emptied too often for an index to pay
+  index_spoiler: Id?,         // where it's sorted, remade or emptied too often for an index to pay
   // whether a loop can give its variable one new list after another, and not scan them
   is_replaced_unscanned: Bool,
 }
@@ -52,8 +52,8 @@ pub data Surveyed {
 pub fn Surveyed.keys(self) -> List<Key> { Set.of(@uses.filter_map(use => use.lookup?.key)).keys() }
 
 // A list that keeps its type can only have an index beside it, and that takes an owner.
-fn Surveyed.may_have_index(self) -> Bool {
-  @has_one_owner() or not @uses.any(use => use.operation.is_unseen() or use.operation == :foreign)
+fn may_have_index(uses: [Use]) -> Bool {
+  has_one_owner(uses) or not uses.any(use => use.operation.is_unseen() or use.operation == :foreign)
 }
 
 type Survey {
@@ -95,9 +95,7 @@ pub fn find_lists(flow: Flow) -> List<Surveyed> {
   var lineage = Lineage { survey }
   uses_by_group.filter_map((group, uses) => {
     indirect_scans = slow_among(indirect.get(group) else [], repeated)
-    list = try survey.sum_up(flow.members(group), uses, indirect_scans, repeated)
-    index_spoiler: Id? = if list.may_have_index() { lineage.find_index_spoiler(list) } else { none }
-    Surveyed { ..list, index_spoiler }
+    survey.sum_up(flow.members(group), mark_slow(uses, repeated), indirect_scans, edit lineage)
   })
 }
 
@@ -120,43 +118,45 @@ fn Survey.examine(self, members: [Id]) -> List<Use>? {
   uses
 }
 
+fn mark_slow(uses: [Use], repeated: Set<Id>) -> List<Use> {
+  uses.map(use => Use { ..use, is_slow: use.operation.is_scan and repeated.has(use.node) })
+}
+
 fn Survey.sum_up(
   self,
   members: [Id],
-  take uses: List<Use>,
+  uses: [Use],
   take indirect_scans: List<Use>,
-  repeated: Set<Id>,
+  edit lineage: Lineage,
 ) -> Surveyed? {
-  for edit use in uses {
-    use.is_slow = use.operation.is_scan and repeated.has(use.node)
-  }
-
   home = try @find_home(members, uses + indirect_scans)
-  if @find_spelling(members) is none and @find_standings(uses) is some(standings) {
-    for at, edit use in uses { use.standing = standings[at] }
+  name = try @find_name(members, home)
+  ownership = @find_ownership(members, uses) else Ownership { uses: copy uses }
+  index_spoiler: Id? = if may_have_index(ownership.uses) {
+    lineage.find_index_spoiler(members[0], uses)
+  } else {
+    none
   }
 
+  Surveyed {
+    name,
+    first: members[0],
+    home,
+    uses: ownership.uses,
+    indirect_scans,
+    hash_obstacle: @hash_obstacle_for_items(members[0], uses),
+    index_spoiler,
+    is_replaced_unscanned: ownership.is_replaced_unscanned,
+  }
+}
+
+// A list goes by the name that it's given at its home, or else by an attribute's, or else by any.
+fn Survey.find_name(self, members: [Id], home: Id) -> Text? {
   named = members.filter(id => id.kind is :name | :attribute | :parameter)
   name = try (named.first_where(id => id.statement == home.statement)
     else named.first_where(id => @flow.attribute(id) is not none)
     else named.first())
-  hash_obstacle = @hash_obstacle_for_items(members[0], uses)
-  is_replaced_unscanned = @is_replaced_unscanned(members, uses)
-
-  // A lazy index is made from its list, which a field's factory isn't given.
-  if is_replaced_unscanned and uses.any(use => @flow.is_list_factory(use.node)) {
-    for edit use in uses { use.standing = :outside }
-  }
-
-  Surveyed {
-    name: name.text,
-    first: members[0],
-    home,
-    uses,
-    indirect_scans,
-    hash_obstacle,
-    is_replaced_unscanned,
-  }
+  name.text
 }
 
 // Returns where a list is first created, or else where it comes in. Excluded scripts don't count.
