@@ -5,8 +5,8 @@
 // advice.
 part of survey
 
-// `subject` is the list that's scanned, or else a list in the sum or the copy that is.
-data Scan { use: Use, subject: Id }
+// `subject` is the list that's scanned at `node`, or else a list in the sum or the copy that is.
+data Scan { node: Id, operation: Operation, subject: Id }
 
 // For each name, the groups whose lists an expression such as `paper.refs` may give.
 data Namesakes {
@@ -26,8 +26,7 @@ fn Survey.find_indirect_scans(self, lists: Set<Id>) -> Map<Id, List<Scan>> {
       for list in others + [group] {
         if list == @flow.group(id) or not lists.has(list) { continue }
 
-        use = Use { ..@use(id, operation), is_slow: true }
-        found.get_or_insert(list, []).push(Scan { use, subject })
+        found.get_or_insert(list, []).push(Scan { node: id, operation, subject })
       }
     }
   }
@@ -112,8 +111,8 @@ fn Survey.has_unknown_owner(self, node: Id) -> Bool {
 }
 
 // Returns the uses that these scans stand for, if they may run many times on one list.
-fn slow_among(scans: [Scan], repeated: Set<Id>) -> List<Use> {
-  var uses = scans.filter(scan => repeated.has(scan.subject)).map(scan => scan.use)
-  uses.dedup_by(use => use.node)
-  uses
+fn Survey.slow_among(self, scans: [Scan], repeated: Set<Id>) -> List<Use> {
+  var slow = scans.filter(scan => repeated.has(scan.subject))
+  slow.dedup_by(scan => scan.node)
+  slow.map(scan => Use { ..@use(scan.node, scan.operation), is_slow: true })
 }

@@ -5,7 +5,7 @@ import ./advice { Advice, Plan, edited_source }
 import ./choice { Container, Facts, choose }
 import ./edits { Edit }
 import ./operations { Sight }
-import ./rewrite { Step }
+import ./survey { Use }
 import ./syntax { File, Tree }
 
 type Report { tree: read Tree, text: Text = "" }
@@ -85,20 +85,32 @@ fn Report.add_advice(edit self, number: Int, advice: Advice) {
     }
   }
 
-  direct = advice.steps.map(step => (step, advice.container.speeds_up(step.use.operation)))
-  indirect =
-    advice.list.indirect_scans.map(use => (Step { use, edits: [], definitions: [] }, false))
-  steps = (direct + indirect).sorted_by(
-    ((step, _)) => (if step.use.is_slow { -step.use.depth } else { 1 }, Int(step.use.node))
-  )
-  var passages = find_passages(@tree, steps.flat_map(((step, _)) => step.edits))
-  for (step, is_faster) in steps {
-    if step.use.is_slow or advice.container != :list {
-      @add_step(advice, step, is_faster, edit passages)
+  mentions = mentions_in(advice)
+  var passages = find_passages(@tree, mentions.flat_map(mention => mention.edits))
+  for mention in mentions {
+    if mention.use.is_slow or advice.container != :list {
+      @add_mention(advice, mention, edit passages)
     }
   }
 
   @line("")
+}
+
+// A line of a list's entry, which is about one of its uses or its indirect scans.
+data Mention { use: Use, edits: List<Edit> = [], is_faster: Bool = false }
+
+// The slow scans come first, from the deepest, and ties are in the order of the source.
+fn mentions_in(advice: Advice) -> List<Mention> {
+  direct = advice.steps.map(step => Mention {
+    use: step.use,
+    edits: step.edits,
+    is_faster: advice.container.speeds_up(step.use.operation),
+  })
+
+  indirect = advice.list.indirect_scans.map(use => Mention { use })
+  (direct + indirect).sorted_by(
+    each => (if each.use.is_slow { -each.use.depth } else { 1 }, Int(each.use.node))
+  )
 }
 
 fn Report.observations(self, advice: Advice) -> Text {
@@ -153,19 +165,13 @@ fn Report.obstacle(self, advice: Advice) -> Text {
   "Nothing faster supports all that's done to it."
 }
 
-fn Report.add_step(
-  edit self,
-  advice: Advice,
-  step: Step,
-  is_faster: Bool,
-  edit passages: [Passage],
-) {
-  use = step.use
-  own = edits.sorted(step.edits).map(each => passage_of(passages, each))
+fn Report.add_mention(edit self, advice: Advice, mention: Mention, edit passages: [Passage]) {
+  use = mention.use
+  own = edits.sorted(mention.edits).map(each => passage_of(passages, each))
   var line = "   {@tree.place(use.node)}: {use.operation.label}"
   if use.is_slow and use.depth > 0 { line.add(", inside {use.depth.with_noun("loop", "loops")}") }
   if advice.container != :list {
-    if use.is_slow and not is_faster { line.add(", and still slow") }
+    if use.is_slow and not mention.is_faster { line.add(", and still slow") }
 
     if own.is_empty() { line.add(" (no edit)") }
     if own.any(at => passages[at].is_shown) { line.add(" (edit shown above)") }

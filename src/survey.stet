@@ -94,7 +94,7 @@ pub fn find_lists(flow: Flow) -> List<Surveyed> {
   repeated = find_repeated(flow, scans)
   var lineage = Lineage { survey }
   uses_by_group.filter_map((group, uses) => {
-    indirect_scans = slow_among(indirect.get(group) else [], repeated)
+    indirect_scans = survey.slow_among(indirect.get(group) else [], repeated)
     survey.sum_up(flow.members(group), mark_slow(uses, repeated), indirect_scans, edit lineage)
   })
 }
