@@ -5,14 +5,13 @@ It's an item, a key or the sought value there, and the program has to give the s
 it's patched. Plain text that takes the same route, beside it, has to cost its list no advice. To
 search further, pass the first seed and the number of programs.
 """
-import contextlib
-import io
 import random
 import re
 import sys
 
 import advising
 from programs import check
+from running import output_of
 
 HEADING = """
 import collections, copy, dataclasses, functools, heapq, itertools, operator, types, typing
@@ -134,16 +133,14 @@ def make_program(rng):
     return "\n".join(lines)
 
 
-def run(source):
-    with contextlib.redirect_stdout(io.StringIO()) as output:
-        exec(source, {"__name__": "__main__"})
-    return output.getvalue()
-
-
 def check_seeds(seeds):
     files = {f"seed_{seed}.py": make_program(random.Random(seed)) for seed in seeds}
     entries, edited = advising.take_advice(files)
-    wrong = [name for name, source in files.items() if run(source) != run(edited[name])]
+    wrong = [
+        name
+        for name, source in files.items()
+        if output_of(source, __name__="__main__") != output_of(edited[name], __name__="__main__")
+    ]
     if wrong:
         name = min(wrong, key=lambda name: len(files[name]))
         sys.exit(f"{len(wrong)} of {len(seeds)} programs changed their results, as {name} did.\n{edited[name]}")

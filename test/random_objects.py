@@ -6,13 +6,12 @@ scan that Python sees run many times on one list has to be reported. To search f
 first seed and the number of programs.
 """
 import collections
-import contextlib
-import io
 import random
 import re
 import sys
 
 import advising
+from running import OutOfSteps, output_of
 from steps import indent
 
 TURNS = 40
@@ -102,10 +101,6 @@ def make_program(rng):
     return f"{HEADING}{fill(rng, classes)}\n{main}\n"
 
 
-class OutOfSteps(BaseException):
-    pass
-
-
 class Unseen:
     """A module that the adviser isn't given. It keeps changing the lists that it can reach."""
 
@@ -139,13 +134,7 @@ class Unseen:
 
 
 def run(source, seed, **variables):
-    sys.modules["unseen"] = Unseen(seed)
-    with contextlib.redirect_stdout(io.StringIO()) as output:
-        try:
-            exec(source, variables)
-        except (Exception, OutOfSteps) as error:
-            print(type(error))
-    return output.getvalue()
+    return output_of(source, Unseen(seed), shown_errors=(Exception, OutOfSteps), **variables)
 
 
 def lines_scanned_often(source):

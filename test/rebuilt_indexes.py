@@ -17,6 +17,7 @@ import sys
 import textwrap
 
 from in_class import in_class
+from running import OutOfSteps
 
 RUNS = 12  # of each script, in which its conditions come out differently
 
@@ -119,10 +120,6 @@ class Maker:
         place = self.rng.choice(list(re.finditer("^( *)pass", script, re.M)))
         scan = textwrap.indent(self.fill(self.rng.choice(SCANS), 2), place[1])
         return script[: place.start()] + scan + script[place.end() :]
-
-
-class OutOfSteps(BaseException):
-    pass
 
 
 class Unseen:

@@ -15,6 +15,8 @@ import sys
 import textwrap
 import types
 
+from running import OutOfSteps
+
 TURNS = 40  # of a long loop or recursion
 MANY = 30  # more scans than a script's few calls and variables can make without one of those
 MAX_CALLS = 4
@@ -119,10 +121,6 @@ class Maker:
         pieces = "\n".join(parts).split("pass")
         at = self.rng.randrange(1, len(pieces))
         return "pass".join(pieces[:at]) + scan + "pass".join(pieces[at:]) + "\n"
-
-
-class OutOfSteps(BaseException):
-    pass
 
 
 class Unseen:

@@ -5,13 +5,12 @@ No line may be shown twice for a list, and the script has to give the same resul
 one list, it has to come out as the patch makes it.
 """
 import ast
-import contextlib
-import io
 import itertools
 import re
 import sys
 
 from advising import take_advice
+from running import output_of
 
 # Any two of these go on one line, or on lines that overlap. XS stands for a list.
 USES = [
@@ -70,19 +69,13 @@ def edit_as_shown(script, details, definitions):
     return "".join(itertools.chain(*lines)).replace("import sys\n", f"import sys\n{definitions}")
 
 
-def run(script):
-    with contextlib.redirect_stdout(io.StringIO()) as output:
-        exec(script, {})
-    return output.getvalue()
-
-
 def find_fault(script, entry, definitions, patched):
     edited = edit_as_shown(script, entry.details, definitions)
     if edited is None:
         return "don't fit"
     if "ys = " not in script and ast.dump(ast.parse(edited)) != ast.dump(ast.parse(patched)):
         return "aren't those of the patch"
-    if run(edited) != run(script):
+    if output_of(edited) != output_of(script):
         return "change its results"
 
 

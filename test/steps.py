@@ -1,9 +1,8 @@
 """The steps that random scripts are made of, and the unseen code that they call."""
-import contextlib
-import io
-import sys
 import textwrap
 import types
+
+from running import output_of
 
 # In a step, XS stands for the list, `a` for an item, and `k` for a key.
 FILLS = ["XS.append(a)", "XS.extend([a, a])", "XS.extend(b for b in DATA[:3] if b not in XS)"]
@@ -111,14 +110,7 @@ def new_unseen():
 
 
 def run(script):
-    code = compile(script, "script", "exec")
-    sys.modules["unseen"] = new_unseen()
-    with contextlib.redirect_stdout(io.StringIO()) as output:
-        try:
-            exec(code, {})
-        except Exception as error:
-            print(type(error))
-    return output.getvalue()
+    return output_of(script, new_unseen(), shown_errors=Exception)
 
 
 def indent(code):
