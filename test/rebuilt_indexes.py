@@ -17,12 +17,13 @@ import sys
 import textwrap
 
 from in_class import in_class
+from making import Maker
 from running import OutOfSteps
+from steps import indent
 
 RUNS = 12  # of each script, in which its conditions come out differently
 
-# In these, XS is a variable, VALUE a value, CALL a call of a helper, IF a condition, and BLOCK or
-# TURN a block of statements.
+# making.py says what the words in capitals stand for.
 VARIABLES = ["xs", "xs", "xs", "ys"]
 LOAD = "list(unseen.load())"
 VALUES = [LOAD] * 6 + [
@@ -59,40 +60,19 @@ BODIES = [
 ]
 
 
-def indent(code):
-    return textwrap.indent(code, "    ")
+class RebuildMaker(Maker):
+    variables, values, simple, compound = VARIABLES, VALUES, SIMPLE, COMPOUND
+    block_sizes = [0, 1, 1, 2]
 
-
-class Maker:
     def __init__(self, seed):
-        self.rng, self.helpers, self.conditions = random.Random(seed), [], 0
+        super().__init__(seed)
+        self.helpers = []
 
-    def fill(self, template, depth=0, jumps=()):
-        return re.sub(
-            "XS|VALUE|CALL|IF|BLOCK|TURN", lambda word: self.draw(word[0], depth, jumps), template
-        )
+    def value(self):
+        return f"({super().value()})"
 
-    def draw(self, word, depth, jumps):
-        choice = self.rng.choice
-        if word == "XS":
-            return choice(VARIABLES)
-        if word == "VALUE":
-            return f"({self.fill(choice(VALUES))})"
-        if word == "IF":
-            self.conditions += 1
-            return f"unseen.flip({self.conditions})"
-        if word == "CALL":
-            return self.fill(f"{choice(self.helpers)}(XS)") if self.helpers else LOAD
-
-        if word == "TURN":
-            jumps = (*jumps, "continue", "break")
-        templates = SIMPLE + (COMPOUND if depth < 2 else []) + [f"if IF: {jump}" for jump in jumps]
-        count = choice([0, 1, 1, 2])
-        lines = [self.fill(choice(templates), depth + 1, jumps) for _ in range(count)]
-        lines.insert(self.rng.randrange(len(lines) + 1), "pass")
-        if jumps and self.rng.random() < 0.1:
-            lines.append(choice(jumps))
-        return indent("\n".join(lines))
+    def call(self):
+        return self.fill(f"{self.rng.choice(self.helpers)}(XS)") if self.helpers else LOAD
 
     def define(self, name, body):
         parameter = self.rng.choice(PARAMETERS)
@@ -253,7 +233,7 @@ def find_indexed(scripts, folder_name):
 
 def main():
     first, count = map(int, sys.argv[1:] or [0, 3000])
-    scripts = {seed: Maker(seed).script() for seed in range(first, first + count)}
+    scripts = {seed: RebuildMaker(seed).script() for seed in range(first, first + count)}
     rebuilt = {seed for seed, script in scripts.items() if is_rebuilt(script)}
     check(scripts, rebuilt, "scripts")
     in_classes = {seed: in_class(each, ["xs", "ys"], seed % 2) for seed, each in scripts.items()}

@@ -12,9 +12,9 @@ import random
 import re
 import subprocess
 import sys
-import textwrap
 import types
 
+from making import Maker
 from running import OutOfSteps
 
 TURNS = 40  # of a long loop or recursion
@@ -22,8 +22,7 @@ MANY = 30  # more scans than a script's few calls and variables can make without
 MAX_CALLS = 4
 RUNS = 12  # of each script, in which its conditions come out differently
 
-# In these, XS is a variable, VALUE a value, CALL a call of a helper, IF a condition, and BLOCK or
-# TURN a block of statements.
+# making.py says what the words in capitals stand for.
 VARIABLES = ["xs", "xs", "xs", "ys", "ys", "box.zs"]
 VALUES = [
     "[1]", "[1]", "[1]", "None", "XS", "XS", "XS or [1]", "XS or [1]", "[1] if IF else XS",
@@ -59,6 +58,7 @@ COMPOUND = [
     "match IF:\n  case True:\nBLOCK\n  case _ if IF:\nBLOCK",
     "match IF:\n  case True:\nBLOCK\n  case _:\nBLOCK",
 ]
+CALLS = ["NAME(XS)"] * 5 + ["NAME([1])", "NAME()", "NAME()", "unseen.each(NAME)"]
 HELPERS = [
     "def NAME(xs=None):\n    ys = None",
     "def NAME(xs=None):\n    global ys",
@@ -68,45 +68,20 @@ HELPERS = [
 ]
 
 
-def indent(code):
-    return textwrap.indent(code, "    ")
+class ScanMaker(Maker):
+    variables, values, simple, compound = VARIABLES, VALUES, SIMPLE, COMPOUND
+    block_sizes = [1, 1, 2]
 
-
-class Maker:
     def __init__(self, seed):
-        self.rng = random.Random(seed)
-        self.helpers = ["f", "g"][: self.rng.randrange(3)]
-        self.calls = self.conditions = 0
+        super().__init__(seed)
+        self.helpers, self.calls = ["f", "g"][: self.rng.randrange(3)], 0
 
-    def fill(self, template, depth=0, jumps=()):
-        return re.sub(
-            "XS|VALUE|CALL|IF|BLOCK|TURN", lambda word: self.draw(word[0], depth, jumps), template
-        )
-
-    def draw(self, word, depth, jumps):
-        choice = self.rng.choice
-        if word == "XS":
-            return choice(VARIABLES)
-        if word == "VALUE":
-            return self.fill(choice(VALUES))
-        if word == "IF":
-            self.conditions += 1
-            return f"unseen.flip({self.conditions})"
-        if word == "CALL":
-            self.calls += 1
-            if not self.helpers or self.calls > MAX_CALLS:
-                return "[1]"
-            call = choice(["NAME(XS)"] * 5 + ["NAME([1])", "NAME()", "NAME()", "unseen.each(NAME)"])
-            return self.fill(call).replace("NAME", choice(self.helpers))
-
-        if word == "TURN":
-            jumps = (*jumps, "continue", "break")
-        templates = SIMPLE + (COMPOUND if depth < 2 else []) + [f"if IF: {jump}" for jump in jumps]
-        lines = [self.fill(choice(templates), depth + 1, jumps) for _ in range(choice([1, 1, 2]))]
-        lines.insert(self.rng.randrange(len(lines) + 1), "pass")
-        if jumps and self.rng.random() < 0.1:
-            lines.append(self.fill(choice(jumps)))
-        return indent("\n".join(lines))
+    def call(self):
+        self.calls += 1
+        if not self.helpers or self.calls > MAX_CALLS:
+            return "[1]"
+        call = self.rng.choice(CALLS)
+        return self.fill(call).replace("NAME", self.rng.choice(self.helpers))
 
     def script(self):
         """Returns a script in which the list that's scanned is marked with < and >."""
@@ -196,7 +171,7 @@ def find_slow(scripts):
 
 def main():
     first, count = map(int, sys.argv[1:] or [0, 2000])
-    scripts = {seed: Maker(seed).script() for seed in range(first, first + count)}
+    scripts = {seed: ScanMaker(seed).script() for seed in range(first, first + count)}
     often = {seed for seed, script in scripts.items() if is_scanned_often(script)}
     slow = find_slow(scripts)
     print(f"Of {count} scans, {len(often)} repeated, and {len(slow)} were reported.")
