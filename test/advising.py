@@ -3,9 +3,9 @@ import collections
 import os
 import pathlib
 import re
-import shutil
 import subprocess
-import tempfile
+
+from programs import folder_of
 
 KEPT = "keep it as it is"
 SET = "replace it with a set"
@@ -26,18 +26,29 @@ ENTRY = re.compile(r"^\d+\. (\w+) \((.*?):(\d+)\): (.*)\n((?: .*\n)*)", re.M)
 DEFINITIONS = re.compile(r"^Add to (.*?), .*\n((?: .*\n)*)", re.M)
 
 
-def take_advice(files, options=()):
-    """Returns the entries of the report on some files, and those files once they're patched."""
-    folder = pathlib.Path(tempfile.mkdtemp(dir="."))
-    for name, source in files.items():
-        (folder / name).parent.mkdir(parents=True, exist_ok=True)
-        (folder / name).write_text(source)
-
-    command = [os.environ["PROGRAM"], ".", *options]
-    report = subprocess.check_output(command, cwd=folder, text=True)
-    if patch := subprocess.check_output([*command, "--diff"], cwd=folder):
-        subprocess.run(["patch", "-p0", "--silent"], input=patch, cwd=folder, check=True)
-    edited = {name: (folder / name).read_text() for name in files}
-    shutil.rmtree(folder)
+def read_report(folder, options):
+    report = subprocess.check_output([os.environ["PROGRAM"], ".", *options], cwd=folder, text=True)
     definitions = dict(DEFINITIONS.findall(report))
-    return [Entry(*each, definitions.get(each[1], "")) for each in ENTRY.findall(report)], edited
+    return [Entry(*each, definitions.get(each[1], "")) for each in ENTRY.findall(report)]
+
+
+def entries_for(files):
+    """Returns the entries of the report on some files."""
+    with folder_of(files) as folder:
+        return read_report(folder, ())
+
+
+def take_advice(files, options=()):
+    """Returns those entries, and the files once they're patched."""
+    with folder_of(files) as folder:
+        entries = read_report(folder, options)
+        command = [os.environ["PROGRAM"], ".", *options, "--diff"]
+        if patch := subprocess.check_output(command, cwd=folder):
+            subprocess.run(["patch", "-p0", "--silent"], input=patch, cwd=folder, check=True)
+        return entries, {name: pathlib.Path(folder, name).read_text() for name in files}
+
+
+def entries_by_seed(scripts):
+    """Takes a script for each seed, and returns each of the report's entries with its seed."""
+    entries = entries_for({f"{seed}.py": script for seed, script in scripts.items()})
+    return [(int(entry.file.removesuffix(".py")), entry) for entry in entries]

@@ -8,14 +8,12 @@ the first seed and the number of scripts.
 import ast
 import collections
 import contextlib
-import os
-import pathlib
 import random
 import re
-import subprocess
 import sys
 import textwrap
 
+from advising import entries_by_seed
 from in_class import in_class
 from making import Maker
 from running import OutOfSteps
@@ -220,28 +218,22 @@ def is_rebuilt(script):
     return False
 
 
-def find_indexed(scripts, folder_name):
+def find_indexed(scripts):
     """Returns the seeds of the scripts in which the adviser offers an index or a count."""
-    folder = pathlib.Path(folder_name)
-    folder.mkdir()
-    for seed, script in scripts.items():
-        (folder / f"{seed}.py").write_text(script)
-    report = subprocess.check_output([os.environ["PROGRAM"], folder], text=True)
-    verdict = r"^\d+\. \w+ \(\w+/(\d+)\.py:\d+\): .*(?:index|count)"
-    return {int(seed) for seed in re.findall(verdict, report, re.M)}
+    return {seed for seed, entry in entries_by_seed(scripts) if re.search("index|count", entry.verdict)}
 
 
 def main():
     first, count = map(int, sys.argv[1:] or [0, 3000])
     scripts = {seed: RebuildMaker(seed).script() for seed in range(first, first + count)}
     rebuilt = {seed for seed, script in scripts.items() if is_rebuilt(script)}
-    check(scripts, rebuilt, "scripts")
+    check(scripts, rebuilt)
     in_classes = {seed: in_class(each, ["xs", "ys"], seed % 2) for seed, each in scripts.items()}
-    check(in_classes, rebuilt, "classes")
+    check(in_classes, rebuilt)
 
 
-def check(scripts, rebuilt, folder_name):
-    count, indexed = len(scripts), find_indexed(scripts, folder_name)
+def check(scripts, rebuilt):
+    count, indexed = len(scripts), find_indexed(scripts)
     print(f"Of {count} lists, {len(rebuilt)} were rebuilt, and {len(indexed)} got an index.")
     if slower := rebuilt & indexed:
         seed = min(slower, key=lambda seed: len(scripts[seed]))

@@ -6,14 +6,11 @@ first seed and the number of scripts.
 """
 import collections
 import contextlib
-import os
-import pathlib
 import random
-import re
-import subprocess
 import sys
 import types
 
+from advising import entries_by_seed
 from making import Maker
 from running import OutOfSteps
 
@@ -161,12 +158,8 @@ def is_scanned_often(script):
 
 def find_slow(scripts):
     """Returns the seeds of the scripts in which the adviser reports the scan."""
-    folder = pathlib.Path("scripts")
-    folder.mkdir()
-    for seed, script in scripts.items():
-        (folder / f"{seed}.py").write_text(script.replace("<", "").replace(">", ""))
-    report = subprocess.check_output([os.environ["PROGRAM"], folder], text=True)
-    return {int(seed) for seed in re.findall(r"^   scripts/(\d+)\.py:\d+: scanned", report, re.M)}
+    unmarked = {seed: script.replace("<", "").replace(">", "") for seed, script in scripts.items()}
+    return {seed for seed, entry in entries_by_seed(unmarked) if ": scanned" in entry.details}
 
 
 def main():
