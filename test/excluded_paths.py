@@ -1,12 +1,11 @@
 #!/usr/bin/env python3
 """Spells the given paths and an excluded one in each way, and checks which scripts are patched."""
-import concurrent.futures
 import itertools
 import os
 import re
 import subprocess
-import sys
 
+from faults import check_all
 from programs import STORE, Link, folder_of
 
 SCRIPTS = ["clean.py", "old/a.py", "old/2019/b.py", "old_dois.py", "older/c.py", "shared/d.py"]
@@ -61,14 +60,5 @@ def find_fault(links, paths, excluded, covered):
         return f"patched {sorted(patched)}, and exited with {done.returncode}: {done.stderr}"
 
 
-def main():
-    every = list(cases())
-    with concurrent.futures.ThreadPoolExecutor(4) as pool:
-        faults = pool.map(lambda case: find_fault(*case), every)
-        wrong = [f"{case} {fault}" for case, fault in zip(every, faults) if fault]
-    if wrong:
-        sys.exit(f"{len(wrong)} of {len(every)} command lines are wrong. {wrong[0]}")
-    print(f"{len(every)} command lines excluded just the scripts that they cover.")
-
-
-main()
+count = check_all(cases(), lambda case: find_fault(*case), "command lines")
+print(f"{count} command lines excluded just the scripts that they cover.")

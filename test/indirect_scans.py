@@ -5,11 +5,11 @@ Python notes which lists' items each program keeps comparing, and on which line.
 have to have an entry that shows the line.
 """
 import collections
-import concurrent.futures
 import itertools
 import sys
 
 import advising
+from faults import check_all
 
 TURNS = 20
 
@@ -65,7 +65,7 @@ def find_fault(source):
     found = {(int(each.line), scan) for each in entries if f"main.py:{scan}: scanned" in each.details}
     found.discard((scan, scan))  # That's the empty list of `LIST or []`, which is scanned too.
     if found != expected:
-        return f"{source}\nThe lists and scans on these lines were reported: {found}, and not {expected}."
+        return f"had the lists and scans on these lines reported: {found}, and not {expected}."
 
 
 sources = []
@@ -74,7 +74,4 @@ for (start, holder), copy, scan in itertools.product(HOLDERS, COPIES, SCANS):
     source = f"{OTHERS}{start}\nfor doi in range({TURNS}):\n    {scan}\n"
     sources.append(source.replace("NEW", "[Item(compared)]"))
 
-with concurrent.futures.ThreadPoolExecutor(4) as pool:
-    faults = [fault for fault in pool.map(find_fault, sources) if fault]
-if faults:
-    sys.exit(f"{len(faults)} of {len(sources)} programs are wrong.\n{faults[0]}")
+check_all(sources, find_fault, "programs")

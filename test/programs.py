@@ -3,13 +3,14 @@
 A program is a dict of its files' sources, and the first file is the one to run. Those in UNSEEN
 can be imported, but the adviser doesn't read them.
 """
-import concurrent.futures
 import contextlib
 import os
 import pathlib
 import subprocess
 import sys
 import tempfile
+
+from faults import check_all
 
 UNSEEN = ".unseen"
 
@@ -58,15 +59,13 @@ def find_fault(files, paths, must_be_edited):
             return f"printed {before.stdout!r}, and then {after.stdout + after.stderr!r}:\n{patch}"
 
 
+def listing_of(files):
+    return "\n".join(f"# {name}\n{source}" for name, source in files.items())
+
+
 def check(programs, paths=(".",), must_be_edited=False):
     """Exits unless each program prints the same once it's patched."""
-    programs = list(programs)
-    assert programs, "no program was drawn"
-    with concurrent.futures.ThreadPoolExecutor(4) as pool:
-        faults = pool.map(lambda files: find_fault(files, paths, must_be_edited), programs)
-        wrong = [(files, fault) for files, fault in zip(programs, faults) if fault]
-    if wrong:
-        files, fault = wrong[0]
-        listing = "\n".join(f"# {name}\n{source}" for name, source in files.items())
-        sys.exit(f"{len(wrong)} of {len(programs)} programs are wrong.\n\n{listing}\nThis {fault}")
-    print(f"{len(programs)} programs gave the same results.")
+    count = check_all(
+        programs, lambda files: find_fault(files, paths, must_be_edited), "programs", listing_of
+    )
+    print(f"{count} programs gave the same results.")

@@ -3,12 +3,11 @@
 
 A link that may hide scripts has to be named once on standard error, and nothing else may change.
 """
-import concurrent.futures
 import itertools
 import os
 import subprocess
-import sys
 
+from faults import check_all
 from programs import STORE, Link, folder_of
 
 FILES = {"proj/store.py": STORE, "proj/old/a.py": "", "proj/notes": "", "shared/b.py": "", "data": ""}
@@ -54,11 +53,7 @@ def main():
         *itertools.product(PLACES, FOLDERS + OUTSIDE + OTHERS, WITHOUT_LINK, [False, True]),
         *itertools.product(PLACES[:2], ["proj/old", "shared"], WITH_LINK, [False, True]),
     ]
-    with concurrent.futures.ThreadPoolExecutor(4) as pool:
-        faults = pool.map(lambda case: find_fault(*case), cases)
-        wrong = [f"{case} {fault}" for case, fault in zip(cases, faults) if fault]
-    if wrong:
-        sys.exit(f"{len(wrong)} of {len(cases)} links are wrong. {wrong[0]}")
+    check_all(cases, lambda case: find_fault(*case), "links")
 
     # A warning that can't be written changes nothing either.
     with folder_of(FILES | {"proj/common": Link("old")}) as top, open("/dev/full", "w") as full:

@@ -4,14 +4,14 @@ kind of path.
 
 Either the scan is found, or the import is named on standard error, and never both.
 """
-import concurrent.futures
 import itertools
 import os
 import re
 import subprocess
 import sys
 
-from programs import folder_of
+from faults import check_all
+from programs import folder_of, listing_of
 
 HELPER = "def is_bad(a, ids):\n    return a in ids\n"
 MAIN = "'Cleans up.'\nIMPORT\nids = list(range(3))\nfor a in range(5): print(CALL(a, ids))\n"
@@ -77,7 +77,7 @@ def find_fault(files):
             is_missed = not is_stranger and "scanned for an item" not in result.stdout
             warning = r"adviser: \S*main\.py:2: the import of \S+ wasn't followed\n"
             if not re.fullmatch(warning if is_missed else "", result.stderr):
-                return f"{files}, given as {command}, got:\n{result.stdout}{result.stderr}"
+                return f"was given as {command}, and got:\n{result.stdout}{result.stderr}"
 
 
 def programs():
@@ -89,8 +89,5 @@ def programs():
         yield {"proj/jobs/main.py": code, "proj/jobs/util.py": HELPER}
 
 
-with concurrent.futures.ThreadPoolExecutor(4) as pool:
-    faults = list(pool.map(find_fault, programs()))
-if wrong := list(filter(None, faults)):
-    sys.exit(f"{len(wrong)} of {len(faults)} programs are wrong. {wrong[0]}")
-print(f"In {len(faults)} programs, each import was followed or named.")
+count = check_all(programs(), find_fault, "programs", listing_of)
+print(f"In {count} programs, each import was followed or named.")
