@@ -46,9 +46,3 @@ def take_advice(files, options=()):
         if patch := subprocess.check_output(command, cwd=folder):
             subprocess.run(["patch", "-p0", "--silent"], input=patch, cwd=folder, check=True)
         return entries, {name: pathlib.Path(folder, name).read_text() for name in files}
-
-
-def entries_by_seed(scripts):
-    """Takes a script for each seed, and returns each of the report's entries with its seed."""
-    entries = entries_for({f"{seed}.py": script for seed, script in scripts.items()})
-    return [(int(entry.file.removesuffix(".py")), entry) for entry in entries]

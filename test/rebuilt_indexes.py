@@ -13,7 +13,7 @@ import re
 import sys
 import textwrap
 
-from advising import entries_by_seed
+from advising import entries_for
 from in_class import in_class
 from making import Maker
 from running import OutOfSteps
@@ -220,7 +220,9 @@ def is_rebuilt(script):
 
 def find_indexed(scripts):
     """Returns the seeds of the scripts in which the adviser offers an index or a count."""
-    return {seed for seed, entry in entries_by_seed(scripts) if re.search("index|count", entry.verdict)}
+    entries = entries_for({f"{seed}.py": script for seed, script in scripts.items()})
+    indexed = [entry for entry in entries if re.search("index|count", entry.verdict)]
+    return {int(entry.file.removesuffix(".py")) for entry in indexed}
 
 
 def main():

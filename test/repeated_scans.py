@@ -7,10 +7,11 @@ first seed and the number of scripts.
 import collections
 import contextlib
 import random
+import re
 import sys
 import types
 
-from advising import entries_by_seed
+from advising import entries_for
 from making import Maker
 from running import OutOfSteps
 
@@ -158,8 +159,11 @@ def is_scanned_often(script):
 
 def find_slow(scripts):
     """Returns the seeds of the scripts in which the adviser reports the scan."""
-    unmarked = {seed: script.replace("<", "").replace(">", "") for seed, script in scripts.items()}
-    return {seed for seed, entry in entries_by_seed(unmarked) if ": scanned" in entry.details}
+    files = {f"{seed}.py": each.replace("<", "").replace(">", "") for seed, each in scripts.items()}
+
+    # A scan of `box.zs` also shows in other scripts' entries, so this goes by the scan's own line.
+    details = "".join(entry.details for entry in entries_for(files))
+    return {int(seed) for seed in re.findall(r"^   (\d+)\.py:\d+: scanned", details, re.M)}
 
 
 def main():
